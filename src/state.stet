@@ -1,0 +1,27 @@
+// The stored data, and the rules that every change to it has to pass.
+import server/saved_state { Tx }
+import server/store
+
+// The library's role for the aggregator's admin.
+pub const admin_role = 1
+
+const id_characters = ascii_set_where(c => c is 'a'..='z' | '0'..='9' | '-')
+
+pub type PublisherId = Text
+  where 1 <= it.size <= 64 and it.bytes.all(c => id_characters.has(c)),
+    "must be 1 to 64 of a-z, 0-9 and -"
+
+pub type Name = Text where 1 <= it.size <= 1_000
+pub type Kind = paper | agency
+pub data Publisher { name: Name, kind: Kind }
+
+pub type State { pub publishers: store.Table<Text, Publisher> = store.Table() }
+pub State is store.Tables
+
+pub const database = saved_state.Database<State>.new()
+
+pub State is saved_state.Stored {
+  keeps_members = true
+
+  fn rules(_before: State, _after: State, edit _tx: Tx) {}
+}
