@@ -1,4 +1,5 @@
 // The stored data, and the rules that every change to it has to pass.
+import json { Json }
 import server/saved_state { Tx }
 import server/store
 
@@ -15,7 +16,16 @@ pub type Name = Text where 1 <= it.size <= 1_000
 pub type Kind = paper | agency
 pub data Publisher { name: Name, kind: Kind }
 
-pub type State { pub publishers: store.Table<Text, Publisher> = store.Table() }
+// What an account other than the admin's is for. A `site` displays excerpts, and a `publisher`
+// account speaks for the publisher with that id.
+pub type Role = editor | site | publisher(Text)
+pub Role is Json
+
+pub type State {
+  pub roles: store.Table<Text, Role> = store.Table(),  // by account
+  pub publishers: store.Table<Text, Publisher> = store.Table(),
+}
+
 pub State is store.Tables
 
 pub const database = saved_state.Database<State>.new()
@@ -23,5 +33,11 @@ pub const database = saved_state.Database<State>.new()
 pub State is saved_state.Stored {
   keeps_members = true
 
-  fn rules(_before: State, _after: State, edit _tx: Tx) {}
+  fn rules(before: State, after: State, edit tx: Tx) {
+    // A new table won't compile until it's listed here.
+    State { roles, publishers: _ } = after
+
+    by_admin = roles.all_changes(before.roles, (_, _, _) => tx.role >= admin_role)
+    tx.guard_rule("only the admin gives roles", by_admin)
+  }
 }

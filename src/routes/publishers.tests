@@ -1,5 +1,5 @@
 import server/scenarios { anonymous, kill, start }
-import ../scenes { log_in, with_server }
+import ../scenes { signed_in, with_server }
 
 with scenarios
 
@@ -7,7 +7,7 @@ const mena = `{"id":"mena","name":"وكالة أنباء الشرق الأوسط
 
 test "the admin adds a publisher once, and it outlasts a crash" {
   with_server(() => {
-    admin = log_in("admin")
+    admin = signed_in("admin")
     expect anonymous().post("/publishers", mena).status() == 401
     expect admin.post("/publishers", mena.replace("mena", "Me na")).status() == 400
     expect admin.post("/publishers", mena).text_at("name") == "وكالة أنباء الشرق الأوسط"

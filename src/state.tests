@@ -1,0 +1,26 @@
+// These tests break each rule in `State.rules` on purpose. The routes never do, so nothing else
+// would notice if a rule were weakened or removed.
+
+fn sample() -> State {
+  var state = State {}
+  state.publishers.insert("nile", Publisher { name: "النيل", kind: :paper })
+  state.roles.insert("nadia", :publisher("nile"))
+  state.roles.insert("mona", :editor)
+  state
+}
+
+// Returns the name of the rule that `user_id` breaks by this edit of the sample, or "".
+fn broken_rule(user_id: Str, make_edit: fn(edit State)) -> Text {
+  before = sample()
+  role = if user_id == "admin" { admin_role } else { 0 }
+  var after = copy before, tx = saved_state.fake_tx(user_id, Moment.epoch(), role)
+  make_edit(edit after)
+  saved_state.run_rules(before, after, edit tx)
+  if tx.broken_rule is some(broken) { broken.text() } else { "" }
+}
+
+test "only the admin gives roles" {
+  expect broken_rule("admin", state => state.roles.put("omar", :editor)) == ""
+  expect broken_rule("mona", state => state.roles.put("mona", :publisher("nile")))
+    == "only the admin gives roles"
+}
