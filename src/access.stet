@@ -11,6 +11,12 @@ pub type Action =
   | display       // read a pass whose id is known
 
 pub fn may(state: State, user_id: Str, library_role: Int, action: Action) -> Bool {
+  claim if action is :set_agreement(id) {
+    result
+      == (library_role >= admin_role
+        or state.roles.row(user_id) is some(:publisher(own)) and own == id)
+  }
+
   if library_role >= admin_role { return true }
   role = state.roles.get(user_id) else return false
   match (role, action) {

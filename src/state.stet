@@ -2,6 +2,8 @@
 import json { Json }
 import server/saved_state { Tx }
 import server/store
+import ./access
+import ./terms { Terms }
 
 // The library's role for the aggregator's admin.
 pub const admin_role = 1
@@ -24,6 +26,7 @@ pub Role is Json
 pub type State {
   pub roles: store.Table<Text, Role> = store.Table(),  // by account
   pub publishers: store.Table<Text, Publisher> = store.Table(),
+  pub agreements: store.Table<Text, Terms> = store.Table(),  // by publisher
 }
 
 pub State is store.Tables
@@ -35,9 +38,15 @@ pub State is saved_state.Stored {
 
   fn rules(before: State, after: State, edit tx: Tx) {
     // A new table won't compile until it's listed here.
-    State { roles, publishers: _ } = after
+    State { roles, publishers: _, agreements } = after
 
     by_admin = roles.all_changes(before.roles, (_, _, _) => tx.role >= admin_role)
     tx.guard_rule("only the admin gives roles", by_admin)
+
+    by_own = agreements.all_changes(before.agreements, (id, _, _) => {
+      access.may(before, tx.user_id, tx.role, :set_agreement(id))
+    })
+
+    tx.guard_rule("only its publisher or the admin changes an agreement", by_own)
   }
 }

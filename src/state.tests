@@ -1,9 +1,12 @@
 // These tests break each rule in `State.rules` on purpose. The routes never do, so nothing else
 // would notice if a rule were weakened or removed.
 
+const usual = Terms { excerpt_words: 3, article_words: 5, delay_seconds: 0, display_seconds: 60 }
+
 fn sample() -> State {
   var state = State {}
   state.publishers.insert("nile", Publisher { name: "النيل", kind: :paper })
+  state.agreements.insert("nile", usual)
   state.roles.insert("nadia", :publisher("nile"))
   state.roles.insert("mona", :editor)
   state
@@ -23,4 +26,15 @@ test "only the admin gives roles" {
   expect broken_rule("admin", state => state.roles.put("omar", :editor)) == ""
   expect broken_rule("mona", state => state.roles.put("mona", :publisher("nile")))
     == "only the admin gives roles"
+}
+
+test "only its publisher or the admin changes an agreement" {
+  rule = "only its publisher or the admin changes an agreement"
+  expect broken_rule(each("nadia", "admin"), state => state.agreements.put("nile", Terms {
+    ..usual,
+    article_words: 9,
+  })) == ""
+
+  expect broken_rule(each("mona", ""), state => state.agreements.remove("nile")) == rule
+  expect broken_rule("nadia", state => state.agreements.put("delta", usual)) == rule
 }

@@ -1,23 +1,33 @@
-// The papers and agencies that the aggregator deals with.
+// The papers and agencies that the aggregator deals with, and their agreements.
 import error
 import json { Json }
 import server/http { Created, Reply, Request, Response, SignedIn, Staff }
 import server/verbs { Verbs }
 import ./paging { Paging }
 import ../access
-import ../state { database, Kind, Name, Publisher, PublisherId }
+import ../state { database, Kind, Name, Publisher, PublisherId, State }
+import ../terms { Terms }
 
 pub fn add_routes(edit router: http.Router<Text>) {
   router.write("POST /publishers", add)
   router.read("GET /publishers", list)
   router.read("GET /publishers/:id", show)
+
+  // allow(mass-assignment): a publisher is meant to set every one of its terms
+  router.write("PUT /publishers/:id/agreement", grant)
+  router.write("DELETE /publishers/:id/agreement", withdraw)
 }
 
-data PublisherView { id: Text, name: Text, kind: Kind }
+data PublisherView { id: Text, name: Text, kind: Kind, agreement: Terms? }
 PublisherView is Json { writes_null = true }
 
-fn view(id: Str, publisher: Publisher) -> PublisherView {
-  PublisherView { id, name: publisher.name, kind: publisher.kind }
+fn view(state: State, id: Str, publisher: Publisher) -> PublisherView {
+  PublisherView {
+    id,
+    name: publisher.name,
+    kind: publisher.kind,
+    agreement: state.agreements.get(id),
+  }
 }
 
 data NewPublisher is Json { id: PublisherId, name: Name, kind: Kind }
@@ -27,7 +37,7 @@ fn add(admin: Staff<Text>, request: Request, new: NewPublisher) -> Response {
     if state.publishers.has(new.id) { fail error.conflict("that id is in use", code: "taken") }
     publisher = Publisher { name: new.name, kind: new.kind }
     state.publishers.insert(new.id, publisher)
-    Created(view(new.id, publisher)).respond()
+    Created(view(state, new.id, publisher)).respond()
   })
 }
 
@@ -37,7 +47,7 @@ PublisherList is Json { writes_null = true }
 fn list(caller: SignedIn<Text>, request: Request, paging: Paging) -> PublisherList {
   database.read(request, state => {
     access.permit_read(state, caller, :use_newsroom)
-    page = state.publishers.all().page(paging.from, paging.limit, (id, row) => view(id, row))
+    page = state.publishers.all().page(paging.from, paging.limit, (id, row) => view(state, id, row))
     PublisherList { publishers: page.items, next: page.next }
   })
 }
@@ -45,6 +55,29 @@ fn list(caller: SignedIn<Text>, request: Request, paging: Paging) -> PublisherLi
 fn show(caller: SignedIn<Text>, request: Request, id: Str) -> PublisherView {
   database.read(request, state => {
     access.permit_read(state, caller, :see_publisher(id))
-    view(id, error.found(state.publishers.get(id)))
+    view(state, id, error.found(state.publishers.get(id)))
+  })
+}
+
+fn grant(caller: SignedIn<Text>, request: Request, id: Str, terms: Terms) -> Response {
+  set_agreement(caller, request, id, terms)
+}
+
+fn withdraw(caller: SignedIn<Text>, request: Request, id: Str) -> Response {
+  set_agreement(caller, request, id, none)
+}
+
+fn set_agreement(caller: SignedIn<Text>, request: Request, id: Str, agreement: Terms?) -> Response {
+  database.write(request, caller, (state, tx) => {
+    access.permit_change(state, tx, :set_agreement(id))
+    publisher = error.found(state.publishers.get(id))
+    tx.allow_when_full()  // A publisher has to be able to withdraw even then.
+    if agreement is some(terms) {
+      state.agreements.put(id, terms)
+    } else {
+      state.agreements.remove(id)
+    }
+
+    http.json_of(200, view(state, id, publisher))
   })
 }

@@ -1,0 +1,82 @@
+fn keys(text: Str) -> List<u64> { split(text).map(word => word.key) }
+
+fn written(text: Str) -> List<Text> { split(text).map(word => "{text[word.start..word.end]}") }
+
+test "spelling variants and vowel marks make no difference" {
+  (one, other) = each(
+    ("أَعْلَنَتِ الحُكُومَةُ", "اعلنت الحكومه"),
+    ("إلى آخر ٱلأسبوع", "الي اخر الاسبوع"),
+    ("مصـــر", "مصر"),
+    ("مسؤول الشؤون", "مسئول الشئون"),
+    ("مَسْؤُول", "مسئول"),
+    ("شيء شاطىء", "شئ شاطئ"),
+    ("٢٠٢٧ ۳٫۵", "2027 3.5"),
+    ("\u{fefb} \u{fee3}\u{febc}\u{feae}", "لا مصر"),
+    ("کریم", "كريم"),
+    ("\u{200f}قال\u{200c}ت\u{200e}", "قالت"),
+    ("ا\u{654}حمد", "أحمد"),
+    ("«قال»، الوزير ـــ اليوم", "قال الوزير: اليوم."),
+    ("OPEC Café", "opec cafe"),
+  )
+  expect keys(one) == keys(other)
+}
+
+test "different words stay different" {
+  (one, other) = each(("قال", "مال"), ("3.5", "35"), ("ماء", "ما"), ("سؤال", "سوال"), ("لم", "لن"))
+  expect keys(one) != keys(other)
+}
+
+test "a word takes the punctuation that's attached to it" {
+  expect written("قال: «ارتفع 3.5%»، ـ أمس.") == ["قال:", "«ارتفع", "3.5%»،", "أمس."]
+  expect written("نعم،لا -5 1.") == ["نعم،", "لا", "-5", "1."]
+  expect written("قال\u{200b}لا") == ["قال", "لا"]
+  expect written(each("", " \n", "... ـــ \u{64e}")).is_empty()
+}
+
+test "a cut keeps the text's own characters" {
+  text = "القاهرة - أَعْلَنَتْ  مصـــر\u{200f}\nأمسِ، خطةً"
+  expect cut(text, split(text), Span { start: 1, end: 4 }) == "أَعْلَنَتْ  مصـــر\u{200f}\nأمسِ،"
+}
+
+fn check_cuts(text: Str) {
+  words = split(text)
+  for start in 0..words.size {
+    for end in start + 1..=words.size {
+      excerpt = cut(text, words, Span { start, end })
+      expect text.contains(excerpt)
+      expect keys(excerpt) == words[start..end].map(word => word.key)
+    }
+  }
+}
+
+test "a cut has just the words that were asked for" (text: Text) {
+  check_cuts(text.first_bytes(60))
+}
+
+const awkward: List<Text> = [
+  "و",
+  "ي",
+  "ء",
+  "\u{654}",
+  "\u{64e}",
+  "ـ",
+  " ",
+  "،",
+  ".",
+  "٣",
+  "«",
+  "\u{200f}",
+  "\u{200b}",
+  "\u{fe70}",
+  "ﷺ",
+]
+
+test "so does a cut of awkward Arabic" (picks: List<u8>) {
+  check_cuts(picks.first_items(30).map(pick => awkward[pick % awkward.size]).join(""))
+}
+
+test "a quote is found wherever it is, in any spelling" {
+  words = split("إلى مصر ثم الى مصر")
+  expect find_all(words, split("الي مِصر")) == [Span { start: 0, end: 2 }, Span { start: 3, end: 5 }]
+  expect find_all(words, split(each("...", "مصر الى", "إلى مصر ثم الى مصر أيضا"))).is_empty()
+}
