@@ -10,12 +10,14 @@ import server/http
 import server/members
 import server/saved_state
 import ./routes/accounts
+import ./routes/articles
 import ./routes/publishers
 import ./state { admin_role, database }
 
 fn add_routes(edit router: http.Router<Text>) {
   accounts.add_routes(edit router)
   publishers.add_routes(edit router)
+  articles.add_routes(edit router)
   router.health("/healthz", () => true)
 }
 

@@ -23,3 +23,34 @@ pub fn add_publisher(admin: TestClient, id: Str, kind: Str) {
   body = json.object().put("id", id).put("name", id).put("kind", kind).finish()
   expect admin.post("/publishers", body).status() == 201
 }
+
+// An agency's report of 20 words.
+pub const report = "أعلنت وزارة النقل اليوم افتتاح المرحلة الأولى من الخط الرابع لمترو الأنفاق أمام الركاب في شهر مارس المقبل، بحسب مسؤول."
+
+pub data Newsroom { admin: TestClient, editor: TestClient }
+
+// The agency mena and the papers nile and delta, with no agreements yet.
+pub fn newsroom() -> Newsroom {
+  admin = signed_in("admin")
+  add_publisher(admin, "mena", "agency")
+  for id in ["nile", "delta"] { add_publisher(admin, id, "paper") }
+  Newsroom { admin, editor: add_account(admin, "mona", `"editor"`) }
+}
+
+// An article that was published `age` ago. `credits` is JSON.
+pub fn article_json(publisher: Str, text: Str, age: Duration, credits: Str = "[]") -> Text {
+  published_at = Clock.now() - age
+  json.object()
+    .put("publisher", publisher)
+    .put("title", "خبر")
+    .put("url", "https://{publisher}.example/{published_at.micros()}")
+    .put("published_at", "{published_at}")
+    .put("text", text)
+    .put("credits", json.decode<json.RawJson>(credits))
+    .finish()
+}
+
+// Returns the article's id.
+pub fn Newsroom.load(self, publisher: Str, text: Str, age: Duration, credits: Str = "[]") -> Text {
+  @editor.post("/articles", article_json(publisher, text, age, credits)).text_at("id")
+}

@@ -3,6 +3,7 @@ import json { Json }
 import server/saved_state { Tx }
 import server/store
 import ./access
+import ./articles { Article }
 import ./terms { Terms }
 
 // The library's role for the aggregator's admin.
@@ -23,10 +24,19 @@ pub data Publisher { name: Name, kind: Kind }
 pub type Role = editor | site | publisher(Text)
 pub Role is Json
 
+pub data ArticleIndexes { url: store.Index<Text> }
+
+pub ArticleIndexes is store.Indexes<Text, Article> {
+  fn add_keys(edit self, _id: Text, article: Article) {
+    @url.add_unique(article.url)  // An article that was loaded twice would have two allowances.
+  }
+}
+
 pub type State {
   pub roles: store.Table<Text, Role> = store.Table(),  // by account
   pub publishers: store.Table<Text, Publisher> = store.Table(),
   pub agreements: store.Table<Text, Terms> = store.Table(),  // by publisher
+  pub articles: store.Table<Text, Article, store.InMemory, ArticleIndexes> = store.Table(),
 }
 
 pub State is store.Tables
@@ -38,7 +48,7 @@ pub State is saved_state.Stored {
 
   fn rules(before: State, after: State, edit tx: Tx) {
     // A new table won't compile until it's listed here.
-    State { roles, publishers: _, agreements } = after
+    State { roles, publishers: _, agreements, articles } = after
 
     by_admin = roles.all_changes(before.roles, (_, _, _) => tx.role >= admin_role)
     tx.guard_rule("only the admin gives roles", by_admin)
@@ -48,5 +58,9 @@ pub State is saved_state.Stored {
     })
 
     tx.guard_rule("only its publisher or the admin changes an agreement", by_own)
+
+    are_unedited =
+      articles.all_changes(before.articles, (_, was, now) => was is none or now is none)
+    tx.guard_rule("a stored article is never edited", are_unedited)
   }
 }

@@ -1,12 +1,27 @@
 // These tests break each rule in `State.rules` on purpose. The routes never do, so nothing else
 // would notice if a rule were weakened or removed.
 
+import ./words
+
 const usual = Terms { excerpt_words: 3, article_words: 5, delay_seconds: 0, display_seconds: 60 }
+
+fn article(text: Str) -> Article {
+  Article {
+    publisher: "nile",
+    title: "خبر",
+    url: text,
+    published_at: Moment.epoch(),
+    text,
+    words: words.split(text),
+    credits: [],
+  }
+}
 
 fn sample() -> State {
   var state = State {}
   state.publishers.insert("nile", Publisher { name: "النيل", kind: :paper })
   state.agreements.insert("nile", usual)
+  state.articles.insert("a", article("ا ب ت ث ج ح خ"))
   state.roles.insert("nadia", :publisher("nile"))
   state.roles.insert("mona", :editor)
   state
@@ -37,4 +52,10 @@ test "only its publisher or the admin changes an agreement" {
 
   expect broken_rule(each("mona", ""), state => state.agreements.remove("nile")) == rule
   expect broken_rule("nadia", state => state.agreements.put("delta", usual)) == rule
+}
+
+test "a stored article is never edited" {
+  expect broken_rule("mona", state => state.articles.put("b", article("نص"))) == ""
+  expect broken_rule("mona", state => state.articles.put("a", article("نص")))
+    == "a stored article is never edited"
 }

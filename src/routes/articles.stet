@@ -1,0 +1,138 @@
+// Editors load articles, with the credits that each one declares.
+import error
+import format
+import json { Json }
+import server/http { Created, Reply, Request, Response, SignedIn }
+import server/verbs { Verbs }
+import ./paging { Paging }
+import ../access
+import ../articles { Article, Credit }
+import ../spans { Span }
+import ../state { database, Name, PublisherId }
+import ../words { Word }
+
+// A text's largest size, when every character of it is sent as a \u escape, and its credits.
+pub const large_body = http.Options { max_body: 2_000_000, cpu: 2s }
+
+pub fn add_routes(edit router: http.Router<Text>) {
+  router.with(large_body, group => group.write("POST /articles", load))
+  router.read("GET /articles", list)
+  router.read("GET /articles/:id", show)
+}
+
+pub type Body = Text where 1 <= it.size <= 200_000
+
+// Sites link to this, so it mustn't be a javascript: address.
+type Url = Text
+  where it.size <= 4_000 and (it.starts_with("https://") or it.starts_with("http://")),
+    "must be an http or https address of at most 4,000 bytes"
+
+// A credit with no `quote` is for the whole article.
+data NewCredit { publisher: PublisherId, quote: Body? }
+type NewCredits = List<NewCredit> where it.size <= 100
+
+data NewArticle is Json {
+  publisher: PublisherId,
+  title: Name,
+  url: Url,
+  published_at: Moment,
+  text: Body,
+  credits: NewCredits = [],
+}
+
+pub data Summary {
+  id: Text,
+  publisher: Text,
+  title: Text,
+  url: Text,
+  published_at: Moment,
+  words: Int,
+}
+
+pub Summary is Json
+
+pub fn summary(id: Str, article: Article) -> Summary {
+  Article { publisher, title, url, published_at, .. } = article
+  Summary { id, publisher, title, url, published_at, words: article.words.size }
+}
+
+// Every place where the quote is, of which there's at least one.
+pub fn locate(text: [Word], quote: Str) -> List<Span> {
+  found = words.find_all(text, words.split(quote))
+  error.check(not found.is_empty(), "a quote isn't in the article", code: "quote_not_found")
+  found
+}
+
+fn NewArticle.to_article(self) -> Article {
+  split = words.split(@text)
+  error.check(not split.is_empty(), "the text has no words", code: "no_words")
+  var credits = List<Credit>()
+  for credit in @credits {
+    places: List<Span> = if credit.quote is some(quote) {
+      locate(split, quote)
+    } else {
+      [Span { start: 0, end: split.size }]
+    }
+
+    for span in places { credits.push(Credit { publisher: credit.publisher, span }) }
+    error.check(
+      credits.size <= 1_000,
+      "the credits' quotes are in over 1,000 places",
+      code: "too_many_credits",
+    )
+  }
+
+  Article {
+    publisher: @publisher,
+    title: @title,
+    url: @url,
+    published_at: @published_at,
+    text: @text,
+    words: split,
+    credits,
+  }
+}
+
+fn load(caller: SignedIn<Text>, request: Request, new: NewArticle) -> Response {
+  access.permit_read(database.state(), caller, :use_newsroom)  // before the costly part
+  article = request.compute(() => new.to_article())
+  database.write(request, caller, (state, tx) => {
+    access.permit_change(state, tx, :use_newsroom)
+    are_known = state.publishers.has(article.publisher)
+      and article.credits.all(credit => state.publishers.has(credit.publisher))
+    error.check(are_known, "there's no such publisher", code: "unknown_publisher")
+
+    id = tx.new_id()
+    if state.articles.has_conflict(id, article) {
+      fail error.conflict("an article with that url is already loaded", code: "already_loaded")
+    }
+
+    state.articles.insert(id, article)
+    Created(summary(id, article)).respond()
+  })
+}
+
+data ArticleList { articles: List<Summary>, next: Text? }
+ArticleList is Json { writes_null = true }
+
+fn list(caller: SignedIn<Text>, request: Request, paging: Paging) -> ArticleList {
+  database.read(request, state => {
+    access.permit_read(state, caller, :use_newsroom)
+    page =
+      state.articles.all().reversed().page(paging.from, paging.limit, (id, row) => summary(id, row))
+    ArticleList { articles: page.items, next: page.next }
+  })
+}
+
+data CreditView { publisher: Text, span: Span }
+data ArticleView is Json { article: format.Flat<Summary>, text: Text, credits: List<CreditView> }
+
+fn show(caller: SignedIn<Text>, request: Request, id: Str) -> ArticleView {
+  database.read(request, state => {
+    access.permit_read(state, caller, :use_newsroom)
+    article = error.found(state.articles.get(id))
+    credits =
+      article.credits.map(credit => CreditView { publisher: credit.publisher, span: credit.span })
+    ArticleView { article: format.Flat(summary(id, article)), text: article.text, credits }
+  })
+}

@@ -1,0 +1,62 @@
+import server/scenarios
+import ../scenes { add_account, article_json, newsroom, report, with_server }
+
+with scenarios
+
+test "an article is stored as it was written, with its credits" {
+  with_server(() => {
+    editor = newsroom().editor
+    credits = `[{"publisher":"mena","quote":"وزاره النقل"}]`
+    id = editor.post("/articles", article_json("nile", report, 10m, credits)).text_at("id")
+    stored = editor.get("/articles/{id}")
+    expect stored.text_at("text") == report and stored.int_at("words") == 20
+    expect stored.json_at("credits") == `[{"publisher":"mena","span":{"start":1,"end":3}}]`
+    expect editor.get("/articles").text_at("articles.0.id") == id
+  })
+}
+
+test "loading an article again can't double its allowance" {
+  with_server(() => {
+    editor = newsroom().editor
+    body = article_json("nile", report, 10m)
+    expect editor.post("/articles", body).status() == 201
+    expect editor.post("/articles", body).text_at("error") == "already_loaded"
+  })
+}
+
+test "an article that can't be attributed is refused" {
+  with_server(() => {
+    editor = newsroom().editor
+    for (body, code) in [
+      (article_json("nobody", report, 10m), "unknown_publisher"),
+      (article_json("nile", report, 10m, `[{"publisher":"nobody"}]`), "unknown_publisher"),
+      (
+        article_json("nile", report, 10m, `[{"publisher":"mena","quote":"قطار"}]`),
+        "quote_not_found",
+      ),
+      (article_json("nile", "... ـــ", 10m), "no_words"),
+      (
+        article_json("nile", "لا ".repeat(1_001), 10m, `[{"publisher":"mena","quote":"لا"}]`),
+        "too_many_credits",
+      ),
+    ] {
+      expect editor.post("/articles", body).text_at("error") == code
+    }
+
+    expect editor.post(
+      "/articles",
+      article_json("nile", report, 10m).replace("https", "javascript"),
+    ).status() == 400
+  })
+}
+
+test "a site can't load or read whole articles" {
+  with_server(() => {
+    desk = newsroom()
+    site = add_account(desk.admin, "front", `"site"`)
+    id = desk.load("nile", report, 10m)
+    expect site.get("/articles/{id}").status() == 403
+    expect site.get("/articles").status() == 403
+    expect site.post("/articles", article_json("delta", report, 5m)).status() == 403
+  })
+}
