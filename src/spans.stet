@@ -7,3 +7,13 @@ pub Span is Json
 pub fn Span.size(self) -> Size { @end - @start }
 
 pub fn Span.has(self, word: Int) -> Bool { @start <= word < @end }
+
+// The words that are in both, or none if there aren't any.
+pub fn Span.overlap(self, other: Span) -> Span? {
+  (start, end) = (max(@start, other.start), min(@end, other.end))
+  if start < end { Span { start, end } } else { none }
+}
+
+pub fn Span.moved_by(self, offset: Int) -> Span {
+  Span { start: @start + offset, end: @end + offset }
+}
