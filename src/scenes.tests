@@ -27,6 +27,9 @@ pub fn add_publisher(admin: TestClient, id: Str, kind: Str) {
 // An agency's report of 20 words.
 pub const report = "أعلنت وزارة النقل اليوم افتتاح المرحلة الأولى من الخط الرابع لمترو الأنفاق أمام الركاب في شهر مارس المقبل، بحسب مسؤول."
 
+// The same report, as another paper spells it.
+pub const respelled = "اَعْلَنَتْ وزاره النقل اليومَ إفتتاح المرحله الاولي من الخـــط الرابع لمترو الانفاق امام الركاب فى شهر مارس المقبل بحسب مسئول"
+
 pub data Newsroom { admin: TestClient, editor: TestClient }
 
 // The agency mena and the papers nile and delta, with no agreements yet.

@@ -4,6 +4,7 @@ import server/saved_state { Tx }
 import server/store
 import ./access
 import ./articles { Article }
+import ./passages
 import ./terms { Terms }
 
 // The library's role for the aggregator's admin.
@@ -24,11 +25,12 @@ pub data Publisher { name: Name, kind: Kind }
 pub type Role = editor | site | publisher(Text)
 pub Role is Json
 
-pub data ArticleIndexes { url: store.Index<Text> }
+pub data ArticleIndexes { url: store.Index<Text>, seed: store.Index<u64> }
 
 pub ArticleIndexes is store.Indexes<Text, Article> {
   fn add_keys(edit self, _id: Text, article: Article) {
     @url.add_unique(article.url)  // An article that was loaded twice would have two allowances.
+    for key in passages.seeds(article.words) { @seed.add(key) }
   }
 }
 
@@ -40,6 +42,11 @@ pub type State {
 }
 
 pub State is store.Tables
+
+// Looks at an article that's known to be stored, without copying it.
+pub fn State.with_article<R: Owned>(self, id: Str, look: fn(Article) -> R) -> R {
+  @articles.read(id, article => look(article)) else panic("the article is stored")
+}
 
 pub const database = saved_state.Database<State>.new()
 

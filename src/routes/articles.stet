@@ -7,6 +7,8 @@ import server/verbs { Verbs }
 import ./paging { Paging }
 import ../access
 import ../articles { Article, Credit }
+import ../attribution { Right }
+import ../copies
 import ../spans { Span }
 import ../state { database, Name, PublisherId }
 import ../words { Word }
@@ -18,6 +20,7 @@ pub fn add_routes(edit router: http.Router<Text>) {
   router.with(large_body, group => group.write("POST /articles", load))
   router.read("GET /articles", list)
   router.read("GET /articles/:id", show)
+  router.read("GET /articles/:id/attribution", show_attribution)
 }
 
 pub type Body = Text where 1 <= it.size <= 200_000
@@ -134,5 +137,35 @@ fn show(caller: SignedIn<Text>, request: Request, id: Str) -> ArticleView {
     credits =
       article.credits.map(credit => CreditView { publisher: credit.publisher, span: credit.span })
     ArticleView { article: format.Flat(summary(id, article)), text: article.text, credits }
+  })
+}
+
+data PassageView { span: Span, text: Text, rights: List<Right> }
+
+// The words at `span` in the article that was asked about are at `their_span` in this one.
+data CopyView { article: Text, publisher: Text, published_at: Moment, span: Span, their_span: Span }
+data AttributionView is Json { passages: List<PassageView>, copies: List<CopyView> }
+
+fn show_attribution(caller: SignedIn<Text>, request: Request, id: Str) -> AttributionView {
+  database.read(request, state => {
+    access.permit_read(state, caller, :use_newsroom)
+    article = error.found(state.articles.get(id))
+    found = copies.printings(state, id, article.whole())
+    AttributionView {
+      passages: copies.attribute(found).map(portion => {
+        PassageView {
+          span: portion.span,
+          text: article.quote(portion.span),
+          rights: portion.rights,
+        }
+      }),
+      copies: found[1..].map(other => CopyView {
+        article: other.article,
+        publisher: other.publisher,
+        published_at: other.published_at,
+        span: other.span,
+        their_span: other.span.moved_by(other.offset),
+      }),
+    }
   })
 }

@@ -1,5 +1,5 @@
 import server/scenarios
-import ../scenes { add_account, article_json, newsroom, report, with_server }
+import ../scenes { add_account, article_json, newsroom, report, respelled, with_server }
 
 with scenarios
 
@@ -56,7 +56,46 @@ test "a site can't load or read whole articles" {
     site = add_account(desk.admin, "front", `"site"`)
     id = desk.load("nile", report, 10m)
     expect site.get("/articles/{id}").status() == 403
+    expect site.get("/articles/{id}/attribution").status() == 403
     expect site.get("/articles").status() == 403
     expect site.post("/articles", article_json("delta", report, 5m)).status() == 403
+  })
+}
+
+test "a shared passage is the first publisher's, until a copy credits an agency" {
+  with_server(() => {
+    desk = newsroom()
+    delta = desk.load("delta", "كتب أحمد علي: {respelled} ولم يذكر التكلفة", 10m)
+    nile = desk.load("nile", report, 20m)
+    before = desk.editor.get("/articles/{delta}/attribution")
+    expect [0, 1, 2].map(i => before.text_at("passages.{i}.rights.0.holder"))
+      == ["delta", "nile", "delta"]
+    expect before.text_at("passages.1.text") == respelled
+    expect before.text_at("copies.0.article") == nile
+    expect before.json_at("copies.0.span") == `{"start":3,"end":23}`
+    expect before.json_at("copies.0.their_span") == `{"start":0,"end":20}`
+
+    // Only the words that this one credits become the agency's.
+    _ = desk.load(
+      "nile",
+      "عاجل: {report}",
+      5m,
+      `[{"publisher":"mena","quote":"عاجل أعلنت وزارة النقل"}]`,
+    )
+    after = desk.editor.get("/articles/{delta}/attribution")
+    expect [0, 1, 2, 3].map(i => after.text_at("passages.{i}.rights.0.holder"))
+      == ["delta", "mena", "nile", "delta"]
+    expect after.json_at("passages.1.span") == `{"start":3,"end":6}`
+  })
+}
+
+test "an agency's own report needs no credit" {
+  with_server(() => {
+    desk = newsroom()
+    (nile, wire) = (desk.load("nile", respelled, 20m), desk.load("mena", report, 10m))
+    found = desk.editor.get("/articles/{nile}/attribution")
+    expect found.int_at("passages.size") == 1
+    expect found.text_at("passages.0.rights.0.holder") == "mena"
+    expect found.text_at("passages.0.rights.0.original") == wire
   })
 }

@@ -1,0 +1,31 @@
+// Decides whose a word is, from all the articles that print it.
+
+// One article that prints the word.
+pub data Witness { article: Text, publisher: Text, published_at: Moment, credited_to: List<Text> }
+
+pub type Basis = credit | first_published
+
+// Showing the word takes this holder's permission. The holder's delay and display period run from
+// `published_at`, which is the original's, and the word counts against the original's allowance.
+pub data Right { holder: Text, basis: Basis, original: Text, published_at: Moment }
+
+pub fn rights(witnesses: [Witness]) -> List<Right> {
+  require not witnesses.is_empty()
+
+  credited = witnesses.flat_map(witness => witness.credited_to)
+  if not credited.is_empty() { return rights_of(credited, :credit, witnesses) }
+
+  first = witnesses.min_by(witness => witness.published_at) else panic("there's a witness")
+  tied = witnesses.filter(witness => witness.published_at == first.published_at)
+  rights_of(tied.map(witness => witness.publisher), :first_published, witnesses)
+}
+
+fn rights_of(holders: [Text], basis: Basis, witnesses: [Witness]) -> List<Right> {
+  Set.of(holders).keys().sorted().map(holder => {
+    // The holder's own first printing, or if none is loaded, anyone's.
+    original = witnesses.min_by(
+      witness => (witness.publisher != holder, witness.published_at, witness.article[..])
+    ) else panic("there's a witness")
+    Right { holder, basis, original: original.article, published_at: original.published_at }
+  })
+}

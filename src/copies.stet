@@ -1,0 +1,99 @@
+// Finds the stored copies of an article's words, and attributes the words by them.
+import ./articles { Article, Credit }
+import ./attribution { Right, Witness }
+import ./passages { Search }
+import ./spans { Span }
+import ./state { State }
+
+// An article that prints some words of the one that was asked about. `span` and the credits' spans
+// are positions in the one that was asked about, and the words are `offset` later in this one.
+pub data Printing {
+  article: Text,
+  publisher: Text,
+  is_agency: Bool,
+  published_at: Moment,
+  span: Span,
+  offset: Int,
+  credits: List<Credit>,
+}
+
+fn printing(state: State, id: Str, article: Article, span: Span, offset: Int) -> Printing {
+  publisher = state.publishers.get(article.publisher) else panic("publishers aren't removed")
+  credits = article.credits.filter_map(credit => {
+    covered = try credit.span.overlap(span.moved_by(offset))
+    Credit { publisher: credit.publisher, span: covered.moved_by(-offset) }
+  })
+
+  Printing {
+    article: id,
+    publisher: article.publisher,
+    is_agency: publisher.kind == :agency,
+    published_at: article.published_at,
+    span,
+    offset,
+    credits,
+  }
+}
+
+// The printings of a stored article's wanted words. The first is its own.
+pub fn printings(state: State, id: Str, wanted: Span) -> List<Printing> {
+  state.with_article(id, article => {
+    search = Search(article.words, wanted)
+    var others = Set<Text>()
+    for phrase in search.phrases() {
+      state.articles.scan_ids_by(it => it.seed, phrase, other => if other != id {
+        others.add(other)
+      })
+    }
+
+    var found: List<Printing> = [printing(state, id, article, wanted, 0)]
+    for other_id in others.keys().sorted() {
+      found += state.with_article(other_id, other => {
+        search.runs_in(other.words)
+          .map(run => printing(state, other_id, other, run.span, run.offset))
+      })
+    }
+
+    found
+  })
+}
+
+// What an agency prints counts as credited to it, unless it credits someone else.
+fn Printing.witness(self, word: Int) -> Witness {
+  var credited_to = @credits.filter(credit => credit.span.has(word)).map(credit => credit.publisher)
+  if credited_to.is_empty() and @is_agency { credited_to.push(@publisher) }
+  Witness { article: @article, publisher: @publisher, published_at: @published_at, credited_to }
+}
+
+// Words in a row that have the same rights.
+pub data Portion { span: Span, rights: List<Right> }
+
+// Divides the words that were passed to `printings` by whose they are.
+pub fn attribute(found: [Printing]) -> List<Portion> {
+  // Nothing changes between one edge and the next, so one word speaks for them all.
+  var edges = List<Size>()
+  for each in found {
+    edges.extend([each.span.start, each.span.end])
+    for credit in each.credits { edges.extend([credit.span.start, credit.span.end]) }
+  }
+
+  edges.sort()
+  edges.dedup()
+  var portions = List<Portion>()
+  for i in 1..edges.size {
+    span = Span { start: edges[i - 1], end: edges[i] }
+    rights = attribution.rights(found.filter_map(each => if each.span.has(span.start) {
+      each.witness(span.start)
+    } else {
+      none
+    }))
+
+    if portions.last() is some(last) and last.rights == rights {
+      portions[portions.size - 1].span.end = span.end
+    } else {
+      portions.push(Portion { span, rights })
+    }
+  }
+
+  portions
+}
