@@ -1,0 +1,52 @@
+// Finds the most words in a row that some limits leave room for.
+import ./spans { Span }
+
+// At most `room` of the words in `spans` may be shown.
+pub data Limit { room: Size, spans: List<Span> }
+
+spec fn common(span: Span, start: Int, end: Int) -> Int {
+  max(min(span.end, end) - max(span.start, start), 0)
+}
+
+pub spec fn are_met(limits: [Limit], start: Int, end: Int) -> Bool {
+  every limit in limits {
+    limit.spans.sum(span => common(span, start, end)) <= limit.room
+  }
+}
+
+// How many words of `stretch` the limit is on.
+pub fn Limit.words_in(self, stretch: Span) -> Int {
+  claim result == @spans.sum(span => common(span, stretch.start, stretch.end))
+
+  @spans.sum(span => max(min(span.end, stretch.end) - max(span.start, stretch.start), 0))
+}
+
+fn fits(limits: [Limit], stretch: Span) -> Bool {
+  claim result == are_met(limits, stretch.start, stretch.end)
+
+  limits.all(limit => limit.words_in(stretch) <= limit.room)
+}
+
+// The longest stretch of `whole` that meets every limit, and the first of those. It may be empty.
+pub fn longest(limits: [Limit], whole: Span) -> Span {
+  claim whole.start <= result.start and result.end <= whole.end
+  claim are_met(limits, result.start, result.end)
+  claim every start in whole.start..whole.end {
+    every end in start + result.size() + 1..=whole.end { not are_met(limits, start, end) }
+  }
+
+  var best = Span { start: whole.start, end: whole.start }
+  var start = whole.start
+  while start + best.size() < whole.end {
+    invariant whole.start <= best.start and best.end <= whole.end and whole.start <= start
+    invariant are_met(limits, best.start, best.end)
+    invariant every from in whole.start..start {
+      every end in from + best.size() + 1..=whole.end { not are_met(limits, from, end) }
+    }
+
+    longer = Span { start, end: start + best.size() + 1 }
+    if fits(limits, longer) { best = longer } else { start += 1 }
+  }
+
+  best
+}
