@@ -14,17 +14,17 @@ pub spec fn are_met(limits: [Limit], start: Int, end: Int) -> Bool {
   }
 }
 
-// How many words of `stretch` the limit is on.
-pub fn Limit.words_in(self, stretch: Span) -> Int {
-  claim result == @spans.sum(span => common(span, stretch.start, stretch.end))
+// How many words of `stretch` are in `spans`.
+pub fn words_in(spans: [Span], stretch: Span) -> Int {
+  claim result == spans.sum(span => common(span, stretch.start, stretch.end))
 
-  @spans.sum(span => max(min(span.end, stretch.end) - max(span.start, stretch.start), 0))
+  spans.sum(span => max(min(span.end, stretch.end) - max(span.start, stretch.start), 0))
 }
 
 fn fits(limits: [Limit], stretch: Span) -> Bool {
   claim result == are_met(limits, stretch.start, stretch.end)
 
-  limits.all(limit => limit.words_in(stretch) <= limit.room)
+  limits.all(limit => words_in(limit.spans, stretch) <= limit.room)
 }
 
 // The longest stretch of `whole` that meets every limit, and the first of those. It may be empty.

@@ -11,6 +11,7 @@ import server/members
 import server/saved_state
 import ./routes/accounts
 import ./routes/articles
+import ./routes/passes
 import ./routes/publishers
 import ./state { admin_role, database }
 
@@ -18,6 +19,7 @@ fn add_routes(edit router: http.Router<Text>) {
   accounts.add_routes(edit router)
   publishers.add_routes(edit router)
   articles.add_routes(edit router)
+  passes.add_routes(edit router)
   router.health("/healthz", () => true)
 }
 

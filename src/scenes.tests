@@ -1,7 +1,8 @@
 // Helpers for the tests that run the real server on a simulated network, disk and clock.
 import json
-import server/scenarios { TestClient, anonymous, as_user }
+import server/scenarios { Reply, TestClient, anonymous, as_user }
 import ./main
+import ./terms { Terms }
 
 pub fn with_server(scene: fn()) {
   scenarios.run(main.main, settings: ["ADMIN_NAME=admin", "ADMIN_PASSWORD=admin password"], scene)
@@ -30,6 +31,8 @@ pub const report = "أعلنت وزارة النقل اليوم افتتاح ا�
 // The same report, as another paper spells it.
 pub const respelled = "اَعْلَنَتْ وزاره النقل اليومَ إفتتاح المرحله الاولي من الخـــط الرابع لمترو الانفاق امام الركاب فى شهر مارس المقبل بحسب مسئول"
 
+pub const by_mena = `[{"publisher":"mena"}]`
+
 pub data Newsroom { admin: TestClient, editor: TestClient }
 
 // The agency mena and the papers nile and delta, with no agreements yet.
@@ -56,4 +59,28 @@ pub fn article_json(publisher: Str, text: Str, age: Duration, credits: Str = "[]
 // Returns the article's id.
 pub fn Newsroom.load(self, publisher: Str, text: Str, age: Duration, credits: Str = "[]") -> Text {
   @editor.post("/articles", article_json(publisher, text, age, credits)).text_at("id")
+}
+
+// Terms with no delay and a day's display.
+pub fn granting(words: Int) -> Terms {
+  Terms { excerpt_words: words, article_words: words, delay_seconds: 0, display_seconds: 86_400 }
+}
+
+pub fn Newsroom.grant(self, publisher: Str, agreed: Terms) {
+  expect @admin.put("/publishers/{publisher}/agreement", json.encode(agreed)).status() == 200
+}
+
+pub fn Newsroom.ask(
+  self,
+  article: Str,
+  words: Int,
+  from_word: Int = 0,
+  min_words: Int = 1,
+) -> Reply {
+  body = json.object()
+    .put("article", article)
+    .put("from_word", from_word)
+    .put("words", words)
+    .put("min_words", min_words)
+  @editor.post("/passes", body.finish())
 }

@@ -5,6 +5,8 @@ import server/store
 import ./access
 import ./articles { Article }
 import ./passages
+import ./passes { Pass }
+import ./permissions
 import ./terms { Terms }
 
 // The library's role for the aggregator's admin.
@@ -34,11 +36,25 @@ pub ArticleIndexes is store.Indexes<Text, Article> {
   }
 }
 
+pub data PassIndexes {
+  allowance: store.Index<(Text, Text)>,  // by article and publisher, with the words charged
+}
+
+pub PassIndexes is store.Indexes<Text, Pass> {
+  fn add_keys(edit self, _id: Text, pass: Pass) {
+    :live(excerpt) = pass.status else return
+    for charge in excerpt.charges {
+      @allowance.add_amount((charge.article, charge.publisher), charge.words)
+    }
+  }
+}
+
 pub type State {
   pub roles: store.Table<Text, Role> = store.Table(),  // by account
   pub publishers: store.Table<Text, Publisher> = store.Table(),
   pub agreements: store.Table<Text, Terms> = store.Table(),  // by publisher
   pub articles: store.Table<Text, Article, store.InMemory, ArticleIndexes> = store.Table(),
+  pub passes: store.Table<Text, Pass, store.InMemory, PassIndexes> = store.Table(),
 }
 
 pub State is store.Tables
@@ -55,7 +71,7 @@ pub State is saved_state.Stored {
 
   fn rules(before: State, after: State, edit tx: Tx) {
     // A new table won't compile until it's listed here.
-    State { roles, publishers: _, agreements, articles } = after
+    State { roles, publishers: _, agreements, articles, passes } = after
 
     by_admin = roles.all_changes(before.roles, (_, _, _) => tx.role >= admin_role)
     tx.guard_rule("only the admin gives roles", by_admin)
@@ -69,5 +85,12 @@ pub State is saved_state.Stored {
     are_unedited =
       articles.all_changes(before.articles, (_, was, now) => was is none or now is none)
     tx.guard_rule("a stored article is never edited", are_unedited)
+
+    are_permitted = passes.all_changes(before.passes, (_, _, now) => {
+      not (now?.status is some(:live(excerpt))
+        and not permissions.is_permitted(after, excerpt, tx.now))
+    })
+
+    tx.guard_rule("a live pass is within its agreements", are_permitted)
   }
 }

@@ -1,6 +1,8 @@
 // These tests break each rule in `State.rules` on purpose. The routes never do, so nothing else
 // would notice if a rule were weakened or removed.
 
+import ./passes { Charge, Excerpt }
+import ./spans { Span }
 import ./words
 
 const usual = Terms { excerpt_words: 3, article_words: 5, delay_seconds: 0, display_seconds: 60 }
@@ -17,11 +19,24 @@ fn article(text: Str) -> Article {
   }
 }
 
+fn live(size: Size, publisher: Str = "nile", published_at: Moment = Moment.epoch()) -> Pass {
+  charge = Charge { publisher, article: "a", words: size, published_at }
+  excerpt = Excerpt {
+    article: "a",
+    span: Span { start: 0, end: size },
+    charges: [charge],
+    until: published_at + 60s,
+  }
+
+  Pass.issue(excerpt, 1, Moment.epoch())
+}
+
 fn sample() -> State {
   var state = State {}
   state.publishers.insert("nile", Publisher { name: "النيل", kind: :paper })
   state.agreements.insert("nile", usual)
   state.articles.insert("a", article("ا ب ت ث ج ح خ"))
+  state.passes.insert("p", live(3))
   state.roles.insert("nadia", :publisher("nile"))
   state.roles.insert("mona", :editor)
   state
@@ -58,4 +73,16 @@ test "a stored article is never edited" {
   expect broken_rule("mona", state => state.articles.put("b", article("نص"))) == ""
   expect broken_rule("mona", state => state.articles.put("a", article("نص")))
     == "a stored article is never edited"
+}
+
+test "a live pass is within its agreements" {
+  expect broken_rule("mona", state => state.passes.put("q", live(2))) == ""
+  (id, pass) = each(
+    ("q", live(3)),
+    ("p", live(4)),
+    ("q", live(1, "delta")),
+    ("q", live(1, "nile", Moment.epoch() + 1s)),
+  )
+  expect broken_rule("mona", state => state.passes.put(id, pass))
+    == "a live pass is within its agreements"
 }

@@ -1,0 +1,105 @@
+// Chooses the excerpt that shows the most of some wanted words.
+import ./copies { Portion, Printing }
+import ./limits { Limit }
+import ./passes { Charge, Excerpt }
+import ./permissions
+import ./spans { Span }
+import ./state { State }
+import ./terms { Refusal }
+
+// The words that would be charged to one allowance, if they were shown.
+data Demand { publisher: Text, article: Text, published_at: Moment? = none, spans: List<Span> = [] }
+
+fn demand_on(edit demands: List<Demand>, publisher: Str, article: Str) -> edit Demand {
+  at = demands.find_where(demand => demand.publisher == publisher and demand.article == article)
+    else demands.size
+  if at == demands.size { demands.push(Demand { publisher, article }) }
+  demands[at]
+}
+
+// Every word counts against the carrier's allowance for the source. Another holder's words also
+// count against that holder's allowance, both for the source and for the original. The original's
+// is the one that all the copies share, so a dozen papers don't make a dozen allowances.
+fn demands_of(source: Printing, portions: [Portion]) -> List<Demand> {
+  var demands: List<Demand> = [
+    Demand {
+      publisher: source.publisher,
+      article: source.article,
+      published_at: source.published_at,
+      spans: [source.span],
+    },
+  ]
+
+  for portion in portions {
+    span = portion.span.overlap(source.span) else continue
+    for right in portion.rights {
+      if right.holder == source.publisher { continue }  // Its own article has its own allowance.
+      edit on_original = demand_on(edit demands, right.holder, right.original)
+      on_original.published_at = right.published_at
+      on_original.spans.push(span)
+      if right.original != source.article {
+        demand_on(edit demands, right.holder, source.article).spans.push(span)
+      }
+    }
+  }
+
+  demands
+}
+
+fn refusal(state: State, demand: Demand, now: Moment) -> Refusal? {
+  agreement = state.agreements.get(demand.publisher)
+  if demand.published_at is some(time) { return terms.refusal(agreement, time, now) }
+  if agreement is none { :no_agreement } else { none }
+}
+
+fn room(state: State, demand: Demand, now: Moment) -> Size {
+  if refusal(state, demand, now) is not none { return 0 }
+  agreed = state.agreements.get(demand.publisher) else panic("it would have been refused")
+  left = agreed.article_words - permissions.words_in_use(state, demand.article, demand.publisher)
+  Size.of(min(agreed.excerpt_words, left)) else panic("no allowance is overdrawn")
+}
+
+fn longest_stretch(state: State, source: Printing, demands: [Demand], now: Moment) -> Span {
+  limits.longest(
+    demands.map(demand => Limit { room: room(state, demand, now), spans: demand.spans }),
+    source.span,
+  )
+}
+
+// When the first of these charges stops being covered. One has to have a time, as a carrier's does.
+pub fn runs_out_at(state: State, charges: [Charge]) -> Moment {
+  ends = charges.filter_map(charge => {
+    agreed = state.agreements.get(charge.publisher) else panic("a charge is under an agreement")
+    agreed.closes_at(try charge.published_at)
+  })
+
+  ends.min() else panic("the carrier's charge has a time")
+}
+
+// The most that this article itself may show of its `source.span`.
+fn excerpt_from(state: State, source: Printing, portions: [Portion], now: Moment) -> Excerpt? {
+  demands = demands_of(source, portions)
+  span = longest_stretch(state, source, demands, now)
+  if span.size() == 0 { return none }
+  charges = demands.filter_map(demand => {
+    Demand { publisher, article, published_at, spans } = demand
+    words = limits.words_in(spans, span)
+    if words > 0 { Charge { publisher, article, words, published_at } } else { none }
+  })
+
+  Excerpt { article: source.article, span, until: runs_out_at(state, charges), charges }
+}
+
+// The longest permitted excerpt of a stored article's wanted words, beside those that are live.
+pub fn choose(state: State, article: Str, wanted: Span, now: Moment) -> Excerpt? {
+  found = copies.printings(state, article, wanted)
+  excerpt_from(state, found[0], copies.attribute(found), now)
+}
+
+// What forbids some of these words in this article. If nothing does, only lengths are in the way.
+pub fn obstacle(state: State, article: Str, wanted: Span, now: Moment) -> Refusal? {
+  found = copies.printings(state, article, wanted)
+  demands_of(found[0], copies.attribute(found))
+    .filter_map(demand => refusal(state, demand, now))
+    .first()
+}

@@ -1,0 +1,31 @@
+// Whether a stored pass may be shown. Every route that shows an excerpt asks here.
+import ./passes { Charge, Excerpt, Pass }
+import ./state { State }
+import ./terms
+
+// The words that live passes have charged to a publisher's allowance for an article.
+pub fn words_in_use(state: State, article: Str, publisher: Str) -> Size {
+  state.passes.sum_by(it => it.allowance, (article, publisher))
+}
+
+fn is_covered(state: State, charge: Charge, now: Moment) -> Bool {
+  agreed = state.agreements.get(charge.publisher) else return false
+  if charge.published_at is some(time) and terms.refusal(agreed, time, now) is not none {
+    return false
+  }
+
+  charge.words <= agreed.excerpt_words
+    and words_in_use(state, charge.article, charge.publisher) <= agreed.article_words
+}
+
+// This is for a live pass's excerpt, whose own words are among those in use.
+pub fn is_permitted(state: State, excerpt: Excerpt, now: Moment) -> Bool {
+  excerpt.charges.all(charge => is_covered(state, charge, now))
+}
+
+// What a pass shows now. Its terms are tested again, as its time may have run out since it was
+// saved.
+pub fn on_display(state: State, pass: Pass, now: Moment) -> Excerpt? {
+  :live(excerpt) = pass.status else return none
+  if is_permitted(state, excerpt, now) { excerpt } else { none }
+}

@@ -1,0 +1,146 @@
+// Editors ask for display passes, and sites read what each one shows.
+import error
+import json { Json }
+import server/http { Created, Reply, Request, Response, SignedIn }
+import server/verbs { Verbs }
+import ./articles { Body, locate }
+import ../access
+import ../excerpts
+import ../passes { Event, Excerpt, Pass }
+import ../permissions
+import ../spans { Span }
+import ../state { database, State }
+import ../terms { Refusal }
+
+pub fn add_routes(edit router: http.Router<Text>) {
+  router.write("POST /passes", issue)
+  router.read("GET /passes/:id", show)
+  router.write("DELETE /passes/:id", release)
+}
+
+data Party { id: Text, name: Text }
+
+// `rights_holders` has those, apart from the source, whose permission the excerpt needs.
+data ExcerptView {
+  text: Text,
+  words: Int,
+  until: Moment,
+  source: Party,
+  rights_holders: List<Party>,
+  url: Text,
+  article: Text,
+  span: Span,
+}
+
+data PassView { id: Text, status: Literal, excerpt: ExcerptView?, history: List<Event> }
+PassView is Json { writes_null = true }
+
+fn party(state: State, id: Str) -> Party {
+  Party { id, name: state.publishers.get(id)?.name else panic("publishers aren't removed") }
+}
+
+fn excerpt_view(state: State, excerpt: Excerpt) -> ExcerptView {
+  state.with_article(excerpt.article, article => ExcerptView {
+    text: article.quote(excerpt.span),
+    words: excerpt.span.size(),
+    until: excerpt.until,
+    source: party(state, article.publisher),
+    rights_holders: excerpt.publishers()
+      .filter(id => id != article.publisher)
+      .map(id => party(state, id)),
+    url: article.url,
+    article: excerpt.article,
+    span: excerpt.span,
+  })
+}
+
+fn view(state: State, id: Str, pass: Pass, now: Moment) -> PassView {
+  excerpt = permissions.on_display(state, pass, now).map(shown => excerpt_view(state, shown))
+  status: Literal = if excerpt is none { "ended" } else { "live" }
+  PassView { id, status, excerpt, history: pass.history }
+}
+
+fn show(caller: SignedIn<Text>, request: Request, id: Str) -> PassView {
+  now = Clock.now()
+  database.read(request, state => {
+    access.permit_read(state, caller, :display)
+    view(state, id, error.found(state.passes.get(id)), now)
+  })
+}
+
+const max_words = 1_000
+type Length = Int where 1 <= it <= max_words
+
+// The words are either a `quote`, or as many as `words` from `from_word` on.
+data NewPass is Json {
+  article: Text,
+  quote: Body?,
+  from_word: Size?,
+  words: Length?,
+  min_words: Length = 1,
+}
+
+fn NewPass.wanted(self, state: State) -> Span {
+  wanted = error.found(state.articles.read(@article, article => match (@quote, @from_word, @words) {
+    (some(quote), none, none) => locate(article.words, quote)[0]
+    (none, _, some(size)) => {
+      start = @from_word else 0
+      error.check(
+        start < article.words.size,
+        "from_word is past the article's end",
+        code: "out_of_range",
+      )
+      Span { start, end: min(start + size, article.words.size) }
+    }
+    else => fail error.bad_request(
+      "send either quote, or words and perhaps from_word",
+      code: "bad_selection",
+    )
+  }))
+
+  error.check(
+    @min_words <= wanted.size() <= max_words,
+    "ask for min_words to 1,000 words",
+    code: "out_of_range",
+  )
+  wanted
+}
+
+table not_permitted(refusal: Refusal?) -> error.Error {
+  some(:no_agreement) => error.conflict("a publisher of these words has no agreement in force", code: "no_agreement")
+  some(:too_early)    => error.conflict("a publisher's delay isn't over", code: "too_early")
+  some(:period_over)  => error.conflict("a publisher's display period is over", code: "period_over")
+  none                => error.conflict("the agreed lengths leave too few words", code: "allowance_used")
+}
+
+data Issued is Json { id: Text }
+
+fn issue(caller: SignedIn<Text>, request: Request, new: NewPass) -> Created<PassView> {
+  saved = database.write(request, caller, (state, tx) => {
+    access.permit_change(state, tx, :use_newsroom)
+    wanted = new.wanted(state)
+    chosen = excerpts.choose(state, new.article, wanted, tx.now)
+    if chosen is some(excerpt) and excerpt.span.size() >= new.min_words {
+      id = tx.new_id()
+      state.passes.insert(id, Pass.issue(excerpt, new.min_words, tx.now))
+      return Created(Issued { id }).respond()
+    }
+
+    fail not_permitted(excerpts.obstacle(state, new.article, wanted, tx.now))
+  })
+
+  // A repeated request gets the stored response, which mustn't have words that were since
+  // withdrawn. So that has only the id, and the pass is read as it is now.
+  issued = json.try_decode<Issued>(saved.bytes()?.utf8() else panic("the response is JSON"))
+    else panic("the response has an id")
+  Created(show(caller, request, issued.id))
+}
+
+fn release(caller: SignedIn<Text>, request: Request, id: Str) -> Response {
+  database.write(request, caller, (state, tx) => {
+    access.permit_change(state, tx, :use_newsroom)
+    tx.allow_when_full()
+    if not state.passes.update(id, pass => pass.end(:released, tx.now)) { fail error.not_found() }
+    http.empty(204)
+  })
+}

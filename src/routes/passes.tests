@@ -1,0 +1,115 @@
+import tasks
+import server/scenarios { wait }
+import ../scenes { add_account, by_mena, granting, newsroom, report, respelled, with_server }
+import ../terms { Terms }
+
+with scenarios
+
+test "a quote in any spelling shows the source's own characters" {
+  with_server(() => {
+    desk = newsroom()
+    desk.grant("nile", granting(30))
+    body = json.object()
+      .put("article", desk.load("nile", respelled, 10m))
+      .put("quote", "المرحلة الأولى من الخط")
+    id = desk.editor.post("/passes", body.finish()).text_at("id")
+    site = add_account(desk.admin, "front", `"site"`)
+    expect site.get("/passes/{id}").text_at("excerpt.text") == "المرحله الاولي من الخـــط"
+    expect site.delete("/passes/{id}").status() == 403
+  })
+}
+
+test "an article's live excerpts share its allowance, and a release frees its words" {
+  with_server(() => {
+    desk = newsroom()
+    desk.grant("nile", Terms { ..granting(12), excerpt_words: 8 })
+    article = desk.load("nile", report, 10m)
+    first = desk.ask(article, 10)
+    expect first.int_at("excerpt.words") == 8
+    expect desk.ask(article, 10, min_words: 5).text_at("error") == "allowance_used"
+    expect desk.ask(article, 10, from_word: 15).text_at("excerpt.text") == "شهر مارس المقبل، بحسب"
+    expect desk.ask(article, 1).text_at("error") == "allowance_used"
+
+    for _ in 0..2 {
+      expect desk.editor.delete("/passes/{first.text_at("id")}").status() == 204
+    }
+
+    expect desk.editor.get("/passes/{first.text_at("id")}").json_at("excerpt") == "null"
+    expect desk.ask(article, 10).int_at("excerpt.words") == 8
+  })
+}
+
+test "editors who ask at once can't overdraw an allowance" {
+  with_server(() => {
+    desk = newsroom()
+    desk.grant("nile", granting(12))
+    article = desk.load("nile", report, 10m)
+    replies = simulate(only: [], () => tasks.map_index(4, _ => desk.ask(article, 5)))
+    expect replies
+        .filter(reply => reply.status() == 201)
+        .map(reply => reply.int_at("excerpt.words"))
+        .sorted()
+      == [2, 5, 5]
+  })
+}
+
+test "an agency's passage follows its delay and period, from its first printing, in any paper" {
+  with_server(() => {
+    desk = newsroom()
+    for paper in ["nile", "delta"] { desk.grant(paper, granting(50)) }
+    (nile, delta) = (desk.load("nile", report, 10m, by_mena), desk.load("delta", respelled, 1m))
+    article = each(nile, delta)
+    expect desk.ask(article, 20).text_at("error") == "no_agreement"
+
+    desk.grant("mena", Terms { ..granting(50), delay_seconds: 900, display_seconds: 600 })
+    expect desk.ask(article, 20).text_at("error") == "too_early"
+    wait(5m)
+    pass = desk.ask(article, 20)
+    expect pass.text_at("excerpt.rights_holders.0.id") == "mena"
+    wait(10m)
+    expect desk.editor.get("/passes/{pass.text_at("id")}").json_at("excerpt") == "null"
+    expect desk.ask(article, 20).text_at("error") == "period_over"
+  })
+}
+
+test "all the papers that carry a report share the agency's one allowance" {
+  with_server(() => {
+    desk = newsroom()
+    for paper in ["nile", "delta"] { desk.grant(paper, granting(50)) }
+    desk.grant("mena", granting(10))
+    nile = desk.load("nile", report, 10m, by_mena)
+    delta = desk.load("delta", "{respelled} وعلق خبير على الخطة", 5m)
+    expect desk.ask(nile, 7).int_at("excerpt.words") == 7
+    expect desk.ask(delta, 7, from_word: 10).int_at("excerpt.words") == 3
+
+    // The paper's own words are still there to be had.
+    expect desk.ask(delta, 24).text_at("excerpt.text") == "وعلق خبير على الخطة"
+  })
+}
+
+test "a repeated request shows the pass as it is now" {
+  with_server(() => {
+    desk = newsroom()
+    desk.grant("nile", granting(12))
+    body = json.object().put("article", desk.load("nile", report, 10m)).put("words", 5).finish()
+    editor = desk.editor.with_header("idempotency-key", "k")
+    id = editor.post("/passes", body).text_at("id")
+    _ = desk.editor.delete("/passes/{id}")
+    again = editor.post("/passes", body)
+    expect again.text_at("id") == id and again.json_at("excerpt") == "null"
+  })
+}
+
+test "a request has to name words that the article has" {
+  with_server(() => {
+    desk = newsroom()
+    desk.grant("nile", granting(12))
+    article = desk.load("nile", report, 10m)
+    expect desk.ask("nothing", 5).status() == 404
+    expect desk.ask(article, 5, from_word: 20).text_at("error") == "out_of_range"
+    expect desk.ask(article, 5, from_word: 18, min_words: 3).text_at("error") == "out_of_range"
+    expect desk.editor.post("/passes", json.object().put("article", article).finish())
+        .text_at("error")
+      == "bad_selection"
+  })
+}
