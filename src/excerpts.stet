@@ -91,9 +91,26 @@ fn excerpt_from(state: State, source: Printing, portions: [Portion], now: Moment
 }
 
 // The longest permitted excerpt of a stored article's wanted words, beside those that are live.
+// It's from another article only if that gives more words.
 pub fn choose(state: State, article: Str, wanted: Span, now: Moment) -> Excerpt? {
   found = copies.printings(state, article, wanted)
-  excerpt_from(state, found[0], copies.attribute(found), now)
+  portions = copies.attribute(found)
+  var best = excerpt_from(state, found[0], portions, now)
+  for other in found[1..].sorted_by(each => (-each.span.size(), each.published_at)) {
+    to_beat = best?.span.size() else 0
+    if other.span.size() <= to_beat { break }
+
+    // What's known of these words here rules most copies out, without a search for each.
+    hoped = longest_stretch(state, other, demands_of(other, portions), now)
+    if hoped.size() <= to_beat { continue }
+
+    // A copy may share the words with articles that this one doesn't, so it's attributed afresh.
+    there = copies.printings(state, other.article, hoped.moved_by(other.offset))
+    excerpt = excerpt_from(state, there[0], copies.attribute(there), now) else continue
+    if excerpt.span.size() > to_beat { best = excerpt }
+  }
+
+  best
 }
 
 // What forbids some of these words in this article. If nothing does, only lengths are in the way.

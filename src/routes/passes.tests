@@ -113,3 +113,29 @@ test "a request has to name words that the article has" {
       == "bad_selection"
   })
 }
+
+test "words that one paper can't give come from another that carried the report" {
+  with_server(() => {
+    desk = newsroom()
+    for publisher in ["mena", "delta"] { desk.grant(publisher, granting(50)) }
+    nile = desk.load("nile", "القاهرة - {report}", 10m, by_mena)
+    _ = desk.load("delta", respelled, 5m)
+    pass = desk.ask(nile, 4)
+    expect pass.text_at("excerpt.source.id") == "delta"
+    expect pass.text_at("excerpt.text") == "اَعْلَنَتْ وزاره النقل"
+
+    // The article that was asked for wins a tie, and loses to a longer excerpt.
+    desk.grant("nile", granting(5))
+    expect desk.ask(nile, 8).text_at("excerpt.source.id") == "delta"
+    expect desk.ask(nile, 6).text_at("excerpt.source.id") == "nile"
+  })
+}
+
+test "copying a paper's own story doesn't make it free to quote" {
+  with_server(() => {
+    desk = newsroom()
+    desk.grant("delta", granting(50))
+    (nile, delta) = (desk.load("nile", report, 10m), desk.load("delta", respelled, 5m))
+    expect desk.ask(each(nile, delta), 10).text_at("error") == "no_agreement"
+  })
+}
