@@ -9,6 +9,7 @@ import server/config
 import server/http
 import server/members
 import server/saved_state
+import ./reviews
 import ./routes/accounts
 import ./routes/articles
 import ./routes/passes
@@ -20,6 +21,7 @@ fn add_routes(edit router: http.Router<Text>) {
   publishers.add_routes(edit router)
   articles.add_routes(edit router)
   passes.add_routes(edit router)
+  reviews.run_in_background(edit router)
   router.health("/healthz", () => true)
 }
 

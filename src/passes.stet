@@ -13,9 +13,15 @@ pub fn Excerpt.publishers(self) -> List<Text> {
   Set.of(@charges.map(charge => charge.publisher)).keys()
 }
 
-pub type Status = live(Excerpt) | ended
-pub type Cause = requested | released
-pub type Change = issued | ended
+pub type Cause = requested | released | agreement_changed | time_ran_out
+
+// The words that a pass was showing until it was taken down.
+pub data Review { article: Text, span: Span, cause: Cause, since: Moment }
+
+// A pass that's under review shows nothing, and uses no allowance.
+pub type Status = live(Excerpt) | under_review(Review) | ended
+
+pub type Change = issued | shortened | replaced | ended
 
 // `article` and `span` are what the pass showed afterward, or for its end, last showed.
 pub data Event { at: Moment, change: Change, cause: Cause, article: Text, span: Span }
@@ -24,27 +30,45 @@ pub data Event { at: Moment, change: Change, cause: Cause, article: Text, span: 
 pub data Pass { min_words: Size, status: Status, history: List<Event> } where min_words >= 1
 
 pub fn Pass.issue(take excerpt: Excerpt, min_words: Size, now: Moment) -> Pass {
-  issued = Event {
-    at: now,
-    change: :issued,
-    cause: :requested,
-    article: excerpt.article,
-    span: excerpt.span,
+  Excerpt { article, span, .. } = excerpt
+  issued = Event { at: now, change: :issued, cause: :requested, article, span }
+  Pass { min_words, status: :live(excerpt), history: [issued] }
+}
+
+// The article and the words that it shows, or was showing before its review.
+pub fn Pass.place(self) -> (Text, Span)? {
+  match @status {
+    :live(excerpt) => (excerpt.article, excerpt.span)
+    :under_review(review) => (review.article, review.span)
+    :ended => none
+  }
+}
+
+// Does nothing unless it's live.
+pub fn Pass.take_down(edit self, cause: Cause, now: Moment) {
+  :live(excerpt) = @status else return
+  @status =
+    :under_review(Review { article: excerpt.article, span: excerpt.span, cause, since: now })
+}
+
+// Ends a review with the best excerpt that it found.
+pub fn Pass.settle(edit self, take found: Excerpt?, now: Moment) {
+  :under_review(review) = @status else panic("only a pass that's under review is settled")
+  excerpt = found else return @end(review.cause, now)
+  if excerpt.span.size() < @min_words { return @end(review.cause, now) }
+
+  Excerpt { article, span, .. } = excerpt
+  if (article, span) != (review.article, review.span) {
+    change: Change = if article == review.article { :shortened } else { :replaced }
+    @history.push(Event { at: now, change, cause: review.cause, article, span })
   }
 
-  Pass { min_words, status: :live(excerpt), history: [issued] }
+  @status = :live(excerpt)
 }
 
 // Does nothing if it has already ended.
 pub fn Pass.end(edit self, cause: Cause, now: Moment) {
-  :live(excerpt) = @status else return
-  @history.push(Event {
-    at: now,
-    change: :ended,
-    cause,
-    article: excerpt.article,
-    span: excerpt.span,
-  })
-
+  (article, span) = @place() else return
+  @history.push(Event { at: now, change: :ended, cause, article, span })
   @status = :ended
 }

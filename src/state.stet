@@ -7,7 +7,9 @@ import ./articles { Article }
 import ./passages
 import ./passes { Pass }
 import ./permissions
+import ./spans { Span }
 import ./terms { Terms }
+import ./words { Word }
 
 // The library's role for the aggregator's admin.
 pub const admin_role = 1
@@ -38,13 +40,27 @@ pub ArticleIndexes is store.Indexes<Text, Article> {
 
 pub data PassIndexes {
   allowance: store.Index<(Text, Text)>,  // by article and publisher, with the words charged
+  publisher: store.Index<Text>,  // live passes, by each publisher whose agreement they rely on
+  taken_down: store.Index<Moment>,
+  due: store.Due,  // for a review
 }
 
 pub PassIndexes is store.Indexes<Text, Pass> {
   fn add_keys(edit self, _id: Text, pass: Pass) {
-    :live(excerpt) = pass.status else return
-    for charge in excerpt.charges {
-      @allowance.add_amount((charge.article, charge.publisher), charge.words)
+    match pass.status {
+      :live(excerpt) => {
+        for charge in excerpt.charges {
+          @allowance.add_amount((charge.article, charge.publisher), charge.words)
+        }
+
+        for publisher in excerpt.publishers() { @publisher.add(publisher) }
+        @due.add(excerpt.until)
+      }
+      :under_review(review) => {
+        @taken_down.add(review.since)
+        @due.add(review.since)
+      }
+      :ended => {}
     }
   }
 }
@@ -86,11 +102,38 @@ pub State is saved_state.Stored {
       articles.all_changes(before.articles, (_, was, now) => was is none or now is none)
     tx.guard_rule("a stored article is never edited", are_unedited)
 
-    are_permitted = passes.all_changes(before.passes, (_, _, now) => {
-      not (now?.status is some(:live(excerpt))
-        and not permissions.is_permitted(after, excerpt, tx.now))
-    })
+    are_permitted = passes.all_changes(before.passes, (_, _, now) => after.permits(now, tx.now))
+      and agreements.all_changes(before.agreements, (id, _, _) => {
+        passes
+          .all_with_key(it => it.publisher, id)
+          .keys()
+          .all(pass => after.permits(passes.get(pass), tx.now))
+      })
 
     tx.guard_rule("a live pass is within its agreements", are_permitted)
+
+    only_narrow = passes.all_changes(before.passes, (_, was, now) => {
+      later = now else return false
+      earlier = was else return true
+      after.keeps_to_its_words(earlier, later)
+    })
+
+    tx.guard_rule("a pass shows only words that it was issued for", only_narrow)
   }
+}
+
+fn State.permits(self, pass: Pass?, now: Moment) -> Bool {
+  some(:live(excerpt)) = pass?.status else return true
+  permissions.is_permitted(self, excerpt, now)
+}
+
+fn State.keeps_to_its_words(self, earlier: Pass, later: Pass) -> Bool {
+  (article, span) = later.place() else return true
+  (earlier_article, earlier_span) = earlier.place() else return false
+  if (article, span) == (earlier_article, earlier_span) { return true }
+  not words.find_all(@words_at(earlier_article, earlier_span), @words_at(article, span)).is_empty()
+}
+
+fn State.words_at(self, id: Str, span: Span) -> List<Word> {
+  @with_article(id, article => copy article.words[span.start..span.end])
 }

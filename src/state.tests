@@ -2,8 +2,6 @@
 // would notice if a rule were weakened or removed.
 
 import ./passes { Charge, Excerpt }
-import ./spans { Span }
-import ./words
 
 const usual = Terms { excerpt_words: 3, article_words: 5, delay_seconds: 0, display_seconds: 60 }
 
@@ -85,4 +83,27 @@ test "a live pass is within its agreements" {
   )
   expect broken_rule("mona", state => state.passes.put(id, pass))
     == "a live pass is within its agreements"
+}
+
+test "an agreement can't narrow and leave its passes as they are" {
+  rule = "a live pass is within its agreements"
+  expect broken_rule("nadia", state => state.agreements.remove("nile")) == rule
+  expect broken_rule("nadia", state => state.agreements.put("nile", Terms {
+    ..usual,
+    excerpt_words: 2,
+  })) == rule
+}
+
+test "a pass shows only words that it was issued for" {
+  var elsewhere = live(2)
+  elsewhere.status = :under_review(passes.Review {
+    article: "a",
+    span: Span { start: 2, end: 4 },
+    cause: :time_ran_out,
+    since: Moment.epoch(),
+  })
+
+  expect broken_rule("", state => state.passes.put("p", live(2))) == ""
+  expect broken_rule("", state => state.passes.put("p", elsewhere))
+    == "a pass shows only words that it was issued for"
 }

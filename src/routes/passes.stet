@@ -8,6 +8,7 @@ import ../access
 import ../excerpts
 import ../passes { Event, Excerpt, Pass }
 import ../permissions
+import ../reviews
 import ../spans { Span }
 import ../state { database, State }
 import ../terms { Refusal }
@@ -32,7 +33,9 @@ data ExcerptView {
   span: Span,
 }
 
-data PassView { id: Text, status: Literal, excerpt: ExcerptView?, history: List<Event> }
+type Standing = live | under_review | ended
+
+data PassView { id: Text, status: Standing, excerpt: ExcerptView?, history: List<Event> }
 PassView is Json { writes_null = true }
 
 fn party(state: State, id: Str) -> Party {
@@ -56,7 +59,14 @@ fn excerpt_view(state: State, excerpt: Excerpt) -> ExcerptView {
 
 fn view(state: State, id: Str, pass: Pass, now: Moment) -> PassView {
   excerpt = permissions.on_display(state, pass, now).map(shown => excerpt_view(state, shown))
-  status: Literal = if excerpt is none { "ended" } else { "live" }
+  status: Standing = if excerpt is not none {
+    :live
+  } else if pass.status is :ended {
+    :ended
+  } else {
+    :under_review
+  }
+
   PassView { id, status, excerpt, history: pass.history }
 }
 
@@ -116,9 +126,19 @@ table not_permitted(refusal: Refusal?) -> error.Error {
 data Issued is Json { id: Text }
 
 fn issue(caller: SignedIn<Text>, request: Request, new: NewPass) -> Created<PassView> {
+  reviews.wait_briefly()
   saved = database.write(request, caller, (state, tx) => {
     access.permit_change(state, tx, :use_newsroom)
     wanted = new.wanted(state)
+
+    // Passes that were taken down have first call on the words that they freed.
+    if reviews.are_under_way(state, tx.now) {
+      fail error.with_retry_after(
+        error.unavailable("passes are under review", code: "reviewing"),
+        1s,
+      )
+    }
+
     chosen = excerpts.choose(state, new.article, wanted, tx.now)
     if chosen is some(excerpt) and excerpt.span.size() >= new.min_words {
       id = tx.new_id()

@@ -5,6 +5,7 @@ import server/http { Created, Reply, Request, Response, SignedIn, Staff }
 import server/verbs { Verbs }
 import ./paging { Paging }
 import ../access
+import ../reviews
 import ../state { database, Kind, Name, Publisher, PublisherId, State }
 import ../terms { Terms }
 
@@ -68,16 +69,14 @@ fn withdraw(caller: SignedIn<Text>, request: Request, id: Str) -> Response {
 }
 
 fn set_agreement(caller: SignedIn<Text>, request: Request, id: Str, agreement: Terms?) -> Response {
-  database.write(request, caller, (state, tx) => {
+  response = database.write(request, caller, (state, tx) => {
     access.permit_change(state, tx, :set_agreement(id))
     publisher = error.found(state.publishers.get(id))
     tx.allow_when_full()  // A publisher has to be able to withdraw even then.
-    if agreement is some(terms) {
-      state.agreements.put(id, terms)
-    } else {
-      state.agreements.remove(id)
-    }
-
+    reviews.set_agreement(edit state, id, agreement, tx.now)
     http.json_of(200, view(state, id, publisher))
   })
+
+  reviews.wait_briefly()  // so that the replacements are usually there by the time of the response
+  response
 }

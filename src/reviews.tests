@@ -1,0 +1,130 @@
+import server/scenarios { Reply, kill, start, wait }
+import ./scenes { Newsroom, by_mena, granting, newsroom, report, respelled, with_server }
+
+with scenarios
+
+fn Newsroom.latest(self, issued: Reply) -> Reply { @editor.get("/passes/{issued.text_at("id")}") }
+
+fn Newsroom.withdraw(self, publisher: Str) {
+  expect @admin.delete("/publishers/{publisher}/agreement").status() == 200
+}
+
+fn last_event(pass: Reply) -> Text {
+  last = pass.int_at("history.size") - 1
+  "{pass.text_at("history.{last}.change")}: {pass.text_at("history.{last}.cause")}"
+}
+
+// Both papers carry the agency's report. Returns nile's copy.
+fn Newsroom.syndicate(self) -> Text {
+  for publisher in ["mena", "nile", "delta"] { @grant(publisher, granting(30)) }
+  _ = @load("delta", respelled, 5m)
+  @load("nile", report, 10m, by_mena)
+}
+
+test "when a paper withdraws, the same words come from another, in that one's spelling" {
+  with_server(() => {
+    desk = newsroom()
+    pass = desk.ask(desk.syndicate(), 4)
+    expect pass.text_at("excerpt.text") == "أعلنت وزارة النقل اليوم"
+
+    desk.withdraw("nile")
+    replaced = desk.latest(pass)
+    expect replaced.text_at("excerpt.text") == "اَعْلَنَتْ وزاره النقل اليومَ"
+    expect replaced.text_at("excerpt.source.id") == "delta"
+    expect last_event(replaced) == "replaced: agreement_changed"
+  })
+}
+
+test "when the agency withdraws, no paper's copy will do, and the pass ends for good" {
+  with_server(() => {
+    desk = newsroom()
+    pass = desk.ask(desk.syndicate(), 4)
+    desk.withdraw("mena")
+    desk.grant("mena", granting(30))
+    ended = desk.latest(pass)
+    expect ended.text_at("status") == "ended" and ended.json_at("excerpt") == "null"
+    expect last_event(ended) == "ended: agreement_changed"
+  })
+}
+
+test "when an allowance shrinks, the newest passes give way" {
+  with_server(() => {
+    desk = newsroom()
+    article = desk.syndicate()
+    passes = [10, 10, 10].map(words => desk.ask(article, words))
+    desk.grant("mena", granting(13))
+    expect passes.map(pass => last_event(desk.latest(pass)))
+      == ["issued: requested", "shortened: agreement_changed", "ended: agreement_changed"]
+    expect desk.latest(passes[1]).text_at("excerpt.text") == "أعلنت وزارة النقل"
+  })
+}
+
+test "a pass ends rather than fall below its min_words" {
+  with_server(() => {
+    desk = newsroom()
+    pass = desk.ask(desk.syndicate(), 10, min_words: 8)
+    desk.grant("mena", granting(8))
+    expect desk.latest(pass).int_at("excerpt.words") == 8
+    desk.grant("mena", granting(7))
+    expect desk.latest(pass).text_at("status") == "ended"
+  })
+}
+
+test "a pass outlives one paper's period, but not the agency's end date, even across a restart" {
+  with_server(() => {
+    desk = newsroom()
+    pass = desk.ask(desk.syndicate(), 4)
+    desk.grant("nile", Terms { ..granting(30), display_seconds: 3_600 })
+    end = Clock.now() + 3h
+    desk.grant("mena", Terms { ..granting(30), ends_at: end })
+    wait(49m)
+    expect desk.latest(pass).text_at("excerpt.source.id") == "nile"
+    wait(2m)
+    expect last_event(desk.latest(pass)) == "replaced: time_ran_out"
+    expect desk.latest(pass).text_at("excerpt.until") == "{end}"
+
+    kill()
+    wait(3h)
+    start([])
+    expect desk.latest(pass).json_at("excerpt") == "null"
+    wait(1s)
+    expect last_event(desk.latest(pass)) == "ended: time_ran_out"
+  })
+}
+
+test "a longer period keeps a pass going" {
+  with_server(() => {
+    desk = newsroom()
+    desk.grant("nile", Terms { ..granting(30), display_seconds: 3_600 })
+    pass = desk.ask(desk.load("nile", report, 10m), 4)
+    desk.grant("nile", granting(30))
+    wait(2h)
+    expect desk.latest(pass).text_at("status") == "live"
+  })
+}
+
+test "a new pass can't take the words of one that's being shortened" {
+  with_server(() => {
+    desk = newsroom()
+    article = desk.syndicate()
+    pass = desk.ask(article, 20)
+    _ = simulate(only: [], () => tasks.map_index(3, i => {
+      if i == 0 { desk.grant("mena", granting(8)) } else { _ = desk.ask(article, 5) }
+    }))
+
+    expect desk.latest(pass).int_at("excerpt.words") == 8
+  })
+}
+
+test "whatever fails, a withdrawal that was acknowledged holds, and the pass is replaced" {
+  with_server(() => {
+    desk = newsroom()
+    pass = desk.ask(desk.syndicate(), 4)
+    reply = simulate(() => desk.admin.delete("/publishers/nile/agreement"))
+    wait(2m)
+    is_withdrawn = desk.editor.get("/publishers/nile").json_at("agreement") == "null"
+    if reply.end is :status(200) { expect is_withdrawn }
+    expect desk.latest(pass).text_at("excerpt.source.id")
+      == if is_withdrawn { "delta" } else { "nile" }
+  })
+}
