@@ -13,7 +13,13 @@ pub fn Excerpt.publishers(self) -> List<Text> {
   Set.of(@charges.map(charge => charge.publisher)).keys()
 }
 
-pub type Cause = requested | released | agreement_changed | time_ran_out
+pub type Cause =
+  | requested
+  | released
+  | agreement_changed
+  | time_ran_out
+  | article_loaded
+  | article_removed
 
 // The words that a pass was showing until it was taken down.
 pub data Review { article: Text, span: Span, cause: Cause, since: Moment }

@@ -128,3 +128,60 @@ test "whatever fails, a withdrawal that was acknowledged holds, and the pass is 
       == if is_withdrawn { "delta" } else { "nile" }
   })
 }
+
+test "a credit that's loaded later puts live passes under the agency's terms" {
+  with_server(() => {
+    desk = newsroom()
+    desk.grant("nile", granting(50))
+    desk.grant("mena", granting(6))
+    article = desk.load("nile", "{report} وعلق خبير على الخطة", 10m)
+    (agency_words, own_words) = (desk.ask(article, 15), desk.ask(article, 4, from_word: 20))
+
+    _ = desk.load("delta", respelled, 5m)
+    expect last_event(desk.latest(agency_words)) == "issued: requested"
+
+    _ = desk.load("mena", report, 15m)
+    expect desk.latest(agency_words).int_at("excerpt.words") == 6
+    expect last_event(desk.latest(agency_words)) == "shortened: article_loaded"
+    expect last_event(desk.latest(own_words)) == "issued: requested"
+  })
+}
+
+test "an earlier printing by a paper with no agreement ends the pass" {
+  with_server(() => {
+    desk = newsroom()
+    desk.grant("nile", granting(50))
+    pass = desk.ask(desk.load("nile", report, 10m), 5)
+    _ = desk.load("delta", respelled, 11m)
+    expect last_event(desk.latest(pass)) == "ended: article_loaded"
+  })
+}
+
+test "passes that one change has no time for are reviewed in the background" {
+  with_server(() => {
+    desk = newsroom()
+    desk.grant("nile", granting(100))
+    article = desk.load("nile", report, 10m)
+    passes = List.filled_by(max_reviews_in_a_change + 3, _ => desk.ask(article, 1))
+    desk.grant("mena", granting(max_reviews_in_a_change + 2))
+    _ = desk.load("mena", report, 15m)
+    wait(1s)
+    expect passes.last_items(3).map(pass => desk.latest(pass).text_at("status"))
+      == ["live", "live", "ended"]
+  })
+}
+
+test "removing an article ends its passes, and takes its credit off the copies" {
+  with_server(() => {
+    desk = newsroom()
+    for publisher in ["mena", "nile", "delta"] { desk.grant(publisher, granting(30)) }
+    (nile, delta) = (desk.load("nile", report, 5m, by_mena), desk.load("delta", respelled, 10m))
+    (own, other) = (desk.ask(nile, 5), desk.ask(delta, 5))
+    expect other.int_at("excerpt.rights_holders.size") == 1
+
+    expect desk.editor.delete("/articles/{nile}").status() == 204
+    expect desk.editor.delete("/articles/{nile}").status() == 404
+    expect last_event(desk.latest(own)) == "ended: article_removed"
+    expect desk.latest(other).int_at("excerpt.rights_holders.size") == 0
+  })
+}

@@ -41,12 +41,14 @@ pub ArticleIndexes is store.Indexes<Text, Article> {
 pub data PassIndexes {
   allowance: store.Index<(Text, Text)>,  // by article and publisher, with the words charged
   publisher: store.Index<Text>,  // live passes, by each publisher whose agreement they rely on
+  source: store.Index<Text>,  // passes that haven't ended, by article
   taken_down: store.Index<Moment>,
   due: store.Due,  // for a review
 }
 
 pub PassIndexes is store.Indexes<Text, Pass> {
   fn add_keys(edit self, _id: Text, pass: Pass) {
+    if pass.place() is some((article, _)) { @source.add(article) }
     match pass.status {
       :live(excerpt) => {
         for charge in excerpt.charges {
@@ -101,6 +103,12 @@ pub State is saved_state.Stored {
     are_unedited =
       articles.all_changes(before.articles, (_, was, now) => was is none or now is none)
     tx.guard_rule("a stored article is never edited", are_unedited)
+
+    have_sources = articles.all_changes(before.articles, (id, _, now) => {
+      now is not none or passes.count_by(it => it.source, id) == 0
+    })
+
+    tx.guard_rule("an article stays until its passes have ended", have_sources)
 
     are_permitted = passes.all_changes(before.passes, (_, _, now) => after.permits(now, tx.now))
       and agreements.all_changes(before.agreements, (id, _, _) => {

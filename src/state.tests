@@ -107,3 +107,8 @@ test "a pass shows only words that it was issued for" {
   expect broken_rule("", state => state.passes.put("p", elsewhere))
     == "a pass shows only words that it was issued for"
 }
+
+test "an article stays until its passes have ended" {
+  expect broken_rule("mona", state => state.articles.remove("a"))
+    == "an article stays until its passes have ended"
+}

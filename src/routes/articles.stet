@@ -9,6 +9,7 @@ import ../access
 import ../articles { Article, Credit }
 import ../attribution { Right }
 import ../copies
+import ../reviews
 import ../spans { Span }
 import ../state { database, Name, PublisherId }
 import ../words { Word }
@@ -21,6 +22,7 @@ pub fn add_routes(edit router: http.Router<Text>) {
   router.read("GET /articles", list)
   router.read("GET /articles/:id", show)
   router.read("GET /articles/:id/attribution", show_attribution)
+  router.write("DELETE /articles/:id", remove)
 }
 
 pub type Body = Text where 1 <= it.size <= 200_000
@@ -110,8 +112,18 @@ fn load(caller: SignedIn<Text>, request: Request, new: NewArticle) -> Response {
       fail error.conflict("an article with that url is already loaded", code: "already_loaded")
     }
 
-    state.articles.insert(id, article)
+    reviews.add_article(edit state, id, article, tx.now)
     Created(summary(id, article)).respond()
+  })
+}
+
+fn remove(caller: SignedIn<Text>, request: Request, id: Str) -> Response {
+  database.write(request, caller, (state, tx) => {
+    access.permit_change(state, tx, :use_newsroom)
+    if not state.articles.has(id) { fail error.not_found() }
+    tx.allow_when_full()
+    reviews.remove_article(edit state, id, tx.now)
+    http.empty(204)
   })
 }
 
