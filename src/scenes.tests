@@ -52,7 +52,7 @@ pub fn article_json(publisher: Str, text: Str, age: Duration, credits: Str = "[]
     .put("url", "https://{publisher}.example/{published_at.micros()}")
     .put("published_at", "{published_at}")
     .put("text", text)
-    .put("credits", json.decode<json.RawJson>(credits))
+    .put("credits", json.try_decode<json.RawJson>(credits) else panic("credits are JSON"))
     .finish()
 }
 

@@ -4,6 +4,7 @@ import json { Json }
 import server/http { Created, Reply, Request, Response, SignedIn }
 import server/verbs { Verbs }
 import ./articles { Body, locate }
+import ./paging { Paging }
 import ../access
 import ../excerpts
 import ../passes { Event, Excerpt, Pass }
@@ -15,6 +16,8 @@ import ../terms { Refusal }
 
 pub fn add_routes(edit router: http.Router<Text>) {
   router.write("POST /passes", issue)
+  router.read("GET /passes", list)
+  router.read("GET /publishers/:id/passes", list_relying_on)
   router.read("GET /passes/:id", show)
   router.write("DELETE /passes/:id", release)
 }
@@ -75,6 +78,32 @@ fn show(caller: SignedIn<Text>, request: Request, id: Str) -> PassView {
   database.read(request, state => {
     access.permit_read(state, caller, :display)
     view(state, id, error.found(state.passes.get(id)), now)
+  })
+}
+
+data PassList { passes: List<PassView>, next: Text? }
+PassList is Json { writes_null = true }
+
+fn list(caller: SignedIn<Text>, request: Request, paging: Paging) -> PassList {
+  now = Clock.now()
+  database.read(request, state => {
+    access.permit_read(state, caller, :use_newsroom)
+    page = state.passes.all()
+      .reversed()
+      .page(paging.from, paging.limit, (id, pass) => view(state, id, pass, now))
+    PassList { passes: page.items, next: page.next }
+  })
+}
+
+// The live passes that need this publisher's permission, whichever paper they're from.
+fn list_relying_on(caller: SignedIn<Text>, request: Request, id: Str, paging: Paging) -> PassList {
+  now = Clock.now()
+  database.read(request, state => {
+    access.permit_read(state, caller, :see_publisher(id))
+    if not state.publishers.has(id) { fail error.not_found() }
+    rows = state.passes.all_with_key(it => it.publisher, id).reversed()
+    page = rows.page(paging.from, paging.limit, (pass_id, pass) => view(state, pass_id, pass, now))
+    PassList { passes: page.items, next: page.next }
   })
 }
 

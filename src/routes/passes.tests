@@ -139,3 +139,28 @@ test "copying a paper's own story doesn't make it free to quote" {
     expect desk.ask(each(nile, delta), 10).text_at("error") == "no_agreement"
   })
 }
+
+test "an agency sees the live passes on its words, and editors see every pass" {
+  with_server(() => {
+    desk = newsroom()
+    for publisher in ["mena", "nile"] { desk.grant(publisher, granting(50)) }
+    article = desk.load(
+      "nile",
+      "{report} وعلق خبير على الخطة",
+      10m,
+      `[{"publisher":"mena","quote":"وزارة النقل"}]`,
+    )
+    (credited, own) =
+      (desk.ask(article, 4).text_at("id"), desk.ask(article, 4, from_word: 20).text_at("id"))
+    agency = add_account(desk.admin, "magdi", `{"publisher":"mena"}`)
+    seen = agency.get("/publishers/mena/passes")
+    expect seen.int_at("passes.size") == 1 and seen.text_at("passes.0.id") == credited
+    expect agency.get("/publishers/nile/passes").status() == 403
+    expect agency.get("/passes").status() == 403
+
+    first = desk.editor.get("/passes?limit=1")
+    expect first.text_at("passes.0.id") == own
+    expect desk.editor.get("/passes?from={first.text_at("next")}").text_at("passes.0.id")
+      == credited
+  })
+}

@@ -1,0 +1,63 @@
+// These tests find every route by themselves, including any that's added later.
+import json
+import server/access_test { Customer }
+import server/request_search
+import server/scenarios
+import ./scenes {
+  Newsroom, add_account, add_publisher, by_mena, granting, report, respelled, signed_in,
+  with_server,
+}
+
+// Two set-ups run on one server, and would share an allowance if they shared a passage.
+fn own_version(text: Str, name: Str) -> Text { text.replace("الرابع", name).replace("مارس", name) }
+
+// Everyone works for one aggregator, so what these tests tell apart is roles.
+fn set_up_roles(name: Str) -> Customer {
+  admin = signed_in("admin")
+  (agency, first, second) = ("{name}-wire", "{name}-first", "{name}-second")
+  add_publisher(admin, agency, "agency")
+  for paper in [first, second] { add_publisher(admin, paper, "paper") }
+  desk = Newsroom { admin, editor: add_account(admin, "{name}-editor", `"editor"`) }
+  site = add_account(admin, "{name}-site", `"site"`)
+  publisher = add_account(admin, "{name}-publisher", "\{\"publisher\":\"{first}\"}")
+
+  for id in [agency, first, second] { desk.grant(id, granting(12)) }
+  article = desk.load(first, own_version(report, name), 10m, by_mena.replace("mena", agency))
+  _ = desk.load(
+    second,
+    own_version(respelled, name),
+    5m,
+    `[{"publisher":"ID","quote":"وزارة النقل"}]`.replace("ID", agency),
+  )
+  _ = desk.editor.post(
+    "/passes",
+    json.object().put("article", article).put("quote", "النقل اليوم").finish(),
+  )
+  for words in [3, 5] { _ = desk.ask(article, words) }
+  desk.grant(first, granting(6))
+  passwords =
+    json.object().put("old_password", "{name}-spare password").put("new_password", "a better one")
+  _ = add_account(admin, "{name}-spare", `"site"`).put("/me/password", passwords.finish())
+
+  Customer {
+    people: [admin, desk.editor, publisher, site],
+    refused: [
+      (desk.editor, "GET POST DELETE /accounts/*"),
+      (desk.editor, "POST PUT DELETE /publishers/*"),
+      (publisher, "/* except /publishers/:id/* /login /logout /me/* /healthz"),
+      (site, "/* except /passes/:id /login /logout /me/* /healthz"),
+      (site, "DELETE /passes/:id"),
+    ],
+  }
+}
+
+test "each route refuses strangers and the roles that it isn't for" with scenarios {
+  set_time_limit(5m)
+  access_test.run(with_server, set_up_roles, [:shared("/*")])
+}
+
+test "no sequence of requests breaks a rule or gets a 500" (seed: request_search.Seed)
+    with scenarios {
+  set_time_limit(5m)
+  request_search.run(with_server, seed, set_up_roles)
+}
