@@ -7,38 +7,49 @@ import ./spans { Span }
 import ./state { State }
 import ./terms { Refusal }
 
-// The words that would be charged to one allowance, if they were shown.
-data Demand { publisher: Text, article: Text, published_at: Moment? = none, spans: List<Span> = [] }
+// What showing some words would ask of a publisher, for one article. The words in `charged` count
+// against its allowance. The publisher's delay and period for those in `timed` run from this
+// article's time, and for the others from another's.
+data Demand {
+  publisher: Text,
+  article: Text,
+  published_at: Moment,
+  charged: List<Span> = [],
+  timed: List<Span> = [],
+}
 
-fn demand_on(edit demands: List<Demand>, publisher: Str, article: Str) -> edit Demand {
+fn demand_on(
+  edit demands: List<Demand>,
+  publisher: Str,
+  article: Str,
+  published_at: Moment,
+) -> edit Demand {
   at = demands.find_where(demand => demand.publisher == publisher and demand.article == article)
     else demands.size
-  if at == demands.size { demands.push(Demand { publisher, article }) }
+  if at == demands.size { demands.push(Demand { publisher, article, published_at }) }
   demands[at]
+}
+
+fn Demand.add_timed(edit self, span: Span) {
+  @charged.push(span)
+  @timed.push(span)
 }
 
 // Every word counts against the carrier's allowance for the source. Another holder's words also
 // count against that holder's allowance, both for the source and for the original. The original's
 // is the one that all the copies share, so a dozen papers don't make a dozen allowances.
 fn demands_of(source: Printing, portions: [Portion]) -> List<Demand> {
-  var demands: List<Demand> = [
-    Demand {
-      publisher: source.publisher,
-      article: source.article,
-      published_at: source.published_at,
-      spans: [source.span],
-    },
-  ]
-
+  var demands = List<Demand>()
+  demand_on(edit demands, source.publisher, source.article, source.published_at)
+    .add_timed(source.span)
   for portion in portions {
     span = portion.span.overlap(source.span) else continue
     for right in portion.rights {
       if right.holder == source.publisher { continue }  // Its own article has its own allowance.
-      edit on_original = demand_on(edit demands, right.holder, right.original)
-      on_original.published_at = right.published_at
-      on_original.spans.push(span)
+      demand_on(edit demands, right.holder, right.original, right.published_at).add_timed(span)
       if right.original != source.article {
-        demand_on(edit demands, right.holder, source.article).spans.push(span)
+        demand_on(edit demands, right.holder, source.article, source.published_at).charged
+          .push(span)
       }
     }
   }
@@ -46,24 +57,26 @@ fn demands_of(source: Printing, portions: [Portion]) -> List<Demand> {
   demands
 }
 
+// Why the demand's timed words can't be shown now.
 fn refusal(state: State, demand: Demand, now: Moment) -> Refusal? {
-  agreement = state.agreements.get(demand.publisher)
-  if demand.published_at is some(time) { return terms.refusal(agreement, time, now) }
-  if agreement is none { :no_agreement } else { none }
+  if demand.timed.is_empty() { return none }
+  terms.refusal(state.agreements.get(demand.publisher), demand.published_at, now)
 }
 
-fn room(state: State, demand: Demand, now: Moment) -> Size {
-  if refusal(state, demand, now) is not none { return 0 }
-  agreed = state.agreements.get(demand.publisher) else panic("it would have been refused")
+fn room(state: State, demand: Demand) -> Size {
+  agreed = state.agreements.get(demand.publisher) else return 0
   left = agreed.article_words - permissions.words_in_use(state, demand.article, demand.publisher)
   Size.of(min(agreed.excerpt_words, left)) else panic("no allowance is overdrawn")
 }
 
 fn longest_stretch(state: State, source: Printing, demands: [Demand], now: Moment) -> Span {
-  limits.longest(
-    demands.map(demand => Limit { room: room(state, demand, now), spans: demand.spans }),
-    source.span,
-  )
+  var all = List<Limit>()
+  for demand in demands {
+    if refusal(state, demand, now) is not none { all.push(Limit { room: 0, spans: demand.timed }) }
+    all.push(Limit { room: room(state, demand), spans: demand.charged })
+  }
+
+  limits.longest(all, source.span)
 }
 
 // When the first of these charges stops being covered. One has to have a time, as a carrier's does.
@@ -82,8 +95,14 @@ fn excerpt_from(state: State, source: Printing, portions: [Portion], now: Moment
   span = longest_stretch(state, source, demands, now)
   if span.size() == 0 { return none }
   charges = demands.filter_map(demand => {
-    Demand { publisher, article, published_at, spans } = demand
-    words = limits.words_in(spans, span)
+    Demand { publisher, article, charged, timed, .. } = demand
+    words = limits.words_in(charged, span)
+    published_at: Moment? = if limits.words_in(timed, span) > 0 {
+      demand.published_at
+    } else {
+      none
+    }
+
     if words > 0 { Charge { publisher, article, words, published_at } } else { none }
   })
 

@@ -164,3 +164,14 @@ test "an agency sees the live passes on its words, and editors see every pass" {
       == credited
   })
 }
+
+test "an agency's delay on a new paragraph doesn't hold back the older one beside it" {
+  with_server(() => {
+    desk = newsroom()
+    desk.grant("nile", granting(50))
+    desk.grant("mena", Terms { ..granting(50), delay_seconds: 600 })
+    _ = desk.load("delta", respelled, 20m, by_mena)
+    update = desk.load("nile", "{report} وأضافت الوزارة تفاصيل جديدة", 1m, by_mena)
+    expect desk.ask(update, 24).text_at("excerpt.text") == report
+  })
+}
