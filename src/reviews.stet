@@ -24,9 +24,16 @@ pub fn run_in_background(edit router: http.Router<Text>) {
   })
 }
 
+// Passes often run out together, and none of them may go on using words that another could have.
+fn take_down_expired(edit state: State, now: Moment) {
+  for id in state.passes.all_by(it => it.until).through(now).keys() {
+    _ = state.passes.update(id, pass => pass.take_down(:time_ran_out, now))
+  }
+}
+
 // Replaces, shortens or ends a pass that has been taken down, or whose time has run out.
 pub fn review(edit state: State, id: Str, now: Moment) {
-  _ = state.passes.update(id, pass => pass.take_down(:time_ran_out, now))
+  take_down_expired(edit state, now)
   var pass = state.passes.get(id) else panic("a pass that's due is stored")
   (article, span) = pass.place() else panic("a pass that's due hasn't ended")
   pass.settle(excerpts.choose(state, article, span, now), now)
@@ -35,6 +42,7 @@ pub fn review(edit state: State, id: Str, now: Moment) {
 
 // With none for `agreement`, the publisher withdraws.
 pub fn set_agreement(edit state: State, publisher: Str, agreement: Terms?, now: Moment) {
+  take_down_expired(edit state, now)
   if agreement is some(agreed) {
     state.agreements.put(publisher, agreed)
   } else {
@@ -46,7 +54,7 @@ pub fn set_agreement(edit state: State, publisher: Str, agreement: Terms?, now: 
     var pass = state.passes.get(id) else panic("an indexed pass is stored")
     :live(excerpt) = pass.status else panic("only live passes rely on a publisher")
     if not permissions.is_permitted(state, excerpt, now) {
-      pass.take_down(if now < excerpt.until { :agreement_changed } else { :time_ran_out }, now)
+      pass.take_down(:agreement_changed, now)
     } else {
       until = excerpts.runs_out_at(state, excerpt.charges)
       if until == excerpt.until { continue }

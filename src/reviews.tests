@@ -185,3 +185,39 @@ test "removing an article ends its passes, and takes its credit off the copies" 
     expect desk.latest(other).int_at("excerpt.rights_holders.size") == 0
   })
 }
+
+test "of passes that run out together, the oldest is replaced first" {
+  with_server(() => {
+    desk = newsroom()
+    article = desk.syndicate()
+    desk.grant("nile", Terms { ..granting(30), display_seconds: 3_600 })
+    passes = [6, 6].map(words => desk.ask(article, words))
+    desk.grant("delta", granting(8))
+    wait(1h)
+    expect passes.map(pass => desk.latest(pass).int_at("excerpt.words")) == [6, 2]
+  })
+}
+
+test "a pass that has run out doesn't keep its words from another's replacement" {
+  with_server(() => {
+    desk = newsroom()
+    desk.grant("nile", granting(10))
+
+    // The paper's first version runs out just as the agency's paragraph in its second does.
+    first = desk.load("nile", report, 40m)
+    second = desk.load(
+      "nile",
+      "{report} وأضافت الوكالة تفاصيل أخرى كثيرة",
+      30m,
+      `[{"publisher":"mena","quote":"وأضافت الوكالة تفاصيل أخرى كثيرة"}]`,
+    )
+    desk.grant("nile", Terms { ..granting(10), display_seconds: 3_600 })
+    desk.grant("mena", Terms { ..granting(10), display_seconds: 3_000 })
+    older = desk.ask(first, 10)
+    expect desk.ask(second, 5, from_word: 20).int_at("excerpt.words") == 5
+
+    wait(21m)
+    expect desk.latest(older).text_at("excerpt.article") == second
+    expect desk.latest(older).int_at("excerpt.words") == 10
+  })
+}

@@ -42,6 +42,7 @@ pub data PassIndexes {
   allowance: store.Index<(Text, Text)>,  // by article and publisher, with the words charged
   publisher: store.Index<Text>,  // live passes, by each publisher whose agreement they rely on
   source: store.Index<Text>,  // passes that haven't ended, by article
+  until: store.Index<Moment>,
   taken_down: store.Index<Moment>,
   due: store.Due,  // for a review
 }
@@ -56,6 +57,7 @@ pub PassIndexes is store.Indexes<Text, Pass> {
         }
 
         for publisher in excerpt.publishers() { @publisher.add(publisher) }
+        @until.add(excerpt.until)
         @due.add(excerpt.until)
       }
       :under_review(review) => {
