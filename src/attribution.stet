@@ -9,8 +9,39 @@ pub type Basis = credit | first_published
 // `published_at`, which is the original's, and the word counts against the original's allowance.
 pub data Right { holder: Text, basis: Basis, original: Text, published_at: Moment }
 
+spec fn is_first(witness: Witness, witnesses: [Witness]) -> Bool {
+  every other in witnesses { witness.published_at <= other.published_at }
+}
+
 pub fn rights(witnesses: [Witness]) -> List<Right> {
   require not witnesses.is_empty()
+
+  // No word is free for the taking.
+  claim not result.is_empty()
+
+  // A credit holds whichever article declares it.
+  claim every witness in witnesses {
+    every name in witness.credited_to {
+      any right in result { right.holder == name }
+    }
+  }
+
+  // With no credit, everyone who printed it first is a holder.
+  claim if witnesses.all(witness => witness.credited_to.is_empty()) {
+    every witness in witnesses {
+      if is_first(witness, witnesses) {
+        any right in result { right.holder == witness.publisher }
+      }
+    }
+  }
+
+  // Nobody gains a right by copying.
+  claim every right in result {
+    any witness in witnesses {
+      witness.credited_to.has(right.holder)
+        or (witness.publisher == right.holder and is_first(witness, witnesses))
+    }
+  }
 
   credited = witnesses.flat_map(witness => witness.credited_to)
   if not credited.is_empty() { return rights_of(credited, :credit, witnesses) }
@@ -21,6 +52,12 @@ pub fn rights(witnesses: [Witness]) -> List<Right> {
 }
 
 fn rights_of(holders: [Text], basis: Basis, witnesses: [Witness]) -> List<Right> {
+  claim every name in holders {
+    any right in result { right.holder == name }
+  }
+
+  claim every right in result { holders.has(right.holder) }
+
   Set.of(holders).keys().sorted().map(holder => {
     // The holder's own first printing, or if none is loaded, anyone's.
     original = witnesses.min_by(

@@ -26,6 +26,16 @@ pub fn is_permitted(state: State, excerpt: Excerpt, now: Moment) -> Bool {
 // What a pass shows now. Its terms are tested again, as its time may have run out since it was
 // saved.
 pub fn on_display(state: State, pass: Pass, now: Moment) -> Excerpt? {
+  claim if result is some(shown) {
+    pass.status is :live(saved) and identical(saved, shown) and every charge in shown.charges {
+      state.agreements.row(charge.publisher) is some(agreed)
+        and (charge.published_at is none
+          or charge.published_at is some(time) and terms.allows(agreed, time, now))
+        and charge.words <= agreed.excerpt_words
+        and words_in_use(state, charge.article, charge.publisher) <= agreed.article_words
+    }
+  }
+
   :live(excerpt) = pass.status else return none
   if is_permitted(state, excerpt, now) { excerpt } else { none }
 }
