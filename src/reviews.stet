@@ -25,14 +25,16 @@ pub fn run_in_background(edit router: http.Router<Text>) {
 }
 
 // Passes often run out together, and none of them may go on using words that another could have.
+// This stops at what one change can do, and the next review takes down the rest.
 fn take_down_expired(edit state: State, now: Moment) {
-  for id in state.passes.all_by(it => it.until).through(now).keys() {
+  for id in state.passes.all_by(it => it.until).through(now).limit(10_000).keys() {
     _ = state.passes.update(id, pass => pass.take_down(:time_ran_out, now))
   }
 }
 
 // Replaces, shortens or ends a pass that has been taken down, or whose time has run out.
 pub fn review(edit state: State, id: Str, now: Moment) {
+  _ = state.passes.update(id, pass => pass.take_down(:time_ran_out, now))
   take_down_expired(edit state, now)
   var pass = state.passes.get(id) else panic("a pass that's due is stored")
   (article, span) = pass.place() else panic("a pass that's due hasn't ended")

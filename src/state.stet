@@ -129,6 +129,13 @@ pub State is saved_state.Stored {
     })
 
     tx.guard_rule("a pass shows only words that it was issued for", only_narrow)
+
+    // One withdrawal may take every pass down, and has to fit in one change.
+    tx.guard_rule(
+      "at most 50,000 passes are open",
+      passes.all_by(it => it.source).count() <= 50_000,
+      message: "There are too many live passes. Release some first.",
+    )
   }
 }
 

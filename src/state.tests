@@ -112,3 +112,14 @@ test "an article stays until its passes have ended" {
   expect broken_rule("mona", state => state.articles.remove("a"))
     == "an article stays until its passes have ended"
 }
+
+fn add_open_passes(edit state: State, count: Int) {
+  var pass = live(1)
+  pass.take_down(:time_ran_out, Moment.epoch())
+  for i in 0..count { state.passes.insert("{i}", pass) }
+}
+
+test "at most 50,000 passes are open" {
+  expect broken_rule("mona", state => add_open_passes(edit state, 49_999)) == ""
+  expect broken_rule("mona", state => add_open_passes(edit state, 50_000)).contains("too many")
+}

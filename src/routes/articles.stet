@@ -14,15 +14,16 @@ import ../spans { Span }
 import ../state { database, Name, PublisherId }
 import ../words { Word }
 
-// A text's largest size, when every character of it is sent as a \u escape, and its credits.
-pub const large_body = http.Options { max_body: 2_000_000, cpu: 2s }
-
 pub fn add_routes(edit router: http.Router<Text>) {
-  router.with(large_body, group => group.write("POST /articles", load))
   router.read("GET /articles", list)
   router.read("GET /articles/:id", show)
   router.read("GET /articles/:id/attribution", show_attribution)
-  router.write("DELETE /articles/:id", remove)
+
+  // These search a whole article for copies. The longest text takes 1.2 MB if it's all escapes.
+  router.with(http.Options { max_body: 2_000_000, cpu: 5s }, group => {
+    group.write("POST /articles", load)
+    group.write("DELETE /articles/:id", remove)
+  })
 }
 
 pub type Body = Text where 1 <= it.size <= 200_000
