@@ -23,3 +23,42 @@
 5. When an agreement narrows or ends, my pass keeps as many of its words as any permitted source
    can give, and never turns into other words.
 6. Only I, or the aggregator's admin, can change my agreement.
+
+## Other rules
+
+Matching
+- It ignores vowel marks, tatweel, direction marks, punctuation, ligatures, Latin case and accents,
+  and the script of digits. أ إ آ ٱ match ا, ى matches ي, ة matches ه, and ؤ ئ يء match ء.
+- Spacing isn't evened out, so عبد الله is two words and doesn't match عبدالله. A word that differs
+  breaks a shared passage, and each side has to be ten words long to count.
+- A number such as 3.5 is one word. An excerpt includes the punctuation attached to its end words.
+
+Attribution
+- A credit covers every place where its quote is, and the same words in every copy. It may name a
+  paper as well as an agency. What an agency prints is credited to it, unless it credits another.
+- A holder's original is its own first printing of the words, or if none is loaded, anyone's first.
+  So an agency's report that's only known from copies of different parts may have several originals.
+- In another's article, a holder's delay and period run from the original. In its own, they run from
+  that article, which has its own allowance.
+- Loading or removing an article attributes the live passes on its copies again. Removing one ends
+  its own passes, and forgets its credits and its time. To correct an article, remove and load it.
+- An article's url can be loaded only once.
+
+Terms
+- A display period begins when the delay ends. A new agreement applies at once to every article.
+- A publisher with no agreement permits nothing.
+
+Passes
+- A pass gets the most words in a row, of those asked for, that any one copy permits. That may drop
+  words from the start as well as the end. On a tie it stays with the article that it's on.
+- A pass never grows back, and an ended one stays ended, even if the agreement widens again.
+- When an allowance shrinks, the newest passes give way. Those taken down are reviewed oldest first.
+- Reviews usually take milliseconds. A change of agreement waits up to 5 s for them, and so does a
+  request for a pass, which then gets 503 if they're still going on.
+- A repeated request for a pass gets the same pass, as it is now.
+
+Limits
+- An article has at most 200,000 bytes and 100 credits, whose quotes are in at most 1,000 places. A
+  pass has at most 1,000 words, and 50,000 passes may be live or under review.
+- A load that takes over 5 s to match, as with a second text of one word repeated 100,000 times, is
+  refused.
