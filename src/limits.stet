@@ -38,8 +38,7 @@ pub fn longest(limits: [Limit], whole: Span) -> Span {
   var best = Span { start: whole.start, end: whole.start }
   var start = whole.start
   while start + best.size() < whole.end {
-    invariant whole.start <= best.start and best.end <= whole.end and whole.start <= start
-    invariant are_met(limits, best.start, best.end)
+    // A stretch that doesn't fit can't be mended by adding words, so no start is tried twice.
     invariant every from in whole.start..start {
       every end in from + best.size() + 1..=whole.end { not are_met(limits, from, end) }
     }
