@@ -12,6 +12,9 @@
 4. **Do two passes for the same words count twice?** Here they do.
 5. **How long is a shared passage?** Here, ten or more words in a row, however far apart the
    articles were published. So a stock phrase of that length belongs to whoever had it first.
+6. **Is a copy of a copy a copy?** Here it is. If A shares a passage with B and another with C, the
+   words that are in both have the same holders in all three, however few they are, and any of the
+   three may be their source. A passage that one article prints twice is shared in the same way.
 
 ## Rules that must always hold
 
@@ -60,5 +63,4 @@ Passes
 Limits
 - An article has at most 200,000 bytes and 100 credits, whose quotes are in at most 1,000 places. A
   pass has at most 1,000 words, and 50,000 passes may be live or under review.
-- A load that takes over 5 s to match, as with a second text of one word repeated 100,000 times, is
-  refused.
+- A load that takes over 5 s to match, as with a text of one word repeated 100,000 times, is refused.

@@ -1,7 +1,7 @@
 // Finds the stored copies of an article's words, and attributes the words by them.
 import ./articles { Article, Credit }
 import ./attribution { Right, Witness }
-import ./passages { Search }
+import ./passages { Run, Search }
 import ./spans { Span }
 import ./state { State }
 
@@ -35,27 +35,53 @@ fn printing(state: State, id: Str, article: Article, span: Span, offset: Int) ->
   }
 }
 
+// Every place where a stored article's wanted words are printed, by article. A copy of a copy
+// counts, however little it shares with this one. So a word has the same printings, and the same
+// holders, whichever of them is asked about.
+fn runs_by_article(state: State, id: Str, wanted: Span) -> Map<Text, List<Run>> {
+  var search = state.with_article(id, article => Search(article.words, wanted))
+  var found = Map<Text, List<Run>>()
+  loop {
+    var candidates = Set<Text>()
+    for phrase in search.take_new_phrases() {
+      state.articles.scan_ids_by(it => it.seed, phrase, other => candidates.add(other))
+    }
+
+    if candidates.is_empty() { return found }
+    for other_id in candidates {
+      state.with_article(other_id, other => {
+        runs = search.runs_in(other.words)
+        known = found.get(other_id) else []
+        for run in runs {
+          if not known.has(run) { search.follow(other.words, run) }
+        }
+
+        found[other_id] = runs
+      })
+    }
+  }
+}
+
 // The printings of a stored article's wanted words. The first is its own.
 pub fn printings(state: State, id: Str, wanted: Span) -> List<Printing> {
-  state.with_article(id, article => {
-    search = Search(article.words, wanted)
-    var others = Set<Text>()
-    for phrase in search.phrases() {
-      state.articles.scan_ids_by(it => it.seed, phrase, other => if other != id {
-        others.add(other)
-      })
-    }
+  var found: List<Printing> = [
+    state.with_article(id, article => printing(state, id, article, wanted, 0)),
+  ]
+  runs = runs_by_article(state, id, wanted)
+  for other_id in runs.keys().sorted() {
+    found += state.with_article(other_id, other => {
+      runs[other_id]
+        .filter(run => other_id != id or run.offset != 0)
+        .map(run => printing(state, other_id, other, run.span, run.offset))
+    })
+  }
 
-    var found: List<Printing> = [printing(state, id, article, wanted, 0)]
-    for other_id in others.keys().sorted() {
-      found += state.with_article(other_id, other => {
-        search.runs_in(other.words)
-          .map(run => printing(state, other_id, other, run.span, run.offset))
-      })
-    }
+  found
+}
 
-    found
-  })
+// The printings of all of a stored article's words.
+pub fn of_whole(state: State, id: Str) -> List<Printing> {
+  printings(state, id, state.with_article(id, article => article.whole()))
 }
 
 // What an agency prints counts as credited to it, unless it credits someone else.

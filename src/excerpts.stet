@@ -89,7 +89,7 @@ pub fn runs_out_at(state: State, charges: [Charge]) -> Moment {
   ends.min() else panic("the carrier's charge has a time")
 }
 
-// The most that this article itself may show of its `source.span`.
+// The most that the source may show of its `source.span`.
 fn excerpt_from(state: State, source: Printing, portions: [Portion], now: Moment) -> Excerpt? {
   demands = demands_of(source, portions)
   span = longest_stretch(state, source, demands, now)
@@ -106,7 +106,8 @@ fn excerpt_from(state: State, source: Printing, portions: [Portion], now: Moment
     if words > 0 { Charge { publisher, article, words, published_at } } else { none }
   })
 
-  Excerpt { article: source.article, span, until: runs_out_at(state, charges), charges }
+  until = runs_out_at(state, charges)
+  Excerpt { article: source.article, span: span.moved_by(source.offset), until, charges }
 }
 
 // The longest permitted excerpt of a stored article's wanted words, beside those that are live.
@@ -118,14 +119,7 @@ pub fn choose(state: State, article: Str, wanted: Span, now: Moment) -> Excerpt?
   for other in found[1..].sorted_by(each => (-each.span.size(), each.published_at)) {
     to_beat = best?.span.size() else 0
     if other.span.size() <= to_beat { break }
-
-    // What's known of these words here rules most copies out, without a search for each.
-    hoped = longest_stretch(state, other, demands_of(other, portions), now)
-    if hoped.size() <= to_beat { continue }
-
-    // A copy may share the words with articles that this one doesn't, so it's attributed afresh.
-    there = copies.printings(state, other.article, hoped.moved_by(other.offset))
-    excerpt = excerpt_from(state, there[0], copies.attribute(there), now) else continue
+    excerpt = excerpt_from(state, other, portions, now) else continue
     if excerpt.span.size() > to_beat { best = excerpt }
   }
 

@@ -49,7 +49,7 @@ test "a search finds just what trying every pair of places does" (
   start = from % (own.size + 1)
   wanted = Span { start, end: min(start + size, own.size) }
   own_words = numbered(own)
-  search = Search(own_words, wanted)
+  var search = Search(own_words, wanted)
   var pairs = List<(Int, Int)>()
   for run in search.runs_in(numbered(other)) {
     for at in run.span.start..run.span.end { pairs.push((at, at + run.offset)) }
@@ -57,6 +57,7 @@ test "a search finds just what trying every pair of places does" (
 
   expect pairs.sorted() == plain_pairs(own, other, wanted)
   if not pairs.is_empty() {
-    expect seeds(numbered(other)).any(seed => search.phrases().has(seed))
+    phrases = search.take_new_phrases()
+    expect seeds(numbered(other)).any(seed => phrases.has(seed))
   }
 }

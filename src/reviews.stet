@@ -7,7 +7,7 @@ import tasks
 import server/http
 import server/jobs
 import ./articles { Article }
-import ./copies
+import ./copies { Printing }
 import ./excerpts
 import ./passes { Cause, Excerpt }
 import ./permissions
@@ -70,7 +70,7 @@ pub fn set_agreement(edit state: State, publisher: Str, agreement: Terms?, now: 
 // A new copy may bring a credit or an earlier time, which changes whose its words are.
 pub fn add_article(edit state: State, id: Str, take article: Article, now: Moment) {
   state.articles.insert(id, article)
-  reattribute(edit state, passes_on_copies(state, id), :article_loaded, now)
+  reattribute(edit state, copies.of_whole(state, id), :article_loaded, now)
 }
 
 // The article's own passes end. Those on its copies are attributed again without it.
@@ -79,16 +79,15 @@ pub fn remove_article(edit state: State, id: Str, now: Moment) {
     _ = state.passes.update(pass_id, pass => pass.end(:article_removed, now))
   }
 
-  affected = passes_on_copies(state, id)
+  found = copies.of_whole(state, id)
   state.articles.remove(id)
-  reattribute(edit state, affected, :article_removed, now)
+  reattribute(edit state, found, :article_removed, now)
 }
 
-// The live passes that show words which another article shares with this one, oldest first.
-fn passes_on_copies(state: State, id: Str) -> List<Text> {
-  whole = state.with_article(id, article => article.whole())
+// The live passes that show any of these words, oldest first.
+fn passes_on(state: State, found: [Printing]) -> List<Text> {
   var ids = Set<Text>()
-  for other in copies.printings(state, id, whole)[1..] {
+  for other in found {
     shared_words = other.span.moved_by(other.offset)
     for row in state.passes.all_with_key(it => it.source, other.article) {
       if row.value().status is :live(excerpt) and excerpt.span.overlap(shared_words) is not none {
@@ -102,14 +101,19 @@ fn passes_on_copies(state: State, id: Str) -> List<Text> {
 
 const max_reviews_in_a_change = 50
 
+// A review reads every printing of its words, and a stock phrase may have thousands.
+const max_printings_in_a_change = 20_000
+
 // Most of these passes will come out as they were. So that they don't blink, as many as a change
 // has time for are reviewed at once, and only the rest are left to the background.
-fn reattribute(edit state: State, ids: [Text], cause: Cause, now: Moment) {
+fn reattribute(edit state: State, found: [Printing], cause: Cause, now: Moment) {
+  ids = passes_on(state, found)
   for id in ids {
     _ = state.passes.update(id, pass => pass.take_down(cause, now))
   }
 
-  for id in ids.first_items(max_reviews_in_a_change) { review(edit state, id, now) }
+  at_once = min(max_reviews_in_a_change, max_printings_in_a_change / found.size)
+  for id in ids.first_items(at_once) { review(edit state, id, now) }
 }
 
 // A review that's still open after a minute is stuck, and mustn't hold up everything else.

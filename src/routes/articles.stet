@@ -163,7 +163,7 @@ fn show_attribution(caller: SignedIn<Text>, request: Request, id: Str) -> Attrib
   database.read(request, state => {
     access.permit_read(state, caller, :use_newsroom)
     article = error.found(state.articles.get(id))
-    found = copies.printings(state, id, article.whole())
+    found = copies.of_whole(state, id)
     AttributionView {
       passages: copies.attribute(found).map(portion => {
         PassageView {
