@@ -1,8 +1,8 @@
 // Runs generated histories against a slow model of the rules, which uses none of the service's
 // matching, attribution or choosing.
 //
-// Articles are made of paragraphs of ten numbered words, and no two paragraphs have a word in
-// common. So here a word's copies are simply the articles that have its number.
+// Articles are cut from one report of numbered words, and then edited. So they overlap by any
+// number of words, and some are copies of each other only through a third.
 import random
 import server/saved_state
 import ./articles { Article, Credit }
@@ -19,31 +19,87 @@ type Who = mena | afp | nile | delta | sinai
 
 fn Who.is_agency(self) -> Bool { self is :mena | :afp }
 
-data Story { id: Text, by: Who, minute: Int, numbers: List<Int>, credit: Who?, credited: Span }
+// `numbers` is the text. `labels` is the same for two places only if one is a copy of the other.
+data Story {
+  id: Text,
+  by: Who,
+  minute: Int,
+  numbers: List<Int>,
+  credit: Who?,
+  credited: Span,
+  labels: List<Int> = [],
+}
+
 data Deal { excerpt: Int, article: Int, delay: Int, period: Int, end: Int? }
-data Shown { pass: Text, story: Text, numbers: List<Int> }
-data Model { stories: List<Story> = [], deals: Map<Who, Deal> = Map(), minute: Int = 10 }
+data Shown { pass: Text, story: Text, span: Span }
+data Holder { who: Who, original: Text, minute: Int }
 
-// Each holder of a word, with the story that's the holder's original.
-fn Model.holders(self, number: Int) -> List<(Who, Story)> {
-  having = @stories
-    .filter(story => story.numbers.has(number))
-    .sorted_by(story => (story.minute, story.id[..]))
-  var holders = having.filter_map(story => {
-    if story.credit is some(who) and story.credited.has(try story.numbers.find(number)) {
-      return who
+data Model {
+  stories: List<Story> = [],
+  holders: Map<Int, List<Holder>> = Map(),  // by label
+  deals: Map<Who, Deal> = Map(),
+  minute: Int = 10,
+}
+
+// Gives each place its own label, and then spreads the lowest across equal runs of ten words.
+fn Model.label_copies(edit self) {
+  var places = Map<List<Int>, List<(Int, Int)>>()
+  for i in 0..@stories.size {
+    edit story = @stories[i]
+    story.labels = List.filled_by(story.numbers.size, at => i * 1_000 + at)
+    for at in 0..=story.numbers.size - 10 {
+      places.get_or_insert(copy story.numbers[at..at + 10], []).push((i, at))
     }
+  }
 
-    if story.by.is_agency() { story.by } else { none }
-  })
+  var has_spread = true
+  while has_spread {
+    has_spread = false
+    for _, equal in places {
+      for word in 0..10 {
+        lowest = equal.map(((i, at)) => @stories[i].labels[at + word]).min() else panic("no place")
+        for (i, at) in equal {
+          if @stories[i].labels[at + word] != lowest { has_spread = true }
+          @stories[i].labels[at + word] = lowest
+        }
+      }
+    }
+  }
+
+  labels = Set.of(@stories.flat_map(story => story.labels)).keys()
+  @holders = Map.of(labels, label => (label, @holders_of(label)))
+}
+
+fn Model.holders_of(self, label: Int) -> List<Holder> {
+  having = @stories
+    .filter(story => story.labels.has(label))
+    .sorted_by(story => (story.minute, story.id[..]))
+  var holders = List<Who>()
+  for story in having {
+    for at, each in story.labels {
+      if each != label { continue }
+      if story.credit is some(who) and story.credited.has(at) {
+        holders.push(who)
+      } else if story.by.is_agency() {
+        holders.push(story.by)
+      }
+    }
+  }
 
   if holders.is_empty() {
     holders = having.filter(story => story.minute == having[0].minute).map(story => story.by)
   }
 
-  Set.of(holders)
-    .keys()
-    .map(who => (who, having.first_where(story => story.by == who) else having[0]))
+  Set.of(holders).keys().map(who => {
+    original = having.first_where(story => story.by == who) else having[0]
+    Holder { who, original: original.id, minute: original.minute }
+  })
+}
+
+// The labels of some words of a story, or none if it has been removed.
+fn Model.labels(self, story: Str, span: Span) -> List<Int>? {
+  found = try @stories.first_where(each => each.id == story)
+  copy found.labels[span.start..span.end]
 }
 
 fn Model.is_open(self, who: Who, published: Int) -> Bool {
@@ -59,12 +115,12 @@ fn Model.is_lawful(self, all_shown: [Shown]) -> Bool {
     story = @stories.first_where(each => each.id == shown.story) else return false
     if not @is_open(story.by, story.minute) { return false }
     var own = Map<(Text, Who), Int>()
-    for number in shown.numbers {
+    for label in story.labels[shown.span.start..shown.span.end] {
       own.increment((story.id, story.by))
-      for (who, original) in @holders(number) {
+      for Holder { who, original, minute } in @holders[label] {
         if who == story.by { continue }
-        if not @is_open(who, original.minute) { return false }
-        for id in Set.of([story.id, original.id]) { own.increment((id, who)) }
+        if not @is_open(who, minute) { return false }
+        for id in Set.of([story.id, original]) { own.increment((id, who)) }
       }
     }
 
@@ -81,11 +137,9 @@ fn Model.is_lawful(self, all_shown: [Shown]) -> Bool {
 // Whether any story could show `size` of these words in a row, beside the others.
 fn Model.could_show(self, wanted: [Int], size: Int, others: [Shown]) -> Bool {
   for from in 0..=wanted.size - size {
-    numbers = copy wanted[from..from + size]
     for story in @stories {
-      if has_run(story.numbers, numbers)
-          and @is_lawful(others + [Shown { pass: "", story: story.id, numbers }]) {
-        return true
+      for span in places_of(wanted[from..from + size], story.labels) {
+        if @is_lawful([Shown { pass: "", story: story.id, span }] + others) { return true }
       }
     }
   }
@@ -93,9 +147,19 @@ fn Model.could_show(self, wanted: [Int], size: Int, others: [Shown]) -> Bool {
   false
 }
 
-fn has_run(numbers: [Int], run: [Int]) -> Bool {
-  at = numbers.find(run[0]) else return false
-  numbers[at..].first_items(run.size) == run
+fn places_of(run: [Int], labels: [Int]) -> List<Span> {
+  var found = List<Span>()
+  for start in 0..=labels.size - run.size {
+    end = start + run.size
+    if labels[start..end] == run { found.push(Span { start, end }) }
+  }
+
+  found
+}
+
+// Whether it shows some of these words in a row, and no others.
+fn Model.is_part_of(self, shown: Shown, wanted: [Int]) -> Bool {
+  @labels(shown.story, shown.span) is some(labels) and not places_of(labels, wanted).is_empty()
 }
 
 // Each publisher spells a word in its own way.
@@ -119,10 +183,10 @@ fn World.shown(self) -> List<Shown> {
   for row in @state.passes.all() {
     excerpt = permissions.on_display(@state, row.value(), time(@model.minute)) else continue
     story = @model.stories.first_where(each => each.id == excerpt.article) else panic("no source")
-    numbers = copy story.numbers[excerpt.span.start..excerpt.span.end]
+    numbers = story.numbers[excerpt.span.start..excerpt.span.end]
     expect @state.with_article(story.id, article => article.quote(excerpt.span))
       == spelled(numbers, story.by)
-    found.push(Shown { pass: row.key(), story: story.id, numbers })
+    found.push(Shown { pass: row.key(), story: story.id, span: excerpt.span })
   }
 
   found
@@ -159,6 +223,7 @@ fn World.load(edit self, story: Story) {
   }
 
   @model.stories.push(story)
+  @model.label_copies()
   reviews.add_article(edit @state, story.id, article, time(@model.minute))
 }
 
@@ -166,14 +231,42 @@ fn World.ask(edit self, story: Story, wanted: Span) {
   now = time(@model.minute)
   chosen = excerpts.choose(@state, story.id, wanted, now)
   size = chosen?.span.size() else 0
-  expect not @model.could_show(story.numbers[wanted.start..wanted.end], size + 1, @shown())
+  labels = story.labels[wanted.start..wanted.end]
+  expect not @model.could_show(labels, size + 1, @shown())
   if chosen is some(excerpt) {
     id = @new_id()
     @state.passes.insert(id, Pass.issue(excerpt, 1, now))
-    expect @shown().any(
-      shown => shown.pass == id and has_run(story.numbers[wanted.start..wanted.end], shown.numbers)
-    )
+    expect @shown().any(shown => shown.pass == id and @model.is_part_of(shown, labels))
   }
+}
+
+// At least one word of the first `size`, and at most `longest`.
+fn random_span(edit rng: random.Rng, size: Int, longest: Int) -> Span {
+  start = rng.below(size)
+  Span { start, end: min(start + 1 + rng.below(longest), size) }
+}
+
+// Whole paragraphs of the report's 40 words, perhaps in another order.
+fn random_paragraphs(edit rng: random.Rng) -> List<Int> {
+  var paragraphs: List<Int> = [0, 1, 2, 3]
+  if rng.below(3) == 0 { rng.shuffle(edit paragraphs) }
+  from = rng.below(3)
+  paragraphs[from..from + 1 + rng.below(2)].flat_map(n => List.filled_by(10, i => n * 10 + i))
+}
+
+// The report, cut anywhere, and perhaps with a word changed, added or dropped.
+fn random_cut(edit rng: random.Rng) -> List<Int> {
+  start = rng.below(28)
+  var numbers = List.filled_by(min(8 + rng.below(33), 40 - start), i => start + i)
+  at = rng.below(numbers.size)
+  match rng.below(6) {
+    0 => numbers[at] = 50 + rng.below(2)
+    1 => numbers.insert(at, 50)
+    2 => _ = numbers.remove(at)
+    else => {}
+  }
+
+  numbers
 }
 
 fn World.take_random_step(edit self, edit rng: random.Rng) {
@@ -181,19 +274,19 @@ fn World.take_random_step(edit self, edit rng: random.Rng) {
   story = rng.choice(@model.stories).map(chosen => copy chosen)
   match rng.below(20) {
     0..=5 => {
-      var paragraphs: List<Int> = [0, 1, 2, 3]
-      if rng.below(3) == 0 { rng.shuffle(edit paragraphs) }
-      from = rng.below(3)
-      numbers =
-        paragraphs[from..from + 1 + rng.below(2)].flat_map(n => List.filled_by(10, i => n * 10 + i))
+      numbers = if rng.below(4) == 0 { random_paragraphs(edit rng) } else { random_cut(edit rng) }
       credit: Who? = if rng.below(3) == 0 { Who.all[rng.below(3)] } else { none }
-      credited = Span { start: rng.below(2) * 4, end: numbers.size - rng.below(2) * 3 }
+      credited = if rng.below(3) == 0 {
+        Span { start: 0, end: numbers.size }
+      } else {
+        random_span(edit rng, numbers.size, 20)
+      }
+
       id = @new_id()
       @load(Story { id, by: who, minute: @model.minute - rng.below(5), numbers, credit, credited })
     }
     6..=12 => if story is some(source) {
-      start = rng.below(source.numbers.size)
-      @ask(source, Span { start, end: min(start + 1 + rng.below(12), source.numbers.size) })
+      @ask(source, random_span(edit rng, source.numbers.size, 12))
     }
     13..=15 => {
       end: Int? = if rng.below(4) == 0 { @model.minute + rng.below(6) } else { none }
@@ -208,6 +301,7 @@ fn World.take_random_step(edit self, edit rng: random.Rng) {
     16 => @grant(who, none)
     17 => if story is some(removed) {
       @model.stories.retain(each => each.id != removed.id)
+      @model.label_copies()
       reviews.remove_article(edit @state, removed.id, time(@model.minute))
     }
     else => @model.minute += 1 + rng.below(3)
@@ -239,15 +333,15 @@ test "what's on display is always lawful, and as much as could be" (seed: u32) {
     if world.model.is_lawful(earlier) { expect later.first_items(earlier.size) == earlier }
 
     for was in earlier {
-      kept = later.first_where(shown => shown.pass == was.pass)?.numbers else []
-      expect kept.is_empty() or has_run(was.numbers, kept)
-      if world.state.articles.has(was.story) {
-        expect not world.model.could_show(
-          was.numbers,
-          kept.size + 1,
-          later.filter(shown => shown.pass != was.pass),
-        )
+      kept = later.first_where(shown => shown.pass == was.pass)
+      labels = world.model.labels(was.story, was.span) else {
+        expect kept is none
+        continue
       }
+
+      if kept is some(shown) { expect world.model.is_part_of(shown, labels) }
+      others = later.filter(shown => shown.pass != was.pass)
+      expect not world.model.could_show(labels, (kept?.span.size() else 0) + 1, others)
     }
 
     var tx = saved_state.fake_tx("admin", time(world.model.minute), admin_role)
