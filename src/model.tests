@@ -25,8 +25,7 @@ data Story {
   by: Who,
   minute: Int,
   numbers: List<Int>,
-  credit: Who?,
-  credited: Span,
+  credits: List<(Who, Span)>,
   labels: List<Int> = [],
 }
 
@@ -38,6 +37,8 @@ data Model {
   stories: List<Story> = [],
   holders: Map<Int, List<Holder>> = Map(),  // by label
   deals: Map<Who, Deal> = Map(),
+  min_words: Map<Text, Int> = Map(),  // by pass
+  released: Set<Text> = Set(),
   minute: Int = 10,
 }
 
@@ -78,11 +79,9 @@ fn Model.holders_of(self, label: Int) -> List<Holder> {
   for story in having {
     for at, each in story.labels {
       if each != label { continue }
-      if story.credit is some(who) and story.credited.has(at) {
-        holders.push(who)
-      } else if story.by.is_agency() {
-        holders.push(story.by)
-      }
+      named = story.credits.filter(((_, span)) => span.has(at)).map(((who, _)) => who)
+      if named.is_empty() and story.by.is_agency() { holders.push(story.by) }
+      holders += named
     }
   }
 
@@ -132,6 +131,13 @@ fn Model.is_lawful(self, all_shown: [Shown]) -> Bool {
   }
 
   true
+}
+
+// The minute at which a lawful excerpt's time runs out.
+fn Model.end_of(self, shown: Shown) -> Int {
+  var then = copy self
+  while then.is_lawful([shown]) { then.minute += 1 }
+  then.minute
 }
 
 // Whether any story could show `size` of these words in a row, beside the others.
@@ -186,13 +192,81 @@ fn World.shown(self) -> List<Shown> {
     numbers = story.numbers[excerpt.span.start..excerpt.span.end]
     expect @state.with_article(story.id, article => article.quote(excerpt.span))
       == spelled(numbers, story.by)
-    found.push(Shown { pass: row.key(), story: story.id, span: excerpt.span })
+    shown = Shown { pass: row.key(), story: story.id, span: excerpt.span }
+    expect excerpt.until == time(@model.end_of(shown))
+    found.push(shown)
   }
 
   found
 }
 
+// What each pass that hasn't ended is showing, or last showed.
+fn World.open(self) -> List<Shown> {
+  @state.passes.all().to_list().filter_map(((pass, row)) => {
+    (story, span) = try row.place()
+    Shown { pass, story, span }
+  })
+}
+
+// Makes one change to the store, and checks all that it did.
+fn World.change(edit self, make: fn(edit World)) {
+  before = copy self
+  make(edit self)
+  later = @shown()
+  expect @model.is_lawful(later)
+  expect later.all(shown => shown.span.size() >= @model.min_words[shown.pass])
+
+  (was_open, is_open) = (before.open(), @open())
+  for now in is_open {
+    expect not @model.released.has(now.pass)
+    expect was_open.any(was => was.pass == now.pass) or not before.state.passes.has(now.pass)
+  }
+
+  for was in was_open {
+    if not is_open.has(was) and not @model.released.has(was.pass) {
+      @model.check_replacement(was, later)
+    }
+  }
+
+  // If nothing has run out or been forbidden, every pass stays just as it is.
+  earlier = before.shown().filter(shown => not @model.released.has(shown.pass))
+  has_expired = before.state.passes.all_by(it => it.until).through(time(@model.minute)).count() > 0
+  if @model.is_lawful(earlier) and not has_expired { expect earlier.all(was => later.has(was)) }
+
+  var tx = saved_state.fake_tx("admin", time(@model.minute), admin_role)
+  saved_state.run_rules(before.state, @state, edit tx)
+  expect tx.broken_rule is none
+}
+
+// A pass that has moved, shrunk or ended has kept as many of its words as could be.
+fn Model.check_replacement(self, was: Shown, later: [Shown]) {
+  kept = later.first_where(shown => shown.pass == was.pass)
+  labels = @labels(was.story, was.span) else {
+    expect kept is none
+    return
+  }
+
+  others = later.filter(shown => shown.pass != was.pass)
+  if kept is some(shown) {
+    expect @is_part_of(shown, labels)
+    expect not @could_show(labels, shown.span.size() + 1, others)
+  } else {
+    expect not @could_show(labels, @min_words[was.pass], others)
+  }
+}
+
+// This is what the background job does.
+fn World.run_reviews(edit self) {
+  now = time(@model.minute)
+  for id in @state.passes.all_by(it => it.due.index).through(now).keys() {
+    @change(world => reviews.review(edit world.state, id, now))
+  }
+
+  expect @shown() == @open()
+}
+
 fn World.grant(edit self, who: Who, deal: Deal?) {
+  earlier = @shown()
   if deal is some(new) { @model.deals[who] = new } else { _ = @model.deals.swap_remove(who) }
   agreed = deal.map(new => Terms {
     excerpt_words: new.excerpt,
@@ -203,15 +277,17 @@ fn World.grant(edit self, who: Who, deal: Deal?) {
   })
 
   reviews.set_agreement(edit @state, who.name, agreed, time(@model.minute))
+
+  // The oldest passes stay, for as long as they fit together.
+  later = @shown()
+  for i, was in earlier {
+    if @model.is_lawful(earlier[..i + 1]) { expect later.has(was) }
+  }
 }
 
 fn World.load(edit self, story: Story) {
   text = spelled(story.numbers, story.by)
-  var credits = List<Credit>()
-  if story.credit is some(who) {
-    credits.push(Credit { publisher: who.name, span: story.credited })
-  }
-
+  credits = story.credits.map(((who, span)) => Credit { publisher: who.name, span })
   article = Article {
     publisher: story.by.name,
     title: "",
@@ -227,15 +303,27 @@ fn World.load(edit self, story: Story) {
   reviews.add_article(edit @state, story.id, article, time(@model.minute))
 }
 
-fn World.ask(edit self, story: Story, wanted: Span) {
+fn World.remove(edit self, id: Str) {
+  @model.stories.retain(story => story.id != id)
+  @model.label_copies()
+  reviews.remove_article(edit @state, id, time(@model.minute))
+}
+
+fn World.release(edit self, id: Str) {
+  @model.released.add(id)
+  expect @state.passes.update(id, pass => pass.end(:released, time(@model.minute)))
+}
+
+fn World.ask(edit self, story: Story, wanted: Span, min_words: Size) {
   now = time(@model.minute)
   chosen = excerpts.choose(@state, story.id, wanted, now)
   size = chosen?.span.size() else 0
   labels = story.labels[wanted.start..wanted.end]
   expect not @model.could_show(labels, size + 1, @shown())
-  if chosen is some(excerpt) {
+  if chosen is some(excerpt) and size >= min_words {
     id = @new_id()
-    @state.passes.insert(id, Pass.issue(excerpt, 1, now))
+    @model.min_words[id] = min_words
+    @state.passes.insert(id, Pass.issue(excerpt, min_words, now))
     expect @shown().any(shown => shown.pass == id and @model.is_part_of(shown, labels))
   }
 }
@@ -269,49 +357,78 @@ fn random_cut(edit rng: random.Rng) -> List<Int> {
   numbers
 }
 
+fn random_text(edit rng: random.Rng) -> List<Int> {
+  numbers = if rng.below(4) == 0 { random_paragraphs(edit rng) } else { random_cut(edit rng) }
+
+  // Some print a part again, as a headline or a pull quote does.
+  if rng.below(5) > 0 { return numbers }
+  from = rng.below(max(numbers.size - 9, 1))
+  numbers + numbers[from..].first_items(9 + rng.below(6))
+}
+
+fn random_credit(edit rng: random.Rng, size: Int) -> (Who, Span) {
+  span = if rng.below(3) == 0 {
+    Span { start: 0, end: size }
+  } else {
+    random_span(edit rng, size, 20)
+  }
+
+  (Who.all[rng.below(3)], span)
+}
+
+fn random_deal(edit rng: random.Rng, minute: Int) -> Deal {
+  end: Int? = if rng.below(4) == 0 { minute + rng.below(6) } else { none }
+  Deal {
+    excerpt: 1 + rng.below(12),
+    article: 1 + rng.below(25),
+    delay: rng.below(3),
+    period: 3 + rng.below(20),
+    end,
+  }
+}
+
 fn World.take_random_step(edit self, edit rng: random.Rng) {
   who = Who.all[rng.below(Who.all.size)]
   story = rng.choice(@model.stories).map(chosen => copy chosen)
-  match rng.below(20) {
+  match rng.below(21) {
     0..=5 => {
-      numbers = if rng.below(4) == 0 { random_paragraphs(edit rng) } else { random_cut(edit rng) }
-      credit: Who? = if rng.below(3) == 0 { Who.all[rng.below(3)] } else { none }
-      credited = if rng.below(3) == 0 {
-        Span { start: 0, end: numbers.size }
-      } else {
-        random_span(edit rng, numbers.size, 20)
+      numbers = random_text(edit rng)
+      var credits = List<(Who, Span)>()
+      for _ in 0..[0, 0, 0, 1, 1, 2][rng.below(6)] {
+        credits.push(random_credit(edit rng, numbers.size))
       }
 
-      id = @new_id()
-      @load(Story { id, by: who, minute: @model.minute - rng.below(5), numbers, credit, credited })
+      loaded = Story {
+        id: @new_id(),
+        by: who,
+        minute: @model.minute - rng.below(5),
+        numbers,
+        credits,
+      }
+
+      @change(world => world.load(loaded))
     }
     6..=12 => if story is some(source) {
-      @ask(source, random_span(edit rng, source.numbers.size, 12))
+      wanted = random_span(edit rng, source.numbers.size, 12)
+      min_words = if rng.below(3) == 0 { 1 + rng.below(wanted.size()) } else { 1 }
+      @run_reviews()  // A request for a pass waits for them.
+      @change(world => world.ask(source, wanted, min_words))
     }
     13..=15 => {
-      end: Int? = if rng.below(4) == 0 { @model.minute + rng.below(6) } else { none }
-      @grant(who, Deal {
-        excerpt: 1 + rng.below(12),
-        article: 1 + rng.below(25),
-        delay: rng.below(3),
-        period: 3 + rng.below(20),
-        end,
-      })
+      deal = random_deal(edit rng, @model.minute)
+      @change(world => world.grant(who, deal))
     }
-    16 => @grant(who, none)
-    17 => if story is some(removed) {
-      @model.stories.retain(each => each.id != removed.id)
-      @model.label_copies()
-      reviews.remove_article(edit @state, removed.id, time(@model.minute))
+    16 => @change(world => world.grant(who, none))
+    17 => if story is some(removed) { @change(world => world.remove(removed.id)) }
+    18 => {
+      passes = @state.passes.all().keys()
+      if rng.choice(passes) is some(id) { @change(world => world.release(id)) }
     }
     else => @model.minute += 1 + rng.below(3)
   }
 
-  // This is what the background job does.
-  now = time(@model.minute)
-  for id in @state.passes.all_by(it => it.due.index).through(now).keys() {
-    reviews.review(edit @state, id, now)
-  }
+  // The background job may be behind, so the next step can meet passes that are under review.
+  if rng.below(3) > 0 { @run_reviews() }
 }
 
 test "what's on display is always lawful, and as much as could be" (seed: u32) {
@@ -326,26 +443,9 @@ test "what's on display is always lawful, and as much as could be" (seed: u32) {
   }
 
   for _ in 0..40 {
-    (earlier, earlier_state) = (world.shown(), copy world.state)
     world.take_random_step(edit rng)
-    later = world.shown()
-    expect world.model.is_lawful(later)
-    if world.model.is_lawful(earlier) { expect later.first_items(earlier.size) == earlier }
-
-    for was in earlier {
-      kept = later.first_where(shown => shown.pass == was.pass)
-      labels = world.model.labels(was.story, was.span) else {
-        expect kept is none
-        continue
-      }
-
-      if kept is some(shown) { expect world.model.is_part_of(shown, labels) }
-      others = later.filter(shown => shown.pass != was.pass)
-      expect not world.model.could_show(labels, (kept?.span.size() else 0) + 1, others)
-    }
-
-    var tx = saved_state.fake_tx("admin", time(world.model.minute), admin_role)
-    saved_state.run_rules(earlier_state, world.state, edit tx)
-    expect tx.broken_rule is none
+    expect world.model.is_lawful(world.shown())
   }
+
+  world.run_reviews()
 }
