@@ -13,6 +13,22 @@ spec fn is_first(witness: Witness, witnesses: [Witness]) -> Bool {
   every other in witnesses { witness.published_at <= other.published_at }
 }
 
+// A holder's original is its own first printing, or if none is loaded, anyone's.
+spec fn is_original(witness: Witness, holder: Str, witnesses: [Witness]) -> Bool {
+  every other in witnesses {
+    (witness.publisher != holder, witness.published_at, witness.article)
+      <= (other.publisher != holder, other.published_at, other.article)
+  }
+}
+
+spec fn has_original(right: Right, witnesses: [Witness]) -> Bool {
+  any witness in witnesses {
+    witness.article == right.original
+      and witness.published_at == right.published_at
+      and is_original(witness, right.holder, witnesses)
+  }
+}
+
 pub fn rights(witnesses: [Witness]) -> List<Right> {
   require not witnesses.is_empty()
 
@@ -43,6 +59,15 @@ pub fn rights(witnesses: [Witness]) -> List<Right> {
     }
   }
 
+  // Printing a credited word first gives no right to it.
+  claim if witnesses.any(witness => not witness.credited_to.is_empty()) {
+    every right in result {
+      any witness in witnesses { witness.credited_to.has(right.holder) }
+    }
+  }
+
+  claim every right in result { has_original(right, witnesses) }
+
   credited = witnesses.flat_map(witness => witness.credited_to)
   if not credited.is_empty() { return rights_of(credited, :credit, witnesses) }
 
@@ -56,10 +81,9 @@ fn rights_of(holders: [Text], basis: Basis, witnesses: [Witness]) -> List<Right>
     any right in result { right.holder == name }
   }
 
-  claim every right in result { holders.has(right.holder) }
+  claim every right in result { holders.has(right.holder) and has_original(right, witnesses) }
 
   Set.of(holders).keys().sorted().map(holder => {
-    // The holder's own first printing, or if none is loaded, anyone's.
     original = witnesses.min_by(
       witness => (witness.publisher != holder, witness.published_at, witness.article[..])
     ) else panic("there's a witness")

@@ -1,6 +1,5 @@
-// Finds the stored copies of an article's words, and attributes the words by them.
+// Finds the stored copies of an article's words.
 import ./articles { Article, Credit }
-import ./attribution { Right, Witness }
 import ./passages { Run, Search }
 import ./spans { Span }
 import ./state { State }
@@ -82,44 +81,4 @@ pub fn printings(state: State, id: Str, wanted: Span) -> List<Printing> {
 // The printings of all of a stored article's words.
 pub fn of_whole(state: State, id: Str) -> List<Printing> {
   printings(state, id, state.with_article(id, article => article.whole()))
-}
-
-// What an agency prints counts as credited to it, unless it credits someone else.
-fn Printing.witness(self, word: Int) -> Witness {
-  var credited_to = @credits.filter(credit => credit.span.has(word)).map(credit => credit.publisher)
-  if credited_to.is_empty() and @is_agency { credited_to.push(@publisher) }
-  Witness { article: @article, publisher: @publisher, published_at: @published_at, credited_to }
-}
-
-// Words in a row that have the same rights.
-pub data Portion { span: Span, rights: List<Right> }
-
-// Divides the words that were passed to `printings` by whose they are.
-pub fn attribute(found: [Printing]) -> List<Portion> {
-  // Nothing changes between one edge and the next, so one word speaks for them all.
-  var edges = List<Size>()
-  for each in found {
-    edges.extend([each.span.start, each.span.end])
-    for credit in each.credits { edges.extend([credit.span.start, credit.span.end]) }
-  }
-
-  edges.sort()
-  edges.dedup()
-  var portions = List<Portion>()
-  for i in 1..edges.size {
-    span = Span { start: edges[i - 1], end: edges[i] }
-    rights = attribution.rights(found.filter_map(each => if each.span.has(span.start) {
-      each.witness(span.start)
-    } else {
-      none
-    }))
-
-    if portions.last() is some(last) and last.rights == rights {
-      portions[portions.size - 1].span.end = span.end
-    } else {
-      portions.push(Portion { span, rights })
-    }
-  }
-
-  portions
 }

@@ -1,5 +1,6 @@
 // Chooses the excerpt that shows the most of some wanted words.
-import ./copies { Portion, Printing }
+import ./copies { Printing }
+import ./holders { Portion }
 import ./limits { Limit }
 import ./passes { Charge, Excerpt }
 import ./permissions
@@ -114,7 +115,7 @@ fn excerpt_from(state: State, source: Printing, portions: [Portion], now: Moment
 // It's from another article only if that gives more words.
 pub fn choose(state: State, article: Str, wanted: Span, now: Moment) -> Excerpt? {
   found = copies.printings(state, article, wanted)
-  portions = copies.attribute(found)
+  portions = holders.attribute(found)
   var best = excerpt_from(state, found[0], portions, now)
   for other in found[1..].sorted_by(each => (-each.span.size(), each.published_at)) {
     to_beat = best?.span.size() else 0
@@ -129,7 +130,7 @@ pub fn choose(state: State, article: Str, wanted: Span, now: Moment) -> Excerpt?
 // What forbids some of these words in this article. If nothing does, only lengths are in the way.
 pub fn obstacle(state: State, article: Str, wanted: Span, now: Moment) -> Refusal? {
   found = copies.printings(state, article, wanted)
-  demands_of(found[0], copies.attribute(found))
+  demands_of(found[0], holders.attribute(found))
     .filter_map(demand => refusal(state, demand, now))
     .first()
 }

@@ -9,6 +9,7 @@ import ../access
 import ../articles { Article, Credit }
 import ../attribution { Right }
 import ../copies
+import ../holders
 import ../reviews
 import ../spans { Span }
 import ../state { database, Name, PublisherId }
@@ -165,7 +166,7 @@ fn show_attribution(caller: SignedIn<Text>, request: Request, id: Str) -> Attrib
     article = error.found(state.articles.get(id))
     found = copies.of_whole(state, id)
     AttributionView {
-      passages: copies.attribute(found).map(portion => {
+      passages: holders.attribute(found).map(portion => {
         PassageView {
           span: portion.span,
           text: article.quote(portion.span),
