@@ -150,20 +150,31 @@ fn edges_of(found: [Printing]) -> List<Size> {
 // Words in a row that have the same rights.
 pub data Portion { span: Span, rights: List<Right> }
 
+pub spec fn are_in_order(portions: [Portion]) -> Bool {
+  every i in 0..portions.size {
+    every j in 0..i { portions[j].span.end <= portions[i].span.start }
+  }
+}
+
+spec fn have_their_rights(portions: [Portion], found: [Printing]) -> Bool {
+  every portion in portions {
+    every word in portion.span.start..portion.span.end {
+      are_rights_to(portion.rights, found, word)
+    }
+  }
+}
+
+pub spec fn cover(portions: [Portion], start: Int, end: Int) -> Bool {
+  every word in start..end {
+    any portion in portions { covers(portion.span, word) }
+  }
+}
+
 // Each printed word is in just one portion, which has the word's rights.
 pub spec fn is_attribution(portions: [Portion], found: [Printing]) -> Bool {
-  (every i in 1..portions.size { portions[i - 1].span.end == portions[i].span.start })
-    and (every portion in portions {
-      every word in portion.span.start..portion.span.end {
-        are_rights_to(portion.rights, found, word)
-      }
-    })
-    and every printing in found {
-      printing.span.size() == 0
-        or (not portions.is_empty()
-          and portions[0].span.start <= printing.span.start
-          and printing.span.end <= portions[portions.size - 1].span.end)
-    }
+  are_in_order(portions)
+    and have_their_rights(portions, found)
+    and every printing in found { cover(portions, printing.span.start, printing.span.end) }
 }
 
 // Divides the words that were passed to `copies.printings` by whose they are.
@@ -173,16 +184,9 @@ pub fn attribute(found: [Printing]) -> List<Portion> {
   edges = edges_of(found)
   var portions = List<Portion>()
   for i in 1..edges.size {
-    invariant portions.is_empty() == (i == 1)
-    invariant i == 1
-      or (portions[0].span.start == edges[0]
-        and portions[portions.size - 1].span.end == edges[i - 1])
-    invariant every j in 1..portions.size { portions[j - 1].span.end == portions[j].span.start }
-    invariant every portion in portions {
-      every word in portion.span.start..portion.span.end {
-        are_rights_to(portion.rights, found, word)
-      }
-    }
+    invariant are_in_order(portions) and have_their_rights(portions, found)
+    invariant portions.is_empty() or portions[portions.size - 1].span.end == edges[i - 1]
+    invariant edges.is_empty() or cover(portions, edges[0], edges[i - 1])
 
     span = Span { start: edges[i - 1], end: edges[i] }
     rights = rights_to(found, span.start)

@@ -8,15 +8,31 @@ spec fn common(span: Span, start: Int, end: Int) -> Int {
   max(min(span.end, end) - max(span.start, start), 0)
 }
 
+pub spec fn count_in(spans: [Span], start: Int, end: Int) -> Int {
+  spans.sum(span => common(span, start, end))
+}
+
 pub spec fn are_met(limits: [Limit], start: Int, end: Int) -> Bool {
-  every limit in limits {
-    limit.spans.sum(span => common(span, start, end)) <= limit.room
+  every limit in limits { count_in(limit.spans, start, end) <= limit.room }
+}
+
+// Spans that have each marked word once, and no other, have as many words as are marked.
+pub proof fn counts_marked(spans: [Span], start: Int, end: Int, is_marked: fn(Int) -> Bool) {
+  require start <= end
+  require every word in start..end { count_in(spans, word, word + 1) == Int(is_marked(word)) }
+  claim count_in(spans, start, end) == range_list(start, end).count(is_marked)
+  decreases end - start
+
+  if start < end {
+    counts_marked(spans, start, end - 1, is_marked)
+    prove count_in(spans, start, end)
+      == count_in(spans, start, end - 1) + count_in(spans, end - 1, end)
   }
 }
 
 // How many words of `stretch` are in `spans`.
 pub fn words_in(spans: [Span], stretch: Span) -> Int {
-  claim result == spans.sum(span => common(span, stretch.start, stretch.end))
+  claim result == count_in(spans, stretch.start, stretch.end)
 
   spans.sum(span => max(min(span.end, stretch.end) - max(span.start, stretch.start), 0))
 }
