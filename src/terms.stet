@@ -36,7 +36,7 @@ pub spec fn allows(agreement: Terms?, published_at: Moment, now: Moment) -> Bool
 }
 
 // A Moment stops at the end of its range, long after this, which would cut a period short.
-const year_10_000 = Moment.from_seconds(253_402_300_800)
+pub const year_10_000 = Moment.from_seconds(253_402_300_800)
 
 // Why words that were published at this time can't be shown now, or none if they can.
 pub fn refusal(agreement: Terms?, published_at: Moment, now: Moment) -> Refusal? {
