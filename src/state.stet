@@ -91,20 +91,28 @@ pub State is saved_state.Stored {
 
   fn rules(before: State, after: State, edit tx: Tx) {
     // A new table won't compile until it's listed here.
-    State { roles, publishers: _, agreements, articles, passes } = after
+    State { roles, publishers, agreements, articles, passes } = after
 
     by_admin = roles.all_changes(before.roles, (_, _, _) => tx.role >= admin_role)
-    tx.guard_rule("only the admin gives roles", by_admin)
+    kept_by_admin = tx.keeps_rule("only the admin gives roles", by_admin)
+    proved require kept_by_admin
 
     by_own = agreements.all_changes(before.agreements, (id, _, _) => {
       access.may(before, tx.user_id, tx.role, :set_agreement(id))
     })
 
-    tx.guard_rule("only its publisher or the admin changes an agreement", by_own)
+    kept_by_own = tx.keeps_rule("only its publisher or the admin changes an agreement", by_own)
+    proved require kept_by_own
+
+    // Who holds a word depends on which publishers are agencies.
+    are_fixed = publishers.all_old_rows(before.publishers, _ => false)
+    kept_are_fixed = tx.keeps_rule("a publisher is never edited or removed", are_fixed)
+    proved require kept_are_fixed
 
     are_unedited =
       articles.all_changes(before.articles, (_, was, now) => was is none or now is none)
-    tx.guard_rule("a stored article is never edited", are_unedited)
+    kept_are_unedited = tx.keeps_rule("a stored article is never edited", are_unedited)
+    proved require kept_are_unedited
 
     have_sources = articles.all_changes(before.articles, (id, _, now) => {
       now is not none or passes.count_by(it => it.source, id) == 0

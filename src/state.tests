@@ -67,6 +67,14 @@ test "only its publisher or the admin changes an agreement" {
   expect broken_rule("nadia", state => state.agreements.put("delta", usual)) == rule
 }
 
+test "a publisher is never edited or removed" {
+  rule = "a publisher is never edited or removed"
+  agency = Publisher { name: "النيل", kind: :agency }
+  expect broken_rule("admin", state => state.publishers.put("mena", agency)) == ""
+  expect broken_rule("admin", state => state.publishers.put("nile", agency)) == rule
+  expect broken_rule("admin", state => state.publishers.remove("nile")) == rule
+}
+
 test "a stored article is never edited" {
   expect broken_rule("mona", state => state.articles.put("b", article("نص"))) == ""
   expect broken_rule("mona", state => state.articles.put("a", article("نص")))
