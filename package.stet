@@ -7,3 +7,5 @@ limits src/main.stet
   // `including` lets an operator link a subfolder to another disk, which they name in MORE_DATA.
   may edit ($DATA or data) including $MORE_DATA
   nobody may use saved_state.Tx.skip_proof
+  // Only there is it proved that a pass shows what `excerpts.choose` found.
+  only src/reviews may use src/passes.Pass.issue, src/passes.Pass.settle

@@ -6,8 +6,6 @@
 import random
 import server/saved_state
 import ./articles { Article, Credit }
-import ./excerpts
-import ./passes { Pass }
 import ./permissions
 import ./reviews
 import ./spans { Span }
@@ -315,17 +313,17 @@ fn World.release(edit self, id: Str) {
 }
 
 fn World.ask(edit self, story: Story, wanted: Span, min_words: Size) {
-  now = time(@model.minute)
-  chosen = excerpts.choose(@state, story.id, wanted, now)
-  size = chosen?.span.size() else 0
+  (id, others) = (@new_id(), @shown())
   labels = story.labels[wanted.start..wanted.end]
-  expect not @model.could_show(labels, size + 1, @shown())
-  if chosen is some(excerpt) and size >= min_words {
-    id = @new_id()
-    @model.min_words[id] = min_words
-    @state.passes.insert(id, Pass.issue(excerpt, min_words, now))
-    expect @shown().any(shown => shown.pass == id and @model.is_part_of(shown, labels))
+  if not reviews.issue(edit @state, id, story.id, wanted, min_words, time(@model.minute)) {
+    expect not @model.could_show(labels, min_words, others)
+    return
   }
+
+  @model.min_words[id] = min_words
+  issued = @shown().first_where(shown => shown.pass == id) else panic("it isn't on display")
+  expect @model.is_part_of(issued, labels)
+  expect not @model.could_show(labels, issued.span.size() + 1, others)
 }
 
 // At least one word of the first `size`, and at most `longest`.

@@ -1,4 +1,4 @@
-// Keeps passes within their agreements as things change.
+// Issues passes, and keeps them within their agreements as things change.
 //
 // A pass that's no longer permitted is taken down in the same change that forbids it. The search
 // for what it can show instead costs much more, so it's a change of its own. That way a publisher's
@@ -9,9 +9,11 @@ import server/jobs
 import ./articles { Article }
 import ./copies { Printing }
 import ./excerpts
-import ./passes { Cause, Excerpt }
+import ./passes { Cause, Excerpt, Pass, Status }
 import ./permissions
+import ./spans { Span }
 import ./state { database, State }
+import ./stretches { gives_at_most }
 import ./terms { Terms }
 
 pub fn run_in_background(edit router: http.Router<Text>) {
@@ -22,6 +24,45 @@ pub fn run_in_background(edit router: http.Router<Text>) {
       (state, tx, id) => review(edit state, id, tx.now),
     )
   })
+}
+
+// A pass on these words shows the best excerpt of them, or nothing if that's under `min_words`.
+spec fn is_outcome(
+  status: Status?,
+  min_words: Int,
+  state: State,
+  found: [Printing],
+  now: Moment,
+) -> Bool {
+  match status {
+    some(:live(excerpt)) =>
+      excerpt.span.size() >= min_words and excerpts.is_best(excerpt, state, found, now)
+    some(:under_review(_)) => false
+    some(:ended) | none => every source in found {
+      gives_at_most(state, found, source, min_words - 1, now)
+    }
+  }
+}
+
+// Returns false, and stores nothing, if no copy may show `min_words` of the wanted words.
+pub fn issue(
+  edit state: State,
+  id: Str,
+  article: Str,
+  wanted: Span,
+  min_words: Size,
+  now: Moment,
+) -> Bool {
+  require min_words >= 1 and not state.passes.has(id)
+  claim result == (state.passes.row(id) is not none)
+  claim if copies.printings(old state, article, wanted) returns found {
+    is_outcome(state.passes.row(id)?.status, min_words, old state, found, now)
+  }
+
+  excerpt = excerpts.choose(state, article, wanted, now) else return false
+  if excerpt.span.size() < min_words { return false }
+  state.passes.insert(id, Pass.issue(excerpt, min_words, now))
+  true
 }
 
 // Passes often run out together, and none of them may go on using words that another could have.
@@ -36,6 +77,17 @@ fn take_down_expired(edit state: State, now: Moment) {
 pub fn review(edit state: State, id: Str, now: Moment) {
   _ = state.passes.update(id, pass => pass.take_down(:time_ran_out, now))
   take_down_expired(edit state, now)
+  settle(edit state, id, now)
+}
+
+fn settle(edit state: State, id: Str, now: Moment) {
+  claim state.passes.row(id) is not none
+  claim if (old state).passes.row(id) is some(pass) and pass.status is :under_review(was) {
+    if copies.printings(old state, was.article, was.span) returns found {
+      is_outcome(state.passes.row(id)?.status, pass.min_words, old state, found, now)
+    }
+  }
+
   var pass = state.passes.get(id) else panic("a pass that's due is stored")
   (article, span) = pass.place() else panic("a pass that's due hasn't ended")
   pass.settle(excerpts.choose(state, article, span, now), now)

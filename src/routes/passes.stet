@@ -168,10 +168,8 @@ fn issue(caller: SignedIn<Text>, request: Request, new: NewPass) -> Created<Pass
       )
     }
 
-    chosen = excerpts.choose(state, new.article, wanted, tx.now)
-    if chosen is some(excerpt) and excerpt.span.size() >= new.min_words {
-      id = tx.new_id()
-      state.passes.insert(id, Pass.issue(excerpt, new.min_words, tx.now))
+    id = tx.new_id()
+    if reviews.issue(edit state, id, new.article, wanted, new.min_words, tx.now) {
       return Created(Issued { id }).respond()
     }
 
