@@ -53,10 +53,21 @@ pub fn issue(
   min_words: Size,
   now: Moment,
 ) -> Bool {
-  require min_words >= 1 and not state.passes.has(id)
-  claim result == (state.passes.row(id) is not none)
+  proved require min_words >= 1
+  claim if result {
+    state.passes.row(id)?.status is some(:live(_))
+  } else {
+    identical(state, old state)
+  }
+
   claim if copies.printings(old state, article, wanted) returns found {
-    is_outcome(state.passes.row(id)?.status, min_words, old state, found, now)
+    is_outcome(
+      if result { state.passes.row(id)?.status } else { none },
+      min_words,
+      old state,
+      found,
+      now,
+    )
   }
 
   excerpt = excerpts.choose(state, article, wanted, now) else return false

@@ -4,6 +4,8 @@ import server/saved_state { Tx }
 import server/store
 import ./access
 import ./articles { Article }
+import ./audit
+import ./copies
 import ./passages
 import ./passes { Pass }
 import ./permissions
@@ -129,6 +131,21 @@ pub State is saved_state.Stored {
       })
 
     tx.guard_rule("a live pass is within its agreements", are_permitted)
+
+    pay_carriers =
+      passes.all_changes(before.passes, (_, _, now) => audit.charges_carrier(after, now))
+    tx.guard_rule("every word of a live pass counts against its own article", pay_carriers)
+
+    adds_up = audit.use_adds_up(before, after)
+    tx.guard_rule("the words in use are the sum of the live passes' charges", adds_up)
+
+    are_attributed = articles.all_changes(before.articles, (id, was, now) => match (was, now) {
+      (none, _) => audit.are_attributed(after, copies.of_whole(after, id))
+      (_, none) => audit.are_attributed(after, copies.of_whole(before, id))
+      else => true  // An edit is refused above.
+    })
+
+    tx.guard_rule("a live pass is charged to those who now hold its words", are_attributed)
 
     only_narrow = passes.all_changes(before.passes, (_, was, now) => {
       later = now else return false

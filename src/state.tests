@@ -1,9 +1,13 @@
 // These tests break each rule in `State.rules` on purpose. The routes never do, so nothing else
-// would notice if a rule were weakened or removed.
+// would notice if a rule were weakened or removed. The one exception is the sum of the words in
+// use, which only a bug in `PassIndexes` could break.
 
 import ./passes { Charge, Excerpt }
+import ./reviews
 
 const usual = Terms { excerpt_words: 3, article_words: 5, delay_seconds: 0, display_seconds: 60 }
+
+const report = "ا ب ت ث ج ح خ د ذ ر"
 
 fn article(text: Str) -> Article {
   Article {
@@ -32,8 +36,9 @@ fn live(size: Size, publisher: Str = "nile", published_at: Moment = Moment.epoch
 fn sample() -> State {
   var state = State {}
   state.publishers.insert("nile", Publisher { name: "النيل", kind: :paper })
-  state.agreements.insert("nile", usual)
-  state.articles.insert("a", article("ا ب ت ث ج ح خ"))
+  state.publishers.insert("mena", Publisher { name: "أ ش أ", kind: :agency })
+  for id in ["nile", "mena"] { state.agreements.insert(id, usual) }
+  state.articles.insert("a", article(report))
   state.passes.insert("p", live(3))
   state.roles.insert("nadia", :publisher("nile"))
   state.roles.insert("mona", :editor)
@@ -42,7 +47,10 @@ fn sample() -> State {
 
 // Returns the name of the rule that `user_id` breaks by this edit of the sample, or "".
 fn broken_rule(user_id: Str, make_edit: fn(edit State)) -> Text {
-  before = sample()
+  broken_rule_after(sample(), user_id, make_edit)
+}
+
+fn broken_rule_after(before: State, user_id: Str, make_edit: fn(edit State)) -> Text {
   role = if user_id == "admin" { admin_role } else { 0 }
   var after = copy before, tx = saved_state.fake_tx(user_id, Moment.epoch(), role)
   make_edit(edit after)
@@ -70,7 +78,7 @@ test "only its publisher or the admin changes an agreement" {
 test "a publisher is never edited or removed" {
   rule = "a publisher is never edited or removed"
   agency = Publisher { name: "النيل", kind: :agency }
-  expect broken_rule("admin", state => state.publishers.put("mena", agency)) == ""
+  expect broken_rule("admin", state => state.publishers.put("afp", agency)) == ""
   expect broken_rule("admin", state => state.publishers.put("nile", agency)) == rule
   expect broken_rule("admin", state => state.publishers.remove("nile")) == rule
 }
@@ -119,6 +127,47 @@ test "a pass shows only words that it was issued for" {
 test "an article stays until its passes have ended" {
   expect broken_rule("mona", state => state.articles.remove("a"))
     == "an article stays until its passes have ended"
+}
+
+test "every word of a live pass counts against its own article" {
+  var pass = live(2)
+  if edit pass.status is :live(excerpt) {
+    match each(0..4) {
+      0 => excerpt.charges = []
+      1 => excerpt.charges[0].words = 1
+      2 => excerpt.charges[0].article = "b"
+      else => excerpt.charges[0].published_at = none
+    }
+  }
+
+  expect broken_rule("mona", state => state.passes.put("q", pass))
+    == "every word of a live pass counts against its own article"
+}
+
+// The agency's copy of the sample's article.
+fn wire_copy() -> Article {
+  Article { ..article(report), publisher: "mena", url: "wire" }
+}
+
+test "a load can't leave a live pass as it was attributed before" {
+  now = Moment.epoch()
+  expect broken_rule("mona", state => state.articles.insert("b", wire_copy()))
+    == "a live pass is charged to those who now hold its words"
+  expect broken_rule("mona", state => reviews.add_article(edit state, "b", wire_copy(), now)) == ""
+  expect broken_rule("mona", state => state.articles.insert("b", Article {
+    ..wire_copy(),
+    publisher: "nile",
+  })) == ""
+}
+
+test "nor can a removal" {
+  var before = sample()
+  now = Moment.epoch()
+  reviews.add_article(edit before, "b", wire_copy(), now)
+  expect broken_rule_after(before, "mona", state => state.articles.remove("b"))
+    == "a live pass is charged to those who now hold its words"
+  expect broken_rule_after(before, "mona", state => reviews.remove_article(edit state, "b", now))
+    == ""
 }
 
 fn add_open_passes(edit state: State, count: Int) {

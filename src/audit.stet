@@ -1,0 +1,70 @@
+// Checks the charges that passes record, for the rules in state.stet.
+//
+// These don't use reviews.stet's helpers, since a bug in one would then be in its check too.
+import ./copies { Printing }
+import ./demands
+import ./holders
+import ./passes { Charge, Excerpt, Pass }
+import ./permissions
+import ./state { State }
+
+pub fn charges_carrier(state: State, pass: Pass?) -> Bool {
+  some(:live(excerpt)) = pass?.status else return true
+  owed = state.articles.read(excerpt.article, article => Charge {
+    publisher: article.publisher,
+    article: excerpt.article,
+    words: excerpt.span.size(),
+    published_at: article.published_at,
+  })
+
+  owed is some(charge) and excerpt.charges.has(charge)
+}
+
+// Whether the words in use, which an index keeps, have moved by just as much as the charges.
+pub fn use_adds_up(before: State, after: State) -> Bool {
+  var moved = Map<(Text, Text), Int>()
+  _ = after.passes.all_changes(before.passes, (_, was, now) => {
+    add_charges(edit moved, was, -1)
+    add_charges(edit moved, now, 1)
+    true
+  })
+
+  moved.all(((article, publisher), words) => {
+    permissions.words_in_use(after, article, publisher)
+      == permissions.words_in_use(before, article, publisher) + words
+  })
+}
+
+fn add_charges(edit totals: Map<(Text, Text), Int>, pass: Pass?, sign: Int) {
+  some(:live(excerpt)) = pass?.status else return
+  for charge in excerpt.charges {
+    totals.get_or_insert((charge.article, charge.publisher), 0) += sign * charge.words
+  }
+}
+
+// Whether each live pass on any of these words has the charges that a new one would.
+pub fn are_attributed(state: State, found: [Printing]) -> Bool {
+  var checked = Set<Text>()
+  for printing in found {
+    (start, end) = (printing.span.start + printing.offset, printing.span.end + printing.offset)
+    for row in state.passes.all_with_key(it => it.source, printing.article) {
+      :live(excerpt) = row.value().status else continue
+      if excerpt.span.end <= start or end <= excerpt.span.start or checked.has(row.key()) {
+        continue
+      }
+
+      if not has_its_charges(state, excerpt) { return false }
+      checked.add(row.key())
+    }
+  }
+
+  true
+}
+
+fn has_its_charges(state: State, excerpt: Excerpt) -> Bool {
+  if not state.articles.has(excerpt.article) { return false }
+  found = copies.printings(state, excerpt.article, excerpt.span)
+  asked = demands.of(found, found[0], holders.attribute(found))
+  owed = demands.charges(asked, found, found[0], found[0].span)
+  owed.size == excerpt.charges.size and owed.all(charge => excerpt.charges.has(charge))
+}
