@@ -58,6 +58,7 @@ Passes
 - When an allowance shrinks, the newest passes give way. Those taken down are reviewed oldest first.
 - Reviews usually take milliseconds. A change of agreement waits up to 5 s for them, and so does a
   request for a pass, which then gets 503 if they're still going on.
+- When a new version attributes words differently, its first start reviews every live pass.
 - A repeated request for a pass gets the same pass, as it is now.
 
 Limits

@@ -8,6 +8,7 @@ import server/auth
 import server/config
 import server/http
 import server/members
+import server/rules
 import server/saved_state
 import ./reviews
 import ./routes/accounts
@@ -39,6 +40,11 @@ pub fn main() {
   http_config.validate(host)
   with saved_state.Store = database.open() {
     members.add_admin_from_env("ADMIN_NAME", "ADMIN_PASSWORD", database, role: admin_role)
+    database.change(rules.no_caller(), (state, tx) => {
+      tx.allow_when_full()
+      reviews.upgrade(edit state, tx.now)
+    })
+
     cores.each(config.core_count(port), _ => {
       http.serve(
         host,

@@ -20,6 +20,7 @@ pub type Cause =
   | time_ran_out
   | article_loaded
   | article_removed
+  | attribution_changed  // by a new version of the service
 
 // The words that a pass was showing until it was taken down.
 pub data Review { article: Text, span: Span, cause: Cause, since: Moment }

@@ -179,6 +179,18 @@ fn reattribute(edit state: State, found: [Printing], cause: Cause, now: Moment) 
   for id in ids.first_items(at_once) { review(edit state, id, now) }
 }
 
+// Add 1 to this whenever a stored word may get other holders. Version 1 counts a copy of a copy.
+const attribution_version = 1
+
+// Takes down the passes that an older version attributed, so that they're reviewed by this one.
+pub fn upgrade(edit state: State, now: Moment) {
+  if state.attribution_version == attribution_version { return }
+  state.attribution_version = attribution_version
+  for id in state.passes.all_by(it => it.until).keys() {
+    _ = state.passes.update(id, pass => pass.take_down(:attribution_changed, now))
+  }
+}
+
 // A review that's still open after a minute is stuck, and mustn't hold up everything else.
 pub fn are_under_way(state: State, now: Moment) -> Bool {
   state.passes.all_by(it => it.taken_down).after(now - 1m).limit(1).count() > 0

@@ -77,6 +77,7 @@ pub type State {
   pub agreements: store.Table<Text, Terms> = store.Table(),  // by publisher
   pub articles: store.Table<Text, Article, store.InMemory, ArticleIndexes> = store.Table(),
   pub passes: store.Table<Text, Pass, store.InMemory, PassIndexes> = store.Table(),
+  pub attribution_version: Int = 0,  // of the rules that the live passes were attributed by
 }
 
 pub State is store.Tables
@@ -93,7 +94,7 @@ pub State is saved_state.Stored {
 
   fn rules(before: State, after: State, edit tx: Tx) {
     // A new table won't compile until it's listed here.
-    State { roles, publishers, agreements, articles, passes } = after
+    State { roles, publishers, agreements, articles, passes, attribution_version: _ } = after
 
     by_admin = roles.all_changes(before.roles, (_, _, _) => tx.role >= admin_role)
     kept_by_admin = tx.keeps_rule("only the admin gives roles", by_admin)

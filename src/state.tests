@@ -170,6 +170,19 @@ test "nor can a removal" {
     == ""
 }
 
+test "a pass that an older version attributed is reviewed, once" {
+  now = Moment.epoch()
+  var state = sample()
+  state.articles.insert("b", wire_copy())
+  reviews.upgrade(edit state, now)
+  expect state.passes.get("p")?.status is some(:under_review(_))
+
+  reviews.review(edit state, "p", now)
+  reviews.upgrade(edit state, now)
+  some(:live(excerpt)) = state.passes.get("p")?.status else panic("the pass isn't live")
+  expect excerpt.publishers() == ["nile", "mena"]
+}
+
 fn add_open_passes(edit state: State, count: Int) {
   var pass = live(1)
   pass.take_down(:time_ran_out, Moment.epoch())
