@@ -17,6 +17,19 @@ pub data Printing {
 }
 
 fn printing(state: State, id: Str, article: Article, span: Span, offset: Int) -> Printing {
+  // Each credit covers the same words as in the article that declares it.
+  claim every word in span.start..span.end {
+    every name: Text {
+      result.credits.any(
+        credit => credit.publisher == name and credit.span.start <= word < credit.span.end
+      )
+        == article.credits.any(
+          credit => credit.publisher == name
+            and credit.span.start <= word + offset < credit.span.end
+        )
+    }
+  }
+
   publisher = state.publishers.get(article.publisher) else panic("publishers aren't removed")
   credits = article.credits.filter_map(credit => {
     covered = try credit.span.overlap(span.moved_by(offset))

@@ -23,17 +23,27 @@ pub fn is_permitted(state: State, excerpt: Excerpt, now: Moment) -> Bool {
   excerpt.charges.all(charge => is_covered(state, charge, now))
 }
 
+spec fn is_within_terms(state: State, excerpt: Excerpt, now: Moment) -> Bool {
+  every charge in excerpt.charges {
+    state.agreements.row(charge.publisher) is some(agreed)
+      and (charge.published_at is none
+        or charge.published_at is some(time) and terms.allows(agreed, time, now))
+      and charge.words <= agreed.excerpt_words
+      and words_in_use(state, charge.article, charge.publisher) <= agreed.article_words
+  }
+}
+
 // What a pass shows now. Its terms are tested again, as its time may have run out since it was
 // saved.
 pub fn on_display(state: State, pass: Pass, now: Moment) -> Excerpt? {
   claim if result is some(shown) {
-    pass.status is :live(saved) and identical(saved, shown) and every charge in shown.charges {
-      state.agreements.row(charge.publisher) is some(agreed)
-        and (charge.published_at is none
-          or charge.published_at is some(time) and terms.allows(agreed, time, now))
-        and charge.words <= agreed.excerpt_words
-        and words_in_use(state, charge.article, charge.publisher) <= agreed.article_words
-    }
+    pass.status is :live(saved) and identical(saved, shown) and is_within_terms(state, shown, now)
+  }
+
+  claim if pass.status is :live(saved)
+      and is_within_terms(state, saved, now)
+      and now < terms.year_10_000 {
+    result is not none
   }
 
   :live(excerpt) = pass.status else return none

@@ -45,7 +45,18 @@ fn party(state: State, id: Str) -> Party {
   Party { id, name: state.publishers.get(id)?.name else panic("publishers aren't removed") }
 }
 
+// The text is the stored article's own bytes, from the excerpt's first word to its last.
+spec fn is_verbatim(shown: ExcerptView, state: State, excerpt: Excerpt) -> Bool {
+  article = state.articles.row(excerpt.article) else return false
+  Span { start, end } = excerpt.span
+  if not (start < end <= article.words.size) { return false }
+  (from, to) = (article.words[start].start, article.words[end - 1].end)
+  from <= to <= article.text.size and shown.text.bytes == article.text.bytes[from..to]
+}
+
 fn excerpt_view(state: State, excerpt: Excerpt) -> ExcerptView {
+  claim is_verbatim(result, state, excerpt)
+
   state.with_article(excerpt.article, article => ExcerptView {
     text: article.quote(excerpt.span),
     words: excerpt.span.size(),
@@ -61,6 +72,12 @@ fn excerpt_view(state: State, excerpt: Excerpt) -> ExcerptView {
 }
 
 fn view(state: State, id: Str, pass: Pass, now: Moment) -> PassView {
+  claim match (result.excerpt, permissions.on_display(state, pass, now)) {
+    (some(shown), some(excerpt)) => is_verbatim(shown, state, excerpt)
+    (none, none) => true
+    else => false
+  }
+
   excerpt = permissions.on_display(state, pass, now).map(shown => excerpt_view(state, shown))
   status: Standing = if excerpt is not none {
     :live
