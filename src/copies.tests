@@ -1,5 +1,8 @@
 // Copies that are cut in different places, so that some share words only through another.
+import random
 import server/scenarios { Reply }
+import ./state { Publisher }
+import ./words
 import ./scenes { Newsroom, add_publisher, by_mena, granting, newsroom, with_server }
 
 with scenarios
@@ -80,4 +83,72 @@ test "a credit covers a passage that its article prints again" {
     article = desk.load("nile", "{cut(0, 20)} وقال {cut(5, 15)}", 10m, credit)
     expect desk.ask(article, 10, from_word: 21).text_at("error") == "no_agreement"
   })
+}
+
+// Pieces of a text that repeats itself, so that copies overlap in many ways, and in one article.
+fn random_patchwork(edit rng: random.Rng) -> List<Int> {
+  var numbers = List<Int>()
+  for _ in 0..=rng.below(3) {
+    (from, period) = (rng.below(12), [1, 3, 12, 12][rng.below(4)])
+    numbers += List.filled_by(1 + rng.below(16), i => (from + i % period) % 12)
+  }
+
+  numbers
+}
+
+// Every place that a chain of equal runs of ten words leads to, as an article and a position.
+fn plain_places(texts: [List<Int>], word: Int) -> List<(Int, Int)> {
+  var places: List<(Int, Int)> = [(0, word)], done = 0
+  while done < places.size {
+    (own, at) = places[done]
+    done += 1
+    for here in max(at - 9, 0)..=min(at, texts[own].size - 10) {
+      for other, text in texts {
+        for there in 0..=text.size - 10 {
+          if texts[own][here..here + 10] == text[there..there + 10] {
+            places.push_unique((other, there + at - here))
+          }
+        }
+      }
+    }
+  }
+
+  places.sorted()
+}
+
+test "a word's printings are just the places that following every link finds" (seed: u32) {
+  var state = State {}, rng = random.new(seed), texts = List<List<Int>>()
+  state.publishers.insert("nile", Publisher { name: "النيل", kind: :paper })
+  for id in 0..4 {
+    texts.push(random_patchwork(edit rng))
+    text = texts[id].map(number => "خبر{number}").join(" ")
+    state.articles.insert("{id}", Article {
+      publisher: "nile",
+      title: "",
+      url: "{id}",
+      published_at: Moment.epoch(),
+      text,
+      words: words.split(text),
+      credits: [],
+    })
+  }
+
+  start = rng.below(texts[0].size)
+  wanted = Span { start, end: start + 1 + rng.below(texts[0].size - start) }
+  found = printings(state, "0", wanted)
+  expect (found[0].article, found[0].span, found[0].offset) == ("0", wanted, 0)
+  for word in 0..texts[0].size {
+    places = found
+      .filter(each => each.span.has(word))
+      .map(each => (each.article.to_int() else panic("no such id"), word + each.offset))
+    expect places.sorted() == if wanted.has(word) { plain_places(texts, word) } else { [] }
+  }
+
+  // A run that was left in two pieces couldn't give one excerpt.
+  expect not found.any(
+    one => found.any(
+      next => (one.article, one.offset, one.span.end)
+        == (next.article, next.offset, next.span.start)
+    )
+  )
 }

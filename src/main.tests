@@ -2,10 +2,11 @@
 import json
 import server/access_test { Customer }
 import server/request_search
-import server/scenarios
+import server/scenarios { anonymous }
+import server/two_worlds
 import ./scenes {
-  Newsroom, add_account, add_publisher, by_mena, granting, report, respelled, signed_in,
-  with_server,
+  Newsroom, add_account, add_publisher, article_json, newsroom, by_mena, granting, report,
+  respelled, signed_in, with_server,
 }
 
 // Two set-ups run on one server, and would share an allowance if they shared a passage.
@@ -60,4 +61,36 @@ test "no sequence of requests breaks a rule or gets a 500" (seed: request_search
     with scenarios {
   set_time_limit(5m)
   request_search.run(with_server, seed, set_up_roles)
+}
+
+test "no route tells a site or a publisher any words but those on display" with scenarios {
+  set_time_limit(5m)
+  two_worlds.run(with_server, worlds => {
+    desk = newsroom()
+    site = add_account(desk.admin, "front", `"site"`)
+    rival = add_account(desk.admin, "dina", `{"publisher":"delta"}`)
+    for paper in ["nile", "delta"] { desk.grant(paper, granting(30)) }
+    article = worlds
+      .secretly_either(
+        owner: desk.editor,
+        outsiders: [site, rival, anonymous()],
+        () => desk.editor.post("/articles", article_json("nile", report, 10m)),
+        () => desk.editor.post(
+          "/articles",
+          article_json("nile", report.replace("مارس", "مايو"), 10m),
+        ),
+      )
+      .text_at("id")
+
+    // The first pass stays live. The second has the word that differs, and ends.
+    _ = desk.ask(article, 4)
+    _ = desk.ask(article, 4, from_word: 15)
+    desk.grant("nile", granting(4))
+
+    account = desk.admin.get("/accounts").text_at("accounts.1.id")
+    for outsider in [site, rival, anonymous()] {
+      _ = outsider.delete("/accounts/{account}")
+      _ = outsider.delete("/publishers/delta/agreement")
+    }
+  })
 }
