@@ -1,5 +1,6 @@
 // Copies that are cut in different places, so that some share words only through another.
 import random
+import tasks
 import server/scenarios { Reply }
 import ./state { Publisher }
 import ./words
@@ -73,6 +74,21 @@ test "a live pass follows a credit that's two copies away, as long as the link i
 
     expect desk.editor.delete("/articles/{link}").status() == 204
     expect desk.now(pass).int_at("excerpt.rights_holders.size") == 0
+  })
+}
+
+test "passes that are asked for while a credit is being loaded all come under it" {
+  with_server(() => {
+    desk = three_papers()
+    desk.grant("mena", granting(10))
+    _ = desk.load("nile", cut(0, 38), 30m)
+    tail = desk.load("sinai", cut(8, 38), 20m)
+    _ = simulate(only: [], () => tasks.map_index(4, i => {
+      if i == 1 { _ = desk.load("delta", cut(0, 15), 10m, by_mena) } else { _ = desk.ask(tail, 4) }
+    }))
+
+    passes = desk.editor.get("/publishers/mena/passes")
+    expect [0, 1, 2].map(i => passes.int_at("passes.{i}.excerpt.words")) == [2, 4, 4]
   })
 }
 

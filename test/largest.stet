@@ -1,5 +1,7 @@
 // Runs the built server at its limits: the longest article in a dozen papers, and as many live
-// passes as it allows, which then all have to be replaced, and then all run out.
+// passes as it allows, which then all have to be replaced, and then all run out. Last comes a stock
+// phrase that's in hundreds of articles.
+import codec
 import exec
 import json { Json }
 import settings
@@ -9,6 +11,7 @@ import web
 const papers = 12
 const max_passes = 50_000
 const callers = 20
+const stock_copies = 250
 
 data Session is Json { token: Text }
 data Row is Json { id: Text }
@@ -60,7 +63,7 @@ fn load(api: web.Client, publisher: Str, text: Str) -> Text {
   article = json.object()
     .put("publisher", publisher)
     .put("title", "خبر")
-    .put("url", "https://{publisher}.example/{text.size}")
+    .put("url", "https://{publisher}.example/{codec.hex(Random.bytes(8))}")
     .put("published_at", "{Clock.now() - 1m}")
     .put("text", text)
   api.post_json<Row>("/articles", article.finish()).id
@@ -80,6 +83,22 @@ fn newest_once(api: web.Client, status: Str) -> Pass {
   }
 
   panic("the newest pass never became {status}")
+}
+
+// The phrase has other words around it in each article, and the search has to follow them all.
+fn share_stock_phrase(api: web.Client) {
+  phrase = List.filled_by(15, i => "عبارة{i}").join(" ")
+  var last = ""
+  for i in 0..stock_copies {
+    own = List.filled_by(10, at => "كلمة{i}و{at}").join(" ")
+    last = load(api, "paper-2", "{own} {phrase} {own}")
+  }
+
+  for _ in 0..60 { _ = api.post_json<Pass>("/passes", ask(last, 20)) }
+
+  // This finds each copy twice, which is more printings than one change reviews 50 passes for.
+  _ = load(api, "paper-3", "{phrase} {phrase}")
+  if newest_once(api, "live").excerpt?.words != some(20) { panic("the pass wasn't kept") }
 }
 
 fn main() {
@@ -123,5 +142,6 @@ fn main() {
 
   grant(api, "agency", Clock.now() + 2s)
   _ = newest_once(api, "ended")
+  share_stock_phrase(api)
   if exec.stop(server, :term, 30s) is not :exited(0) { panic("the server didn't stop cleanly") }
 }
