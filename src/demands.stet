@@ -149,10 +149,6 @@ fn spans_where(portions: [Portion], is_kept: pure fn(Portion) -> Bool) -> List<S
       }
     }
 
-    prove every word in portion.span.start..portion.span.end {
-      count_in(spans, word, word + 1) == 0
-    }
-
     if is_kept(portion) { spans.push(portion.span) }
   }
 

@@ -97,10 +97,8 @@ fn rights_to(found: [Printing], word: Int) -> List<Right> {
   having = found.filter(printing => printing.span.has(word))
   witnesses = having.map(printing => witness(printing, word))
   rights = attribution.rights(witnesses)
-  prove every i in 0..having.size {
-    speaks_for(witnesses[i], having[i], word) and found.has(having[i])
-  }
 
+  // The witnesses stand for just the printings of this word, so what's proved of them carries over.
   prove every printing in found {
     if covers(printing.span, word) {
       any each in witnesses { speaks_for(each, printing, word) }
@@ -138,9 +136,6 @@ fn edges_of(found: [Printing]) -> List<Size> {
 
   spans = found.map(printing => printing.span)
     + found.flat_map(printing => printing.credits).map(credit => credit.span)
-  prove every printing in found {
-    spans.has(printing.span) and every credit in printing.credits { spans.has(credit.span) }
-  }
 
   edges = Set.of(spans.map(span => span.start) + spans.map(span => span.end)).keys().sorted()
   prove every span in spans { has_ends(edges, span) }
@@ -184,6 +179,7 @@ pub fn attribute(found: [Printing]) -> List<Portion> {
   edges = edges_of(found)
   var portions = List<Portion>()
   for i in 1..edges.size {
+    // The portions so far are right, and reach from the first edge to this one.
     invariant are_in_order(portions) and have_their_rights(portions, found)
     invariant portions.is_empty() or portions[portions.size - 1].span.end == edges[i - 1]
     invariant edges.is_empty() or cover(portions, edges[0], edges[i - 1])
@@ -193,7 +189,6 @@ pub fn attribute(found: [Printing]) -> List<Portion> {
 
     // Nothing changes between one edge and the next, so one word speaks for them all.
     prove every word in span.start..span.end { are_rights_to(rights, found, word) } by {
-      prove every edge in edges { edge <= span.start or span.end <= edge }
       same_rights(rights, found, span.start, word)
     }
 

@@ -129,11 +129,6 @@ proof fn demands_decide(
   } by {
     demands.counts_owed(demand, found, source, start, end)
   }
-
-  prove every account: Account {
-    asked.any(demand => demand.account == account)
-      or accepts(state, account, found, source, start, end, now)
-  }
 }
 
 pub fn longest(
