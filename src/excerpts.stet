@@ -1,6 +1,6 @@
 // Chooses the excerpt that shows the most of some wanted words.
 import ./copies { Printing }
-import ./demands
+import ./demands { Account }
 import ./holders { Portion }
 import ./passes { Charge, Excerpt }
 import ./spans { Span }
@@ -34,6 +34,73 @@ pub spec fn is_best(chosen: Excerpt?, state: State, found: [Printing], now: Mome
   (if chosen is some(excerpt) {
     any source in found { is_lawful(excerpt, state, found, source, now) }
   }) and every source in found { gives_at_most(state, found, source, size_of(chosen), now) }
+}
+
+// The harm to a paper would be an excerpt of its article that's outside its terms, or uncounted.
+pub proof fn carrier_is_respected(
+  excerpt: Excerpt,
+  state: State,
+  found: [Printing],
+  source: Printing,
+  now: Moment,
+) {
+  require is_lawful(excerpt, state, found, source, now)
+  claim terms.allows(state.agreements.row(source.publisher), source.published_at, now)
+  claim any charge in excerpt.charges {
+    charge.publisher == source.publisher
+      and charge.article == excerpt.article
+      and charge.words == size_of(excerpt)
+  }
+
+  (start, end) = (excerpt.span.start - source.offset, excerpt.span.end - source.offset)
+  own = Account {
+    publisher: source.publisher,
+    article: source.article,
+    published_at: source.published_at,
+  }
+
+  prove demands.is_timed(own, found, source, start)
+  prove demands.words_owed(own, found, source, start, end) == end - start
+}
+
+// The harm to an agency would be a word that any copy credits to it, shown outside its terms for
+// every printing, or not counted against it.
+pub proof fn credit_is_respected(
+  excerpt: Excerpt,
+  state: State,
+  found: [Printing],
+  source: Printing,
+  now: Moment,
+  word: Int,
+  agency: Text,
+) {
+  require is_lawful(excerpt, state, found, source, now) and found.has(source)
+  require excerpt.span.start <= word + source.offset < excerpt.span.end
+  require any printing in found { holders.credits(printing, word, agency) }
+  claim any charge in excerpt.charges { charge.publisher == agency and charge.words > 0 }
+  claim any printing in found {
+    holders.covers(printing.span, word)
+      and terms.allows(state.agreements.row(agency), printing.published_at, now)
+  }
+
+  (start, end) = (excerpt.span.start - source.offset, excerpt.span.end - source.offset)
+  carrier_is_respected(excerpt, state, found, source, now)
+  holders.has_original(found, word, agency)
+  prove holders.holds(found, word, agency)
+  if agency != source.publisher
+      and found.first_where(each => holders.is_original(each, found, word, agency))
+        is some(original) {
+    account = Account {
+      publisher: agency,
+      article: original.article,
+      published_at: original.published_at,
+    }
+
+    prove demands.is_timed(account, found, source, word)
+    prove demands.has_timed(account, found, source, start, end)
+    prove range_list(start, end)[word - start] == word
+    prove demands.words_owed(account, found, source, start, end) > 0
+  }
 }
 
 // When the first of these charges stops being covered. One has to have a time, as a carrier's does.

@@ -51,6 +51,18 @@ pub spec fn is_original(printing: Printing, found: [Printing], word: Int, holder
   }
 }
 
+// A word that's printed at all has an original for any holder.
+pub proof fn has_original(found: [Printing], word: Int, holder: Text) {
+  require any printing in found { covers(printing.span, word) }
+  claim any printing in found { is_original(printing, found, word, holder) }
+
+  spec having = found.filter(printing => covers(printing.span, word))
+  if having.min_by(each => (each.publisher != holder, each.published_at, each.article[..]))
+      is some(first) {
+    prove found.has(first) and is_original(first, found, word, holder)
+  }
+}
+
 spec fn names_original(right: Right, found: [Printing], word: Int) -> Bool {
   any printing in found {
     printing.article == right.original
