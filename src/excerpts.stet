@@ -60,7 +60,6 @@ pub proof fn carrier_is_respected(
   }
 
   prove demands.is_timed(own, found, source, start)
-  prove demands.words_owed(own, found, source, start, end) == end - start
 }
 
 // The harm to an agency would be a word that any copy credits to it, shown outside its terms for
@@ -86,7 +85,6 @@ pub proof fn credit_is_respected(
   (start, end) = (excerpt.span.start - source.offset, excerpt.span.end - source.offset)
   carrier_is_respected(excerpt, state, found, source, now)
   holders.has_original(found, word, agency)
-  prove holders.holds(found, word, agency)
   if agency != source.publisher
       and found.first_where(each => holders.is_original(each, found, word, agency))
         is some(original) {
@@ -97,7 +95,6 @@ pub proof fn credit_is_respected(
     }
 
     prove demands.is_timed(account, found, source, word)
-    prove demands.has_timed(account, found, source, start, end)
     prove range_list(start, end)[word - start] == word
     prove demands.words_owed(account, found, source, start, end) > 0
   }
