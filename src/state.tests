@@ -124,6 +124,13 @@ test "a pass shows only words that it was issued for" {
     == "a pass shows only words that it was issued for"
 }
 
+test "an ended pass stays ended" {
+  var before = sample()
+  expect before.passes.update("p", pass => pass.end(:released, Moment.epoch()))
+  expect broken_rule_after(before, "mona", state => state.passes.put("p", live(2)))
+    == "a pass shows only words that it was issued for"
+}
+
 test "an article stays until its passes have ended" {
   expect broken_rule("mona", state => state.articles.remove("a"))
     == "an article stays until its passes have ended"
