@@ -12,7 +12,9 @@ the same words, or is shortened, or ends. NOTES.md has the rules, and the open q
     ADMIN_NAME=admin ADMIN_PASSWORD='a long admin password' tmp/main
 
 It listens on `HOST`:`PORT` (127.0.0.1:8080), and keeps its data in the folder `DATA` (data/).
-Articles are held in memory too, where 10,000 of 500 words each take about 200 MB.
+Articles are held in memory too, where 10,000 of 500 words each take about 200 MB. A load or a
+pass takes a few milliseconds, and longer if its words have many copies. With a stock phrase that's
+in all 10,000, a pass takes about 0.2 s and a load about 1 s.
 
 Here two papers carry an agency's report, and the one that's being quoted withdraws:
 
@@ -65,7 +67,7 @@ end. A failure is `{error, message}`. A list takes `?limit=` and `?from=`, which
 | `DELETE /publishers/:id/agreement` | that publisher | Withdraws |
 | `POST /articles` | editor | `publisher`, `title`, `url`, `published_at`, `text`, and optionally `credits`: `[{publisher, quote}]`. A credit with no `quote` is for the whole text |
 | `GET /articles`, `GET /articles/:id`, `DELETE /articles/:id` | editor | |
-| `GET /articles/:id/attribution` | editor | Whose each passage is and why, and its copies |
+| `GET /articles/:id/attribution` | editor | Whose each passage is and why, and its copies, with their copies |
 | `POST /passes` | editor | `article`, and either `quote`, or `words` and optionally `from_word`. With `min_words`, it's that many or none |
 | `GET /passes/:id` | editor, site | `status`, `history`, and while it's live the `excerpt`: its `text`, `source`, `url`, `rights_holders` and `until` |
 | `GET /passes`, `DELETE /passes/:id` | editor | Lists them, or releases one and frees its words |
@@ -77,28 +79,52 @@ it each time that it shows it. A request for a pass that nothing permits gets 40
 
 ## What's proved, and what isn't
 
+The numbers are those of the rules in NOTES.md. A word's *printings* are all the places that have it
+in a shared passage, through any chain of copies. The proofs start from the printings that were
+found, and from the store's count of the words in use. They assume that the store works as
+documented, and that it's before the year 10000.
+
 Proved, for every input:
-- The check that's made whenever an excerpt is shown passes only if each publisher that it's charged
-  to has an agreement, its words are within that one's lengths, and now is within the delay, period
-  and end date for each publication time that it records. Working out those charges and times, and
-  adding up an article's words in use, are only tested.
-- Given the articles that print a word, every publisher that's credited with it holds it. With no
-  credit, whoever printed it first does. Nobody holds it just by copying. Finding those articles,
-  and choosing the original among them, are only tested.
-- Given one source's limits, the stretch of words that's chosen meets them all, and no longer one
-  does. Working out the limits, and choosing among sources, are only tested.
-- An excerpt is cut as one unaltered run of its article's bytes. Where words begin and end is only
-  tested.
-- The check on who may change an agreement passes just the admin and that publisher's accounts.
+- **Whose a word is (3).** It's held by all who are credited with it in any printing, or with no
+  credit, by all who printed it first, and by nobody else. Each holder's original is as in NOTES.md.
+- **What a pass is charged (2, 3).** A new or reviewed pass has a charge to the carrier and to each
+  holder, of exactly the words that they're owed, with the time that their delay and period run
+  from. That no charge is made twice is only tested.
+- **That it's permitted (1, 2, 3).** When it's issued or reviewed, each of those publishers has an
+  agreement, now is within its delay, period and end date, and the words fit its excerpt length and
+  what's left of its allowance.
+- **That it's as long as can be (5).** It's cut from one printing of the words that it was asked
+  for, or was last showing, and no printing may show more of them in a row. A pass is refused for
+  its terms, or ended by a review, only if none may show its `min_words`.
+- **What's shown (1, 4).** The view of a pass has an excerpt just when the pass is live and its
+  recorded charges are within their agreements now. The text is one unaltered run of its article's
+  bytes. That each route sends this view is only tested.
+- **Who changes what (6).** No route or job changes an agreement unless it's for that publisher or
+  the admin, gives a role unless it's for the admin, or edits a stored article or publisher.
 
-Checked at every save, which is refused otherwise: each new or changed pass, and each pass under a
-changed agreement, is within its terms and allowances; a pass keeps to the words that it was issued
-for; an article is never edited; and only those allowed change an agreement or a role.
+Not proved, but checked at every save, which is refused otherwise:
+- Each new or changed pass, and each under a changed agreement, is within its terms and allowances.
+- The words in use move by just as much as the live passes' charges, and a live pass is charged to
+  its own article for every word.
+- After a load or a removal, each live pass on those words has the charges that a new one would.
+  This uses the same search for printings.
+- A pass keeps to the words that it was issued for, an ended one stays ended, an article stays until
+  its passes have ended, and at most 50,000 passes are open.
 
-Only tested: evening out spelling; finding shared passages, against trying every pair of places;
-whole histories of loads, passes, agreements and time, against a slow model of the rules; each
-role on each route; requests at the same time; crashes and disk faults during a withdrawal; and the
-built server with its longest article and 50,000 live passes.
+Only tested:
+- Evening out spelling, where words begin and end, and finding a quote.
+- Finding printings, with their publishers, times and credits. The places are compared with
+  those of a slow search that follows every link.
+- That a review happens when it should and in which order, a pass's `until`, which source wins a
+  tie, and the reason that's given for a refusal.
+- Whole histories against a slow model of the rules. They have copies that are cut, edited and
+  repeated, with up to two credits, and passes, releases, agreements, removals and time.
+- Signing in, and each role on each route. That a site or a publisher is sent no other words of an
+  article than those on display.
+- Requests at the same time, and crashes and disk faults during a withdrawal.
+- The built server with its longest article, 50,000 live passes and a stock phrase.
 
 To read the code, start at src/excerpts.stet, which chooses an excerpt, and src/reviews.stet, which
-keeps passes within their agreements. src/state.stet has the stored data and its rules.
+keeps passes within their agreements. The spec functions in src/holders.stet, src/demands.stet and
+src/stretches.stet say whose a word is, what it owes and what may be shown. src/state.stet has the
+stored data and its rules.
