@@ -1,0 +1,103 @@
+// Starts and calls the built server, for the scripts beside this file.
+import codec
+import exec
+import json { Json }
+import settings
+import tasks
+import web
+
+const callers = 20
+
+data Session is Json { token: Text }
+data Row is Json { id: Text }
+pub data Source { id: Text }
+pub data Excerpt { text: Text, words: Int, source: Source }
+pub data Pass { id: Text, status: Text, excerpt: Excerpt? }
+pub Pass is Json
+data Passes is Json { passes: List<Pass> }
+
+pub fn start(variables: List<exec.Variable> = []) -> exec.Child {
+  program = settings.program("PROGRAM") else panic("PROGRAM isn't set")
+  admin: List<exec.Variable> = [
+    exec.Variable { name: "ADMIN_NAME", value: "admin" },
+    exec.Variable { name: "ADMIN_PASSWORD", value: "a long admin password" },
+  ]
+  options = exec.Start {
+    output: :pipe,
+    error: :discard,
+    env: admin + variables,
+    overrides: exec.any_environment(),
+  }
+
+  :started(server) = exec.start(program, options) else panic("the server didn't start")
+  if Exec.stream(server, :output)?.next() is none { panic("the server didn't start") }
+  server
+}
+
+pub fn sign_in() -> web.Client {
+  url = settings.url("URL") else panic("URL isn't set")
+  var api = web.Client { site: web.site(url) }
+  token =
+    api.post_json<Session>("/login", `{"name":"admin","password":"a long admin password"}`).token
+  api.auth = web.bearer_from_secret(copy token, url)
+  api
+}
+
+pub fn grant(api: web.Client, publisher: Str, ends_at: Moment) {
+  terms = json.object()
+    .put("excerpt_words", 1_000)
+    .put("article_words", 1_000_000)
+    .put("delay_seconds", 0)
+    .put("display_seconds", 86_400)
+    .put("ends_at", "{ends_at}")
+  _ = api.request("/publishers/{publisher}/agreement", web.Request {
+    method: "PUT",
+    body: :json(terms.finish()),
+  })
+}
+
+pub fn add_publisher(api: web.Client, id: Str, kind: Str) {
+  _ = api.post_json<Row>(
+    "/publishers",
+    json.object().put("id", id).put("name", id).put("kind", kind).finish(),
+  )
+  grant(api, id, Clock.now() + 1h)
+}
+
+pub fn numbered(stem: Str, size: Int) -> Text { List.filled_by(size, i => "{stem}{i}").join(" ") }
+
+pub fn article_json(publisher: Str, text: Str) -> Text {
+  json.object()
+    .put("publisher", publisher)
+    .put("title", "خبر")
+    .put("url", "https://{publisher}.example/{codec.hex(Random.bytes(8))}")
+    .put("published_at", "{Clock.now() - 1m}")
+    .put("text", text)
+    .finish()
+}
+
+pub fn load(api: web.Client, publisher: Str, text: Str) -> Text {
+  api.post_json<Row>("/articles", article_json(publisher, text)).id
+}
+
+pub fn ask(article: Str, words: Int) -> Text {
+  json.object().put("article", article).put("words", words).finish()
+}
+
+pub fn issue_many(api: web.Client, count: Int, request: Str) {
+  _ = tasks.map_index(callers, caller => {
+    for _ in caller..count by callers { _ = api.post_json<Pass>("/passes", request) }
+  })
+}
+
+// The newest pass is the last to be reviewed.
+pub fn newest_once(api: web.Client, status: Str) -> Pass {
+  deadline = Clock.monotonic() + 3m
+  while Clock.monotonic() < deadline {
+    pass = api.get_json<Passes>("/passes?limit=1").passes[0]
+    if pass.status == status { return pass }
+    _ = tasks.sleep(100ms)
+  }
+
+  panic("the newest pass never became {status}")
+}
