@@ -221,3 +221,22 @@ test "a pass that has run out doesn't keep its words from another's replacement"
     expect desk.latest(older).int_at("excerpt.words") == 10
   })
 }
+
+test "after a restart, a new pass can't take the words that an older one is waiting for" {
+  with_server(() => {
+    desk = newsroom()
+    article = desk.syndicate()
+    desk.grant("delta", granting(8))
+    desk.grant("nile", Terms { ..granting(30), display_seconds: 3_600 })
+    pass = desk.ask(article, 8)
+    kill()
+    wait(1h)
+
+    _ = simulate(only: [], () => {
+      start([])
+      desk.ask(article, 5)
+    })
+
+    expect desk.latest(pass).int_at("excerpt.words") == 8
+  })
+}

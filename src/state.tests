@@ -200,3 +200,13 @@ test "at most 50,000 passes are open" {
   expect broken_rule("mona", state => add_open_passes(edit state, 49_999)) == ""
   expect broken_rule("mona", state => add_open_passes(edit state, 50_000)).contains("too many")
 }
+
+test "new passes wait for a long line of reviews, for as long as it moves" {
+  var state = sample()
+  add_open_passes(edit state, 3)
+  for i in 0..3 {
+    now = Moment.epoch() + 40s * i
+    expect reviews.are_under_way(state, now)
+    reviews.review(edit state, "{i}", now)
+  }
+}
