@@ -253,13 +253,27 @@ fn Model.check_replacement(self, was: Shown, later: [Shown]) {
   }
 }
 
-// This is what the background job does.
-fn World.run_reviews(edit self) {
+// One step of the background job. Returns false if there's nothing for it to do.
+fn World.run_review(edit self) -> Bool {
   now = time(@model.minute)
-  for id in @state.passes.all_by(it => it.due.index).through(now).keys() {
-    @change(world => reviews.review(edit world.state, id, now))
-  }
+  due = @state.passes.all_by(it => it.due.index).through(now).keys()
+  id = due.first() else return false
+  @change(world => reviews.review(edit world.state, id, now))
+  true
+}
 
+fn World.run_reviews(edit self) {
+  while @run_review() {}
+  expect @shown() == @open()
+}
+
+fn World.start_up(edit self) { reviews.upgrade(edit @state, time(@model.minute)) }
+
+// The job may be minutes behind, but it isn't stuck: the server has just started, or the job has
+// just made a step. So a request that's let through must find every open pass on display.
+fn World.wait_as_a_request_does(edit self, edit rng: random.Rng) {
+  if rng.below(2) == 0 { @start_up() } else { _ = @run_review() }
+  if reviews.are_under_way(@state, time(@model.minute)) { @run_reviews() }
   expect @shown() == @open()
 }
 
@@ -409,7 +423,7 @@ fn World.take_random_step(edit self, edit rng: random.Rng) {
     6..=12 => if story is some(source) {
       wanted = random_span(edit rng, source.numbers.size, 12)
       min_words = if rng.below(3) == 0 { 1 + rng.below(wanted.size()) } else { 1 }
-      @run_reviews()  // A request for a pass waits for them.
+      @wait_as_a_request_does(edit rng)
       @change(world => world.ask(source, wanted, min_words))
     }
     13..=15 => {
@@ -431,6 +445,7 @@ fn World.take_random_step(edit self, edit rng: random.Rng) {
 
 test "what's on display is always lawful, and as much as could be" (seed: u32) {
   var world = World {}, rng = random.new(seed)
+  world.start_up()
   for who in Who.all {
     world.state.publishers.insert(who.name, Publisher {
       name: who.name,
