@@ -57,7 +57,8 @@ Passes
 - A pass never grows back, and an ended one stays ended, even if the agreement widens again.
 - When an allowance shrinks, the newest passes give way. Those taken down are reviewed oldest first.
 - Reviews usually take milliseconds. A change of agreement waits up to 5 s for them, and so does a
-  request for a pass, which then gets 503 if they're still going on.
+  request for a pass, which then gets 503 if they're still going on. Only a review that has been
+  stuck for a minute stops holding up new passes.
 - When a new version attributes words differently, its first start reviews every live pass.
 - A repeated request for a pass gets the same pass, as it is now.
 

@@ -45,6 +45,14 @@ pub fn main() {
       reviews.upgrade(edit state, tx.now)
     })
 
+    // Sites can still read their passes if nothing can be saved.
+    database.change(rules.no_caller(), (state, tx) => {
+      tx.allow_when_full()
+      reviews.resume(edit state, tx.now)
+    }) catch e {
+      Log.line("couldn't resume the reviews: {e}")
+    }
+
     cores.each(config.core_count(port), _ => {
       http.serve(
         host,

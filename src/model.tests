@@ -267,7 +267,7 @@ fn World.run_reviews(edit self) {
   expect @shown() == @open()
 }
 
-fn World.start_up(edit self) { reviews.upgrade(edit @state, time(@model.minute)) }
+fn World.start_up(edit self) { reviews.resume(edit @state, time(@model.minute)) }
 
 // The job may be minutes behind, but it isn't stuck: the server has just started, or the job has
 // just made a step. So a request that's let through must find every open pass on display.
@@ -445,7 +445,6 @@ fn World.take_random_step(edit self, edit rng: random.Rng) {
 
 test "what's on display is always lawful, and as much as could be" (seed: u32) {
   var world = World {}, rng = random.new(seed)
-  world.start_up()
   for who in Who.all {
     world.state.publishers.insert(who.name, Publisher {
       name: who.name,

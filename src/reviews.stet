@@ -88,6 +88,7 @@ fn take_down_expired(edit state: State, now: Moment) {
 pub fn review(edit state: State, id: Str, now: Moment) {
   _ = state.passes.update(id, pass => pass.take_down(:time_ran_out, now))
   take_down_expired(edit state, now)
+  if state.passes.all_by(it => it.taken_down).limit(1).keys().has(id) { state.line_moved_at = now }
   settle(edit state, id, now)
 }
 
@@ -191,9 +192,24 @@ pub fn upgrade(edit state: State, now: Moment) {
   }
 }
 
-// A review that's still open after a minute is stuck, and mustn't hold up everything else.
+// Reviews that came due while the server was down aren't stuck.
+pub fn resume(edit state: State, now: Moment) {
+  if state.passes.all_by(it => it.due.index).through(now).limit(1).count() > 0 {
+    state.line_moved_at = now
+  }
+}
+
+// If the first in line has waited a minute without moving, it's stuck, and mustn't hold up
+// everything else. Only what came due from this time on then counts as waiting.
+fn waiting_from(state: State, now: Moment) -> Moment {
+  if state.line_moved_at > now - 1m { Moment.epoch() } else { now - 1m }
+}
+
+// Whether any pass has been taken down or has run out, and has yet to be reviewed.
 pub fn are_under_way(state: State, now: Moment) -> Bool {
-  state.passes.all_by(it => it.taken_down).after(now - 1m).limit(1).count() > 0
+  from = waiting_from(state, now)
+  state.passes.all_by(it => it.taken_down).from(from).limit(1).count() > 0
+    or state.passes.all_by(it => it.until).from(from).through(now).limit(1).count() > 0
 }
 
 // Waits for the reviews that are under way, but for no more than a few seconds.

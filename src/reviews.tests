@@ -1,4 +1,4 @@
-import server/scenarios { Reply, kill, start, wait }
+import server/scenarios { Reply, kill, set_disk_fault, start, wait }
 import ./scenes { Newsroom, by_mena, granting, newsroom, report, respelled, with_server }
 
 with scenarios
@@ -238,5 +238,17 @@ test "after a restart, a new pass can't take the words that an older one is wait
     })
 
     expect desk.latest(pass).int_at("excerpt.words") == 8
+  })
+}
+
+test "the server starts on a full disk, even with reviews due" {
+  with_server(() => {
+    desk = newsroom()
+    pass = desk.ask(desk.syndicate(), 4)
+    set_disk_fault(:full)
+    kill()
+    wait(48h)
+    start([])
+    expect desk.latest(pass).json_at("excerpt") == "null"
   })
 }

@@ -78,6 +78,7 @@ pub type State {
   pub articles: store.Table<Text, Article, store.InMemory, ArticleIndexes> = store.Table(),
   pub passes: store.Table<Text, Pass, store.InMemory, PassIndexes> = store.Table(),
   pub attribution_version: Int = 0,  // of the rules that the live passes were attributed by
+  pub line_moved_at: Moment = Moment.epoch(),  // when the line for reviews last moved, or resumed
 }
 
 pub State is store.Tables
@@ -94,7 +95,15 @@ pub State is saved_state.Stored {
 
   fn rules(before: State, after: State, edit tx: Tx) {
     // A new table won't compile until it's listed here.
-    State { roles, publishers, agreements, articles, passes, attribution_version: _ } = after
+    State {
+      roles,
+      publishers,
+      agreements,
+      articles,
+      passes,
+      attribution_version: _,
+      line_moved_at: _,
+    } = after
 
     by_admin = roles.all_changes(before.roles, (_, _, _) => tx.role >= admin_role)
     kept_by_admin = tx.keeps_rule("only the admin gives roles", by_admin)

@@ -210,3 +210,13 @@ test "new passes wait for a long line of reviews, for as long as it moves" {
     reviews.review(edit state, "{i}", now)
   }
 }
+
+test "a review that's stuck holds up new passes for only a minute, however many others go by" {
+  var state = sample()
+  add_open_passes(edit state, 2)
+  reviews.review(edit state, "1", Moment.epoch() + 30s)
+  expect state.passes.update("1", pass => pass.end(:released, Moment.epoch() + 30s))
+  expect state.passes.update("p", pass => pass.end(:released, Moment.epoch() + 30s))
+  expect reviews.are_under_way(state, Moment.epoch() + 59s)
+  expect not reviews.are_under_way(state, Moment.epoch() + 61s)
+}
