@@ -220,3 +220,23 @@ test "a review that's stuck holds up new passes for only a minute, however many 
   expect reviews.are_under_way(state, Moment.epoch() + 59s)
   expect not reviews.are_under_way(state, Moment.epoch() + 61s)
 }
+
+test "of more passes than one change takes down, the oldest are still replaced first" {
+  var state = sample()
+  state.agreements.put("nile", Terms { ..usual, article_words: 1_000_000 })
+  state.articles.insert("b", Article {
+    ..article(report),
+    url: "b",
+    published_at: Moment.epoch() + 30s,
+  })
+
+  for i in 0..10_001 { state.passes.insert(i.zero_pad(5), live(3)) }
+
+  // This is the order in which the job usually goes.
+  now = Moment.epoch() + 61s
+  while state.passes.count_by(it => it.source, "b") < 2 {
+    reviews.review(edit state, state.passes.all_by(it => it.due.index).limit(1).keys()[0], now)
+  }
+
+  expect state.passes.all_with_key(it => it.source, "b").keys() == ["00000", "00001"]
+}

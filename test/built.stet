@@ -94,8 +94,12 @@ pub fn issue_many(api: web.Client, count: Int, request: Str) {
 pub fn newest_once(api: web.Client, status: Str) -> Pass {
   deadline = Clock.monotonic() + 3m
   while Clock.monotonic() < deadline {
-    pass = api.get_json<Passes>("/passes?limit=1").passes[0]
-    if pass.status == status { return pass }
+    newest = api.get_json<Passes>("/passes?limit=200").passes
+    if newest[0].status == status {
+      if newest.any(pass => pass.status == "under_review") { panic("it went out of turn") }
+      return newest[0]
+    }
+
     _ = tasks.sleep(100ms)
   }
 
