@@ -174,7 +174,7 @@ fn spelled(numbers: [Int], by: Who) -> Text {
 
 fn time(minute: Int) -> Moment { Moment.from_seconds(minute * 60) }
 
-type World { model: Model = Model {}, state: State = State {}, next_id: Int = 100 }
+type World { model: Model = Model {}, state: State = State {}, next_id: Int = 100, job: random.Rng }
 
 fn World.new_id(edit self) -> Text {
   @next_id += 1
@@ -253,12 +253,26 @@ fn Model.check_replacement(self, was: Shown, later: [Shown]) {
   }
 }
 
-// One step of the background job. Returns false if there's nothing for it to do.
+// The passes that wait for a review: by when they stopped showing, and then the oldest first.
+fn World.line(self) -> List<Text> {
+  waiting = @state.passes.all().to_list().filter_map(((id, pass)) => match pass.status {
+    :live(excerpt) if excerpt.until <= time(@model.minute) => some((excerpt.until, id))
+    :under_review(review) => some((review.since, id))
+    else => none
+  })
+
+  waiting.sorted().map(((_, id)) => id)
+}
+
+// One step of the background job, which may be given any pass that's due. Returns false if there's
+// nothing for it to do.
 fn World.run_review(edit self) -> Bool {
-  now = time(@model.minute)
-  due = @state.passes.all_by(it => it.due.index).through(now).keys()
-  id = due.first() else return false
-  @change(world => reviews.review(edit world.state, id, now))
+  line = @line()
+  if line.is_empty() { return false }
+  at = @job.below(line.size)
+  if at > 0 { @start_up() }  // Or else the first may have waited long enough to count as stuck.
+  @change(world => reviews.review(edit world.state, line[at], time(world.model.minute)))
+  expect @line() == line[1..]
   true
 }
 
@@ -444,7 +458,7 @@ fn World.take_random_step(edit self, edit rng: random.Rng) {
 }
 
 test "what's on display is always lawful, and as much as could be" (seed: u32) {
-  var world = World {}, rng = random.new(seed)
+  var world = World { job: random.new(seed) }, rng = random.new(seed)
   for who in Who.all {
     world.state.publishers.insert(who.name, Publisher {
       name: who.name,
