@@ -55,7 +55,8 @@ Passes
 - A pass gets the most words in a row, of those asked for, that any one copy permits. That may drop
   words from the start as well as the end. On a tie it stays with the article that it's on.
 - A pass never grows back, and an ended one stays ended, even if the agreement widens again.
-- When an allowance shrinks, the newest passes give way. Those taken down are reviewed oldest first.
+- When an allowance shrinks, the newest passes give way. Passes are reviewed in the order that they
+  stopped showing, and those that stopped together go oldest first.
 - Reviews usually take milliseconds. A change of agreement waits up to 5 s for them, and so does a
   request for a pass, which then gets 503 if they're still going on. Only a review that has been
   stuck for a minute stops holding up new passes.

@@ -271,7 +271,7 @@ fn World.run_review(edit self) -> Bool {
   if line.is_empty() { return false }
   at = @job.below(line.size)
   if at > 0 { @start_up() }  // Or else the first may have waited long enough to count as stuck.
-  @change(world => reviews.review(edit world.state, line[at], time(world.model.minute)))
+  @change(world => reviews.take_turn(edit world.state, line[at], time(world.model.minute)))
   expect @line() == line[1..]
   true
 }

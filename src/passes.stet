@@ -22,8 +22,15 @@ pub type Cause =
   | article_removed
   | attribution_changed  // by a new version of the service
 
-// The words that a pass was showing until it was taken down.
-pub data Review { article: Text, span: Span, cause: Cause, since: Moment }
+// The words that a pass was showing until it was taken down. `since` is its place in the line, and
+// `next_turn` is when the job comes back to it, if it gave its turn to another.
+pub data Review {
+  article: Text,
+  span: Span,
+  cause: Cause,
+  since: Moment,
+  next_turn: Moment? = none,
+}
 
 // A pass that's under review shows nothing, and uses no allowance.
 pub type Status = live(Excerpt) | under_review(Review) | ended
@@ -56,6 +63,16 @@ pub fn Pass.take_down(edit self, cause: Cause, now: Moment) {
   :live(excerpt) = @status else return
   @status =
     :under_review(Review { article: excerpt.article, span: excerpt.span, cause, since: now })
+}
+
+// Does nothing unless it's live and its time is up.
+pub fn Pass.run_out(edit self, now: Moment) {
+  if @status is :live(excerpt) and excerpt.until <= now { @take_down(:time_ran_out, excerpt.until) }
+}
+
+// Does nothing unless it's under review.
+pub fn Pass.wait_for_next_turn(edit self, now: Moment) {
+  if edit @status is :under_review(review) { review.next_turn = now + 1us }
 }
 
 // Ends a review with the best excerpt that it found.

@@ -21,7 +21,7 @@ pub fn run_in_background(edit router: http.Router<Text>) {
     jobs.when_due(
       database,
       s => s.passes.times(it => it.due),
-      (state, tx, id) => review(edit state, id, tx.now),
+      (state, tx, id) => take_turn(edit state, id, tx.now),
     )
   })
 }
@@ -77,19 +77,30 @@ pub fn issue(
 }
 
 // Passes often run out together, and none of them may go on using words that another could have.
-// This stops at what one change can do, and the next review takes down the rest.
-fn take_down_expired(edit state: State, now: Moment) {
+// This stops at what one change can do, and returns whether that was all of them.
+fn take_down_expired(edit state: State, now: Moment) -> Bool {
   for id in state.passes.all_by(it => it.until).through(now).limit(10_000).keys() {
-    _ = state.passes.update(id, pass => pass.take_down(:time_ran_out, now))
+    _ = state.passes.update(id, pass => pass.run_out(now))
   }
+
+  state.passes.all_by(it => it.until).through(now).limit(1).count() == 0
 }
 
-// Replaces, shortens or ends a pass that has been taken down, or whose time has run out.
-pub fn review(edit state: State, id: Str, now: Moment) {
-  _ = state.passes.update(id, pass => pass.take_down(:time_ran_out, now))
-  take_down_expired(edit state, now)
-  if state.passes.all_by(it => it.taken_down).limit(1).keys().has(id) { state.line_moved_at = now }
-  settle(edit state, id, now)
+// One step of the job, for a pass that has been taken down or has run out. The job doesn't always
+// go in order, so the pass that's replaced, shortened or ended is whichever is first in line.
+pub fn take_turn(edit state: State, id: Str, now: Moment) {
+  _ = state.passes.update(id, pass => pass.run_out(now))
+  if take_down_expired(edit state, now) {
+    next = first_in_line(state, waiting_from(state, now)) else id
+    if first_in_line(state, Moment.epoch()) == some(next) { state.line_moved_at = now }
+    settle(edit state, next, now)
+  }
+
+  _ = state.passes.update(id, pass => pass.wait_for_next_turn(now))
+}
+
+fn first_in_line(state: State, from: Moment) -> Text? {
+  state.passes.all_by(it => it.taken_down).from(from).limit(1).keys().first()
 }
 
 fn settle(edit state: State, id: Str, now: Moment) {
@@ -108,7 +119,7 @@ fn settle(edit state: State, id: Str, now: Moment) {
 
 // With none for `agreement`, the publisher withdraws.
 pub fn set_agreement(edit state: State, publisher: Str, agreement: Terms?, now: Moment) {
-  take_down_expired(edit state, now)
+  _ = take_down_expired(edit state, now)
   if agreement is some(agreed) {
     state.agreements.put(publisher, agreed)
   } else {
@@ -176,8 +187,9 @@ fn reattribute(edit state: State, found: [Printing], cause: Cause, now: Moment) 
     _ = state.passes.update(id, pass => pass.take_down(cause, now))
   }
 
+  if ids.is_empty() or not take_down_expired(edit state, now) { return }
   at_once = min(max_reviews_in_a_change, max_printings_in_a_change / found.size)
-  for id in ids.first_items(at_once) { review(edit state, id, now) }
+  for id in ids.first_items(at_once) { settle(edit state, id, now) }
 }
 
 // Add 1 to this whenever a stored word may get other holders. Version 1 counts a copy of a copy.
@@ -208,7 +220,7 @@ fn waiting_from(state: State, now: Moment) -> Moment {
 // Whether any pass has been taken down or has run out, and has yet to be reviewed.
 pub fn are_under_way(state: State, now: Moment) -> Bool {
   from = waiting_from(state, now)
-  state.passes.all_by(it => it.taken_down).from(from).limit(1).count() > 0
+  first_in_line(state, from) is not none
     or state.passes.all_by(it => it.until).from(from).through(now).limit(1).count() > 0
 }
 

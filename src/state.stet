@@ -64,7 +64,7 @@ pub PassIndexes is store.Indexes<Text, Pass> {
       }
       :under_review(review) => {
         @taken_down.add(review.since)
-        @due.add(review.since)
+        @due.add(review.next_turn else review.since)
       }
       :ended => {}
     }

@@ -184,7 +184,7 @@ test "a pass that an older version attributed is reviewed, once" {
   reviews.upgrade(edit state, now)
   expect state.passes.get("p")?.status is some(:under_review(_))
 
-  reviews.review(edit state, "p", now)
+  reviews.take_turn(edit state, "p", now)
   reviews.upgrade(edit state, now)
   some(:live(excerpt)) = state.passes.get("p")?.status else panic("the pass isn't live")
   expect excerpt.publishers() == ["nile", "mena"]
@@ -207,18 +207,20 @@ test "new passes wait for a long line of reviews, for as long as it moves" {
   for i in 0..3 {
     now = Moment.epoch() + 40s * i
     expect reviews.are_under_way(state, now)
-    reviews.review(edit state, "{i}", now)
+    reviews.take_turn(edit state, "{i}", now)
   }
 }
 
-test "a review that's stuck holds up new passes for only a minute, however many others go by" {
+test "a review that's stuck holds up new passes, and other reviews, for only a minute" {
   var state = sample()
+  expect state.passes.update("p", pass => pass.end(:released, Moment.epoch()))
   add_open_passes(edit state, 2)
-  reviews.review(edit state, "1", Moment.epoch() + 30s)
-  expect state.passes.update("1", pass => pass.end(:released, Moment.epoch() + 30s))
-  expect state.passes.update("p", pass => pass.end(:released, Moment.epoch() + 30s))
   expect reviews.are_under_way(state, Moment.epoch() + 59s)
-  expect not reviews.are_under_way(state, Moment.epoch() + 61s)
+
+  later = Moment.epoch() + 61s
+  reviews.take_turn(edit state, "1", later)
+  expect state.passes.all_by(it => it.taken_down).keys() == ["0"]
+  expect not reviews.are_under_way(state, later)
 }
 
 test "of more passes than one change takes down, the oldest are still replaced first" {
@@ -235,7 +237,7 @@ test "of more passes than one change takes down, the oldest are still replaced f
   // This is the order in which the job usually goes.
   now = Moment.epoch() + 61s
   while state.passes.count_by(it => it.source, "b") < 2 {
-    reviews.review(edit state, state.passes.all_by(it => it.due.index).limit(1).keys()[0], now)
+    reviews.take_turn(edit state, state.passes.all_by(it => it.due.index).limit(1).keys()[0], now)
   }
 
   expect state.passes.all_with_key(it => it.source, "b").keys() == ["00000", "00001"]
