@@ -1,0 +1,81 @@
+// A publisher has to be able to change its agreement, however much relies on it. The store refuses
+// a change that's too large for it, or for the memory that's left, so this one has to stay small.
+import ./articles { Article }
+import ./passes { Pass }
+import ./permissions
+import ./reviews
+import ./spans { Span }
+import ./state { Publisher, State }
+import ./terms { Terms }
+import ./words
+
+const now = Moment.from_seconds(60)
+
+const usual = Terms {
+  excerpt_words: 5,
+  article_words: 1_000_000,
+  delay_seconds: 0,
+  display_seconds: 600,
+}
+
+// The papers all printed one report at the same moment, so each pass relies on them all.
+fn with_passes(papers: Int, count: Int) -> State {
+  var state = State {}
+  text = "ا ب ت ث ج ح خ د ذ ر"
+  for i in 0..papers {
+    state.publishers.insert("{i}", Publisher { name: "{i}", kind: :paper })
+    state.agreements.insert("{i}", usual)
+    state.articles.insert("{i}", Article {
+      publisher: "{i}",
+      title: "",
+      url: "{i}",
+      published_at: Moment.epoch(),
+      text,
+      words: words.split(text),
+      credits: [],
+    })
+  }
+
+  expect reviews.issue(edit state, "", "{papers - 1}", Span { start: 0, end: 5 }, 1, now)
+  pass = state.passes.get("") else panic("it was issued")
+  for i in 1..count { state.passes.insert(i.zero_pad(5), pass) }
+  state
+}
+
+fn entries_in(pass: Pass?) -> Int {
+  stored = pass else return 0
+  stored.history.size + if stored.status is :live(excerpt) { excerpt.charges.size } else { 0 }
+}
+
+// The charges and events of the passes that were rewritten.
+fn size_of_change(before: State, after: State) -> Int {
+  var size = 0
+  _ = after.passes.all_changes(before.passes, (_, was, _) => {
+    size += entries_in(was)
+    true
+  })
+
+  size
+}
+
+test "a change of agreement is small, and takes effect at once, whatever relies on it" {
+  (papers, count) = each((1, 3), (1, 1_500), (16, 100))
+  agreed: Terms? = each(
+    none,
+    Terms { ..usual, excerpt_words: 4 },
+    Terms { ..usual, article_words: 4 },
+    Terms { ..usual, display_seconds: 60 },
+    Terms { ..usual, display_seconds: 61 },
+  )
+
+  // By the later of these times, every pass has run out, and none has been taken down yet.
+  at = each(now, now + 1h)
+  before = with_passes(papers, count)
+  var after = copy before
+  reviews.set_agreement(edit after, "0", agreed, at)
+  expect size_of_change(before, after) <= 2_000
+
+  shown =
+    after.passes.all().values().count(pass => permissions.on_display(after, pass, at) is not none)
+  expect shown == if at == now and agreed?.display_seconds == some(61) { count } else { 0 }
+}
