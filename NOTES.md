@@ -57,6 +57,8 @@ Passes
 - A pass never grows back, and an ended one stays ended, even if the agreement widens again.
 - When an allowance shrinks, the newest passes give way. Passes are reviewed in the order that they
   stopped showing, and those that stopped together go oldest first.
+- If hundreds of passes rely on an agreement that changes, they're taken down in batches, which may
+  take seconds. Until then a smaller allowance hides all the passes that count against it.
 - Reviews usually take milliseconds. A change of agreement waits up to 5 s for them, and so does a
   request for a pass, which then gets 503 if they're still going on. Only a review that has been
   stuck for a minute stops holding up new passes.

@@ -6,10 +6,12 @@
 import random
 import server/saved_state
 import ./articles { Article, Credit }
+import ./excerpts
 import ./permissions
 import ./reviews
 import ./spans { Span }
 import ./state { admin_role, Publisher, State }
+import ./sweeps
 import ./terms { Terms }
 import ./words
 
@@ -191,7 +193,9 @@ fn World.shown(self) -> List<Shown> {
     expect @state.with_article(story.id, article => article.quote(excerpt.span))
       == spelled(numbers, story.by)
     shown = Shown { pass: row.key(), story: story.id, span: excerpt.span }
-    expect excerpt.until == time(@model.end_of(shown))
+    until = time(@model.end_of(shown))
+    expect excerpts.runs_out_at(@state, excerpt.charges) == until
+    expect excerpt.until == until or sweeps.are_under_way(@state)
     found.push(shown)
   }
 
@@ -229,7 +233,9 @@ fn World.change(edit self, make: fn(edit World)) {
   // If nothing has run out or been forbidden, every pass stays just as it is.
   earlier = before.shown().filter(shown => not @model.released.has(shown.pass))
   has_expired = before.state.passes.all_by(it => it.until).through(time(@model.minute)).count() > 0
-  if @model.is_lawful(earlier) and not has_expired { expect earlier.all(was => later.has(was)) }
+  if @model.is_lawful(earlier) and not has_expired and not sweeps.are_under_way(before.state) {
+    expect earlier.all(was => later.has(was))
+  }
 
   var tx = saved_state.fake_tx("admin", time(@model.minute), admin_role)
   saved_state.run_rules(before.state, @state, edit tx)
@@ -264,10 +270,32 @@ fn World.line(self) -> List<Text> {
   waiting.sorted().map(((_, id)) => id)
 }
 
+// One batch of any sweep, which a waiting pass may give its turn to. Nothing on display is touched,
+// and no review is made yet.
+fn World.run_sweep(edit self) {
+  (earlier, line, now) = (@shown(), @line(), time(@model.minute))
+  has_expired = @state.passes.all_by(it => it.until).through(now).count() > 0
+  publishers = @state.sweeps.all().keys()
+  at = @job.below(publishers.size + line.size)
+  @change(world => if at < publishers.size {
+    sweeps.advance(edit world.state, publishers[at], now, batch: 1)
+  } else {
+    reviews.take_turn(edit world.state, line[at - publishers.size], now)
+  })
+
+  expect has_expired or earlier.all(was => @shown().has(was))
+  expect line.all(id => @line().has(id))
+}
+
 // One step of the background job, which may be given any pass that's due. Returns false if there's
 // nothing for it to do.
 fn World.run_review(edit self) -> Bool {
   line = @line()
+  if sweeps.are_under_way(@state) {
+    @run_sweep()
+    return true
+  }
+
   if line.is_empty() { return false }
   at = @job.below(line.size)
   if at > 0 { @start_up() }  // Or else the first may have waited long enough to count as stuck.
@@ -302,7 +330,12 @@ fn World.grant(edit self, who: Who, deal: Deal?) {
     ends_at: new.end.map(minute => time(minute)),
   })
 
-  reviews.set_agreement(edit @state, who.name, agreed, time(@model.minute))
+  // A batch of 1 is one pass. The rest of the sweep may be left for later steps to meet.
+  (now, batch) = (time(@model.minute), [1, sweeps.batch_size][@job.below(2)])
+  was_sweeping = sweeps.are_under_way(@state)
+  reviews.set_agreement(edit @state, who.name, agreed, now, batch)
+  if was_sweeping or (batch == 1 and @job.below(2) == 0) { return }
+  while sweeps.are_under_way(@state) { sweeps.advance(edit @state, who.name, now, batch) }
 
   // The oldest passes stay, for as long as they fit together.
   later = @shown()

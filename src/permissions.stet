@@ -8,7 +8,7 @@ pub fn words_in_use(state: State, article: Str, publisher: Str) -> Size {
   state.passes.sum_by(it => it.allowance, (article, publisher))
 }
 
-fn is_covered(state: State, charge: Charge, now: Moment) -> Bool {
+pub fn is_covered(state: State, charge: Charge, now: Moment) -> Bool {
   agreed = state.agreements.get(charge.publisher) else return false
   if charge.published_at is some(time) and terms.refusal(agreed, time, now) is not none {
     return false

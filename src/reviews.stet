@@ -1,27 +1,41 @@
 // Issues passes, and keeps them within their agreements as things change.
 //
-// A pass that's no longer permitted is taken down in the same change that forbids it. The search
-// for what it can show instead costs much more, so it's a change of its own. That way a publisher's
-// withdrawal never waits for a search, or fails with one.
+// A pass that's no longer permitted stops showing with the change that forbids it. Taking it down
+// (sweeps.stet) and searching for what it can show instead cost much more, so those can be changes
+// of their own. That way a publisher's withdrawal never waits for them, or fails with them.
 import tasks
 import server/http
 import server/jobs
 import ./articles { Article }
 import ./copies { Printing }
 import ./excerpts
-import ./passes { Cause, Excerpt, Pass, Status }
-import ./permissions
+import ./passes { Cause, Pass, Status }
 import ./spans { Span }
 import ./state { database, State }
 import ./stretches { gives_at_most }
+import ./sweeps
 import ./terms { Terms }
 
 pub fn run_in_background(edit router: http.Router<Text>) {
   router.background(() => {
     jobs.when_due(
       database,
+      s => s.sweeps.times(it => it.due),
+      (state, tx, publisher) => {
+        tx.allow_when_full()
+        sweeps.advance(edit state, publisher, tx.now)
+      },
+    )
+  })
+
+  router.background(() => {
+    jobs.when_due(
+      database,
       s => s.passes.times(it => it.due),
-      (state, tx, id) => take_turn(edit state, id, tx.now),
+      (state, tx, id) => {
+        tx.allow_when_full()
+        take_turn(edit state, id, tx.now)
+      },
     )
   })
 }
@@ -54,6 +68,7 @@ pub fn issue(
   now: Moment,
 ) -> Bool {
   proved require min_words >= 1
+  require not sweeps.are_under_way(state)
   claim if result {
     state.passes.row(id)?.status is some(:live(_))
   } else {
@@ -76,27 +91,37 @@ pub fn issue(
   true
 }
 
-// Passes often run out together, and none of them may go on using words that another could have.
-// This stops at what one change can do, and returns whether that was all of them.
-fn take_down_expired(edit state: State, now: Moment) -> Bool {
-  for id in state.passes.all_by(it => it.until).through(now).limit(10_000).keys() {
-    _ = state.passes.update(id, pass => pass.run_out(now))
-  }
+// Does a batch of what has to come before any review. Returns whether that's all done.
+fn clear_the_way(edit state: State, now: Moment) -> Bool {
+  [publisher] = state.sweeps.all().limit(1).keys()
+    else return sweeps.take_down_expired(edit state, now) is not none
 
-  state.passes.all_by(it => it.until).through(now).limit(1).count() == 0
+  sweeps.advance(edit state, publisher, now)
+  false
 }
 
 // One step of the job, for a pass that has been taken down or has run out. The job doesn't always
 // go in order, so the pass that's replaced, shortened or ended is whichever is first in line.
 pub fn take_turn(edit state: State, id: Str, now: Moment) {
-  _ = state.passes.update(id, pass => pass.run_out(now))
-  if take_down_expired(edit state, now) {
-    next = first_in_line(state, waiting_from(state, now)) else id
+  if clear_the_way(edit state, now) {
+    next = next_to_review(state, id, now)
     if first_in_line(state, Moment.epoch()) == some(next) { state.line_moved_at = now }
     settle(edit state, next, now)
+    if next == id { return }
   }
 
-  _ = state.passes.update(id, pass => pass.wait_for_next_turn(now))
+  _ = state.passes.update(id, pass => {
+    pass.run_out(now)
+    pass.wait_for_next_turn(now)
+  })
+}
+
+// A pass that may be stuck, or be behind one that is, keeps its own turn.
+fn next_to_review(state: State, id: Str, now: Moment) -> Text {
+  from = waiting_from(state, now)
+  some(:under_review(review)) = state.passes.get(id)?.status else panic("a due pass is taken down")
+  if review.since < from { return id }
+  first_in_line(state, from) else panic("this pass is in line")
 }
 
 fn first_in_line(state: State, from: Moment) -> Text? {
@@ -117,29 +142,23 @@ fn settle(edit state: State, id: Str, now: Moment) {
   state.passes.put(id, pass)
 }
 
-// With none for `agreement`, the publisher withdraws.
-pub fn set_agreement(edit state: State, publisher: Str, agreement: Terms?, now: Moment) {
-  _ = take_down_expired(edit state, now)
+// With none for `agreement`, the publisher withdraws. What's left after one batch is swept in the
+// background.
+pub fn set_agreement(
+  edit state: State,
+  publisher: Str,
+  agreement: Terms?,
+  now: Moment,
+  batch: Int = sweeps.batch_size,
+) {
   if agreement is some(agreed) {
     state.agreements.put(publisher, agreed)
   } else {
     state.agreements.remove(publisher)
   }
 
-  // Where an allowance has shrunk, the newest passes give way until the rest fit.
-  for id in state.passes.all_with_key(it => it.publisher, publisher).reversed().keys() {
-    var pass = state.passes.get(id) else panic("an indexed pass is stored")
-    :live(excerpt) = pass.status else panic("only live passes rely on a publisher")
-    if not permissions.is_permitted(state, excerpt, now) {
-      pass.take_down(:agreement_changed, now)
-    } else {
-      until = excerpts.runs_out_at(state, excerpt.charges)
-      if until == excerpt.until { continue }
-      pass.status = :live(Excerpt { ..excerpt, until })
-    }
-
-    state.passes.put(id, pass)
-  }
+  sweeps.begin(edit state, publisher, now)
+  sweeps.advance(edit state, publisher, now, batch)
 }
 
 // A new copy may bring a credit or an earlier time, which changes whose its words are.
@@ -187,7 +206,7 @@ fn reattribute(edit state: State, found: [Printing], cause: Cause, now: Moment) 
     _ = state.passes.update(id, pass => pass.take_down(cause, now))
   }
 
-  if ids.is_empty() or not take_down_expired(edit state, now) { return }
+  if ids.is_empty() or not clear_the_way(edit state, now) { return }
   at_once = min(max_reviews_in_a_change, max_printings_in_a_change / found.size)
   for id in ids.first_items(at_once) { settle(edit state, id, now) }
 }
@@ -206,9 +225,7 @@ pub fn upgrade(edit state: State, now: Moment) {
 
 // Reviews that came due while the server was down aren't stuck.
 pub fn resume(edit state: State, now: Moment) {
-  if state.passes.all_by(it => it.due.index).through(now).limit(1).count() > 0 {
-    state.line_moved_at = now
-  }
+  if has_waiting(state, Moment.epoch(), now) { state.line_moved_at = now }
 }
 
 // If the first in line has waited a minute without moving, it's stuck, and mustn't hold up
@@ -217,11 +234,15 @@ fn waiting_from(state: State, now: Moment) -> Moment {
   if state.line_moved_at > now - 1m { Moment.epoch() } else { now - 1m }
 }
 
-// Whether any pass has been taken down or has run out, and has yet to be reviewed.
-pub fn are_under_way(state: State, now: Moment) -> Bool {
-  from = waiting_from(state, now)
-  first_in_line(state, from) is not none
+fn has_waiting(state: State, from: Moment, now: Moment) -> Bool {
+  sweeps.are_under_way(state)
+    or first_in_line(state, from) is not none
     or state.passes.all_by(it => it.until).from(from).through(now).limit(1).count() > 0
+}
+
+// Whether any pass has stopped showing, and has yet to be reviewed.
+pub fn are_under_way(state: State, now: Moment) -> Bool {
+  has_waiting(state, waiting_from(state, now), now)
 }
 
 // Waits for the reviews that are under way, but for no more than a few seconds.

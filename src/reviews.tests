@@ -252,3 +252,24 @@ test "the server starts on a full disk, even with reviews due" {
     expect desk.latest(pass).json_at("excerpt") == "null"
   })
 }
+
+test "a withdrawal that's too large for one change is finished after a crash, oldest first" {
+  set_time_limit(120s)
+  with_server(() => {
+    desk = newsroom()
+    article = desk.syndicate()
+    for publisher in ["mena", "nile"] { desk.grant(publisher, granting(1_000)) }
+    passes = List.filled_by(sweeps.batch_size / 3 + 50, _ => desk.ask(article, 1))
+
+    // The disk takes the withdrawal, and the server is killed before it takes the next batch.
+    set_disk_fault(:slow(1s))
+    _ = desk.admin.with_timeout(1.5s).delete("/publishers/nile/agreement")
+    expect desk.latest(passes[0]).text_at("status") == "under_review"
+    kill()
+    set_disk_fault(:ok)
+    start([])
+    wait(5s)
+    expect passes.map(pass => desk.latest(pass).text_at("status") == "live")
+      == List.filled_by(passes.size, i => i < 30)
+  })
+}

@@ -7,9 +7,10 @@ import ./articles { Article }
 import ./audit
 import ./copies
 import ./passages
-import ./passes { Pass }
+import ./passes { Charge, Pass }
 import ./permissions
 import ./spans { Span }
+import ./sweeps { Sweep, SweepIndexes }
 import ./terms { Terms }
 import ./words { Word }
 
@@ -77,6 +78,8 @@ pub type State {
   pub agreements: store.Table<Text, Terms> = store.Table(),  // by publisher
   pub articles: store.Table<Text, Article, store.InMemory, ArticleIndexes> = store.Table(),
   pub passes: store.Table<Text, Pass, store.InMemory, PassIndexes> = store.Table(),
+  // by publisher
+  pub sweeps: store.Table<Text, Sweep, store.InMemory, SweepIndexes> = store.Table(),
   pub attribution_version: Int = 0,  // of the rules that the live passes were attributed by
   pub line_moved_at: Moment = Moment.epoch(),  // when the line for reviews last moved, or resumed
 }
@@ -101,6 +104,7 @@ pub State is saved_state.Stored {
       agreements,
       articles,
       passes,
+      sweeps,
       attribution_version: _,
       line_moved_at: _,
     } = after
@@ -132,13 +136,12 @@ pub State is saved_state.Stored {
 
     tx.guard_rule("an article stays until its passes have ended", have_sources)
 
-    are_permitted = passes.all_changes(before.passes, (_, _, now) => after.permits(now, tx.now))
-      and agreements.all_changes(before.agreements, (id, _, _) => {
-        passes
-          .all_with_key(it => it.publisher, id)
-          .keys()
-          .all(pass => after.permits(passes.get(pass), tx.now))
-      })
+    // Where a publisher's sweep is under way, its passes are tested when that ends.
+    are_permitted = passes.all_changes(before.passes, (_, was, now) => {
+      after.permits(now, tx.now, is_kept: charges_of(was) == charges_of(now))
+    })
+      and agreements.all_changes(before.agreements, (id, _, _) => after.permits_all(id, tx.now))
+      and sweeps.all_changes(before.sweeps, (id, _, _) => after.permits_all(id, tx.now))
 
     tx.guard_rule("a live pass is within its agreements", are_permitted)
 
@@ -165,7 +168,7 @@ pub State is saved_state.Stored {
 
     tx.guard_rule("a pass shows only words that it was issued for", only_narrow)
 
-    // One withdrawal may take every pass down, and has to fit in one change.
+    // New passes wait while one withdrawal's are reviewed, and that may be all of them.
     tx.guard_rule(
       "at most 50,000 passes are open",
       passes.all_by(it => it.source).count() <= 50_000,
@@ -174,9 +177,25 @@ pub State is saved_state.Stored {
   }
 }
 
-fn State.permits(self, pass: Pass?, now: Moment) -> Bool {
-  some(:live(excerpt)) = pass?.status else return true
-  permissions.is_permitted(self, excerpt, now)
+fn charges_of(pass: Pass?) -> List<Charge> {
+  some(:live(excerpt)) = pass?.status else return []
+  excerpt.charges
+}
+
+// Only a pass that keeps the charges that it had may wait for a sweep.
+fn State.permits(self, pass: Pass?, now: Moment, is_kept: Bool) -> Bool {
+  charges_of(pass).all(charge => {
+    permissions.is_covered(self, charge, now) or (is_kept and @sweeps.has(charge.publisher))
+  })
+}
+
+fn State.permits_all(self, publisher: Str, now: Moment) -> Bool {
+  if @sweeps.has(publisher) { return true }
+  for row in @passes.all_with_key(it => it.publisher, publisher) {
+    if not @permits(row.value(), now, is_kept: true) { return false }
+  }
+
+  true
 }
 
 fn State.keeps_to_its_words(self, earlier: Pass, later: Pass) -> Bool {

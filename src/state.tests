@@ -2,7 +2,7 @@
 // would notice if a rule were weakened or removed. The one exception is the sum of the words in
 // use, which only a bug in `PassIndexes` could break.
 
-import ./passes { Charge, Excerpt }
+import ./passes { Excerpt }
 import ./reviews
 
 const usual = Terms { excerpt_words: 3, article_words: 5, delay_seconds: 0, display_seconds: 60 }
@@ -108,6 +108,18 @@ test "an agreement can't narrow and leave its passes as they are" {
     ..usual,
     excerpt_words: 2,
   })) == rule
+}
+
+test "only a sweep may leave them for later, and it can't end before they're down" {
+  (rule, now) = ("a live pass is within its agreements", Moment.epoch())
+  expect broken_rule("nadia", state => reviews.set_agreement(edit state, "nile", none, now, 0))
+    == ""
+
+  var before = sample()
+  reviews.set_agreement(edit before, "nile", none, now, batch: 0)
+  expect broken_rule_after(before, "", state => state.sweeps.remove("nile")) == rule
+  expect broken_rule_after(before, "", state => state.passes.put("q", live(1))) == rule
+  expect broken_rule_after(before, "", state => sweeps.advance(edit state, "nile", now)) == ""
 }
 
 test "a pass shows only words that it was issued for" {

@@ -60,7 +60,7 @@ fn excerpt_view(state: State, excerpt: Excerpt) -> ExcerptView {
   state.with_article(excerpt.article, article => ExcerptView {
     text: article.quote(excerpt.span),
     words: excerpt.span.size(),
-    until: excerpt.until,
+    until: excerpts.runs_out_at(state, excerpt.charges),  // The stored one may await a sweep.
     source: party(state, article.publisher),
     rights_holders: excerpt.publishers()
       .filter(id => id != article.publisher)

@@ -13,13 +13,10 @@ pub fn add_routes(edit router: http.Router<Text>) {
   router.write("POST /publishers", add)
   router.read("GET /publishers", list)
   router.read("GET /publishers/:id", show)
+  router.write("DELETE /publishers/:id/agreement", withdraw)
 
-  // One of these may take down every live pass.
-  router.with(http.Options { cpu: 20s }, group => {
-    // allow(mass-assignment): a publisher is meant to set every one of its terms
-    group.write("PUT /publishers/:id/agreement", grant)
-    group.write("DELETE /publishers/:id/agreement", withdraw)
-  })
+  // allow(mass-assignment): a publisher is meant to set every one of its terms
+  router.write("PUT /publishers/:id/agreement", grant)
 }
 
 data PublisherView { id: Text, name: Text, kind: Kind, agreement: Terms? }
