@@ -10,8 +10,8 @@ const callers = 20
 
 data Session is Json { token: Text }
 data Row is Json { id: Text }
-pub data Source { id: Text }
-pub data Excerpt { text: Text, words: Int, source: Source }
+pub data Party { id: Text }
+pub data Excerpt { text: Text, words: Int, source: Party, rights_holders: List<Party> }
 pub data Pass { id: Text, status: Text, excerpt: Excerpt? }
 pub Pass is Json
 data Passes is Json { passes: List<Pass> }

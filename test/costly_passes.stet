@@ -1,7 +1,13 @@
-// Loads an agency's short report into the built server, under passes that are costly to review
-// because of other words that they show. The report has to be taken, and the passes to follow it.
+// Loads and removes an agency's short report in the built server, under passes that are costly to
+// review because of other words that they show. Both have to work, and the passes have to follow.
 import exec
+import web
 import ./built { add_publisher, ask, issue_many, load, newest_once, numbered, start }
+
+fn expect_holders(api: web.Client, count: Int) {
+  excerpt = newest_once(api, "live").excerpt else panic("no excerpt")
+  if (excerpt.words, excerpt.rights_holders.size) != (500, count) { panic("it didn't follow") }
+}
 
 fn main() {
   server = start()
@@ -11,7 +17,9 @@ fn main() {
   report = numbered("خبر", 20)
   issue_many(api, 50, ask(load(api, "paper", report + " 0".repeat(1_200)), 500))
 
-  _ = load(api, "agency", report)
-  _ = newest_once(api, "live")
+  id = load(api, "agency", report)
+  expect_holders(api, 1)
+  _ = api.request("/articles/{id}", web.Request { method: "DELETE" })
+  expect_holders(api, 0)
   if exec.stop(server, :term, 30s) is not :exited(0) { panic("the server didn't stop cleanly") }
 }
