@@ -195,8 +195,9 @@ fn passes_on(state: State, found: [Printing]) -> List<Text> {
 
 const max_reviews_in_a_change = 50
 
-// A review reads every printing of its words, and a stock phrase may have thousands.
-const max_printings_in_a_change = 20_000
+// A review reads every printing of its own pass's words, so its cost isn't known beforehand. The
+// rules then take as long again to check it.
+const time_for_reviews = 250ms
 
 // Most of these passes will come out as they were. So that they don't blink, as many as a change
 // has time for are reviewed at once, and only the rest are left to the background.
@@ -207,8 +208,11 @@ fn reattribute(edit state: State, found: [Printing], cause: Cause, now: Moment) 
   }
 
   if ids.is_empty() or not clear_the_way(edit state, now) { return }
-  at_once = min(max_reviews_in_a_change, max_printings_in_a_change / found.size)
-  for id in ids.first_items(at_once) { settle(edit state, id, now) }
+  deadline = Clock.monotonic() + time_for_reviews
+  for id in ids.first_items(max_reviews_in_a_change) {
+    if Clock.monotonic() >= deadline { break }
+    settle(edit state, id, now)
+  }
 }
 
 // Add 1 to this whenever a stored word may get other holders. Version 1 counts a copy of a copy.

@@ -20,7 +20,7 @@ fn share_stock_phrase(api: web.Client) {
 
   for _ in 0..60 { _ = api.post_json<Pass>("/passes", ask(last, 20)) }
 
-  // This finds each copy twice, which is more printings than one change reviews 50 passes for.
+  // This finds each copy twice, and is under more passes than one change reviews.
   _ = load(api, "paper-3", "{phrase} {phrase}")
   if newest_once(api, "live").excerpt?.words != some(20) { panic("the pass wasn't kept") }
 }
