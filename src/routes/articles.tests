@@ -1,5 +1,5 @@
 import server/scenarios
-import ../scenes { add_account, article_json, newsroom, report, respelled, with_server }
+import ../scenes { add_account, article_json, granting, newsroom, report, respelled, with_server }
 
 with scenarios
 
@@ -21,6 +21,18 @@ test "loading an article again can't double its allowance" {
     body = article_json("nile", report, 10m)
     expect editor.post("/articles", body).status() == 201
     expect editor.post("/articles", body).text_at("error") == "already_loaded"
+  })
+}
+
+test "nor can loading it again at another spelling of its address" {
+  with_server(() => {
+    desk = newsroom()
+    desk.grant("nile", granting(5))
+    body = article_json("nile", report, 10m).replace(".example/", ".example/خبر-")
+    article = desk.editor.post("/articles", body).text_at("id")
+    _ = desk.editor.post("/articles", body.replace("/خبر-", "/%D8%AE%D8%A8%D8%B1-"))
+    expect desk.ask(article, 5).int_at("excerpt.words") == 5
+    expect desk.ask(article, 5, from_word: 5).status() == 409
   })
 }
 
