@@ -36,6 +36,53 @@ test "nor can loading it again at another spelling of its address" {
   })
 }
 
+fn at_address(address: Str, text: Str, published_at: Moment) -> Text {
+  json.object()
+    .put("publisher", "nile")
+    .put("title", "خبر")
+    .put("url", address)
+    .put("published_at", "{published_at}")
+    .put("text", text)
+    .finish()
+}
+
+test "an article is known again by its address in any spelling, or by its words and its time" {
+  with_server(() => {
+    editor = newsroom().editor
+    now = Clock.now()
+    first = editor.post("/articles", at_address("https://nile.example/خبر?n=1", report, now))
+    for site in ["https://nile.example", "http://NILE.example:80", "https://nile.example.:443"] {
+      for page in ["/خبر?n=1", "/%D8%AE%D8%A8%D8%B1?n=%31", "/a/../%d8%aeبر?n=1"] {
+        again = editor.post("/articles", at_address("{site}{page}", "نص آخر", now - 1m))
+        expect again.status() == 409
+      }
+    }
+
+    for address in ["https://m.nile.example/7", "https://nile.example/خبر?n=1&utm_source=x#top"] {
+      expect editor.post("/articles", at_address(address, respelled, now)).status() == 409
+    }
+
+    // These are other articles.
+    for (page, text, time) in [
+      ("/خبر?n=2", report, now - 1m),
+      ("/خبر?n=1#update-2", "{report} تحديث", now),
+      (":8443/خبر?n=1", "واحد", now),
+      ("/a", "اثنان", now),
+      ("/A", "ثلاثة", now),
+      ("/100%", "أربعة", now),
+      ("/%ff", "خمسة", now),
+      ("/%fe", "ستة", now),
+    ] {
+      other = editor.post("/articles", at_address("https://nile.example{page}", text, time))
+      expect other.status() == 201
+    }
+
+    expect editor.delete("/articles/{first.text_at("id")}").status() == 204
+    expect editor.post("/articles", at_address("http://nile.example/خبر?n=1", report, now)).status()
+      == 201
+  })
+}
+
 test "an article that can't be attributed is refused" {
   with_server(() => {
     editor = newsroom().editor
