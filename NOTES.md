@@ -45,7 +45,9 @@ Attribution
   that article, which has its own allowance.
 - Loading or removing an article attributes the live passes on its copies again. Removing one ends
   its own passes, and forgets its credits and its time. To correct an article, remove and load it.
-- An article's url can be loaded only once.
+- An article can be loaded only once. It's the same one if it has the same url, apart from http or
+  https, the host's case, a default port, dot segments and % escapes. It's also the same if it has
+  the same publisher, time and words.
 
 Terms
 - A display period begins when the delay ends. A new agreement applies at once to every article.

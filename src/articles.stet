@@ -1,3 +1,4 @@
+import url
 import ./spans { Span }
 import ./words { Word }
 
@@ -15,5 +16,21 @@ pub data Article {
 }
 
 pub fn Article.whole(self) -> Span { Span { start: 0, end: @words.size } }
+
+// The same for all spellings of its url. It's only compared, and never shown or followed.
+pub fn Article.address(self) -> Text {
+  rest = @url.cut_text("://").1 else @url[..]
+  site_size = rest.find_in(ascii_set("/?#")) else rest.size
+  path_end = rest.find_in(ascii_set("?#")) else rest.size
+  site = rest[..site_size].lower_ascii()
+  host = site.trim_suffix(":80").trim_suffix(":443").trim_suffix(".")
+  path = url.remove_dot_segments(rest[site_size..path_end])
+  page = "/{path.trim_prefix("/")}{rest[path_end..]}"
+  "{host}{page.percent_decode() else page}"
+}
+
+pub fn Article.has_words_of(self, other: Article) -> Bool {
+  @words.map(word => word.key) == other.words.map(word => word.key)
+}
 
 pub fn Article.quote(self, span: Span) -> Text { words.cut(@text, @words, span) }

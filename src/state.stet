@@ -32,11 +32,18 @@ pub data Publisher { name: Name, kind: Kind }
 pub type Role = editor | site | publisher(Text)
 pub Role is Json
 
-pub data ArticleIndexes { url: store.Index<Text>, seed: store.Index<u64> }
+pub data ArticleIndexes {
+  url: store.Index<Text>,
+  address: store.Index<Text>,  // not unique, since older versions took other spellings of a url
+  printed: store.Index<(Text, Moment)>,  // by publisher and time
+  seed: store.Index<u64>,
+}
 
 pub ArticleIndexes is store.Indexes<Text, Article> {
   fn add_keys(edit self, _id: Text, article: Article) {
-    @url.add_unique(article.url)  // An article that was loaded twice would have two allowances.
+    @url.add_unique(article.url)
+    @address.add(article.address())
+    @printed.add((article.publisher, article.published_at))
     for key in passages.seeds(article.words) { @seed.add(key) }
   }
 }
@@ -89,6 +96,15 @@ pub State is store.Tables
 // Looks at an article that's known to be stored, without copying it.
 pub fn State.with_article<R: Owned>(self, id: Str, look: fn(Article) -> R) -> R {
   @articles.read(id, article => look(article)) else panic("the article is stored")
+}
+
+// An article that was loaded twice would have two allowances.
+pub fn State.has_loaded(self, article: Article) -> Bool {
+  @articles.count_by(it => it.address, article.address()) > 0
+    or @articles
+      .all_with_key(it => it.printed, (article.publisher, article.published_at))
+      .keys()
+      .any(id => @with_article(id, other => other.has_words_of(article)))
 }
 
 pub const database = saved_state.Database<State>.new()

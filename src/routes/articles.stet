@@ -109,11 +109,11 @@ fn load(caller: SignedIn<Text>, request: Request, new: NewArticle) -> Response {
       and article.credits.all(credit => state.publishers.has(credit.publisher))
     error.check(are_known, "there's no such publisher", code: "unknown_publisher")
 
-    id = tx.new_id()
-    if state.articles.has_conflict(id, article) {
-      fail error.conflict("an article with that url is already loaded", code: "already_loaded")
+    if state.has_loaded(article) {
+      fail error.conflict("that article is already loaded", code: "already_loaded")
     }
 
+    id = tx.new_id()
     reviews.add_article(edit state, id, article, tx.now)
     Created(summary(id, article)).respond()
   })
