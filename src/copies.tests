@@ -168,3 +168,12 @@ test "a word's printings are just the places that following every link finds" (s
     )
   )
 }
+
+test "a copy that spells سيئ as سيء is still the agency's" {
+  with_server(() => {
+    desk = three_papers()
+    _ = desk.load("mena", "{cut(0, 8)} سيئ {cut(8, 16)}", 20m)
+    article = desk.load("nile", "{cut(0, 8)} سيء {cut(8, 16)}", 10m)
+    expect desk.ask(article, 17).status() == 409
+  })
+}
