@@ -21,6 +21,23 @@ test "spelling variants and vowel marks make no difference" {
   expect keys(one) == keys(other)
 }
 
+// Each of these stands for one letter, in all the ways that NOTES.md says that it may be written.
+const variants: List<List<Text>> = [
+  ["ا", "أ", "إ", "آ", "ٱ"],
+  ["ي", "ى"],
+  ["ه", "ة"],
+  ["ء", "ؤ", "ئ", "يء"],
+  ["و"],
+  ["س"],
+  [" "],
+]
+
+test "a letter's variants make no difference, whatever is next to them" (picks: List<(u8, u8)>) {
+  letters = picks.first_items(12).map(((letter, way)) => (variants[letter % variants.size], way))
+  expect keys(letters.map(((ways, way)) => ways[way % ways.size]).join(""))
+    == keys(letters.map(((ways, _)) => ways[0]).join(""))
+}
+
 test "different words stay different" {
   (one, other) = each(("قال", "مال"), ("3.5", "35"), ("ماء", "ما"), ("سؤال", "سوال"), ("لم", "لن"))
   expect keys(one) != keys(other)
