@@ -31,7 +31,7 @@
 
 Matching
 - It ignores vowel marks, tatweel, direction marks, punctuation, ligatures, Latin case and accents,
-  and the script of digits. أ إ آ ٱ match ا, ى matches ي, ة matches ه, and ؤ ئ يء match ء.
+  and the script of digits. أ إ آ ٱ match ا, ى matches ي, ة matches ه, and ؤ ئ يء يئ match ء.
 - Spacing isn't evened out, so عبد الله is two words and doesn't match عبدالله. A word that differs
   breaks a shared passage, and each side has to be ten words long to count.
 - A number such as 3.5 is one word. An excerpt includes the punctuation attached to its end words.

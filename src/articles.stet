@@ -1,4 +1,5 @@
 import url
+import server/store
 import ./spans { Span }
 import ./words { Word }
 
@@ -14,6 +15,34 @@ pub data Article {
   words: List<Word>,
   credits: List<Credit>,
 }
+
+pub Article is store.Row {
+  version = 2
+  fn upgrade(take old: ArticleV1) -> Article {
+    Article {
+      words: old.words.map(word => words.with_new_key(old.text, word)),
+      publisher: old.publisher,
+      title: old.title,
+      url: old.url,
+      published_at: old.published_at,
+      text: old.text,
+      credits: old.credits,
+    }
+  }
+}
+
+// Its words' keys kept a ي that came before ئ.
+data ArticleV1 {
+  publisher: Text,
+  title: Text,
+  url: Text,
+  published_at: Moment,
+  text: Text,
+  words: List<Word>,
+  credits: List<Credit>,
+}
+
+pub ArticleV1 is store.Row
 
 pub fn Article.whole(self) -> Span { Span { start: 0, end: @words.size } }
 

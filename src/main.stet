@@ -30,6 +30,25 @@ fn sign_in(request: http.SignInRequest) -> auth.SignIn<Text> {
   members.identify_caller(request, database.members())
 }
 
+fn bring_passes_up_to_date() {
+  started_at = Clock.now()
+  var is_done = false
+  while not is_done {
+    is_done = database.change(rules.no_caller(), (state, tx) => {
+      tx.allow_when_full()
+      reviews.upgrade(edit state, started_at)
+    })
+  }
+
+  // Sites can still read their passes if nothing can be saved.
+  database.change(rules.no_caller(), (state, tx) => {
+    tx.allow_when_full()
+    reviews.resume(edit state, tx.now)
+  }) catch e {
+    Log.line("couldn't resume the reviews: {e}")
+  }
+}
+
 pub fn main() {
   system.private_file_modes()  // so that this machine's other users can't read what it saves
   host = settings.host("HOST") else "127.0.0.1"
@@ -40,19 +59,7 @@ pub fn main() {
   http_config.validate(host)
   with saved_state.Store = database.open() {
     members.add_admin_from_env("ADMIN_NAME", "ADMIN_PASSWORD", database, role: admin_role)
-    database.change(rules.no_caller(), (state, tx) => {
-      tx.allow_when_full()
-      reviews.upgrade(edit state, tx.now)
-    })
-
-    // Sites can still read their passes if nothing can be saved.
-    database.change(rules.no_caller(), (state, tx) => {
-      tx.allow_when_full()
-      reviews.resume(edit state, tx.now)
-    }) catch e {
-      Log.line("couldn't resume the reviews: {e}")
-    }
-
+    bring_passes_up_to_date()
     cores.each(config.core_count(port), _ => {
       http.serve(
         host,

@@ -215,16 +215,21 @@ fn reattribute(edit state: State, found: [Printing], cause: Cause, now: Moment) 
   }
 }
 
-// Add 1 to this whenever a stored word may get other holders. Version 1 counts a copy of a copy.
-const attribution_version = 1
+// Add 1 to this whenever a stored word may get other holders. Version 1 counts a copy of a copy,
+// and version 2 matches سيئ with سيء.
+const attribution_version = 2
 
-// Takes down the passes that an older version attributed, so that they're reviewed by this one.
-pub fn upgrade(edit state: State, now: Moment) {
-  if state.attribution_version == attribution_version { return }
-  state.attribution_version = attribution_version
-  for id in state.passes.all_by(it => it.until).keys() {
-    _ = state.passes.update(id, pass => pass.take_down(:attribution_changed, now))
+// Takes down a batch of the passes that an older version attributed, so that they're reviewed by
+// this one. Returns whether that's all done.
+pub fn upgrade(edit state: State, since: Moment) -> Bool {
+  if state.attribution_version == attribution_version { return true }
+  ids = state.passes.all_by(it => it.until).limit(1_000).keys()
+  for id in ids {
+    _ = state.passes.update(id, pass => pass.take_down(:attribution_changed, since))
   }
+
+  if ids.is_empty() { state.attribution_version = attribution_version }
+  ids.is_empty()
 }
 
 // Reviews that came due while the server was down aren't stuck.

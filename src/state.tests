@@ -193,11 +193,11 @@ test "a pass that an older version attributed is reviewed, once" {
   now = Moment.epoch()
   var state = sample()
   state.articles.insert("b", wire_copy())
-  reviews.upgrade(edit state, now)
+  while not reviews.upgrade(edit state, now) {}
   expect state.passes.get("p")?.status is some(:under_review(_))
 
   reviews.take_turn(edit state, "p", now)
-  reviews.upgrade(edit state, now)
+  expect reviews.upgrade(edit state, now)
   some(:live(excerpt)) = state.passes.get("p")?.status else panic("the pass isn't live")
   expect excerpt.publishers() == ["nile", "mena"]
 }

@@ -1,7 +1,7 @@
 // Splits text into words, and evens out the differences of spelling that matching ignores.
 //
 // Keys and offsets are stored with each article. So a change to either needs a new version of the
-// stored Article, which splits its text again.
+// stored Article, which works them out again.
 import sha256
 import unicode
 import ./spans { Span }
@@ -38,10 +38,12 @@ pub fn even_out(word: Str) -> Text {
 
   // NFKD undoes ligatures, and splits أ, إ, آ, ؤ and ئ into a letter and a mark.
   for c in unicode.nfkd(word).chars {
-    // A hamza's seat varies, as in مسؤول and مسئول, or شيء and شئ, so only the hamza is kept.
+    // A hamza's seat varies, as in مسؤول and مسئول, so only the hamza is kept. A ي before it may be
+    // its seat, or not, as in شئ, شيء and شيئ, so that goes too.
     is_seated = c == hamza_above and (even.ends_with("و") or even.ends_with("ي"))
-    if is_seated or (c == 'ء' and even.ends_with("ي")) {
-      _ = even.pop()
+    if is_seated or c == 'ء' {
+      if is_seated { _ = even.pop() }
+      while even.ends_with("ي") { _ = even.pop() }
       even.push_char('ء')
     } else if unicode.digit_value(c) is some(digit) {
       even.add_int(digit)
@@ -58,6 +60,8 @@ fn is_gap(c: Char) -> Bool { c.is_space() or c == '\u{200b}' }
 
 // A number such as 3.5 is one word, so that no excerpt ends in the middle of it.
 fn is_in_word(chars: [(Size, Char)], at: Size) -> Bool {
+  require at < chars.size
+
   c = chars[at].1
   if c is '.' | ',' | '٫' | '٬' | '،' {
     return 0 < at < chars.size - 1
@@ -103,6 +107,21 @@ pub fn split(text: Str) -> List<Word> {
   }
 
   words
+}
+
+// A word that an older version found in this text, with the key that it has now. It keeps its
+// place, since credits and passes refer to words by their positions.
+pub fn with_new_key(text: Str, word: Word) -> Word {
+  claim never panics
+
+  written = text.slice(word.start, word.end) else return word
+  chars = unicode.char_indices(written).list()
+  var even = "", run = ""
+  for at, (_, c) in chars {
+    if is_in_word(chars, at) { run.push_char(c) } else { even.add(even_out(replace(edit run, ""))) }
+  }
+
+  Word { ..word, key: key_of(even + even_out(run)) }
 }
 
 // The text's own characters for some of its words, with all that's between them.

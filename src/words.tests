@@ -43,6 +43,11 @@ test "different words stay different" {
   expect keys(one) != keys(other)
 }
 
+test "a stored word gets its new key, and keeps its place" {
+  text = "قال: «سيئ»، 3.5%"
+  expect split(text).map(word => with_new_key(text, Word { ..word, key: 0 })) == split(text)
+}
+
 test "a word takes the punctuation that's attached to it" {
   expect written("قال: «ارتفع 3.5%»، ـ أمس.") == ["قال:", "«ارتفع", "3.5%»،", "أمس."]
   expect written("نعم،لا -5 1.") == ["نعم،", "لا", "-5", "1."]
@@ -64,6 +69,8 @@ fn check_cuts(text: Str) {
       expect keys(excerpt) == words[start..end].map(word => word.key)
     }
   }
+
+  expect words.map(word => with_new_key(text, Word { ..word, key: 0 })) == words
 }
 
 test "a cut has just the words that were asked for" (text: Text) {
