@@ -55,6 +55,10 @@ test "a word takes the punctuation that's attached to it" {
   expect written(each("", " \n", "... ـــ \u{64e}")).is_empty()
 }
 
+test "a direction mark doesn't cut a number in two" {
+  expect written("ارتفع 3.\u{200e}5 مليار") == ["ارتفع", "3.\u{200e}5", "مليار"]
+}
+
 test "a cut keeps the text's own characters" {
   text = "القاهرة - أَعْلَنَتْ  مصـــر\u{200f}\nأمسِ، خطةً"
   expect cut(text, split(text), Span { start: 1, end: 4 }) == "أَعْلَنَتْ  مصـــر\u{200f}\nأمسِ،"
