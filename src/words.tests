@@ -103,6 +103,30 @@ test "so does a cut of awkward Arabic" (picks: List<u8>) {
   check_cuts(picks.first_items(30).map(pick => awkward[pick % awkward.size]).join(""))
 }
 
+const ignored: List<Text> = [
+  "\u{200e}",
+  "\u{200f}",
+  "\u{61c}",
+  "\u{200c}",
+  "\u{ad}",
+  "\u{64e}",
+  "ـ",
+]
+
+const plain: List<Text> = ["3", "٥", ".", "،", "3.", "٫5", " ", "%", "و", "ي", "ئ", "ء", "a"]
+
+test "what matching ignores may be anywhere" (picks: List<(u8, u8?)>) {
+  var bare = "", marked = ""
+  for (pick, mark) in picks.first_items(20) {
+    bare.add(plain[pick % plain.size])
+    marked.add(plain[pick % plain.size])
+    if mark is some(which) { marked.add(ignored[which % ignored.size]) }
+  }
+
+  expect keys(marked) == keys(bare)
+  check_cuts(marked)
+}
+
 test "a quote is found wherever it is, in any spelling" {
   words = split("إلى مصر ثم الى مصر")
   expect find_all(words, split("الي مِصر")) == [Span { start: 0, end: 2 }, Span { start: 3, end: 5 }]
