@@ -35,6 +35,7 @@ Matching
 - Spacing isn't evened out, so عبد الله is two words and doesn't match عبدالله. A word that differs
   breaks a shared passage, and each side has to be ten words long to count.
 - A number such as 3.5 is one word. An excerpt includes the punctuation attached to its end words.
+- An article keeps the word positions that it was loaded with, even under a new version.
 
 Attribution
 - A credit covers every place where its quote is, and the same words in every copy. It may name a

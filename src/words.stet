@@ -58,15 +58,17 @@ pub fn even_out(word: Str) -> Text {
 // A zero-width space is invisible too, but it parts two words.
 fn is_gap(c: Char) -> Bool { c.is_space() or c == '\u{200b}' }
 
+fn is_heeded(c: Char) -> Bool { is_gap(c) or not is_ignored(c) }
+
 // A number such as 3.5 is one word, so that no excerpt ends in the middle of it.
 fn is_in_word(chars: [(Size, Char)], at: Size) -> Bool {
   require at < chars.size
 
   c = chars[at].1
   if c is '.' | ',' | '٫' | '٬' | '،' {
-    return 0 < at < chars.size - 1
-      and unicode.is_digit(chars[at - 1].1)
-      and unicode.is_digit(chars[at + 1].1)
+    before = chars[..at].last_where(((_, other)) => is_heeded(other)) else return false
+    after = chars[at + 1..].first_where(((_, other)) => is_heeded(other)) else return false
+    return unicode.is_digit(before.1) and unicode.is_digit(after.1)
   }
 
   not is_gap(c) and (unicode.is_letter(c) or unicode.is_digit(c) or is_ignored(c))
