@@ -177,3 +177,15 @@ test "a copy that spells سيئ as سيء is still the agency's" {
     expect desk.ask(article, 17).status() == 409
   })
 }
+
+// A search for these four took under a minute. Their keys add up as those of خبر6 to خبر9 do.
+test "a passage whose words only hash alike is no copy" {
+  with_server(() => {
+    desk = three_papers()
+    desk.grant("mena", granting(50))
+    article = desk.load("nile", cut(0, 10), 20m, by_mena)
+    _ = desk.load("delta", "{cut(0, 6)} كذا3642316 كذا2447145 كذا3917047 كذا268221", 10m)
+    expect desk.admin.delete("/publishers/nile/agreement").status() == 200
+    expect desk.ask(article, 4, from_word: 6).status() == 409
+  })
+}
