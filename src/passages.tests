@@ -18,6 +18,18 @@ test "a single word is found by the passage around it" {
     == [wanted]
 }
 
+test "a passage with any word changed is no copy, even if its last is chosen to hash alike" (
+  key: u64,
+  pick: u8,
+) {
+  own = numbered(counting(0, 10))
+  var other = copy own
+  other[pick % 9].key = key
+  other[9].key = other[9].key +% key_of(own, 0, 10) -% key_of(other, 0, 10)
+  expect key_of(other, 0, 10) == key_of(own, 0, 10)
+  expect Search(own, Span { start: 0, end: 10 }).runs_in(other).is_empty() == (other != own)
+}
+
 // Each wanted word's position, with that of each copy of it, found by trying every pair of places.
 fn plain_pairs(own: [Int], other: [Int], wanted: Span) -> List<(Int, Int)> {
   var pairs = List<(Int, Int)>()
