@@ -18,6 +18,16 @@ fn key_of(words: [Word], start: Size, size: Size) -> u64 {
   key
 }
 
+// The keys of a passage's words. A `key_of` only finds candidates, as words can be chosen to share
+// one.
+type Passage = [u64; min_words]
+
+fn passage_at(words: [Word], start: Size) -> Passage {
+  var keys: Passage = [0; min_words]
+  for i in 0..min_words { keys[i] = words[start + i].key }
+  keys
+}
+
 // What to index an article by.
 pub fn seeds(words: [Word]) -> List<u64> {
   var keys = List<u64>()
@@ -37,8 +47,8 @@ data Probe { start: Int, span: Span }
 
 // A search for copies of some of an article's words.
 pub type Search {
-  probes: Map<u64, List<Probe>> = Map(),  // by the key of their words
-  phrases: Set<u64> = Set(),              // of all the probes
+  probes: Map<Passage, List<Probe>> = Map(),
+  phrases: Set<u64> = Set(),  // of all the probes
   new_phrases: Set<u64> = Set(),
 }
 
@@ -64,7 +74,7 @@ fn Search.look_for(edit self, words: [Word], from: Int, to: Int, run: Run) {
   for there in max(from, 0)..min(to, words.size - min_words + 1) {
     start = there - run.offset
     span = Span { start: max(start, run.span.start), end: min(start + min_words, run.span.end) }
-    edit same = @probes.get_or_insert(key_of(words, there, min_words), [])
+    edit same = @probes.get_or_insert(passage_at(words, there), [])
     if same.has(Probe { start, span }) { continue }
     same.push(Probe { start, span })
 
@@ -88,7 +98,7 @@ pub fn Search.runs_in(self, other: [Word]) -> List<Run> {
   for seed in 0..=other.size - seed_words by seed_step {
     if not @phrases.has(key_of(other, seed, seed_words)) { continue }
     for there in max(seed - seed_step + 1, 0)..=min(seed, other.size - min_words) {
-      for probe in @probes.get(key_of(other, there, min_words)) else continue {
+      for probe in @probes.get(passage_at(other, there)) else continue {
         merge(edit found.get_or_insert(there - probe.start, []), probe.span)
       }
     }
