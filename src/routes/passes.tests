@@ -19,6 +19,19 @@ test "a quote in any spelling shows the source's own characters" {
   })
 }
 
+test "the longest quote can be sent as many JSON writers send it, all in escapes" {
+  with_server(() => {
+    desk = newsroom()
+    desk.grant("nile", granting(1_000))
+    word = "مُسْتَشْفَيَاتٌ"
+    escaped = word.char_list().map(c => `\u` + Int(c).hex(4)).join("")
+    article = desk.load("nile", List.filled_by(1_000, i => "{word}{i}").join(" "), 10m)
+    quote = List.filled_by(1_000, i => "{escaped}{i}").join(" ")
+    pass = desk.editor.post("/passes", "\{\"article\":\"{article}\",\"quote\":\"{quote}\"}")
+    expect pass.int_at("excerpt.words") == 1_000
+  })
+}
+
 test "an article's live excerpts share its allowance, and a release frees its words" {
   with_server(() => {
     desk = newsroom()
