@@ -1,6 +1,8 @@
 import tasks
 import server/scenarios { wait }
-import ../scenes { add_account, by_mena, granting, newsroom, report, respelled, with_server }
+import ../scenes {
+  add_account, article_json, by_mena, granting, newsroom, report, respelled, with_server,
+}
 import ../terms { Terms }
 
 with scenarios
@@ -19,16 +21,23 @@ test "a quote in any spelling shows the source's own characters" {
   })
 }
 
-test "the longest quote can be sent as many JSON writers send it, all in escapes" {
+// As many JSON writers send it, with an escape for each character that isn't ASCII.
+fn escaped(body: Str) -> Text {
+  body.char_list().map(c => if Int(c) < 128 { "{c}" } else { `\u` + Int(c).hex(4) }).join("")
+}
+
+test "the longest article, credit and quote can each be sent in escapes" {
   with_server(() => {
     desk = newsroom()
-    desk.grant("nile", granting(1_000))
-    word = "مُسْتَشْفَيَاتٌ"
-    escaped = word.char_list().map(c => `\u` + Int(c).hex(4)).join("")
-    article = desk.load("nile", List.filled_by(1_000, i => "{word}{i}").join(" "), 10m)
-    quote = List.filled_by(1_000, i => "{escaped}{i}").join(" ")
-    pass = desk.editor.post("/passes", "\{\"article\":\"{article}\",\"quote\":\"{quote}\"}")
-    expect pass.int_at("excerpt.words") == 1_000
+    for publisher in ["mena", "nile"] { desk.grant(publisher, granting(1_000)) }
+
+    // The longer word makes the text 200,000 bytes.
+    word = each("مُسْتَشْفَيَاتٌ", "مُ".repeat(49))
+    text = List.filled_by(1_000, i => "{word}{i.zero_pad(3)} ").join("")
+    credits = `[{"publisher":"mena","quote":"QUOTE"}]`.replace("QUOTE", text)
+    article = desk.editor.post("/articles", escaped(article_json("nile", text, 10m, credits)))
+    body = json.object().put("article", article.text_at("id")).put("quote", text).finish()
+    expect desk.editor.post("/passes", escaped(body)).int_at("excerpt.words") == 1_000
   })
 }
 
