@@ -20,14 +20,17 @@ pub fn add_routes(edit router: http.Router<Text>) {
   router.read("GET /articles/:id", show)
   router.read("GET /articles/:id/attribution", show_attribution)
 
-  // These search a whole article for copies. The longest text takes 1.2 MB if it's all escapes.
-  router.with(http.Options { max_body: 2_000_000, cpu: 5s }, group => {
+  // These search a whole article for copies.
+  router.with(http.Options { max_body: max_body_with_text, cpu: 5s }, group => {
     group.write("POST /articles", load)
     group.write("DELETE /articles/:id", remove)
   })
 }
 
 pub type Body = Text where 1 <= it.size <= 200_000
+
+// The longest Body takes 1.2 MB if it's all escapes.
+pub const max_body_with_text = 2_000_000
 
 // Sites link to this, so it mustn't be a javascript: address.
 type Url = Text

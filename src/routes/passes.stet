@@ -3,7 +3,7 @@ import error
 import json { Json }
 import server/http { Created, Reply, Request, Response, SignedIn }
 import server/verbs { Verbs }
-import ./articles { Body, locate }
+import ./articles { Body, locate, max_body_with_text }
 import ./paging { Paging }
 import ../access
 import ../excerpts
@@ -15,7 +15,10 @@ import ../state { database, State }
 import ../terms { Refusal }
 
 pub fn add_routes(edit router: http.Router<Text>) {
-  router.write("POST /passes", issue)
+  router.with(
+    http.Options { max_body: max_body_with_text },
+    group => group.write("POST /passes", issue),
+  )
   router.read("GET /passes", list)
   router.read("GET /publishers/:id/passes", list_relying_on)
   router.read("GET /passes/:id", show)
