@@ -1,4 +1,5 @@
 // A display pass, and the excerpt that it shows.
+import server/store
 import ./spans { Span }
 
 // Words of an excerpt that count against a publisher's allowance for an article. If that
@@ -40,8 +41,15 @@ pub type Change = issued | shortened | replaced | ended
 // `article` and `span` are what the pass showed afterward, or for its end, last showed.
 pub data Event { at: Moment, change: Change, cause: Cause, article: Text, span: Span }
 
-// A pass shows at least `min_words`, or nothing.
-pub data Pass { min_words: Size, status: Status, history: List<Event> } where min_words >= 1
+// A pass shows at least `min_words`, or nothing. Only `issue` and `settle` give it an excerpt, and
+// package.stet keeps those to the code that's proved to choose it rightly.
+pub type Pass {
+  pub readonly min_words: Size,
+  pub readonly status: Status,
+  pub readonly history: List<Event>,
+} where min_words >= 1
+
+pub Pass is store.Row
 
 pub fn Pass.issue(take excerpt: Excerpt, min_words: Size, now: Moment) -> Pass {
   Excerpt { article, span, .. } = excerpt
@@ -68,6 +76,11 @@ pub fn Pass.take_down(edit self, cause: Cause, now: Moment) {
 // Does nothing unless it's live and its time is up.
 pub fn Pass.run_out(edit self, now: Moment) {
   if @status is :live(excerpt) and excerpt.until <= now { @take_down(:time_ran_out, excerpt.until) }
+}
+
+// Does nothing unless it's live.
+pub fn Pass.set_until(edit self, until: Moment) {
+  if edit @status is :live(excerpt) { excerpt.until = until }
 }
 
 // Does nothing unless it's under review.

@@ -21,16 +21,21 @@ fn article(text: Str) -> Article {
   }
 }
 
-fn live(size: Size, publisher: Str = "nile", published_at: Moment = Moment.epoch()) -> Pass {
-  charge = Charge { publisher, article: "a", words: size, published_at }
-  excerpt = Excerpt {
+fn excerpt_of(
+  size: Size,
+  publisher: Str = "nile",
+  published_at: Moment = Moment.epoch(),
+) -> Excerpt {
+  Excerpt {
     article: "a",
     span: Span { start: 0, end: size },
-    charges: [charge],
+    charges: [Charge { publisher, article: "a", words: size, published_at }],
     until: published_at + 60s,
   }
+}
 
-  Pass.issue(excerpt, 1, Moment.epoch())
+fn live(size: Size, publisher: Str = "nile", published_at: Moment = Moment.epoch()) -> Pass {
+  Pass.issue(excerpt_of(size, publisher, published_at), 1, Moment.epoch())
 }
 
 fn sample() -> State {
@@ -123,13 +128,9 @@ test "only a sweep may leave them for later, and it can't end before they're dow
 }
 
 test "a pass shows only words that it was issued for" {
-  var elsewhere = live(2)
-  elsewhere.status = :under_review(passes.Review {
-    article: "a",
-    span: Span { start: 2, end: 4 },
-    cause: :time_ran_out,
-    since: Moment.epoch(),
-  })
+  moved = Excerpt { ..excerpt_of(2), span: Span { start: 2, end: 4 } }
+  var elsewhere = Pass.issue(moved, 1, Moment.epoch())
+  elsewhere.take_down(:time_ran_out, Moment.epoch())
 
   expect broken_rule("", state => state.passes.put("p", live(2))) == ""
   expect broken_rule("", state => state.passes.put("p", elsewhere))
@@ -149,16 +150,15 @@ test "an article stays until its passes have ended" {
 }
 
 test "every word of a live pass counts against its own article" {
-  var pass = live(2)
-  if edit pass.status is :live(excerpt) {
-    match each(0..4) {
-      0 => excerpt.charges = []
-      1 => excerpt.charges[0].words = 1
-      2 => excerpt.charges[0].article = "b"
-      else => excerpt.charges[0].published_at = none
-    }
+  var excerpt = excerpt_of(2)
+  match each(0..4) {
+    0 => excerpt.charges = []
+    1 => excerpt.charges[0].words = 1
+    2 => excerpt.charges[0].article = "b"
+    else => excerpt.charges[0].published_at = none
   }
 
+  pass = Pass.issue(excerpt, 1, Moment.epoch())
   expect broken_rule("mona", state => state.passes.put("q", pass))
     == "every word of a live pass counts against its own article"
 }

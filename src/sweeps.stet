@@ -94,7 +94,7 @@ fn look_at(edit state: State, id: Str, publisher: Str, since: Moment, now: Momen
     agreed = excerpt.charges.filter(charge => state.agreements.has(charge.publisher))
     until = excerpts.runs_out_at(state, agreed)
     if until == excerpt.until { return size }
-    pass.status = :live(Excerpt { ..excerpt, until })
+    pass.set_until(until)
   } else {
     pass.take_down(:agreement_changed, since)
   }
