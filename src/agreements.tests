@@ -6,6 +6,7 @@ import ./permissions
 import ./reviews
 import ./spans { Span }
 import ./state { Publisher, State }
+import ./sweeps
 import ./terms { Terms }
 import ./words
 
@@ -18,22 +19,27 @@ const usual = Terms {
   display_seconds: 600,
 }
 
+const report = "ا ب ت ث ج ح خ د ذ ر"
+
+fn article(publisher: Str, text: Str) -> Article {
+  Article {
+    publisher,
+    title: "",
+    url: publisher,
+    published_at: Moment.epoch(),
+    text,
+    words: words.split(text),
+    credits: [],
+  }
+}
+
 // The papers all printed one report at the same moment, so each pass relies on them all.
 fn with_passes(papers: Int, count: Int) -> State {
   var state = State {}
-  text = "ا ب ت ث ج ح خ د ذ ر"
   for i in 0..papers {
     state.publishers.insert("{i}", Publisher { name: "{i}", kind: :paper })
     state.agreements.insert("{i}", usual)
-    state.articles.insert("{i}", Article {
-      publisher: "{i}",
-      title: "",
-      url: "{i}",
-      published_at: Moment.epoch(),
-      text,
-      words: words.split(text),
-      credits: [],
-    })
+    state.articles.insert("{i}", article("{i}", report))
   }
 
   expect reviews.issue(edit state, "", "{papers - 1}", Span { start: 0, end: 5 }, 1, now)
@@ -78,4 +84,23 @@ test "a change of agreement is small, and takes effect at once, whatever relies 
   shown =
     after.passes.all().values().count(pass => permissions.on_display(after, pass, at) is not none)
   expect shown == if at == now and agreed?.display_seconds == some(61) { count } else { 0 }
+}
+
+test "when two sweeps overlap, it's still the newest pass that gives way" {
+  // The old pass is from the second paper's copy, and the new one is from the original.
+  var state = with_passes(1, 1)
+  state.passes.clear()
+  state.publishers.insert("1", Publisher { name: "1", kind: :paper })
+  state.agreements.insert("1", usual)
+  state.articles.insert("1", Article { ..article("1", report), published_at: now })
+  for (id, source) in [("a", "1"), ("b", "0")] {
+    expect reviews.issue(edit state, id, source, Span { start: 0, end: 5 }, 1, now)
+  }
+
+  // The first paper's allowance is overdrawn all through the second's sweep.
+  reviews.set_agreement(edit state, "0", Terms { ..usual, article_words: 5 }, now, batch: 0)
+  reviews.set_agreement(edit state, "1", Terms { ..usual, display_seconds: 30 }, now)
+  sweeps.advance(edit state, "0", now)
+  expect state.passes.all_by(it => it.taken_down).keys() == ["b"]
+  expect state.passes.all_with_key(it => it.until, now + 30s).keys() == ["a"]
 }
