@@ -8,13 +8,26 @@
    withdraws, a later copy is no replacement. If several printed it at the same moment, or copies
    credit different agencies, all of them have to permit it.
 3. **Does an agency's allowance start again in each paper?** Here it doesn't. The agency's words
-   count against its original, whichever copy shows them.
+   count against its original, whichever paper's copy shows them. But each of a publisher's own
+   versions has its own allowance, and a pass may move between them. A report that's only known from
+   copies of different parts has an allowance for each part.
 4. **Do two passes for the same words count twice?** Here they do.
 5. **How long is a shared passage?** Here, ten or more words in a row, however far apart the
-   articles were published. So a stock phrase of that length belongs to whoever had it first.
+   articles were published. So a stock phrase of that length belongs to whoever had it first, and
+   an agency's flash of nine words belongs to any paper that prints it with no credit.
 6. **Is a copy of a copy a copy?** Here it is. If A shares a passage with B and another with C, the
    words that are in both have the same holders in all three, however few they are, and any of the
    three may be their source. A passage that one article prints twice is shared in the same way.
+7. **Can a later copy take a story from the paper that had it first?** Here it can, if it credits
+   its own publisher, or if an agency reprints it with no credit. The first paper's withdrawal then
+   doesn't stop it. The alternative is that only a credit to someone else beats an earlier time.
+8. **Which other spellings are the same word?** Here these differ: ﷺ and the words that it stands
+   for, ڤيديو and فيديو, هيئة and هيأة, and 1,000 and 1000. Each breaks a shared passage.
+9. **How long are articles and ended passes kept?** Here, articles until an editor removes them, and
+   passes for ever, all in memory. When that's full, loads and new passes get 507. Old articles
+   can't just be dropped, since they decide who printed a passage first.
+10. **May a publisher change its agreement as often as it likes?** Here it may. If hundreds of
+    passes rely on it, each change holds up new passes and replacements until they're all looked at.
 
 ## Rules that must always hold
 
@@ -57,6 +70,7 @@ Terms
 Passes
 - A pass gets the most words in a row, of those asked for, that any one copy permits. That may drop
   words from the start as well as the end. On a tie it stays with the article that it's on.
+- A `quote` that's in its article more than once asks for the first place.
 - A pass never grows back, and an ended one stays ended, even if the agreement widens again.
 - When an allowance shrinks, the newest passes give way. Passes are reviewed in the order that they
   stopped showing, and those that stopped together go oldest first.
@@ -71,4 +85,6 @@ Passes
 Limits
 - An article has at most 200,000 bytes and 100 credits, whose quotes are in at most 1,000 places. A
   pass has at most 1,000 words, and 50,000 passes may be live or under review.
-- A load that takes over 5 s to match, as with a text of one word repeated 100,000 times, is refused.
+- A load or a removal that takes over 5 s or 256 MiB is refused, and other writes wait for it until
+  then. That can happen with one word repeated 10,000 times or a passage repeated 1,000 times, or
+  with tens of thousands of live passes on its words.

@@ -75,7 +75,8 @@ end. A failure is `{error, message}`. A list takes `?limit=` and `?from=`, which
 
 A pass is `live`, `under_review` or `ended`. It can change before its `until`, so a site has to read
 it each time that it shows it. A request for a pass that nothing permits gets 409 with
-`no_agreement`, `too_early`, `period_over` or `allowance_used`.
+`no_agreement`, `too_early`, `period_over` or `allowance_used`. While passes are under review, it
+may get 503 with `reviewing`, and should be sent again.
 
 ## What's proved, and what isn't
 
@@ -103,7 +104,8 @@ Proved, for every input:
   the admin, gives a role unless it's for the admin, or edits a stored article or publisher.
 
 Not proved, but checked at every save, which is refused otherwise:
-- Each new or changed pass, and each under a changed agreement, is within its terms and allowances.
+- Each new or reviewed pass is within its terms and allowances. So is each under a changed
+  agreement, once the sweep that takes down the others has ended.
 - The words in use move by just as much as the live passes' charges, and a live pass is charged to
   its own article for every word.
 - After a load or a removal, each live pass on those words has the charges that a new one would.
@@ -112,19 +114,22 @@ Not proved, but checked at every save, which is refused otherwise:
   its passes have ended, and at most 50,000 passes are open.
 
 Only tested:
-- Evening out spelling, where words begin and end, and finding a quote.
+- Evening out spelling, where words begin and end, finding a quote, and knowing an article that's
+  loaded again.
 - Finding printings, with their publishers, times and credits. The places are compared with
   those of a slow search that follows every link.
 - That a review happens when it should and in which order, a pass's `until`, which source wins a
   tie, and the reason that's given for a refusal.
 - Whole histories against a slow model of the rules. They have copies that are cut, edited and
-  repeated, with up to two credits, and passes, releases, agreements, removals and time.
+  repeated, with up to two credits, and passes, releases, agreements, removals and time. Sweeps are
+  left half done, and reviews come due in any order.
 - Signing in, and each role on each route. That a site or a publisher is sent no other words of an
   article than those on display.
 - Requests at the same time, and crashes and disk faults during a withdrawal.
-- The built server with its longest article, 50,000 live passes and a stock phrase.
+- The built server with its longest article, 50,000 live passes and a stock phrase. A withdrawal
+  when its memory is full, and a load under passes that are slow to review.
 
 To read the code, start at src/excerpts.stet, which chooses an excerpt, and src/reviews.stet, which
-keeps passes within their agreements. The spec functions in src/holders.stet, src/demands.stet and
-src/stretches.stet say whose a word is, what it owes and what may be shown. src/state.stet has the
-stored data and its rules.
+keeps passes within their agreements, once src/sweeps.stet has taken down those that aren't. The
+spec functions in src/holders.stet, src/demands.stet and src/stretches.stet say whose a word is,
+what it owes and what may be shown. src/state.stet has the stored data and its rules.
