@@ -2,70 +2,74 @@
 
 ## Open questions about the spec
 
-1. **Do an agency's terms replace the carrying paper's, or add to them?** Here they add. An excerpt
-   needs both, and the stricter wins, since a paper that withdraws has to stop being a source.
-2. **Whose is a shared passage that nobody credits?** Here it's the first publisher's. If that one
-   withdraws, a later copy is no replacement. If several printed it at the same moment, or copies
-   credit different agencies, all of them have to permit it.
-3. **Does an agency's allowance start again in each paper?** Here it doesn't. The agency's words
-   count against its original, whichever paper's copy shows them. But each of a publisher's own
-   versions has its own allowance, and a pass may move between them. A report that's only known from
-   copies of different parts has an allowance for each part.
-4. **Do two passes for the same words count twice?** Here they do.
-5. **How long is a shared passage?** Here, ten or more words in a row, however far apart the
-   articles were published. So a stock phrase of that length belongs to whoever had it first, and
-   an agency's flash of nine words belongs to any paper that prints it with no credit.
-6. **Is a copy of a copy a copy?** Here it is. If A shares a passage with B and another with C, the
-   words that are in both have the same holders in all three, however few they are, and any of the
-   three may be their source. A passage that one article prints twice is shared in the same way.
-7. **Can a later copy take a story from the paper that had it first?** Here it can, if it credits
-   its own publisher, or if an agency reprints it with no credit. The first paper's withdrawal then
-   doesn't stop it. The alternative is that only a credit to someone else beats an earlier time.
-8. **Which other spellings are the same word?** Here these differ: ﷺ and the words that it stands
-   for, ڤيديو and فيديو, هيئة and هيأة, and 1,000 and 1000. Each breaks a shared passage.
-9. **How long are articles and ended passes kept?** Here, articles until an editor removes them, and
-   passes for ever, all in memory. When that's full, loads and new passes get 507. Old articles
-   can't just be dropped, since they decide who printed a passage first.
-10. **May a publisher change its agreement as often as it likes?** Here it may. If hundreds of
-    passes rely on it, each change holds up new passes and replacements until they're all looked at.
+None.
 
 ## Rules that must always hold
 
 1. Nothing of mine is shown unless my agreement allows it now: not before my delay is over, not
    after my display period, and not once I have withdrawn.
 2. All live excerpts from my article together stay within its word allowance.
-3. A passage credited to my agency follows my terms, whichever paper carried it.
+3. A passage credited to my agency follows my terms, whichever paper carried it, by the list of
+   stock phrases as it is now.
 4. An excerpt has my exact characters, with every vowel mark and spelling as I printed it.
 5. When an agreement narrows or ends, my pass keeps as many of its words as any permitted source
    can give, and never turns into other words.
 6. Only I, or the aggregator's admin, can change my agreement.
+7. Only the admin changes the list of stock phrases.
 
 ## Other rules
 
 Matching
 - It ignores vowel marks, tatweel, direction marks, punctuation, ligatures, Latin case and accents,
   and the script of digits. أ إ آ ٱ match ا, ى matches ي, ة matches ه, and ؤ ئ يء يئ match ء.
-- Spacing isn't evened out, so عبد الله is two words and doesn't match عبدالله. A word that differs
-  breaks a shared passage, and each side has to be ten words long to count.
+  ڤ matches ف, چ matches ج and پ matches ب. That all goes for stored articles too.
+- These differ: ﷺ and the words that it stands for, هيئة and هيأة, and 1,000 and 1000. Spacing isn't
+  evened out, so عبد الله is two words and doesn't match عبدالله.
 - A number such as 3.5 is one word. An excerpt includes the punctuation attached to its end words.
 - An article keeps the word positions that it was loaded with, even under a new version.
 
+Shared passages
+- Two places share a passage only if they have ten words in a row that are stock in neither, however
+  far apart they were published. It takes in all the matching words before and after those, stock or
+  not, up to a word that differs. So an agency's flash of nine words belongs to any paper that
+  prints it with no credit.
+- A word is stock where it's inside a whole listed phrase, matched as a quote is, in articles loaded
+  before or after the listing. A phrase that isn't listed belongs to whoever had it first.
+- A copy of a copy is a copy. If A shares a passage with B and another with C, the words that are in
+  both have the same holders in all three, however few they are, and any of the three may be their
+  source. A passage that one article prints twice is shared in the same way.
+
 Attribution
-- A credit covers every place where its quote is, and the same words in every copy. It may name a
-  paper as well as an agency. What an agency prints is credited to it, unless it credits another.
+- A credit covers every place where its quote is, stock or not, and the same words in every copy. It
+  may name a paper as well as an agency. What an agency prints is credited to it, unless it credits
+  another.
+- A shared passage that nobody credits is its first publisher's, and if that one withdraws, a later
+  copy is no replacement. If several printed it at the same moment, or copies credit different
+  agencies, all of them have to permit it.
+- A later copy takes a story from the paper that had it first if it credits its own publisher, or if
+  an agency reprints it with no credit. The first paper's withdrawal then doesn't stop it.
 - A holder's original is its own first printing of the words, or if none is loaded, anyone's first.
   So an agency's report that's only known from copies of different parts may have several originals.
 - In another's article, a holder's delay and period run from the original. In its own, they run from
   that article, which has its own allowance.
 - Loading or removing an article attributes the live passes on its copies again. Removing one ends
   its own passes, and forgets its credits and its time. To correct an article, remove and load it.
+- Listing or deleting a stock phrase attributes the live passes again, as a load does.
 - An article can be loaded only once. It's the same one if it has the same url, apart from http or
   https, the host's case, a default port, dot segments and % escapes. It's also the same if it has
   the same publisher, time and words.
 
 Terms
+- An agency's terms add to the carrying paper's. An excerpt needs both, and the stricter wins.
+- An agency's words count against its original, whichever paper's copy shows them. But each of a
+  publisher's own versions has its own allowance, and a pass may move between them. A report that's
+  only known from copies of different parts has an allowance for each part.
+- Two passes for the same words count twice.
 - A display period begins when the delay ends. A new agreement applies at once to every article.
 - A publisher with no agreement permits nothing.
+- A publisher may change its agreement as often as it likes. If hundreds of passes rely on it, each
+  change holds up new passes and replacements until they're all looked at. Sending the one that's in
+  force holds up nothing.
 
 Passes
 - A pass gets the most words in a row, of those asked for, that any one copy permits. That may drop
@@ -77,14 +81,18 @@ Passes
 - If hundreds of passes rely on an agreement that changes, they're taken down in batches, which may
   take seconds. Until then a smaller allowance hides all the passes that count against it.
 - Reviews usually take milliseconds. A change of agreement waits up to 5 s for them, and so does a
-  request for a pass, which then gets 503 if they're still going on. Only a review that has been
-  stuck for a minute stops holding up new passes.
+  request for a pass, which gets 503 only if they're going on after those 5 s. Only a review that
+  has been stuck for a minute stops holding up new passes.
 - When a new version attributes words differently, its first start reviews every live pass.
 - A repeated request for a pass gets the same pass, as it is now.
 
 Limits
 - An article has at most 200,000 bytes and 100 credits, whose quotes are in at most 1,000 places. A
   pass has at most 1,000 words, and 50,000 passes may be live or under review.
+- A load that has the same ten words in a row in more than 100 places, counting places that overlap,
+  gets 422 within a second. Stored articles stay.
+- A stock phrase has 5 to 40 words. At most 1,000 are listed, and no two of them match.
+- Articles are kept until an editor removes them, since they decide who printed a passage first, and
+  passes for ever, all in memory. When that's full, loads and new passes get 507.
 - A load or a removal that takes over 5 s or 256 MiB is refused, and other writes wait for it until
-  then. That can happen with one word repeated 10,000 times or a passage repeated 1,000 times, or
-  with tens of thousands of live passes on its words.
+  then. That can happen with tens of thousands of live passes on its words.
