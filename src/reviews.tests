@@ -273,3 +273,26 @@ test "a withdrawal that's too large for one change is finished after a crash, ol
       == List.filled_by(passes.size, i => i < 30)
   })
 }
+
+test "a paper that keeps sending the agreement that it has holds up nobody's passes" {
+  set_time_limit(120s)
+  with_server(() => {
+    desk = newsroom()
+    agreed = Terms { ..granting(5_000), excerpt_words: 40 }
+    for paper in ["nile", "delta"] { desk.grant(paper, agreed) }
+    nile = desk.load("nile", report, 1m)
+    for _ in 0..1_000 { expect desk.ask(nile, 5).status() == 201 }
+    delta = desk.load("delta", "فاز الأهلي على الزمالك بهدفين في نهائي كأس مصر أمس", 1m)
+
+    set_disk_fault(:slow(10ms))
+    _ = tasks.map_index(4, connection => {
+      for _ in 0..50 {
+        if connection < 3 {
+          desk.grant("nile", agreed)
+        } else {
+          expect desk.ask(delta, 10).status() == 201
+        }
+      }
+    })
+  })
+}
