@@ -104,3 +104,19 @@ test "when two sweeps overlap, it's still the newest pass that gives way" {
   expect state.passes.all_by(it => it.taken_down).keys() == ["b"]
   expect state.passes.all_with_key(it => it.until, now + 30s).keys() == ["a"]
 }
+
+test "the agreement that's in force gives nobody anything to wait for, whatever relies on it" {
+  (papers, count) = each((1, 3), (1, 1_500), (16, 100))
+  agreed: Terms? =
+    each(none, usual, Terms { ..usual, article_words: 4 }, Terms { ..usual, ends_at: now + 1s })
+
+  // The sweep that brought it in may not have begun, or be half done, or be over.
+  var before = with_passes(papers, count)
+  reviews.set_agreement(edit before, "0", agreed, now, batch: each(0, 5, 1_000_000))
+  var after = copy before
+  at = each(now, now + 1h)
+  reviews.set_agreement(edit after, "0", agreed, at)
+  expect after.sweeps.all().to_list() == before.sweeps.all().to_list()
+  expect size_of_change(before, after) == 0
+  expect reviews.are_under_way(after, at) == reviews.are_under_way(before, at)
+}
