@@ -151,6 +151,7 @@ pub fn set_agreement(
   now: Moment,
   batch: Int = sweeps.batch_size,
 ) {
+  if state.agreements.get(publisher) == agreement { return }
   if agreement is some(agreed) {
     state.agreements.put(publisher, agreed)
   } else {
