@@ -296,3 +296,27 @@ test "a paper that keeps sending the agreement that it has holds up nobody's pas
     })
   })
 }
+
+// Nile's passes are too many for one batch, so each change of its agreement holds up new ones.
+// Returns an article of delta's that has nothing to do with them.
+fn Newsroom.crowd_nile(self) -> Text {
+  for paper in ["nile", "delta"] { @grant(paper, granting(5_000)) }
+  nile = @load("nile", report, 1m)
+  for _ in 0..=sweeps.batch_size / 2 { expect @ask(nile, 1).status() == 201 }
+  @load("delta", "فاز الأهلي على الزمالك بهدفين في نهائي كأس مصر أمس", 1m)
+}
+
+test "a request that meets a review as it's being saved waits for it" {
+  set_time_limit(120s)
+  with_server(() => {
+    desk = newsroom()
+    article = desk.crowd_nile()
+    set_disk_fault(:slow(100ms))
+    _ = tasks.map_index(2, i => if i == 0 {
+      desk.grant("nile", granting(4_000))
+    } else {
+      _ = tasks.sleep(50ms)
+      expect desk.ask(article, 10).status() == 201
+    })
+  })
+}
