@@ -255,9 +255,11 @@ pub fn are_under_way(state: State, now: Moment) -> Bool {
   has_waiting(state, waiting_from(state, now), now)
 }
 
-// Waits for the reviews that are under way, but for no more than a few seconds.
-pub fn wait_briefly() {
-  deadline = Clock.monotonic() + 5s
+// How long a request waits for the reviews that are under way.
+pub const longest_wait = 5s
+
+// Only sees what's saved, so a change that follows this may still meet a review.
+pub fn wait_until(deadline: MonotonicTime) {
   while Clock.monotonic() < deadline and are_under_way(database.state(), Clock.now()) {
     if tasks.sleep(5ms) is not :woke { return }
   }

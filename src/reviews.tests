@@ -321,52 +321,53 @@ test "a request that meets a review as it's being saved waits for it" {
   })
 }
 
-test "whatever begins reviews, and whenever, a request is refused for them only after its 5 s" {
+test "whatever begins reviews, and whenever, a request waits for them" {
   set_time_limit(120s)
   with_server(() => {
     desk = newsroom()
     article = desk.crowd_nile()
-    var version = "", refused = 0
+    var version = ""
     for cause in 0..5 {
       if cause == 4 {
         desk.grant("nile", Terms { ..granting(5_000), ends_at: Clock.now() + 300ms })
       }
 
       set_disk_fault(:slow(50ms))
-      refused += tasks
-        .map_index(20, i => {
-          if i > 0 {
-            return desk.is_refused_for_reviews(article, after: 20ms * (i - 1))
-          }
-
-          _ = tasks.sleep(100ms)
-          match cause {
-            0 => desk.grant("nile", granting(4_000))
-            1 => for n in 0..40 { desk.grant("nile", granting(3_000 + n)) }
-            2 => _ = desk.load("nile", respelled, 2m)
-            3 => expect desk.editor.delete("/articles/{version}").status() == 204
-            else => {}  // Nile's agreement runs out.
-          }
-
-          false
-        })
-        .count(is_refused => is_refused)
+      _ = tasks.map_index(20, i => if i == 0 {
+        _ = tasks.sleep(100ms)
+        match cause {
+          0 => desk.grant("nile", granting(4_000))
+          1 => for n in 0..40 { desk.grant("nile", granting(3_000 + n)) }
+          2 => _ = desk.load("nile", respelled, 2m)
+          3 => expect desk.editor.delete("/articles/{version}").status() == 204
+          else => {}  // Nile's agreement runs out.
+        }
+      } else {
+        _ = tasks.sleep(20ms * (i - 1))
+        expect desk.ask(article, 10).status() == 201
+      })
 
       set_disk_fault(:ok)
       wait(1m)
       version = desk.editor.get("/articles").text_at("articles.0.id")
     }
-
-    expect refused > 0
   })
 }
 
-fn Newsroom.is_refused_for_reviews(self, article: Str, after: Duration) -> Bool {
-  _ = tasks.sleep(after)
-  sent_at = Clock.monotonic()
-  reply = @ask(article, 10)
-  if reply.status() == 201 { return false }
-  expect reply.status() == 503 and reply.text_at("error") == "reviewing"
-  expect 5s <= Clock.monotonic() - sent_at < 6s
-  true
+test "a request is refused for reviews that outlast its 5 s" {
+  set_time_limit(120s)
+  with_server(() => {
+    desk = newsroom()
+    article = desk.crowd_nile()
+    set_disk_fault(:slow(2s))
+    _ = tasks.map_index(4, i => if i == 0 {
+      desk.withdraw("nile")
+    } else {
+      _ = tasks.sleep(900ms * i)
+      sent_at = Clock.monotonic()
+      reply = desk.ask(article, 10)
+      expect reply.status() == 503 and reply.text_at("error") == "reviewing"
+      expect 5s <= Clock.monotonic() - sent_at < 8s  // The last try may wait for the disk.
+    })
+  })
 }

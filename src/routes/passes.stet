@@ -1,6 +1,7 @@
 // Editors ask for display passes, and sites read what each one shows.
 import error
 import json { Json }
+import tasks
 import server/http { Created, Reply, Request, Response, SignedIn }
 import server/verbs { Verbs }
 import ./articles { Body, locate, max_body_with_text }
@@ -174,14 +175,14 @@ table not_permitted(refusal: Refusal?) -> error.Error {
 
 data Issued is Json { id: Text }
 
-fn issue(caller: SignedIn<Text>, request: Request, new: NewPass) -> Created<PassView> {
-  reviews.wait_briefly()
-  saved = database.write(request, caller, (state, tx) => {
+fn save(caller: SignedIn<Text>, request: Request, new: NewPass) -> Response {
+  database.write(request, caller, (state, tx) => {
     access.permit_change(state, tx, :use_newsroom)
     wanted = new.wanted(state)
 
     // Passes that were taken down have first call on the words that they freed.
     if reviews.are_under_way(state, tx.now) {
+      tx.rollback()  // so that the request may write again
       fail error.with_retry_after(
         error.unavailable("passes are under review", code: "reviewing"),
         1s,
@@ -195,6 +196,23 @@ fn issue(caller: SignedIn<Text>, request: Request, new: NewPass) -> Created<Pass
 
     fail not_permitted(excerpts.obstacle(state, new.article, wanted, tx.now))
   })
+}
+
+// Reviews may begin between the wait and the change, so it goes on trying until its time is up.
+fn save_after_reviews(caller: SignedIn<Text>, request: Request, new: NewPass) -> Response {
+  deadline = Clock.monotonic() + reviews.longest_wait
+  loop {
+    reviews.wait_until(deadline)
+    if Clock.monotonic() >= deadline { return save(caller, request, new) }
+    return save(caller, request, new) catch error.Error { code: "reviewing", .. } {
+      if tasks.sleep(5ms) is not :woke { fail error.unavailable("the request was canceled") }
+      continue
+    }
+  }
+}
+
+fn issue(caller: SignedIn<Text>, request: Request, new: NewPass) -> Created<PassView> {
+  saved = save_after_reviews(caller, request, new)
 
   // A repeated request gets the stored response, which mustn't have words that were since
   // withdrawn. So that has only the id, and the pass is read as it is now.

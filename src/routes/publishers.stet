@@ -77,6 +77,7 @@ fn set_agreement(caller: SignedIn<Text>, request: Request, id: Str, agreement: T
     http.json_of(200, view(state, id, publisher))
   })
 
-  reviews.wait_briefly()  // so that the replacements are usually there by the time of the response
+  // So that the replacements are usually there by the time of the response.
+  reviews.wait_until(Clock.monotonic() + reviews.longest_wait)
   response
 }
