@@ -189,3 +189,18 @@ test "a passage whose words only hash alike is no copy" {
     expect desk.ask(article, 4, from_word: 6).status() == 409
   })
 }
+
+test "a copy that spells فيديو as ڤيديو is still the agency's, and keeps its spelling" {
+  with_server(() => {
+    desk = three_papers()
+    wire = "أعلن الدكتور حسن رئيس الهيئة القومية للأنفاق اليوم في فيديو افتتاح المرحلة الأولى من الخط الرابع لمترو الأنفاق"
+    printed = wire.replace("فيديو", "ڤيديو")
+    _ = desk.load("mena", wire, 10m)
+    article = desk.load("nile", printed, 1m)
+    refused = desk.ask(article, 18)
+    expect refused.status() == 409 and refused.text_at("error") == "no_agreement"
+
+    desk.grant("mena", granting(40))
+    expect desk.ask(article, 18).text_at("excerpt.text") == printed
+  })
+}
