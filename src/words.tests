@@ -27,6 +27,9 @@ const variants: List<List<Text>> = [
   ["ي", "ى"],
   ["ه", "ة"],
   ["ء", "ؤ", "ئ", "يء"],
+  ["ف", "ڤ", "\u{fb6c}"],
+  ["ج", "چ", "\u{fb7c}"],
+  ["ب", "پ", "\u{fb58}"],
   ["و"],
   ["س"],
   [" "],
@@ -39,7 +42,16 @@ test "a letter's variants make no difference, whatever is next to them" (picks: 
 }
 
 test "different words stay different" {
-  (one, other) = each(("قال", "مال"), ("3.5", "35"), ("ماء", "ما"), ("سؤال", "سوال"), ("لم", "لن"))
+  (one, other) = each(
+    ("قال", "مال"),
+    ("3.5", "35"),
+    ("ماء", "ما"),
+    ("سؤال", "سوال"),
+    ("لم", "لن"),
+    ("ﷺ", "صلى الله عليه وسلم"),
+    ("هيئة", "هيأة"),
+    ("1,000", "1000"),
+  )
   expect keys(one) != keys(other)
 }
 
