@@ -17,9 +17,50 @@ pub data Article {
 }
 
 pub Article is store.Row {
-  version = 2
-  fn upgrade(take old: ArticleV1) -> Article {
+  version = 3
+  fn upgrade(take old: ArticleV2) -> Article {
+    rekeyed = old.words.map(word => words.with_new_key(old.text, word))
     Article {
+      credits: in_every_place(old.credits, rekeyed),
+      words: rekeyed,
+      publisher: old.publisher,
+      title: old.title,
+      url: old.url,
+      published_at: old.published_at,
+      text: old.text,
+    }
+  }
+}
+
+// A credit covers every place where its quote is, and new keys may match it in more of them.
+fn in_every_place(credits: [Credit], text: [Word]) -> List<Credit> {
+  claim never panics
+
+  var all: List<Credit> = copy credits, looked_for = Set<(Text, List<u64>)>()
+  for Credit { publisher, span } in credits {
+    quote = text.slice(span.start, span.end) else continue
+    if not looked_for.add((publisher, quote.map(word => word.key))) { continue }
+    for place in words.find_all(text, quote) { all.push_unique(Credit { publisher, span: place }) }
+  }
+
+  all
+}
+
+// Its words' keys told ڤ, چ and پ from ف, ج and ب.
+data ArticleV2 {
+  publisher: Text,
+  title: Text,
+  url: Text,
+  published_at: Moment,
+  text: Text,
+  words: List<Word>,
+  credits: List<Credit>,
+}
+
+pub ArticleV2 is store.Row {
+  version = 2
+  fn upgrade(take old: ArticleV1) -> ArticleV2 {
+    ArticleV2 {
       words: old.words.map(word => words.with_new_key(old.text, word)),
       publisher: old.publisher,
       title: old.title,

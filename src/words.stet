@@ -27,6 +27,9 @@ table usual_form(c: Char) -> Char {
   'ى' or 'ی' => 'ي'
   'ة'        => 'ه'
   'ک'        => 'ك'
+  'ڤ'        => 'ف'
+  'چ'        => 'ج'
+  'پ'        => 'ب'
   '٫'        => '.'
   '٬' or '،' => ','
   else       => unicode.fold_char(c)
