@@ -158,3 +158,14 @@ test "an agency's own report needs no credit" {
     expect found.text_at("passages.0.rights.0.original") == wire
   })
 }
+
+test "an article may have the same ten words in 100 places, and no more" {
+  with_server(() => {
+    editor = newsroom().editor
+    expect editor.post("/articles", article_json("nile", "عاجل ".repeat(109), 1m)).status() == 201
+    for count in [110, 10_000] {
+      refused = editor.post("/articles", article_json("nile", "عاجل ".repeat(count), 1m))
+      expect refused.status() == 422 and refused.text_at("error") == "too_repetitive"
+    }
+  })
+}
