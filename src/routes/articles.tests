@@ -1,3 +1,4 @@
+import random
 import server/scenarios
 import ../scenes { add_account, article_json, granting, newsroom, report, respelled, with_server }
 
@@ -168,4 +169,41 @@ test "an article may have the same ten words in 100 places, and no more" {
       expect refused.status() == 422 and refused.text_at("error") == "too_repetitive"
     }
   })
+}
+
+// A refrain of 1 to 12 words, about as often as is allowed, with other words between some repeats.
+fn random_refrains(edit rng: random.Rng) -> List<Int> {
+  (period, gap_odds) = (1 + rng.below(12), [1, 40, 1_000][rng.below(3)])
+  var numbers = List<Int>()
+  for i in 0..95 + rng.below(20) {
+    numbers += List.filled_by(period, at => at)
+    if rng.below(gap_odds) == 0 { numbers.push(100 + i) }
+  }
+
+  numbers
+}
+
+test "a text is too repetitive just when counting every place says so, in any spelling" (
+  seed: u32,
+) {
+  var rng = random.new(seed)
+  numbers = random_refrains(edit rng)
+  starts = List.filled_by(numbers.size - 9, at => at)
+  is_over = starts.any(one => {
+    starts.count(other => numbers[one..one + 10] == numbers[other..other + 10]) > 100
+  })
+
+  new = NewArticle {
+    publisher: "nile",
+    title: "خبر",
+    url: "https://nile.example/1",
+    published_at: Moment.epoch(),
+    text: numbers.map(number => "{["أمة", "امه", "أُمَّة"][rng.below(3)]}{number}").join(" "),
+  }
+
+  if is_over {
+    expect new.to_article() fails error.Error { status: 422, code: "too_repetitive", .. }
+  } else {
+    expect new.to_article().words.size == numbers.size
+  }
 }
