@@ -38,6 +38,13 @@ pub fn seeds(words: [Word]) -> List<u64> {
   keys
 }
 
+// How many places have the passage that's in the most. They may overlap.
+pub fn most_repeats(words: [Word]) -> Int {
+  var counts = Map<Passage, Int>()
+  for start in 0..=words.size - min_words { counts.increment(passage_at(words, start)) }
+  counts.values().max() else 0
+}
+
 // The words at `span` in the searched article are in the other one too, `offset` words later.
 pub data Run { span: Span, offset: Int }
 

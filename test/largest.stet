@@ -1,6 +1,6 @@
 // Runs the built server at its limits: the longest article in a dozen papers, and as many live
 // passes as it allows, which then all have to be replaced, and then all run out. Last comes a stock
-// phrase that's in hundreds of articles.
+// phrase that's in hundreds of articles. The longest run of one word has to be refused at once.
 import exec
 import web
 import ./built { Pass, add_publisher, ask, grant, issue_many, load, newest_once, numbered, start }
@@ -25,6 +25,14 @@ fn share_stock_phrase(api: web.Client) {
   if newest_once(api, "live").excerpt?.words != some(20) { panic("the pass wasn't kept") }
 }
 
+fn refuse_repeats(api: web.Client, text: Str) {
+  body = built.article_json("paper-0", text)
+  sent_at = Clock.monotonic()
+  reply = api.send("/articles", web.Request { method: "POST", body: :json(body) })
+  if reply.status() != some(422) { panic("the repeats weren't refused") }
+  if Clock.monotonic() - sent_at > 1s { panic("the refusal took over a second") }
+}
+
 fn main() {
   var server = start()
   api = built.sign_in()
@@ -41,6 +49,8 @@ fn main() {
   if excerpt.words != 1_000 or not longest.starts_with(excerpt.text) {
     panic("the excerpt is wrong")
   }
+
+  for text in ["عاجل ".repeat(10_000), "0 ".repeat(100_000)] { refuse_repeats(api, text) }
 
   add_publisher(api, "agency", "agency")
   report = numbered("خبر", 100)

@@ -10,6 +10,7 @@ import ../articles { Article, Credit }
 import ../attribution { Right }
 import ../copies
 import ../holders
+import ../passages
 import ../reviews
 import ../spans { Span }
 import ../state { database, Name, PublisherId }
@@ -73,9 +74,16 @@ pub fn locate(text: [Word], quote: Str) -> List<Span> {
   found
 }
 
+// A search pairs each place that has a passage with every other, and all writes wait for a load's.
+const max_repeats = 100
+
 fn NewArticle.to_article(self) -> Article {
   split = words.split(@text)
   error.check(not split.is_empty(), "the text has no words", code: "no_words")
+  if passages.most_repeats(split) > max_repeats {
+    fail error.new(422, "the same ten words are in over 100 places", code: "too_repetitive")
+  }
+
   var credits = List<Credit>()
   for credit in @credits {
     places: List<Span> = if credit.quote is some(quote) {

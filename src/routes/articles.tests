@@ -96,7 +96,12 @@ test "an article that can't be attributed is refused" {
       ),
       (article_json("nile", "... ـــ", 10m), "no_words"),
       (
-        article_json("nile", "لا ".repeat(1_001), 10m, `[{"publisher":"mena","quote":"لا"}]`),
+        article_json(
+          "nile",
+          List.filled_by(1_001, i => "لا {i}").join(" "),
+          10m,
+          `[{"publisher":"mena","quote":"لا"}]`,
+        ),
         "too_many_credits",
       ),
     ] {
