@@ -10,6 +10,7 @@ import ./passages
 import ./passes { Charge, Pass }
 import ./permissions
 import ./spans { Span }
+import ./stock
 import ./sweeps { Sweep, SweepIndexes }
 import ./terms { Terms }
 import ./words { Word }
@@ -87,6 +88,7 @@ pub type State {
   pub passes: store.Table<Text, Pass, store.InMemory, PassIndexes> = store.Table(),
   // by publisher
   pub sweeps: store.Table<Text, Sweep, store.InMemory, SweepIndexes> = store.Table(),
+  pub stock_phrases: stock.Listed = store.Table(),
   pub attribution_version: Int = 0,  // of the rules that the live passes were attributed by
   pub line_moved_at: Moment = Moment.epoch(),  // when the line for reviews last moved, or resumed
 }
@@ -121,6 +123,7 @@ pub State is saved_state.Stored {
       articles,
       passes,
       sweeps,
+      stock_phrases,
       attribution_version: _,
       line_moved_at: _,
     } = after
@@ -128,6 +131,12 @@ pub State is saved_state.Stored {
     by_admin = roles.all_changes(before.roles, (_, _, _) => tx.role >= admin_role)
     kept_by_admin = tx.keeps_rule("only the admin gives roles", by_admin)
     proved require kept_by_admin
+
+    listed_by_admin =
+      stock_phrases.all_changes(before.stock_phrases, (_, _, _) => tx.role >= admin_role)
+    kept_listed_by_admin =
+      tx.keeps_rule("only the admin changes the stock phrases", listed_by_admin)
+    proved require kept_listed_by_admin
 
     by_own = agreements.all_changes(before.agreements, (id, _, _) => {
       access.may(before, tx.user_id, tx.role, :set_agreement(id))

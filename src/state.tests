@@ -69,6 +69,19 @@ test "only the admin gives roles" {
     == "only the admin gives roles"
 }
 
+fn phrase(text: Str) -> stock.Phrase { stock.Phrase { text, words: words.split(text) } }
+
+test "only the admin changes the stock phrases" {
+  var before = sample()
+  before.stock_phrases.insert("s", phrase("١ ٢ ٣ ٤ ٥"))
+  user = each("admin", "mona", "nadia", "")
+  expect broken_rule_after(before, user, state => if each(true, false) {
+    state.stock_phrases.insert("t", phrase("٥ ٤ ٣ ٢ ١"))
+  } else {
+    state.stock_phrases.remove("s")
+  }) == if user == "admin" { "" } else { "only the admin changes the stock phrases" }
+}
+
 test "only its publisher or the admin changes an agreement" {
   rule = "only its publisher or the admin changes an agreement"
   expect broken_rule(each("nadia", "admin"), state => state.agreements.put("nile", Terms {

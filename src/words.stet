@@ -137,14 +137,22 @@ pub fn cut(text: Str, words: [Word], span: Span) -> Text {
   text[words[span.start].start..words[span.end - 1].end]
 }
 
+// Whether `words` begins with the words of `quote`, in any spelling.
+pub fn starts_with(words: [Word], quote: [Word]) -> Bool {
+  if words.size < quote.size { return false }
+  for at, word in quote {
+    if words[at].key != word.key { return false }
+  }
+
+  true
+}
+
 // Every place where `words` has the words of `quote` in a row, in any spelling.
 pub fn find_all(words: [Word], quote: [Word]) -> List<Span> {
   var found = List<Span>()
   if quote.is_empty() { return found }
   for start in 0..=words.size - quote.size {
-    var size = 0
-    while size < quote.size and words[start + size].key == quote[size].key { size += 1 }
-    if size == quote.size { found.push(Span { start, end: start + size }) }
+    if starts_with(words[start..], quote) { found.push(Span { start, end: start + quote.size }) }
   }
 
   found
