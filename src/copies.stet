@@ -51,7 +51,8 @@ fn printing(state: State, id: Str, article: Article, span: Span, offset: Int) ->
 // counts, however little it shares with this one. So a word has the same printings, and the same
 // holders, whichever of them is asked about.
 fn runs_by_article(state: State, id: Str, wanted: Span) -> Map<Text, List<Run>> {
-  var search = state.with_article(id, article => Search(article.words, wanted))
+  listed = state.stock_phrases
+  var search = state.with_article(id, article => Search(listed, article.words, wanted))
   var found = Map<Text, List<Run>>()
   loop {
     var candidates = Set<Text>()
@@ -62,10 +63,10 @@ fn runs_by_article(state: State, id: Str, wanted: Span) -> Map<Text, List<Run>> 
     if candidates.is_empty() { return found }
     for other_id in candidates {
       state.with_article(other_id, other => {
-        runs = search.runs_in(other.words)
-        known = found.get(other_id) else []
+        runs = search.runs_in(listed, other.words)
+        known = Set.of(found.get(other_id) else [])
         for run in runs {
-          if not known.has(run) { search.follow(other.words, run) }
+          if not known.has(run) { search.follow(listed, other.words, run) }
         }
 
         found[other_id] = runs

@@ -3,6 +3,7 @@ import random
 import tasks
 import server/scenarios { Reply }
 import ./state { Publisher }
+import ./stock { Phrase }
 import ./words
 import ./scenes { Newsroom, add_publisher, by_mena, granting, newsroom, with_server }
 
@@ -112,18 +113,66 @@ fn random_patchwork(edit rng: random.Rng) -> List<Int> {
   numbers
 }
 
-// Every place that a chain of equal runs of ten words leads to, as an article and a position.
-fn plain_places(texts: [List<Int>], word: Int) -> List<(Int, Int)> {
+// Parts of one report, with a few words changed, so that a phrase may be whole in one and cut short
+// in another.
+fn random_version(edit rng: random.Rng) -> List<Int> {
+  start = rng.below(2) * rng.below(40)
+  var numbers = List.filled_by(70 - start - rng.below(2) * rng.below(25), i => start + i)
+  for _ in 0..rng.below(5) { numbers[rng.below(numbers.size)] = 100 + rng.below(2) }
+  numbers
+}
+
+// Up to four phrases of the texts, most of them short.
+fn random_phrases(edit rng: random.Rng, texts: [List<Int>]) -> List<List<Int>> {
+  var phrases = List<List<Int>>()
+  for _ in 0..rng.below(5) {
+    text = texts[rng.below(texts.size)]
+    size = 5 + rng.below([3, 10, 36][rng.below(3)])
+    if size <= text.size {
+      phrases.push(copy text[rng.below(text.size - size + 1)..][..size])
+    }
+  }
+
+  phrases
+}
+
+fn plain_stock(text: [Int], phrases: [List<Int>]) -> List<Bool> {
+  var is_stock = List.filled(text.size, false)
+  for phrase in phrases {
+    for start in 0..=text.size - phrase.size {
+      if text[start..start + phrase.size] != phrase { continue }
+      for at in start..start + phrase.size { is_stock[at] = true }
+    }
+  }
+
+  is_stock
+}
+
+// Every place that a chain of shared passages leads to, as an article and a position. Two places
+// share one if the words that match around them have ten in a row that are stock in neither.
+fn plain_places(texts: [List<Int>], phrases: [List<Int>], word: Int) -> List<(Int, Int)> {
+  is_stock = texts.map(text => plain_stock(text, phrases))
   var places: List<(Int, Int)> = [(0, word)], done = 0
   while done < places.size {
-    (own, at) = places[done]
+    (own, here) = places[done]
     done += 1
-    for here in max(at - 9, 0)..=min(at, texts[own].size - 10) {
-      for other, text in texts {
-        for there in 0..=text.size - 10 {
-          if texts[own][here..here + 10] == text[there..there + 10] {
-            places.push_unique((other, there + at - here))
+    for other, text in texts {
+      for there in 0..text.size {
+        if text[there] != texts[own][here] { continue }
+        var i = 0, in_a_row = 0
+        while min(here, there) + i > 0 and texts[own][here + i - 1] == text[there + i - 1] {
+          i -= 1
+        }
+
+        while text.get(there + i) is some(number) and texts[own].get(here + i) == some(number) {
+          in_a_row = if is_stock[own][here + i] or is_stock[other][there + i] {
+            0
+          } else {
+            in_a_row + 1
           }
+
+          if in_a_row == 10 { places.push_unique((other, there)) }
+          i += 1
         }
       }
     }
@@ -132,12 +181,13 @@ fn plain_places(texts: [List<Int>], word: Int) -> List<(Int, Int)> {
   places.sorted()
 }
 
-test "a word's printings are just the places that following every link finds" (seed: u32) {
-  var state = State {}, rng = random.new(seed), texts = List<List<Int>>()
+fn written(numbers: [Int]) -> Text { numbers.map(number => "خبر{number}").join(" ") }
+
+fn with_texts(texts: [List<Int>], phrases: [List<Int>]) -> State {
+  var state = State {}
   state.publishers.insert("nile", Publisher { name: "النيل", kind: :paper })
-  for id in 0..4 {
-    texts.push(random_patchwork(edit rng))
-    text = texts[id].map(number => "خبر{number}").join(" ")
+  for id, numbers in texts {
+    text = written(numbers)
     state.articles.insert("{id}", Article {
       publisher: "nile",
       title: "",
@@ -149,6 +199,39 @@ test "a word's printings are just the places that following every link finds" (s
     })
   }
 
+  for id, numbers in phrases {
+    text = written(numbers)
+    state.stock_phrases.insert("{id}", Phrase { text, words: words.split(text) })
+  }
+
+  state
+}
+
+test "a word's printings are just the places that following every link finds" (seed: u32) {
+  var rng = random.new(seed)
+  texts = random_texts(edit rng, repeats: true)
+  check_printings(edit rng, texts, [])
+}
+
+test "so they are with stock phrases listed" (seed: u32) {
+  var rng = random.new(seed)
+  for round in 0..10 {
+    texts = random_texts(edit rng, repeats: round == 0)
+    phrases = random_phrases(edit rng, texts)
+    check_printings(edit rng, texts, phrases)
+  }
+}
+
+fn random_texts(edit rng: random.Rng, repeats: Bool) -> List<List<Int>> {
+  List.filled_by(4, _ => if repeats {
+    random_patchwork(edit rng)
+  } else {
+    random_version(edit rng)
+  })
+}
+
+fn check_printings(edit rng: random.Rng, texts: [List<Int>], phrases: [List<Int>]) {
+  state = with_texts(texts, phrases)
   start = rng.below(texts[0].size)
   wanted = Span { start, end: start + 1 + rng.below(texts[0].size - start) }
   found = printings(state, "0", wanted)
@@ -157,7 +240,7 @@ test "a word's printings are just the places that following every link finds" (s
     places = found
       .filter(each => each.span.has(word))
       .map(each => (each.article.to_int() else panic("no such id"), word + each.offset))
-    expect places.sorted() == if wanted.has(word) { plain_places(texts, word) } else { [] }
+    expect places.sorted() == if wanted.has(word) { plain_places(texts, phrases, word) } else { [] }
   }
 
   // A run that was left in two pieces couldn't give one excerpt.

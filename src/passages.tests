@@ -1,3 +1,7 @@
+import server/store
+
+fn no_stock() -> Listed { store.Table() }
+
 fn numbered(keys: [Int]) -> List<Word> { keys.map(key => Word { key: u64(key), start: 0, end: 0 }) }
 
 fn counting(from: Int, to: Int) -> List<Int> { List.filled_by(to - from, i => from + i) }
@@ -6,7 +10,7 @@ test "ten words in a row are a shared passage wherever they are, and nine aren't
   (lead, size) = (each(0..12), each(9, 10))
   own = numbered(counting(0, 30))
   other = numbered(counting(100, 100 + lead) + counting(7, 7 + size))
-  runs = Search(own, Span { start: 0, end: 30 }).runs_in(other)
+  runs = Search(no_stock(), own, Span { start: 0, end: 30 }).runs_in(no_stock(), other)
   expect runs
     == if size == 10 { [Run { span: Span { start: 7, end: 17 }, offset: lead - 7 }] } else { [] }
 }
@@ -14,7 +18,9 @@ test "ten words in a row are a shared passage wherever they are, and nine aren't
 test "a single word is found by the passage around it" {
   own = numbered(counting(0, 30))
   wanted = Span { start: 16, end: 17 }
-  expect Search(own, wanted).runs_in(numbered(counting(each(7, 16), 26))).map(run => run.span)
+  expect Search(no_stock(), own, wanted)
+      .runs_in(no_stock(), numbered(counting(each(7, 16), 26)))
+      .map(run => run.span)
     == [wanted]
 }
 
@@ -27,7 +33,8 @@ test "a passage with any word changed is no copy, even if its last is chosen to 
   other[pick % 9].key = key
   other[9].key = other[9].key +% key_of(own, 0, 10) -% key_of(other, 0, 10)
   expect key_of(other, 0, 10) == key_of(own, 0, 10)
-  expect Search(own, Span { start: 0, end: 10 }).runs_in(other).is_empty() == (other != own)
+  expect Search(no_stock(), own, Span { start: 0, end: 10 }).runs_in(no_stock(), other).is_empty()
+    == (other != own)
 }
 
 // Each wanted word's position, with that of each copy of it, found by trying every pair of places.
@@ -61,9 +68,9 @@ test "a search finds just what trying every pair of places does" (
   start = from % (own.size + 1)
   wanted = Span { start, end: min(start + size, own.size) }
   own_words = numbered(own)
-  var search = Search(own_words, wanted)
+  var search = Search(no_stock(), own_words, wanted)
   var pairs = List<(Int, Int)>()
-  for run in search.runs_in(numbered(other)) {
+  for run in search.runs_in(no_stock(), numbered(other)) {
     for at in run.span.start..run.span.end { pairs.push((at, at + run.offset)) }
   }
 

@@ -8,6 +8,8 @@ pub fn Span.size(self) -> Size { @end - @start }
 
 pub fn Span.has(self, word: Int) -> Bool { @start <= word < @end }
 
+pub fn Span.has_all(self, other: Span) -> Bool { @start <= other.start and other.end <= @end }
+
 // The words that are in both, or none if there aren't any.
 pub fn Span.overlap(self, other: Span) -> Span? {
   (start, end) = (max(@start, other.start), min(@end, other.end))
