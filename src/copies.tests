@@ -222,6 +222,30 @@ test "so they are with stock phrases listed" (seed: u32) {
   }
 }
 
+fn counting(from: Int, to: Int) -> List<Int> { List.filled_by(to - from, i => from + i) }
+
+// The words of the first text that the last one prints.
+fn shared_with_last(texts: [List<Int>], phrases: [List<Int>]) -> List<Span> {
+  of_whole(with_texts(texts, phrases), "0")
+    .filter(each => each.article == "{texts.size - 1}")
+    .map(each => each.span)
+}
+
+test "a copy of a copy is found across whichever stock phrase it has" {
+  (lead, story) = (counting(100, 110), counting(0, 30))
+  phrases: List<List<Int>> = [counting(200, 205), counting(300, 305)]
+  last = lead + phrases[each(0, 1)] + counting(0, 3)
+  texts: List<List<Int>> = [story, lead + phrases[0] + story, lead + phrases[1] + story, last]
+  expect shared_with_last(texts, phrases) == [Span { start: 0, end: 3 }]
+}
+
+test "a copy of a copy takes in words that are stock in it alone" {
+  (lead, story, end) = (counting(100, 110), counting(0, 40), each(10..30))
+  phrase = counting(each(5, 9), end) + counting(200, 204)
+  texts: List<List<Int>> = [story, lead + story, lead + counting(0, end) + counting(200, 204)]
+  expect shared_with_last(texts, [phrase]) == [Span { start: 0, end }]
+}
+
 fn random_texts(edit rng: random.Rng, repeats: Bool) -> List<List<Int>> {
   List.filled_by(4, _ => if repeats {
     random_patchwork(edit rng)

@@ -204,7 +204,7 @@ fn Search.take_in(self, edit spans: List<Span>, probe: Probe, other: [Word], off
   // Words that have been found aren't compared again.
   if spans.last_where(span => span.has_all(Span { start, end })) is some(known) {
     if known.has_all(probe.span) { return }
-    (start, end) = (max(known.start, low), min(known.end, high))
+    (start, end) = (known.start, known.end)
   }
 
   while start > low and @is_matched(start - 1, other, offset) { start -= 1 }
