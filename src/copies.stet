@@ -1,8 +1,10 @@
 // Finds the stored copies of an article's words.
 import ./articles { Article, Credit }
 import ./passages { Run, Search }
+import ./ripples
 import ./spans { Span }
 import ./state { State }
+import ./stock { Phrase }
 
 // An article that prints some words of the one that was asked about. `span` and the credits' spans
 // are positions in the one that was asked about, and the words are `offset` later in this one.
@@ -55,11 +57,7 @@ fn runs_by_article(state: State, id: Str, wanted: Span) -> Map<Text, List<Run>> 
   var search = state.with_article(id, article => Search(listed, article.words, wanted))
   var found = Map<Text, List<Run>>()
   loop {
-    var candidates = Set<Text>()
-    for phrase in search.take_new_phrases() {
-      state.articles.scan_ids_by(it => it.seed, phrase, other => candidates.add(other))
-    }
-
+    candidates = state.articles_with_seeds(search.take_new_phrases())
     if candidates.is_empty() { return found }
     for other_id in candidates {
       state.with_article(other_id, other => {
@@ -95,4 +93,17 @@ pub fn printings(state: State, id: Str, wanted: Span) -> List<Printing> {
 // The printings of all of a stored article's words.
 pub fn of_whole(state: State, id: Str) -> List<Printing> {
   printings(state, id, state.with_article(id, article => article.whole()))
+}
+
+// All the words that a listed phrase may keep from being shared, each at its own place.
+pub fn near(state: State, phrase: Phrase) -> List<Printing> {
+  var found = List<Printing>()
+  for id, spans in ripples.of(state, phrase) {
+    found += state.with_article(
+      id,
+      article => spans.map(span => printing(state, id, article, span, 0)),
+    )
+  }
+
+  found
 }

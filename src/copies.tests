@@ -222,6 +222,36 @@ test "so they are with stock phrases listed" (seed: u32) {
   }
 }
 
+test "every word whose printings depend on a phrase is near it" (seed: u32) {
+  var rng = random.new(seed)
+  texts = random_texts(edit rng, repeats: rng.below(5) == 0)
+  phrases = random_phrases(edit rng, texts)
+  listed = with_texts(texts, phrases)
+  for id, phrase in listed.stock_phrases.all().values() {
+    var unlisted = copy listed
+    unlisted.stock_phrases.remove("{id}")
+    found = near(listed, phrase)
+    for article in listed.articles.all().keys() {
+      (one, other) = (of_whole(listed, article), of_whole(unlisted, article))
+      for word in 0..one[0].span.end {
+        expect places_in(one, word) == places_in(other, word)
+          or found.any(each => each.article == article and each.span.has(word))
+      }
+    }
+  }
+}
+
+fn places_in(found: [Printing], word: Int) -> List<(Text, Int)> {
+  found.filter(each => each.span.has(word)).map(each => (each.article, word + each.offset)).sorted()
+}
+
+test "words that are far from a phrase aren't near it, even in an article that has it" {
+  footer = counting(500, 514)
+  state = with_texts([counting(0, 50) + footer, counting(0, 45), counting(100, 150)], [footer])
+  expect near(state, state.stock_phrases.all().values()[0]).map(each => (each.article, each.span))
+    == [("0", Span { start: 40, end: 64 }), ("1", Span { start: 40, end: 45 })]
+}
+
 fn counting(from: Int, to: Int) -> List<Int> { List.filled_by(to - from, i => from + i) }
 
 // The words of the first text that the last one prints.

@@ -11,6 +11,7 @@ import ./permissions
 import ./reviews
 import ./spans { Span }
 import ./state { admin_role, Publisher, State }
+import ./stock { Phrase }
 import ./sweeps
 import ./terms { Terms }
 import ./words
@@ -35,6 +36,7 @@ data Holder { who: Who, original: Text, minute: Int }
 
 data Model {
   stories: List<Story> = [],
+  phrases: Map<Text, List<Int>> = Map(),
   holders: Map<Int, List<Holder>> = Map(),  // by label
   deals: Map<Who, Deal> = Map(),
   min_words: Map<Text, Int> = Map(),  // by pass
@@ -42,26 +44,35 @@ data Model {
   minute: Int = 10,
 }
 
-// Gives each place its own label, and then spreads the lowest across equal runs of ten words.
+fn Model.is_stock(self, story: Story, at: Int) -> Bool {
+  @phrases.any((_, phrase) => places_of(phrase, story.numbers).any(place => place.has(at)))
+}
+
+// Gives two places one label if they share a passage. That takes ten equal words in a row that are
+// stock in neither, and takes in all the equal words before and after those.
 fn Model.label_copies(edit self) {
   var places = Map<List<Int>, List<(Int, Int)>>()
   for i in 0..@stories.size {
-    edit story = @stories[i]
-    story.labels = List.filled_by(story.numbers.size, at => i * 1_000 + at)
-    for at in 0..=story.numbers.size - 10 {
-      places.get_or_insert(copy story.numbers[at..at + 10], []).push((i, at))
+    numbers = copy @stories[i].numbers
+    @stories[i].labels = List.filled_by(numbers.size, at => i * 1_000 + at)
+    is_stock = List.filled_by(numbers.size, at => @is_stock(@stories[i], at))
+    for at in 0..=numbers.size - 10 {
+      if is_stock[at..at + 10].has(true) { continue }
+      places.get_or_insert(copy numbers[at..at + 10], []).push((i, at))
     }
   }
 
-  var has_spread = true
-  while has_spread {
-    has_spread = false
-    for _, equal in places {
-      for word in 0..10 {
-        lowest = equal.map(((i, at)) => @stories[i].labels[at + word]).min() else panic("no place")
-        for (i, at) in equal {
-          if @stories[i].labels[at + word] != lowest { has_spread = true }
-          @stories[i].labels[at + word] = lowest
+  for _, equal in places {
+    for (i, here) in equal {
+      for (j, there) in equal {
+        if (i, here) >= (j, there) { continue }
+        for step in [-1, 1] {
+          var word = 0
+          while @stories[i].numbers.get(here + word) is some(number)
+              and @stories[j].numbers.get(there + word) == some(number) {
+            @join_labels(@stories[i].labels[here + word], @stories[j].labels[there + word])
+            word += step
+          }
         }
       }
     }
@@ -69,6 +80,15 @@ fn Model.label_copies(edit self) {
 
   labels = Set.of(@stories.flat_map(story => story.labels)).keys()
   @holders = Map.of(labels, label => (label, @holders_of(label)))
+}
+
+fn Model.join_labels(edit self, kept: Int, dropped: Int) {
+  if kept == dropped { return }
+  for edit story in @stories {
+    for edit label in story.labels {
+      if label == dropped { label = kept }
+    }
+  }
 }
 
 fn Model.holders_of(self, label: Int) -> List<Holder> {
@@ -368,6 +388,24 @@ fn World.remove(edit self, id: Str) {
   reviews.remove_article(edit @state, id, time(@model.minute))
 }
 
+fn World.list_phrase(edit self, numbers: [Int], by: Who) {
+  (id, text) = (@new_id(), spelled(numbers, by))
+  @model.phrases[id] = numbers
+  @model.label_copies()
+  reviews.list_phrase(
+    edit @state,
+    id,
+    Phrase { text, words: words.split(text) },
+    time(@model.minute),
+  )
+}
+
+fn World.delete_phrase(edit self, id: Str) {
+  _ = @model.phrases.swap_remove(id)
+  @model.label_copies()
+  reviews.delete_phrase(edit @state, id, time(@model.minute))
+}
+
 fn World.release(edit self, id: Str) {
   @model.released.add(id)
   expect @state.passes.update(id, pass => pass.end(:released, time(@model.minute)))
@@ -446,6 +484,16 @@ fn random_deal(edit rng: random.Rng, minute: Int) -> Deal {
   }
 }
 
+fn World.change_the_list(edit self, edit rng: random.Rng) {
+  listed = @model.phrases.keys()
+  at = rng.below(listed.size + 2)
+  if at < listed.size { return @change(world => world.delete_phrase(listed[at])) }
+
+  numbers = random_cut(edit rng).first_items(5 + rng.below(10))
+  by = Who.all[rng.below(Who.all.size)]
+  @change(world => world.list_phrase(numbers, by))
+}
+
 fn World.take_random_step(edit self, edit rng: random.Rng) {
   who = Who.all[rng.below(Who.all.size)]
   story = rng.choice(@model.stories).map(chosen => copy chosen)
@@ -501,7 +549,9 @@ test "what's on display is always lawful, and as much as could be" (seed: u32) {
     world.grant(who, Deal { excerpt: 10, article: 20, delay: 0, period: 15, end: none })
   }
 
+  has_stock = rng.below(2) == 0
   for _ in 0..40 {
+    if has_stock and rng.below(5) == 0 { world.change_the_list(edit rng) }
     world.take_random_step(edit rng)
     expect world.model.is_lawful(world.shown())
   }

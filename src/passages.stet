@@ -4,7 +4,7 @@
 // that's long enough holds a whole one. So a search looks up every phrase of its own, and then
 // compares the passages around each seed that it meets. Only passages that have no stock word are
 // looked up, so a listed phrase costs nothing however often it's printed.
-import ./spans { Span }
+import ./spans { Span, merge }
 import ./stock { Listed }
 import ./words { Word }
 
@@ -14,7 +14,7 @@ pub const min_words = 10
 const seed_words = 6
 const seed_step = min_words - seed_words + 1
 
-fn key_of(words: [Word], start: Size, size: Size) -> u64 {
+pub fn key_of(words: [Word], start: Size, size: Size) -> u64 {
   var key: u64 = 0
   for word in words[start..start + size] { key = key *% 0x9e37_79b9_7f4a_7c15 +% word.key }
   key
@@ -35,6 +35,17 @@ pub fn seeds(words: [Word]) -> List<u64> {
   var keys = List<u64>()
   for start in 0..=words.size - seed_words by seed_step {
     keys.push(key_of(words, start, seed_words))
+  }
+
+  keys
+}
+
+// An article that has the passage at any of `starts`, which are in order, has one of these seeds.
+pub fn possible_seeds(words: [Word], starts: [Size]) -> List<u64> {
+  var keys = List<u64>(), next = 0
+  for start in starts {
+    for at in max(start, next)..start + seed_step { keys.push(key_of(words, at, seed_words)) }
+    next = start + seed_step
   }
 
   keys
@@ -136,7 +147,7 @@ pub fn Search.follow(edit self, listed: Listed, other: [Word], run: Run) {
 fn Search.look_around(edit self, listed: Listed, words: [Word], near: Span, run: Run) {
   area = reach(listed, words, near)
   span = run.span.moved_by(run.offset).overlap(area)?.moved_by(-run.offset) else return
-  var next_phrase = 0
+  var added = List<Size>()
   for there in stock_free_starts(listed, words, area) {
     var probe = Probe { start: there - run.offset, span }
     (from, to) = probe.gap()
@@ -144,14 +155,12 @@ fn Search.look_around(edit self, listed: Listed, words: [Word], near: Span, run:
     edit same = @probes.get_or_insert(passage_at(words, there), [])
     if same.any(known => known.stands_for(probe)) { continue }
     same.push(probe)
+    added.push(there)
+  }
 
-    for at in max(there, next_phrase)..there + seed_step {
-      phrase = key_of(words, at, seed_words)
-      @phrases.add(phrase)
-      @new_phrases.add(phrase)
-    }
-
-    next_phrase = there + seed_step
+  for phrase in possible_seeds(words, added) {
+    @phrases.add(phrase)
+    @new_phrases.add(phrase)
   }
 }
 
@@ -160,7 +169,7 @@ fn Search.look_around(edit self, listed: Listed, words: [Word], near: Span, run:
 pub fn Search.take_new_phrases(edit self) -> List<u64> { replace(edit @new_phrases, Set()).keys() }
 
 // The stretches that hold every passage whose seed is one of `phrases`.
-fn around_seeds(words: [Word], phrases: Set<u64>) -> List<Span> {
+pub fn around_seeds(words: [Word], phrases: Set<u64>) -> List<Span> {
   var areas = List<Span>()
   for seed in 0..=words.size - seed_words by seed_step {
     if not phrases.has(key_of(words, seed, seed_words)) { continue }
@@ -214,18 +223,4 @@ fn Search.take_in(self, edit spans: List<Span>, probe: Probe, other: [Word], off
 
 fn Search.is_matched(self, at: Int, other: [Word], offset: Int) -> Bool {
   other.get(at + offset)?.key == some(@keys[at - @wanted.start])
-}
-
-// Adds words to spans that are in order and don't touch. They usually join the last one.
-fn merge(edit spans: List<Span>, added: Span) {
-  var joined = added, at = spans.size
-  while at > 0 and joined.start <= spans[at - 1].end {
-    at -= 1
-    if spans[at].start <= joined.end {
-      met = spans.remove(at)
-      joined = Span { start: min(joined.start, met.start), end: max(joined.end, met.end) }
-    }
-  }
-
-  spans.insert(at, joined)
 }

@@ -22,6 +22,8 @@ pub type Cause =
   | article_loaded
   | article_removed
   | attribution_changed  // by a new version of the service
+  | phrase_listed
+  | phrase_deleted
 
 // The words that a pass was showing until it was taken down. `since` is its place in the line, and
 // `next_turn` is when the job comes back to it, if it gave its turn to another.

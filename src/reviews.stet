@@ -12,6 +12,7 @@ import ./excerpts
 import ./passes { Cause, Pass, Status }
 import ./spans { Span }
 import ./state { database, State }
+import ./stock { Phrase }
 import ./stretches { gives_at_most }
 import ./sweeps
 import ./terms { Terms }
@@ -177,6 +178,18 @@ pub fn remove_article(edit state: State, id: Str, now: Moment) {
   found = copies.of_whole(state, id)
   state.articles.remove(id)
   reattribute(edit state, found, :article_removed, now)
+}
+
+// A passage that was only shared through this phrase no longer is.
+pub fn list_phrase(edit state: State, id: Str, phrase: Phrase, now: Moment) {
+  state.stock_phrases.insert(id, phrase)
+  reattribute(edit state, copies.near(state, phrase), :phrase_listed, now)
+}
+
+pub fn delete_phrase(edit state: State, id: Str, now: Moment) {
+  found = copies.near(state, state.stock_phrases.get(id) else panic("the phrase is listed"))
+  state.stock_phrases.remove(id)
+  reattribute(edit state, found, :phrase_deleted, now)
 }
 
 // The live passes that show any of these words, oldest first.

@@ -19,3 +19,19 @@ pub fn Span.overlap(self, other: Span) -> Span? {
 pub fn Span.moved_by(self, offset: Int) -> Span {
   Span { start: @start + offset, end: @end + offset }
 }
+
+// The words of both, and any between them.
+pub fn Span.joined_with(self, other: Span) -> Span {
+  Span { start: min(@start, other.start), end: max(@end, other.end) }
+}
+
+// Adds words to spans that are in order and don't touch. They usually join the last one.
+pub fn merge(edit spans: List<Span>, added: Span) {
+  var joined = added, at = spans.size
+  while at > 0 and joined.start <= spans[at - 1].end {
+    at -= 1
+    if spans[at].start <= joined.end { joined = joined.joined_with(spans.remove(at)) }
+  }
+
+  spans.insert(at, joined)
+}

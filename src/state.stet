@@ -100,6 +100,15 @@ pub fn State.with_article<R: Owned>(self, id: Str, look: fn(Article) -> R) -> R 
   @articles.read(id, article => look(article)) else panic("the article is stored")
 }
 
+pub fn State.articles_with_seeds(self, seeds: [u64]) -> Set<Text> {
+  var ids = Set<Text>()
+  for seed in seeds {
+    @articles.scan_ids_by(it => it.seed, seed, id => ids.add(id))
+  }
+
+  ids
+}
+
 // An article that was loaded twice would have two allowances.
 pub fn State.has_loaded(self, article: Article) -> Bool {
   @articles.count_by(it => it.address, article.address()) > 0
@@ -183,7 +192,17 @@ pub State is saved_state.Stored {
       else => true  // An edit is refused above.
     })
 
-    tx.guard_rule("a live pass is charged to those who now hold its words", are_attributed)
+    follow_the_list = stock_phrases.all_changes(before.stock_phrases, (_, was, now) => {
+      (was is none
+          or was is some(deleted) and audit.are_attributed(after, copies.near(before, deleted)))
+        and (now is none
+          or now is some(added) and audit.are_attributed(after, copies.near(after, added)))
+    })
+
+    tx.guard_rule(
+      "a live pass is charged to those who now hold its words",
+      are_attributed and follow_the_list,
+    )
 
     only_narrow = passes.all_changes(before.passes, (_, was, now) => {
       later = now else return false

@@ -202,6 +202,21 @@ test "nor can a removal" {
     == ""
 }
 
+test "nor can a change to the stock phrases" {
+  (rule, now) = ("a live pass is charged to those who now hold its words", Moment.epoch())
+  var before = sample()
+  reviews.add_article(edit before, "b", wire_copy(), now)
+  end = phrase("ح خ د ذ ر")
+  expect broken_rule_after(before, "admin", state => state.stock_phrases.insert("s", end)) == rule
+  expect broken_rule_after(before, "admin", state => reviews.list_phrase(edit state, "s", end, now))
+    == ""
+
+  reviews.list_phrase(edit before, "s", end, now)
+  expect broken_rule_after(before, "admin", state => state.stock_phrases.remove("s")) == rule
+  expect broken_rule_after(before, "admin", state => reviews.delete_phrase(edit state, "s", now))
+    == ""
+}
+
 test "a pass that an older version attributed is reviewed, once" {
   now = Moment.epoch()
   var state = sample()
