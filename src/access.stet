@@ -7,8 +7,9 @@ import ./state { admin_role, State }
 pub type Action =
   | see_publisher(Text)
   | set_agreement(Text)
-  | use_newsroom  // load and read articles, and issue, list and release passes
-  | display       // read a pass whose id is known
+  // load and read articles, see the stock phrases, and issue, list and release passes
+  | use_newsroom
+  | display  // read a pass whose id is known
 
 pub fn may(state: State, user_id: Str, library_role: Int, action: Action) -> Bool {
   claim if action is :set_agreement(id) {

@@ -15,6 +15,7 @@ import ./routes/accounts
 import ./routes/articles
 import ./routes/passes
 import ./routes/publishers
+import ./routes/stock_phrases
 import ./state { admin_role, database }
 
 fn add_routes(edit router: http.Router<Text>) {
@@ -22,6 +23,7 @@ fn add_routes(edit router: http.Router<Text>) {
   publishers.add_routes(edit router)
   articles.add_routes(edit router)
   passes.add_routes(edit router)
+  stock_phrases.add_routes(edit router)
   reviews.run_in_background(edit router)
   router.health("/healthz", () => true)
 }

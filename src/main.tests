@@ -36,6 +36,8 @@ fn set_up_roles(name: Str) -> Customer {
   )
   for words in [3, 5] { _ = desk.ask(article, words) }
   desk.grant(first, granting(6))
+  phrase = own_version("الخط الرابع لمترو الأنفاق أمام الركاب", name)
+  _ = admin.post("/stock-phrases", json.object().put("text", phrase).finish())
   passwords =
     json.object().put("old_password", "{name}-spare password").put("new_password", "a better one")
   _ = add_account(admin, "{name}-spare", `"site"`).put("/me/password", passwords.finish())
@@ -45,6 +47,7 @@ fn set_up_roles(name: Str) -> Customer {
     refused: [
       (desk.editor, "GET POST DELETE /accounts/*"),
       (desk.editor, "POST PUT DELETE /publishers/*"),
+      (desk.editor, "POST DELETE /stock-phrases/*"),
       (publisher, "/* except /publishers/:id/* /login /logout /me/* /healthz"),
       (site, "/* except /passes/:id /login /logout /me/* /healthz"),
       (site, "DELETE /passes/:id"),
@@ -88,7 +91,9 @@ test "no route tells a site or a publisher any words but those on display" with 
     desk.grant("nile", granting(4))
 
     account = desk.admin.get("/accounts").text_at("accounts.1.id")
+    phrase = desk.admin.post("/stock-phrases", `{"text":"أمام الركاب في شهر مارس"}`).text_at("id")
     for outsider in [site, rival, anonymous()] {
+      _ = outsider.delete("/stock-phrases/{phrase}")
       _ = outsider.delete("/accounts/{account}")
       _ = outsider.delete("/publishers/delta/agreement")
     }
