@@ -77,13 +77,22 @@ fn stock_free_starts(listed: Listed, words: [Word], area: Span) -> List<Size> {
 // seams, or else to the end of the text. That passage is free of stock in any text that matches
 // from seam to seam. So a match that runs from the span to beyond this is shared through it.
 pub fn reach(listed: Listed, words: [Word], span: Span) -> Span {
-  var start = stock.to_seams(listed, words, span).start - min_words
+  // With nothing listed, the passages that overlap the span do as well.
+  if listed.size() == 0 {
+    return Span {
+      start: max(span.start - min_words + 1, 0),
+      end: min(span.end + min_words - 1, words.size),
+    }
+  }
+
+  inner = stock.to_seams(listed, words, span)
+  var start = inner.start - min_words
   while start > 0 {
     places = stock.places_over(listed, words, Span { start, end: start + min_words })
     start = (places.first()?.start else break) - min_words
   }
 
-  var end = stock.to_seams(listed, words, span).end + min_words
+  var end = inner.end + min_words
   while end < words.size {
     places = stock.places_over(listed, words, Span { start: end - min_words, end })
     end = (places.map(place => place.end).max() else break) + min_words
@@ -105,9 +114,8 @@ fn Probe.gap(self) -> (Int, Int) {
 
 // Whether a copy of its passage, `offset` words later, also has the bridge.
 fn Probe.is_bridged_in(self, other: [Word], offset: Int) -> Bool {
-  (from, _) = @gap()
   for i, key in @bridge {
-    if other.get(from + offset + i)?.key != some(key) { return false }
+    if other.get(@gap().0 + offset + i)?.key != some(key) { return false }
   }
 
   true
@@ -154,6 +162,7 @@ fn Search.look_around(edit self, listed: Listed, words: [Word], near: Span, run:
     for at in from..to { probe.bridge.push(words[at + run.offset].key) }
     edit same = @probes.get_or_insert(passage_at(words, there), [])
     if same.any(known => known.stands_for(probe)) { continue }
+    same.retain(known => not probe.stands_for(known))
     same.push(probe)
     added.push(there)
   }

@@ -44,7 +44,7 @@ pub fn sizes_at_start(listed: Listed, text: [Word]) -> List<Size> {
 // A seam is an end of the text, or comes between two words that no listed phrase has side by side.
 // So no phrase lies across it, here or in any other text that has those two words.
 fn is_seam(listed: Listed, text: [Word], at: Size) -> Bool {
-  if at == 0 or at == text.size or listed.size() == 0 { return true }
+  if at == 0 or at == text.size { return true }
   listed.count_by(it => it.pair, (text[at - 1].key, text[at].key)) == 0
 }
 
