@@ -48,11 +48,12 @@ fn is_seam(listed: Listed, text: [Word], at: Size) -> Bool {
   listed.count_by(it => it.pair, (text[at - 1].key, text[at].key)) == 0
 }
 
-// The span, widened to the nearest seams.
+// The span, widened to the nearest seams, or as far as the longest phrase could go. In any text
+// that has all of these words, they hold every phrase that overlaps the span.
 pub fn to_seams(listed: Listed, text: [Word], span: Span) -> Span {
   var start = span.start, end = span.end
-  while not is_seam(listed, text, start) { start -= 1 }
-  while not is_seam(listed, text, end) { end += 1 }
+  while span.start - start < max_words - 1 and not is_seam(listed, text, start) { start -= 1 }
+  while end - span.end < max_words - 1 and not is_seam(listed, text, end) { end += 1 }
   Span { start, end }
 }
 

@@ -26,3 +26,12 @@ test "the stock in any span is just what looking for each phrase as a quote find
       .map(place => (place.start, place.end))
       .sorted()
 }
+
+test "the longest phrase is found from either end, and a text with no seams is looked at no further" {
+  var listed: Listed = store.Table()
+  text = words.split("لا ".repeat(200))
+  listed.insert("", Phrase { text: "", words: copy text[..max_words] })
+  word = Span { start: 100, end: 101 }
+  expect to_seams(listed, text, word) == Span { start: 61, end: 140 }
+  expect places_over(listed, text, word).size == max_words
+}
