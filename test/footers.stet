@@ -1,0 +1,63 @@
+// Loads 3,000 articles that have a listed lead and their paper's listed footer into the built
+// server. Neither their loads nor passes on the lead may take over twice as long as plain ones. The
+// two kinds take turns, so that a busy machine slows both.
+import exec
+import json { Json }
+import web
+import ./built { Pass, add_publisher, ask, issue_many, load, newest_once, numbered, start }
+
+const papers = 5
+
+data Phrase is Json { id: Text }
+
+fn list(api: web.Client, text: Str) -> Text {
+  api.post_json<Phrase>("/stock-phrases", json.object().put("text", text).finish()).id
+}
+
+fn footer(paper: Int) -> Text { numbered("ذيل{paper}و", 14) }
+
+fn compare<E>(count: Int, plain: fn(Int) fails E, with_stock: fn(Int) fails E) {
+  var plain_time = 0s, stock_time = 0s
+  for i in 0..count {
+    began = Clock.monotonic()
+    plain(i)
+    between = Clock.monotonic()
+    with_stock(i)
+    plain_time += between - began
+    stock_time += Clock.monotonic() - between
+  }
+
+  if stock_time > plain_time * 2 { panic("it took {stock_time}, against {plain_time}") }
+}
+
+fn main() {
+  server = start()
+  api = built.sign_in()
+  lead = numbered("صيغة", 12)
+  lead_id = list(api, lead)
+  for paper in 0..papers {
+    add_publisher(api, "paper-{paper}", "paper")
+    _ = list(api, footer(paper))
+  }
+
+  compare(
+    3_000,
+    i => _ = load(api, "paper-{i % papers}", numbered("ا{i}و", 300)),
+    i => _ =
+      load(api, "paper-{i % papers}", "{lead} {numbered("ب{i}و", 274)} {footer(i % papers)}"),
+  )
+
+  plain = load(api, "paper-1", numbered("ج", 300))
+  led = load(api, "paper-1", "{lead} {numbered("د", 288)}")
+  compare(
+    1_000,
+    _ => _ = api.post_json<Pass>("/passes", ask(plain, 22)),
+    _ => _ = api.post_json<Pass>("/passes", ask(led, 22)),
+  )
+
+  // The lead can be deleted and listed again under all those printings and passes.
+  _ = api.request("/stock-phrases/{lead_id}", web.Request { method: "DELETE" })
+  _ = list(api, lead)
+  if newest_once(api, "live").excerpt?.words != some(22) { panic("the pass wasn't kept") }
+  if exec.stop(server, :term, 30s) is not :exited(0) { panic("the server didn't stop cleanly") }
+}
