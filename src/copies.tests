@@ -245,6 +245,21 @@ fn places_in(found: [Printing], word: Int) -> List<(Text, Int)> {
   found.filter(each => each.span.has(word)).map(each => (each.article, word + each.offset)).sorted()
 }
 
+test "so is one that's two copies away from it" {
+  (footer, next) = (counting(500, 514), counting(100, 110))
+  state = with_texts(
+    [
+      counting(17, 20) + footer,
+      counting(0, 20) + footer,
+      counting(10, 20) + next,
+      counting(18, 20) + next,
+    ],
+    [footer],
+  )
+  expect near(state, state.stock_phrases.all().values()[0])
+    .any(each => each.article == "3" and each.span == Span { start: 0, end: 2 })
+}
+
 test "words that are far from a phrase aren't near it, even in an article that has it" {
   footer = counting(500, 514)
   state = with_texts([counting(0, 50) + footer, counting(0, 45), counting(100, 150)], [footer])

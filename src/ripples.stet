@@ -6,7 +6,7 @@
 import ./passages { min_words }
 import ./spans { Span, merge }
 import ./state { State }
-import ./stock { Phrase }
+import ./stock { Listed, Phrase }
 import ./words { Word }
 
 // Some words of each article, in order.
@@ -16,24 +16,23 @@ pub type Marks = Map<Text, List<Span>>
 pub fn of(state: State, phrase: Phrase) -> Marks {
   var marks: Marks = Map()
   for id in state.articles.all().keys() {
-    for place in state.with_article(id, article => words.find_all(article.words, phrase.words)) {
-      merge(edit marks.get_or_insert(id, []), place)
-    }
-  }
-
-  // A passage that's only shared while the phrase isn't listed has one of its words, though just
-  // one of the two places need have it whole. It goes no farther than that word's reach.
-  spread(state, edit marks)
-  for id, edit spans in marks {
-    for span in replace(edit spans, []) {
-      reach =
-        state.with_article(id, article => passages.reach(state.stock_phrases, article.words, span))
-      merge(edit spans, reach)
-    }
+    spans = state.with_article(id, article => around(state.stock_phrases, article.words, phrase))
+    if not spans.is_empty() { marks[id] = spans }
   }
 
   spread(state, edit marks)
   marks
+}
+
+// A passage that's only shared while the phrase isn't listed overlaps it in one of the two places,
+// and goes no farther than its reach there.
+fn around(listed: Listed, text: [Word], phrase: Phrase) -> List<Span> {
+  var spans = List<Span>()
+  for place in words.find_all(text, phrase.words) {
+    merge(edit spans, passages.reach(listed, text, place))
+  }
+
+  spans
 }
 
 // Marks all the printings that the marked words would have if nothing were listed.
