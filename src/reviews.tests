@@ -316,7 +316,9 @@ test "a request that meets a review as it's being saved waits for it" {
       desk.grant("nile", granting(4_000))
     } else {
       _ = tasks.sleep(50ms)
-      expect desk.ask(article, 10).status() == 201
+      keyed = Newsroom { ..desk, editor: desk.editor.with_header("idempotency-key", "k") }
+      pass = keyed.ask(article, 10)
+      expect pass.status() == 201 and keyed.ask(article, 10).text_at("id") == pass.text_at("id")
     })
   })
 }
