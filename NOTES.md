@@ -2,7 +2,8 @@
 
 ## Open questions about the spec
 
-None.
+1. **Should an article's repeats be limited in all?** Here only each passage's are. So 450 different
+   words, each 109 times in a row, may be loaded, and that holds up all writes for about 4 s.
 
 ## Rules that must always hold
 
@@ -54,7 +55,8 @@ Attribution
   that article, which has its own allowance.
 - Loading or removing an article attributes the live passes on its copies again. Removing one ends
   its own passes, and forgets its credits and its time. To correct an article, remove and load it.
-- Listing or deleting a stock phrase attributes the live passes again, as a load does.
+- Listing or deleting a stock phrase attributes the live passes again, as a load does. It reviews
+  those within about ten words of the phrase, and those on copies of such words.
 - An article can be loaded only once. It's the same one if it has the same url, apart from http or
   https, the host's case, a default port, dot segments and % escapes. It's also the same if it has
   the same publisher, time and words.
@@ -94,5 +96,6 @@ Limits
 - A stock phrase has 5 to 40 words. At most 1,000 are listed, and no two of them match.
 - Articles are kept until an editor removes them, since they decide who printed a passage first, and
   passes for ever, all in memory. When that's full, loads and new passes get 507.
-- A load or a removal that takes over 5 s or 256 MiB is refused, and other writes wait for it until
-  then. That can happen with tens of thousands of live passes on its words.
+- A load, a removal or a change to the stock phrases that takes over 5 s or 256 MiB is refused, and
+  other writes wait for it until then. That can happen with tens of thousands of live passes on its
+  words, or with hundreds of passages that are each repeated 100 times.

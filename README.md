@@ -4,7 +4,13 @@ An HTTP service for a news aggregator. Publishers grant excerpt lengths, delays 
 and editors load articles. The service finds the passages that articles share, whatever their Arabic
 spelling and vowel marks, and works out whose each one is. It issues a display pass for each
 permitted excerpt. When an agreement narrows or ends, the pass moves to another permitted copy of
-the same words, or is shortened, or ends. NOTES.md has the rules, and the open questions.
+the same words, or is shortened, or ends. NOTES.md has the rules.
+
+Two things are up to the people who use it:
+- **The admin lists the stock phrases,** such as official formulas and papers' footers, so that they
+  make no copies. A phrase that isn't listed still belongs to whoever had it first.
+- **Editors should load an agency's own report** if its copies are to share one allowance. Without
+  it, copies of different parts have an allowance each.
 
 ## Running it
 
@@ -13,8 +19,9 @@ the same words, or is shortened, or ends. NOTES.md has the rules, and the open q
 
 It listens on `HOST`:`PORT` (127.0.0.1:8080), and keeps its data in the folder `DATA` (data/).
 Articles are held in memory too, where 10,000 of 500 words each take about 200 MB. A load or a
-pass takes a few milliseconds, and longer if its words have many copies. With a stock phrase that's
-in all 10,000, a pass takes about 0.2 s and a load about 1 s.
+pass takes a few milliseconds, and longer if its words have many copies. With an unlisted phrase
+that's in all 10,000, a pass takes about 0.2 s and a load about 1 s. Once it's listed, its printings
+cost nothing. Listing or deleting it holds up other writes for about 1.5 s.
 
 Here two papers carry an agency's report, and the one that's being quoted withdraws:
 
@@ -65,9 +72,12 @@ end. A failure is `{error, message}`. A list takes `?limit=` and `?from=`, which
 | `GET /publishers/:id/passes` | editor, that publisher | The live passes that need its permission |
 | `PUT /publishers/:id/agreement` | that publisher | `excerpt_words`, `article_words`, `delay_seconds`, `display_seconds`, and optionally `ends_at` |
 | `DELETE /publishers/:id/agreement` | that publisher | Withdraws |
-| `POST /articles` | editor | `publisher`, `title`, `url`, `published_at`, `text`, and optionally `credits`: `[{publisher, quote}]`. A credit with no `quote` is for the whole text |
+| `POST /articles` | editor | `publisher`, `title`, `url`, `published_at`, `text`, and optionally `credits`: `[{publisher, quote}]`. A credit with no `quote` is for the whole text. A text with the same ten words in over 100 places gets 422 with `too_repetitive` |
 | `GET /articles`, `GET /articles/:id`, `DELETE /articles/:id` | editor | |
 | `GET /articles/:id/attribution` | editor | Whose each passage is and why, and its copies, with their copies |
+| `POST /stock-phrases` | admin | `text`, of 5 to 40 words. Gives `id` and `text`, or 409 with `already_listed` or `too_many_phrases` |
+| `GET /stock-phrases` | editor | `stock_phrases`, oldest first |
+| `DELETE /stock-phrases/:id` | admin | |
 | `POST /passes` | editor | `article`, and either `quote`, or `words` and optionally `from_word`. With `min_words`, it's that many or none |
 | `GET /passes/:id` | editor, site | `status`, `history`, and while it's live the `excerpt`: its `text`, `source`, `url`, `rights_holders` and `until` |
 | `GET /passes`, `DELETE /passes/:id` | editor | Lists them, or releases one and frees its words |
@@ -76,7 +86,7 @@ end. A failure is `{error, message}`. A list takes `?limit=` and `?from=`, which
 A pass is `live`, `under_review` or `ended`. It can change before its `until`, so a site has to read
 it each time that it shows it. A request for a pass that nothing permits gets 409 with
 `no_agreement`, `too_early`, `period_over` or `allowance_used`. While passes are under review, it
-may get 503 with `reviewing`, and should be sent again.
+waits. If they still are after 5 s, it gets 503 with `reviewing`, and should be sent again.
 
 ## What's proved, and what isn't
 
@@ -100,36 +110,41 @@ Proved, for every input:
 - **What's shown (1, 4).** The view of a pass has an excerpt just when the pass is live and its
   recorded charges are within their agreements now. The text is one unaltered run of its article's
   bytes. That each route sends this view is only tested.
-- **Who changes what (6).** No route or job changes an agreement unless it's for that publisher or
-  the admin, gives a role unless it's for the admin, or edits a stored article or publisher.
+- **Who changes what (6, 7).** No route or job changes an agreement unless it's for that publisher
+  or the admin, gives a role or changes the stock phrases unless it's for the admin, or edits a
+  stored article or publisher.
 
 Not proved, but checked at every save, which is refused otherwise:
 - Each new or reviewed pass is within its terms and allowances. So is each under a changed
   agreement, once the sweep that takes down the others has ended.
 - The words in use move by just as much as the live passes' charges, and a live pass is charged to
   its own article for every word.
-- After a load or a removal, each live pass on those words has the charges that a new one would.
-  This uses the same search for printings.
+- After a load or a removal, each live pass on those words has the charges that a new one would. So
+  does each near a phrase that's listed or deleted. This uses the same searches as the change did.
 - A pass keeps to the words that it was issued for, an ended one stays ended, an article stays until
   its passes have ended, and at most 50,000 passes are open.
 
 Only tested:
-- Evening out spelling, where words begin and end, finding a quote, and knowing an article that's
-  loaded again.
+- Evening out spelling, where words begin and end, finding a quote or a stock phrase, counting
+  repeats, and knowing an article that's loaded again.
 - Finding printings, with their publishers, times and credits. The places are compared with
-  those of a slow search that follows every link.
+  those of a slow search that follows every link, with and without stock phrases.
+- That the words which count as near a phrase take in all whose printings depend on it.
+- That the agreement in force holds up nothing, and that a request waits its 5 s for reviews.
 - That a review happens when it should and in which order, a pass's `until`, which source wins a
   tie, and the reason that's given for a refusal.
 - Whole histories against a slow model of the rules. They have copies that are cut, edited and
-  repeated, with up to two credits, and passes, releases, agreements, removals and time. Sweeps are
-  left half done, and reviews come due in any order.
+  repeated, with up to two credits, and passes, releases, agreements, removals, stock phrases and
+  time. Sweeps are left half done, and reviews come due in any order.
 - Signing in, and each role on each route. That a site or a publisher is sent no other words of an
   article than those on display.
 - Requests at the same time, and crashes and disk faults during a withdrawal.
-- The built server with its longest article, 50,000 live passes and a stock phrase. A withdrawal
-  when its memory is full, and a load under passes that are slow to review.
+- The built server with its longest article, 50,000 live passes and an unlisted phrase. A withdrawal
+  when its memory is full, and a load under passes that are slow to review. How long it takes to
+  refuse repeats, and to load and quote 3,000 articles with listed leads and footers.
 
 To read the code, start at src/excerpts.stet, which chooses an excerpt, and src/reviews.stet, which
 keeps passes within their agreements, once src/sweeps.stet has taken down those that aren't. The
 spec functions in src/holders.stet, src/demands.stet and src/stretches.stet say whose a word is,
-what it owes and what may be shown. src/state.stet has the stored data and its rules.
+what it owes and what may be shown. src/passages.stet finds shared passages, and src/ripples.stet
+the words that a stock phrase bears on. src/state.stet has the stored data and its rules.

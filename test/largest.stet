@@ -1,6 +1,7 @@
 // Runs the built server at its limits: the longest article in a dozen papers, and as many live
 // passes as it allows, which then all have to be replaced, and then all run out. Last comes a stock
-// phrase that's in hundreds of articles. The longest run of one word has to be refused at once.
+// phrase that's in hundreds of articles, and isn't listed. The longest run of one word has to be
+// refused at once.
 import exec
 import web
 import ./built { Pass, add_publisher, ask, grant, issue_many, load, newest_once, numbered, start }
