@@ -2,21 +2,23 @@
 
 ## Open questions about the spec
 
-1. **Should an article's repeats be limited in all?** Here only each passage's are. So 450 different
-   words, each 109 times in a row, may be loaded, and that holds up all writes for about 4 s.
+None.
 
 ## Rules that must always hold
 
 1. Nothing of mine is shown unless my agreement allows it now: not before my delay is over, not
    after my display period, and not once I have withdrawn.
 2. All live excerpts from my article together stay within its word allowance.
-3. A passage credited to my agency follows my terms, whichever paper carried it, by the list of
-   stock phrases as it is now.
-4. An excerpt has my exact characters, with every vowel mark and spelling as I printed it.
+3. A passage credited to my agency follows my terms, whichever paper carried it, and so do its
+   pieces, by the list of stock phrases as it is now.
+4. An excerpt is one unbroken run of one article's exact characters, with every vowel mark and
+   spelling as I printed it.
 5. When an agreement narrows or ends, my pass keeps as many of its words as any permitted source
-   can give, and never turns into other words.
+   can give.
 6. Only I, or the aggregator's admin, can change my agreement.
 7. Only the admin changes the list of stock phrases.
+8. My pass is reworded only if I allowed that, and then it says so. It always begins and ends with
+   words that I asked for.
 
 ## Other rules
 
@@ -34,6 +36,11 @@ Shared passages
   far apart they were published. It takes in all the matching words before and after those, stock or
   not, up to a word that differs. So an agency's flash of nine words belongs to any paper that
   prints it with no credit.
+- A passage carries on past an edit. From either end, up to five words are skipped in each place,
+  not necessarily as many in both. If the next three match, stock or not, they and all the matching
+  words beyond them are a *piece*, and it carries on from that one's far end in the same way. At most
+  40 words lie between the passage and a piece, in each place. Every way of skipping counts.
+- A piece's words are shared just as a passage's are, in stored articles too. Skipped words aren't.
 - A word is stock where it's inside a whole listed phrase, matched as a quote is, in articles loaded
   before or after the listing. A phrase that isn't listed belongs to whoever had it first.
 - A copy of a copy is a copy. If A shares a passage with B and another with C, the words that are in
@@ -56,7 +63,7 @@ Attribution
 - Loading or removing an article attributes the live passes on its copies again. Removing one ends
   its own passes, and forgets its credits and its time. To correct an article, remove and load it.
 - Listing or deleting a stock phrase attributes the live passes again, as a load does. It reviews
-  those within about ten words of the phrase, and those on copies of such words.
+  those within about 60 words of the phrase, and those on copies of such words.
 - An article can be loaded only once. It's the same one if it has the same url, apart from http or
   https, the host's case, a default port, dot segments and % escapes. It's also the same if it has
   the same publisher, time and words.
@@ -74,8 +81,9 @@ Terms
   force holds up nothing.
 
 Passes
-- A pass gets the most words in a row, of those asked for, that any one copy permits. That may drop
-  words from the start as well as the end. On a tie it stays with the article that it's on.
+- Without `follow_edits`, a pass gets the most words in a row, of those asked for, that any one copy
+  permits. That may drop words from the start as well as the end. On a tie it stays with the article
+  that it's on.
 - A `quote` that's in its article more than once asks for the first place.
 - A pass never grows back, and an ended one stays ended, even if the agreement widens again.
 - When an allowance shrinks, the newest passes give way. Passes are reviewed in the order that they
@@ -88,11 +96,26 @@ Passes
 - When a new version attributes words differently, its first start reviews every live pass.
 - A repeated request for a pass gets the same pass, as it is now.
 
+Passes that follow edits
+- `follow_edits` is false unless it's asked for, and for passes that were issued before it existed.
+- A pass's *own words* are those asked for, less any that an earlier choice didn't keep. It never
+  wins words back.
+- A *version* is a run of one article that keeps printings of some of the own words, in order, and
+  begins and ends with one. Between one kept word and the next, at most five of the words asked for
+  are dropped, and at most five others are added. An exact excerpt is a version too.
+- When it's issued or reviewed, the pass gets the permitted version that keeps the most words. On a
+  tie it stays with the article that it's on, and then takes the version with the fewest words
+  dropped or added inside it. Other ties go as for any pass.
+- `min_words` counts kept words. Every word that's shown needs its holders' permission, and counts
+  against excerpt lengths, allowances and a pass's 1,000 words.
+- An excerpt is `reworded` just when its words don't match those that were asked for, from its first
+  kept word to its last. That holds after the article that was asked for is removed, too.
+
 Limits
 - An article has at most 200,000 bytes and 100 credits, whose quotes are in at most 1,000 places. A
   pass has at most 1,000 words, and 50,000 passes may be live or under review.
 - A load that has the same ten words in a row in more than 100 places, counting places that overlap,
-  gets 422 within a second. Stored articles stay.
+  gets 422 within a second. Stored articles stay. An article's total repeats aren't limited.
 - A stock phrase has 5 to 40 words. At most 1,000 are listed, and no two of them match.
 - Articles are kept until an editor removes them, since they decide who printed a passage first, and
   passes for ever, all in memory. When that's full, loads and new passes get 507.
