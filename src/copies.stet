@@ -1,7 +1,7 @@
 // Finds the stored copies of an article's words.
 import ./articles { Article, Credit }
-import ./passages { Run, Search }
 import ./ripples
+import ./search
 import ./spans { Span }
 import ./state { State }
 import ./stock { Phrase }
@@ -49,36 +49,12 @@ fn printing(state: State, id: Str, article: Article, span: Span, offset: Int) ->
   }
 }
 
-// Every place where a stored article's wanted words are printed, by article. A copy of a copy
-// counts, however little it shares with this one. So a word has the same printings, and the same
-// holders, whichever of them is asked about.
-fn runs_by_article(state: State, id: Str, wanted: Span) -> Map<Text, List<Run>> {
-  listed = state.stock_phrases
-  var search = state.with_article(id, article => Search(listed, article.words, wanted))
-  var found = Map<Text, List<Run>>()
-  loop {
-    candidates = state.articles_with_seeds(search.take_new_phrases())
-    if candidates.is_empty() { return found }
-    for other_id in candidates {
-      state.with_article(other_id, other => {
-        runs = search.runs_in(listed, other.words)
-        known = Set.of(found.get(other_id) else [])
-        for run in runs {
-          if not known.has(run) { search.follow(listed, other.words, run) }
-        }
-
-        found[other_id] = runs
-      })
-    }
-  }
-}
-
 // The printings of a stored article's wanted words. The first is its own.
 pub fn printings(state: State, id: Str, wanted: Span) -> List<Printing> {
   var found: List<Printing> = [
     state.with_article(id, article => printing(state, id, article, wanted, 0)),
   ]
-  runs = runs_by_article(state, id, wanted)
+  runs = search.runs_by_article(state, id, wanted)
   for other_id in runs.keys().sorted() {
     found += state.with_article(other_id, other => {
       runs[other_id]

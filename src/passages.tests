@@ -1,6 +1,26 @@
 import server/store
+import ./articles { Article }
+import ./pairs { Pair }
+import ./search { Run }
+import ./state { State }
 
-fn no_stock() -> Listed { store.Table() }
+// The wanted words of `own` that a search finds in `other`, if nothing else is stored.
+fn runs_in(own: [Word], wanted: Span, other: [Word]) -> List<Run> {
+  var state = State {}
+  for (id, text) in [("own", own), ("other", other)] {
+    state.articles.insert(id, Article {
+      publisher: "nile",
+      title: "",
+      url: id,
+      published_at: Moment.epoch(),
+      text: "",
+      words: text,
+      credits: [],
+    })
+  }
+
+  search.runs_by_article(state, "own", wanted).get("other") else []
+}
 
 fn numbered(keys: [Int]) -> List<Word> { keys.map(key => Word { key: u64(key), start: 0, end: 0 }) }
 
@@ -10,7 +30,7 @@ test "ten words in a row are a shared passage wherever they are, and nine aren't
   (lead, size) = (each(0..12), each(9, 10))
   own = numbered(counting(0, 30))
   other = numbered(counting(100, 100 + lead) + counting(7, 7 + size))
-  runs = Search(no_stock(), own, Span { start: 0, end: 30 }).runs_in(no_stock(), other)
+  runs = runs_in(own, Span { start: 0, end: 30 }, other)
   expect runs
     == if size == 10 { [Run { span: Span { start: 7, end: 17 }, offset: lead - 7 }] } else { [] }
 }
@@ -18,10 +38,7 @@ test "ten words in a row are a shared passage wherever they are, and nine aren't
 test "a single word is found by the passage around it" {
   own = numbered(counting(0, 30))
   wanted = Span { start: 16, end: 17 }
-  expect Search(no_stock(), own, wanted)
-      .runs_in(no_stock(), numbered(counting(each(7, 16), 26)))
-      .map(run => run.span)
-    == [wanted]
+  expect runs_in(own, wanted, numbered(counting(each(7, 16), 26))).map(run => run.span) == [wanted]
 }
 
 test "a passage with any word changed is no copy, even if its last is chosen to hash alike" (
@@ -33,8 +50,7 @@ test "a passage with any word changed is no copy, even if its last is chosen to 
   other[pick % 9].key = key
   other[9].key = other[9].key +% key_of(own, 0, 10) -% key_of(other, 0, 10)
   expect key_of(other, 0, 10) == key_of(own, 0, 10)
-  expect Search(no_stock(), own, Span { start: 0, end: 10 }).runs_in(no_stock(), other).is_empty()
-    == (other != own)
+  expect runs_in(own, Span { start: 0, end: 10 }, other).is_empty() == (other != own)
 }
 
 // Each wanted word's position, with that of each copy of it, found by trying every pair of places.
@@ -58,7 +74,7 @@ fn patchwork(pieces: [(u8, u8)]) -> List<Int> {
     .flat_map(((from, size)) => counting(from % 7, from % 7 + size % 23).map(n => n % 7))
 }
 
-test "a search finds just what trying every pair of places does" (
+test "a pair of texts shares just what trying every pair of places finds" (
   first: List<(u8, u8)>,
   second: List<(u8, u8)>,
   from: u8,
@@ -67,16 +83,21 @@ test "a search finds just what trying every pair of places does" (
   (own, other) = (patchwork(first), patchwork(second))
   start = from % (own.size + 1)
   wanted = Span { start, end: min(start + size, own.size) }
-  own_words = numbered(own)
-  var search = Search(no_stock(), own_words, wanted)
-  var pairs = List<(Int, Int)>()
-  for run in search.runs_in(no_stock(), numbered(other)) {
-    for at in run.span.start..run.span.end { pairs.push((at, at + run.offset)) }
+  (own_words, other_words) = (numbered(own), numbered(other))
+  listed: Listed = store.Table()
+  pair = Pair { listed, one: own_words, other: other_words }
+  var found = List<(Int, Int)>()
+  for offset in -own.size..other.size {
+    for span in pair.shared_in(wanted, offset) {
+      for at in max(span.start, wanted.start)..min(span.end, wanted.end) {
+        found.push((at, at + offset))
+      }
+    }
   }
 
-  expect pairs.sorted() == plain_pairs(own, other, wanted)
-  if not pairs.is_empty() {
-    phrases = search.take_new_phrases()
-    expect seeds(numbered(other)).any(seed => phrases.has(seed))
-  }
+  expect found.sorted() == plain_pairs(own, other, wanted)
+  runs = runs_in(own_words, wanted, other_words)
+  expect found.all(
+    ((here, there)) => runs.any(run => run.span.has(here) and run.offset == there - here)
+  )
 }

@@ -35,3 +35,8 @@ pub fn merge(edit spans: List<Span>, added: Span) {
 
   spans.insert(at, joined)
 }
+
+// Whether spans that are in order and don't touch have all of these words.
+pub fn have_all(spans: [Span], words: Span) -> Bool {
+  spans.get(spans.partition_point(span => span.end < words.end))?.has_all(words) == some(true)
+}

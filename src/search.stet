@@ -1,0 +1,179 @@
+// Searches the stored articles for every place that shares some wanted words.
+//
+// It goes in rounds, each of which starts from the places that the last one found. A round reads
+// the articles that have a seed from around those places, and notes where they match a few words.
+// Only a match that isn't yet known to be shared is put to `pairs`. So a phrase that's in thousands
+// of articles doesn't have each of them compared with all the others.
+import ./pairs { Pair, min_match }
+import ./passages { key_of }
+import ./spans { Span, have_all, merge }
+import ./state { State }
+import ./stock { Listed }
+import ./words { Word }
+
+// The words at `span` in the searched article are in the other one too, `offset` words later.
+pub data Run { span: Span, offset: Int }
+
+// Some of the wanted words, by how much later they are in one article.
+type Matches = Map<Int, List<Span>>
+
+// Every place where a stored article's wanted words are printed, by article and in order. A copy of
+// a copy counts, however little it shares with this one. So a word has the same printings, and the
+// same holders, whichever of them is asked about.
+pub fn runs_by_article(state: State, id: Str, wanted: Span) -> Map<Text, List<Run>> {
+  own = Run { span: wanted, offset: 0 }
+  var search = Search {}, round = Round {}
+  search.found[id] = Map.of_pairs([(0, [wanted])])
+  state.with_article(id, article => {
+    for start in wanted.start..wanted.end { search.add_spot(article.words, own, start) }
+    search.follow(edit round, state.stock_phrases, id, article.words, [own], [wanted])
+  })
+
+  while not round.leads.is_empty() {
+    var next = Round {}
+    for other_id in state.articles_with_seeds(round.seeds.keys()) {
+      state.with_article(other_id, other => {
+        runs = search.visit(state, round, other_id, other.words)
+        search.follow(edit next, state.stock_phrases, other_id, other.words, runs, ends_of(runs))
+      })
+    }
+
+    round = next
+  }
+
+  Map.of(search.found.keys(), other_id => (other_id, in_order(search.found[other_id])))
+}
+
+fn in_order(matches: Matches) -> List<Run> {
+  var runs = List<Run>()
+  for offset, spans in matches {
+    for span in spans { runs.push(Run { span, offset }) }
+  }
+
+  runs.sorted_by(run => (run.span.start + run.offset, run.span.start))
+}
+
+// Away from its ends, a run has the searched article's own words and stock. So only what's around
+// its ends can lead anywhere new.
+fn ends_of(runs: [Run]) -> List<Span> {
+  ends = runs.flat_map(run => [run.span.start + run.offset, run.span.end - 1 + run.offset])
+  Set.of(ends).keys().sorted().map(at => Span { start: at, end: at + 1 })
+}
+
+// `min_match` words in a row, of which those at `span` are wanted. Positions are the searched
+// article's, so one that's taken from a copy may start before 0.
+data Spot { start: Int, span: Span }
+
+data Search {
+  spots: Map<u64, List<Spot>> = Map(),  // by their `key_of`
+  found: Map<Text, Matches> = Map(),
+}
+
+// A place that has been found, and whose own copies have yet to be.
+data Lead { article: Text, run: Run }
+
+// The wanted words are divided into blocks, so that a word's leads are quick to find.
+const block_size = 64
+
+data Round {
+  leads: List<Lead> = [],
+  leads_by_block: Map<Int, List<Size>> = Map(),
+  seeds: Set<u64> = Set(),  // of every passage that the leads may be shared through
+}
+
+fn blocks_of(span: Span) -> Span {
+  Span { start: span.start / block_size, end: span.end.ceil_div(block_size) }
+}
+
+fn Search.add_spot(edit self, text: [Word], run: Run, start: Int) {
+  there = start + run.offset
+  if there < 0 or there + min_match > text.size { return }
+  span = Span { start: max(start, run.span.start), end: min(start + min_match, run.span.end) }
+  @spots.get_or_insert(key_of(text, there, min_match), []).push_unique(Spot { start, span })
+}
+
+// Has the round look for copies of an article's runs, through the passages around `near`.
+fn Search.follow(
+  edit self,
+  edit round: Round,
+  listed: Listed,
+  id: Str,
+  text: [Word],
+  runs: [Run],
+  near: [Span],
+) {
+  for run in runs {
+    for outside in 1..min_match {
+      @add_spot(text, run, run.span.start - outside)
+      @add_spot(text, run, run.span.end - min_match + outside)
+    }
+
+    Span { start, end } = blocks_of(run.span)
+    for block in start..end {
+      round.leads_by_block.get_or_insert(block, []).push(round.leads.size)
+    }
+
+    round.leads.push(Lead { article: id, run })
+  }
+
+  for area in passages.surroundings(listed, text, near) {
+    round.seeds.extend(
+      passages.possible_seeds(text, passages.stock_free_starts(listed, text, area))
+    )
+  }
+}
+
+// The wanted words that an article has in any spot, and isn't yet known to share.
+fn Search.new_matches(self, listed: Listed, round: Round, known: Matches, text: [Word]) -> Matches {
+  var matches: Matches = Map()
+  for area in passages.surroundings(listed, text, passages.around_seeds(text, round.seeds)) {
+    for there in area.start..=area.end - min_match {
+      for spot in @spots.get(key_of(text, there, min_match)) else continue {
+        offset = there - spot.start
+        if known.get(offset) is some(spans) and have_all(spans, spot.span) { continue }
+        merge(edit matches.get_or_insert(offset, []), spot.span)
+      }
+    }
+  }
+
+  matches
+}
+
+// Records what an article shares with the round's leads, and returns the runs that have new words.
+fn Search.visit(edit self, state: State, round: Round, id: Str, text: [Word]) -> List<Run> {
+  var known = @found.swap_remove(id) else Map(), added = List<Run>()
+  for offset, spans in @new_matches(state.stock_phrases, round, known, text) {
+    edit shared = known.get_or_insert(offset, [])
+    for span in spans {
+      Span { start, end } = blocks_of(span)
+      for block in start..end {
+        for at in round.leads_by_block.get(block) else continue {
+          if have_all(shared, span) { break }
+          lead = round.leads[at]
+          near = lead.run.span.overlap(span) else continue
+          if have_all(shared, near) { continue }
+          for new in lead.shared_with(state, text, Run { span: near, offset }) {
+            if have_all(shared, new) { continue }
+            merge(edit shared, new)
+            added.push(Run { span: new, offset })
+          }
+        }
+      }
+    }
+  }
+
+  known.retain((_, spans) => not spans.is_empty())
+  if not known.is_empty() { @found[id] = known }
+  added
+}
+
+// The lead's words that another text shares with it, in the matches that overlap `near`.
+fn Lead.shared_with(self, state: State, other: [Word], near: Run) -> List<Span> {
+  Run { span, offset } = @run
+  state.with_article(@article, article => {
+    Pair { listed: state.stock_phrases, one: article.words, other }.shared_in(
+      near.span.moved_by(offset),
+      near.offset - offset,
+    ).filter_map(shared => shared.overlap(span.moved_by(offset))?.moved_by(-offset))
+  })
+}
