@@ -2,6 +2,7 @@
 import random
 import tasks
 import server/scenarios { Reply }
+import ./plain
 import ./state { Publisher }
 import ./stock { Phrase }
 import ./words
@@ -122,6 +123,22 @@ fn random_version(edit rng: random.Rng) -> List<Int> {
   numbers
 }
 
+// A long report, with few passages left in it and many pieces, some of them too far from any.
+fn random_rewrite(edit rng: random.Rng) -> List<Int> {
+  var numbers = List<Int>(), at = rng.below(2) * rng.below(60)
+  longest_skip = [1, 1, 3, 6][rng.below(4)]
+  while at < 150 {
+    size = if rng.below(7) == 0 { 10 + rng.below(25) } else { 2 + rng.below(8) }
+    numbers += counting(at, at + size)
+    at += size + rng.below(longest_skip + 1)
+    for _ in 0..rng.below(longest_skip + 1) {
+      numbers.push(if rng.below(4) == 0 { at } else { 200 })
+    }
+  }
+
+  numbers
+}
+
 // Up to four phrases of the texts, most of them short.
 fn random_phrases(edit rng: random.Rng, texts: [List<Int>]) -> List<List<Int>> {
   var phrases = List<List<Int>>()
@@ -136,46 +153,27 @@ fn random_phrases(edit rng: random.Rng, texts: [List<Int>]) -> List<List<Int>> {
   phrases
 }
 
-fn plain_stock(text: [Int], phrases: [List<Int>]) -> List<Bool> {
-  var is_stock = List.filled(text.size, false)
-  for phrase in phrases {
-    for start in 0..=text.size - phrase.size {
-      if text[start..start + phrase.size] != phrase { continue }
-      for at in start..start + phrase.size { is_stock[at] = true }
+// For each word of each text, the places that share it, as an article and a position.
+fn plain_links(texts: [List<Int>], phrases: [List<Int>]) -> List<List<List<(Int, Int)>>> {
+  texts.map(own => {
+    var links = List.filled(own.size, List<(Int, Int)>())
+    for other, text in texts {
+      for (here, there) in plain.shared_words(own, text, phrases) {
+        links[here].push((other, there))
+      }
     }
-  }
 
-  is_stock
+    links
+  })
 }
 
-// Every place that a chain of shared passages leads to, as an article and a position. Two places
-// share one if the words that match around them have ten in a row that are stock in neither.
-fn plain_places(texts: [List<Int>], phrases: [List<Int>], word: Int) -> List<(Int, Int)> {
-  is_stock = texts.map(text => plain_stock(text, phrases))
+// Every place that a chain of links leads to.
+fn plain_places(links: [List<List<(Int, Int)>>], word: Int) -> List<(Int, Int)> {
   var places: List<(Int, Int)> = [(0, word)], done = 0
   while done < places.size {
     (own, here) = places[done]
     done += 1
-    for other, text in texts {
-      for there in 0..text.size {
-        if text[there] != texts[own][here] { continue }
-        var i = 0, in_a_row = 0
-        while min(here, there) + i > 0 and texts[own][here + i - 1] == text[there + i - 1] {
-          i -= 1
-        }
-
-        while text.get(there + i) is some(number) and texts[own].get(here + i) == some(number) {
-          in_a_row = if is_stock[own][here + i] or is_stock[other][there + i] {
-            0
-          } else {
-            in_a_row + 1
-          }
-
-          if in_a_row == 10 { places.push_unique((other, there)) }
-          i += 1
-        }
-      }
-    }
+    for place in links[own][here] { places.push_unique(place) }
   }
 
   places.sorted()
@@ -262,9 +260,16 @@ test "so is one that's two copies away from it" {
 
 test "words that are far from a phrase aren't near it, even in an article that has it" {
   footer = counting(500, 514)
-  state = with_texts([counting(0, 50) + footer, counting(0, 45), counting(100, 150)], [footer])
+  state = with_texts([counting(0, 100) + footer, counting(0, 45), counting(100, 150)], [footer])
   expect near(state, state.stock_phrases.all().values()[0]).map(each => (each.article, each.span))
-    == [("0", Span { start: 40, end: 64 }), ("1", Span { start: 40, end: 45 })]
+    == [("0", Span { start: 40, end: 114 }), ("1", Span { start: 40, end: 45 })]
+}
+
+test "nor are three words of another story that are the same by chance" {
+  (footer, common) = (counting(500, 514), counting(600, 603))
+  state =
+    with_texts([common + footer, counting(0, 30) + common + counting(30, 100) + footer], [footer])
+  expect near(state, state.stock_phrases.all().values()[0]).map(each => each.span.start) == [0, 43]
 }
 
 fn counting(from: Int, to: Int) -> List<Int> { List.filled_by(to - from, i => from + i) }
@@ -292,8 +297,11 @@ test "a copy of a copy takes in words that are stock in it alone" {
 }
 
 fn random_texts(edit rng: random.Rng, repeats: Bool) -> List<List<Int>> {
+  is_rewritten = rng.below(2) == 0
   List.filled_by(4, _ => if repeats {
     random_patchwork(edit rng)
+  } else if is_rewritten {
+    random_rewrite(edit rng)
   } else {
     random_version(edit rng)
   })
@@ -305,11 +313,12 @@ fn check_printings(edit rng: random.Rng, texts: [List<Int>], phrases: [List<Int>
   wanted = Span { start, end: start + 1 + rng.below(texts[0].size - start) }
   found = printings(state, "0", wanted)
   expect (found[0].article, found[0].span, found[0].offset) == ("0", wanted, 0)
+  links = plain_links(texts, phrases)
   for word in 0..texts[0].size {
     places = found
       .filter(each => each.span.has(word))
       .map(each => (each.article.to_int() else panic("no such id"), word + each.offset))
-    expect places.sorted() == if wanted.has(word) { plain_places(texts, phrases, word) } else { [] }
+    expect places.sorted() == if wanted.has(word) { plain_places(links, word) } else { [] }
   }
 
   // A run that was left in two pieces couldn't give one excerpt.

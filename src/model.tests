@@ -8,6 +8,7 @@ import server/saved_state
 import ./articles { Article, Credit }
 import ./excerpts
 import ./permissions
+import ./plain
 import ./reviews
 import ./spans { Span }
 import ./state { admin_role, Publisher, State }
@@ -44,36 +45,17 @@ data Model {
   minute: Int = 10,
 }
 
-fn Model.is_stock(self, story: Story, at: Int) -> Bool {
-  @phrases.any((_, phrase) => places_of(phrase, story.numbers).any(place => place.has(at)))
-}
-
-// Gives two places one label if they share a passage. That takes ten equal words in a row that are
-// stock in neither, and takes in all the equal words before and after those.
+// Gives two places one label if they share a word.
 fn Model.label_copies(edit self) {
-  var places = Map<List<Int>, List<(Int, Int)>>()
-  for i in 0..@stories.size {
-    numbers = copy @stories[i].numbers
-    @stories[i].labels = List.filled_by(numbers.size, at => i * 1_000 + at)
-    is_stock = List.filled_by(numbers.size, at => @is_stock(@stories[i], at))
-    for at in 0..=numbers.size - 10 {
-      if is_stock[at..at + 10].has(true) { continue }
-      places.get_or_insert(copy numbers[at..at + 10], []).push((i, at))
-    }
+  for i, edit story in @stories {
+    story.labels = List.filled_by(story.numbers.size, at => i * 1_000 + at)
   }
 
-  for _, equal in places {
-    for (i, here) in equal {
-      for (j, there) in equal {
-        if (i, here) >= (j, there) { continue }
-        for step in [-1, 1] {
-          var word = 0
-          while @stories[i].numbers.get(here + word) is some(number)
-              and @stories[j].numbers.get(there + word) == some(number) {
-            @join_labels(@stories[i].labels[here + word], @stories[j].labels[there + word])
-            word += step
-          }
-        }
+  phrases = @phrases.values()
+  for i in 0..@stories.size {
+    for j in i..@stories.size {
+      for (here, there) in plain.shared_words(@stories[i].numbers, @stories[j].numbers, phrases) {
+        @join_labels(@stories[i].labels[here], @stories[j].labels[there])
       }
     }
   }

@@ -1,11 +1,12 @@
-// Decides which of two texts' matching words they share.
-import ./passages { min_words }
+// Decides which of two texts' matching words they share, as a passage or as a piece of one.
+import ./passages { max_distance, min_words }
 import ./spans { Span, merge }
 import ./stock { Listed }
 import ./words { Word }
 
-// Words are only shared among this many that match in a row.
+// A piece begins with this many words that match, after at most `max_skip` in each place.
 pub const min_match = 3
+const max_skip = 5
 
 // Positions and spans are those of `one`, and the same words are `offset` later in `other`.
 pub data Pair { listed: read Listed, one: [Word], other: [Word] }
@@ -20,7 +21,14 @@ pub fn Pair.shared_in(self, near: Span, offset: Int) -> List<Span> {
     }
 
     run = @match_through(at, offset)
-    if @is_passage(run, offset) { merge(edit shared, run) }
+    if @is_passage(run, offset) {
+      merge(edit shared, run)
+    } else {
+      for side in [-1, 1] {
+        if @piece_in(run, offset, side) is some(piece) { merge(edit shared, piece) }
+      }
+    }
+
     at = run.end
   }
 
@@ -48,6 +56,46 @@ fn Pair.is_passage(self, run: Span, offset: Int) -> Bool {
     there = stock.places_over(@listed, @other, tried.moved_by(offset))
     start =
       (here.map(place => place.end) + there.map(place => place.end - offset)).max() else return true
+  }
+
+  false
+}
+
+// The most of a match that's a piece of a passage before it, if `side` is -1, or after it if
+// it's 1. The piece may leave out the nearest words, where they're in the passage in one of the
+// places.
+fn Pair.piece_in(self, run: Span, offset: Int, side: Int) -> Span? {
+  for size in reverse min_match..=run.size() {
+    first = if side < 0 { run.end - size } else { run.start + size - 1 }
+    if not @starts_piece(first, first + offset, side) { continue }
+    return if side < 0 { Span { ..run, start: first } } else { Span { ..run, end: first + 1 } }
+  }
+
+  none
+}
+
+// Whether some way of skipping comes to these two words from a passage on that side. It follows the
+// skips backward, through any pieces in between.
+fn Pair.starts_piece(self, first: Int, other_first: Int, side: Int) -> Bool {
+  var starts: List<(Int, Int)> = [(first, other_first)], done = 0
+  while done < starts.size {
+    (here, there) = starts[done]
+    done += 1
+    for skip in 0..=min(max_skip, max_distance - (here - first).abs()) {
+      for other_skip in 0..=min(max_skip, max_distance - (there - other_first).abs()) {
+        last = here + side * (skip + 1)
+        offset = there + side * (other_skip + 1) - last
+
+        // A skip only begins where a match ends.
+        if not @matches(last, offset) or @matches(last - side, offset) { continue }
+        run = @match_through(last, offset)
+        if @is_passage(run, offset) { return true }
+        for size in min_match..=min(run.size(), max_distance) {
+          start = last + side * (size - 1)
+          starts.push_unique((start, start + offset))
+        }
+      }
+    }
   }
 
   false

@@ -11,6 +11,9 @@ import ./words { Word }
 // Fewer words in a row than this may be the same by chance.
 pub const min_words = 10
 
+// At most this many words lie between a passage and a piece of it, in each place.
+pub const max_distance = 40
+
 const seed_words = 6
 const seed_step = min_words - seed_words + 1
 
@@ -41,7 +44,7 @@ pub fn seeds(words: [Word]) -> List<u64> {
 }
 
 // An article that has the passage at any of `starts`, which are in order, has one of these seeds.
-pub fn possible_seeds(words: [Word], starts: [Size]) -> List<u64> {
+fn possible_seeds(words: [Word], starts: [Size]) -> List<u64> {
   var keys = List<u64>(), next = 0
   for start in starts {
     for at in max(start, next)..start + seed_step { keys.push(key_of(words, at, seed_words)) }
@@ -59,7 +62,7 @@ pub fn most_repeats(words: [Word]) -> Int {
 }
 
 // Where each passage of `area` that has no stock word starts.
-pub fn stock_free_starts(listed: Listed, words: [Word], area: Span) -> List<Size> {
+fn stock_free_starts(listed: Listed, words: [Word], area: Span) -> List<Size> {
   var starts = List<Size>(), from = area.start
   for place in stock.places_over(listed, words, area) {
     for start in from..=place.start - min_words { starts.push(start) }
@@ -73,7 +76,7 @@ pub fn stock_free_starts(listed: Listed, words: [Word], area: Span) -> List<Size
 // The span, widened on each side to take in a passage that has no stock word and lies between two
 // seams, or else to the end of the text. That passage is free of stock in any text that matches
 // from seam to seam. So a match that runs from the span to beyond this is shared through it.
-pub fn reach(listed: Listed, words: [Word], span: Span) -> Span {
+fn reach(listed: Listed, words: [Word], span: Span) -> Span {
   // With nothing listed, the passages that overlap the span do as well.
   if listed.size() == 0 {
     return Span {
@@ -98,16 +101,38 @@ pub fn reach(listed: Listed, words: [Word], span: Span) -> Span {
   stock.to_seams(listed, words, Span { start: max(start, 0), end: min(end, words.size) })
 }
 
-// The stretches that hold both the words and the passage that they're shared through, if one of
-// those is in `spans`, which are in order.
+// The stretches that hold both a shared word and the passage that it's shared through, if one of
+// those is in `spans`, which are in order. One reach is for the passage, and one for the word's
+// piece, which is a passage too if it gets as far as the edge of that.
 pub fn surroundings(listed: Listed, words: [Word], spans: [Span]) -> List<Span> {
+  // A reach is slow to work out, so spans whose surroundings would meet are taken together.
+  var groups = List<Span>()
+  for span in spans {
+    if edit groups.last() is some(last) and span.start <= last.end + 2 * max_distance {
+      last = last.joined_with(span)
+    } else {
+      groups.push(span)
+    }
+  }
+
   var areas = List<Span>()
-  for span in spans { merge(edit areas, reach(listed, words, span)) }
+  for group in groups {
+    Span { start, end } = reach(listed, words, group)
+    wider = Span { start: max(start - max_distance, 0), end: min(end + max_distance, words.size) }
+    merge(edit areas, reach(listed, words, wider))
+  }
+
   areas
 }
 
-// The stretches that hold every passage whose seed is one of `phrases`.
-pub fn around_seeds(words: [Word], phrases: Set<u64>) -> List<Span> {
+// An article has one of these among its `seeds` if it shares any words of `spans` with this one.
+pub fn seeds_around(listed: Listed, words: [Word], spans: [Span]) -> List<u64> {
+  surroundings(listed, words, spans)
+    .flat_map(area => possible_seeds(words, stock_free_starts(listed, words, area)))
+}
+
+// The stretches that hold every passage whose seed is one of `phrases`, and its pieces.
+pub fn around_seeds(listed: Listed, words: [Word], phrases: Set<u64>) -> List<Span> {
   var areas = List<Span>()
   for seed in 0..=words.size - seed_words by seed_step {
     if not phrases.has(key_of(words, seed, seed_words)) { continue }
@@ -117,5 +142,5 @@ pub fn around_seeds(words: [Word], phrases: Set<u64>) -> List<Span> {
     })
   }
 
-  areas
+  surroundings(listed, words, areas)
 }

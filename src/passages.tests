@@ -1,6 +1,7 @@
 import server/store
 import ./articles { Article }
 import ./pairs { Pair }
+import ./plain
 import ./search { Run }
 import ./state { State }
 
@@ -53,24 +54,9 @@ test "a passage with any word changed is no copy, even if its last is chosen to 
   expect runs_in(own, Span { start: 0, end: 10 }, other).is_empty() == (other != own)
 }
 
-// Each wanted word's position, with that of each copy of it, found by trying every pair of places.
-fn plain_pairs(own: [Int], other: [Int], wanted: Span) -> List<(Int, Int)> {
-  var pairs = List<(Int, Int)>()
-  for here in 0..=own.size - 10 {
-    for there in 0..=other.size - 10 {
-      if own[here..here + 10] != other[there..there + 10] { continue }
-      for i in 0..10 {
-        if wanted.has(here + i) { pairs.push_unique((here + i, there + i)) }
-      }
-    }
-  }
-
-  pairs.sorted()
-}
-
-// Pieces of one text that repeats itself, so that runs are common and overlap.
-fn patchwork(pieces: [(u8, u8)]) -> List<Int> {
-  pieces.first_items(5)
+// Parts of one text that repeats itself, so that runs are common and overlap.
+fn patchwork(parts: [(u8, u8)]) -> List<Int> {
+  parts.first_items(5)
     .flat_map(((from, size)) => counting(from % 7, from % 7 + size % 23).map(n => n % 7))
 }
 
@@ -95,7 +81,8 @@ test "a pair of texts shares just what trying every pair of places finds" (
     }
   }
 
-  expect found.sorted() == plain_pairs(own, other, wanted)
+  expect found.sorted()
+    == plain.shared_words(own, other, []).filter(((here, _)) => wanted.has(here))
   runs = runs_in(own_words, wanted, other_words)
   expect found.all(
     ((here, there)) => runs.any(run => run.span.has(here) and run.offset == there - here)

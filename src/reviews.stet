@@ -230,8 +230,9 @@ fn reattribute(edit state: State, found: [Printing], cause: Cause, now: Moment) 
 }
 
 // Add 1 to this whenever a stored word may get other holders. Version 1 counts a copy of a copy,
-// version 2 matches سيئ with سيء, and version 3 matches ڤ, چ and پ with ف, ج and ب.
-const attribution_version = 3
+// version 2 matches سيئ with سيء, version 3 matches ڤ, چ and پ with ف, ج and ب, and version 4
+// shares pieces.
+const attribution_version = 4
 
 // Takes down a batch of the passes that an older version attributed, so that they're reviewed by
 // this one. Returns whether that's all done.

@@ -3,8 +3,10 @@
 // A search for the copies of each of its places would meet all the others, again and again. So this
 // follows them all at once, and keeps no account of which word is a copy of which. It may find a
 // few words too many, but never too few.
-import ./passages { min_words }
-import ./spans { Span, merge }
+import server/store
+import ./pairs { min_match }
+import ./passages { key_of }
+import ./spans { Span, have_all, merge }
 import ./state { State }
 import ./stock { Listed, Phrase }
 import ./words { Word }
@@ -24,61 +26,93 @@ pub fn of(state: State, phrase: Phrase) -> Marks {
   marks
 }
 
-// A passage that's only shared while the phrase isn't listed overlaps it in one of the two places,
-// and goes no farther than its reach there.
+// A passage that's only shared while the phrase isn't listed overlaps it in one of the two places.
+// There, it and its pieces go no farther than the phrase's surroundings.
 fn around(listed: Listed, text: [Word], phrase: Phrase) -> List<Span> {
-  var spans = List<Span>()
-  for place in words.find_all(text, phrase.words) {
-    merge(edit spans, passages.reach(listed, text, place))
-  }
-
-  spans
+  passages.surroundings(listed, text, words.find_all(text, phrase.words))
 }
 
 // Marks all the printings that the marked words would have if nothing were listed.
 fn spread(state: State, edit marks: Marks) {
-  var ripple = Ripple {}, grown = marks.keys()
+  no_stock: Listed = store.Table()
+  var grown = copy marks
   while not grown.is_empty() {
-    ripple.phrases = Set()
-    for id in replace(edit grown, []) {
-      state.with_article(id, article => for span in marks[id] { ripple.add(article.words, span) })
+    var next: Marks = Map()
+    for ripple in ripples_from(state, no_stock, grown) {
+      var marked = Marked {}
+      for id in ripple.from {
+        state.with_article(id, article => for span in grown[id] { marked.add(article.words, span) })
+      }
+
+      seeds = Set.of(ripple.seeds)
+      for id in ripple.to {
+        state.with_article(id, article => {
+          areas = passages.around_seeds(no_stock, article.words, seeds)
+          for span in marked.find_in(article.words, areas, known: marks.get(id) else []) {
+            merge(edit marks.get_or_insert(id, []), span)
+            merge(edit next.get_or_insert(id, []), span)
+          }
+        })
+      }
     }
 
-    for id in state.articles_with_seeds(ripple.phrases.keys()) {
-      known = marks.get(id) else []
-      spans = state.with_article(id, article => ripple.marks_in(article.words, known))
-      if spans == known { continue }
-      marks[id] = spans
-      grown.push(id)
-    }
+    grown = next
   }
 }
 
-// The passages that have marked words, by their `key_of`, each with a span of it that holds those.
-// The ones that have changed in this round have their seeds in `phrases`.
-data Ripple { marked: Map<u64, Span> = Map(), phrases: Set<u64> = Set() }
+// Marks go from some articles to others that have their seeds. Three words may be the same by
+// chance, so if all the articles were in one ripple, the marks would creep through everything.
+data Ripple { from: Set<Text> = Set(), seeds: List<u64> = [], to: Set<Text> = Set() }
 
-fn Ripple.add(edit self, text: [Word], span: Span) {
-  var changed = List<Size>()
-  for start in max(span.start - min_words + 1, 0)..min(span.end, text.size - min_words + 1) {
-    part = Span { start: max(span.start - start, 0), end: min(span.end - start, min_words) }
-    key = passages.key_of(text, start, min_words)
-    known = @marked.get(key)
-    if known?.has_all(part) == some(true) { continue }
-    @marked[key] = part.joined_with(known else part)
-    changed.push(start)
+// Each seed is in one ripple, which is that of the first article that has it around its marks.
+fn ripples_from(state: State, no_stock: Listed, marks: Marks) -> List<Ripple> {
+  ids = marks.keys()
+  var asked = List<(u64, Size)>(), ripples = List.filled(ids.size, Ripple {})
+  for at, id in ids {
+    seeds =
+      state.with_article(id, article => passages.seeds_around(no_stock, article.words, marks[id]))
+    for seed in seeds { asked.push((seed, at)) }
   }
 
-  @phrases.extend(passages.possible_seeds(text, changed))
+  asked.sort_by_int(((seed, _)) => Int(seed >> 1))  // The index is much faster to read in order.
+  for same in asked.chunks_by(((seed, _)) => seed) {
+    (seed, first) = same[0]
+    var is_stored = false
+    state.articles.scan_ids_by(it => it.seed, seed, id => {
+      is_stored = true
+      ripples[first].to.add(id)
+    })
+
+    if not is_stored { continue }
+    ripples[first].seeds.push(seed)
+    for (_, at) in same { ripples[first].from.add(ids[at]) }
+  }
+
+  ripples
 }
 
-fn Ripple.marks_in(self, text: [Word], take known: List<Span>) -> List<Span> {
-  for area in passages.around_seeds(text, @phrases) {
-    for start in area.start..=area.end - min_words {
-      part = @marked.get(passages.key_of(text, start, min_words)) else continue
-      merge(edit known, part.moved_by(start))
+// Each `min_match` words in a row that have marked ones, by their `key_of`, with a span that holds
+// those.
+data Marked { parts: Map<u64, Span> = Map() }
+
+fn Marked.add(edit self, text: [Word], span: Span) {
+  for start in max(span.start - min_match + 1, 0)..min(span.end, text.size - min_match + 1) {
+    part = Span { start: max(span.start - start, 0), end: min(span.end - start, min_match) }
+    edit known = @parts.get_or_insert(key_of(text, start, min_match), part)
+    known = known.joined_with(part)
+  }
+}
+
+// The words of `areas` that these mark, leaving out most of those that are known.
+fn Marked.find_in(self, text: [Word], areas: [Span], known: [Span]) -> List<Span> {
+  var found = List<Span>()
+  for area in areas {
+    for start in area.start..=area.end - min_match {
+      if have_all(known, Span { start, end: start + min_match }) { continue }
+      span = @parts.get(key_of(text, start, min_match))?.moved_by(start) else continue
+      if not have_all(known, span) { merge(edit found, span) }
     }
   }
 
-  known
+  found
 }

@@ -31,6 +31,10 @@ pub const report = "أعلنت وزارة النقل اليوم افتتاح ا�
 // The same report, as another paper spells it.
 pub const respelled = "اَعْلَنَتْ وزاره النقل اليومَ إفتتاح المرحله الاولي من الخـــط الرابع لمترو الانفاق امام الركاب فى شهر مارس المقبل بحسب مسئول"
 
+// Another report, of 26 words, and a paper's copy of it with words 7 and 20 changed.
+pub const wire = "أعلن الدكتور حسن رئيس الهيئة القومية للأنفاق اليوم السبت افتتاح المرحلة الأولى من الخط الرابع لمترو الأنفاق بطول عشرين كيلومترا وقال إن الوزارة لن ترفع الأسعار"
+pub const edited = wire.replace("اليوم", "أمس").replace("وقال", "وأضاف")
+
 pub const by_mena = `[{"publisher":"mena"}]`
 
 pub data Newsroom { admin: TestClient, editor: TestClient }
@@ -65,6 +69,9 @@ pub fn Newsroom.load(self, publisher: Str, text: Str, age: Duration, credits: St
 pub fn granting(words: Int) -> Terms {
   Terms { excerpt_words: words, article_words: words, delay_seconds: 0, display_seconds: 86_400 }
 }
+
+// The same, with 40 words an excerpt and 1,000 an article.
+pub const usual_terms = Terms { ..granting(1_000), excerpt_words: 40 }
 
 pub fn Newsroom.grant(self, publisher: Str, agreed: Terms) {
   expect @admin.put("/publishers/{publisher}/agreement", json.encode(agreed)).status() == 200

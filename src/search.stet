@@ -31,9 +31,11 @@ pub fn runs_by_article(state: State, id: Str, wanted: Span) -> Map<Text, List<Ru
 
   while not round.leads.is_empty() {
     var next = Round {}
-    for other_id in state.articles_with_seeds(round.seeds.keys()) {
+    (seeds, ids) = look_up(state, replace(edit round.seeds, []))
+    for other_id in ids {
       state.with_article(other_id, other => {
-        runs = search.visit(state, round, other_id, other.words)
+        areas = passages.around_seeds(state.stock_phrases, other.words, seeds)
+        runs = search.visit(state, round, other_id, other.words, areas)
         search.follow(edit next, state.stock_phrases, other_id, other.words, runs, ends_of(runs))
       })
     }
@@ -42,6 +44,21 @@ pub fn runs_by_article(state: State, id: Str, wanted: Span) -> Map<Text, List<Ru
   }
 
   Map.of(search.found.keys(), other_id => (other_id, in_order(search.found[other_id])))
+}
+
+// The seeds that any article has, and those articles. The index is much faster to read in order.
+fn look_up(state: State, take seeds: List<u64>) -> (Set<u64>, Set<Text>) {
+  var stored = Set<u64>(), ids = Set<Text>()
+  seeds.sort()
+  seeds.dedup()
+  for seed in seeds {
+    state.articles.scan_ids_by(it => it.seed, seed, id => {
+      stored.add(seed)
+      ids.add(id)
+    })
+  }
+
+  (stored, ids)
 }
 
 fn in_order(matches: Matches) -> List<Run> {
@@ -78,7 +95,7 @@ const block_size = 64
 data Round {
   leads: List<Lead> = [],
   leads_by_block: Map<Int, List<Size>> = Map(),
-  seeds: Set<u64> = Set(),  // of every passage that the leads may be shared through
+  seeds: List<u64> = [],  // of every passage that the leads may be shared through
 }
 
 fn blocks_of(span: Span) -> Span {
@@ -116,17 +133,13 @@ fn Search.follow(
     round.leads.push(Lead { article: id, run })
   }
 
-  for area in passages.surroundings(listed, text, near) {
-    round.seeds.extend(
-      passages.possible_seeds(text, passages.stock_free_starts(listed, text, area))
-    )
-  }
+  round.seeds += passages.seeds_around(listed, text, near)
 }
 
 // The wanted words that an article has in any spot, and isn't yet known to share.
-fn Search.new_matches(self, listed: Listed, round: Round, known: Matches, text: [Word]) -> Matches {
+fn Search.new_matches(self, known: Matches, text: [Word], areas: [Span]) -> Matches {
   var matches: Matches = Map()
-  for area in passages.surroundings(listed, text, passages.around_seeds(text, round.seeds)) {
+  for area in areas {
     for there in area.start..=area.end - min_match {
       for spot in @spots.get(key_of(text, there, min_match)) else continue {
         offset = there - spot.start
@@ -140,9 +153,16 @@ fn Search.new_matches(self, listed: Listed, round: Round, known: Matches, text: 
 }
 
 // Records what an article shares with the round's leads, and returns the runs that have new words.
-fn Search.visit(edit self, state: State, round: Round, id: Str, text: [Word]) -> List<Run> {
+fn Search.visit(
+  edit self,
+  state: State,
+  round: Round,
+  id: Str,
+  text: [Word],
+  areas: [Span],
+) -> List<Run> {
   var known = @found.swap_remove(id) else Map(), added = List<Run>()
-  for offset, spans in @new_matches(state.stock_phrases, round, known, text) {
+  for offset, spans in @new_matches(known, text, areas) {
     edit shared = known.get_or_insert(offset, [])
     for span in spans {
       Span { start, end } = blocks_of(span)

@@ -100,15 +100,6 @@ pub fn State.with_article<R: Owned>(self, id: Str, look: fn(Article) -> R) -> R 
   @articles.read(id, article => look(article)) else panic("the article is stored")
 }
 
-pub fn State.articles_with_seeds(self, seeds: [u64]) -> Set<Text> {
-  var ids = Set<Text>()
-  for seed in seeds {
-    @articles.scan_ids_by(it => it.seed, seed, id => ids.add(id))
-  }
-
-  ids
-}
-
 // An article that was loaded twice would have two allowances.
 pub fn State.has_loaded(self, article: Article) -> Bool {
   @articles.count_by(it => it.address, article.address()) > 0

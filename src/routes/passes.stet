@@ -16,8 +16,9 @@ import ../state { database, State }
 import ../terms { Refusal }
 
 pub fn add_routes(edit router: http.Router<Text>) {
+  // A search can take a second if its words are in thousands of articles.
   router.with(
-    http.Options { max_body: max_body_with_text },
+    http.Options { max_body: max_body_with_text, cpu: 2s },
     group => group.write("POST /passes", issue),
   )
   router.read("GET /passes", list)
