@@ -37,7 +37,7 @@ pub fn words_in(spans: [Span], stretch: Span) -> Int {
   spans.sum(span => max(min(span.end, stretch.end) - max(span.start, stretch.start), 0))
 }
 
-fn fits(limits: [Limit], stretch: Span) -> Bool {
+pub fn fits(limits: [Limit], stretch: Span) -> Bool {
   claim result == are_met(limits, stretch.start, stretch.end)
 
   limits.all(limit => words_in(limit.spans, stretch) <= limit.room)
