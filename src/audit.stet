@@ -1,10 +1,10 @@
-// Checks the charges that passes record, for the rules in state.stet.
+// Checks the charges and the words that passes record, for the rules in state.stet.
 //
 // These don't use reviews.stet's helpers, since a bug in one would then be in its check too.
 import ./copies { Printing }
 import ./demands
 import ./holders
-import ./passes { Charge, Excerpt, Pass }
+import ./passes { Charge, Excerpt, Pass, Wording }
 import ./permissions
 import ./state { State }
 
@@ -67,4 +67,27 @@ fn has_its_charges(state: State, excerpt: Excerpt) -> Bool {
   asked = demands.of(found, found[0], holders.attribute(found))
   owed = demands.charges(asked, found, found[0], found[0].span)
   owed.size == excerpt.charges.size and owed.all(charge => excerpt.charges.has(charge))
+}
+
+// Whether a pass has a wording just if it follows edits, and then shows a version of its words.
+pub fn shows_a_version(state: State, pass: Pass) -> Bool {
+  (id, span) = pass.place() else return true
+  Wording { asked, kept } = pass.wording() else return not pass.follow_edits
+  if not pass.follow_edits or kept.size < pass.min_words or span.size() > 1_000 { return false }
+  if kept[0].at != span.start or kept[kept.size - 1].at != span.end - 1 { return false }
+  for i in 1..kept.size {
+    (dropped, added) = (kept[i].word - kept[i - 1].word - 1, kept[i].at - kept[i - 1].at - 1)
+    if not (0 <= dropped <= 5 and 0 <= added <= 5) { return false }
+  }
+
+  are_asked = state.articles.read(id, article => kept.all(each => {
+    article.words.get(each.at) is some(word) and asked.get(each.word) == some(word.key)
+  }))
+
+  are_asked == some(true)
+}
+
+pub fn wins_nothing_back(earlier: Wording, later: Wording) -> Bool {
+  had = Set.of(earlier.kept.map(each => each.word))
+  later.kept.all(each => had.has(each.word))
 }

@@ -10,7 +10,7 @@ import ./terms { Refusal }
 
 // The excerpt has some of the source's wanted words, which may be shown now, and it's charged all
 // that they owe.
-spec fn is_lawful(
+pub spec fn is_lawful(
   excerpt: Excerpt,
   state: State,
   found: [Printing],
@@ -29,10 +29,11 @@ spec fn size_of(chosen: Excerpt?) -> Int {
   excerpt.span.end - excerpt.span.start
 }
 
-// It's lawful if there's one at all, and no printing could give more words.
+// It's lawful and exact if there's one at all, and no printing could give more words.
 pub spec fn is_best(chosen: Excerpt?, state: State, found: [Printing], now: Moment) -> Bool {
   (if chosen is some(excerpt) {
-    any source in found { is_lawful(excerpt, state, found, source, now) }
+    excerpt.wording is none
+      and any source in found { is_lawful(excerpt, state, found, source, now) }
   }) and every source in found { gives_at_most(state, found, source, size_of(chosen), now) }
 }
 
@@ -111,7 +112,7 @@ pub fn runs_out_at(state: State, charges: [Charge]) -> Moment {
 }
 
 // The most that the source may show of its `source.span`.
-fn excerpt_from(
+pub fn excerpt_from(
   state: State,
   found: [Printing],
   source: Printing,
@@ -119,7 +120,10 @@ fn excerpt_from(
   now: Moment,
 ) -> Excerpt? {
   proved require holders.is_attribution(portions, found) and found.has(source)
-  claim if result is some(excerpt) { is_lawful(excerpt, state, found, source, now) }
+  claim if result is some(excerpt) {
+    excerpt.wording is none and is_lawful(excerpt, state, found, source, now)
+  }
+
   claim gives_at_most(state, found, source, size_of(result), now)
 
   asked = demands.of(found, source, portions)
@@ -139,7 +143,8 @@ fn best_of(state: State, found: [Printing], now: Moment) -> Excerpt? {
   others = found[1..].sorted_by(each => (-each.span.size(), each.published_at))
   for at, other in others {
     invariant if best is some(excerpt) {
-      any source in found { is_lawful(excerpt, state, found, source, now) }
+      excerpt.wording is none
+        and any source in found { is_lawful(excerpt, state, found, source, now) }
     }
 
     invariant gives_at_most(state, found, found[0], size_of(best), now)

@@ -8,8 +8,9 @@ import server/http
 import server/jobs
 import ./articles { Article }
 import ./copies { Printing }
+import ./edits
 import ./excerpts
-import ./passes { Cause, Pass, Status }
+import ./passes { Cause, Pass, Status, Wording }
 import ./spans { Span }
 import ./state { database, State }
 import ./stock { Phrase }
@@ -59,6 +60,17 @@ spec fn is_outcome(
   }
 }
 
+// A pass that follows edits shows nothing, or a lawful version that keeps its `min_words`.
+spec fn is_followed(status: Status?, min_words: Int, state: State, now: Moment) -> Bool {
+  match status {
+    some(:live(excerpt)) => excerpt.wording is some(own)
+      and own.kept.size >= min_words
+      and edits.is_lawful(excerpt, state, now)
+    some(:under_review(_)) => false
+    some(:ended) | none => true
+  }
+}
+
 // Returns false, and stores nothing, if no copy may show `min_words` of the wanted words.
 pub fn issue(
   edit state: State,
@@ -67,16 +79,23 @@ pub fn issue(
   wanted: Span,
   min_words: Size,
   now: Moment,
+  follow_edits: Bool = false,
 ) -> Bool {
   proved require min_words >= 1
   require not sweeps.are_under_way(state)
   claim if result {
-    state.passes.row(id)?.status is some(:live(_))
+    state.passes.row(id) is some(pass)
+      and pass.status is :live(_)
+      and pass.follow_edits == follow_edits
   } else {
     identical(state, old state)
   }
 
-  claim if copies.printings(old state, article, wanted) returns found {
+  claim if follow_edits and result {
+    is_followed(state.passes.row(id)?.status, min_words, old state, now)
+  }
+
+  claim if not follow_edits and copies.printings(old state, article, wanted) returns found {
     is_outcome(
       if result { state.passes.row(id)?.status } else { none },
       min_words,
@@ -86,8 +105,15 @@ pub fn issue(
     )
   }
 
-  excerpt = excerpts.choose(state, article, wanted, now) else return false
-  if excerpt.span.size() < min_words { return false }
+  chosen = if follow_edits {
+    own = state.with_article(article, asked => Wording.of(asked.words, wanted))
+    edits.choose(state, article, own, now)
+  } else {
+    excerpts.choose(state, article, wanted, now)
+  }
+
+  excerpt = chosen else return false
+  if excerpt.kept_words() < min_words { return false }
   state.passes.insert(id, Pass.issue(excerpt, min_words, now))
   true
 }
@@ -132,14 +158,22 @@ fn first_in_line(state: State, from: Moment) -> Text? {
 fn settle(edit state: State, id: Str, now: Moment) {
   claim state.passes.row(id) is not none
   claim if (old state).passes.row(id) is some(pass) and pass.status is :under_review(was) {
-    if copies.printings(old state, was.article, was.span) returns found {
+    if was.wording is not none {
+      is_followed(state.passes.row(id)?.status, pass.min_words, old state, now)
+    } else if copies.printings(old state, was.article, was.span) returns found {
       is_outcome(state.passes.row(id)?.status, pass.min_words, old state, found, now)
     }
   }
 
   var pass = state.passes.get(id) else panic("a pass that's due is stored")
   (article, span) = pass.place() else panic("a pass that's due hasn't ended")
-  pass.settle(excerpts.choose(state, article, span, now), now)
+  chosen = if pass.wording() is some(own) {
+    edits.choose(state, article, own, now)
+  } else {
+    excerpts.choose(state, article, span, now)
+  }
+
+  pass.settle(chosen, now)
   state.passes.put(id, pass)
 }
 

@@ -83,11 +83,13 @@ pub fn Newsroom.ask(
   words: Int,
   from_word: Int = 0,
   min_words: Int = 1,
+  follow_edits: Bool = false,
 ) -> Reply {
-  body = json.object()
+  var body = json.object()
     .put("article", article)
     .put("from_word", from_word)
     .put("words", words)
     .put("min_words", min_words)
+  if follow_edits { body = body.put("follow_edits", true) }
   @editor.post("/passes", body.finish())
 }

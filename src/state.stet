@@ -197,6 +197,7 @@ pub State is saved_state.Stored {
 
     only_narrow = passes.all_changes(before.passes, (_, was, now) => {
       later = now else return false
+      if not audit.shows_a_version(after, later) { return false }
       earlier = was else return true
       after.keeps_to_its_words(earlier, later)
     })
@@ -234,8 +235,13 @@ fn State.permits_all(self, publisher: Str, now: Moment) -> Bool {
 }
 
 fn State.keeps_to_its_words(self, earlier: Pass, later: Pass) -> Bool {
+  if later.follow_edits != earlier.follow_edits { return false }
   (article, span) = later.place() else return true
   (earlier_article, earlier_span) = earlier.place() else return false
+  if later.wording() is some(own) and earlier.wording() is some(had) {
+    return own.asked == had.asked and audit.wins_nothing_back(had, own)
+  }
+
   if (article, span) == (earlier_article, earlier_span) { return true }
   not words.find_all(@words_at(earlier_article, earlier_span), @words_at(article, span)).is_empty()
 }

@@ -86,7 +86,7 @@ spec fn is_within(state: State, demand: Demand, start: Int, end: Int, now: Momen
 }
 
 // The limits are met by just the stretches that are within all of these demands' agreements.
-spec fn stand_for(all: [Limit], state: State, asked: [Demand], now: Moment) -> Bool {
+pub spec fn stand_for(all: [Limit], state: State, asked: [Demand], now: Moment) -> Bool {
   (every demand in asked { words_left(state, demand.account) >= 0 })
     and every start: Int, end: Int {
       are_within = every demand in asked { is_within(state, demand, start, end, now) }
@@ -94,7 +94,7 @@ spec fn stand_for(all: [Limit], state: State, asked: [Demand], now: Moment) -> B
     }
 }
 
-fn limits_of(state: State, asked: [Demand], now: Moment) -> List<Limit> {
+pub fn limits_of(state: State, asked: [Demand], now: Moment) -> List<Limit> {
   claim stand_for(result, state, asked, now)
 
   var all = List<Limit>()

@@ -8,7 +8,8 @@ import ./passes { Excerpt, Pass }
 import ./permissions
 import ./state { State }
 
-// How many charges and events one change takes on. Most passes have two to four.
+// How many charges and events one change takes on. Most passes have two to four. In one that
+// follows edits, five of the words that were asked for take as much room as one of those.
 pub const batch_size = 1_000
 
 // A publisher's agreement has changed, and its passes that are older than `done_from` have yet to
@@ -27,7 +28,8 @@ pub SweepIndexes is store.Indexes<Text, Sweep> {
 pub fn are_under_way(state: State) -> Bool { state.sweeps.size() > 0 }
 
 fn size_of(pass: Pass) -> Int {
-  pass.history.size + if pass.status is :live(excerpt) { excerpt.charges.size } else { 0 }
+  charges = if pass.status is :live(excerpt) { excerpt.charges.size } else { 0 }
+  pass.history.size + charges + (pass.wording()?.asked.size else 0) / 5
 }
 
 // Passes often run out together, and none of them may go on using words that another could have.

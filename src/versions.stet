@@ -1,15 +1,13 @@
 // Finds the best version that one article has of a pass's own words, within some limits.
 import ./limits { Limit }
+import ./passes { Kept }
 import ./spans { Span }
 
 // Between two kept words, at most this many are dropped, and at most this many added.
 pub const max_gap = 5
 
-// `word` counts among those that were asked for, and `at` is its position in an article.
-pub data Kept { word: Size, at: Size }
-
-// A place where a version could keep a word. `has_moved` is false where the pass has it now, and
-// `printing_size` is that of the printing that it's in.
+// A place where a version could keep a word, as in `Kept`. `has_moved` is false where the pass has
+// it now, and `printing_size` is that of the printing that it's in.
 pub data Stop { word: Size, at: Size, has_moved: Bool, printing_size: Size }
 
 // An article that prints some of the words. `turn` is its place in the order of publication, and
@@ -30,10 +28,6 @@ pub data Rank {
 pub Rank is Ordered
 
 pub data Version { rank: Rank, kept: List<Kept> }
-
-pub fn Version.span(self) -> Span {
-  Span { start: @kept[0].at, end: @kept[@kept.size - 1].at + 1 }
-}
 
 fn Source.rank(self, first: Stop, kept: Int, edits: Int) -> Rank {
   Rank {

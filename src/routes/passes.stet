@@ -8,7 +8,7 @@ import ./articles { Body, locate, max_body_with_text }
 import ./paging { Paging }
 import ../access
 import ../excerpts
-import ../passes { Event, Excerpt, Pass }
+import ../passes { Event, Excerpt, Pass, max_words }
 import ../permissions
 import ../reviews
 import ../spans { Span }
@@ -33,6 +33,7 @@ data Party { id: Text, name: Text }
 data ExcerptView {
   text: Text,
   words: Int,
+  reworded: Bool,
   until: Moment,
   source: Party,
   rights_holders: List<Party>,
@@ -43,7 +44,14 @@ data ExcerptView {
 
 type Standing = live | under_review | ended
 
-data PassView { id: Text, status: Standing, excerpt: ExcerptView?, history: List<Event> }
+data PassView {
+  id: Text,
+  status: Standing,
+  follow_edits: Bool,
+  excerpt: ExcerptView?,
+  history: List<Event>,
+}
+
 PassView is Json { writes_null = true }
 
 fn party(state: State, id: Str) -> Party {
@@ -65,6 +73,7 @@ fn excerpt_view(state: State, excerpt: Excerpt) -> ExcerptView {
   state.with_article(excerpt.article, article => ExcerptView {
     text: article.quote(excerpt.span),
     words: excerpt.span.size(),
+    reworded: excerpt.is_reworded(article.words),
     until: excerpts.runs_out_at(state, excerpt.charges),  // The stored one may await a sweep.
     source: party(state, article.publisher),
     rights_holders: excerpt.publishers()
@@ -92,7 +101,7 @@ fn view(state: State, id: Str, pass: Pass, now: Moment) -> PassView {
     :under_review
   }
 
-  PassView { id, status, excerpt, history: pass.history }
+  PassView { id, status, follow_edits: pass.follow_edits, excerpt, history: pass.history }
 }
 
 fn show(caller: SignedIn<Text>, request: Request, id: Str) -> PassView {
@@ -129,7 +138,6 @@ fn list_relying_on(caller: SignedIn<Text>, request: Request, id: Str, paging: Pa
   })
 }
 
-const max_words = 1_000
 type Length = Int where 1 <= it <= max_words
 
 // The words are either a `quote`, or as many as `words` from `from_word` on.
@@ -139,6 +147,7 @@ data NewPass is Json {
   from_word: Size?,
   words: Length?,
   min_words: Length = 1,
+  follow_edits: Bool = false,
 }
 
 fn NewPass.wanted(self, state: State) -> Span {
@@ -191,7 +200,7 @@ fn save(caller: SignedIn<Text>, request: Request, new: NewPass) -> Response {
     }
 
     id = tx.new_id()
-    if reviews.issue(edit state, id, new.article, wanted, new.min_words, tx.now) {
+    if reviews.issue(edit state, id, new.article, wanted, new.min_words, tx.now, new.follow_edits) {
       return Created(Issued { id }).respond()
     }
 

@@ -1,0 +1,99 @@
+import server/scenarios { Reply, kill, start }
+import ./scenes {
+  Newsroom, add_publisher, by_mena, edited, newsroom, usual_terms, wire, with_server,
+}
+import ./terms { Terms }
+
+with scenarios
+
+fn Newsroom.latest(self, issued: Reply) -> Reply { @editor.get("/passes/{issued.text_at("id")}") }
+
+fn Newsroom.withdraw(self, publisher: Str) {
+  expect @admin.delete("/publishers/{publisher}/agreement").status() == 200
+}
+
+// The source, the text and `reworded`.
+fn Newsroom.shown(self, issued: Reply) -> (Text, Text, Bool) {
+  pass = @latest(issued)
+  reworded = pass.json_at("excerpt.reworded")
+  expect reworded == "true" or reworded == "false"
+  (pass.text_at("excerpt.source.id"), pass.text_at("excerpt.text"), reworded == "true")
+}
+
+fn part(text: Str, start: Int, end: Int) -> Text { text.words().list()[start..end].join(" ") }
+
+fn granted(publishers: [Str]) -> Newsroom {
+  desk = newsroom()
+  add_publisher(desk.admin, "wadi", "paper")
+  for publisher in publishers { desk.grant(publisher, usual_terms) }
+  desk
+}
+
+test "only a pass that follows edits takes the agency's wording, and it says so" {
+  with_server(() => {
+    desk = granted(["mena", "nile"])
+    _ = desk.load("mena", wire, 10m)
+    article = desk.load("nile", edited, 1m)
+    (exact, follower) = (desk.ask(article, 26), desk.ask(article, 26, follow_edits: true))
+    expect desk.shown(exact) == desk.shown(follower) == ("nile", edited, false)
+
+    desk.withdraw("nile")
+    for step in 0..3 {
+      if step == 1 {
+        kill()
+        start([])
+      }
+
+      if step == 2 {
+        expect desk.editor.delete("/articles/{article}").status() == 204
+      }
+
+      expect desk.shown(exact) == ("mena", part(wire, 8, 20), false)
+      expect desk.shown(follower) == ("mena", wire, true)
+    }
+
+    desk.grant("mena", Terms { ..usual_terms, excerpt_words: 13 })
+    expect desk.shown(follower) == ("mena", part(wire, 8, 20), false)
+
+    desk.withdraw("mena")
+    ended = [exact, follower].map(pass => desk.latest(pass))
+    expect ended.map(pass => pass.text_at("status")) == ["ended", "ended"]
+    expect ended.map(pass => pass.json_at("follow_edits")) == ["false", "true"]
+  })
+}
+
+test "min_words counts the kept words, and the allowance counts all that are shown" {
+  with_server(() => {
+    desk = newsroom()
+    desk.grant("mena", Terms { ..usual_terms, article_words: 30 })
+    (report, article) = (desk.load("mena", wire, 10m), desk.load("nile", edited, 1m))
+    expect desk.ask(article, 26, min_words: 25, follow_edits: true).status() == 409
+    pass = desk.ask(article, 26, min_words: 24, follow_edits: true)
+    expect desk.shown(pass) == ("mena", wire, true)
+    expect desk.ask(report, 10).int_at("excerpt.words") == 4
+
+    // Its 25 words would have only 23 of its own.
+    desk.grant("mena", Terms { ..usual_terms, excerpt_words: 25 })
+    expect desk.latest(pass).text_at("status") == "ended"
+  })
+}
+
+test "an added word needs its holder's permission, and a dropped one is never won back" {
+  with_server(() => {
+    desk = granted(["mena", "nile", "delta"])
+    article = desk.load("nile", wire, 10m, by_mena)
+    _ = desk.load("delta", edited, 1m, `[{"publisher":"wadi","quote":"أمس"}]`)
+    pass = desk.ask(article, 26, follow_edits: true)
+    expect desk.shown(pass) == ("nile", wire, false)
+
+    desk.withdraw("nile")
+    moved = desk.latest(pass)
+    expect desk.shown(pass) == ("delta", part(edited, 8, 26), true)
+    expect moved.json_at("excerpt.rights_holders") == `[{"id":"mena","name":"mena"}]`
+
+    desk.grant("nile", usual_terms)
+    expect desk.latest(pass).body == moved.body
+    desk.withdraw("delta")
+    expect desk.shown(pass) == ("nile", part(wire, 8, 26), false)
+  })
+}
