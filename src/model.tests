@@ -7,6 +7,7 @@ import random
 import server/saved_state
 import ./articles { Article, Credit }
 import ./excerpts
+import ./passes { Kept }
 import ./permissions
 import ./plain
 import ./reviews
@@ -40,7 +41,8 @@ data Model {
   phrases: Map<Text, List<Int>> = Map(),
   holders: Map<Int, List<Holder>> = Map(),  // by label
   deals: Map<Who, Deal> = Map(),
-  min_words: Map<Text, Int> = Map(),  // by pass
+  min_words: Map<Text, Int> = Map(),    // by pass
+  asked: Map<Text, List<Int>> = Map(),  // by each pass that follows edits
   released: Set<Text> = Set(),
   minute: Int = 10,
 }
@@ -170,6 +172,73 @@ fn Model.is_part_of(self, shown: Shown, wanted: [Int]) -> Bool {
   @labels(shown.story, shown.span) is some(labels) and not places_of(labels, wanted).is_empty()
 }
 
+// A pass's own words: the place of each among those that were asked for, and its label.
+type Own = List<(Int, Int)>
+
+fn Model.own_words(self, story: Str, kept: [Kept]) -> Own? {
+  found = try @stories.first_where(each => each.id == story)
+  kept.map(each => (each.word, found.labels[each.at]))
+}
+
+// The least is the best: the most kept, then the story that it's on, then the fewest edits.
+type Score = (Int, Bool, Int)
+
+fn score(first: Kept, last: Kept, kept: Int, is_elsewhere: Bool) -> Score {
+  (-kept, is_elsewhere, (last.word - first.word + 1 - kept) + (last.at - first.at + 1 - kept))
+}
+
+fn may_follow(one: Kept, next: Kept) -> Bool {
+  0 <= next.word - one.word - 1 <= 5 and 0 <= next.at - one.at - 1 <= 5
+}
+
+// Whether any story could show a version of these words that scores better, beside the others.
+fn Model.has_better(self, own: Own, on: Str, to_beat: Score, others: [Shown]) -> Bool {
+  for story in @stories {
+    places = own.flat_map(((word, label)) => {
+      places_of([label], story.labels).map(span => Kept { word, at: span.start })
+    })
+
+    for first in places {
+      var most = Map.of_pairs([(first, 1)])
+      for last in places {
+        before =
+          most.filter_map((one, kept) => if may_follow(one, last) { some(kept) } else { none })
+        if before.max() is some(kept) { most[last] = kept + 1 }
+      }
+
+      for last, kept in most {
+        shown = Shown {
+          pass: "",
+          story: story.id,
+          span: Span { start: first.at, end: last.at + 1 },
+        }
+
+        if score(first, last, kept, story.id != on) < to_beat and @is_lawful([shown] + others) {
+          return true
+        }
+      }
+    }
+  }
+
+  false
+}
+
+// A pass that had these own words, in the story `on`, has got their best version, or nothing.
+fn World.check_version(self, pass: Str, own: Own, on: Str, later: [Shown]) {
+  (min_words, others) = (@model.min_words[pass], later.filter(shown => shown.pass != pass))
+  shown = later.first_where(each => each.pass == pass) else {
+    expect not @model.has_better(own, on, (1 - min_words, false, 0), others)
+    return
+  }
+
+  kept = @kept(pass)
+  (first, last) = (kept[0], kept[kept.size - 1])
+  expect kept.size >= min_words and shown.span == Span { start: first.at, end: last.at + 1 }
+  for i in 1..kept.size { expect may_follow(kept[i - 1], kept[i]) }
+  expect @model.own_words(shown.story, kept) is some(now) and now.all(each => own.has(each))
+  expect not @model.has_better(own, on, score(first, last, kept.size, shown.story != on), others)
+}
+
 // Each publisher spells a word in its own way.
 fn spelled(numbers: [Int], by: Who) -> Text {
   stem = ["أمة", "امه", "أُمَّة", "إمـة", "امة"][Int(by)]
@@ -194,6 +263,8 @@ fn World.shown(self) -> List<Shown> {
     numbers = story.numbers[excerpt.span.start..excerpt.span.end]
     expect @state.with_article(story.id, article => article.quote(excerpt.span))
       == spelled(numbers, story.by)
+    expect @state.with_article(story.id, article => excerpt.is_reworded(article.words))
+      == (@model.asked.get(row.key()) is some(asked) and numbers != @kept_part(row.key(), asked))
     shown = Shown { pass: row.key(), story: story.id, span: excerpt.span }
     until = time(@model.end_of(shown))
     expect excerpts.runs_out_at(@state, excerpt.charges) == until
@@ -202,6 +273,17 @@ fn World.shown(self) -> List<Shown> {
   }
 
   found
+}
+
+// The words that a pass keeps, if it follows edits and hasn't ended.
+fn World.kept(self, id: Str) -> List<Kept> {
+  pass = @state.passes.get(id) else return []
+  pass.wording()?.kept else []
+}
+
+fn World.kept_part(self, pass: Str, asked: [Int]) -> List<Int> {
+  kept = @kept(pass)
+  asked[kept[0].word..kept[kept.size - 1].word + 1]
 }
 
 // What each pass that hasn't ended is showing, or last showed.
@@ -227,7 +309,11 @@ fn World.change(edit self, make: fn(edit World)) {
   }
 
   for was in was_open {
-    if not is_open.has(was) and not @model.released.has(was.pass) {
+    had = before.kept(was.pass)
+    if (is_open.has(was) and @kept(was.pass) == had) or @model.released.has(was.pass) { continue }
+    if @model.asked.has(was.pass) and @model.own_words(was.story, had) is some(own) {
+      @check_version(was.pass, own, was.story, later)
+    } else {
       @model.check_replacement(was, later)
     }
   }
@@ -407,6 +493,17 @@ fn World.ask(edit self, story: Story, wanted: Span, min_words: Size) {
   expect not @model.could_show(labels, issued.span.size() + 1, others)
 }
 
+fn World.ask_following_edits(edit self, story: Story, wanted: Span, min_words: Size) {
+  (id, now) = (@new_id(), time(@model.minute))
+  @model.min_words[id] = min_words
+  @model.asked[id] = story.numbers[wanted.start..wanted.end]
+  is_issued = reviews.issue(edit @state, id, story.id, wanted, min_words, now, follow_edits: true)
+  later = @shown()
+  expect is_issued == later.any(shown => shown.pass == id)
+  own: Own = List.filled_by(wanted.size(), word => (word, story.labels[wanted.start + word]))
+  @check_version(id, own, story.id, later)
+}
+
 // At least one word of the first `size`, and at most `longest`.
 fn random_span(edit rng: random.Rng, size: Int, longest: Int) -> Span {
   start = rng.below(size)
@@ -421,16 +518,19 @@ fn random_paragraphs(edit rng: random.Rng) -> List<Int> {
   paragraphs[from..from + 1 + rng.below(2)].flat_map(n => List.filled_by(10, i => n * 10 + i))
 }
 
-// The report, cut anywhere, and perhaps with a word changed, added or dropped.
+// The report, cut anywhere, and perhaps with words changed, added or dropped.
 fn random_cut(edit rng: random.Rng) -> List<Int> {
   start = rng.below(28)
   var numbers = List.filled_by(min(8 + rng.below(33), 40 - start), i => start + i)
-  at = rng.below(numbers.size)
-  match rng.below(6) {
-    0 => numbers[at] = 50 + rng.below(2)
-    1 => numbers.insert(at, 50)
-    2 => _ = numbers.remove(at)
-    else => {}
+  for _ in 0..[1, 1, 3, 5][rng.below(4)] {
+    at = rng.below(numbers.size)
+    size = [1, 1, 1, 2, 5, 6][rng.below(6)]
+    match rng.below(6) {
+      0 => numbers[at] = 50 + rng.below(2)
+      1 => for _ in 0..size { numbers.insert(at, 50) }
+      2 => if numbers.size - size >= 7 { numbers.remove_range(at, min(at + size, numbers.size)) }
+      else => {}
+    }
   }
 
   numbers
@@ -501,7 +601,12 @@ fn World.take_random_step(edit self, edit rng: random.Rng) {
       wanted = random_span(edit rng, source.numbers.size, 12)
       min_words = if rng.below(3) == 0 { 1 + rng.below(wanted.size()) } else { 1 }
       @wait_as_a_request_does(edit rng)
-      @change(world => world.ask(source, wanted, min_words))
+      follows_edits = rng.below(2) == 0
+      @change(world => if follows_edits {
+        world.ask_following_edits(source, wanted, min_words)
+      } else {
+        world.ask(source, wanted, min_words)
+      })
     }
     13..=15 => {
       deal = random_deal(edit rng, @model.minute)
@@ -520,17 +625,23 @@ fn World.take_random_step(edit self, edit rng: random.Rng) {
   if rng.below(3) > 0 { @run_reviews() }
 }
 
-test "what's on display is always lawful, and as much as could be" (seed: u32) {
-  var world = World { job: random.new(seed) }, rng = random.new(seed)
+fn new_world(seed: u32, deal: Deal) -> World {
+  var world = World { job: random.new(seed) }
   for who in Who.all {
     world.state.publishers.insert(who.name, Publisher {
       name: who.name,
       kind: if who.is_agency() { :agency } else { :paper },
     })
 
-    world.grant(who, Deal { excerpt: 10, article: 20, delay: 0, period: 15, end: none })
+    world.grant(who, deal)
   }
 
+  world
+}
+
+test "what's on display is always lawful, and as much as could be" (seed: u32) {
+  deal = Deal { excerpt: 10, article: 20, delay: 0, period: 15, end: none }
+  var world = new_world(seed, deal), rng = random.new(seed)
   has_stock = rng.below(2) == 0
   for _ in 0..40 {
     if has_stock and rng.below(5) == 0 { world.change_the_list(edit rng) }
@@ -539,4 +650,38 @@ test "what's on display is always lawful, and as much as could be" (seed: u32) {
   }
 
   world.run_reviews()
+}
+
+// Long passes on much edited copies, whose carriers then withdraw or narrow their terms one by one.
+test "so it is where most passes have to be reworded" (seed: u32) {
+  deal = Deal { excerpt: 25, article: 60, delay: 0, period: 15, end: none }
+  var world = new_world(seed, deal), rng = random.new(seed)
+  for by in Who.all[rng.below(3)..] {
+    var numbers = List.filled_by(40, i => i), credits = List<(Who, Span)>()
+    for _ in 0..rng.below(6) {
+      at = rng.below(numbers.size - 3)
+      numbers.remove_range(at, at + rng.below(3))
+      for _ in 0..rng.below(3) { numbers.insert(at, [50, 51, at][rng.below(3)]) }
+    }
+
+    if by == :nile { credits.push((:mena, Span { start: 0, end: numbers.size })) }
+    if rng.below(2) == 0 { credits.push((:afp, random_span(edit rng, numbers.size, 2))) }
+    story = Story { id: world.new_id(), by, minute: 10 - rng.below(5), numbers, credits }
+    world.change(each => each.load(story))
+  }
+
+  for _ in 0..8 {
+    story = copy world.model.stories[rng.below(world.model.stories.size)]
+    wanted = random_span(edit rng, story.numbers.size, 40)
+    world.change(each => each.ask_following_edits(story, wanted, 1))
+    who = Who.all[1 + rng.below(4)]
+    narrower: Deal? = if rng.below(2) == 0 {
+      Deal { ..deal, excerpt: 1 + rng.below(25) }
+    } else {
+      none
+    }
+
+    world.change(each => each.grant(who, narrower))
+    world.run_reviews()
+  }
 }
