@@ -296,6 +296,29 @@ test "a copy of a copy takes in words that are stock in it alone" {
   expect shared_with_last(texts, [phrase]) == [Span { start: 0, end }]
 }
 
+test "the last word of the farthest piece is found, wherever the passage has its seed" {
+  (between, lead, is_reversed) = (each(40, 41), each(0..5), each(false, true))
+  last = 10 + between + 8
+  report = counting(0, last + 1)
+  rewritten =
+    report.map(n => if (10 <= n <= 42 and n % 4 == 2) or n == 9 + between { 200 } else { n })
+
+  // The first text only has the piece through the report.
+  var texts: List<List<Int>> = [
+    counting(last, last + 10),
+    counting(0, last + 10),
+    counting(300, 300 + lead) + rewritten,
+  ]
+  if is_reversed { texts = texts.map(text => text.reversed()) }
+  phrases: List<List<Int>> = each([], [counting(500, 505)])
+  state = with_texts(texts, phrases)
+  for id in [0, 1] {
+    at = texts[id].find(last) else panic("they have the word")
+    found = printings(state, "{id}", Span { start: at, end: at + 1 })
+    expect found.any(each => each.article == "2") == (between == 40)
+  }
+}
+
 fn random_texts(edit rng: random.Rng, repeats: Bool) -> List<List<Int>> {
   is_rewritten = rng.below(2) == 0
   List.filled_by(4, _ => if repeats {

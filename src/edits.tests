@@ -1,3 +1,4 @@
+import tasks
 import server/scenarios { Reply, kill, start }
 import ./scenes {
   Newsroom, add_publisher, by_mena, edited, newsroom, usual_terms, wire, with_server,
@@ -95,5 +96,76 @@ test "an added word needs its holder's permission, and a dropped one is never wo
     expect desk.latest(pass).body == moved.body
     desk.withdraw("delta")
     expect desk.shown(pass) == ("nile", part(wire, 8, 26), false)
+  })
+}
+
+fn numbered(start: Int, end: Int) -> Text {
+  List.filled_by(end - start, i => "خبر{start + i}").join(" ")
+}
+
+test "added words count toward a pass's 1,000" {
+  with_server(() => {
+    desk = newsroom()
+    desk.grant("mena", scenes.granting(5_000))
+    _ = desk.load("mena", numbered(0, 1_005), 10m)
+    article = desk.load("nile", "{numbered(0, 500)} {numbered(505, 1_005)}", 1m)
+    expect desk.ask(article, 1_000, min_words: 996, follow_edits: true).status() == 409
+    pass = desk.ask(article, 1_000, min_words: 995, follow_edits: true)
+    expect desk.shown(pass) == ("mena", numbered(0, 1_000), true)
+  })
+}
+
+test "on a tie it stays with its article, even for a version with more edits" {
+  with_server(() => {
+    desk = granted(["mena", "nile", "delta"])
+    _ = desk.load("mena", "{numbered(0, 10)} جديد {numbered(10, 21)}", 10m)
+    _ = desk.load("delta", numbered(0, 20), 5m)
+    pass = desk.ask(desk.load("nile", numbered(0, 21), 1m), 21, follow_edits: true)
+    desk.withdraw("nile")
+    expect desk.shown(pass).0 == "mena"
+
+    desk.grant("mena", Terms { ..usual_terms, excerpt_words: 21 })
+    expect desk.shown(pass) == ("mena", "{numbered(0, 10)} جديد {numbered(10, 20)}", true)
+  })
+}
+
+test "of other articles, it takes the one with the fewest edits, and then the earliest" {
+  with_server(() => {
+    desk = granted(["mena", "delta", "wadi"])
+    _ = desk.load("mena", "{numbered(0, 10)} جديد آخر {numbered(10, 24)}", 10m)
+    _ = desk.load("delta", "{numbered(0, 20)} قال {numbered(20, 24)}", 3m)
+    _ = desk.load("wadi", "{numbered(0, 12)} أمس {numbered(12, 24)}", 5m)
+    article = desk.load("nile", numbered(0, 24), 1m)
+    expect desk.shown(desk.ask(article, 24, follow_edits: true)).0 == "wadi"
+  })
+}
+
+test "where exact excerpts tie, it gets the one that any pass would" {
+  with_server(() => {
+    desk = granted(["delta", "wadi"])
+    desk.grant("mena", Terms { ..usual_terms, excerpt_words: 5 })
+    _ = desk.load("delta", numbered(0, 12), 10m, by_mena)
+    _ = desk.load("wadi", "{numbered(0, 6)} أمس {numbered(7, 24)}", 5m, by_mena)
+    article = desk.load("nile", numbered(0, 24), 1m, by_mena)
+    expect desk.shown(desk.ask(article, 24, follow_edits: each(false, true)))
+      == ("wadi", numbered(7, 12), false)
+  })
+}
+
+test "passes that are reworded while others are asked for can't overdraw an allowance" {
+  with_server(() => {
+    desk = granted(["nile"])
+    desk.grant("mena", Terms { ..usual_terms, article_words: 50 })
+    _ = desk.load("mena", wire, 10m)
+    article = desk.load("nile", edited, 1m)
+    first = desk.ask(article, 26, follow_edits: true)
+    _ = simulate(only: [], () => tasks.map_index(3, i => {
+      if i == 0 { desk.withdraw("nile") } else { _ = desk.ask(article, 26, follow_edits: true) }
+    }))
+
+    expect desk.shown(first) == ("mena", wire, true)
+    live = desk.editor.get("/publishers/mena/passes")
+    sizes = List.filled_by(live.int_at("passes.size"), i => live.int_at("passes.{i}.excerpt.words"))
+    expect sizes.sum() == 50
   })
 }

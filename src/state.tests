@@ -2,7 +2,7 @@
 // would notice if a rule were weakened or removed. The one exception is the sum of the words in
 // use, which only a bug in `PassIndexes` could break.
 
-import ./passes { Excerpt }
+import ./passes { Excerpt, Kept, Wording }
 import ./reviews
 
 const usual = Terms { excerpt_words: 3, article_words: 5, delay_seconds: 0, display_seconds: 60 }
@@ -147,6 +147,54 @@ test "a pass shows only words that it was issued for" {
 
   expect broken_rule("", state => state.passes.put("p", live(2))) == ""
   expect broken_rule("", state => state.passes.put("p", elsewhere))
+    == "a pass shows only words that it was issued for"
+}
+
+// A pass that follows edits, and is under review. It was asked for the words of `asked`.
+fn follower(asked: Str, kept: [(Size, Size)], span: Span, min_words: Size = 1) -> Pass {
+  wording = Wording {
+    asked: words.split(asked).map(word => word.key),
+    kept: kept.map(((word, at)) => Kept { word, at }),
+  }
+
+  var pass = Pass.issue(Excerpt { ..excerpt_of(1), span, wording }, min_words, Moment.epoch())
+  pass.take_down(:time_ran_out, Moment.epoch())
+  pass
+}
+
+fn between(start: Size, end: Size) -> Span { Span { start, end } }
+
+test "a pass that follows edits shows a version of the words that were asked for" {
+  expect broken_rule("mona", state => {
+    state.passes.put("q", follower("ا 1 2 3 4 5 خ", [(0, 0), (6, 6)], between(0, 7), 2))
+  }) == ""
+
+  pass = each(
+    follower("ب ت", [(0, 1), (1, 2)], between(0, 3)),
+    follower("ب ت", [(0, 1), (1, 2)], between(1, 4)),
+    follower("ب ج", [(0, 1), (1, 2)], between(1, 3)),
+    follower("ت ب", [(1, 1), (0, 2)], between(1, 3)),
+    follower("ا د", [(0, 0), (1, 7)], between(0, 8)),
+    follower("ا 1 2 3 4 5 6 ب", [(0, 0), (7, 1)], between(0, 2)),
+    follower("ا ت", [(0, 0), (1, 2)], between(0, 3), min_words: 3),
+  )
+  expect broken_rule("mona", state => state.passes.put("q", pass))
+    == "a pass shows only words that it was issued for"
+}
+
+test "a pass can't win a word back, or change what it was asked for or whether it follows edits" {
+  var before = sample()
+  before.passes.insert("q", follower("ا ب ت", [(0, 0), (2, 2)], between(0, 3)))
+  shorter = follower("ا ب ت", [(2, 2)], between(2, 3))
+  expect broken_rule_after(before, "", state => state.passes.put("q", shorter)) == ""
+
+  (id, pass) = each(
+    ("q", follower("ا ب ت", [(0, 0), (1, 1), (2, 2)], between(0, 3))),
+    ("q", follower("ث ب ح", [(0, 3), (2, 5)], between(3, 6))),
+    ("q", live(1)),
+    ("p", shorter),
+  )
+  expect broken_rule_after(before, "", state => state.passes.put(id, pass))
     == "a pass shows only words that it was issued for"
 }
 
