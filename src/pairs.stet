@@ -6,7 +6,7 @@ import ./words { Word }
 
 // A piece begins with this many words that match, after at most `max_skip` in each place.
 pub const min_match = 3
-const max_skip = 5
+pub const max_skip = 5
 
 // Positions and spans are those of `one`, and the same words are `offset` later in `other`.
 pub data Pair { listed: read Listed, one: [Word], other: [Word] }

@@ -4,7 +4,7 @@
 // the articles that have a seed from around those places, and notes where they match a few words.
 // Only a match that isn't yet known to be shared is put to `pairs`. So a phrase that's in thousands
 // of articles doesn't have each of them compared with all the others.
-import ./pairs { Pair, min_match }
+import ./pairs { Pair, max_skip, min_match }
 import ./passages { key_of }
 import ./spans { Span, have_all, merge }
 import ./state { State }
@@ -95,11 +95,21 @@ const block_size = 64
 data Round {
   leads: List<Lead> = [],
   leads_by_block: Map<Int, List<Size>> = Map(),
+  leads_by_edge: Map<u64, List<Size>> = Map(),  // by the `key_of` the words at their `edges_of`
   seeds: List<u64> = [],  // of every passage that the leads may be shared through
 }
 
 fn blocks_of(span: Span) -> Span {
   Span { start: span.start / block_size, end: span.end.ceil_div(block_size) }
+}
+
+// Where each `min_match` words start that cross an end of the run, or are within a skip beyond one.
+fn edges_of(text: [Word], run: Run) -> List<Size> {
+  Span { start, end } = run.span.moved_by(run.offset)
+  var starts = List<Size>()
+  for at in max(start - max_skip - min_match, 0)..start { starts.push(at) }
+  for at in max(end - min_match + 1, start)..=end + max_skip { starts.push(at) }
+  starts.filter(at => at + min_match <= text.size)
 }
 
 fn Search.add_spot(edit self, text: [Word], run: Run, start: Int) {
@@ -130,6 +140,10 @@ fn Search.follow(
       round.leads_by_block.get_or_insert(block, []).push(round.leads.size)
     }
 
+    for there in edges_of(text, run) {
+      round.leads_by_edge.get_or_insert(key_of(text, there, min_match), []).push(round.leads.size)
+    }
+
     round.leads.push(Lead { article: id, run })
   }
 
@@ -152,6 +166,32 @@ fn Search.new_matches(self, known: Matches, text: [Word], areas: [Span]) -> Matc
   matches
 }
 
+// The leads that may share a match. One that's too short to be a passage has to go on, or have
+// another within a skip. If the wanted words give it neither, only a lead's edges can.
+fn Search.leads_for(self, round: Round, text: [Word], found: Run) -> List<[Size]> {
+  var lists = List<[Size]>(), needs_all = found.span.size() >= passages.min_words
+  Span { start, end } = found.span.moved_by(found.offset)
+  for there in max(start - max_skip - min_match, 0)..=min(end + max_skip, text.size - min_match) {
+    if needs_all { break }
+    key = key_of(text, there, min_match)
+    if round.leads_by_edge.get(key) is some(leads) { lists.push(leads) }
+    needs_all = (@spots.get(key) else continue).any(spot => {
+      drift = (there - spot.start - found.offset).abs()
+      is_itself = drift == 0 and found.span.has_all(spot.span)
+      spot.span.size() == min_match and drift <= max_skip and not is_itself
+    })
+  }
+
+  if not needs_all { return lists }
+  lists.clear()
+  blocks = blocks_of(found.span)
+  for block in blocks.start..blocks.end {
+    lists.push(round.leads_by_block.get(block) else continue)
+  }
+
+  lists
+}
+
 // Records what an article shares with the round's leads, and returns the runs that have new words.
 fn Search.visit(
   edit self,
@@ -165,9 +205,8 @@ fn Search.visit(
   for offset, spans in @new_matches(known, text, areas) {
     edit shared = known.get_or_insert(offset, [])
     for span in spans {
-      Span { start, end } = blocks_of(span)
-      for block in start..end {
-        for at in round.leads_by_block.get(block) else continue {
+      for leads in @leads_for(round, text, Run { span, offset }) {
+        for at in leads {
           if have_all(shared, span) { break }
           lead = round.leads[at]
           near = lead.run.span.overlap(span) else continue

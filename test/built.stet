@@ -80,6 +80,11 @@ pub fn load(api: web.Client, publisher: Str, text: Str) -> Text {
   api.post_json<Row>("/articles", article_json(publisher, text)).id
 }
 
+// Lists a stock phrase, and returns its id.
+pub fn list(api: web.Client, text: Str) -> Text {
+  api.post_json<Row>("/stock-phrases", json.object().put("text", text).finish()).id
+}
+
 pub fn ask(article: Str, words: Int) -> Text {
   json.object().put("article", article).put("words", words).finish()
 }
@@ -104,4 +109,19 @@ pub fn newest_once(api: web.Client, status: Str) -> Pass {
   }
 
   panic("the newest pass never became {status}")
+}
+
+// The second kind of job may take twice as long as the first, and no longer.
+pub fn compare<E>(count: Int, plain: fn(Int) fails E, other: fn(Int) fails E) {
+  var plain_time = 0s, other_time = 0s
+  for i in 0..count {
+    began = Clock.monotonic()
+    plain(i)
+    between = Clock.monotonic()
+    other(i)
+    plain_time += between - began
+    other_time += Clock.monotonic() - between
+  }
+
+  if other_time > plain_time * 2 { panic("it took {other_time}, against {plain_time}") }
 }

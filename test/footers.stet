@@ -2,33 +2,12 @@
 // server. Neither their loads nor passes on the lead may take over twice as long as plain ones. The
 // two kinds take turns, so that a busy machine slows both.
 import exec
-import json { Json }
 import web
-import ./built { Pass, add_publisher, ask, issue_many, load, newest_once, numbered, start }
+import ./built { Pass, add_publisher, ask, compare, list, load, newest_once, numbered, start }
 
 const papers = 5
 
-data Phrase is Json { id: Text }
-
-fn list(api: web.Client, text: Str) -> Text {
-  api.post_json<Phrase>("/stock-phrases", json.object().put("text", text).finish()).id
-}
-
 fn footer(paper: Int) -> Text { numbered("ذيل{paper}و", 14) }
-
-fn compare<E>(count: Int, plain: fn(Int) fails E, with_stock: fn(Int) fails E) {
-  var plain_time = 0s, stock_time = 0s
-  for i in 0..count {
-    began = Clock.monotonic()
-    plain(i)
-    between = Clock.monotonic()
-    with_stock(i)
-    plain_time += between - began
-    stock_time += Clock.monotonic() - between
-  }
-
-  if stock_time > plain_time * 2 { panic("it took {stock_time}, against {plain_time}") }
-}
 
 fn main() {
   server = start()
