@@ -1,0 +1,34 @@
+// Loads 500 reports of 400 words with their edited copies. A paper then withdraws under 1,000
+// passes that follow edits, which all have to be settled within 5 s. README.md says how to run it.
+import exec
+import random
+import web
+import ../test/built { Pass, newest_once, numbered, start }
+import ../test/syndicates { add_publishers, follow, syndicate }
+
+fn main() {
+  server = start()
+  api = built.sign_in()
+  add_publishers(api)
+  var rng = random.new(1), ids = List<Text>()
+  for report in 0..500 {
+    article = syndicate(api, numbered("خبر{report}و", 400), edit rng)
+    for from_word in [0, 200] { ids.push(follow(api, article, from_word, 30).id) }
+  }
+
+  began = Clock.monotonic()
+  _ = api.request("/publishers/paper-0/agreement", web.Request { method: "DELETE" })
+  _ = newest_once(api, "live")
+  took = Clock.monotonic() - began
+  if took > 5s { panic("the passes took {took} to settle") }
+
+  var words = 0
+  for id in ids {
+    excerpt = api.get_json<Pass>("/passes/{id}").excerpt else panic("a pass wasn't replaced")
+    if excerpt.source.id == "paper-0" { panic("a pass wasn't moved") }
+    words += excerpt.words
+  }
+
+  if words < 29 * ids.size { panic("they show only {words} words") }
+  if exec.stop(server, :term, 30s) is not :exited(0) { panic("the server didn't stop cleanly") }
+}

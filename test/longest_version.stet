@@ -1,0 +1,24 @@
+// Asks the built server for the longest pass that follows edits, on the longest article, and then
+// has it replaced.
+import exec
+import random
+import web
+import ./built { newest_once, numbered, start }
+import ./syndicates { add_publishers, follow, syndicate }
+
+fn main() {
+  server = start()
+  api = built.sign_in()
+  add_publishers(api)
+  var rng = random.new(1)
+  article = syndicate(api, numbered("ك", 24_000), edit rng)
+  if follow(api, article, 10_000, 1_000).excerpt?.words != some(1_000) { panic("it was cut") }
+
+  _ = api.request("/publishers/paper-0/agreement", web.Request { method: "DELETE" })
+  excerpt = newest_once(api, "live").excerpt else panic("no excerpt")
+  if excerpt.source.id == "paper-0" or not (950 <= excerpt.words <= 1_000) {
+    panic("it has {excerpt.words} words from {excerpt.source.id}")
+  }
+
+  if exec.stop(server, :term, 30s) is not :exited(0) { panic("the server didn't stop cleanly") }
+}
