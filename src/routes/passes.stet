@@ -67,8 +67,23 @@ spec fn is_verbatim(shown: ExcerptView, state: State, excerpt: Excerpt) -> Bool 
   from <= to <= article.text.size and shown.text.bytes == article.text.bytes[from..to]
 }
 
+// It's `reworded` just if its pass follows edits, and its words aren't those that were asked for,
+// from the first that it keeps to the last.
+spec fn says_if_reworded(shown: ExcerptView, state: State, excerpt: Excerpt) -> Bool {
+  own = excerpt.wording else return not shown.reworded
+  article = state.articles.row(excerpt.article) else return false
+  first = own.kept.first()?.word else return false
+  last = own.kept.last()?.word else return false
+  Span { start, end } = excerpt.span
+  is_as_asked = end - start == last + 1 - first and every i in 0..end - start {
+    article.words.get(start + i)?.key == own.asked.get(first + i)
+  }
+
+  shown.reworded != is_as_asked
+}
+
 fn excerpt_view(state: State, excerpt: Excerpt) -> ExcerptView {
-  claim is_verbatim(result, state, excerpt)
+  claim is_verbatim(result, state, excerpt) and says_if_reworded(result, state, excerpt)
 
   state.with_article(excerpt.article, article => ExcerptView {
     text: article.quote(excerpt.span),
@@ -87,7 +102,8 @@ fn excerpt_view(state: State, excerpt: Excerpt) -> ExcerptView {
 
 fn view(state: State, id: Str, pass: Pass, now: Moment) -> PassView {
   claim match (result.excerpt, permissions.on_display(state, pass, now)) {
-    (some(shown), some(excerpt)) => is_verbatim(shown, state, excerpt)
+    (some(shown), some(excerpt)) =>
+      is_verbatim(shown, state, excerpt) and says_if_reworded(shown, state, excerpt)
     (none, none) => true
     else => false
   }
