@@ -319,6 +319,14 @@ test "the last word of the farthest piece is found, wherever the passage has its
   }
 }
 
+test "a long article's runs are whole, wherever its edit is" {
+  at = each(990..1_010)
+  report = counting(0, 1_015)
+  printed = report.map(n => if n == at { 5_000 } else { n })
+  expect shared_with_last([report, printed], [])
+    == [Span { start: 0, end: at }, Span { start: at + 1, end: 1_015 }]
+}
+
 fn random_texts(edit rng: random.Rng, repeats: Bool) -> List<List<Int>> {
   is_rewritten = rng.below(2) == 0
   List.filled_by(4, _ => if repeats {

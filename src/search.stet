@@ -21,6 +21,25 @@ type Matches = Map<Int, List<Span>>
 // a copy counts, however little it shares with this one. So a word has the same printings, and the
 // same holders, whichever of them is asked about.
 pub fn runs_by_article(state: State, id: Str, wanted: Span) -> Map<Text, List<Run>> {
+  var all = Map<Text, Matches>()
+  for start in wanted.start..wanted.end by part_size {
+    part = Span { start, end: min(start + part_size, wanted.end) }
+    for other_id, matches in search_for(state, id, part) {
+      edit known = all.get_or_insert(other_id, Map())
+      for offset, spans in matches {
+        for span in spans { merge(edit known.get_or_insert(offset, []), span) }
+      }
+    }
+  }
+
+  Map.of(all.keys(), other_id => (other_id, in_order(all[other_id])))
+}
+
+// In a long text with few different words, such as a table of digits, any three are in many places
+// by chance. Searching for a part at a time only meets those that are near a seed of that part.
+const part_size = 1_000
+
+fn search_for(state: State, id: Str, wanted: Span) -> Map<Text, Matches> {
   own = Run { span: wanted, offset: 0 }
   var search = Search {}, round = Round {}
   search.found[id] = Map.of_pairs([(0, [wanted])])
@@ -43,7 +62,7 @@ pub fn runs_by_article(state: State, id: Str, wanted: Span) -> Map<Text, List<Ru
     round = next
   }
 
-  Map.of(search.found.keys(), other_id => (other_id, in_order(search.found[other_id])))
+  search.found
 }
 
 // The seeds that any article has, and those articles. The index is much faster to read in order.

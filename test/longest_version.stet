@@ -1,9 +1,9 @@
 // Asks the built server for the longest pass that follows edits, on the longest article, and then
-// has it replaced.
+// has it replaced. It also loads a table of 50,000 digits, where any three match in many places.
 import exec
 import random
 import web
-import ./built { newest_once, numbered, start }
+import ./built { load, newest_once, numbered, start }
 import ./syndicates { add_publishers, follow, syndicate }
 
 fn main() {
@@ -20,5 +20,6 @@ fn main() {
     panic("it has {excerpt.words} words from {excerpt.source.id}")
   }
 
+  _ = load(api, "paper-1", List.filled_by(50_000, _ => "{rng.below(10)}").join(" "))
   if exec.stop(server, :term, 30s) is not :exited(0) { panic("the server didn't stop cleanly") }
 }
