@@ -85,7 +85,7 @@ Passes
   permits. That may drop words from the start as well as the end. On a tie it stays with the article
   that it's on.
 - A `quote` that's in its article more than once asks for the first place.
-- A pass never grows back, and an ended one stays ended, even if the agreement widens again.
+- A pass never wins words back, and an ended one stays ended, even if the agreement widens again.
 - When an allowance shrinks, the newest passes give way. Passes are reviewed in the order that they
   stopped showing, and those that stopped together go oldest first.
 - If hundreds of passes rely on an agreement that changes, they're taken down in batches, which may
@@ -98,14 +98,15 @@ Passes
 
 Passes that follow edits
 - `follow_edits` is false unless it's asked for, and for passes that were issued before it existed.
-- A pass's *own words* are those asked for, less any that an earlier choice didn't keep. It never
-  wins words back.
+- A pass's *own words* are those asked for, less any that an earlier choice didn't keep.
 - A *version* is a run of one article that keeps printings of some of the own words, in order, and
   begins and ends with one. Between one kept word and the next, at most five of the words asked for
   are dropped, and at most five others are added. An exact excerpt is a version too.
 - When it's issued or reviewed, the pass gets the permitted version that keeps the most words. On a
   tie it stays with the article that it's on, and then takes the version with the fewest words
-  dropped or added inside it. Other ties go as for any pass.
+  dropped or added inside it. Other exact ties go as for any pass. Of edited versions that still tie,
+  it takes the one at its own place, then the earliest article's, and then the first in that.
+- A word that was dropped earlier and is shown again counts as both dropped and added.
 - `min_words` counts kept words. Every word that's shown needs its holders' permission, and counts
   against excerpt lengths, allowances and a pass's 1,000 words.
 - An excerpt is `reworded` just when its words don't match those that were asked for, from its first
@@ -121,4 +122,5 @@ Limits
   passes for ever, all in memory. When that's full, loads and new passes get 507.
 - A load, a removal or a change to the stock phrases that takes over 5 s or 256 MiB is refused, and
   other writes wait for it until then. That can happen with tens of thousands of live passes on its
-  words, or with hundreds of passages that are each repeated 100 times.
+  words, a phrase that's in well over 10,000 articles, or a long jumble of under five different words.
+- A request for a pass whose search takes over 2 s is refused in the same way.

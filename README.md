@@ -2,15 +2,22 @@
 
 An HTTP service for a news aggregator. Publishers grant excerpt lengths, delays and display periods,
 and editors load articles. The service finds the passages that articles share, whatever their Arabic
-spelling and vowel marks, and works out whose each one is. It issues a display pass for each
-permitted excerpt. When an agreement narrows or ends, the pass moves to another permitted copy of
-the same words, or is shortened, or ends. NOTES.md has the rules.
+spelling and vowel marks, follows them past small edits, and works out whose each one is. It issues
+a display pass for each permitted excerpt. When an agreement narrows or ends, the pass moves to
+another permitted copy of the same words, or is shortened, or ends. If it was asked for with
+`follow_edits`, it may move to an edited copy too. NOTES.md has the rules.
 
-Two things are up to the people who use it:
+Four things are up to the people who use it:
 - **The admin lists the stock phrases,** such as official formulas and papers' footers, so that they
   make no copies. A phrase that isn't listed still belongs to whoever had it first.
 - **Editors should load an agency's own report** if its copies are to share one allowance. Without
   it, copies of different parts have an allowance each.
+- **Editors should credit a heavy rewrite.** A copy is only found if it still has ten words in a row
+  unchanged, and then only for about 40 words around those. A heavier rewrite is the agency's only
+  if it's credited.
+- **Rewording can change the sense.** A pass with `follow_edits` may come to show a copy that has
+  another name or number, or has gained or lost a "not". The service doesn't judge that. It sets
+  `reworded` on the excerpt, so ask for `follow_edits` only where that will do.
 
 ## Running it
 
@@ -20,8 +27,9 @@ Two things are up to the people who use it:
 It listens on `HOST`:`PORT` (127.0.0.1:8080), and keeps its data in the folder `DATA` (data/).
 Articles are held in memory too, where 10,000 of 500 words each take about 200 MB. A load or a
 pass takes a few milliseconds, and longer if its words have many copies. With an unlisted phrase
-that's in all 10,000, a pass takes about 0.2 s and a load about 1 s. Once it's listed, its printings
-cost nothing. Listing or deleting it holds up other writes for about 1.5 s.
+that's in all 10,000, a pass takes about 0.6 s, or twice that if it follows edits, and a load 1 to
+2 s. Once it's listed, its printings cost nothing. Listing or deleting it holds up other writes for
+about 1.5 s if it's a lead or a footer, and 3.5 s if it's in the middle of the articles.
 
 Here two papers carry an agency's report, and the one that's being quoted withdraws:
 
@@ -78,8 +86,8 @@ end. A failure is `{error, message}`. A list takes `?limit=` and `?from=`, which
 | `POST /stock-phrases` | admin | `text`, of 5 to 40 words. Gives `id` and `text`, or 409 with `already_listed` or `too_many_phrases` |
 | `GET /stock-phrases` | editor | `stock_phrases`, oldest first |
 | `DELETE /stock-phrases/:id` | admin | |
-| `POST /passes` | editor | `article`, and either `quote`, or `words` and optionally `from_word`. With `min_words`, it's that many or none |
-| `GET /passes/:id` | editor, site | `status`, `history`, and while it's live the `excerpt`: its `text`, `source`, `url`, `rights_holders` and `until` |
+| `POST /passes` | editor | `article`, and either `quote`, or `words` and optionally `from_word`. With `min_words`, it keeps that many or none. With `follow_edits`, it may be reworded |
+| `GET /passes/:id` | editor, site | `status`, `follow_edits`, `history`, and while it's live the `excerpt`: its `text`, `reworded`, `source`, `url`, `rights_holders` and `until` |
 | `GET /passes`, `DELETE /passes/:id` | editor | Lists them, or releases one and frees its words |
 | `GET /healthz` | anyone | |
 
@@ -91,7 +99,7 @@ waits. If they still are after 5 s, it gets 503 with `reviewing`, and should be 
 ## What's proved, and what isn't
 
 The numbers are those of the rules in NOTES.md. A word's *printings* are all the places that have it
-in a shared passage, through any chain of copies. The proofs start from the printings that were
+in a shared passage or a piece of one, through any chain of copies. The proofs start from the printings that were
 found, and from the store's count of the words in use. They assume that the store works as
 documented, and that it's before the year 10000.
 
@@ -103,13 +111,17 @@ Proved, for every input:
   from. That no charge is made twice is only tested.
 - **That it's permitted (1, 2, 3).** When it's issued or reviewed, each of those publishers has an
   agreement, now is within its delay, period and end date, and the words fit its excerpt length and
-  what's left of its allowance.
-- **That it's as long as can be (5).** It's cut from one printing of the words that it was asked
-  for, or was last showing, and no printing may show more of them in a row. A pass is refused for
-  its terms, or ended by a review, only if none may show its `min_words`.
-- **What's shown (1, 4).** The view of a pass has an excerpt just when the pass is live and its
+  what's left of its allowance. For a pass that follows edits, this and the charges cover every word
+  that's shown, kept or added.
+- **That it's exact, and as long as can be (5, 8),** unless it follows edits. It's cut from one
+  printing of the words that it was asked for, or was last showing, and no printing may show more of
+  them in a row. It's refused for its terms, or ended by a review, only if none may show its
+  `min_words`.
+- **What's shown (1, 4, 8).** The view of a pass has an excerpt just when the pass is live and its
   recorded charges are within their agreements now. The text is one unaltered run of its article's
-  bytes. That each route sends this view is only tested.
+  bytes. If the pass has a record of the words that were asked for, `reworded` is true just when the
+  text's differ from those, from the first kept word to the last. Otherwise it's false. That the
+  record is made from the right words, and that each route sends this view, are only tested.
 - **Who changes what (6, 7).** No route or job changes an agreement unless it's for that publisher
   or the admin, gives a role or changes the stock phrases unless it's for the admin, or edits a
   stored article or publisher.
@@ -123,12 +135,18 @@ Not proved, but checked at every save, which is refused otherwise:
   does each near a phrase that's listed or deleted. This uses the same searches as the change did.
 - A pass keeps to the words that it was issued for, an ended one stays ended, an article stays until
   its passes have ended, and at most 50,000 passes are open.
+- Whether a pass follows edits never changes, and only one that does has that record. It begins and
+  ends with words of the record, keeps at least `min_words` of them in order, drops or adds at most
+  five at a time, shows at most 1,000, and never wins one back.
 
 Only tested:
 - Evening out spelling, where words begin and end, finding a quote or a stock phrase, counting
   repeats, and knowing an article that's loaded again.
 - Finding printings, with their publishers, times and credits. The places are compared with
-  those of a slow search that follows every link, with and without stock phrases.
+  those of a slow search that follows every link and every way of skipping, with and without stock
+  phrases.
+- That a pass which follows edits gets the best version (5), and is refused or ended only if there's
+  none. It's compared with a slow search of all the versions.
 - That the words which count as near a phrase take in all whose printings depend on it.
 - That the agreement in force holds up nothing, and that a request waits its 5 s for reviews.
 - That a review happens when it should and in which order, a pass's `until`, which source wins a
@@ -141,10 +159,17 @@ Only tested:
 - Requests at the same time, and crashes and disk faults during a withdrawal.
 - The built server with its longest article, 50,000 live passes and an unlisted phrase. A withdrawal
   when its memory is full, and a load under passes that are slow to review. How long it takes to
-  refuse repeats, and to load and quote 3,000 articles with listed leads and footers.
+  refuse repeats, and to load and quote 3,000 articles with listed leads and footers. The longest
+  pass that follows edits, and a formula whose words are said again in 2,000 articles.
+- That 1,000 passes which follow edits are settled within 5 s of a withdrawal, among 5,500 edited
+  copies. It takes about 2 s. This is too slow for `stet test`, so after `stet build`, run:
+
+      DATA=$(mktemp -d) PROGRAM=$PWD/tmp/main PORT=8081 URL=http://127.0.0.1:8081 stet run slow/edited_copies.stet
 
 To read the code, start at src/excerpts.stet, which chooses an excerpt, and src/reviews.stet, which
 keeps passes within their agreements, once src/sweeps.stet has taken down those that aren't. The
 spec functions in src/holders.stet, src/demands.stet and src/stretches.stet say whose a word is,
-what it owes and what may be shown. src/passages.stet finds shared passages, and src/ripples.stet
-the words that a stock phrase bears on. src/state.stet has the stored data and its rules.
+what it owes and what may be shown. src/edits.stet and src/versions.stet choose for a pass that
+follows edits. src/pairs.stet says which words two texts share, src/search.stet finds all that share
+some, and src/ripples.stet finds the words that a stock phrase bears on. src/state.stet has the
+stored data and its rules.
