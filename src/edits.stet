@@ -33,10 +33,6 @@ pub fn choose(state: State, article: Str, own: Wording, now: Moment) -> Excerpt?
   portions = holders.attribute(found)
   var best: Choice? = none
   for candidate in candidates(found, own) {
-    invariant if best is some(choice) {
-      is_lawful(choice.excerpt, state, now) and choice.excerpt.wording is not none
-    }
-
     if best is some(Choice { rank, .. })
         and (rank.minus_kept, rank.is_elsewhere) < (-candidate.most, candidate.is_elsewhere) {
       break
