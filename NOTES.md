@@ -38,8 +38,8 @@ Shared passages
   prints it with no credit.
 - A passage carries on past an edit. From either end, up to five words are skipped in each place,
   not necessarily as many in both. If the next three match, stock or not, they and all the matching
-  words beyond them are a *piece*, and it carries on from that one's far end in the same way. At most
-  40 words lie between the passage and a piece, in each place. Every way of skipping counts.
+  words beyond them are a *piece*, and it carries on from that one's far end in the same way. At
+  most 40 words lie between the passage and a piece, in each place. Every way of skipping counts.
 - A piece's words are shared just as a passage's are, in stored articles too. Skipped words aren't.
 - A word is stock where it's inside a whole listed phrase, matched as a quote is, in articles loaded
   before or after the listing. A phrase that isn't listed belongs to whoever had it first.
@@ -104,8 +104,8 @@ Passes that follow edits
   are dropped, and at most five others are added. An exact excerpt is a version too.
 - When it's issued or reviewed, the pass gets the permitted version that keeps the most words. On a
   tie it stays with the article that it's on, and then takes the version with the fewest words
-  dropped or added inside it. Other exact ties go as for any pass. Of edited versions that still tie,
-  it takes the one at its own place, then the earliest article's, and then the first in that.
+  dropped or added inside it. Other exact ties go as for any pass. Of edited versions that still
+  tie, it takes the one at its own place, then the earliest article's, and then the first in that.
 - A word that was dropped earlier and is shown again counts as both dropped and added.
 - `min_words` counts kept words. Every word that's shown needs its holders' permission, and counts
   against excerpt lengths, allowances and a pass's 1,000 words.
@@ -122,5 +122,6 @@ Limits
   passes for ever, all in memory. When that's full, loads and new passes get 507.
 - A load, a removal or a change to the stock phrases that takes over 5 s or 256 MiB is refused, and
   other writes wait for it until then. That can happen with tens of thousands of live passes on its
-  words, a phrase that's in well over 10,000 articles, or a long jumble of under five different words.
+  words, a phrase that's in well over 10,000 articles, or a long jumble of under five different
+  words.
 - A request for a pass whose search takes over 2 s is refused in the same way.

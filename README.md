@@ -99,9 +99,9 @@ waits. If they still are after 5 s, it gets 503 with `reviewing`, and should be 
 ## What's proved, and what isn't
 
 The numbers are those of the rules in NOTES.md. A word's *printings* are all the places that have it
-in a shared passage or a piece of one, through any chain of copies. The proofs start from the printings that were
-found, and from the store's count of the words in use. They assume that the store works as
-documented, and that it's before the year 10000.
+in a shared passage or a piece of one, through any chain of copies. The proofs start from the
+printings that were found, and from the store's count of the words in use. They assume that the
+store works as documented, and that it's before the year 10000.
 
 Proved, for every input:
 - **Whose a word is (3).** It's held by all who are credited with it in any printing, or with no
