@@ -119,7 +119,9 @@ Limits
   gets 422 within a second. Stored articles stay. An article's total repeats aren't limited.
 - A stock phrase has 5 to 40 words. At most 1,000 are listed, and no two of them match.
 - Articles are kept until an editor removes them, since they decide who printed a passage first, and
-  passes for ever, all in memory. When that's full, loads and new passes get 507.
+  passes for ever, all in memory. Once that's 70% full, loads and new passes get 507, even the
+  admin's. The rest is for withdrawals and reviews. Each review adds to its pass's history, and if
+  those fill it too, passes stay under review until articles are removed or there's more memory.
 - A load, a removal or a change to the stock phrases that takes over 5 s or 256 MiB is refused, and
   other writes wait for it until then. That can happen with tens of thousands of live passes on its
   words, a phrase that's in well over 10,000 articles, or a long jumble of under five different

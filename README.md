@@ -31,6 +31,9 @@ that's in all 10,000, a pass takes about 0.6 s, or twice that if it follows edit
 2 s. Once it's listed, its printings cost nothing. Listing or deleting it holds up other writes for
 about 1.5 s if it's a lead or a footer, and 3.5 s if it's in the middle of the articles.
 
+Loads and new passes get 507 with `memory` once 70% of its memory limit is in use, which leaves room
+for withdrawals and reviews. The limit is `STET_MEMORY`, or else the container's or the machine's.
+
 Here two papers carry an agency's report, and the one that's being quoted withdraws:
 
 ```sh
@@ -158,9 +161,10 @@ Only tested:
   article than those on display.
 - Requests at the same time, and crashes and disk faults during a withdrawal.
 - The built server with its longest article, 50,000 live passes and an unlisted phrase. A withdrawal
-  when its memory is full, and a load under passes that are slow to review. How long it takes to
-  refuse repeats, and to load and quote 3,000 articles with listed leads and footers. The longest
-  pass that follows edits, and a formula whose words are said again in 2,000 articles.
+  once even small loads and passes are refused for lack of memory, and a load under passes that are
+  slow to review. How long it takes to refuse repeats, and to load and quote 3,000 articles with
+  listed leads and footers. The longest pass that follows edits, and a formula whose words are said
+  again in 2,000 articles.
 - That 1,000 passes which follow edits are settled within 5 s of a withdrawal, among 5,500 edited
   copies. It takes about 2 s. This is too slow for `stet test`, so after `stet build`, run:
 

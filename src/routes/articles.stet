@@ -5,6 +5,7 @@ import json { Json }
 import server/http { Created, Reply, Request, Response, SignedIn }
 import server/verbs { Verbs }
 import ./paging { Paging }
+import ./room
 import ../access
 import ../articles { Article, Credit }
 import ../attribution { Right }
@@ -114,6 +115,7 @@ fn NewArticle.to_article(self) -> Article {
 fn load(caller: SignedIn<Text>, request: Request, new: NewArticle) -> Response {
   access.permit_read(database.state(), caller, :use_newsroom)  // before the costly part
   article = request.compute(() => new.to_article())
+  spare = room.measure()
   database.write(request, caller, (state, tx) => {
     access.permit_change(state, tx, :use_newsroom)
     are_known = state.publishers.has(article.publisher)
@@ -124,6 +126,7 @@ fn load(caller: SignedIn<Text>, request: Request, new: NewArticle) -> Response {
       fail error.conflict("that article is already loaded", code: "already_loaded")
     }
 
+    spare.check()
     id = tx.new_id()
     reviews.add_article(edit state, id, article, tx.now)
     Created(summary(id, article)).respond()

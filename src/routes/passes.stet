@@ -6,6 +6,7 @@ import server/http { Created, Reply, Request, Response, SignedIn }
 import server/verbs { Verbs }
 import ./articles { Body, locate, max_body_with_text }
 import ./paging { Paging }
+import ./room
 import ../access
 import ../excerpts
 import ../passes { Event, Excerpt, Pass, max_words }
@@ -202,6 +203,7 @@ table not_permitted(refusal: Refusal?) -> error.Error {
 data Issued is Json { id: Text }
 
 fn save(caller: SignedIn<Text>, request: Request, new: NewPass) -> Response {
+  spare = room.measure()
   database.write(request, caller, (state, tx) => {
     access.permit_change(state, tx, :use_newsroom)
     wanted = new.wanted(state)
@@ -217,6 +219,7 @@ fn save(caller: SignedIn<Text>, request: Request, new: NewPass) -> Response {
 
     id = tx.new_id()
     if reviews.issue(edit state, id, new.article, wanted, new.min_words, tx.now, new.follow_edits) {
+      spare.check()
       return Created(Issued { id }).respond()
     }
 
