@@ -2,7 +2,12 @@
 
 ## Open questions about the spec
 
-None.
+- **Who may read the words in a pass's history?** The ticket for `text` names no reader, but sites
+  and publishers get histories too. Past words would reach them after a withdrawal or a display
+  period, and outside every allowance, against rules 1 to 3. So they get a `text` only for the words
+  that the pass has on display now. Editors and the admin get every `text`, even after a withdrawal,
+  since they can read the whole article anyway. Should a publisher also see its own past words, or
+  an editor not see withdrawn ones?
 
 ## Rules that must always hold
 
@@ -19,6 +24,9 @@ None.
 7. Only the admin changes the list of stock phrases.
 8. My pass is reworded only if I allowed that, and then it says so. It always begins and ends with
    words that I asked for.
+9. When an entry in my pass's history has a `text`, it's character for character what the pass
+   showed then.
+10. Reading a history changes no pass, and uses no allowance.
 
 ## Other rules
 
@@ -111,6 +119,11 @@ Passes that follow edits
   against excerpt lengths, allowances and a pass's 1,000 words.
 - An excerpt is `reworded` just when its words don't match those that were asked for, from its first
   kept word to its last. That holds after the article that was asked for is removed, too.
+
+Histories
+- An entry's `text` is null once its article is removed, even if the same article is loaded again.
+- For a site or a publisher, it's also null unless the pass shows that `article` and `span` now. So
+  they get none while it's under review or once it has ended, even if the agreement still stands.
 
 Limits
 - An article has at most 200,000 bytes and 100 credits, whose quotes are in at most 1,000 places. A
