@@ -7,7 +7,8 @@ import ./state { admin_role, State }
 pub type Action =
   | see_publisher(Text)
   | set_agreement(Text)
-  // load and read articles, see the stock phrases, and issue, list and release passes
+  // load and read articles, see the stock phrases, issue, list and release passes, and read the
+  // words that they no longer show
   | use_newsroom
   | display  // read a pass whose id is known
 

@@ -9,7 +9,7 @@ import ./paging { Paging }
 import ./room
 import ../access
 import ../excerpts
-import ../passes { Event, Excerpt, Pass, max_words }
+import ../passes { Cause, Change, Event, Excerpt, Pass, max_words }
 import ../permissions
 import ../reviews
 import ../spans { Span }
@@ -43,6 +43,9 @@ data ExcerptView {
   span: Span,
 }
 
+data EventView { at: Moment, change: Change, cause: Cause, article: Text, span: Span, text: Text? }
+EventView is Json { writes_null = true }
+
 type Standing = live | under_review | ended
 
 data PassView {
@@ -50,7 +53,7 @@ data PassView {
   status: Standing,
   follow_edits: Bool,
   excerpt: ExcerptView?,
-  history: List<Event>,
+  history: List<EventView>,
 }
 
 PassView is Json { writes_null = true }
@@ -101,7 +104,22 @@ fn excerpt_view(state: State, excerpt: Excerpt) -> ExcerptView {
   })
 }
 
-fn view(state: State, id: Str, pass: Pass, now: Moment) -> PassView {
+// Articles are never edited, and one that's loaded again has a new id, so this cuts just what the
+// pass showed then. Past words may have been withdrawn, and count against no allowance. So they're
+// only for a caller who could read the whole article, and others get just those on display.
+fn event_view(state: State, event: Event, shown: Excerpt?, reads_articles: Bool) -> EventView {
+  Event { at, change, cause, article, span } = event
+  is_on_display = shown is some(excerpt) and excerpt.article == article and excerpt.span == span
+  text: Text? = if reads_articles or is_on_display {
+    state.articles.read(article, source => source.quote(span))
+  } else {
+    none
+  }
+
+  EventView { at, change, cause, article, span, text }
+}
+
+fn view(state: State, caller: SignedIn<Text>, id: Str, pass: Pass, now: Moment) -> PassView {
   claim match (result.excerpt, permissions.on_display(state, pass, now)) {
     (some(shown), some(excerpt)) =>
       is_verbatim(shown, state, excerpt) and says_if_reworded(shown, state, excerpt)
@@ -109,7 +127,8 @@ fn view(state: State, id: Str, pass: Pass, now: Moment) -> PassView {
     else => false
   }
 
-  excerpt = permissions.on_display(state, pass, now).map(shown => excerpt_view(state, shown))
+  on_display = permissions.on_display(state, pass, now)
+  excerpt = on_display.map(shown => excerpt_view(state, shown))
   status: Standing = if excerpt is not none {
     :live
   } else if pass.status is :ended {
@@ -118,14 +137,16 @@ fn view(state: State, id: Str, pass: Pass, now: Moment) -> PassView {
     :under_review
   }
 
-  PassView { id, status, follow_edits: pass.follow_edits, excerpt, history: pass.history }
+  reads_articles = access.may(state, caller.id, caller.role, :use_newsroom)
+  history = pass.history.map(event => event_view(state, event, on_display, reads_articles))
+  PassView { id, status, follow_edits: pass.follow_edits, excerpt, history }
 }
 
 fn show(caller: SignedIn<Text>, request: Request, id: Str) -> PassView {
   now = Clock.now()
   database.read(request, state => {
     access.permit_read(state, caller, :display)
-    view(state, id, error.found(state.passes.get(id)), now)
+    view(state, caller, id, error.found(state.passes.get(id)), now)
   })
 }
 
@@ -138,7 +159,7 @@ fn list(caller: SignedIn<Text>, request: Request, paging: Paging) -> PassList {
     access.permit_read(state, caller, :use_newsroom)
     page = state.passes.all()
       .reversed()
-      .page(paging.from, paging.limit, (id, pass) => view(state, id, pass, now))
+      .page(paging.from, paging.limit, (id, pass) => view(state, caller, id, pass, now))
     PassList { passes: page.items, next: page.next }
   })
 }
@@ -150,7 +171,11 @@ fn list_relying_on(caller: SignedIn<Text>, request: Request, id: Str, paging: Pa
     access.permit_read(state, caller, :see_publisher(id))
     if not state.publishers.has(id) { fail error.not_found() }
     rows = state.passes.all_with_key(it => it.publisher, id).reversed()
-    page = rows.page(paging.from, paging.limit, (pass_id, pass) => view(state, pass_id, pass, now))
+    page = rows.page(
+      paging.from,
+      paging.limit,
+      (pass_id, pass) => view(state, caller, pass_id, pass, now),
+    )
     PassList { passes: page.items, next: page.next }
   })
 }
@@ -243,7 +268,7 @@ fn save_after_reviews(caller: SignedIn<Text>, request: Request, new: NewPass) ->
 fn issue(caller: SignedIn<Text>, request: Request, new: NewPass) -> Created<PassView> {
   saved = save_after_reviews(caller, request, new)
 
-  // A repeated request gets the stored response, which mustn't have words that were since
+  // A repeated request gets the stored response, which mustn't have an excerpt that was since
   // withdrawn. So that has only the id, and the pass is read as it is now.
   issued = json.try_decode<Issued>(saved.bytes()?.utf8() else panic("the response is JSON"))
     else panic("the response has an id")
