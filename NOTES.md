@@ -140,3 +140,6 @@ Limits
   words, a phrase that's in well over 10,000 articles, or a long jumble of under five different
   words.
 - A request for a pass whose search takes over 2 s is refused in the same way.
+- Reading passes may take 2 s and 512 MiB, or less on a small server. A history needs twice the size
+  of its words, so there's room for 1,000 entries of 200,000 bytes. Much past that, an editor gets
+  507 for the pass and for a list that reaches it, until its articles are removed. A site doesn't.

@@ -43,9 +43,9 @@ pub fn sign_in() -> web.Client {
   api
 }
 
-pub fn grant(api: web.Client, publisher: Str, ends_at: Moment) {
+pub fn grant(api: web.Client, publisher: Str, ends_at: Moment, excerpt_words: Int = 1_000) {
   terms = json.object()
-    .put("excerpt_words", 1_000)
+    .put("excerpt_words", excerpt_words)
     .put("article_words", 1_000_000)
     .put("delay_seconds", 0)
     .put("display_seconds", 86_400)

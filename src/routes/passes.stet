@@ -22,9 +22,14 @@ pub fn add_routes(edit router: http.Router<Text>) {
     http.Options { max_body: max_body_with_text, cpu: 2s },
     group => group.write("POST /passes", issue),
   )
-  router.read("GET /passes", list)
-  router.read("GET /publishers/:id/passes", list_relying_on)
-  router.read("GET /passes/:id", show)
+
+  // A pass that's shortened a word at a time may have 200 MB of words, and as much again as JSON.
+  router.with(http.Options { memory: 512 << 20, cpu: 2s }, group => {
+    group.read("GET /passes", list)
+    group.read("GET /publishers/:id/passes", list_relying_on)
+    group.read("GET /passes/:id", show)
+  })
+
   router.write("DELETE /passes/:id", release)
 }
 

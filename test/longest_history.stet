@@ -1,0 +1,33 @@
+// Shortens the built server's longest pass a word at a time, and then reads its history. Nearly all
+// of the article is its first word, so each of the 1,000 entries has about 200,000 bytes.
+import exec
+import json { Json }
+import web
+import ./built { Pass, add_publisher, ask, grant, load, numbered, start }
+
+data Entry { text: Text }
+data History is Json { history: List<Entry> }
+data Histories is Json { passes: List<History> }
+
+fn text_of(words: Int) -> Text { "{"ك".repeat(98_000)} {numbered("", words - 1)}".trim() }
+
+fn check(pass: History) {
+  if pass.history.size != 1_000 { panic("it has {pass.history.size} entries") }
+  for i, entry in pass.history {
+    if entry.text != text_of(1_000 - i) { panic("entry {i} has the wrong text") }
+  }
+}
+
+fn main() {
+  server = start()
+  api = built.sign_in()
+  add_publisher(api, "paper", "paper")
+  id = api.post_json<Pass>("/passes", ask(load(api, "paper", text_of(1_000)), 1_000)).id
+  for words in reverse 1..1_000 { grant(api, "paper", Clock.now() + 1h, words) }
+
+  large = web.Request { max_body: 256 << 20 }
+  check(api.request("/passes/{id}", large).parse_json<History>())
+  check(api.request("/passes", large).parse_json<Histories>().passes[0])
+  check(api.request("/publishers/paper/passes", large).parse_json<Histories>().passes[0])
+  if exec.stop(server, :term, 30s) is not :exited(0) { panic("the server didn't stop cleanly") }
+}
