@@ -57,6 +57,11 @@ test "a history has the words that were issued, shortened and last shown" {
     expect shortened.json_at("history.0") == pass.json_at("history.0")
     expect shortened.text_at("excerpt.text") == three_words
 
+    // No text is saved with a pass, so this is also how one from before `text` is read.
+    kill()
+    start([])
+    expect latest(desk.admin, pass).body == shortened.body
+
     expect desk.admin.delete("/passes/{pass.text_at("id")}").status() == 204
     ended = latest(desk.admin, pass)
     expect ended.json_at("excerpt") == "null"

@@ -44,6 +44,7 @@ data Model {
   min_words: Map<Text, Int> = Map(),    // by pass
   asked: Map<Text, List<Int>> = Map(),  // by each pass that follows edits
   released: Set<Text> = Set(),
+  seen: Map<Text, List<(Shown, Text)>> = Map(),  // all that each pass has had on display, in order
   minute: Int = 10,
 }
 
@@ -294,6 +295,28 @@ fn World.open(self) -> List<Shown> {
   })
 }
 
+// A history has each thing that its pass was seen to show, and the last again if it has ended.
+fn World.check_histories(edit self, on_display: [Shown]) {
+  for shown in on_display {
+    text = @state.with_article(shown.story, article => article.quote(shown.span))
+    edit seen = @model.seen.get_or_insert(shown.pass, [])
+    if seen.last() != some((shown, text)) { seen.push((shown, text)) }
+  }
+
+  for (pass, row) in @state.passes.all().to_list() {
+    var expected = copy @model.seen[pass]
+    if row.status is :ended { expected.push(expected[expected.size - 1]) }
+    expect row.history.size == expected.size
+    for i, event in row.history {
+      (shown, text) = expected[i]
+      expect shown == Shown { pass, story: event.article, span: event.span }
+      is_stored = @model.stories.any(story => story.id == shown.story)
+      expect @state.articles.read(event.article, article => article.quote(event.span))
+        == if is_stored { some(text) } else { none }
+    }
+  }
+}
+
 // Makes one change to the store, and checks all that it did.
 fn World.change(edit self, make: fn(edit World)) {
   before = copy self
@@ -301,6 +324,7 @@ fn World.change(edit self, make: fn(edit World)) {
   later = @shown()
   expect @model.is_lawful(later)
   expect later.all(shown => shown.span.size() >= @model.min_words[shown.pass])
+  @check_histories(later)
 
   (was_open, is_open) = (before.open(), @open())
   for now in is_open {
