@@ -13,7 +13,7 @@ import ../passes { Cause, Change, Event, Excerpt, Pass, max_words }
 import ../permissions
 import ../reviews
 import ../spans { Span }
-import ../state { database, State }
+import ../state { admin_role, database, State }
 import ../terms { Refusal }
 
 pub fn add_routes(edit router: http.Router<Text>) {
@@ -67,13 +67,17 @@ fn party(state: State, id: Str) -> Party {
   Party { id, name: state.publishers.get(id)?.name else panic("publishers aren't removed") }
 }
 
-// The text is the stored article's own bytes, from the excerpt's first word to its last.
-spec fn is_verbatim(shown: ExcerptView, state: State, excerpt: Excerpt) -> Bool {
-  article = state.articles.row(excerpt.article) else return false
-  Span { start, end } = excerpt.span
+// The text is the stored article's own bytes, from the span's first word to its last.
+spec fn is_cut_from(text: Str, state: State, id: Str, span: Span) -> Bool {
+  article = state.articles.row(id) else return false
+  Span { start, end } = span
   if not (start < end <= article.words.size) { return false }
   (from, to) = (article.words[start].start, article.words[end - 1].end)
-  from <= to <= article.text.size and shown.text.bytes == article.text.bytes[from..to]
+  from <= to <= article.text.size and text.bytes == article.text.bytes[from..to]
+}
+
+spec fn is_verbatim(shown: ExcerptView, state: State, excerpt: Excerpt) -> Bool {
+  is_cut_from(shown.text, state, excerpt.article, excerpt.span)
 }
 
 // It's `reworded` just if its pass follows edits, and its words aren't those that were asked for,
@@ -109,10 +113,31 @@ fn excerpt_view(state: State, excerpt: Excerpt) -> ExcerptView {
   })
 }
 
+// The entry is the stored event, with its words just if they're still stored and the caller may
+// have them.
+spec fn tells(
+  entry: EventView,
+  state: State,
+  event: Event,
+  shown: Excerpt?,
+  reads_articles: Bool,
+) -> Bool {
+  Event { at, change, cause, article, span } = event
+  if (entry.at, entry.change, entry.cause) != (at, change, cause) { return false }
+  if entry.article != article or entry.span != span { return false }
+  may_have = reads_articles or (shown?.article == some(article) and shown?.span == some(span))
+  match entry.text {
+    some(text) => may_have and is_cut_from(text, state, article, span)
+    none => not may_have or state.articles.row(article) is none
+  }
+}
+
 // Articles are never edited, and one that's loaded again has a new id, so this cuts just what the
 // pass showed then. Past words may have been withdrawn, and count against no allowance. So they're
 // only for a caller who could read the whole article, and others get just those on display.
 fn event_view(state: State, event: Event, shown: Excerpt?, reads_articles: Bool) -> EventView {
+  claim tells(result, state, event, shown, reads_articles)
+
   Event { at, change, cause, article, span } = event
   is_on_display = shown is some(excerpt) and excerpt.article == article and excerpt.span == span
   text: Text? = if reads_articles or is_on_display {
@@ -130,6 +155,25 @@ fn view(state: State, caller: SignedIn<Text>, id: Str, pass: Pass, now: Moment) 
       is_verbatim(shown, state, excerpt) and says_if_reworded(shown, state, excerpt)
     (none, none) => true
     else => false
+  }
+
+  claim result.history.size == pass.history.size and every i, event in pass.history {
+    tells(
+      result.history[i],
+      state,
+      event,
+      permissions.on_display(state, pass, now),
+      caller.role >= admin_role or state.roles.row(caller.id) is some(:editor),
+    )
+  }
+
+  // Unless it's for an editor or the admin, a history has no words but the excerpt's.
+  claim if caller.role < admin_role and state.roles.row(caller.id) is not some(:editor) {
+    every entry in result.history {
+      if entry.text is some(text) {
+        result.excerpt is some(shown) and text.bytes == shown.text.bytes
+      }
+    }
   }
 
   on_display = permissions.on_display(state, pass, now)
