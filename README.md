@@ -38,7 +38,7 @@ Here two papers carry an agency's report, and the one that's being quoted withdr
 
 ```sh
 api() { curl -s -X "$1" "127.0.0.1:8080$2" -H "Authorization: Bearer $token" ${3:+--json "$3"}; echo; }
-field() { sed "s/^.*\"$1\":\"\([^\"]*\)\".*/\1/"; }
+field() { grep -o "\"$1\":\"[^\"]*" | head -n 1 | cut -d '"' -f 4; }
 first_id() { cut -d '"' -f 4; }
 token=$(curl -s 127.0.0.1:8080/login --json '{"name":"admin","password":"a long admin password"}' | field token)
 
@@ -99,6 +99,20 @@ it each time that it shows it. A request for a pass that nothing permits gets 40
 `no_agreement`, `too_early`, `period_over` or `allowance_used`. While passes are under review, it
 waits. If they still are after 5 s, it gets 503 with `reviewing`, and should be sent again.
 
+A pass's `history` has an entry for each change to what it shows, oldest first:
+
+| Field | What it says |
+|-|-|
+| `at` | When the change was made |
+| `change` | `issued`, `shortened` (to other words of the same article), `replaced` (from another article) or `ended` |
+| `cause` | `requested`, `released`, `agreement_changed`, `time_ran_out`, `article_loaded`, `article_removed`, `phrase_listed`, `phrase_deleted`, or `attribution_changed` by a new version of the service |
+| `article`, `span` | Where the words are that it showed after the change, or for `ended`, last showed |
+| `text` | Those words, character for character as the excerpt had them. It's `null` once that article has been removed |
+
+Editors and the admin get the `text` of every entry, as they can read whole articles. **A site or a
+publisher gets `null` for all but the words that the pass has on display now,** since past words may
+have been withdrawn, and count against no allowance.
+
 ## What's proved, and what isn't
 
 The numbers are those of the rules in NOTES.md. A word's *printings* are all the places that have it
@@ -125,6 +139,10 @@ Proved, for every input:
   bytes. If the pass has a record of the words that were asked for, `reworded` is true just when the
   text's differ from those, from the first kept word to the last. Otherwise it's false. That the
   record is made from the right words, and that each route sends this view, are only tested.
+- **The words in a history (1, 4, 9).** The view of a pass has each of its stored entries, in order.
+  A `text` is its article's bytes at the entry's `span`. For an editor or the admin, it's null just
+  when the article is gone. Anyone else gets it just for the place that's on display, so their
+  history has no words but the excerpt's. That an entry names what the pass showed is only tested.
 - **Who changes what (6, 7).** No route or job changes an agreement unless it's for that publisher
   or the admin, gives a role or changes the stock phrases unless it's for the admin, or edits a
   stored article or publisher.
@@ -156,7 +174,10 @@ Only tested:
   tie, and the reason that's given for a refusal.
 - Whole histories against a slow model of the rules. They have copies that are cut, edited and
   repeated, with up to two credits, and passes, releases, agreements, removals, stock phrases and
-  time. Sweeps are left half done, and reviews come due in any order.
+  time. Sweeps are left half done, and reviews come due in any order. After every change, each
+  pass's `history` is compared with what it was seen to show (9).
+- That reading a history changes no pass and uses no allowance (10). The compiler also checks that
+  those routes save nothing.
 - Signing in, and each role on each route. That a site or a publisher is sent no other words of an
   article than those on display.
 - Requests at the same time, and crashes and disk faults during a withdrawal.
@@ -164,7 +185,7 @@ Only tested:
   once even small loads and passes are refused for lack of memory, and a load under passes that are
   slow to review. How long it takes to refuse repeats, and to load and quote 3,000 articles with
   listed leads and footers. The longest pass that follows edits, and a formula whose words are said
-  again in 2,000 articles.
+  again in 2,000 articles. A history of 1,000 entries, with 200 MB of words.
 - That 1,000 passes which follow edits are settled within 5 s of a withdrawal, among 5,500 edited
   copies. It takes about 2 s. This is too slow for `stet test`, so after `stet build`, run:
 
