@@ -116,36 +116,45 @@ have been withdrawn, and count against no allowance.
 ## What's proved, and what isn't
 
 The numbers are those of the rules in NOTES.md. A word's *printings* are all the places that have it
-in a shared passage or a piece of one, through any chain of copies. The proofs start from the
-printings that were found, and from the store's count of the words in use. They assume that the
-store works as documented, and that it's before the year 10000.
+in a shared passage or a piece of one, through any chain of copies. A *charge* is the words that a
+pass counts against one publisher's allowance for one article.
+
+The proofs share these gaps:
+- They start from the printings that were found, the store's count of the words in use, and who is
+  signed in. They don't show that those are right.
+- It's only tested that a pass is chosen and reviewed for the right words and `min_words`, and that
+  each route sends the reply that's proved below.
+- They assume that the store works as documented, and that it's before the year 10000.
 
 Proved, for every input:
 - **Whose a word is (3).** It's held by all who are credited with it in any printing, or with no
   credit, by all who printed it first, and by nobody else. Each holder's original is as in NOTES.md.
-- **What a pass is charged (2, 3).** A new or reviewed pass has a charge to the carrier and to each
-  holder, of exactly the words that they're owed, with the time that their delay and period run
-  from. That no charge is made twice is only tested.
+- **What a pass is charged (2, 3).** A new or reviewed pass is charged to the publisher whose article
+  it shows, and to each holder of its words. Each charge has exactly the words that are owed, and
+  the time that the delay and period run from. That no charge is made twice is only tested.
 - **That it's permitted (1, 2, 3).** When it's issued or reviewed, each of those publishers has an
-  agreement, now is within its delay, period and end date, and the words fit its excerpt length and
-  what's left of its allowance. For a pass that follows edits, this and the charges cover every word
-  that's shown, kept or added.
-- **That it's exact, and as long as can be (5, 8),** unless it follows edits. It's cut from one
-  printing of the words that it was asked for, or was last showing, and no printing may show more of
-  them in a row. It's refused for its terms, or ended by a review, only if none may show its
-  `min_words`.
-- **What's shown (1, 4, 8).** The view of a pass has an excerpt just when the pass is live and its
-  recorded charges are within their agreements now. The text is one unaltered run of its article's
-  bytes. If the pass has a record of the words that were asked for, `reworded` is true just when the
-  text's differ from those, from the first kept word to the last. Otherwise it's false. That the
-  record is made from the right words, and that each route sends this view, are only tested.
-- **The words in a history (1, 4, 9).** The view of a pass has each of its stored entries, in order.
-  A `text` is its article's bytes at the entry's `span`. For an editor or the admin, it's null just
-  when the article is gone. Anyone else gets it just for the place that's on display, so their
-  history has no words but the excerpt's. That an entry names what the pass showed is only tested.
-- **Who changes what (6, 7).** No route or job changes an agreement unless it's for that publisher
-  or the admin, gives a role or changes the stock phrases unless it's for the admin, or edits a
-  stored article or publisher.
+  agreement in force, its delay is over and its period isn't, and the words fit its excerpt length
+  and what's left of its allowance. For a pass that follows edits, this and the charges cover every
+  word that's shown, kept or added.
+- **That it's as long as can be (5, 8),** unless it follows edits. It's cut from one printing of its
+  words, and no printing may show more of them in a row. It's refused for its terms, or ended by a
+  review, only if none may show its `min_words`. Another printing may have other spelling,
+  punctuation or signs, such as `5$` for `-5%`, since matching ignores those.
+- **What's shown (1, 4).** A reply has an excerpt just when the pass is live and its stored charges
+  are within their agreements now. The excerpt's `text` is one unaltered run of its article. Its
+  `source`, `rights_holders` and `until`, and the pass's `status`, are only tested. No proof or test
+  checks its `url`.
+- **When it says `reworded` (8).** For a pass that follows edits, it's true just when the words shown
+  don't match those asked for, from the first that's kept to the last. So words that are cut from
+  either end don't set it, even a "not". For any other pass, it's false. This goes by the pass's
+  stored record of the words asked for, and making that record is only tested.
+- **The words in a history (1, 4, 9).** A reply has each of the pass's stored entries, in order. A
+  `text` is its article's unaltered text at the entry's `span`. For an editor or the admin, it's
+  null just when the article is gone. Anyone else gets no words but those on display now. That the
+  stored entries say what the pass really showed is only tested.
+- **Who changes what (6, 7).** Only a publisher's own account or the admin changes its agreement.
+  Only the admin gives an account its `role`, or changes the stock phrases. Nothing edits a stored
+  article or publisher.
 
 Not proved, but checked at every save, which is refused otherwise:
 - Each new or reviewed pass is within its terms and allowances. So is each under a changed
@@ -156,9 +165,9 @@ Not proved, but checked at every save, which is refused otherwise:
   does each near a phrase that's listed or deleted. This uses the same searches as the change did.
 - A pass keeps to the words that it was issued for, an ended one stays ended, an article stays until
   its passes have ended, and at most 50,000 passes are open.
-- Whether a pass follows edits never changes, and only one that does has that record. It begins and
-  ends with words of the record, keeps at least `min_words` of them in order, drops or adds at most
-  five at a time, shows at most 1,000, and never wins one back.
+- Whether a pass follows edits never changes, and only one that does has a record of the words asked
+  for. It begins and ends with words of that record, keeps at least `min_words` of them in order,
+  drops or adds at most five at a time, shows at most 1,000, and never wins one back.
 
 Only tested:
 - Evening out spelling, where words begin and end, finding a quote or a stock phrase, counting
@@ -170,8 +179,8 @@ Only tested:
   none. It's compared with a slow search of all the versions.
 - That the words which count as near a phrase take in all whose printings depend on it.
 - That the agreement in force holds up nothing, and that a request waits its 5 s for reviews.
-- That a review happens when it should and in which order, a pass's `until`, which source wins a
-  tie, and the reason that's given for a refusal.
+- That a review happens when it should and in which order, which source wins a tie, and the reason
+  that's given for a refusal.
 - Whole histories against a slow model of the rules. They have copies that are cut, edited and
   repeated, with up to two credits, and passes, releases, agreements, removals, stock phrases and
   time. Sweeps are left half done, and reviews come due in any order. After every change, each
