@@ -48,7 +48,7 @@ pub fn grant(api: web.Client, publisher: Str, ends_at: Moment, excerpt_words: In
     .put("excerpt_words", excerpt_words)
     .put("article_words", 1_000_000)
     .put("delay_seconds", 0)
-    .put("display_seconds", 86_400)
+    .put("display_seconds", 100 * 86_400)
     .put("ends_at", "{ends_at}")
   _ = api.request("/publishers/{publisher}/agreement", web.Request {
     method: "PUT",
@@ -66,18 +66,22 @@ pub fn add_publisher(api: web.Client, id: Str, kind: Str) {
 
 pub fn numbered(stem: Str, size: Int) -> Text { List.filled_by(size, i => "{stem}{i}").join(" ") }
 
-pub fn article_json(publisher: Str, text: Str) -> Text {
+pub fn article_json(publisher: Str, text: Str, age: Duration = 1m) -> Text {
   json.object()
     .put("publisher", publisher)
     .put("title", "خبر")
     .put("url", "https://{publisher}.example/{codec.hex(Random.bytes(8))}")
-    .put("published_at", "{Clock.now() - 1m}")
+    .put("published_at", "{Clock.now() - age}")
     .put("text", text)
     .finish()
 }
 
-pub fn load(api: web.Client, publisher: Str, text: Str) -> Text {
-  api.post_json<Row>("/articles", article_json(publisher, text)).id
+pub fn load(api: web.Client, publisher: Str, text: Str, age: Duration = 1m) -> Text {
+  api.post_json<Row>("/articles", article_json(publisher, text, age)).id
+}
+
+pub fn delete(api: web.Client, path: Url) {
+  _ = api.request(path, web.Request { method: "DELETE" })
 }
 
 // Lists a stock phrase, and returns its id.
@@ -85,8 +89,12 @@ pub fn list(api: web.Client, text: Str) -> Text {
   api.post_json<Row>("/stock-phrases", json.object().put("text", text).finish()).id
 }
 
-pub fn ask(article: Str, words: Int) -> Text {
-  json.object().put("article", article).put("words", words).finish()
+pub fn ask(article: Str, words: Int, follow_edits: Bool = false) -> Text {
+  json.object()
+    .put("article", article)
+    .put("words", words)
+    .put("follow_edits", follow_edits)
+    .finish()
 }
 
 pub fn issue_many(api: web.Client, count: Int, request: Str) {
@@ -124,4 +132,12 @@ pub fn compare<E>(count: Int, plain: fn(Int) fails E, other: fn(Int) fails E) {
   }
 
   if other_time > plain_time * 2 { panic("it took {other_time}, against {plain_time}") }
+}
+
+pub fn in_time<R: Owned, E>(limit: Duration, what: Str, job: fn() -> R fails E) -> R {
+  began = Clock.monotonic()
+  done = job()
+  took = Clock.monotonic() - began
+  if took > limit { panic("{what} took {took}") }
+  done
 }
