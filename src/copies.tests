@@ -211,6 +211,33 @@ test "a word's printings are just the places that following every link finds" (s
   check_printings(edit rng, texts, [])
 }
 
+// A few lines of one template, whose runs of fixed words are alike and whose slots have few values.
+fn random_dailies(edit rng: random.Rng, count: Int) -> List<List<Int>> {
+  runs = List.filled_by(2 + rng.below(4), _ => {
+    from = 10 * rng.below(3) + rng.below(3)
+    counting(from, from + 2 + rng.below(8))
+  })
+
+  values = 2 + rng.below(4)
+  List.filled_by(count, _ => {
+    var numbers = List<Int>()
+    while numbers.size < 60 {
+      for run in runs {
+        numbers += run + List.filled([1, 1, 1, 0, 2][rng.below(5)], 100 + rng.below(values))
+      }
+    }
+
+    numbers
+  })
+}
+
+test "so they are in articles from one template" (seed: u32) {
+  var rng = random.new(seed)
+  texts = random_dailies(edit rng, 5)
+  phrases = if rng.below(2) == 0 { random_phrases(edit rng, texts) } else { [] }
+  check_printings(edit rng, texts, phrases)
+}
+
 test "so they are with stock phrases listed" (seed: u32) {
   var rng = random.new(seed)
   for round in 0..10 {
