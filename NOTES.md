@@ -137,8 +137,8 @@ Limits
   those fill it too, passes stay under review until articles are removed or there's more memory.
 - A load, a removal or a change to the stock phrases that takes over 5 s or 256 MiB is refused, and
   other writes wait for it until then. That can happen with tens of thousands of live passes on its
-  words, a phrase that's in well over 10,000 articles, or a long jumble of under five different
-  words.
+  words, a phrase that's in well over 10,000 articles, hundreds of articles from one template, or a
+  long jumble of under five different words.
 - A request for a pass whose search takes over 2 s is refused in the same way.
 - Reading passes may take 2 s and 512 MiB, or less on a small server. A history needs twice the size
   of its words, so there's room for 1,000 entries of 200,000 bytes. Much past that, an editor gets

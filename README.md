@@ -31,6 +31,12 @@ that's in all 10,000, a pass takes about 0.6 s, or twice that if it follows edit
 2 s. Once it's listed, its printings cost nothing. Listing or deleting it holds up other writes for
 about 1.5 s if it's a lead or a footer, and 3.5 s if it's in the middle of the articles.
 
+Daily articles from one template are all copies of each other, so each takes longer than the last.
+With a month of prayer times for 20 cities, or 80 days of 15 banks' dollar rates, a load takes up to
+0.2 s. **Requests get 422 with `over_cpu` after about 300 days of such prayer times,** or 80 days if
+30 papers carry each, **and after about 600 days of such rates.** Before then, remove the old ones,
+or list the template's fixed words as stock phrases.
+
 Loads and new passes get 507 with `memory` once 70% of its memory limit is in use, which leaves room
 for withdrawals and reviews. The limit is `STET_MEMORY`, or else the container's or the machine's.
 
@@ -174,7 +180,7 @@ Only tested:
   repeats, and knowing an article that's loaded again.
 - Finding printings, with their publishers, times and credits. The places are compared with
   those of a slow search that follows every link and every way of skipping, with and without stock
-  phrases.
+  phrases, and in articles from one template.
 - That a pass which follows edits gets the best version (5), and is refused or ended only if there's
   none. It's compared with a slow search of all the versions.
 - That the words which count as near a phrase take in all whose printings depend on it.
@@ -195,6 +201,8 @@ Only tested:
   slow to review. How long it takes to refuse repeats, and to load and quote 3,000 articles with
   listed leads and footers. The longest pass that follows edits, and a formula whose words are said
   again in 2,000 articles. A history of 1,000 entries, with 200 MB of words.
+- That each load, pass and removal takes under 2 s, for a month of prayer times, 80 days of dollar
+  rates, and 30 articles from each of eight drawn templates.
 - That 1,000 passes which follow edits are settled within 5 s of a withdrawal, among 5,500 edited
   copies. It takes about 2 s. This is too slow for `stet test`, so after `stet build`, run:
 
@@ -204,6 +212,6 @@ To read the code, start at src/excerpts.stet, which chooses an excerpt, and src/
 keeps passes within their agreements, once src/sweeps.stet has taken down those that aren't. The
 spec functions in src/holders.stet, src/demands.stet and src/stretches.stet say whose a word is,
 what it owes and what may be shown. src/edits.stet and src/versions.stet choose for a pass that
-follows edits. src/pairs.stet says which words two texts share, src/search.stet finds all that share
-some, and src/ripples.stet finds the words that a stock phrase bears on. src/state.stet has the
-stored data and its rules.
+follows edits. src/search.stet finds all the places that share some words, and src/crowds.stet picks
+those that src/pairs.stet has to compare. src/ripples.stet finds the words that a stock phrase bears
+on. src/state.stet has the stored data and its rules.

@@ -1,7 +1,7 @@
 // Finds the stored copies of an article's words.
 import ./articles { Article, Credit }
 import ./ripples
-import ./search
+import ./search { Search }
 import ./spans { Span }
 import ./state { State }
 import ./stock { Phrase }
@@ -51,6 +51,12 @@ fn printing(state: State, id: Str, article: Article, span: Span, offset: Int) ->
 
 // The printings of a stored article's wanted words. The first is its own.
 pub fn printings(state: State, id: Str, wanted: Span) -> List<Printing> {
+  var search = Search()
+  printings_by(edit search, state, id, wanted)
+}
+
+// The same, by a search that may have found them already.
+pub fn printings_by(edit search: Search, state: State, id: Str, wanted: Span) -> List<Printing> {
   var found: List<Printing> = [
     state.with_article(id, article => printing(state, id, article, wanted, 0)),
   ]
@@ -71,10 +77,20 @@ pub fn of_whole(state: State, id: Str) -> List<Printing> {
   printings(state, id, state.with_article(id, article => article.whole()))
 }
 
+// All the words that are printings of a stored article's, each at its own place.
+pub fn shared_with(state: State, id: Str) -> List<Printing> {
+  whole = state.with_article(id, article => article.whole())
+  in_place(state, search.words_by_article(state, id, whole))
+}
+
 // All the words that a listed phrase may keep from being shared, each at its own place.
 pub fn near(state: State, phrase: Phrase) -> List<Printing> {
+  in_place(state, ripples.of(state, phrase))
+}
+
+fn in_place(state: State, marks: ripples.Marks) -> List<Printing> {
   var found = List<Printing>()
-  for id, spans in ripples.of(state, phrase) {
+  for id, spans in marks {
     found += state.with_article(
       id,
       article => spans.map(span => printing(state, id, article, span, 0)),

@@ -354,6 +354,12 @@ test "a long article's runs are whole, wherever its edit is" {
     == [Span { start: 0, end: at }, Span { start: at + 1, end: 1_015 }]
 }
 
+fn words_of(found: [Printing]) -> Set<(Text, Int)> {
+  Set.of(found.flat_map(each => {
+    List.filled_by(each.span.size(), i => (each.article, each.span.start + each.offset + i))
+  }))
+}
+
 fn random_texts(edit rng: random.Rng, repeats: Bool) -> List<List<Int>> {
   is_rewritten = rng.below(2) == 0
   List.filled_by(4, _ => if repeats {
@@ -371,6 +377,16 @@ fn check_printings(edit rng: random.Rng, texts: [List<Int>], phrases: [List<Int>
   wanted = Span { start, end: start + 1 + rng.below(texts[0].size - start) }
   found = printings(state, "0", wanted)
   expect (found[0].article, found[0].span, found[0].offset) == ("0", wanted, 0)
+
+  // It finds the same if it takes any few places for a crowd, or has been asked something else.
+  var search = Search(few_pairs: 0)
+  if rng.below(2) == 0 {
+    at = rng.below(texts[1].size)
+    _ = printings_by(edit search, state, "1", Span { start: at, end: at + 1 })
+  }
+
+  expect printings_by(edit search, state, "0", wanted) == found
+  expect words_of(shared_with(state, "0")) == words_of(of_whole(state, "0"))
   links = plain_links(texts, phrases)
   for word in 0..texts[0].size {
     places = found

@@ -1,102 +1,87 @@
-// Decides which of two texts' matching words they share, as a passage or as a piece of one.
+// Decides what else two texts share, as a passage or as pieces of it, beyond ten words that they
+// do.
 import ./passages { max_distance, min_words }
-import ./spans { Span, merge }
-import ./stock { Listed }
-import ./words { Word }
+import ./spans { Span }
 
 // A piece begins with this many words that match, after at most `max_skip` in each place.
 pub const min_match = 3
 pub const max_skip = 5
 
-// Positions and spans are those of `one`, and the same words are `offset` later in `other`.
-pub data Pair { listed: read Listed, one: [Word], other: [Word] }
+// The keys of an article's words. `is_free` is true where ten words start that are known to have no
+// stock word.
+pub data Sheet { keys: List<u64>, is_free: List<Bool> }
 
-// The shared words of every match that overlaps `near`.
-pub fn Pair.shared_in(self, near: Span, offset: Int) -> List<Span> {
-  var shared = List<Span>(), at = near.start
-  while at < near.end {
-    if not @matches(at, offset) {
-      at += 1
-      continue
-    }
+// The words at `span` in one text are in another too, `offset` words later.
+pub data Run { span: Span, offset: Int }
 
-    run = @match_through(at, offset)
-    if @is_passage(run, offset) {
-      merge(edit shared, run)
-    } else {
-      for side in [-1, 1] {
-        if @piece_in(run, offset, side) is some(piece) { merge(edit shared, piece) }
+// The position of the word that's next to the ten at `start`: before them if `side` is -1, and
+// after them if it's 1.
+pub fn next_to(start: Size, side: Int) -> Int {
+  if side < 0 { start - 1 } else { start + min_words }
+}
+
+// Two texts that have the same ten words, which are stock in neither, and the side to follow them
+// on. `here` and `there` are `next_to` those.
+pub data Pair { one: read Sheet, other: read Sheet, here: Int, there: Int, side: Int }
+
+// The rest of the passage, and its pieces. Once it has gone `at_least` words, it stops at the next
+// ten that are stock in neither text, since all that's farther on is shared through those too.
+pub fn Pair.shared_beyond(self, at_least: Size) -> List<Run> {
+  var shared = List<Run>()
+  (rest, has_ended) = @match_from(0, 0, at_least, after: min_words)
+  if rest > 0 { shared.push(@run(0, 0, rest)) }
+  if not has_ended { return shared }
+
+  var ends: List<(Int, Int)> = [(rest, rest)], done = 0
+  while done < ends.size {
+    (end, other_end) = ends[done]
+    done += 1
+    for gone in end..=min(end + max_skip, rest + max_distance) {
+      for other_gone in other_end..=min(other_end + max_skip, rest + max_distance) {
+        if not @matches(gone, other_gone) { continue }
+
+        // A shorter skip has led to the same piece.
+        if gone > end and other_gone > other_end and @matches(gone - 1, other_gone - 1) { continue }
+        (size, is_whole) = @match_from(gone, other_gone, at_least)
+        if size < min_match { continue }
+        shared.push(@run(gone, other_gone, size))
+        if is_whole { ends.push_unique((gone + size, other_gone + size)) }
       }
     }
-
-    at = run.end
   }
 
   shared
 }
 
-fn Pair.matches(self, at: Int, offset: Int) -> Bool {
-  @one.get(at) is some(word) and @other.get(at + offset)?.key == some(word.key)
+// Whether the words match that are this far from `here` and `there`.
+fn Pair.matches(self, gone: Int, other_gone: Int) -> Bool {
+  @one.keys.get(@here + @side * gone) is some(key)
+    and @other.keys.get(@there + @side * other_gone) == some(key)
 }
 
-// A word that matches, with all that do before and after it.
-fn Pair.match_through(self, at: Size, offset: Int) -> Span {
-  var start = at, end = at + 1
-  while @matches(start - 1, offset) { start -= 1 }
-  while @matches(end, offset) { end += 1 }
-  Span { start, end }
-}
-
-// Whether a match has `min_words` in a row that are stock in neither place.
-fn Pair.is_passage(self, run: Span, offset: Int) -> Bool {
-  var start = run.start
-  while start + min_words <= run.end {
-    tried = Span { start, end: start + min_words }
-    here = stock.places_over(@listed, @one, tried)
-    there = stock.places_over(@listed, @other, tried.moved_by(offset))
-    start =
-      (here.map(place => place.end) + there.map(place => place.end - offset)).max() else return true
-  }
-
-  false
-}
-
-// The most of a match that's a piece of a passage before it, if `side` is -1, or after it if
-// it's 1. The piece may leave out the nearest words, where they're in the passage in one of the
-// places.
-fn Pair.piece_in(self, run: Span, offset: Int, side: Int) -> Span? {
-  for size in reverse min_match..=run.size() {
-    first = if side < 0 { run.end - size } else { run.start + size - 1 }
-    if not @starts_piece(first, first + offset, side) { continue }
-    return if side < 0 { Span { ..run, start: first } } else { Span { ..run, end: first + 1 } }
-  }
-
-  none
-}
-
-// Whether some way of skipping comes to these two words from a passage on that side. It follows the
-// skips backward, through any pieces in between.
-fn Pair.starts_piece(self, first: Int, other_first: Int, side: Int) -> Bool {
-  var starts: List<(Int, Int)> = [(first, other_first)], done = 0
-  while done < starts.size {
-    (here, there) = starts[done]
-    done += 1
-    for skip in 0..=min(max_skip, max_distance - (here - first).abs()) {
-      for other_skip in 0..=min(max_skip, max_distance - (there - other_first).abs()) {
-        last = here + side * (skip + 1)
-        offset = there + side * (other_skip + 1) - last
-
-        // A skip only begins where a match ends.
-        if not @matches(last, offset) or @matches(last - side, offset) { continue }
-        run = @match_through(last, offset)
-        if @is_passage(run, offset) { return true }
-        for size in min_match..=min(run.size(), max_distance) {
-          start = last + side * (size - 1)
-          starts.push_unique((start, start + offset))
-        }
-      }
+// How many words match from these on, `after` some that do, and whether the match ends there.
+fn Pair.match_from(
+  self,
+  gone: Int,
+  other_gone: Int,
+  at_least: Size,
+  after: Int = 0,
+) -> (Int, Bool) {
+  var size = 0
+  while @matches(gone + size, other_gone + size) {
+    size += 1
+    if after + size < min_words or gone + size < at_least { continue }
+    last = @run(gone + size - min_words, other_gone + size - min_words, min_words)
+    if @one.is_free[last.span.start] and @other.is_free[last.span.start + last.offset] {
+      return (size, false)
     }
   }
 
-  false
+  (size, true)
+}
+
+fn Pair.run(self, gone: Int, other_gone: Int, size: Int) -> Run {
+  (first, other_first) = (@here + @side * gone, @there + @side * other_gone)
+  start = if @side < 0 { first - size + 1 } else { first }
+  Run { span: Span { start, end: start + size }, offset: other_first - first }
 }

@@ -44,7 +44,7 @@ pub fn seeds(words: [Word]) -> List<u64> {
 }
 
 // An article that has the passage at any of `starts`, which are in order, has one of these seeds.
-fn possible_seeds(words: [Word], starts: [Size]) -> List<u64> {
+pub fn possible_seeds(words: [Word], starts: [Size]) -> List<u64> {
   var keys = List<u64>(), next = 0
   for start in starts {
     for at in max(start, next)..start + seed_step { keys.push(key_of(words, at, seed_words)) }
@@ -62,7 +62,7 @@ pub fn most_repeats(words: [Word]) -> Int {
 }
 
 // Where each passage of `area` that has no stock word starts.
-fn stock_free_starts(listed: Listed, words: [Word], area: Span) -> List<Size> {
+pub fn stock_free_starts(listed: Listed, words: [Word], area: Span) -> List<Size> {
   var starts = List<Size>(), from = area.start
   for place in stock.places_over(listed, words, area) {
     for start in from..=place.start - min_words { starts.push(start) }
@@ -131,8 +131,8 @@ pub fn seeds_around(listed: Listed, words: [Word], spans: [Span]) -> List<u64> {
     .flat_map(area => possible_seeds(words, stock_free_starts(listed, words, area)))
 }
 
-// The stretches that hold every passage whose seed is one of `phrases`, and its pieces.
-pub fn around_seeds(listed: Listed, words: [Word], phrases: Set<u64>) -> List<Span> {
+// The stretches that hold every passage whose seed is one of `phrases`.
+pub fn near_seeds(words: [Word], phrases: Set<u64>) -> List<Span> {
   var areas = List<Span>()
   for seed in 0..=words.size - seed_words by seed_step {
     if not phrases.has(key_of(words, seed, seed_words)) { continue }
@@ -142,5 +142,5 @@ pub fn around_seeds(listed: Listed, words: [Word], phrases: Set<u64>) -> List<Sp
     })
   }
 
-  surroundings(listed, words, areas)
+  areas
 }

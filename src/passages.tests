@@ -1,8 +1,7 @@
-import server/store
 import ./articles { Article }
-import ./pairs { Pair }
+import ./pairs { Pair, Run, Sheet, next_to }
 import ./plain
-import ./search { Run }
+import ./search { Search }
 import ./state { State }
 
 // The wanted words of `own` that a search finds in `other`, if nothing else is stored.
@@ -20,6 +19,7 @@ fn runs_in(own: [Word], wanted: Span, other: [Word]) -> List<Run> {
     })
   }
 
+  var search = Search()
   search.runs_by_article(state, "own", wanted).get("other") else []
 }
 
@@ -60,6 +60,36 @@ fn patchwork(parts: [(u8, u8)]) -> List<Int> {
     .flat_map(((from, size)) => counting(from % 7, from % 7 + size % 23).map(n => n % 7))
 }
 
+fn sheet_of(text: [Word]) -> Sheet {
+  Sheet { keys: text.map(word => word.key), is_free: List.filled(text.size, true) }
+}
+
+// The two positions of each word of every ten that match, and of what's shared beyond those.
+fn shared_by_pair(own: [Word], other: [Word]) -> List<(Int, Int)> {
+  (one_sheet, other_sheet) = (sheet_of(own), sheet_of(other))
+  var runs = List<Run>(), found = Set<(Int, Int)>()
+  for start in 0..=own.size - min_words {
+    for there in words.find_all(other, own[start..start + min_words]) {
+      runs.push(Run { span: Span { start, end: start + min_words }, offset: there.start - start })
+      for side in [-1, 1] {
+        runs += Pair {
+          one: one_sheet,
+          other: other_sheet,
+          here: next_to(start, side),
+          there: next_to(there.start, side),
+          side,
+        }.shared_beyond(at_least: 0)
+      }
+    }
+  }
+
+  for run in runs {
+    for at in run.span.start..run.span.end { found.add((at, at + run.offset)) }
+  }
+
+  found.keys().sorted()
+}
+
 test "a pair of texts shares just what trying every pair of places finds" (
   first: List<(u8, u8)>,
   second: List<(u8, u8)>,
@@ -70,19 +100,8 @@ test "a pair of texts shares just what trying every pair of places finds" (
   start = from % (own.size + 1)
   wanted = Span { start, end: min(start + size, own.size) }
   (own_words, other_words) = (numbered(own), numbered(other))
-  listed: Listed = store.Table()
-  pair = Pair { listed, one: own_words, other: other_words }
-  var found = List<(Int, Int)>()
-  for offset in -own.size..other.size {
-    for span in pair.shared_in(wanted, offset) {
-      for at in max(span.start, wanted.start)..min(span.end, wanted.end) {
-        found.push((at, at + offset))
-      }
-    }
-  }
-
-  expect found.sorted()
-    == plain.shared_words(own, other, []).filter(((here, _)) => wanted.has(here))
+  found = shared_by_pair(own_words, other_words).filter(((here, _)) => wanted.has(here))
+  expect found == plain.shared_words(own, other, []).filter(((here, _)) => wanted.has(here))
   runs = runs_in(own_words, wanted, other_words)
   expect found.all(
     ((here, there)) => runs.any(run => run.span.has(here) and run.offset == there - here)

@@ -200,7 +200,7 @@ pub fn set_agreement(
 // A new copy may bring a credit or an earlier time, which changes whose its words are.
 pub fn add_article(edit state: State, id: Str, take article: Article, now: Moment) {
   state.articles.insert(id, article)
-  reattribute(edit state, copies.of_whole(state, id), :article_loaded, now)
+  reattribute(edit state, copies.shared_with(state, id), :article_loaded, now)
 }
 
 // The article's own passes end. Those on its copies are attributed again without it.
@@ -209,7 +209,7 @@ pub fn remove_article(edit state: State, id: Str, now: Moment) {
     _ = state.passes.update(pass_id, pass => pass.end(:article_removed, now))
   }
 
-  found = copies.of_whole(state, id)
+  found = copies.shared_with(state, id)
   state.articles.remove(id)
   reattribute(edit state, found, :article_removed, now)
 }

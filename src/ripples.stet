@@ -47,7 +47,8 @@ fn spread(state: State, edit marks: Marks) {
       seeds = Set.of(ripple.seeds)
       for id in ripple.to {
         state.with_article(id, article => {
-          areas = passages.around_seeds(no_stock, article.words, seeds)
+          near = passages.near_seeds(article.words, seeds)
+          areas = passages.surroundings(no_stock, article.words, near)
           for span in marked.find_in(article.words, areas, known: marks.get(id) else []) {
             merge(edit marks.get_or_insert(id, []), span)
             merge(edit next.get_or_insert(id, []), span)

@@ -1,72 +1,200 @@
 // Searches the stored articles for every place that shares some wanted words.
 //
-// It goes in rounds, each of which starts from the places that the last one found. A round reads
-// the articles that have a seed from around those places, and notes where they match a few words.
-// Only a match that isn't yet known to be shared is put to `pairs`. So a phrase that's in thousands
-// of articles doesn't have each of them compared with all the others.
-import ./pairs { Pair, max_skip, min_match }
-import ./passages { key_of }
-import ./spans { Span, have_all, merge }
+// It goes in rounds. Each looks up the passages around the places that the last one found, and
+// joins all that's shared through them into families. A passage is looked up only once, and a word
+// is put in only one family, however often an article repeats them. A copy of a copy is in the same
+// family, so a word has the same printings, and the same holders, whichever of them is asked about.
+import ./crowds { Crowd }
+import ./families { Families, Place }
+import ./pairs { Run, Sheet }
+import ./passages { key_of, min_words }
+import ./spans { Span, merge }
 import ./state { State }
-import ./stock { Listed }
 import ./words { Word }
 
-// The words at `span` in the searched article are in the other one too, `offset` words later.
-pub data Run { span: Span, offset: Int }
+// How far the search has got with the passage that starts at some word.
+type Progress = unasked | asked | found
 
-// Some of the wanted words, by how much later they are in one article.
-type Matches = Map<Int, List<Span>>
+data Met { id: Text, progress: List<Progress> }
 
-// Every place where a stored article's wanted words are printed, by article and in order. A copy of
-// a copy counts, however little it shares with this one. So a word has the same printings, and the
-// same holders, whichever of them is asked about.
-pub fn runs_by_article(state: State, id: Str, wanted: Span) -> Map<Text, List<Run>> {
-  var all = Map<Text, Matches>()
-  for start in wanted.start..wanted.end by part_size {
-    part = Span { start, end: min(start + part_size, wanted.end) }
-    for other_id, matches in search_for(state, id, part) {
-      edit known = all.get_or_insert(other_id, Map())
-      for offset, spans in matches {
-        for span in spans { merge(edit known.get_or_insert(offset, []), span) }
-      }
-    }
-  }
-
-  Map.of(all.keys(), other_id => (other_id, in_order(all[other_id])))
+// It keeps what it finds for later questions, which have to be about the same State.
+pub type Search {
+  numbers: Map<Text, Size> = Map(),  // of the articles, in `met`, `sheets` and `families`
+  met: List<Met> = [],
+  sheets: List<Sheet> = [],
+  families: Families = Families(),
+  few_pairs: Int,
 }
 
-// In a long text with few different words, such as a table of digits, any three are in many places
-// by chance. Searching for a part at a time only meets those that are near a seed of that part.
-const part_size = 1_000
+// A passage's places are tried two at a time, unless that takes over `few_pairs` for each of them.
+pub fn Search.new(few_pairs: Int = 50) -> Search { Search { few_pairs } }
 
-fn search_for(state: State, id: Str, wanted: Span) -> Map<Text, Matches> {
-  own = Run { span: wanted, offset: 0 }
-  var search = Search {}, round = Round {}
-  search.found[id] = Map.of_pairs([(0, [wanted])])
-  state.with_article(id, article => {
-    for start in wanted.start..wanted.end { search.add_spot(article.words, own, start) }
-    search.follow(edit round, state.stock_phrases, id, article.words, [own], [wanted])
-  })
-
-  while not round.leads.is_empty() {
-    var next = Round {}
-    (seeds, ids) = look_up(state, replace(edit round.seeds, []))
-    for other_id in ids {
-      state.with_article(other_id, other => {
-        areas = passages.around_seeds(state.stock_phrases, other.words, seeds)
-        runs = search.visit(state, round, other_id, other.words, areas)
-        search.follow(edit next, state.stock_phrases, other_id, other.words, runs, ends_of(runs))
-      })
+// Every place where a stored article's wanted words are printed, by article and in order.
+pub fn Search.runs_by_article(
+  edit self,
+  state: State,
+  id: Str,
+  wanted: Span,
+) -> Map<Text, List<Run>> {
+  _ = @find(state, id, wanted)
+  var runs = Map<Size, List<Run>>()
+  text = @numbers[id]
+  for start in wanted.start..wanted.end {
+    own = Place { text, at: start }
+    for other in @families.of(own) {
+      if start > wanted.start and @families.are_joined(own, other, -1) { continue }
+      var end = start + 1
+      while end < wanted.end and @families.are_joined(own, other, end - start) { end += 1 }
+      run = Run { span: Span { start, end }, offset: other.at - start }
+      runs.get_or_insert(other.text, []).push(run)
     }
-
-    round = next
   }
 
-  search.found
+  Map.of(
+    runs.keys(),
+    number => (
+      @met[number].id,
+      runs[number].sorted_by(run => (run.span.start + run.offset, run.span.start)),
+    ),
+  )
+}
+
+// The words of each article that are printings of any of the wanted ones, in order. An article that
+// repeats a line has far fewer of these than it has runs.
+pub fn words_by_article(state: State, id: Str, wanted: Span) -> Map<Text, List<Span>> {
+  var search = Search()
+  found = search.find(state, id, wanted)
+  Map.of(found.keys(), number => (search.met[number].id, found[number]))
+}
+
+// Completes the families of the wanted words, and returns their words that are new to the search.
+fn Search.find(edit self, state: State, id: Str, wanted: Span) -> Map<Size, List<Span>> {
+  text = state.with_article(id, article => @meet(state, id, article.words))
+  for at in wanted.start..wanted.end { @families.want(Place { text, at }) }
+  var found = Map<Size, List<Span>>()
+  loop {
+    leads = spans_by_text(@families.take_newly_wanted())
+    if leads.is_empty() { return found }
+    for number, spans in leads {
+      for span in spans { merge(edit found.get_or_insert(number, []), span) }
+    }
+
+    seeds = @ask(state, leads)
+    seen = @sightings(state, seeds)
+    repeated = @repeated(seen)
+    @join_passages(state, repeated)
+  }
+}
+
+fn spans_by_text(take places: List<Place>) -> Map<Size, List<Span>> {
+  var spans = Map<Size, List<Span>>()
+  places.sort_by_int(place => place.text * (1 << 32) + place.at)
+  for same in places.chunks_by(place => place.text) {
+    edit own = spans.get_or_insert(same[0].text, [])
+    for place in same { merge(edit own, Span { start: place.at, end: place.at + 1 }) }
+  }
+
+  spans
+}
+
+// Returns the article's number.
+fn Search.meet(edit self, state: State, id: Str, text: [Word]) -> Size {
+  if @numbers.get(id) is some(number) { return number }
+  @numbers[id] = @met.size
+  @met.push(Met { id, progress: List.filled(text.size, Progress.unasked) })
+  @sheets.push(Sheet {
+    keys: text.map(word => word.key),
+    is_free: List.filled(text.size, state.stock_phrases.size() == 0),
+  })
+
+  @families.add_text(text.size)
+  @met.size - 1
+}
+
+// Where each passage of `area` starts that has no stock word.
+fn Search.free_starts(
+  edit self,
+  state: State,
+  number: Size,
+  text: [Word],
+  area: Span,
+) -> List<Size> {
+  // A crowd asks about the next passage on each side too.
+  wider = Span { start: max(area.start - 1, 0), end: min(area.end + 1, text.size) }
+  var starts = passages.stock_free_starts(state.stock_phrases, text, wider)
+  for start in starts { @sheets[number].is_free[start] = true }
+  starts.retain(start => area.has_all(Span { start, end: start + min_words }))
+  starts
+}
+
+// Marks the passages around the leads that haven't been asked for, and returns their possible
+// seeds.
+fn Search.ask(edit self, state: State, leads: Map<Size, List<Span>>) -> List<u64> {
+  var seeds = List<u64>()
+  for number, spans in leads {
+    id = copy @met[number].id
+    state.with_article(id, article => {
+      for area in passages.surroundings(state.stock_phrases, article.words, spans) {
+        var starts = @free_starts(state, number, article.words, area)
+        starts.retain(start => @met[number].progress[start] == :unasked)
+        for start in starts { @met[number].progress[start] = :asked }
+        seeds += passages.possible_seeds(article.words, starts)
+      }
+    })
+  }
+
+  seeds
+}
+
+// A passage with no stock word, by its `key_of`. If this place of it was asked for, all are
+// sighted.
+data Sighting { key: u64, start: Place, is_asked: Bool }
+
+fn Search.sightings(edit self, state: State, take seeds: List<u64>) -> List<Sighting> {
+  (stored, ids) = articles_with(state, seeds)
+  var seen = List<Sighting>()
+  for id in ids {
+    state.with_article(id, article => {
+      text = @meet(state, id, article.words)
+      for area in passages.near_seeds(article.words, stored) {
+        for at in @free_starts(state, text, article.words, area) {
+          is_asked = @met[text].progress[at] == :asked
+          if is_asked { @met[text].progress[at] = :found }
+          key = key_of(article.words, at, min_words)
+          seen.push(Sighting { key, start: Place { text, at }, is_asked })
+        }
+      }
+    })
+  }
+
+  seen
+}
+
+// The places of each passage that was asked for, if it may have several.
+fn Search.repeated(edit self, take seen: List<Sighting>) -> List<List<Place>> {
+  var all = List<List<Place>>()
+  seen.sort_by_int(each => Int(each.key >> 1))
+  for alike in seen.chunks_by(each => each.key >> 1) {
+    if alike.size == 1 { continue }
+
+    // Words can be chosen to share a key, so they're compared too.
+    by_words = alike.sorted_by(each => @passage_at(each.start))
+    for same in by_words.chunks_by(each => @passage_at(each.start)) {
+      if not same.any(each => each.is_asked) { continue }
+      for each in same { @met[each.start.text].progress[each.start.at] = :found }
+      all.push(same.map(each => each.start))
+    }
+  }
+
+  all
+}
+
+fn Search.passage_at(self, start: Place) -> [u64] {
+  @sheets[start.text].keys[start.at..start.at + min_words]
 }
 
 // The seeds that any article has, and those articles. The index is much faster to read in order.
-fn look_up(state: State, take seeds: List<u64>) -> (Set<u64>, Set<Text>) {
+fn articles_with(state: State, take seeds: List<u64>) -> (Set<u64>, Set<Text>) {
   var stored = Set<u64>(), ids = Set<Text>()
   seeds.sort()
   seeds.dedup()
@@ -80,178 +208,29 @@ fn look_up(state: State, take seeds: List<u64>) -> (Set<u64>, Set<Text>) {
   (stored, ids)
 }
 
-fn in_order(matches: Matches) -> List<Run> {
-  var runs = List<Run>()
-  for offset, spans in matches {
-    for span in spans { runs.push(Run { span, offset }) }
-  }
-
-  runs.sorted_by(run => (run.span.start + run.offset, run.span.start))
-}
-
-// Away from its ends, a run has the searched article's own words and stock. So only what's around
-// its ends can lead anywhere new.
-fn ends_of(runs: [Run]) -> List<Span> {
-  ends = runs.flat_map(run => [run.span.start + run.offset, run.span.end - 1 + run.offset])
-  Set.of(ends).keys().sorted().map(at => Span { start: at, end: at + 1 })
-}
-
-// `min_match` words in a row, of which those at `span` are wanted. Positions are the searched
-// article's, so one that's taken from a copy may start before 0.
-data Spot { start: Int, span: Span }
-
-data Search {
-  spots: Map<u64, List<Spot>> = Map(),  // by their `key_of`
-  found: Map<Text, Matches> = Map(),
-}
-
-// A place that has been found, and whose own copies have yet to be.
-data Lead { article: Text, run: Run }
-
-// The wanted words are divided into blocks, so that a word's leads are quick to find.
-const block_size = 64
-
-data Round {
-  leads: List<Lead> = [],
-  leads_by_block: Map<Int, List<Size>> = Map(),
-  leads_by_edge: Map<u64, List<Size>> = Map(),  // by the `key_of` the words at their `edges_of`
-  seeds: List<u64> = [],  // of every passage that the leads may be shared through
-}
-
-fn blocks_of(span: Span) -> Span {
-  Span { start: span.start / block_size, end: span.end.ceil_div(block_size) }
-}
-
-// Where each `min_match` words start that cross an end of the run, or are within a skip beyond one.
-fn edges_of(text: [Word], run: Run) -> List<Size> {
-  Span { start, end } = run.span.moved_by(run.offset)
-  var starts = List<Size>()
-  for at in max(start - max_skip - min_match, 0)..start { starts.push(at) }
-  for at in max(end - min_match + 1, start)..=end + max_skip { starts.push(at) }
-  starts.filter(at => at + min_match <= text.size)
-}
-
-fn Search.add_spot(edit self, text: [Word], run: Run, start: Int) {
-  there = start + run.offset
-  if there < 0 or there + min_match > text.size { return }
-  span = Span { start: max(start, run.span.start), end: min(start + min_match, run.span.end) }
-  @spots.get_or_insert(key_of(text, there, min_match), []).push_unique(Spot { start, span })
-}
-
-// Has the round look for copies of an article's runs, through the passages around `near`.
-fn Search.follow(
-  edit self,
-  edit round: Round,
-  listed: Listed,
-  id: Str,
-  text: [Word],
-  runs: [Run],
-  near: [Span],
-) {
-  for run in runs {
-    for outside in 1..min_match {
-      @add_spot(text, run, run.span.start - outside)
-      @add_spot(text, run, run.span.end - min_match + outside)
-    }
-
-    Span { start, end } = blocks_of(run.span)
-    for block in start..end {
-      round.leads_by_block.get_or_insert(block, []).push(round.leads.size)
-    }
-
-    for there in edges_of(text, run) {
-      round.leads_by_edge.get_or_insert(key_of(text, there, min_match), []).push(round.leads.size)
-    }
-
-    round.leads.push(Lead { article: id, run })
-  }
-
-  round.seeds += passages.seeds_around(listed, text, near)
-}
-
-// The wanted words that an article has in any spot, and isn't yet known to share.
-fn Search.new_matches(self, known: Matches, text: [Word], areas: [Span]) -> Matches {
-  var matches: Matches = Map()
-  for area in areas {
-    for there in area.start..=area.end - min_match {
-      for spot in @spots.get(key_of(text, there, min_match)) else continue {
-        offset = there - spot.start
-        if known.get(offset) is some(spans) and have_all(spans, spot.span) { continue }
-        merge(edit matches.get_or_insert(offset, []), spot.span)
-      }
+// The passages come first, so that a crowd has less to try.
+fn Search.join_passages(edit self, state: State, repeated: [List<Place>]) {
+  for starts in repeated {
+    for other in starts[1..] {
+      for i in 0..min_words { @families.join(starts[0].moved_by(i), other.moved_by(i)) }
     }
   }
 
-  matches
-}
-
-// The leads that may share a match. One that's too short to be a passage has to go on, or have
-// another within a skip. If the wanted words give it neither, only a lead's edges can.
-fn Search.leads_for(self, round: Round, text: [Word], found: Run) -> List<[Size]> {
-  var lists = List<[Size]>(), needs_all = found.span.size() >= passages.min_words
-  Span { start, end } = found.span.moved_by(found.offset)
-  for there in max(start - max_skip - min_match, 0)..=min(end + max_skip, text.size - min_match) {
-    if needs_all { break }
-    key = key_of(text, there, min_match)
-    if round.leads_by_edge.get(key) is some(leads) { lists.push(leads) }
-    needs_all = (@spots.get(key) else continue).any(spot => {
-      drift = (there - spot.start - found.offset).abs()
-      is_itself = drift == 0 and found.span.has_all(spot.span)
-      spot.span.size() == min_match and drift <= max_skip and not is_itself
-    })
-  }
-
-  if not needs_all { return lists }
-  lists.clear()
-  blocks = blocks_of(found.span)
-  for block in blocks.start..blocks.end {
-    lists.push(round.leads_by_block.get(block) else continue)
-  }
-
-  lists
-}
-
-// Records what an article shares with the round's leads, and returns the runs that have new words.
-fn Search.visit(
-  edit self,
-  state: State,
-  round: Round,
-  id: Str,
-  text: [Word],
-  areas: [Span],
-) -> List<Run> {
-  var known = @found.swap_remove(id) else Map(), added = List<Run>()
-  for offset, spans in @new_matches(known, text, areas) {
-    edit shared = known.get_or_insert(offset, [])
-    for span in spans {
-      for leads in @leads_for(round, text, Run { span, offset }) {
-        for at in leads {
-          if have_all(shared, span) { break }
-          lead = round.leads[at]
-          near = lead.run.span.overlap(span) else continue
-          if have_all(shared, near) { continue }
-          for new in lead.shared_with(state, text, Run { span: near, offset }) {
-            if have_all(shared, new) { continue }
-            merge(edit shared, new)
-            added.push(Run { span: new, offset })
-          }
-        }
-      }
+  for starts in repeated {
+    for side in [-1, 1] {
+      Crowd { sheets: @sheets, starts, side }.join(edit @families, @few_pairs, start => {
+        reach(state, @met[start.text].id, start.at, side)
+      })
     }
   }
-
-  known.retain((_, spans) => not spans.is_empty())
-  if not known.is_empty() { @found[id] = known }
-  added
 }
 
-// The lead's words that another text shares with it, in the matches that overlap `near`.
-fn Lead.shared_with(self, state: State, other: [Word], near: Run) -> List<Span> {
-  Run { span, offset } = @run
-  state.with_article(@article, article => {
-    Pair { listed: state.stock_phrases, one: article.words, other }.shared_in(
-      near.span.moved_by(offset),
-      near.offset - offset,
-    ).filter_map(shared => shared.overlap(span.moved_by(offset))?.moved_by(-offset))
+// How many words the pieces of the passage at `start` could go beyond it.
+fn reach(state: State, id: Str, start: Size, side: Int) -> Size {
+  passage = Span { start, end: start + min_words }
+  area = state.with_article(id, article => {
+    passages.surroundings(state.stock_phrases, article.words, [passage])[0]
   })
+
+  if side < 0 { passage.start - area.start } else { area.end - passage.end }
 }

@@ -178,8 +178,8 @@ pub State is saved_state.Stored {
     tx.guard_rule("the words in use are the sum of the live passes' charges", adds_up)
 
     are_attributed = articles.all_changes(before.articles, (id, was, now) => match (was, now) {
-      (none, _) => audit.are_attributed(after, copies.of_whole(after, id))
-      (_, none) => audit.are_attributed(after, copies.of_whole(before, id))
+      (none, _) => audit.are_attributed(after, copies.shared_with(after, id))
+      (_, none) => audit.are_attributed(after, copies.shared_with(before, id))
       else => true  // An edit is refused above.
     })
 

@@ -1,0 +1,166 @@
+// Joins all that's shared through one passage, between every two of the places that have it.
+//
+// A phrase may be in thousands of places, which is too many to try two at a time. So a crowd of
+// them is only tried where two go on alike, and aren't yet known to share those words.
+import graph
+import ./families { Families, Place }
+import ./pairs { Pair, Sheet, max_skip, min_match, next_to }
+import ./passages { min_words }
+
+// The places where the same ten words start, none of them stock, and the side to follow them on.
+pub data Crowd { sheets: [Sheet], starts: [Place], side: Int }
+
+// Tries every two, unless that's over `few_pairs` for each place. `reach` says how many words
+// beyond its ten a place's pieces could go.
+pub fn Crowd.join(self, edit families: Families, few_pairs: Int, reach: fn(Place) -> Size) {
+  lots = @lots()
+  size = lots.sum(lot => lot.size)
+  if lots.sum(lot => lot.size * (size - lot.size)) / 2 > few_pairs * size {
+    return @join_alike(edit families, @trails(edit families, reach))
+  }
+
+  for i, lot in lots {
+    for earlier in lots[..i] {
+      for one in lot {
+        for other in earlier { @join_pair(edit families, one, other) }
+      }
+    }
+  }
+}
+
+// The places in lots. Those in one lot go on with the same word, and have no stock word in the ten
+// that end with it. So whatever they share with each other is shared through those ten.
+fn Crowd.lots(self) -> List<List<Place>> {
+  var by_word = Map<u64, List<Place>>(), alone = List<List<Place>>()
+  for start in @starts {
+    sheet = @sheets[start.text]
+    key = sheet.keys.get(next_to(start.at, @side)) else continue
+    if sheet.is_free[start.at + @side] {
+      by_word.get_or_insert(key, []).push(start)
+    } else {
+      alone.push([start])
+    }
+  }
+
+  alone + by_word.values()
+}
+
+fn Crowd.join_pair(self, edit families: Families, one: Place, other: Place, at_least: Size = 0) {
+  pair = Pair {
+    one: @sheets[one.text],
+    other: @sheets[other.text],
+    here: next_to(one.at, @side),
+    there: next_to(other.at, @side),
+    side: @side,
+  }
+
+  for run in pair.shared_beyond(at_least) {
+    for at in run.span.start..run.span.end {
+      families.join(Place { text: one.text, at }, Place { text: other.text, at: at + run.offset })
+    }
+  }
+}
+
+// The keys from a place's last `min_match` words of the ten, outward as far as its pieces could go.
+data Trail { start: Place, keys: List<u64> }
+
+// `min_match` words in a row on one of the trails. `first` is the earliest of them in its text.
+data Spot { trail: Size, first: Place }
+
+// Places with the same trail share all of it. So they're joined here, and one stands for the rest.
+fn Crowd.trails(self, edit families: Families, reach: fn(Place) -> Size) -> List<Trail> {
+  var firsts = Map<List<u64>, Place>()
+  for start in @starts {
+    (from, size) = (next_to(start.at, @side) - @side * min_match, min_match + reach(start))
+    keys = List.filled_by(size, i => @sheets[start.text].keys[from + @side * i])
+    first = firsts.get_or_insert(keys, start)
+    if first != start { @join_pair(edit families, first, start, at_least: size) }
+  }
+
+  firsts.map((keys, start) => Trail { start, keys })
+}
+
+// Tries two places only if they have alike spots that aren't yet known to be shared.
+fn Crowd.join_alike(self, edit families: Families, trails: [Trail]) {
+  longest = trails.map(trail => trail.keys.size).max() else panic("a crowd has places")
+  alike = alike_spots(trails, longest)
+  var tried_with = List.filled(trails.size, -1)
+  var earlier = Map<Size, List<List<Spot>>>()  // alike spots, in sets that are known to be shared
+  for i, trail in trails {
+    for step in 1..=trail.keys.size - min_match {
+      kind = alike[i * longest + step] else continue
+      first = if @side < 0 { -step } else { min_words - min_match + step }
+      spot = Spot { trail: i, first: trail.start.moved_by(first) }
+      edit sets = earlier.get_or_insert(kind, [])
+      for set in sets {
+        for other in set {
+          if are_shared(families, spot, other) { break }
+          if replace(edit tried_with[other.trail], i) == i or other.trail == i { continue }
+          @join_pair(edit families, trail.start, trails[other.trail].start, at_least: longest)
+        }
+      }
+
+      gather(edit sets, families, spot)
+    }
+  }
+}
+
+fn are_shared(families: Families, one: Spot, other: Spot) -> Bool {
+  for step in 0..min_match {
+    if not families.are_joined(one.first, other.first, step) { return false }
+  }
+
+  true
+}
+
+// Makes one set of the spot and all that it's known to be shared with.
+fn gather(edit sets: List<List<Spot>>, families: Families, spot: Spot) {
+  var joined: List<Spot> = [spot]
+  for at in reverse 0..sets.size {
+    if not are_shared(families, spot, sets[at][0]) { continue }
+    var set = sets.swap_remove(at)
+    if set.size > joined.size { swap(edit set, edit joined) }
+    joined.append(set)
+  }
+
+  sets.push(joined)
+}
+
+// Two spots are alike if they have the same words, and come within a skip after two that are alike.
+// Every two that a passage or a piece takes in are, and few others. This gives alike spots the same
+// number, at `trail * longest + step`, and none to one that's like no other.
+fn alike_spots(trails: [Trail], longest: Size) -> List<Size?> {
+  var kinds = graph.UnionFind.new(), has_like = List.filled(trails.size * longest, false)
+  for i in 0..trails.size {
+    _ = kinds.union(0, i * longest)
+    has_like[i * longest] = true
+  }
+
+  var has_changed = true
+  while has_changed {
+    has_changed = false
+    var following = Map<(Size, u64), Size>()
+    for step in 0..longest {
+      for i, trail in trails {
+        if not has_like[i * longest + step] { continue }
+        kind = kinds.find(i * longest + step)
+        for next in step + 1..=min(step + min_match + max_skip, trail.keys.size - min_match) {
+          spot = i * longest + next
+          like = following.get_or_insert((kind, hash_of(trail.keys[next..][..min_match])), spot)
+          if not kinds.union(like, spot) { continue }
+          has_like[like] = true
+          has_like[spot] = true
+          has_changed = true
+        }
+      }
+    }
+  }
+
+  List.filled_by(has_like.size, spot => if has_like[spot] { some(kinds.find(spot)) } else { none })
+}
+
+fn hash_of(keys: [u64]) -> u64 {
+  var hash: u64 = 0
+  for key in keys { hash = hash *% 0x9e37_79b9_7f4a_7c15 +% key }
+  hash
+}
