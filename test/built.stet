@@ -11,7 +11,15 @@ const callers = 20
 data Session is Json { token: Text }
 data Row is Json { id: Text }
 pub data Party { id: Text }
-pub data Excerpt { text: Text, words: Int, source: Party, rights_holders: List<Party> }
+
+pub data Excerpt {
+  text: Text,
+  words: Int,
+  reworded: Bool,
+  source: Party,
+  rights_holders: List<Party>,
+}
+
 pub data Pass { id: Text, status: Text, excerpt: Excerpt? }
 pub Pass is Json
 data Passes is Json { passes: List<Pass> }
