@@ -203,6 +203,8 @@ Only tested:
   again in 2,000 articles. A history of 1,000 entries, with 200 MB of words.
 - That each load, pass and removal takes under 2 s, for a month of prayer times, 80 days of dollar
   rates, and 30 articles from each of eight drawn templates.
+- That passes which follow edits are settled within 5 s of a withdrawal, among 900 copies whose
+  added words may not be shown.
 - That 1,000 passes which follow edits are settled within 5 s of a withdrawal, among 5,500 edited
   copies. It takes about 2 s. This is too slow for `stet test`, so after `stet build`, run:
 

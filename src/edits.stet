@@ -1,18 +1,19 @@
 // Chooses the excerpt for a pass that follows edits.
 //
 // The printings of the pass's own words don't say who holds the words that a version adds. So a
-// version is proposed as if those were free, and then put to `excerpts`, as an excerpt of its own
-// article. If that refuses it, what its words ask for is added to the limits, and another is tried.
+// version is proposed as if those were free. What they ask for is then added to the limits, and if
+// it no longer meets them, another is tried. The best one is put to `excerpts`, for its charges.
 import ./copies { Printing }
 import ./demands { Account, Demand }
 import ./excerpts
 import ./holders { Portion }
 import ./limits { Limit }
 import ./passes { Excerpt, Wording }
+import ./search { Search }
 import ./spans { Span, merge }
 import ./state { State }
 import ./stretches
-import ./versions { Rank, Source, Stop }
+import ./versions { Rank, Source, Stop, Version }
 
 // Every word that it shows, kept or added, may be shown now, and it's charged all that they owe.
 pub spec fn is_lawful(excerpt: Excerpt, state: State, now: Moment) -> Bool {
@@ -21,7 +22,7 @@ pub spec fn is_lawful(excerpt: Excerpt, state: State, now: Moment) -> Bool {
   }
 }
 
-data Choice { rank: Rank, excerpt: Excerpt }
+data Choice { article: Text, version: Version }
 
 // The permitted version that keeps the most of some own words, which are in this article.
 pub fn choose(state: State, article: Str, own: Wording, now: Moment) -> Excerpt? {
@@ -29,20 +30,25 @@ pub fn choose(state: State, article: Str, own: Wording, now: Moment) -> Excerpt?
     is_lawful(excerpt, state, now) and excerpt.wording is not none
   }
 
-  found = copies.printings(state, article, own.span())
+  // The candidates have much the same words, so one search does for them all.
+  var search = Search(), best: Choice? = none
+  found = copies.printings_by(edit search, state, article, own.span())
   portions = holders.attribute(found)
-  var best: Choice? = none
   for candidate in candidates(found, own) {
-    if best is some(Choice { rank, .. })
+    to_beat = best?.version.rank
+    if to_beat is some(rank)
         and (rank.minus_kept, rank.is_elsewhere) < (-candidate.most, candidate.is_elsewhere) {
       break
     }
 
     asked = candidate.demands(found, portions)
-    best = best_from(state, candidate, asked, own, best?.rank, now) else continue
+    version = best_from(edit search, state, candidate, asked, own, to_beat, now) else continue
+    best = Choice { article: candidate.printings[0].article, version }
   }
 
-  best?.excerpt
+  chosen = try best
+  wording = Wording { asked: own.asked, kept: chosen.version.kept }
+  Excerpt { ..excerpts.exactly(state, chosen.article, wording.span(), now), wording }
 }
 
 // An article's printings of the own words. No version of it keeps more than `most`.
@@ -131,34 +137,29 @@ fn add_printed(edit known: List<Span>, spans: [Span], printing: Printing) {
 
 // The best version that one article may show, if it's better than `to_beat`.
 fn best_from(
+  edit search: Search,
   state: State,
   candidate: Candidate,
   take known: Demands,
   own: Wording,
   to_beat: Rank?,
   now: Moment,
-) -> Choice? {
-  claim if result is some(choice) {
-    is_lawful(choice.excerpt, state, now) and choice.excerpt.wording is not none
-  }
-
+) -> Version? {
   (article, source) = (candidate.printings[0].article, candidate.source(own))
-  var refused = Set<Span>()
+  var learned = Set<Span>()
   loop {
-    var all = stretches.limits_of(state, known.values(), now)
-    all.push(Limit { room: passes.max_words, spans: [candidate.span()] })
-    version = try versions.best(source, all, to_beat)
-    wording = Wording { asked: own.asked, kept: version.kept }
-    span = wording.span()
-    found = copies.printings(state, article, span)
-    portions = holders.attribute(found)
-    if excerpts.excerpt_from(state, found, found[0], portions, now) is some(excerpt)
-        and excerpt.article == article
-        and excerpt.span == span {
-      return Choice { rank: version.rank, excerpt: Excerpt { ..excerpt, wording } }
+    version = try versions.best(source, candidate.limits(state, known, now), to_beat)
+    for added in version.added() {
+      if not learned.add(added) { continue }
+      found = copies.printings_by(edit search, state, article, added)
+      learn(edit known, demands.of(found, found[0], holders.attribute(found)), found[..1])
     }
 
-    if not refused.add(span) { panic("the limits rule out a version that was refused") }
-    learn(edit known, demands.of(found, found[0], portions), found[..1])
+    if limits.fits(candidate.limits(state, known, now), version.span()) { return version }
   }
+}
+
+fn Candidate.limits(self, state: State, known: Demands, now: Moment) -> List<Limit> {
+  stretches.limits_of(state, known.values(), now)
+    + [Limit { room: passes.max_words, spans: [@span()] }]
 }

@@ -169,6 +169,23 @@ pub fn choose(state: State, article: Str, wanted: Span, now: Moment) -> Excerpt?
   best_of(state, copies.printings(state, article, wanted), now)
 }
 
+// The excerpt of just these words of a stored article, which are known to be permitted.
+pub fn exactly(state: State, article: Str, span: Span, now: Moment) -> Excerpt {
+  claim result.article == article and result.span == span and result.wording is none
+  claim if copies.printings(state, article, span) returns found {
+    any source in found { is_lawful(result, state, found, source, now) }
+  }
+
+  found = copies.printings(state, article, span)
+  if excerpt_from(state, found, found[0], holders.attribute(found), now) is some(excerpt)
+      and excerpt.article == article
+      and excerpt.span == span {
+    return excerpt
+  }
+
+  panic("the words are permitted")
+}
+
 // What forbids some of these words in this article. If nothing does, only lengths are in the way.
 pub fn obstacle(state: State, article: Str, wanted: Span, now: Moment) -> Refusal? {
   found = copies.printings(state, article, wanted)

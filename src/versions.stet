@@ -29,6 +29,17 @@ pub Rank is Ordered
 
 pub data Version { rank: Rank, kept: List<Kept> }
 
+pub fn Version.span(self) -> Span {
+  Span { start: @kept[0].at, end: @kept[@kept.size - 1].at + 1 }
+}
+
+// The words that it shows and doesn't keep.
+pub fn Version.added(self) -> List<Span> {
+  List
+    .filled_by(@kept.size - 1, i => Span { start: @kept[i].at + 1, end: @kept[i + 1].at })
+    .filter(span => span.size() > 0)
+}
+
 fn Source.rank(self, first: Stop, kept: Int, edits: Int) -> Rank {
   Rank {
     minus_kept: -kept,
