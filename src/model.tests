@@ -45,6 +45,7 @@ data Model {
   asked: Map<Text, List<Int>> = Map(),  // by each pass that follows edits
   released: Set<Text> = Set(),
   seen: Map<Text, List<(Shown, Text)>> = Map(),  // all that each pass has had on display, in order
+  waiting: List<Shown> = [],  // passes that have been taken down, and that nothing has forbidden
   minute: Int = 10,
 }
 
@@ -349,9 +350,29 @@ fn World.change(edit self, make: fn(edit World)) {
     expect earlier.all(was => later.has(was))
   }
 
+  @check_permitted(earlier + before.model.waiting, later)
   var tx = saved_state.fake_tx("admin", time(@model.minute), admin_role)
   saved_state.run_rules(before.state, @state, edit tx)
   expect tx.broken_rule is none
+}
+
+// A pass that's still permitted never loses words to a newer one, even while it's taken down.
+fn World.check_permitted(edit self, held: [Shown], later: [Shown]) {
+  permitted = held.filter(was => not @model.released.has(was.pass)).sorted_by(was => was.pass[..])
+  is_open = @open()
+  if @model.is_lawful(permitted) {
+    gainers = later.filter(now => not permitted.has(now))
+    older = permitted.filter(was => gainers.all(gainer => was.pass < gainer.pass))
+    expect older.all(was => is_open.has(was))
+    expect @model.is_lawful(later + older.filter(was => not later.has(was)))
+  }
+
+  // One that the change itself has forbidden has no such claim.
+  @model.waiting = []
+  for was in permitted {
+    if later.has(was) or not is_open.has(was) { continue }
+    if @model.is_lawful(later + @model.waiting + [was]) { @model.waiting.push(was) }
+  }
 }
 
 // A pass that has moved, shrunk or ended has kept as many of its words as could be.
@@ -708,4 +729,46 @@ test "so it is where most passes have to be reworded" (seed: u32) {
     world.change(each => each.grant(who, narrower))
     world.run_reviews()
   }
+}
+
+// Every paper carries one agency's report, and passes use up their allowances. Then changes of all
+// kinds come while those of the last are still waiting for their reviews.
+test "so it is where passes that are waiting want the same words" (seed: u32) {
+  deal = Deal { excerpt: 10, article: 20, delay: 0, period: 15, end: none }
+  var world = new_world(seed, deal), rng = random.new(seed)
+  world.grant(:mena, Deal { ..deal, article: 40 + rng.below(40) })
+  for by in Who.all[2..] { world.load_report(by) }
+  for _ in 0..10 {
+    story = copy world.model.stories[rng.below(world.model.stories.size)]
+    wanted = random_span(edit rng, 20, 10)
+    world.change(each => each.ask(story, wanted, 1))
+  }
+
+  for _ in 0..6 {
+    who = Who.all[rng.below(Who.all.size)]
+    match rng.below(7) {
+      0 => world.change(each => each.grant(who, none))
+      1 | 2 => {
+        other = Deal {
+          ..deal,
+          excerpt: 5 + rng.below(6),
+          article: 10 + rng.below(40),
+          period: 1 + rng.below(20),
+        }
+
+        world.change(each => each.grant(who, other))
+      }
+      3 => world.change(each => each.load_report(who))
+      4 => world.change_the_list(edit rng)
+      5 => world.model.minute += 1
+      else => _ = world.run_review()
+    }
+  }
+
+  world.run_reviews()
+}
+
+fn World.load_report(edit self, by: Who) {
+  credits: List<(Who, Span)> = [(:mena, Span { start: 0, end: 20 })]
+  @load(Story { id: @new_id(), by, minute: 10, numbers: List.filled_by(20, i => i), credits })
 }

@@ -1,0 +1,146 @@
+// Changes that come while passes are waiting for their reviews.
+import ./articles { Article, Credit }
+import ./passes { Cause }
+import ./reviews
+import ./spans { Span }
+import ./state { Publisher, State }
+import ./stock { Phrase }
+import ./sweeps
+import ./terms { Terms }
+import ./words
+
+// There are more passes on each paper than one change reviews.
+const count = 60
+
+const usual = Terms {
+  excerpt_words: 40,
+  article_words: 10_000,
+  delay_seconds: 0,
+  display_seconds: 600,
+}
+
+const deltas = Terms { ..usual, article_words: 10 * count }
+
+fn at(second: Int) -> Moment { Moment.from_seconds(second) }
+
+fn cut(start: Int, end: Int) -> Text {
+  List.filled_by(end - start, i => "خبر{start + i}").join(" ")
+}
+
+fn report(publisher: Str) -> Article {
+  Article {
+    publisher,
+    title: "",
+    url: publisher,
+    published_at: at(0),
+    text: cut(0, 40),
+    words: words.split(cut(0, 40)),
+    credits: [Credit { publisher: "mena", span: Span { start: 0, end: 40 } }],
+  }
+}
+
+fn phrase(start: Int) -> Phrase {
+  Phrase { text: "", words: words.split(cut(start, start + 5)) }
+}
+
+// Delta's passes use up its allowance, and no other copy may be shown in place of Nile's.
+fn with_passes(older: Str) -> State {
+  var state = State {}
+  for id in ["mena", "nile", "delta", "wadi", "sinai"] {
+    state.publishers.insert(id, Publisher { name: id, kind: :paper })
+  }
+
+  for (id, agreed) in [("mena", usual), ("nile", usual), ("delta", deltas)] {
+    state.agreements.insert(id, agreed)
+  }
+
+  for id in ["nile", "delta", "sinai"] { state.articles.insert(id, report(id)) }
+  state.stock_phrases.insert("listed", phrase(30))
+  for paper in ["nile", "delta"] {
+    for i in 0..count {
+      id = "{Int(paper != older)}{i.zero_pad(2)}{paper}"
+      expect reviews.issue(edit state, id, paper, Span { start: 0, end: 10 }, 1, at(1))
+    }
+  }
+
+  state
+}
+
+// None of these gives any word other holders.
+fn attribute_again(edit state: State, cause: Cause, now: Moment) {
+  match cause {
+    :article_loaded => reviews.add_article(edit state, "wadi", report("wadi"), now)
+    :article_removed => reviews.remove_article(edit state, "sinai", now)
+    :phrase_listed => reviews.list_phrase(edit state, "new", phrase(20), now)
+    else => reviews.delete_phrase(edit state, "listed", now)
+  }
+}
+
+fn run_reviews(edit state: State, now: Moment) {
+  while state.sweeps.all().keys() is [publisher, ..] { sweeps.advance(edit state, publisher, now) }
+  while state.passes.all_by(it => it.taken_down).limit(1).keys() is [id] {
+    reviews.take_turn(edit state, id, now)
+  }
+}
+
+// The different things that became of one paper's passes.
+fn outcomes(state: State, paper: Str) -> List<Text> {
+  all = state.passes.all().to_list().filter(((id, _)) => id.ends_with(paper)).map(((_, pass)) => {
+    last = pass.history[pass.history.size - 1]
+    "{last.change.name}, {last.cause.name}: {last.span.size()} words of {last.article}"
+  })
+
+  Set.of(all).keys()
+}
+
+test "attributing passes again during a withdrawal changes nothing that it does" {
+  var state = with_passes(older: each("delta", "nile"))
+  cause = each(Cause.article_loaded, :article_removed, :phrase_listed, :phrase_deleted)
+
+  // The withdrawal has taken down none of Nile's passes by then, or some, or all, or comes after.
+  batch: Int? = each(some(0), some(count), some(sweeps.batch_size), none)
+  if batch is some(size) { reviews.set_agreement(edit state, "nile", none, at(2), size) }
+  attribute_again(edit state, cause, at(3))
+  reviews.set_agreement(edit state, "nile", none, at(4))
+  run_reviews(edit state, at(5))
+  expect outcomes(state, "delta") == ["issued, requested: 10 words of delta"]
+  expect outcomes(state, "nile") == ["ended, agreement_changed: 10 words of nile"]
+}
+
+test "a load doesn't take the blame for a smaller allowance" {
+  var state = with_passes(older: "delta")
+  reviews.set_agreement(edit state, "nile", Terms { ..usual, article_words: 50 }, at(2), batch: 0)
+  attribute_again(edit state, :article_loaded, at(3))
+  run_reviews(edit state, at(4))
+  expect outcomes(state, "delta") == ["issued, requested: 10 words of delta"]
+  expect outcomes(state, "nile")
+    == ["issued, requested: 10 words of nile", "ended, agreement_changed: 10 words of nile"]
+}
+
+test "passes that are shortened during a withdrawal don't lose the rest to newer ones" {
+  var state = with_passes(older: "delta")
+  reviews.set_agreement(edit state, "nile", none, at(2))
+  reviews.set_agreement(edit state, "delta", Terms { ..deltas, excerpt_words: 8 }, at(3))
+  run_reviews(edit state, at(4))
+  expect outcomes(state, "delta") == ["shortened, agreement_changed: 8 words of delta"]
+}
+
+test "nor do passes that a new version attributes again" {
+  var state = with_passes(older: "delta")
+  reviews.set_agreement(edit state, "nile", none, at(2), batch: count)
+  while not reviews.upgrade(edit state, at(300)) {}
+  reviews.resume(edit state, at(300))
+  run_reviews(edit state, at(301))
+  expect outcomes(state, "delta") == ["issued, requested: 10 words of delta"]
+  expect outcomes(state, "nile") == ["ended, agreement_changed: 10 words of nile"]
+}
+
+test "nor do passes whose period was made longer just before its end" {
+  var state = with_passes(older: "delta")
+  longer = Terms { ..usual, display_seconds: 6_000 }
+  reviews.set_agreement(edit state, "mena", longer, at(2))
+  reviews.set_agreement(edit state, "nile", none, at(598))
+  reviews.set_agreement(edit state, "delta", Terms { ..deltas, display_seconds: 6_000 }, at(599), 0)
+  run_reviews(edit state, at(601))
+  expect outcomes(state, "delta") == ["issued, requested: 10 words of delta"]
+}
