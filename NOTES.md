@@ -27,6 +27,7 @@
 9. When an entry in my pass's history has a `text`, it's character for character what the pass
    showed then.
 10. Reading a history changes no pass, and uses no allowance.
+11. A pass that's still permitted never loses words to a newer one.
 
 ## Other rules
 
@@ -95,12 +96,16 @@ Passes
 - A `quote` that's in its article more than once asks for the first place.
 - A pass never wins words back, and an ended one stays ended, even if the agreement widens again.
 - When an allowance shrinks, the newest passes give way. Passes are reviewed in the order that they
-  stopped showing, and those that stopped together go oldest first.
+  stopped showing, and those that stopped together go oldest first. Those that a change takes down
+  while others are waiting count as having stopped with the first of those.
+- Permitted passes that are being attributed again go first, oldest first, for as long as each needs
+  no more than it had. So a load, a removal or a stock phrase that changes no holders ends nothing,
+  and isn't given as the cause of what an agreement or the time did.
 - If hundreds of passes rely on an agreement that changes, they're taken down in batches, which may
   take seconds. Until then a smaller allowance hides all the passes that count against it.
 - Reviews usually take milliseconds. A change of agreement waits up to 5 s for them, and so does a
   request for a pass, which gets 503 only if they're going on after those 5 s. Only a review that
-  has been stuck for a minute stops holding up new passes.
+  has been stuck for a minute stops holding up new passes and other reviews, and loses its place.
 - When a new version attributes words differently, its first start reviews every live pass.
 - A repeated request for a pass gets the same pass, as it is now.
 

@@ -190,11 +190,13 @@ Only tested:
 - Whole histories against a slow model of the rules. They have copies that are cut, edited and
   repeated, with up to two credits, and passes, releases, agreements, removals, stock phrases and
   time. Sweeps are left half done, and reviews come due in any order. After every change, each
-  pass's `history` is compared with what it was seen to show (9).
+  pass's `history` is compared with what it was seen to show (9), and each pass that's still
+  permitted must have lost nothing to a newer one (11).
 - That reading a history changes no pass and uses no allowance (10). The compiler also checks that
   those routes save nothing.
 - Signing in, and each role on each route. That a site or a publisher is sent no other words of an
   article than those on display.
+- Loads, removals, stock phrases and agreements that come during a withdrawal.
 - Requests at the same time, and crashes and disk faults during a withdrawal.
 - The built server with its longest article, 50,000 live passes and an unlisted phrase. A withdrawal
   once even small loads and passes are refused for lack of memory, and a load under passes that are

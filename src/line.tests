@@ -47,7 +47,10 @@ fn phrase(start: Int) -> Phrase {
 fn with_passes(older: Str) -> State {
   var state = State {}
   for id in ["mena", "nile", "delta", "wadi", "sinai"] {
-    state.publishers.insert(id, Publisher { name: id, kind: :paper })
+    state.publishers.insert(id, Publisher {
+      name: id,
+      kind: if id == "mena" { :agency } else { :paper },
+    })
   }
 
   for (id, agreed) in [("mena", usual), ("nile", usual), ("delta", deltas)] {
@@ -143,4 +146,48 @@ test "nor do passes whose period was made longer just before its end" {
   reviews.set_agreement(edit state, "delta", Terms { ..deltas, display_seconds: 6_000 }, at(599), 0)
   run_reviews(edit state, at(601))
   expect outcomes(state, "delta") == ["issued, requested: 10 words of delta"]
+}
+
+test "a pass that a load puts under an agency doesn't take the words of an older one that's waiting" {
+  var state = with_passes(older: "delta")
+  own = Article {
+    ..report("nile"),
+    url: "own",
+    text: cut(50, 70),
+    words: words.split(cut(50, 70)),
+    credits: [],
+  }
+
+  state.articles.insert("own", own)
+  expect reviews.issue(edit state, "2own", "own", Span { start: 0, end: 10 }, 1, at(1))
+
+  // The agency's own report has both stories, and they'd all be shortened to fill its allowance.
+  whole = "{cut(0, 40)} {cut(50, 70)}"
+  reviews.set_agreement(
+    edit state,
+    "mena",
+    Terms { ..usual, excerpt_words: 8, article_words: 8 * 2 * count },
+    at(2),
+  )
+  reviews.add_article(
+    edit state,
+    "mena",
+    Article { ..report("mena"), text: whole, words: words.split(whole) },
+    at(3),
+  )
+  run_reviews(edit state, at(4))
+  expect outcomes(state, "nile") == ["shortened, agreement_changed: 8 words of nile"]
+  expect outcomes(state, "own") == ["ended, article_loaded: 10 words of own"]
+}
+
+test "if an allowance shrinks while older passes are set aside, the newest still give way" {
+  var state = with_passes(older: "delta")
+  expect reviews.issue(edit state, "2late", "nile", Span { start: 20, end: 30 }, 1, at(1))
+
+  lead = Article { ..report("wadi"), text: cut(0, 10), words: words.split(cut(0, 10)), credits: [] }
+  reviews.add_article(edit state, "wadi", lead, at(3))
+  reviews.set_agreement(edit state, "mena", Terms { ..usual, article_words: 10 * 2 * count }, at(4))
+  run_reviews(edit state, at(5))
+  expect outcomes(state, "nile") == ["issued, requested: 10 words of nile"]
+  expect outcomes(state, "late") == ["ended, agreement_changed: 10 words of nile"]
 }

@@ -7,7 +7,7 @@ import random
 import server/saved_state
 import ./articles { Article, Credit }
 import ./excerpts
-import ./passes { Kept }
+import ./passes { Excerpt, Kept }
 import ./permissions
 import ./plain
 import ./reviews
@@ -343,24 +343,32 @@ fn World.change(edit self, make: fn(edit World)) {
     }
   }
 
-  // If nothing has run out or been forbidden, every pass stays just as it is.
+  // If nothing has run out or been forbidden, every pass stays just as it is. But one that owes
+  // more now may have to wait for those that were already under review.
   earlier = before.shown().filter(shown => not @model.released.has(shown.pass))
   has_expired = before.state.passes.all_by(it => it.until).through(time(@model.minute)).count() > 0
   if @model.is_lawful(earlier) and not has_expired and not sweeps.are_under_way(before.state) {
-    expect earlier.all(was => later.has(was))
+    expect earlier.all(was => later.has(was) or (is_open.has(was) and not before.line().is_empty()))
   }
 
-  @check_permitted(earlier + before.model.waiting, later)
+  @check_permitted(before.standing() + before.model.waiting, @standing())
   var tx = saved_state.fake_tx("admin", time(@model.minute), admin_role)
   saved_state.run_rules(before.state, @state, edit tx)
   expect tx.broken_rule is none
+}
+
+// The passes that haven't been taken down, and that only an overdrawn allowance could forbid.
+fn World.standing(self) -> List<Shown> {
+  @open().filter(
+    each => @state.passes.get(each.pass)?.status is some(:live(_)) and @model.is_lawful([each])
+  )
 }
 
 // A pass that's still permitted never loses words to a newer one, even while it's taken down.
 fn World.check_permitted(edit self, held: [Shown], later: [Shown]) {
   permitted = held.filter(was => not @model.released.has(was.pass)).sorted_by(was => was.pass[..])
   is_open = @open()
-  if @model.is_lawful(permitted) {
+  if @model.is_lawful(permitted) and @model.is_lawful(later) {
     gainers = later.filter(now => not permitted.has(now))
     older = permitted.filter(was => gainers.all(gainer => was.pass < gainer.pass))
     expect older.all(was => is_open.has(was))
@@ -392,10 +400,19 @@ fn Model.check_replacement(self, was: Shown, later: [Shown]) {
   }
 }
 
-// The passes that wait for a review: by when they stopped showing, and then the oldest first.
+// Its stored end has come, and no new agreement has put that off.
+fn World.has_run_out(self, excerpt: Excerpt) -> Bool {
+  now = time(@model.minute)
+  excerpt.until <= now and excerpt.charges.any(charge => {
+    agreed = @state.agreements.get(charge.publisher) else return true
+    charge.published_at is some(published) and agreed.closes_at(published) <= now
+  })
+}
+
+// The passes that wait for a review: by their places in the line, and then the oldest first.
 fn World.line(self) -> List<Text> {
   waiting = @state.passes.all().to_list().filter_map(((id, pass)) => match pass.status {
-    :live(excerpt) if excerpt.until <= time(@model.minute) => some((excerpt.until, id))
+    :live(excerpt) if @has_run_out(excerpt) => some((excerpt.until, id))
     :under_review(review) => some((review.since, id))
     else => none
   })
@@ -407,7 +424,6 @@ fn World.line(self) -> List<Text> {
 // and no review is made yet.
 fn World.run_sweep(edit self) {
   (earlier, line, now) = (@shown(), @line(), time(@model.minute))
-  has_expired = @state.passes.all_by(it => it.until).through(now).count() > 0
   publishers = @state.sweeps.all().keys()
   at = @job.below(publishers.size + line.size)
   @change(world => if at < publishers.size {
@@ -416,7 +432,7 @@ fn World.run_sweep(edit self) {
     reviews.take_turn(edit world.state, line[at - publishers.size], now)
   })
 
-  expect has_expired or earlier.all(was => @shown().has(was))
+  expect earlier.all(was => @shown().has(was))
   expect line.all(id => @line().has(id))
 }
 
@@ -432,9 +448,22 @@ fn World.run_review(edit self) -> Bool {
   if line.is_empty() { return false }
   at = @job.below(line.size)
   if at > 0 { @start_up() }  // Or else the first may have waited long enough to count as stuck.
+  (was_open, set_aside) = (@open(), line.filter(id => @is_set_aside(id)))
   @change(world => reviews.take_turn(edit world.state, line[at], time(world.model.minute)))
-  expect @line() == line[1..]
+  if @line() == line[1..] { return true }
+
+  // Only a pass that was taken down to be attributed again goes out of turn, and not to move.
+  done = line.first_where(id => not @line().has(id)) else panic("no pass was reviewed")
+  expect @line() == line.filter(id => id != done) and set_aside.has(done)
+  expect @open()
+    .all(now => now.pass != done or was_open.any(was => (was.pass, was.story) == (done, now.story)))
+
   true
+}
+
+fn World.is_set_aside(self, id: Str) -> Bool {
+  some(:under_review(review)) = @state.passes.get(id)?.status else return false
+  review.cause is not :agreement_changed | :time_ran_out
 }
 
 fn World.run_reviews(edit self) {
@@ -443,6 +472,12 @@ fn World.run_reviews(edit self) {
 }
 
 fn World.start_up(edit self) { reviews.resume(edit @state, time(@model.minute)) }
+
+// The time of a change that may take passes down. However far behind the job is, it isn't stuck.
+fn World.time_of_change(edit self) -> Moment {
+  @start_up()
+  time(@model.minute)
+}
 
 // The job may be minutes behind, but it isn't stuck: the server has just started, or the job has
 // just made a step. So a request that's let through must find every open pass on display.
@@ -464,7 +499,7 @@ fn World.grant(edit self, who: Who, deal: Deal?) {
   })
 
   // A batch of 1 is one pass. The rest of the sweep may be left for later steps to meet.
-  (now, batch) = (time(@model.minute), [1, sweeps.batch_size][@job.below(2)])
+  (now, batch) = (@time_of_change(), [1, sweeps.batch_size][@job.below(2)])
   was_sweeping = sweeps.are_under_way(@state)
   reviews.set_agreement(edit @state, who.name, agreed, now, batch)
   if was_sweeping or (batch == 1 and @job.below(2) == 0) { return }
@@ -492,31 +527,30 @@ fn World.load(edit self, story: Story) {
 
   @model.stories.push(story)
   @model.label_copies()
-  reviews.add_article(edit @state, story.id, article, time(@model.minute))
+  now = @time_of_change()
+  reviews.add_article(edit @state, story.id, article, now)
 }
 
 fn World.remove(edit self, id: Str) {
   @model.stories.retain(story => story.id != id)
   @model.label_copies()
-  reviews.remove_article(edit @state, id, time(@model.minute))
+  now = @time_of_change()
+  reviews.remove_article(edit @state, id, now)
 }
 
 fn World.list_phrase(edit self, numbers: [Int], by: Who) {
   (id, text) = (@new_id(), spelled(numbers, by))
   @model.phrases[id] = numbers
   @model.label_copies()
-  reviews.list_phrase(
-    edit @state,
-    id,
-    Phrase { text, words: words.split(text) },
-    time(@model.minute),
-  )
+  now = @time_of_change()
+  reviews.list_phrase(edit @state, id, Phrase { text, words: words.split(text) }, now)
 }
 
 fn World.delete_phrase(edit self, id: Str) {
   _ = @model.phrases.swap_remove(id)
   @model.label_copies()
-  reviews.delete_phrase(edit @state, id, time(@model.minute))
+  now = @time_of_change()
+  reviews.delete_phrase(edit @state, id, now)
 }
 
 fn World.release(edit self, id: Str) {

@@ -63,7 +63,9 @@ pub type Cause =
   | phrase_deleted
 
 // The words that a pass was showing until it was taken down. `since` is its place in the line, and
-// `next_turn` is when the job comes back to it, if it gave its turn to another.
+// `next_turn` is when the job comes back to it, if it gave its turn to another. `charges` has those
+// that it had, if it was set aside while it was permitted, and none of their agreements has
+// changed.
 pub data Review {
   article: Text,
   span: Span,
@@ -71,6 +73,7 @@ pub data Review {
   since: Moment,
   next_turn: Moment? = none,
   wording: Wording? = none,
+  charges: List<Charge> = [],
 }
 
 // A pass that's under review shows nothing, and uses no allowance.
@@ -118,10 +121,26 @@ pub fn Pass.wording(self) -> read Wording? {
 }
 
 // Does nothing unless it's live.
-pub fn Pass.take_down(edit self, cause: Cause, now: Moment) {
+pub fn Pass.take_down(edit self, cause: Cause, since: Moment) {
   :live(excerpt) = @status else return
   Excerpt { article, span, wording, .. } = excerpt
-  @status = :under_review(Review { article, span, cause, since: now, wording })
+  @status = :under_review(Review { article, span, cause, since, wording })
+}
+
+// Takes down a pass that's permitted, only because its words may have other holders now. Does
+// nothing unless it's live.
+pub fn Pass.set_aside(edit self, cause: Cause, since: Moment) {
+  :live(excerpt) = @status else return
+  Excerpt { article, span, wording, charges, .. } = excerpt
+  @status = :under_review(Review { article, span, cause, since, wording, charges })
+}
+
+// One that was set aside relied on an agreement that has changed, so it waits like any other.
+pub fn Pass.lose_precedence(edit self, is_forbidden: Bool) {
+  if edit @status is :under_review(review) {
+    review.charges = []
+    if is_forbidden { review.cause = :agreement_changed }
+  }
 }
 
 // Does nothing unless it's live and its time is up.

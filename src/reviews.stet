@@ -10,7 +10,8 @@ import ./articles { Article }
 import ./copies { Printing }
 import ./edits
 import ./excerpts
-import ./passes { Cause, Pass, Status, Wording }
+import ./passes { Cause, Excerpt, Pass, Review, Status, Wording }
+import ./permissions
 import ./spans { Span }
 import ./state { database, State }
 import ./stock { Phrase }
@@ -128,31 +129,71 @@ fn clear_the_way(edit state: State, now: Moment) -> Bool {
 }
 
 // One step of the job, for a pass that has been taken down or has run out. The job doesn't always
-// go in order, so the pass that's replaced, shortened or ended is whichever is first in line.
+// go in order, so the pass that's replaced, shortened or ended is whichever is next in line.
 pub fn take_turn(edit state: State, id: Str, now: Moment) {
-  if clear_the_way(edit state, now) {
-    next = next_to_review(state, id, now)
-    if first_in_line(state, Moment.epoch()) == some(next) { state.line_moved_at = now }
+  if clear_the_way(edit state, now) and review_of(state, id) is some(review) {
+    from = waiting_from(state, now)
+
+    // A pass that may be stuck, or be behind one that is, keeps its own turn.
+    next: Text = if review.since < from { id } else { next_in_line(state, from, now) }
+    first = first_in_line(state, Moment.epoch())
+    if first == some(next) or first == first_in_line(state, from) { state.line_moved_at = now }
     settle(edit state, next, now)
     if next == id { return }
   }
 
-  _ = state.passes.update(id, pass => {
-    pass.run_out(now)
-    pass.wait_for_next_turn(now)
-  })
+  _ = sweeps.run_out(edit state, id, now)
+  _ = state.passes.update(id, pass => pass.wait_for_next_turn(now))
 }
 
-// A pass that may be stuck, or be behind one that is, keeps its own turn.
-fn next_to_review(state: State, id: Str, now: Moment) -> Text {
-  from = waiting_from(state, now)
-  some(:under_review(review)) = state.passes.get(id)?.status else panic("a due pass is taken down")
-  if review.since < from { return id }
-  first_in_line(state, from) else panic("this pass is in line")
+fn review_of(state: State, id: Str) -> Review? {
+  some(:under_review(review)) = state.passes.get(id)?.status else return none
+  review
 }
 
 fn first_in_line(state: State, from: Moment) -> Text? {
   state.passes.all_by(it => it.taken_down).from(from).limit(1).keys().first()
+}
+
+// A pass that was set aside goes ahead if it only takes back what it had, so that those which were
+// waiting can't have its words. Otherwise it waits its turn, and so do those set aside behind it.
+fn next_in_line(state: State, from: Moment, now: Moment) -> Text {
+  first = first_in_line(state, from) else panic("a pass is in line")
+  [aside] = state.passes.all_by(it => it.set_aside).from(from).limit(1).keys() else return first
+  if aside == first or would_take_more(state, aside, now) { first } else { aside }
+}
+
+// Whether its review would move it, or charge some publisher more words than before.
+fn would_take_more(state: State, id: Str, now: Moment) -> Bool {
+  review = review_of(state, id) else panic("a pass that's set aside is under review")
+  excerpt = choose_again(state, review, now) else return false
+  excerpt.article != review.article or not excerpt.charges.all(charge => {
+    review.charges.any(had => had.publisher == charge.publisher and had.words >= charge.words)
+  })
+}
+
+// Where passes that a change takes down join the line. They may be permitted, wholly or in part, so
+// they mustn't come after newer ones that are already waiting, and could take their words.
+fn head_of_line(state: State, from: Moment, now: Moment) -> Moment {
+  var head = now
+  for sweep in state.sweeps.all().values() { head = min(head, sweep.since) }
+  if first_in_line(state, from) is some(id) and review_of(state, id) is some(review) {
+    head = min(head, review.since)
+  }
+
+  for row in state.passes.all_by(it => it.until).from(from).limit(1) {
+    if row.value().status is :live(excerpt) { head = min(head, excerpt.until) }
+  }
+
+  head
+}
+
+fn choose_again(state: State, review: Review, now: Moment) -> Excerpt? {
+  if review.wording is some(own) {
+    edits.choose(state, review.article, own, now)
+  } else {
+    excerpts.choose(state, review.article, review.span, now)
+  }
 }
 
 fn settle(edit state: State, id: Str, now: Moment) {
@@ -166,13 +207,8 @@ fn settle(edit state: State, id: Str, now: Moment) {
   }
 
   var pass = state.passes.get(id) else panic("a pass that's due is stored")
-  (article, span) = pass.place() else panic("a pass that's due hasn't ended")
-  chosen = if pass.wording() is some(own) {
-    edits.choose(state, article, own, now)
-  } else {
-    excerpts.choose(state, article, span, now)
-  }
-
+  :under_review(review) = pass.status else panic("a pass that's due is taken down")
+  chosen = choose_again(state, review, now)
   pass.settle(chosen, now)
   state.passes.put(id, pass)
 }
@@ -193,7 +229,7 @@ pub fn set_agreement(
     state.agreements.remove(publisher)
   }
 
-  sweeps.begin(edit state, publisher, now)
+  sweeps.begin(edit state, publisher, head_of_line(state, waiting_from(state, now), now), now)
   sweeps.advance(edit state, publisher, now, batch)
 }
 
@@ -250,16 +286,33 @@ const time_for_reviews = 250ms
 // Most of these passes will come out as they were. So that they don't blink, as many as a change
 // has time for are reviewed at once, and only the rest are left to the background.
 fn reattribute(edit state: State, found: [Printing], cause: Cause, now: Moment) {
-  ids = passes_on(state, found)
-  for id in ids {
-    _ = state.passes.update(id, pass => pass.take_down(cause, now))
-  }
-
+  (ids, from) = (passes_on(state, found), waiting_from(state, now))
+  take_down(edit state, ids, cause, head_of_line(state, from, now), now)
   if ids.is_empty() or not clear_the_way(edit state, now) { return }
   deadline = Clock.monotonic() + time_for_reviews
-  for id in ids.first_items(max_reviews_in_a_change) {
-    if Clock.monotonic() >= deadline { break }
-    settle(edit state, id, now)
+  for _ in ids.first_items(max_reviews_in_a_change) {
+    if Clock.monotonic() >= deadline or first_in_line(state, from) is none { break }
+    next = next_in_line(state, from, now)
+    if not ids.has(next) { break }
+    settle(edit state, next, now)
+  }
+}
+
+// Takes down passes whose words may have other holders. Those that had stopped showing, and that no
+// sweep had reached, keep the cause of that.
+fn take_down(edit state: State, ids: [Text], cause: Cause, since: Moment, now: Moment) {
+  are_shown = ids.map(id => {
+    state.passes.read(id, pass => permissions.on_display(state, pass, now) is not none)
+      == some(true)
+  })
+
+  for at, id in ids {
+    if are_shown[at] {
+      _ = state.passes.update(id, pass => pass.set_aside(cause, since))
+    } else {
+      _ = sweeps.run_out(edit state, id, now)
+      _ = state.passes.update(id, pass => pass.take_down(:agreement_changed, since))
+    }
   }
 }
 
@@ -270,13 +323,10 @@ const attribution_version = 4
 
 // Takes down a batch of the passes that an older version attributed, so that they're reviewed by
 // this one. Returns whether that's all done.
-pub fn upgrade(edit state: State, since: Moment) -> Bool {
+pub fn upgrade(edit state: State, now: Moment) -> Bool {
   if state.attribution_version == attribution_version { return true }
   ids = state.passes.all_by(it => it.until).limit(1_000).keys()
-  for id in ids {
-    _ = state.passes.update(id, pass => pass.take_down(:attribution_changed, since))
-  }
-
+  take_down(edit state, ids, :attribution_changed, head_of_line(state, Moment.epoch(), now), now)
   if ids.is_empty() { state.attribution_version = attribution_version }
   ids.is_empty()
 }

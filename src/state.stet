@@ -55,6 +55,9 @@ pub data PassIndexes {
   source: store.Index<Text>,  // passes that haven't ended, by article
   until: store.Index<Moment>,
   taken_down: store.Index<Moment>,
+  set_aside: store.Index<Moment>,  // those of `taken_down` that were permitted
+  // the same, by publisher and article, with the words they had
+  claimed: store.Index<(Text, Text)>,
   due: store.Due,  // for a review
 }
 
@@ -73,6 +76,11 @@ pub PassIndexes is store.Indexes<Text, Pass> {
       }
       :under_review(review) => {
         @taken_down.add(review.since)
+        if not review.charges.is_empty() { @set_aside.add(review.since) }
+        for charge in review.charges {
+          @claimed.add_amount((charge.publisher, charge.article), charge.words)
+        }
+
         @due.add(review.next_turn else review.since)
       }
       :ended => {}

@@ -4,7 +4,7 @@
 // its memory is short. The agreement needn't wait for them, as `permissions.on_display` tests it.
 import server/store
 import ./excerpts
-import ./passes { Excerpt, Pass }
+import ./passes { Charge, Excerpt, Pass }
 import ./permissions
 import ./state { State }
 
@@ -38,18 +38,35 @@ pub fn take_down_expired(edit state: State, now: Moment, batch: Int = batch_size
   var left = batch
   while state.passes.all_by(it => it.until).through(now).limit(1).keys() is [id] {
     if left <= 0 { return none }
-    _ = state.passes.update(id, pass => {
-      left -= size_of(pass)
-      pass.run_out(now)
-    })
+    left -= run_out(edit state, id, now)
   }
 
   left
 }
 
+// Takes the pass down if its time is up, unless a longer period has yet to reach it. Returns its
+// size.
+pub fn run_out(edit state: State, id: Str, now: Moment) -> Int {
+  var pass = state.passes.get(id) else panic("a pass that's due is stored")
+  size = size_of(pass)
+  if pass.status is :live(excerpt) and agreed_end(state, excerpt) is some(end) and end > now {
+    pass.set_until(end)
+  } else {
+    pass.run_out(now)
+  }
+
+  state.passes.put(id, pass)
+  size
+}
+
+// When it runs out under the agreements that are in force, if none has been withdrawn.
+fn agreed_end(state: State, excerpt: Excerpt) -> Moment? {
+  if not excerpt.charges.all(charge => state.agreements.has(charge.publisher)) { return none }
+  excerpts.runs_out_at(state, excerpt.charges)
+}
+
 // Starts again if one is under way, since the passes that it has kept may be forbidden now.
-pub fn begin(edit state: State, publisher: Str, now: Moment) {
-  since = state.sweeps.get(publisher)?.since else now
+pub fn begin(edit state: State, publisher: Str, since: Moment, now: Moment) {
   state.sweeps.put(publisher, Sweep { since, next_turn: now })
 }
 
@@ -62,10 +79,15 @@ pub fn advance(edit state: State, publisher: Str, now: Moment, batch: Int = batc
   if take_down_expired(edit state, now, batch) is some(room) {
     var left = room
     loop {
-      id = next_pass(state, publisher, sweep) else return state.sweeps.remove(publisher)
+      live = next_pass(state, publisher, sweep)
+      id = live else next_set_aside(state, publisher) else return state.sweeps.remove(publisher)
       if left <= 0 { break }
-      left -= look_at(edit state, id, publisher, sweep.since, now)
-      sweep.done_from = id
+      if live is not none {
+        left -= look_at(edit state, id, publisher, sweep.since, now)
+        sweep.done_from = id
+      } else {
+        left -= look_at_set_aside(edit state, id, publisher, now)
+      }
     }
   }
 
@@ -79,12 +101,26 @@ fn next_pass(state: State, publisher: Str, sweep: Sweep) -> Text? {
   to_do.reversed().limit(1).keys().first()
 }
 
+fn next_set_aside(state: State, publisher: Str) -> Text? {
+  state.passes.all_by(it => it.claimed).under(publisher).limit(1).keys().first()
+}
+
 // Another publisher's sweep decides for itself which passes give way to its allowance.
 fn may_stay(state: State, excerpt: Excerpt, publisher: Str, now: Moment) -> Bool {
-  excerpt.charges.all(charge => {
-    permissions.is_covered(state, charge, now)
-      or (charge.publisher != publisher and state.sweeps.has(charge.publisher))
+  excerpt.charges.all(charge => if charge.publisher == publisher {
+    permissions.is_covered(state, charge, now) and has_room_for_set_aside(state, charge)
+  } else {
+    permissions.is_covered(state, charge, now) or state.sweeps.has(charge.publisher)
   })
+}
+
+// Passes that were set aside may be older than the live ones. If they don't all fit, their reviews
+// decide which give way.
+fn has_room_for_set_aside(state: State, charge: Charge) -> Bool {
+  agreed = state.agreements.get(charge.publisher) else panic("a covered charge has an agreement")
+  claimed = state.passes.sum_by(it => it.claimed, (charge.publisher, charge.article))
+  permissions.words_in_use(state, charge.article, charge.publisher) + claimed
+    <= agreed.article_words
 }
 
 // Takes the pass down, or gives it its new end. Returns its size.
@@ -100,6 +136,19 @@ fn look_at(edit state: State, id: Str, publisher: Str, since: Moment, now: Momen
   } else {
     pass.take_down(:agreement_changed, since)
   }
+
+  state.passes.put(id, pass)
+  size
+}
+
+// Returns its size.
+fn look_at_set_aside(edit state: State, id: Str, publisher: Str, now: Moment) -> Int {
+  var pass = state.passes.get(id) else panic("an indexed pass is stored")
+  :under_review(review) = pass.status else panic("a pass that's set aside is under review")
+  size = size_of(pass) + review.charges.size
+  pass.lose_precedence(is_forbidden: review.charges.any(charge => {
+    charge.publisher == publisher and not permissions.is_covered(state, charge, now)
+  }))
 
   state.passes.put(id, pass)
   size
