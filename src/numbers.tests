@@ -1,7 +1,18 @@
 import json
+import random
+import server/saved_state
 import server/scenarios { Reply }
 import ./scenes { Newsroom, newsroom, usual_terms, with_server }
+import ./articles { Article }
+import ./edits
+import ./excerpts
+import ./passes { Excerpt, Wording }
+import ./permissions
+import ./reviews
+import ./spans { Span }
+import ./state { admin_role, Publisher, State }
 import ./terms { Terms }
+import ./words
 
 with scenarios
 
@@ -54,4 +65,141 @@ test "so has one that's shortened" {
     expect ended.text_at("status") == "ended"
     expect ended.text_at("history.1.cause") == "agreement_changed"
   })
+}
+
+// What's known of a word, and of what comes before it, from how they were drawn.
+data Token { text: Text, begins_with_digit: Bool, ends_with_digit: Bool }
+data Gap { text: Text, has_space: Bool }
+
+const spaced: List<Text> = [
+  " ",
+  " ",
+  " (",
+  "% ",
+  " - ",
+  "\u{a0}",
+  "\n",
+  "\u{200f} ",
+  " \u{200f}«",
+  "ـ ",
+]
+
+const unspaced: List<Text> = ["-", ":", "/\u{200f}", "%-", "("]
+
+fn random_token(edit rng: random.Rng, n: Int) -> Token {
+  digits = "{["1", "١", "۱", "१", "3.5"][rng.below(5)]}{n}"
+  (begins_with_digit, ends_with_digit) = (rng.below(2) == 0, rng.below(2) == 0)
+  text =
+    "{if begins_with_digit { "" } else { "و" }}{digits}{if ends_with_digit { "" } else { "مَ" }}"
+  Token { text, begins_with_digit, ends_with_digit }
+}
+
+fn random_gap(edit rng: random.Rng) -> Gap {
+  has_space = rng.below(3) > 0
+  text = rng.choice(if has_space { spaced } else { unspaced }) else panic("there are some")
+  Gap { text, has_space }
+}
+
+// Stores an article of these words, and returns the positions of those that are joined to the one
+// before.
+fn print(edit state: State, edit rng: random.Rng, publisher: Str, tokens: [Token]) -> Set<Int> {
+  var text = copy tokens[0].text, joined = Set<Int>()
+  for at in 1..tokens.size {
+    gap = random_gap(edit rng)
+    text += gap.text + tokens[at].text
+    if tokens[at].begins_with_digit and (tokens[at - 1].ends_with_digit or not gap.has_space) {
+      joined.add(at)
+    }
+  }
+
+  state.publishers.insert(publisher, Publisher {
+    name: publisher,
+    kind: if publisher == "mena" { :agency } else { :paper },
+  })
+
+  state.agreements.insert(publisher, Terms { ..usual_terms, excerpt_words: 1 + rng.below(30) })
+  state.articles.insert(publisher, Article {
+    publisher,
+    title: "",
+    url: publisher,
+    published_at: now,
+    text,
+    words: words.split(text),
+    credits: [],
+  })
+
+  joined
+}
+
+const now = Moment.epoch()
+
+fn kept_in(excerpt: Excerpt) -> List<Int> {
+  own = excerpt.wording else return List.filled_by(excerpt.span.size(), i => excerpt.span.start + i)
+  own.kept.map(each => each.at)
+}
+
+// The pass keeps what's left of the chosen words once each end is clean, and pays for no others.
+fn check_pass(
+  before: State,
+  after: State,
+  chosen: Excerpt?,
+  joined: Map<Text, Set<Int>>,
+  min_words: Size,
+) {
+  var left = chosen.map(excerpt => kept_in(excerpt)) else []
+  if chosen is some(Excerpt { article, .. }) {
+    while left.first() is some(at) and joined[article].has(at) { _ = left.remove(0) }
+    while left.last() is some(at) and joined[article].has(at + 1) { _ = left.pop() }
+  }
+
+  shown = after.passes.get("p") is some(pass) and pass.status is :live(_)
+  expect shown == (left.size >= min_words)
+  if after.passes.get("p")?.status is some(:live(excerpt)) {
+    expect some(excerpt.article) == chosen?.article and kept_in(excerpt) == left
+    expect excerpt.span == Span { start: left[0], end: left[left.size - 1] + 1 }
+    expect permissions.words_in_use(after, excerpt.article, excerpt.article) == excerpt.span.size()
+    expect permissions.words_in_use(after, "mena", "mena") <= excerpt.span.size()
+  }
+
+  var tx = saved_state.fake_tx("admin", now, admin_role)
+  saved_state.run_rules(before, after, edit tx)
+  expect tx.broken_rule is none
+}
+
+fn chosen_for(state: State, article: Str, span: Span, own: Wording?) -> Excerpt? {
+  if own is some(wording) { return edits.choose(state, article, wording, now) }
+  excerpts.choose(state, article, span, now)
+}
+
+// The copy has other words here and there, and its own spaces and signs throughout.
+test "no excerpt parts joined words, or gives up more than it has to" (seed: u32) {
+  var rng = random.new(seed), state = State {}, joined = Map<Text, Set<Int>>()
+  report = List.filled_by(30, n => random_token(edit rng, n))
+  var edited = copy report
+  for n in 50..50 + rng.below(4) { edited.insert(12 + rng.below(18), random_token(edit rng, n)) }
+  joined["mena"] = print(edit state, edit rng, "mena", report)
+  joined["nile"] = print(edit state, edit rng, "nile", edited)
+
+  (source, start, follow_edits) = (["mena", "nile"][rng.below(2)], rng.below(30), rng.below(2) == 0)
+  wanted = Span { start, end: start + 1 + rng.below(30 - start) }
+  min_words = 1 + rng.below(2) * rng.below(wanted.size())
+  own: Wording? = if follow_edits {
+    state.with_article(source, article => Wording.of(article.words, wanted))
+  } else {
+    none
+  }
+
+  unissued = copy state
+  _ = reviews.issue(edit state, "p", source, wanted, min_words, now, follow_edits)
+  check_pass(unissued, state, chosen_for(unissued, source, wanted, own), joined, min_words)
+
+  while state.passes.get("p")?.status is some(:live(excerpt)) {
+    size = rng.below(excerpt.span.size())
+    narrower: Terms? = if size > 0 { Terms { ..usual_terms, excerpt_words: size } } else { none }
+    reviews.set_agreement(edit state, excerpt.article, narrower, now)
+    waiting = copy state
+    reviews.take_turn(edit state, "p", now)
+    chosen = chosen_for(waiting, excerpt.article, excerpt.span, excerpt.wording)
+    check_pass(waiting, state, chosen, joined, min_words)
+  }
 }
