@@ -19,7 +19,7 @@
 4. An excerpt is one unbroken run of one article's exact characters, with every vowel mark and
    spelling as I printed it.
 5. When an agreement narrows or ends, my pass keeps as many of its words as any permitted source
-   can give.
+   can give, less any that it then gives up for rule 12.
 6. Only I, or the aggregator's admin, can change my agreement.
 7. Only the admin changes the list of stock phrases.
 8. My pass is reworded only if I allowed that, and then it says so. It always begins and ends with
@@ -28,6 +28,7 @@
    showed then.
 10. Reading a history changes no pass, and uses no allowance.
 11. A pass that's still permitted never loses words to a newer one.
+12. No excerpt that's issued or reviewed parts joined words.
 
 ## Other rules
 
@@ -108,6 +109,18 @@ Passes
   has been stuck for a minute stops holding up new passes and other reviews, and loses its place.
 - When a new version attributes words differently, its first start reviews every live pass.
 - A repeated request for a pass gets the same pass, as it is now.
+
+Numbers
+- Two neighbouring words of an article are *joined* if the second begins with a digit, and either
+  the first ends with a digit or no space lies between them. Digits of any script count. Attached
+  punctuation and marks aren't a word's beginning or end, and a zero-width space is a space.
+- Once an excerpt is chosen, it gives up the fewest words at each end so that it parts no joined
+  words in the article shown. No other stretch or copy is tried, even if it would leave more. One
+  that follows edits still begins and ends with kept words.
+- Words that are given up are lost to the pass, and use no allowance. If fewer than `min_words` are
+  left, a review ends the pass, and a request gets 409 with `splits_number`.
+- That goes for stored articles too. A live pass from before the rule keeps its words until its next
+  review, and past entries of a history stay as they are.
 
 Passes that follow edits
 - `follow_edits` is false unless it's asked for, and for passes that were issued before it existed.

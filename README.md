@@ -19,6 +19,9 @@ Four things are up to the people who use it:
   another name or number, or has gained or lost a "not". The service doesn't judge that. It sets
   `reworded` on the excerpt, so ask for `follow_edits` only where that will do.
 
+An excerpt shows all of a number such as «3-1», «10:30» or «5 000 000», or none of it. That only
+goes for digits, so **«5 ملايين» can still be cut to «5».**
+
 ## Running it
 
     stet build
@@ -102,8 +105,9 @@ end. A failure is `{error, message}`. A list takes `?limit=` and `?from=`, which
 
 A pass is `live`, `under_review` or `ended`. It can change before its `until`, so a site has to read
 it each time that it shows it. A request for a pass that nothing permits gets 409 with
-`no_agreement`, `too_early`, `period_over` or `allowance_used`. While passes are under review, it
-waits. If they still are after 5 s, it gets 503 with `reviewing`, and should be sent again.
+`no_agreement`, `too_early`, `period_over` or `allowance_used`, or with `splits_number` if too few
+words are left without part of a number. While passes are under review, it waits. If they still are
+after 5 s, it gets 503 with `reviewing`, and should be sent again.
 
 A pass's `history` has an entry for each change to what it shows, oldest first:
 
@@ -142,10 +146,13 @@ Proved, for every input:
   agreement in force, its delay is over and its period isn't, and the words fit its excerpt length
   and what's left of its allowance. For a pass that follows edits, this and the charges cover every
   word that's shown, kept or added.
-- **That it's as long as can be (5, 8),** unless it follows edits. It's cut from one printing of its
-  words, and no printing may show more of them in a row. It's refused for its terms, or ended by a
-  review, only if none may show its `min_words`. Another printing may have other spelling,
-  punctuation or signs, such as `5$` for `-5%`, since matching ignores those.
+- **That it's as long as can be (5, 8),** unless it follows edits. Its words are chosen from one
+  printing, and no printing may show more of them in a row. It's refused for its terms only if none
+  may show its `min_words`. Another printing may have other spelling, punctuation or signs, such as
+  `5$` for `-5%`, since matching ignores those.
+- **That it parts no joined words (12),** when it's issued or reviewed. It gives up no more of the
+  chosen words than that takes. Unless it follows edits, it's refused with `splits_number`, or ended
+  by a review, only if that leaves under `min_words`. Which words are joined is only tested.
 - **What's shown (1, 4).** A reply has an excerpt just when the pass is live and its stored charges
   are within their agreements now. The excerpt's `text` is one unaltered run of its article. Its
   `source`, `rights_holders` and `until`, and the pass's `status`, are only tested. No proof or test
@@ -181,8 +188,9 @@ Only tested:
 - Finding printings, with their publishers, times and credits. The places are compared with
   those of a slow search that follows every link and every way of skipping, with and without stock
   phrases, and in articles from one template.
-- That a pass which follows edits gets the best version (5), and is refused or ended only if there's
-  none. It's compared with a slow search of all the versions.
+- That the best version is chosen for a pass which follows edits (5), and that it's refused or ended
+  only if there's none, or too little is left of it. It's compared with a slow search of all the
+  versions.
 - That the words which count as near a phrase take in all whose printings depend on it.
 - That the agreement in force holds up nothing, and that a request waits its 5 s for reviews.
 - That a review happens when it should and in which order, which source wins a tie, and the reason
@@ -216,6 +224,7 @@ To read the code, start at src/excerpts.stet, which chooses an excerpt, and src/
 keeps passes within their agreements, once src/sweeps.stet has taken down those that aren't. The
 spec functions in src/holders.stet, src/demands.stet and src/stretches.stet say whose a word is,
 what it owes and what may be shown. src/edits.stet and src/versions.stet choose for a pass that
-follows edits. src/search.stet finds all the places that share some words, and src/crowds.stet picks
-those that src/pairs.stet has to compare. src/ripples.stet finds the words that a stock phrase bears
-on. src/state.stet has the stored data and its rules.
+follows edits, and src/numbers.stet trims what's chosen. src/search.stet finds all the places that
+share some words, and src/crowds.stet picks those that src/pairs.stet has to compare.
+src/ripples.stet finds the words that a stock phrase bears on. src/state.stet has the stored data
+and its rules.

@@ -42,7 +42,7 @@ fn with_passes(papers: Int, count: Int) -> State {
     state.articles.insert("{i}", article("{i}", report))
   }
 
-  expect reviews.issue(edit state, "", "{papers - 1}", Span { start: 0, end: 5 }, 1, now)
+  expect reviews.issue(edit state, "", "{papers - 1}", Span { start: 0, end: 5 }, 1, now) == :issued
   pass = state.passes.get("") else panic("it was issued")
   for i in 1..count { state.passes.insert(i.zero_pad(5), pass) }
   state
@@ -94,7 +94,7 @@ test "when two sweeps overlap, it's still the newest pass that gives way" {
   state.agreements.insert("1", usual)
   state.articles.insert("1", Article { ..article("1", report), published_at: now })
   for (id, source) in [("a", "1"), ("b", "0")] {
-    expect reviews.issue(edit state, id, source, Span { start: 0, end: 5 }, 1, now)
+    expect reviews.issue(edit state, id, source, Span { start: 0, end: 5 }, 1, now) == :issued
   }
 
   // The first paper's allowance is overdrawn all through the second's sweep.

@@ -104,3 +104,8 @@ pub fn Article.has_words_of(self, other: Article) -> Bool {
 }
 
 pub fn Article.quote(self, span: Span) -> Text { words.cut(@text, @words, span) }
+
+// Whether an excerpt that begins or ends just before the word `at` parts joined words.
+pub fn Article.is_joined_at(self, at: Int) -> Bool {
+  0 < at < @words.size and words.are_joined(@text, @words[at - 1], @words[at])
+}

@@ -62,7 +62,7 @@ fn with_passes(older: Str) -> State {
   for paper in ["nile", "delta"] {
     for i in 0..count {
       id = "{Int(paper != older)}{i.zero_pad(2)}{paper}"
-      expect reviews.issue(edit state, id, paper, Span { start: 0, end: 10 }, 1, at(1))
+      expect reviews.issue(edit state, id, paper, Span { start: 0, end: 10 }, 1, at(1)) == :issued
     }
   }
 
@@ -159,7 +159,7 @@ test "a pass that a load puts under an agency doesn't take the words of an older
   }
 
   state.articles.insert("own", own)
-  expect reviews.issue(edit state, "2own", "own", Span { start: 0, end: 10 }, 1, at(1))
+  expect reviews.issue(edit state, "2own", "own", Span { start: 0, end: 10 }, 1, at(1)) == :issued
 
   // The agency's own report has both stories, and they'd all be shortened to fill its allowance.
   whole = "{cut(0, 40)} {cut(50, 70)}"
@@ -183,6 +183,7 @@ test "a pass that a load puts under an agency doesn't take the words of an older
 test "if an allowance shrinks while older passes are set aside, the newest still give way" {
   var state = with_passes(older: "delta")
   expect reviews.issue(edit state, "2late", "nile", Span { start: 20, end: 30 }, 1, at(1))
+    == :issued
 
   lead = Article { ..report("wadi"), text: cut(0, 10), words: words.split(cut(0, 10)), credits: [] }
   reviews.add_article(edit state, "wadi", lead, at(3))

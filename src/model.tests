@@ -561,7 +561,7 @@ fn World.release(edit self, id: Str) {
 fn World.ask(edit self, story: Story, wanted: Span, min_words: Size) {
   (id, others) = (@new_id(), @shown())
   labels = story.labels[wanted.start..wanted.end]
-  if not reviews.issue(edit @state, id, story.id, wanted, min_words, time(@model.minute)) {
+  if reviews.issue(edit @state, id, story.id, wanted, min_words, time(@model.minute)) != :issued {
     expect not @model.could_show(labels, min_words, others)
     return
   }
@@ -576,9 +576,9 @@ fn World.ask_following_edits(edit self, story: Story, wanted: Span, min_words: S
   (id, now) = (@new_id(), time(@model.minute))
   @model.min_words[id] = min_words
   @model.asked[id] = story.numbers[wanted.start..wanted.end]
-  is_issued = reviews.issue(edit @state, id, story.id, wanted, min_words, now, follow_edits: true)
+  answer = reviews.issue(edit @state, id, story.id, wanted, min_words, now, follow_edits: true)
   later = @shown()
-  expect is_issued == later.any(shown => shown.pass == id)
+  expect (answer == :issued) == later.any(shown => shown.pass == id)
   own: Own = List.filled_by(wanted.size(), word => (word, story.labels[wanted.start + word]))
   @check_version(id, own, story.id, later)
 }

@@ -6,11 +6,12 @@ import ./scenes { Newsroom, newsroom, usual_terms, with_server }
 import ./articles { Article }
 import ./edits
 import ./excerpts
-import ./passes { Excerpt, Wording }
+import ./passes { Excerpt, Pass, Wording }
 import ./permissions
 import ./reviews
 import ./spans { Span }
 import ./state { admin_role, Publisher, State }
+import ./stock { Phrase }
 import ./terms { Terms }
 import ./words
 
@@ -67,6 +68,38 @@ test "so has one that's shortened" {
   })
 }
 
+test "words that are given up use no allowance, and are never won back" {
+  with_server(() => {
+    desk = newsroom()
+    desk.grant("nile", scenes.granting(4))
+    article = desk.load("nile", "بلغ العدد 5 000 000 زائر", 1m)
+    passes = [desk.ask(article, 6), desk.ask(article, 6)]
+    expect passes.map(pass => shown(pass)) == ["بلغ العدد", "بلغ العدد"]
+    expect desk.ask(article, 1, from_word: 2).text_at("error") == "allowance_used"
+
+    desk.grant("nile", scenes.granting(40))
+    expect desk.ask(article, 1, from_word: 2).text_at("error") == "splits_number"
+    expect shown(desk.latest(passes[0])) == "بلغ العدد"
+  })
+}
+
+test "a pass from before the rule keeps its words until it's reviewed, and then its history" {
+  var state = State {}
+  text = "فاز الأهلي 3-1 على الزمالك"
+  store(edit state, "nile", text)
+  state.agreements.insert("nile", usual_terms)
+  excerpt = excerpts.exactly(state, "nile", Span { start: 0, end: 3 }, now)
+  state.passes.insert("p", Pass.issue(excerpt, 1, now))
+
+  before = copy state
+  reviews.set_agreement(edit state, "nile", Terms { ..usual_terms, display_seconds: 60 }, now)
+  expect keeps_the_rules(before, state)
+  expect state.passes.get("p")?.place() == some(("nile", excerpt.span))
+
+  reviews.list_phrase(edit state, "s", Phrase { text, words: words.split(text) }, now)
+  expect state.passes.get("p")?.history.map(event => event.span.end) == some([3, 2])
+}
+
 // What's known of a word, and of what comes before it, from how they were drawn.
 data Token { text: Text, begins_with_digit: Bool, ends_with_digit: Bool }
 data Gap { text: Text, has_space: Bool }
@@ -112,12 +145,18 @@ fn print(edit state: State, edit rng: random.Rng, publisher: Str, tokens: [Token
     }
   }
 
+  store(edit state, publisher, text)
+  state.agreements.insert(publisher, Terms { ..usual_terms, excerpt_words: 1 + rng.below(30) })
+  joined
+}
+
+// The article has the same id as its publisher.
+fn store(edit state: State, publisher: Str, text: Str) {
   state.publishers.insert(publisher, Publisher {
     name: publisher,
     kind: if publisher == "mena" { :agency } else { :paper },
   })
 
-  state.agreements.insert(publisher, Terms { ..usual_terms, excerpt_words: 1 + rng.below(30) })
   state.articles.insert(publisher, Article {
     publisher,
     title: "",
@@ -127,8 +166,12 @@ fn print(edit state: State, edit rng: random.Rng, publisher: Str, tokens: [Token
     words: words.split(text),
     credits: [],
   })
+}
 
-  joined
+fn keeps_the_rules(before: State, after: State) -> Bool {
+  var tx = saved_state.fake_tx("admin", now, admin_role)
+  saved_state.run_rules(before, after, edit tx)
+  tx.broken_rule is none
 }
 
 const now = Moment.epoch()
@@ -161,9 +204,7 @@ fn check_pass(
     expect permissions.words_in_use(after, "mena", "mena") <= excerpt.span.size()
   }
 
-  var tx = saved_state.fake_tx("admin", now, admin_role)
-  saved_state.run_rules(before, after, edit tx)
-  expect tx.broken_rule is none
+  expect keeps_the_rules(before, after)
 }
 
 fn chosen_for(state: State, article: Str, span: Span, own: Wording?) -> Excerpt? {

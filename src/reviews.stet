@@ -10,12 +10,12 @@ import ./articles { Article }
 import ./copies { Printing }
 import ./edits
 import ./excerpts
+import ./numbers
 import ./passes { Cause, Excerpt, Pass, Review, Status, Wording }
 import ./permissions
 import ./spans { Span }
 import ./state { database, State }
 import ./stock { Phrase }
-import ./stretches { gives_at_most }
 import ./sweeps
 import ./terms { Terms }
 
@@ -43,36 +43,47 @@ pub fn run_in_background(edit router: http.Router<Text>) {
   })
 }
 
-// A pass on these words shows the best excerpt of them, or nothing if that's under `min_words`.
+// The best excerpt of these words was chosen. A pass on them shows its widest part that parts no
+// joined words, or nothing if that's under `min_words`.
 spec fn is_outcome(
   status: Status?,
   min_words: Int,
   state: State,
   found: [Printing],
+  chosen: Excerpt?,
   now: Moment,
 ) -> Bool {
-  match status {
-    some(:live(excerpt)) =>
-      excerpt.span.size() >= min_words and excerpts.is_best(excerpt, state, found, now)
+  excerpts.is_best(chosen, state, found, now) and match status {
+    some(:live(excerpt)) => excerpt.span.size() >= min_words
+      and chosen is some(best)
+      and numbers.is_trimmed(excerpt, best, state, now)
     some(:under_review(_)) => false
-    some(:ended) | none => every source in found {
-      gives_at_most(state, found, source, min_words - 1, now)
+    some(:ended) | none => if chosen is some(best)
+        and state.articles.row(best.article) is some(article) {
+      every start: Int, end: Int {
+        if numbers.is_clean_part(article, best, start, end) { end - start < min_words }
+      }
     }
   }
 }
 
-// A pass that follows edits shows nothing, or a lawful version that keeps its `min_words`.
+// A pass that follows edits shows nothing, or a lawful version that keeps its `min_words` and parts
+// no joined words.
 spec fn is_followed(status: Status?, min_words: Int, state: State, now: Moment) -> Bool {
   match status {
     some(:live(excerpt)) => excerpt.wording is some(own)
       and own.kept.size >= min_words
       and edits.is_lawful(excerpt, state, now)
+      and numbers.is_whole(excerpt, state)
     some(:under_review(_)) => false
     some(:ended) | none => true
   }
 }
 
-// Returns false, and stores nothing, if no copy may show `min_words` of the wanted words.
+// `not_permitted` is when no copy may show `min_words` of the wanted words, and `splits_number` is
+// when too few are left of the excerpt that's chosen.
+pub type Answer = issued | not_permitted | splits_number
+
 pub fn issue(
   edit state: State,
   id: Str,
@@ -81,10 +92,10 @@ pub fn issue(
   min_words: Size,
   now: Moment,
   follow_edits: Bool = false,
-) -> Bool {
+) -> Answer {
   proved require min_words >= 1
   require not sweeps.are_under_way(state)
-  claim if result {
+  claim if result == :issued {
     state.passes.row(id) is some(pass)
       and pass.status is :live(_)
       and pass.follow_edits == follow_edits
@@ -92,18 +103,16 @@ pub fn issue(
     identical(state, old state)
   }
 
-  claim if follow_edits and result {
+  claim if follow_edits and result == :issued {
     is_followed(state.passes.row(id)?.status, min_words, old state, now)
   }
 
-  claim if not follow_edits and copies.printings(old state, article, wanted) returns found {
-    is_outcome(
-      if result { state.passes.row(id)?.status } else { none },
-      min_words,
-      old state,
-      found,
-      now,
-    )
+  claim if not follow_edits
+      and copies.printings(old state, article, wanted) returns found
+      and excerpts.choose(old state, article, wanted, now) returns chosen {
+    status = if result == :issued { state.passes.row(id)?.status } else { none }
+    is_outcome(status, min_words, old state, found, chosen, now)
+      and (result == :not_permitted) == ((chosen?.span.size() else 0) < min_words)
   }
 
   chosen = if follow_edits {
@@ -113,10 +122,12 @@ pub fn issue(
     excerpts.choose(state, article, wanted, now)
   }
 
-  excerpt = chosen else return false
-  if excerpt.kept_words() < min_words { return false }
+  best = chosen else return :not_permitted
+  if best.kept_words() < min_words { return :not_permitted }
+  excerpt = numbers.trim(state, best, now) else return :splits_number
+  if excerpt.kept_words() < min_words { return :splits_number }
   state.passes.insert(id, Pass.issue(excerpt, min_words, now))
-  true
+  :issued
 }
 
 // Does a batch of what has to come before any review. Returns whether that's all done.
@@ -189,11 +200,13 @@ fn head_of_line(state: State, from: Moment, now: Moment) -> Moment {
 }
 
 fn choose_again(state: State, review: Review, now: Moment) -> Excerpt? {
-  if review.wording is some(own) {
+  chosen = if review.wording is some(own) {
     edits.choose(state, review.article, own, now)
   } else {
     excerpts.choose(state, review.article, review.span, now)
   }
+
+  numbers.trim(state, try chosen, now)
 }
 
 fn settle(edit state: State, id: Str, now: Moment) {
@@ -201,8 +214,9 @@ fn settle(edit state: State, id: Str, now: Moment) {
   claim if (old state).passes.row(id) is some(pass) and pass.status is :under_review(was) {
     if was.wording is not none {
       is_followed(state.passes.row(id)?.status, pass.min_words, old state, now)
-    } else if copies.printings(old state, was.article, was.span) returns found {
-      is_outcome(state.passes.row(id)?.status, pass.min_words, old state, found, now)
+    } else if copies.printings(old state, was.article, was.span) returns found
+        and excerpts.choose(old state, was.article, was.span, now) returns chosen {
+      is_outcome(state.passes.row(id)?.status, pass.min_words, old state, found, chosen, now)
     }
   }
 

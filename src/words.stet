@@ -137,6 +137,22 @@ pub fn cut(text: Str, words: [Word], span: Span) -> Text {
   text[words[span.start].start..words[span.end - 1].end]
 }
 
+// A letter or a digit, and not punctuation or a mark that's attached to a word.
+fn is_spelled(c: Char) -> Bool {
+  (unicode.is_letter(c) or unicode.is_digit(c)) and not even_out("{c}").is_empty()
+}
+
+// Whether these two neighbouring words are parts of one number, as in 3-1, 5 000 and و-2.
+pub fn are_joined(text: Str, first: Word, second: Word) -> Bool {
+  opening = text[second.start..second.end].char_list().first_where(c => is_spelled(c))
+  if not (opening is some(c) and unicode.is_digit(c)) { return false }
+
+  // Punctuation that touches a word is part of it, so only a space keeps two words from touching.
+  if first.end == second.start { return true }
+  text[first.start..first.end].char_list().last_where(c => is_spelled(c)) is some(closing)
+    and unicode.is_digit(closing)
+}
+
 // Whether `words` begins with the words of `quote`, in any spelling.
 pub fn starts_with(words: [Word], quote: [Word]) -> Bool {
   if words.size < quote.size { return false }

@@ -15,7 +15,7 @@ fn main() {
   add_publisher(api, "agency", "agency")
   add_publisher(api, "paper", "paper")
   report = numbered("خبر", 20)
-  repeats = List.filled_by(5, i => " {i}".repeat(100)).join("")
+  repeats = List.filled_by(5, i => " ر{i}".repeat(100)).join("")
   for _ in 0..7 { _ = load(api, "paper", repeats) }
   issue_many(api, 50, ask(load(api, "paper", report + repeats), 500))
 

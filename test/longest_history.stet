@@ -9,7 +9,7 @@ data Entry { text: Text }
 data History is Json { history: List<Entry> }
 data Histories is Json { passes: List<History> }
 
-fn text_of(words: Int) -> Text { "{"ك".repeat(98_000)} {numbered("", words - 1)}".trim() }
+fn text_of(words: Int) -> Text { "{"ك".repeat(97_500)} {numbered("n", words - 1)}".trim() }
 
 fn check(pass: History) {
   if pass.history.size != 1_000 { panic("it has {pass.history.size} entries") }

@@ -292,12 +292,25 @@ fn save(caller: SignedIn<Text>, request: Request, new: NewPass) -> Response {
     }
 
     id = tx.new_id()
-    if reviews.issue(edit state, id, new.article, wanted, new.min_words, tx.now, new.follow_edits) {
-      spare.check()
-      return Created(Issued { id }).respond()
+    match reviews.issue(
+      edit state,
+      id,
+      new.article,
+      wanted,
+      new.min_words,
+      tx.now,
+      new.follow_edits,
+    ) {
+      :issued => {
+        spare.check()
+        Created(Issued { id }).respond()
+      }
+      :not_permitted => fail not_permitted(excerpts.obstacle(state, new.article, wanted, tx.now))
+      :splits_number => fail error.conflict(
+        "too few words are left without part of a number",
+        code: "splits_number",
+      )
     }
-
-    fail not_permitted(excerpts.obstacle(state, new.article, wanted, tx.now))
   })
 }
 
