@@ -1,3 +1,4 @@
+import json
 import server/scenarios { Reply, kill, set_disk_fault, start, wait }
 import ./scenes { Newsroom, by_mena, granting, newsroom, report, respelled, with_server }
 
@@ -371,5 +372,53 @@ test "a request is refused for reviews that outlast its 5 s" {
       expect reply.status() == 503 and reply.text_at("error") == "reviewing"
       expect 5s <= Clock.monotonic() - sent_at < 8s  // The last try may wait for the disk.
     })
+  })
+}
+
+const metro =
+  "أعلنت وزارة النقل افتتاح المرحلة الأولى من الخط الرابع لمترو الأنفاق اليوم بطول عشرين كيلومترا"
+
+// Nile's copy of the agency's report, and a pass for its first ten words.
+fn Newsroom.quote_metro(self) -> (Text, Reply) {
+  for publisher in ["mena", "nile"] { @grant(publisher, scenes.usual_terms) }
+  article = @load("nile", metro, 1m, by_mena)
+  (article, @ask(article, 10))
+}
+
+// The agency's own report, which always has the same url.
+fn Newsroom.send_metro(self, published_at: Moment) -> Reply {
+  body = json.object()
+    .put("publisher", "mena")
+    .put("title", "خبر")
+    .put("url", "https://mena.example/metro")
+    .put("published_at", "{published_at}")
+    .put("text", metro)
+  @editor.post("/articles", body.finish())
+}
+
+test "a report that's dated in the future is refused if a pass is on its words" {
+  with_server(() => {
+    desk = newsroom()
+    (article, pass) = desk.quote_metro()
+    refused = desk.send_metro(Clock.now() + 2h)
+    expect refused.status() == 409 and refused.text_at("error") == "in_the_future"
+    listed = desk.editor.get("/articles")
+    expect listed.int_at("articles.size") == 1 and listed.text_at("articles.0.id") == article
+    expect desk.latest(pass).text_at("status") == "live"
+    expect desk.latest(pass).int_at("history.size") == 1
+
+    expect desk.send_metro(Clock.now() - 10m).status() == 201
+    expect desk.latest(pass).int_at("excerpt.words") == 10
+  })
+}
+
+test "with no pass on its words, it's loaded, and they're under embargo" {
+  with_server(() => {
+    desk = newsroom()
+    (article, pass) = desk.quote_metro()
+    expect desk.editor.delete("/passes/{pass.text_at("id")}").status() == 204
+    expect desk.send_metro(Clock.now() + 2h).status() == 201
+    refused = desk.ask(article, 10)
+    expect refused.status() == 409 and refused.text_at("error") == "too_early"
   })
 }
