@@ -525,10 +525,24 @@ fn World.load(edit self, story: Story) {
     credits,
   }
 
+  (earlier, was_open) = (copy @model, @open())
   @model.stories.push(story)
   @model.label_copies()
+  is_refused = story.minute > @model.minute and was_open.any(pass => @model.shares(story.id, pass))
   now = @time_of_change()
+  passes = @state.passes.all().to_list()
   reviews.add_article(edit @state, story.id, article, now)
+  expect @state.articles.has(story.id) != is_refused
+  if is_refused {
+    @model = earlier
+    expect @state.passes.all().to_list() == passes
+  }
+}
+
+// Whether a story has any word of a pass.
+fn Model.shares(self, story: Str, pass: Shown) -> Bool {
+  labels = @labels(pass.story, pass.span) else panic("an open pass has a source")
+  @stories.any(each => each.id == story and each.labels.any(label => labels.has(label)))
 }
 
 fn World.remove(edit self, id: Str) {
@@ -669,7 +683,7 @@ fn World.take_random_step(edit self, edit rng: random.Rng) {
       loaded = Story {
         id: @new_id(),
         by: who,
-        minute: @model.minute - rng.below(5),
+        minute: @model.minute + if rng.below(5) == 0 { 1 + rng.below(3) } else { -rng.below(5) },
         numbers,
         credits,
       }
