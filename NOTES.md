@@ -74,6 +74,9 @@ Attribution
   its own passes, and forgets its credits and its time. To correct an article, remove and load it.
 - Listing or deleting a stock phrase attributes the live passes again, as a load does. It reviews
   those within about 60 words of the phrase, and those on copies of such words.
+- A load that's dated later than now gets 409 with `in_the_future`, and changes nothing, if it
+  shares any word of a pass that's live or under review. Otherwise it's loaded, since it may be
+  under embargo.
 - An article can be loaded only once. It's the same one if it has the same url, apart from http or
   https, the host's case, a default port, dot segments and % escapes. It's also the same if it has
   the same publisher, time and words.

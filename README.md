@@ -92,7 +92,7 @@ end. A failure is `{error, message}`. A list takes `?limit=` and `?from=`, which
 | `GET /publishers/:id/passes` | editor, that publisher | The live passes that need its permission |
 | `PUT /publishers/:id/agreement` | that publisher | `excerpt_words`, `article_words`, `delay_seconds`, `display_seconds`, and optionally `ends_at` |
 | `DELETE /publishers/:id/agreement` | that publisher | Withdraws |
-| `POST /articles` | editor | `publisher`, `title`, `url`, `published_at`, `text`, and optionally `credits`: `[{publisher, quote}]`. A credit with no `quote` is for the whole text. A text with the same ten words in over 100 places gets 422 with `too_repetitive` |
+| `POST /articles` | editor | `publisher`, `title`, `url`, `published_at`, `text`, and optionally `credits`: `[{publisher, quote}]`. A credit with no `quote` is for the whole text. A text with the same ten words in over 100 places gets 422 with `too_repetitive`. One that's dated in the future gets 409 with `in_the_future` if it shares words with a pass that hasn't ended |
 | `GET /articles`, `GET /articles/:id`, `DELETE /articles/:id` | editor | |
 | `GET /articles/:id/attribution` | editor | Whose each passage is and why, and its copies, with their copies |
 | `POST /stock-phrases` | admin | `text`, of 5 to 40 words. Gives `id` and `text`, or 409 with `already_listed` or `too_many_phrases` |
@@ -204,6 +204,7 @@ Only tested:
   those routes save nothing.
 - Signing in, and each role on each route. That a site or a publisher is sent no other words of an
   article than those on display.
+- That a load which is dated in the future is refused just if a pass is on its words.
 - Loads, removals, stock phrases and agreements that come during a withdrawal.
 - Requests at the same time, and crashes and disk faults during a withdrawal.
 - The built server with its longest article, 50,000 live passes and an unlisted phrase. A withdrawal

@@ -72,7 +72,7 @@ fn with_passes(older: Str) -> State {
 // None of these gives any word other holders.
 fn attribute_again(edit state: State, cause: Cause, now: Moment) {
   match cause {
-    :article_loaded => reviews.add_article(edit state, "wadi", report("wadi"), now)
+    :article_loaded => expect reviews.add_article(edit state, "wadi", report("wadi"), now)
     :article_removed => reviews.remove_article(edit state, "sinai", now)
     :phrase_listed => reviews.list_phrase(edit state, "new", phrase(20), now)
     else => reviews.delete_phrase(edit state, "listed", now)
@@ -169,7 +169,7 @@ test "a pass that a load puts under an agency doesn't take the words of an older
     Terms { ..usual, excerpt_words: 8, article_words: 8 * 2 * count },
     at(2),
   )
-  reviews.add_article(
+  expect reviews.add_article(
     edit state,
     "mena",
     Article { ..report("mena"), text: whole, words: words.split(whole) },
@@ -186,9 +186,28 @@ test "if an allowance shrinks while older passes are set aside, the newest still
     == :issued
 
   lead = Article { ..report("wadi"), text: cut(0, 10), words: words.split(cut(0, 10)), credits: [] }
-  reviews.add_article(edit state, "wadi", lead, at(3))
+  expect reviews.add_article(edit state, "wadi", lead, at(3))
   reviews.set_agreement(edit state, "mena", Terms { ..usual, article_words: 10 * 2 * count }, at(4))
   run_reviews(edit state, at(5))
   expect outcomes(state, "nile") == ["issued, requested: 10 words of nile"]
   expect outcomes(state, "late") == ["ended, agreement_changed: 10 words of nile"]
+}
+
+test "a load that's dated in the future is refused for passes that are under review, too" {
+  var state = with_passes(older: "delta")
+  reviews.set_agreement(edit state, "mena", none, at(2))
+  expect state.passes.all_by(it => it.taken_down).count() == 2 * count
+
+  // The passes are on the first ten words.
+  (start, second) = (each(9, 10), each(3, 4))
+  text = cut(start, 40)
+  article = Article {
+    ..report("wadi"),
+    published_at: at(second),
+    text,
+    words: words.split(text),
+    credits: [],
+  }
+
+  expect reviews.add_article(edit state, "wadi", article, at(3)) == (start == 10 or second == 3)
 }

@@ -531,8 +531,8 @@ fn World.load(edit self, story: Story) {
   is_refused = story.minute > @model.minute and was_open.any(pass => @model.shares(story.id, pass))
   now = @time_of_change()
   passes = @state.passes.all().to_list()
-  reviews.add_article(edit @state, story.id, article, now)
-  expect @state.articles.has(story.id) != is_refused
+  is_loaded = reviews.add_article(edit @state, story.id, article, now)
+  expect is_loaded != is_refused and is_loaded == @state.articles.has(story.id)
   if is_refused {
     @model = earlier
     expect @state.passes.all().to_list() == passes

@@ -247,10 +247,20 @@ pub fn set_agreement(
   sweeps.advance(edit state, publisher, now, batch)
 }
 
-// A new copy may bring a credit or an earlier time, which changes whose its words are.
-pub fn add_article(edit state: State, id: Str, take article: Article, now: Moment) {
+// A new copy may bring a credit or an earlier time, which changes whose its words are. Returns
+// false, and stores nothing, if it's dated in the future and a pass is on its words. Its time may
+// be wrong, and a pass that it ended would stay ended.
+pub fn add_article(edit state: State, id: Str, take article: Article, now: Moment) -> Bool {
+  is_in_future = article.published_at > now
   state.articles.insert(id, article)
-  reattribute(edit state, copies.shared_with(state, id), :article_loaded, now)
+  found = copies.shared_with(state, id)
+  if is_in_future and not passes_on(state, found, _ => true).is_empty() {
+    state.articles.remove(id)
+    return false
+  }
+
+  reattribute(edit state, found, :article_loaded, now)
+  true
 }
 
 // The article's own passes end. Those on its copies are attributed again without it.
@@ -276,13 +286,14 @@ pub fn delete_phrase(edit state: State, id: Str, now: Moment) {
   reattribute(edit state, found, :phrase_deleted, now)
 }
 
-// The live passes that show any of these words, oldest first.
-fn passes_on(state: State, found: [Printing]) -> List<Text> {
+// The passes that show any of these words, or did until their reviews, oldest first.
+fn passes_on(state: State, found: [Printing], is_wanted: fn(Pass) -> Bool) -> List<Text> {
   var ids = Set<Text>()
   for other in found {
     shared_words = other.span.moved_by(other.offset)
     for row in state.passes.all_with_key(it => it.source, other.article) {
-      if row.value().status is :live(excerpt) and excerpt.span.overlap(shared_words) is not none {
+      pass = row.value()
+      if pass.place()?.1.overlap(shared_words) is not none and is_wanted(pass) {
         ids.add(row.key())
       }
     }
@@ -300,7 +311,8 @@ const time_for_reviews = 250ms
 // Most of these passes will come out as they were. So that they don't blink, as many as a change
 // has time for are reviewed at once, and only the rest are left to the background.
 fn reattribute(edit state: State, found: [Printing], cause: Cause, now: Moment) {
-  (ids, from) = (passes_on(state, found), waiting_from(state, now))
+  ids = passes_on(state, found, pass => pass.status is :live(_))
+  from = waiting_from(state, now)
   take_down(edit state, ids, cause, head_of_line(state, from, now), now)
   if ids.is_empty() or not clear_the_way(edit state, now) { return }
   deadline = Clock.monotonic() + time_for_reviews

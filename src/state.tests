@@ -233,7 +233,8 @@ test "a load can't leave a live pass as it was attributed before" {
   now = Moment.epoch()
   expect broken_rule("mona", state => state.articles.insert("b", wire_copy()))
     == "a live pass is charged to those who now hold its words"
-  expect broken_rule("mona", state => reviews.add_article(edit state, "b", wire_copy(), now)) == ""
+  expect broken_rule("mona", state => expect reviews.add_article(edit state, "b", wire_copy(), now))
+    == ""
   expect broken_rule("mona", state => state.articles.insert("b", Article {
     ..wire_copy(),
     publisher: "nile",
@@ -243,7 +244,7 @@ test "a load can't leave a live pass as it was attributed before" {
 test "nor can a removal" {
   var before = sample()
   now = Moment.epoch()
-  reviews.add_article(edit before, "b", wire_copy(), now)
+  expect reviews.add_article(edit before, "b", wire_copy(), now)
   expect broken_rule_after(before, "mona", state => state.articles.remove("b"))
     == "a live pass is charged to those who now hold its words"
   expect broken_rule_after(before, "mona", state => reviews.remove_article(edit state, "b", now))
@@ -253,7 +254,7 @@ test "nor can a removal" {
 test "nor can a change to the stock phrases" {
   (rule, now) = ("a live pass is charged to those who now hold its words", Moment.epoch())
   var before = sample()
-  reviews.add_article(edit before, "b", wire_copy(), now)
+  expect reviews.add_article(edit before, "b", wire_copy(), now)
   end = phrase("ح خ د ذ ر")
   expect broken_rule_after(before, "admin", state => state.stock_phrases.insert("s", end)) == rule
   expect broken_rule_after(before, "admin", state => reviews.list_phrase(edit state, "s", end, now))

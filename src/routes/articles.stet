@@ -128,7 +128,13 @@ fn load(caller: SignedIn<Text>, request: Request, new: NewArticle) -> Response {
 
     spare.check()
     id = tx.new_id()
-    reviews.add_article(edit state, id, article, tx.now)
+    if not reviews.add_article(edit state, id, article, tx.now) {
+      fail error.conflict(
+        "it's dated in the future, and a pass is on its words",
+        code: "in_the_future",
+      )
+    }
+
     Created(summary(id, article)).respond()
   })
 }
