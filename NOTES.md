@@ -2,12 +2,7 @@
 
 ## Open questions about the spec
 
-- **Who may read the words in a pass's history?** The ticket for `text` names no reader, but sites
-  and publishers get histories too. Past words would reach them after a withdrawal or a display
-  period, and outside every allowance, against rules 1 to 3. So they get a `text` only for the words
-  that the pass has on display now. Editors and the admin get every `text`, even after a withdrawal,
-  since they can read the whole article anyway. Should a publisher also see its own past words, or
-  an editor not see withdrawn ones?
+None.
 
 ## Rules that must always hold
 
@@ -145,6 +140,7 @@ Histories
 - An entry's `text` is null once its article is removed, even if the same article is loaded again.
 - For a site or a publisher, it's also null unless the pass shows that `article` and `span` now. So
   they get none while it's under review or once it has ended, even if the agreement still stands.
+  Editors and the admin get it even after a withdrawal.
 
 Limits
 - An article has at most 200,000 bytes and 100 credits, whose quotes are in at most 1,000 places. A

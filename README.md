@@ -29,10 +29,11 @@ goes for digits, so **«5 ملايين» can still be cut to «5».**
 
 It listens on `HOST`:`PORT` (127.0.0.1:8080), and keeps its data in the folder `DATA` (data/).
 Articles are held in memory too, where 10,000 of 500 words each take about 200 MB. A load or a
-pass takes a few milliseconds, and longer if its words have many copies. With an unlisted phrase
-that's in all 10,000, a pass takes about 0.6 s, or twice that if it follows edits, and a load 1 to
-2 s. Once it's listed, its printings cost nothing. Listing or deleting it holds up other writes for
-about 1.5 s if it's a lead or a footer, and 3.5 s if it's in the middle of the articles.
+pass takes a few milliseconds, and longer if its words have many copies: with 60 edited ones, a load
+takes about 85 ms and a pass 15 ms. With an unlisted phrase that's in all 10,000, a pass takes 0.6
+to 1.1 s, or twice that if it follows edits, and a load 2 to 3 s. Once it's listed, its printings
+cost nothing. Listing or deleting it holds up other writes for about 1.5 s if it's a lead or a
+footer, and 3.5 s if it's in the middle of the articles.
 
 Daily articles from one template are all copies of each other, so each takes longer than the last.
 With a month of prayer times for 20 cities, or 80 days of 15 banks' dollar rates, a load takes up to
@@ -150,9 +151,9 @@ Proved, for every input:
   printing, and no printing may show more of them in a row. It's refused for its terms only if none
   may show its `min_words`. Another printing may have other spelling, punctuation or signs, such as
   `5$` for `-5%`, since matching ignores those.
-- **That it parts no joined words (12),** when it's issued or reviewed. It gives up no more of the
-  chosen words than that takes. Unless it follows edits, it's refused with `splits_number`, or ended
-  by a review, only if that leaves under `min_words`. Which words are joined is only tested.
+- **That it parts no joined words (12),** when it's issued or reviewed. Unless it follows edits, it
+  gives up no more of the chosen words than that takes, and it's refused with `splits_number`, or
+  ended by a review, only if that leaves under `min_words`. Which words are joined is only tested.
 - **What's shown (1, 4).** A reply has an excerpt just when the pass is live and its stored charges
   are within their agreements now. The excerpt's `text` is one unaltered run of its article. Its
   `source`, `rights_holders` and `until`, and the pass's `status`, are only tested. No proof or test
