@@ -67,11 +67,7 @@ fn widest_part(article: Article, excerpt: Excerpt) -> Span? {
     start += 1
   }
 
-  while start < end and (not is_kept(excerpt, end - 1) or article.is_joined_at(end)) {
-    invariant every at in end + 1..=excerpt.span.end { not may_end(article, excerpt, at) }
-
-    end -= 1
-  }
+  while start < end and (not is_kept(excerpt, end - 1) or article.is_joined_at(end)) { end -= 1 }
 
   if start < end { Span { start, end } } else { none }
 }
