@@ -30,11 +30,10 @@ None.
 Matching
 - It ignores vowel marks, tatweel, direction marks, punctuation, ligatures, Latin case and accents,
   and the script of digits. أ إ آ ٱ match ا, ى matches ي, ة matches ه, and ؤ ئ يء يئ match ء.
-  ڤ matches ف, چ matches ج and پ matches ب. That all goes for stored articles too.
+  ڤ matches ف, چ matches ج and پ matches ب.
 - These differ: ﷺ and the words that it stands for, هيئة and هيأة, and 1,000 and 1000. Spacing isn't
   evened out, so عبد الله is two words and doesn't match عبدالله.
 - A number such as 3.5 is one word. An excerpt includes the punctuation attached to its end words.
-- An article keeps the word positions that it was loaded with, even under a new version.
 
 Shared passages
 - Two places share a passage only if they have ten words in a row that are stock in neither, however
@@ -45,9 +44,9 @@ Shared passages
   not necessarily as many in both. If the next three match, stock or not, they and all the matching
   words beyond them are a *piece*, and it carries on from that one's far end in the same way. At
   most 40 words lie between the passage and a piece, in each place. Every way of skipping counts.
-- A piece's words are shared just as a passage's are, in stored articles too. Skipped words aren't.
+  A piece's words are shared just as a passage's are, and skipped words aren't.
 - A word is stock where it's inside a whole listed phrase, matched as a quote is, in articles loaded
-  before or after the listing. A phrase that isn't listed belongs to whoever had it first.
+  before or after the listing.
 - A copy of a copy is a copy. If A shares a passage with B and another with C, the words that are in
   both have the same holders in all three, however few they are, and any of the three may be their
   source. A passage that one article prints twice is shared in the same way.
@@ -62,31 +61,26 @@ Attribution
 - A later copy takes a story from the paper that had it first if it credits its own publisher, or if
   an agency reprints it with no credit. The first paper's withdrawal then doesn't stop it.
 - A holder's original is its own first printing of the words, or if none is loaded, anyone's first.
-  So an agency's report that's only known from copies of different parts may have several originals.
-- In another's article, a holder's delay and period run from the original. In its own, they run from
-  that article, which has its own allowance.
-- Loading or removing an article attributes the live passes on its copies again. Removing one ends
-  its own passes, and forgets its credits and its time. To correct an article, remove and load it.
-- Listing or deleting a stock phrase attributes the live passes again, as a load does. It reviews
-  those within about 60 words of the phrase, and those on copies of such words.
-- A load that's dated later than now gets 409 with `in_the_future`, and changes nothing, if it
-  shares any word of a pass that's live or under review. Otherwise it's loaded, since it may be
-  under embargo.
+- Live passes are attributed again when a copy of their words is loaded or removed, and when a stock
+  phrase is listed or deleted within about 60 words of theirs, in any copy. So are all of them at
+  the first start of a version that attributes words differently.
+
+Articles
 - An article can be loaded only once. It's the same one if it has the same url, apart from http or
   https, the host's case, a default port, dot segments and % escapes. It's also the same if it has
   the same publisher, time and words.
+- Removing an article ends its own passes, and forgets its credits and its time. To correct an
+  article, remove it and load it again.
+- An article keeps the word positions that it was loaded with, even under a new version.
 
 Terms
 - An agency's terms add to the carrying paper's. An excerpt needs both, and the stricter wins.
-- An agency's words count against its original, whichever paper's copy shows them. But each of a
-  publisher's own versions has its own allowance, and a pass may move between them. A report that's
-  only known from copies of different parts has an allowance for each part.
+- In another's article, a holder's delay and period run from its original, and the words count
+  against that original. But each of its own articles has its own time and allowance, and a pass may
+  move between them.
 - Two passes for the same words count twice.
 - A display period begins when the delay ends. A new agreement applies at once to every article.
 - A publisher with no agreement permits nothing.
-- A publisher may change its agreement as often as it likes. If hundreds of passes rely on it, each
-  change holds up new passes and replacements until they're all looked at. Sending the one that's in
-  force holds up nothing.
 
 Passes
 - Without `follow_edits`, a pass gets the most words in a row, of those asked for, that any one copy
@@ -94,34 +88,31 @@ Passes
   that it's on.
 - A `quote` that's in its article more than once asks for the first place.
 - A pass never wins words back, and an ended one stays ended, even if the agreement widens again.
-- When an allowance shrinks, the newest passes give way. Passes are reviewed in the order that they
-  stopped showing, and those that stopped together go oldest first. Those that a change takes down
-  while others are waiting count as having stopped with the first of those.
-- Permitted passes that are being attributed again go first, oldest first, for as long as each needs
-  no more than it had. So a load, a removal or a stock phrase that changes no holders ends nothing,
-  and isn't given as the cause of what an agreement or the time did.
-- If hundreds of passes rely on an agreement that changes, they're taken down in batches, which may
-  take seconds. Until then a smaller allowance hides all the passes that count against it.
-- Reviews usually take milliseconds. A change of agreement waits up to 5 s for them, and so does a
-  request for a pass, which gets 503 only if they're going on after those 5 s. Only a review that
-  has been stuck for a minute stops holding up new passes and other reviews, and loses its place.
-- When a new version attributes words differently, its first start reviews every live pass.
 - A repeated request for a pass gets the same pass, as it is now.
+
+Reviews
+- When an allowance shrinks, the newest passes give way.
+- Passes are reviewed in the order that they stopped showing, and those that stopped together go
+  oldest first. Those that a change takes down while others are waiting count as having stopped with
+  the first of those. But permitted passes that are only being attributed again go ahead, for as
+  long as each needs no more than it had. A review that has been stuck for a minute loses its place,
+  and no longer holds up new passes or other reviews.
+- A load, a removal or a stock phrase that changes no holders ends nothing, and isn't given as the
+  cause of what an agreement or the time did.
+- A publisher may change its agreement as often as it likes. If hundreds of passes rely on it, they
+  are looked at in batches, which may take seconds. Until then, new passes and replacements wait,
+  and a smaller allowance hides all the passes that count against it. Sending the agreement that's
+  in force holds up nothing.
 
 Numbers
 - Two neighbouring words of an article are *joined* if the second begins with a digit, and either
   the first ends with a digit or no space lies between them. Digits of any script count. Attached
   punctuation and marks aren't a word's beginning or end, and a zero-width space is a space.
 - Once an excerpt is chosen, it gives up the fewest words at each end so that it parts no joined
-  words in the article shown. No other stretch or copy is tried, even if it would leave more. One
-  that follows edits still begins and ends with kept words.
-- Words that are given up are lost to the pass, and use no allowance. If fewer than `min_words` are
-  left, a review ends the pass, and a request gets 409 with `splits_number`.
-- That goes for stored articles too. A live pass from before the rule keeps its words until its next
-  review, and past entries of a history stay as they are.
+  words in the article shown. No other stretch or copy is tried, even if it would leave more.
+- Words that are given up are lost to the pass, and use no allowance.
 
 Passes that follow edits
-- `follow_edits` is false unless it's asked for, and for passes that were issued before it existed.
 - A pass's *own words* are those asked for, less any that an earlier choice didn't keep.
 - A *version* is a run of one article that keeps printings of some of the own words, in order, and
   begins and ends with one. Between one kept word and the next, at most five of the words asked for
@@ -133,30 +124,20 @@ Passes that follow edits
 - A word that was dropped earlier and is shown again counts as both dropped and added.
 - `min_words` counts kept words. Every word that's shown needs its holders' permission, and counts
   against excerpt lengths, allowances and a pass's 1,000 words.
-- An excerpt is `reworded` just when its words don't match those that were asked for, from its first
-  kept word to its last. That holds after the article that was asked for is removed, too.
-
-Histories
-- An entry's `text` is null once its article is removed, even if the same article is loaded again.
-- For a site or a publisher, it's also null unless the pass shows that `article` and `span` now. So
-  they get none while it's under review or once it has ended, even if the agreement still stands.
-  Editors and the admin get it even after a withdrawal.
+- `reworded` goes by the words that were asked for, even after their article has been removed.
 
 Limits
-- An article has at most 200,000 bytes and 100 credits, whose quotes are in at most 1,000 places. A
-  pass has at most 1,000 words, and 50,000 passes may be live or under review.
-- A load that has the same ten words in a row in more than 100 places, counting places that overlap,
-  gets 422 within a second. Stored articles stay. An article's total repeats aren't limited.
-- A stock phrase has 5 to 40 words. At most 1,000 are listed, and no two of them match.
+- An article has at most 200,000 bytes and 100 credits, whose quotes are in at most 1,000 places.
+- Places that overlap all count toward `too_repetitive`, which is answered within a second. An
+  article's total repeats aren't limited.
+- At most 1,000 stock phrases are listed, and no two of them match.
 - Articles are kept until an editor removes them, since they decide who printed a passage first, and
-  passes for ever, all in memory. Once that's 70% full, loads and new passes get 507, even the
-  admin's. The rest is for withdrawals and reviews. Each review adds to its pass's history, and if
-  those fill it too, passes stay under review until articles are removed or there's more memory.
+  passes are kept for ever. Each review adds to its pass's history. If those fill the memory that's
+  kept for reviews, passes stay under review until articles are removed or there's more memory.
 - A load, a removal or a change to the stock phrases that takes over 5 s or 256 MiB is refused, and
   other writes wait for it until then. That can happen with tens of thousands of live passes on its
-  words, a phrase that's in well over 10,000 articles, hundreds of articles from one template, or a
-  long jumble of under five different words.
-- A request for a pass whose search takes over 2 s is refused in the same way.
+  words, a phrase that's in well over 10,000 articles, or a long jumble of under five different
+  words. A request for a pass is refused in the same way if its search takes over 2 s.
 - Reading passes may take 2 s and 512 MiB, or less on a small server. A history needs twice the size
   of its words, so there's room for 1,000 entries of 200,000 bytes. Much past that, an editor gets
   507 for the pass and for a list that reaches it, until its articles are removed. A site doesn't.

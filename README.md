@@ -41,8 +41,9 @@ With a month of prayer times for 20 cities, or 80 days of 15 banks' dollar rates
 30 papers carry each, **and after about 600 days of such rates.** Before then, remove the old ones,
 or list the template's fixed words as stock phrases.
 
-Loads and new passes get 507 with `memory` once 70% of its memory limit is in use, which leaves room
-for withdrawals and reviews. The limit is `STET_MEMORY`, or else the container's or the machine's.
+Loads and new passes get 507 with `memory` once 70% of its memory limit is in use, even the admin's.
+That leaves room for withdrawals and reviews. The limit is `STET_MEMORY`, or else the container's or
+the machine's.
 
 Here two papers carry an agency's report, and the one that's being quoted withdraws:
 
@@ -93,22 +94,29 @@ end. A failure is `{error, message}`. A list takes `?limit=` and `?from=`, which
 | `GET /publishers/:id/passes` | editor, that publisher | The live passes that need its permission |
 | `PUT /publishers/:id/agreement` | that publisher | `excerpt_words`, `article_words`, `delay_seconds`, `display_seconds`, and optionally `ends_at` |
 | `DELETE /publishers/:id/agreement` | that publisher | Withdraws |
-| `POST /articles` | editor | `publisher`, `title`, `url`, `published_at`, `text`, and optionally `credits`: `[{publisher, quote}]`. A credit with no `quote` is for the whole text. A text with the same ten words in over 100 places gets 422 with `too_repetitive`. One that's dated in the future gets 409 with `in_the_future` if it shares words with a pass that hasn't ended |
+| `POST /articles` | editor | `publisher`, `title`, `url`, `published_at`, `text`, and optionally `credits`: `[{publisher, quote}]`. A credit with no `quote` is for the whole text. |
 | `GET /articles`, `GET /articles/:id`, `DELETE /articles/:id` | editor | |
 | `GET /articles/:id/attribution` | editor | Whose each passage is and why, and its copies, with their copies |
 | `POST /stock-phrases` | admin | `text`, of 5 to 40 words. Gives `id` and `text`, or 409 with `already_listed` or `too_many_phrases` |
 | `GET /stock-phrases` | editor | `stock_phrases`, oldest first |
 | `DELETE /stock-phrases/:id` | admin | |
-| `POST /passes` | editor | `article`, and either `quote`, or `words` and optionally `from_word`. With `min_words`, it keeps that many or none. With `follow_edits`, it may be reworded |
+| `POST /passes` | editor | `article`, and either `quote`, or `words` and optionally `from_word`, for at most 1,000 words. With `min_words`, it keeps that many or none. With `follow_edits` set to true, it may be reworded |
 | `GET /passes/:id` | editor, site | `status`, `follow_edits`, `history`, and while it's live the `excerpt`: its `text`, `reworded`, `source`, `url`, `rights_holders` and `until` |
 | `GET /passes`, `DELETE /passes/:id` | editor | Lists them, or releases one and frees its words |
 | `GET /healthz` | anyone | |
 
+An article with the same ten words in over 100 places gets 422 with `too_repetitive`. One that's
+dated in the future gets 409 with `in_the_future`, and changes nothing, if it shares any word of a
+pass that hasn't ended. Otherwise it's loaded, since it may be under embargo.
+
 A pass is `live`, `under_review` or `ended`. It can change before its `until`, so a site has to read
 it each time that it shows it. A request for a pass that nothing permits gets 409 with
 `no_agreement`, `too_early`, `period_over` or `allowance_used`, or with `splits_number` if too few
-words are left without part of a number. While passes are under review, it waits. If they still are
-after 5 s, it gets 503 with `reviewing`, and should be sent again.
+words are left without part of a number.
+
+Reviews usually take milliseconds. A change of agreement waits up to 5 s for them before it's
+answered, and so does a request for a pass. If they're still going on then, that request gets 503
+with `reviewing`, and should be sent again.
 
 A pass's `history` has an entry for each change to what it shows, oldest first:
 
@@ -118,11 +126,11 @@ A pass's `history` has an entry for each change to what it shows, oldest first:
 | `change` | `issued`, `shortened` (to other words of the same article), `replaced` (from another article) or `ended` |
 | `cause` | `requested`, `released`, `agreement_changed`, `time_ran_out`, `article_loaded`, `article_removed`, `phrase_listed`, `phrase_deleted`, or `attribution_changed` by a new version of the service |
 | `article`, `span` | Where the words are that it showed after the change, or for `ended`, last showed |
-| `text` | Those words, character for character as the excerpt had them. It's `null` once that article has been removed |
+| `text` | Those words, character for character as the excerpt had them. It's `null` once that article has been removed, even if it's loaded again |
 
-Editors and the admin get the `text` of every entry, as they can read whole articles. **A site or a
-publisher gets `null` for all but the words that the pass has on display now,** since past words may
-have been withdrawn, and count against no allowance.
+Editors and the admin get the `text` of every entry, even after a withdrawal, as they can read whole
+articles. **A site or a publisher gets `null` unless the pass has that `article` and `span` on
+display now,** since past words may have been withdrawn, and count against no allowance.
 
 ## What's proved, and what isn't
 
