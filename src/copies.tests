@@ -1,12 +1,12 @@
 // Copies that are cut in different places, so that some share words only through another.
 import random
 import tasks
-import server/scenarios { Reply }
+import server/scenarios
 import ./plain
 import ./state { Publisher }
 import ./stock { Phrase }
 import ./words
-import ./scenes { Newsroom, add_publisher, by_mena, granting, newsroom, with_server }
+import ./scenes { by_mena, granted, granting, papers, with_server }
 
 with scenarios
 
@@ -15,22 +15,12 @@ fn cut(start: Int, end: Int) -> Text {
   List.filled_by(end - start, i => "خبر{start + i}").join(" ")
 }
 
-// Three papers, which have agreements, and the agency mena, which has none.
-fn three_papers() -> Newsroom {
-  desk = newsroom()
-  add_publisher(desk.admin, "sinai", "paper")
-  for paper in ["nile", "delta", "sinai"] { desk.grant(paper, granting(50)) }
-  desk
-}
-
-fn Newsroom.now(self, issued: Reply) -> Reply { @editor.get("/passes/{issued.text_at("id")}") }
-
 test "a credit covers the same words in a copy that shares too few with the crediting one" {
   with_server(() => {
-    desk = three_papers()
+    desk = granted(papers, granting(50))
     whole = desk.load("nile", cut(0, 38), 30m)
     _ = desk.load("delta", cut(0, 15), 20m, by_mena)
-    tail = desk.load("sinai", cut(8, 38), 10m)
+    tail = desk.load("wadi", cut(8, 38), 10m)
     expect desk.ask(whole, 7, from_word: 8).text_at("error") == "no_agreement"
     expect desk.ask(tail, 7).text_at("error") == "no_agreement"
     expect desk.ask(tail, 12).text_at("excerpt.text") == cut(15, 20)
@@ -43,10 +33,10 @@ test "a credit covers the same words in a copy that shares too few with the cred
 
 test "a paper that copied some words doesn't own them in the next copy" {
   with_server(() => {
-    desk = three_papers()
+    desk = granted(papers, granting(50))
     _ = desk.load("delta", cut(0, 15), 30m)
     _ = desk.load("nile", cut(0, 38), 20m)
-    found = desk.editor.get("/articles/{desk.load("sinai", cut(8, 38), 10m)}/attribution")
+    found = desk.editor.get("/articles/{desk.load("wadi", cut(8, 38), 10m)}/attribution")
     expect [0, 1].map(i => found.text_at("passages.{i}.rights.0.holder")) == ["delta", "nile"]
     expect found.text_at("passages.0.text") == cut(8, 15)
   })
@@ -54,37 +44,37 @@ test "a paper that copied some words doesn't own them in the next copy" {
 
 test "a copy of a copy replaces a paper that withdraws" {
   with_server(() => {
-    desk = three_papers()
+    desk = granted(papers, granting(50))
     desk.grant("mena", granting(50))
     pass = desk.ask(desk.load("delta", cut(0, 15), 30m, by_mena), 7, from_word: 8)
     _ = desk.load("nile", cut(0, 38), 20m)
-    _ = desk.load("sinai", cut(8, 38), 10m)
-    for paper in ["nile", "delta"] { _ = desk.admin.delete("/publishers/{paper}/agreement") }
-    expect desk.now(pass).text_at("excerpt.source.id") == "sinai"
-    expect desk.now(pass).text_at("excerpt.text") == cut(8, 15)
+    _ = desk.load("wadi", cut(8, 38), 10m)
+    for paper in ["nile", "delta"] { desk.withdraw(paper) }
+    expect desk.latest(pass).text_at("excerpt.source.id") == "wadi"
+    expect desk.latest(pass).text_at("excerpt.text") == cut(8, 15)
   })
 }
 
 test "a live pass follows a credit that's two copies away, as long as the link is loaded" {
   with_server(() => {
-    desk = three_papers()
+    desk = granted(papers, granting(50))
     desk.grant("mena", granting(50))
-    pass = desk.ask(desk.load("sinai", cut(8, 38), 30m), 7)
+    pass = desk.ask(desk.load("wadi", cut(8, 38), 30m), 7)
     link = desk.load("nile", cut(0, 38), 20m)
     _ = desk.load("delta", cut(0, 15), 10m, by_mena)
-    expect desk.now(pass).text_at("excerpt.rights_holders.0.id") == "mena"
+    expect desk.latest(pass).text_at("excerpt.rights_holders.0.id") == "mena"
 
     expect desk.editor.delete("/articles/{link}").status() == 204
-    expect desk.now(pass).int_at("excerpt.rights_holders.size") == 0
+    expect desk.latest(pass).int_at("excerpt.rights_holders.size") == 0
   })
 }
 
 test "passes that are asked for while a credit is being loaded all come under it" {
   with_server(() => {
-    desk = three_papers()
+    desk = granted(papers, granting(50))
     desk.grant("mena", granting(10))
     _ = desk.load("nile", cut(0, 38), 30m)
-    tail = desk.load("sinai", cut(8, 38), 20m)
+    tail = desk.load("wadi", cut(8, 38), 20m)
     _ = simulate(only: [], () => tasks.map_index(4, i => {
       if i == 1 { _ = desk.load("delta", cut(0, 15), 10m, by_mena) } else { _ = desk.ask(tail, 4) }
     }))
@@ -96,7 +86,7 @@ test "passes that are asked for while a credit is being loaded all come under it
 
 test "a credit covers a passage that its article prints again" {
   with_server(() => {
-    desk = three_papers()
+    desk = granted(papers, granting(50))
     credit = `[{"publisher":"mena","quote":"QUOTE"}]`.replace("QUOTE", cut(0, 20))
     article = desk.load("nile", "{cut(0, 20)} وقال {cut(5, 15)}", 10m, credit)
     expect desk.ask(article, 10, from_word: 21).text_at("error") == "no_agreement"
@@ -406,7 +396,7 @@ fn check_printings(edit rng: random.Rng, texts: [List<Int>], phrases: [List<Int>
 
 test "a copy that spells سيئ as سيء is still the agency's" {
   with_server(() => {
-    desk = three_papers()
+    desk = granted(papers, granting(50))
     _ = desk.load("mena", "{cut(0, 8)} سيئ {cut(8, 16)}", 20m)
     article = desk.load("nile", "{cut(0, 8)} سيء {cut(8, 16)}", 10m)
     expect desk.ask(article, 17).status() == 409
@@ -416,18 +406,18 @@ test "a copy that spells سيئ as سيء is still the agency's" {
 // A search for these four took under a minute. Their keys add up as those of خبر6 to خبر9 do.
 test "a passage whose words only hash alike is no copy" {
   with_server(() => {
-    desk = three_papers()
+    desk = granted(papers, granting(50))
     desk.grant("mena", granting(50))
     article = desk.load("nile", cut(0, 10), 20m, by_mena)
     _ = desk.load("delta", "{cut(0, 6)} كذا3642316 كذا2447145 كذا3917047 كذا268221", 10m)
-    expect desk.admin.delete("/publishers/nile/agreement").status() == 200
+    desk.withdraw("nile")
     expect desk.ask(article, 4, from_word: 6).status() == 409
   })
 }
 
 test "a copy that spells فيديو as ڤيديو is still the agency's, and keeps its spelling" {
   with_server(() => {
-    desk = three_papers()
+    desk = granted(papers, granting(50))
     wire = "أعلن الدكتور حسن رئيس الهيئة القومية للأنفاق اليوم في فيديو افتتاح المرحلة الأولى من الخط الرابع لمترو الأنفاق"
     printed = wire.replace("فيديو", "ڤيديو")
     _ = desk.load("mena", wire, 10m)

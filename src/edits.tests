@@ -1,17 +1,9 @@
 import tasks
 import server/scenarios { Reply, kill, start }
-import ./scenes {
-  Newsroom, add_publisher, by_mena, edited, newsroom, usual_terms, wire, with_server,
-}
+import ./scenes { Newsroom, by_mena, edited, granted, newsroom, usual_terms, wire, with_server }
 import ./terms { Terms }
 
 with scenarios
-
-fn Newsroom.latest(self, issued: Reply) -> Reply { @editor.get("/passes/{issued.text_at("id")}") }
-
-fn Newsroom.withdraw(self, publisher: Str) {
-  expect @admin.delete("/publishers/{publisher}/agreement").status() == 200
-}
 
 // The source, the text and `reworded`.
 fn Newsroom.shown(self, issued: Reply) -> (Text, Text, Bool) {
@@ -22,13 +14,6 @@ fn Newsroom.shown(self, issued: Reply) -> (Text, Text, Bool) {
 }
 
 fn part(text: Str, start: Int, end: Int) -> Text { text.words().list()[start..end].join(" ") }
-
-fn granted(publishers: [Str]) -> Newsroom {
-  desk = newsroom()
-  add_publisher(desk.admin, "wadi", "paper")
-  for publisher in publishers { desk.grant(publisher, usual_terms) }
-  desk
-}
 
 test "only a pass that follows edits takes the agency's wording, and it says so" {
   with_server(() => {

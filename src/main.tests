@@ -30,10 +30,7 @@ fn set_up_roles(name: Str) -> Customer {
     5m,
     `[{"publisher":"ID","quote":"وزارة النقل"}]`.replace("ID", agency),
   )
-  _ = desk.editor.post(
-    "/passes",
-    json.object().put("article", article).put("quote", "النقل اليوم").finish(),
-  )
+  _ = desk.quote(article, "النقل اليوم")
   for words in [3, 5] { _ = desk.ask(article, words) }
   desk.grant(first, granting(6))
   phrase = own_version("الخط الرابع لمترو الأنفاق أمام الركاب", name)

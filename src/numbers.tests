@@ -1,8 +1,7 @@
-import json
 import random
 import server/saved_state
 import server/scenarios { Reply }
-import ./scenes { Newsroom, newsroom, usual_terms, with_server }
+import ./scenes { granted, newsroom, usual_terms, with_server }
 import ./articles { Article }
 import ./edits
 import ./excerpts
@@ -17,23 +16,11 @@ import ./words
 
 with scenarios
 
-fn granted() -> Newsroom {
-  desk = newsroom()
-  for publisher in ["mena", "nile"] { desk.grant(publisher, usual_terms) }
-  desk
-}
-
-fn Newsroom.latest(self, issued: Reply) -> Reply { @editor.get("/passes/{issued.text_at("id")}") }
-
-fn Newsroom.quote(self, article: Str, quote: Str) -> Reply {
-  @editor.post("/passes", json.object().put("article", article).put("quote", quote).finish())
-}
-
 fn shown(pass: Reply) -> Text { pass.text_at("excerpt.text") }
 
 test "a new pass has all of a number or none of it" {
   with_server(() => {
-    desk = granted()
+    desk = granted(["mena", "nile"])
     score = desk.load("nile", "فاز الأهلي 3-1 على الزمالك", 1m)
     expect shown(desk.ask(score, 3)) == "فاز الأهلي"
     expect shown(desk.ask(score, 4)) == "فاز الأهلي 3-1"
@@ -50,7 +37,7 @@ test "a new pass has all of a number or none of it" {
 
 test "so has one that's shortened" {
   with_server(() => {
-    desk = granted()
+    desk = granted(["mena", "nile"])
     article = desk.load("nile", "يبدأ الحفل ١٠:٣٠ مساء اليوم", 1m)
     kept = [desk.ask(article, 6), desk.ask(article, 6, follow_edits: true)]
     strict = desk.ask(article, 6, min_words: 3)

@@ -78,22 +78,22 @@ test "a pass on a piece follows loads, removals and the stock phrases" {
     for publisher in ["mena", "nile"] { desk.grant(publisher, usual_terms) }
     report = List.filled_by(60, i => "خبر{i}")
     printed = List.filled_by(60, i => if i >= 10 and i % 8 == 2 { "جديد{i}" } else { "خبر{i}" })
-    id = desk.ask(desk.load("nile", printed.join(" "), 1m), 3, from_word: 47).text_at("id")
+    pass = desk.ask(desk.load("nile", printed.join(" "), 1m), 3, from_word: 47)
 
     original = desk.load("mena", report.join(" "), 10m)
-    expect desk.holder_count(id) == 1
+    expect desk.holder_count(pass) == 1
     phrase =
       desk.admin.post("/stock-phrases", json.object().put("text", report[..5].join(" ")).finish())
-    expect desk.holder_count(id) == 0
+    expect desk.holder_count(pass) == 0
     expect desk.admin.delete("/stock-phrases/{phrase.text_at("id")}").status() == 204
-    expect desk.holder_count(id) == 1
+    expect desk.holder_count(pass) == 1
     expect desk.editor.delete("/articles/{original}").status() == 204
-    expect desk.holder_count(id) == 0
+    expect desk.holder_count(pass) == 0
   })
 }
 
-fn Newsroom.holder_count(self, pass: Str) -> Int {
-  @editor.get("/passes/{pass}").int_at("excerpt.rights_holders.size")
+fn Newsroom.holder_count(self, pass: Reply) -> Int {
+  @latest(pass).int_at("excerpt.rights_holders.size")
 }
 
 test "a pass that was issued before there were pieces is cut to the paper's own word" {

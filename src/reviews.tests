@@ -1,19 +1,10 @@
 import json
 import server/scenarios { Reply, kill, set_disk_fault, start, wait }
-import ./scenes { Newsroom, by_mena, granting, newsroom, report, respelled, with_server }
+import ./scenes {
+  Newsroom, by_mena, granting, last_event, metro, newsroom, report, respelled, with_server,
+}
 
 with scenarios
-
-fn Newsroom.latest(self, issued: Reply) -> Reply { @editor.get("/passes/{issued.text_at("id")}") }
-
-fn Newsroom.withdraw(self, publisher: Str) {
-  expect @admin.delete("/publishers/{publisher}/agreement").status() == 200
-}
-
-fn last_event(pass: Reply) -> Text {
-  last = pass.int_at("history.size") - 1
-  "{pass.text_at("history.{last}.change")}: {pass.text_at("history.{last}.cause")}"
-}
 
 // Both papers carry the agency's report. Returns nile's copy.
 fn Newsroom.syndicate(self) -> Text {
@@ -374,9 +365,6 @@ test "a request is refused for reviews that outlast its 5 s" {
     })
   })
 }
-
-const metro =
-  "أعلنت وزارة النقل افتتاح المرحلة الأولى من الخط الرابع لمترو الأنفاق اليوم بطول عشرين كيلومترا"
 
 // Nile's copy of the agency's report, and a pass for its first ten words.
 fn Newsroom.quote_metro(self) -> (Text, Reply) {

@@ -35,15 +35,21 @@ pub const respelled = "اَعْلَنَتْ وزاره النقل اليومَ �
 pub const wire = "أعلن الدكتور حسن رئيس الهيئة القومية للأنفاق اليوم السبت افتتاح المرحلة الأولى من الخط الرابع لمترو الأنفاق بطول عشرين كيلومترا وقال إن الوزارة لن ترفع الأسعار"
 pub const edited = wire.replace("اليوم", "أمس").replace("وقال", "وأضاف")
 
+// A report of 15 words.
+pub const metro =
+  "أعلنت وزارة النقل افتتاح المرحلة الأولى من الخط الرابع لمترو الأنفاق اليوم بطول عشرين كيلومترا"
+
 pub const by_mena = `[{"publisher":"mena"}]`
 
 pub data Newsroom { admin: TestClient, editor: TestClient }
 
-// The agency mena and the papers nile and delta, with no agreements yet.
+pub const papers: [Str] = ["nile", "delta", "wadi"]
+
+// The agency mena and the three papers, with no agreements yet.
 pub fn newsroom() -> Newsroom {
   admin = signed_in("admin")
   add_publisher(admin, "mena", "agency")
-  for id in ["nile", "delta"] { add_publisher(admin, id, "paper") }
+  for id in papers { add_publisher(admin, id, "paper") }
   Newsroom { admin, editor: add_account(admin, "mona", `"editor"`) }
 }
 
@@ -77,6 +83,17 @@ pub fn Newsroom.grant(self, publisher: Str, agreed: Terms) {
   expect @admin.put("/publishers/{publisher}/agreement", json.encode(agreed)).status() == 200
 }
 
+// A newsroom in which just these publishers have agreements.
+pub fn granted(publishers: [Str], agreed: Terms = usual_terms) -> Newsroom {
+  desk = newsroom()
+  for publisher in publishers { desk.grant(publisher, agreed) }
+  desk
+}
+
+pub fn Newsroom.withdraw(self, publisher: Str) {
+  expect @admin.delete("/publishers/{publisher}/agreement").status() == 200
+}
+
 pub fn Newsroom.ask(
   self,
   article: Str,
@@ -92,4 +109,20 @@ pub fn Newsroom.ask(
     .put("min_words", min_words)
   if follow_edits { body = body.put("follow_edits", true) }
   @editor.post("/passes", body.finish())
+}
+
+pub fn Newsroom.quote(self, article: Str, quote: Str) -> Reply {
+  @editor.post("/passes", json.object().put("article", article).put("quote", quote).finish())
+}
+
+// The pass as this reader is given it now.
+pub fn latest_for(reader: TestClient, issued: Reply) -> Reply {
+  reader.get("/passes/{issued.text_at("id")}")
+}
+
+pub fn Newsroom.latest(self, issued: Reply) -> Reply { latest_for(@editor, issued) }
+
+pub fn last_event(pass: Reply) -> Text {
+  last = pass.int_at("history.size") - 1
+  "{pass.text_at("history.{last}.change")}: {pass.text_at("history.{last}.cause")}"
 }

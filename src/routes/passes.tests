@@ -11,10 +11,7 @@ test "a quote in any spelling shows the source's own characters" {
   with_server(() => {
     desk = newsroom()
     desk.grant("nile", granting(30))
-    body = json.object()
-      .put("article", desk.load("nile", respelled, 10m))
-      .put("quote", "المرحلة الأولى من الخط")
-    id = desk.editor.post("/passes", body.finish()).text_at("id")
+    id = desk.quote(desk.load("nile", respelled, 10m), "المرحلة الأولى من الخط").text_at("id")
     site = add_account(desk.admin, "front", `"site"`)
     expect site.get("/passes/{id}").text_at("excerpt.text") == "المرحله الاولي من الخـــط"
     expect site.delete("/passes/{id}").status() == 403
@@ -56,7 +53,7 @@ test "an article's live excerpts share its allowance, and a release frees its wo
       expect desk.editor.delete("/passes/{first.text_at("id")}").status() == 204
     }
 
-    expect desk.editor.get("/passes/{first.text_at("id")}").json_at("excerpt") == "null"
+    expect desk.latest(first).json_at("excerpt") == "null"
     expect desk.ask(article, 10).int_at("excerpt.words") == 8
   })
 }
@@ -89,7 +86,7 @@ test "an agency's passage follows its delay and period, from its first printing,
     pass = desk.ask(article, 20)
     expect pass.text_at("excerpt.rights_holders.0.id") == "mena"
     wait(10m)
-    expect desk.editor.get("/passes/{pass.text_at("id")}").json_at("excerpt") == "null"
+    expect desk.latest(pass).json_at("excerpt") == "null"
     expect desk.ask(article, 20).text_at("error") == "period_over"
   })
 }

@@ -1,7 +1,8 @@
 import tasks
 import server/scenarios { kill, start }
-import ../scenes { Newsroom, add_account, add_publisher, by_mena, granting, newsroom, with_server }
-import ../terms { Terms }
+import ../scenes {
+  Newsroom, add_account, by_mena, granted, granting, newsroom, papers, usual_terms, with_server,
+}
 
 with scenarios
 
@@ -10,28 +11,15 @@ const formula = "قال المتحدث الرسمي باسم رئاسة الجم
 const news = "استقبل اليوم وزير خارجية اليونان في قصر الاتحادية لبحث التعاون"
 const lead = "{formula} {news}"
 
-const usual = Terms { ..granting(1_000), excerpt_words: 40 }
 const year = 24h * 365
-
-// The papers have agreements, and the agency has none.
-fn three_papers() -> Newsroom {
-  desk = newsroom()
-  add_publisher(desk.admin, "wadi", "paper")
-  for paper in ["nile", "delta", "wadi"] { desk.grant(paper, usual) }
-  desk
-}
 
 fn body(text: Str) -> Text { json.object().put("text", text).finish() }
 
 fn Newsroom.list(self, text: Str) -> scenarios.Reply { @admin.post("/stock-phrases", body(text)) }
 
-fn Newsroom.latest(self, issued: scenarios.Reply) -> scenarios.Reply {
-  @editor.get("/passes/{issued.text_at("id")}")
-}
-
 test "an old article's formula cuts today's lead, unless it's listed" {
   with_server(() => {
-    desk = three_papers()
+    desk = granted(papers)
     _ = desk.load("wadi", "{formula} زار أسوان", year)
     article = desk.load("nile", lead, 1m)
     first = desk.ask(article, 22)
@@ -58,8 +46,8 @@ test "an old article's formula cuts today's lead, unless it's listed" {
 
 test "a true copy keeps its whole lead, and can replace it" {
   with_server(() => {
-    desk = three_papers()
-    desk.grant("mena", usual)
+    desk = granted(papers)
+    desk.grant("mena", usual_terms)
     expect desk.list(formula).status() == 201
     _ = desk.load("wadi", "{formula} زار أسوان", year)
     _ = desk.load("mena", lead, 10m)
@@ -68,17 +56,17 @@ test "a true copy keeps its whole lead, and can replace it" {
     expect pass.text_at("excerpt.text") == lead
     expect pass.text_at("excerpt.rights_holders.0.id") == "mena"
 
-    expect desk.admin.delete("/publishers/nile/agreement").status() == 200
+    desk.withdraw("nile")
     expect desk.latest(pass).text_at("excerpt.text") == lead
     expect ["mena", "delta"].has(desk.latest(pass).text_at("excerpt.source.id"))
-    expect desk.admin.delete("/publishers/mena/agreement").status() == 200
+    desk.withdraw("mena")
     expect desk.latest(pass).text_at("status") == "ended"
   })
 }
 
 test "a formula and nine more words are no passage, and a credit covers only its own formula" {
   with_server(() => {
-    desk = three_papers()
+    desk = granted(papers)
     expect desk.list(formula).status() == 201
     _ = desk.load("mena", lead, 10m)
     text = lead.replace("التعاون", "الهجرة")
@@ -93,19 +81,19 @@ test "a formula and nine more words are no passage, and a credit covers only its
 
 test "listing a formula takes a pass on it off its first printer's books" {
   with_server(() => {
-    desk = three_papers()
+    desk = granted(papers)
     _ = desk.load("wadi", "{formula} زار أسوان", 10m)
     pass = desk.ask(desk.load("nile", lead, 1m), 22)
     expect pass.text_at("excerpt.rights_holders.0.id") == "wadi"
     expect desk.list(formula).status() == 201
-    expect desk.admin.delete("/publishers/wadi/agreement").status() == 200
+    desk.withdraw("wadi")
     expect desk.latest(pass).text_at("excerpt.text") == lead
   })
 }
 
 test "passes that are asked for while a formula is being deleted all come under its agency" {
   with_server(() => {
-    desk = three_papers()
+    desk = granted(papers)
     desk.grant("mena", granting(10))
     id = desk.list(formula).text_at("id")
     _ = desk.load("mena", "{formula} زار أسوان", 10m)
