@@ -75,7 +75,7 @@ test "an added word needs its holder's permission, and a dropped one is never wo
     desk.withdraw("nile")
     moved = desk.latest(pass)
     expect desk.shown(pass) == ("delta", part(edited, 8, 26), true)
-    expect moved.json_at("excerpt.rights_holders") == `[{"id":"mena","name":"mena"}]`
+    expect moved.json_at("excerpt.rights_holders") == `[{"id":"mena","name":"أ ش أ"}]`
 
     desk.grant("nile", usual_terms)
     expect desk.latest(pass).body == moved.body

@@ -35,6 +35,19 @@ test "a new pass has all of a number or none of it" {
   })
 }
 
+test "a number isn't joined to the word after it, or to one before a zero-width space" {
+  with_server(() => {
+    desk = granted(["mena", "nile", "delta"])
+    for (text, expected) in [
+      ("بلغ العدد 5 ملايين زائر", "بلغ العدد 5"),
+      ("وصل القطار رقم-7 اليوم", "وصل القطار"),
+      ("وصل القطار رقم\u{200b}7 اليوم", "وصل القطار رقم"),
+    ] {
+      expect shown(desk.ask(desk.load("nile", text, 1m), 3)) == expected
+    }
+  })
+}
+
 test "so has one that's shortened" {
   with_server(() => {
     desk = granted(["mena", "nile"])

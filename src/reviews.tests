@@ -1,7 +1,7 @@
-import json
 import server/scenarios { Reply, kill, set_disk_fault, start, wait }
 import ./scenes {
-  Newsroom, by_mena, granting, last_event, metro, newsroom, report, respelled, with_server,
+  Newsroom, article_at, by_mena, flash, granted, granting, last_event, metro, newsroom, report,
+  respelled, usual_terms, with_server,
 }
 
 with scenarios
@@ -24,6 +24,56 @@ test "when a paper withdraws, the same words come from another, in that one's sp
     expect replaced.text_at("excerpt.text") == "اَعْلَنَتْ وزاره النقل اليومَ"
     expect replaced.text_at("excerpt.source.id") == "delta"
     expect last_event(replaced) == "replaced: agreement_changed"
+  })
+}
+
+// The url, the source's name, the other holders and the end of a pass's excerpt.
+fn provenance(pass: Reply) -> List<Text> {
+  [
+    pass.text_at("excerpt.url"),
+    pass.text_at("excerpt.source.name"),
+    pass.json_at("excerpt.rights_holders"),
+    pass.text_at("excerpt.until"),
+  ]
+}
+
+test "a pass that moves to another paper takes its url and name, and ends if that's removed" {
+  with_server(() => {
+    desk = granted(["mena", "nile", "delta"])
+    (nile_url, delta_url) = ("https://nile.example/a", "https://delta.example/b")
+    printed_at = Clock.now() - 10m
+    nile = desk.editor.post("/articles", article_at(nile_url, "nile", flash, printed_at, by_mena))
+    delta = desk.editor.post("/articles", article_at(delta_url, "delta", flash, printed_at + 5m))
+    (holders, until) = (`[{"id":"mena","name":"أ ش أ"}]`, "{printed_at + 24h}")
+    pass = desk.ask(nile.text_at("id"), 4)
+    expect provenance(pass) == [nile_url, "النيل", holders, until]
+
+    desk.withdraw("nile")
+    expect provenance(desk.latest(pass)) == [delta_url, "الدلتا", holders, until]
+
+    desk.grant("nile", usual_terms)
+    expect desk.editor.delete("/articles/{delta.text_at("id")}").status() == 204
+    expect desk.latest(pass).text_at("status") == "ended"
+    expect last_event(desk.latest(pass)) == "ended: article_removed"
+  })
+}
+
+test "of two papers that printed a report at the same moment, either can end the other's pass" {
+  with_server(() => {
+    desk = granted(["mena", "nile", "delta"])
+    printed_at = Clock.now() - 10m
+    articles = ["nile", "delta"].map(paper => {
+      body = article_at("https://{paper}.example/1", paper, flash, printed_at)
+      desk.editor.post("/articles", body).text_at("id")
+    })
+
+    pass = desk.ask(articles[0], 4)
+    expect pass.json_at("excerpt.rights_holders") == `[{"id":"delta","name":"الدلتا"}]`
+
+    desk.withdraw("delta")
+    expect last_event(desk.latest(pass)) == "ended: agreement_changed"
+    refused = desk.ask(articles[0], 4)
+    expect refused.status() == 409 and refused.text_at("error") == "no_agreement"
   })
 }
 
@@ -368,20 +418,14 @@ test "a request is refused for reviews that outlast its 5 s" {
 
 // Nile's copy of the agency's report, and a pass for its first ten words.
 fn Newsroom.quote_metro(self) -> (Text, Reply) {
-  for publisher in ["mena", "nile"] { @grant(publisher, scenes.usual_terms) }
+  for publisher in ["mena", "nile"] { @grant(publisher, usual_terms) }
   article = @load("nile", metro, 1m, by_mena)
   (article, @ask(article, 10))
 }
 
 // The agency's own report, which always has the same url.
 fn Newsroom.send_metro(self, published_at: Moment) -> Reply {
-  body = json.object()
-    .put("publisher", "mena")
-    .put("title", "خبر")
-    .put("url", "https://mena.example/metro")
-    .put("published_at", "{published_at}")
-    .put("text", metro)
-  @editor.post("/articles", body.finish())
+  @editor.post("/articles", article_at("https://mena.example/metro", "mena", metro, published_at))
 }
 
 test "a report that's dated in the future is refused if a pass is on its words" {

@@ -20,8 +20,8 @@ pub fn add_account(admin: TestClient, name: Str, role: Str) -> TestClient {
   signed_in(name)
 }
 
-pub fn add_publisher(admin: TestClient, id: Str, kind: Str) {
-  body = json.object().put("id", id).put("name", id).put("kind", kind).finish()
+pub fn add_publisher(admin: TestClient, id: Str, kind: Str, name: Str = "ناشر") {
+  body = json.object().put("id", id).put("name", name).put("kind", kind).finish()
   expect admin.post("/publishers", body).status() == 201
 }
 
@@ -35,9 +35,9 @@ pub const respelled = "اَعْلَنَتْ وزاره النقل اليومَ �
 pub const wire = "أعلن الدكتور حسن رئيس الهيئة القومية للأنفاق اليوم السبت افتتاح المرحلة الأولى من الخط الرابع لمترو الأنفاق بطول عشرين كيلومترا وقال إن الوزارة لن ترفع الأسعار"
 pub const edited = wire.replace("اليوم", "أمس").replace("وقال", "وأضاف")
 
-// A report of 15 words.
-pub const metro =
-  "أعلنت وزارة النقل افتتاح المرحلة الأولى من الخط الرابع لمترو الأنفاق اليوم بطول عشرين كيلومترا"
+// A report of 12 words, and the same with three more.
+pub const flash = "أعلنت وزارة النقل افتتاح المرحلة الأولى من الخط الرابع لمترو الأنفاق اليوم"
+pub const metro = "{flash} بطول عشرين كيلومترا"
 
 pub const by_mena = `[{"publisher":"mena"}]`
 
@@ -48,22 +48,36 @@ pub const papers: [Str] = ["nile", "delta", "wadi"]
 // The agency mena and the three papers, with no agreements yet.
 pub fn newsroom() -> Newsroom {
   admin = signed_in("admin")
-  add_publisher(admin, "mena", "agency")
-  for id in papers { add_publisher(admin, id, "paper") }
+  add_publisher(admin, "mena", "agency", "أ ش أ")
+  add_publisher(admin, "nile", "paper", "النيل")
+  add_publisher(admin, "delta", "paper", "الدلتا")
+  add_publisher(admin, "wadi", "paper", "الوادي")
   Newsroom { admin, editor: add_account(admin, "mona", `"editor"`) }
 }
 
-// An article that was published `age` ago. `credits` is JSON.
-pub fn article_json(publisher: Str, text: Str, age: Duration, credits: Str = "[]") -> Text {
-  published_at = Clock.now() - age
+// The body of a load. `credits` is JSON.
+pub fn article_at(
+  url: Str,
+  publisher: Str,
+  text: Str,
+  published_at: Moment,
+  credits: Str = "[]",
+) -> Text {
   json.object()
     .put("publisher", publisher)
     .put("title", "خبر")
-    .put("url", "https://{publisher}.example/{published_at.micros()}")
+    .put("url", url)
     .put("published_at", "{published_at}")
     .put("text", text)
     .put("credits", json.try_decode<json.RawJson>(credits) else panic("credits are JSON"))
     .finish()
+}
+
+// The same for an article that was published `age` ago, at a url of its own.
+pub fn article_json(publisher: Str, text: Str, age: Duration, credits: Str = "[]") -> Text {
+  published_at = Clock.now() - age
+  url = "https://{publisher}.example/{published_at.micros()}"
+  article_at(url, publisher, text, published_at, credits)
 }
 
 // Returns the article's id.

@@ -25,6 +25,16 @@ test "a disabled account is shut out at once" {
   })
 }
 
+test "logging out ends that session, and no other" {
+  with_server(() => {
+    first = add_account(signed_in("admin"), "mona", `"editor"`)
+    second = signed_in("mona")
+    expect first.post("/logout", "").status() == 204
+    expect first.get("/articles").status() == 401
+    expect second.get("/articles").status() == 200
+  })
+}
+
 test "a new password ends the old one and its sessions" {
   with_server(() => {
     editor = add_account(signed_in("admin"), "mona", `"editor"`)

@@ -1,6 +1,8 @@
 import random
 import server/scenarios
-import ../scenes { add_account, article_json, granting, newsroom, report, respelled, with_server }
+import ../scenes {
+  add_account, article_at, article_json, granting, newsroom, report, respelled, with_server,
+}
 
 with scenarios
 
@@ -13,6 +15,22 @@ test "an article is stored as it was written, with its credits" {
     expect stored.text_at("text") == report and stored.int_at("words") == 20
     expect stored.json_at("credits") == `[{"publisher":"mena","span":{"start":1,"end":3}}]`
     expect editor.get("/articles").text_at("articles.0.id") == id
+  })
+}
+
+test "articles are listed newest first, in pages of 1 to 200" {
+  with_server(() => {
+    desk = newsroom()
+    ids = [1, 2, 3].map(n => desk.load("nile", "خبر {n}", 1m * n))
+    first = desk.editor.get("/articles?limit=2")
+    expect first.int_at("articles.size") == 2
+    expect [0, 1].map(i => first.text_at("articles.{i}.id")) == [ids[2], ids[1]]
+
+    last = desk.editor.get("/articles?limit=2&from={first.text_at("next")}")
+    expect last.int_at("articles.size") == 1 and last.text_at("articles.0.id") == ids[0]
+    expect last.json_at("next") == "null"
+    expect [200, 0, 201].map(limit => desk.editor.get("/articles?limit={limit}").status())
+      == [200, 400, 400]
   })
 }
 
@@ -38,13 +56,7 @@ test "nor can loading it again at another spelling of its address" {
 }
 
 fn at_address(address: Str, text: Str, published_at: Moment) -> Text {
-  json.object()
-    .put("publisher", "nile")
-    .put("title", "خبر")
-    .put("url", address)
-    .put("published_at", "{published_at}")
-    .put("text", text)
-    .finish()
+  article_at(address, "nile", text, published_at)
 }
 
 test "an article is known again by its address in any spelling, or by its words and its time" {

@@ -1,7 +1,8 @@
 import tasks
 import server/scenarios { wait }
 import ../scenes {
-  add_account, article_json, by_mena, granting, newsroom, report, respelled, with_server,
+  add_account, article_json, by_mena, flash, granted, granting, newsroom, report, respelled,
+  usual_terms, with_server,
 }
 import ../terms { Terms }
 
@@ -15,6 +16,15 @@ test "a quote in any spelling shows the source's own characters" {
     site = add_account(desk.admin, "front", `"site"`)
     expect site.get("/passes/{id}").text_at("excerpt.text") == "المرحله الاولي من الخـــط"
     expect site.delete("/passes/{id}").status() == 403
+  })
+}
+
+test "a quote gets its first place in the article, even if a later one has its spelling" {
+  with_server(() => {
+    desk = granted(["mena", "nile", "delta"])
+    pass = desk.quote(desk.load("nile", "قَالَ الوزير نعم ثم قال الوزير لا", 1m), "قال الوزير")
+    expect pass.text_at("excerpt.text") == "قَالَ الوزير"
+    expect pass.json_at("excerpt.span") == `{"start":0,"end":2}`
   })
 }
 
@@ -55,6 +65,21 @@ test "an article's live excerpts share its allowance, and a release frees its wo
 
     expect desk.latest(first).json_at("excerpt") == "null"
     expect desk.ask(article, 10).int_at("excerpt.words") == 8
+  })
+}
+
+test "each of a paper's own versions of a report has an allowance" {
+  with_server(() => {
+    desk = granted(["mena", "delta"])
+    desk.grant("nile", Terms { ..usual_terms, article_words: 12 })
+    (first, later) = (desk.load("nile", flash, 10m), desk.load("nile", "{flash} صباحا", 5m))
+    for source in [first, later] {
+      pass = desk.ask(first, 12)
+      expect pass.text_at("excerpt.article") == source and pass.int_at("excerpt.words") == 12
+    }
+
+    refused = desk.ask(first, 12)
+    expect refused.status() == 409 and refused.text_at("error") == "allowance_used"
   })
 }
 
