@@ -1,14 +1,13 @@
 // A publisher has to be able to change its agreement, however much relies on it. The store refuses
 // a change that's too large for it, or for the memory that's left, so this one has to stay small.
-import ./articles { Article }
 import ./passes { Pass }
 import ./permissions
 import ./reviews
+import ./samples
 import ./spans { Span }
-import ./state { Publisher, State }
+import ./state { State }
 import ./sweeps
 import ./terms { Terms }
-import ./words
 
 const now = Moment.from_seconds(60)
 
@@ -21,25 +20,12 @@ const usual = Terms {
 
 const report = "ا ب ت ث ج ح خ د ذ ر"
 
-fn article(publisher: Str, text: Str) -> Article {
-  Article {
-    publisher,
-    title: "",
-    url: publisher,
-    published_at: Moment.epoch(),
-    text,
-    words: words.split(text),
-    credits: [],
-  }
-}
-
 // The papers all printed one report at the same moment, so each pass relies on them all.
 fn with_passes(papers: Int, count: Int) -> State {
   var state = State {}
   for i in 0..papers {
-    state.publishers.insert("{i}", Publisher { name: "{i}", kind: :paper })
+    samples.add_printer(edit state, "{i}", report)
     state.agreements.insert("{i}", usual)
-    state.articles.insert("{i}", article("{i}", report))
   }
 
   expect reviews.issue(edit state, "", "{papers - 1}", Span { start: 0, end: 5 }, 1, now) == :issued
@@ -90,9 +76,8 @@ test "when two sweeps overlap, it's still the newest pass that gives way" {
   // The old pass is from the second paper's copy, and the new one is from the original.
   var state = with_passes(1, 1)
   state.passes.clear()
-  state.publishers.insert("1", Publisher { name: "1", kind: :paper })
+  samples.add_printer(edit state, "1", report, now)
   state.agreements.insert("1", usual)
-  state.articles.insert("1", Article { ..article("1", report), published_at: now })
   for (id, source) in [("a", "1"), ("b", "0")] {
     expect reviews.issue(edit state, id, source, Span { start: 0, end: 5 }, 1, now) == :issued
   }

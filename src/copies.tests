@@ -3,27 +3,20 @@ import random
 import tasks
 import server/scenarios
 import ./plain
-import ./state { Publisher }
-import ./stock { Phrase }
-import ./words
+import ./samples { counting, numbered, written }
 import ./scenes { by_mena, granted, granting, papers, with_server }
 
 with scenarios
 
-// Words of one long report.
-fn cut(start: Int, end: Int) -> Text {
-  List.filled_by(end - start, i => "خبر{start + i}").join(" ")
-}
-
 test "a credit covers the same words in a copy that shares too few with the crediting one" {
   with_server(() => {
     desk = granted(papers, granting(50))
-    whole = desk.load("nile", cut(0, 38), 30m)
-    _ = desk.load("delta", cut(0, 15), 20m, by_mena)
-    tail = desk.load("wadi", cut(8, 38), 10m)
+    whole = desk.load("nile", numbered(0, 38), 30m)
+    _ = desk.load("delta", numbered(0, 15), 20m, by_mena)
+    tail = desk.load("wadi", numbered(8, 38), 10m)
     expect desk.ask(whole, 7, from_word: 8).text_at("error") == "no_agreement"
     expect desk.ask(tail, 7).text_at("error") == "no_agreement"
-    expect desk.ask(tail, 12).text_at("excerpt.text") == cut(15, 20)
+    expect desk.ask(tail, 12).text_at("excerpt.text") == numbered(15, 20)
 
     desk.grant("mena", granting(9))
     expect desk.ask(tail, 7).text_at("excerpt.rights_holders.0.id") == "mena"
@@ -34,11 +27,11 @@ test "a credit covers the same words in a copy that shares too few with the cred
 test "a paper that copied some words doesn't own them in the next copy" {
   with_server(() => {
     desk = granted(papers, granting(50))
-    _ = desk.load("delta", cut(0, 15), 30m)
-    _ = desk.load("nile", cut(0, 38), 20m)
-    found = desk.editor.get("/articles/{desk.load("wadi", cut(8, 38), 10m)}/attribution")
+    _ = desk.load("delta", numbered(0, 15), 30m)
+    _ = desk.load("nile", numbered(0, 38), 20m)
+    found = desk.editor.get("/articles/{desk.load("wadi", numbered(8, 38), 10m)}/attribution")
     expect [0, 1].map(i => found.text_at("passages.{i}.rights.0.holder")) == ["delta", "nile"]
-    expect found.text_at("passages.0.text") == cut(8, 15)
+    expect found.text_at("passages.0.text") == numbered(8, 15)
   })
 }
 
@@ -46,12 +39,12 @@ test "a copy of a copy replaces a paper that withdraws" {
   with_server(() => {
     desk = granted(papers, granting(50))
     desk.grant("mena", granting(50))
-    pass = desk.ask(desk.load("delta", cut(0, 15), 30m, by_mena), 7, from_word: 8)
-    _ = desk.load("nile", cut(0, 38), 20m)
-    _ = desk.load("wadi", cut(8, 38), 10m)
+    pass = desk.ask(desk.load("delta", numbered(0, 15), 30m, by_mena), 7, from_word: 8)
+    _ = desk.load("nile", numbered(0, 38), 20m)
+    _ = desk.load("wadi", numbered(8, 38), 10m)
     for paper in ["nile", "delta"] { desk.withdraw(paper) }
     expect desk.latest(pass).text_at("excerpt.source.id") == "wadi"
-    expect desk.latest(pass).text_at("excerpt.text") == cut(8, 15)
+    expect desk.latest(pass).text_at("excerpt.text") == numbered(8, 15)
   })
 }
 
@@ -59,9 +52,9 @@ test "a live pass follows a credit that's two copies away, as long as the link i
   with_server(() => {
     desk = granted(papers, granting(50))
     desk.grant("mena", granting(50))
-    pass = desk.ask(desk.load("wadi", cut(8, 38), 30m), 7)
-    link = desk.load("nile", cut(0, 38), 20m)
-    _ = desk.load("delta", cut(0, 15), 10m, by_mena)
+    pass = desk.ask(desk.load("wadi", numbered(8, 38), 30m), 7)
+    link = desk.load("nile", numbered(0, 38), 20m)
+    _ = desk.load("delta", numbered(0, 15), 10m, by_mena)
     expect desk.latest(pass).text_at("excerpt.rights_holders.0.id") == "mena"
 
     expect desk.editor.delete("/articles/{link}").status() == 204
@@ -73,10 +66,14 @@ test "passes that are asked for while a credit is being loaded all come under it
   with_server(() => {
     desk = granted(papers, granting(50))
     desk.grant("mena", granting(10))
-    _ = desk.load("nile", cut(0, 38), 30m)
-    tail = desk.load("wadi", cut(8, 38), 20m)
+    _ = desk.load("nile", numbered(0, 38), 30m)
+    tail = desk.load("wadi", numbered(8, 38), 20m)
     _ = simulate(only: [], () => tasks.map_index(4, i => {
-      if i == 1 { _ = desk.load("delta", cut(0, 15), 10m, by_mena) } else { _ = desk.ask(tail, 4) }
+      if i == 1 {
+        _ = desk.load("delta", numbered(0, 15), 10m, by_mena)
+      } else {
+        _ = desk.ask(tail, 4)
+      }
     }))
 
     passes = desk.editor.get("/publishers/mena/passes")
@@ -87,8 +84,8 @@ test "passes that are asked for while a credit is being loaded all come under it
 test "a credit covers a passage that its article prints again" {
   with_server(() => {
     desk = granted(papers, granting(50))
-    credit = `[{"publisher":"mena","quote":"QUOTE"}]`.replace("QUOTE", cut(0, 20))
-    article = desk.load("nile", "{cut(0, 20)} وقال {cut(5, 15)}", 10m, credit)
+    credit = `[{"publisher":"mena","quote":"QUOTE"}]`.replace("QUOTE", numbered(0, 20))
+    article = desk.load("nile", "{numbered(0, 20)} وقال {numbered(5, 15)}", 10m, credit)
     expect desk.ask(article, 10, from_word: 21).text_at("error") == "no_agreement"
   })
 }
@@ -108,7 +105,7 @@ fn random_patchwork(edit rng: random.Rng) -> List<Int> {
 // in another.
 fn random_version(edit rng: random.Rng) -> List<Int> {
   start = rng.below(2) * rng.below(40)
-  var numbers = List.filled_by(70 - start - rng.below(2) * rng.below(25), i => start + i)
+  var numbers = counting(start, 70 - rng.below(2) * rng.below(25))
   for _ in 0..rng.below(5) { numbers[rng.below(numbers.size)] = 100 + rng.below(2) }
   numbers
 }
@@ -169,27 +166,15 @@ fn plain_places(links: [List<List<(Int, Int)>>], word: Int) -> List<(Int, Int)> 
   places.sorted()
 }
 
-fn written(numbers: [Int]) -> Text { numbers.map(number => "خبر{number}").join(" ") }
-
 fn with_texts(texts: [List<Int>], phrases: [List<Int>]) -> State {
   var state = State {}
-  state.publishers.insert("nile", Publisher { name: "النيل", kind: :paper })
+  samples.add_publisher(edit state, "nile")
   for id, numbers in texts {
-    text = written(numbers)
-    state.articles.insert("{id}", Article {
-      publisher: "nile",
-      title: "",
-      url: "{id}",
-      published_at: Moment.epoch(),
-      text,
-      words: words.split(text),
-      credits: [],
-    })
+    state.articles.insert("{id}", samples.article("{id}", "nile", written(numbers)))
   }
 
   for id, numbers in phrases {
-    text = written(numbers)
-    state.stock_phrases.insert("{id}", Phrase { text, words: words.split(text) })
+    state.stock_phrases.insert("{id}", samples.phrase(written(numbers)))
   }
 
   state
@@ -288,8 +273,6 @@ test "nor are three words of another story that are the same by chance" {
     with_texts([common + footer, counting(0, 30) + common + counting(30, 100) + footer], [footer])
   expect near(state, state.stock_phrases.all().values()[0]).map(each => each.span.start) == [0, 43]
 }
-
-fn counting(from: Int, to: Int) -> List<Int> { List.filled_by(to - from, i => from + i) }
 
 // The words of the first text that the last one prints.
 fn shared_with_last(texts: [List<Int>], phrases: [List<Int>]) -> List<Span> {
@@ -397,8 +380,8 @@ fn check_printings(edit rng: random.Rng, texts: [List<Int>], phrases: [List<Int>
 test "a copy that spells سيئ as سيء is still the agency's" {
   with_server(() => {
     desk = granted(papers, granting(50))
-    _ = desk.load("mena", "{cut(0, 8)} سيئ {cut(8, 16)}", 20m)
-    article = desk.load("nile", "{cut(0, 8)} سيء {cut(8, 16)}", 10m)
+    _ = desk.load("mena", "{numbered(0, 8)} سيئ {numbered(8, 16)}", 20m)
+    article = desk.load("nile", "{numbered(0, 8)} سيء {numbered(8, 16)}", 10m)
     expect desk.ask(article, 17).status() == 409
   })
 }
@@ -408,8 +391,8 @@ test "a passage whose words only hash alike is no copy" {
   with_server(() => {
     desk = granted(papers, granting(50))
     desk.grant("mena", granting(50))
-    article = desk.load("nile", cut(0, 10), 20m, by_mena)
-    _ = desk.load("delta", "{cut(0, 6)} كذا3642316 كذا2447145 كذا3917047 كذا268221", 10m)
+    article = desk.load("nile", numbered(0, 10), 20m, by_mena)
+    _ = desk.load("delta", "{numbered(0, 6)} كذا3642316 كذا2447145 كذا3917047 كذا268221", 10m)
     desk.withdraw("nile")
     expect desk.ask(article, 4, from_word: 6).status() == 409
   })

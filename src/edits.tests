@@ -1,5 +1,6 @@
 import tasks
 import server/scenarios { Reply, kill, start }
+import ./samples { numbered }
 import ./scenes { Newsroom, by_mena, edited, granted, newsroom, usual_terms, wire, with_server }
 import ./terms { Terms }
 
@@ -82,10 +83,6 @@ test "an added word needs its holder's permission, and a dropped one is never wo
     desk.withdraw("delta")
     expect desk.shown(pass) == ("nile", part(wire, 8, 26), false)
   })
-}
-
-fn numbered(start: Int, end: Int) -> Text {
-  List.filled_by(end - start, i => "خبر{start + i}").join(" ")
 }
 
 test "added words count toward a pass's 1,000" {

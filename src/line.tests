@@ -2,12 +2,12 @@
 import ./articles { Article, Credit }
 import ./passes { Cause }
 import ./reviews
+import ./samples { numbered }
 import ./spans { Span }
-import ./state { Publisher, State }
+import ./state { State }
 import ./stock { Phrase }
 import ./sweeps
 import ./terms { Terms }
-import ./words
 
 // There are more passes on each paper than one change reviews.
 const count = 60
@@ -21,37 +21,22 @@ const usual = Terms {
 
 const deltas = Terms { ..usual, article_words: 10 * count }
 
+const story = numbered(0, 40)
+
 fn at(second: Int) -> Moment { Moment.from_seconds(second) }
 
-fn cut(start: Int, end: Int) -> Text {
-  List.filled_by(end - start, i => "خبر{start + i}").join(" ")
+// A copy that credits its first 40 words to the agency.
+fn report(publisher: Str, text: Str = story) -> Article {
+  credit = Credit { publisher: "mena", span: Span { start: 0, end: 40 } }
+  samples.article(publisher, publisher, text, credits: [credit])
 }
 
-fn report(publisher: Str) -> Article {
-  Article {
-    publisher,
-    title: "",
-    url: publisher,
-    published_at: at(0),
-    text: cut(0, 40),
-    words: words.split(cut(0, 40)),
-    credits: [Credit { publisher: "mena", span: Span { start: 0, end: 40 } }],
-  }
-}
-
-fn phrase(start: Int) -> Phrase {
-  Phrase { text: "", words: words.split(cut(start, start + 5)) }
-}
+fn phrase(start: Int) -> Phrase { samples.phrase(numbered(start, start + 5)) }
 
 // Delta's passes use up its allowance, and no other copy may be shown in place of Nile's.
 fn with_passes(older: Str) -> State {
   var state = State {}
-  for id in ["mena", "nile", "delta", "wadi", "sinai"] {
-    state.publishers.insert(id, Publisher {
-      name: id,
-      kind: if id == "mena" { :agency } else { :paper },
-    })
-  }
+  for id in ["mena", "nile", "delta", "wadi", "sinai"] { samples.add_publisher(edit state, id) }
 
   for (id, agreed) in [("mena", usual), ("nile", usual), ("delta", deltas)] {
     state.agreements.insert(id, agreed)
@@ -150,31 +135,18 @@ test "nor do passes whose period was made longer just before its end" {
 
 test "a pass that a load puts under an agency doesn't take the words of an older one that's waiting" {
   var state = with_passes(older: "delta")
-  own = Article {
-    ..report("nile"),
-    url: "own",
-    text: cut(50, 70),
-    words: words.split(cut(50, 70)),
-    credits: [],
-  }
-
-  state.articles.insert("own", own)
+  state.articles.insert("own", samples.article("own", "nile", numbered(50, 70)))
   expect reviews.issue(edit state, "2own", "own", Span { start: 0, end: 10 }, 1, at(1)) == :issued
 
   // The agency's own report has both stories, and they'd all be shortened to fill its allowance.
-  whole = "{cut(0, 40)} {cut(50, 70)}"
+  whole = "{story} {numbered(50, 70)}"
   reviews.set_agreement(
     edit state,
     "mena",
     Terms { ..usual, excerpt_words: 8, article_words: 8 * 2 * count },
     at(2),
   )
-  expect reviews.add_article(
-    edit state,
-    "mena",
-    Article { ..report("mena"), text: whole, words: words.split(whole) },
-    at(3),
-  )
+  expect reviews.add_article(edit state, "mena", report("mena", whole), at(3))
   run_reviews(edit state, at(4))
   expect outcomes(state, "nile") == ["shortened, agreement_changed: 8 words of nile"]
   expect outcomes(state, "own") == ["ended, article_loaded: 10 words of own"]
@@ -185,7 +157,7 @@ test "if an allowance shrinks while older passes are set aside, the newest still
   expect reviews.issue(edit state, "2late", "nile", Span { start: 20, end: 30 }, 1, at(1))
     == :issued
 
-  lead = Article { ..report("wadi"), text: cut(0, 10), words: words.split(cut(0, 10)), credits: [] }
+  lead = samples.article("wadi", "wadi", numbered(0, 10))
   expect reviews.add_article(edit state, "wadi", lead, at(3))
   reviews.set_agreement(edit state, "mena", Terms { ..usual, article_words: 10 * 2 * count }, at(4))
   run_reviews(edit state, at(5))
@@ -200,14 +172,6 @@ test "a load that's dated in the future is refused for passes that are under rev
 
   // The passes are on the first ten words.
   (start, second) = (each(9, 10), each(3, 4))
-  text = cut(start, 40)
-  article = Article {
-    ..report("wadi"),
-    published_at: at(second),
-    text,
-    words: words.split(text),
-    credits: [],
-  }
-
+  article = samples.article("wadi", "wadi", numbered(start, 40), at(second))
   expect reviews.add_article(edit state, "wadi", article, at(3)) == (start == 10 or second == 3)
 }

@@ -5,18 +5,17 @@
 // number of words, and some are copies of each other only through a third.
 import random
 import server/saved_state
-import ./articles { Article, Credit }
+import ./articles { Credit }
 import ./excerpts
 import ./passes { Excerpt, Kept }
 import ./permissions
 import ./plain
 import ./reviews
+import ./samples { counting }
 import ./spans { Span }
-import ./state { admin_role, Publisher, State }
-import ./stock { Phrase }
+import ./state { admin_role, State }
 import ./sweeps
 import ./terms { Terms }
-import ./words
 
 type Who = mena | afp | nile | delta | sinai
 
@@ -515,16 +514,7 @@ fn World.grant(edit self, who: Who, deal: Deal?) {
 fn World.load(edit self, story: Story) {
   text = spelled(story.numbers, story.by)
   credits = story.credits.map(((who, span)) => Credit { publisher: who.name, span })
-  article = Article {
-    publisher: story.by.name,
-    title: "",
-    url: story.id,
-    published_at: time(story.minute),
-    text,
-    words: words.split(text),
-    credits,
-  }
-
+  article = samples.article(story.id, story.by.name, text, time(story.minute), credits)
   (earlier, was_open) = (copy @model, @open())
   @model.stories.push(story)
   @model.label_copies()
@@ -557,7 +547,7 @@ fn World.list_phrase(edit self, numbers: [Int], by: Who) {
   @model.phrases[id] = numbers
   @model.label_copies()
   now = @time_of_change()
-  reviews.list_phrase(edit @state, id, Phrase { text, words: words.split(text) }, now)
+  reviews.list_phrase(edit @state, id, samples.phrase(text), now)
 }
 
 fn World.delete_phrase(edit self, id: Str) {
@@ -608,13 +598,13 @@ fn random_paragraphs(edit rng: random.Rng) -> List<Int> {
   var paragraphs: List<Int> = [0, 1, 2, 3]
   if rng.below(3) == 0 { rng.shuffle(edit paragraphs) }
   from = rng.below(3)
-  paragraphs[from..from + 1 + rng.below(2)].flat_map(n => List.filled_by(10, i => n * 10 + i))
+  paragraphs[from..from + 1 + rng.below(2)].flat_map(n => counting(n * 10, n * 10 + 10))
 }
 
 // The report, cut anywhere, and perhaps with words changed, added or dropped.
 fn random_cut(edit rng: random.Rng) -> List<Int> {
   start = rng.below(28)
-  var numbers = List.filled_by(min(8 + rng.below(33), 40 - start), i => start + i)
+  var numbers = counting(start, min(start + 8 + rng.below(33), 40))
   for _ in 0..[1, 1, 3, 5][rng.below(4)] {
     at = rng.below(numbers.size)
     size = [1, 1, 1, 2, 5, 6][rng.below(6)]
@@ -721,11 +711,7 @@ fn World.take_random_step(edit self, edit rng: random.Rng) {
 fn new_world(seed: u32, deal: Deal) -> World {
   var world = World { job: random.new(seed) }
   for who in Who.all {
-    world.state.publishers.insert(who.name, Publisher {
-      name: who.name,
-      kind: if who.is_agency() { :agency } else { :paper },
-    })
-
+    samples.add_publisher(edit world.state, who.name)
     world.grant(who, deal)
   }
 
@@ -750,7 +736,7 @@ test "so it is where most passes have to be reworded" (seed: u32) {
   deal = Deal { excerpt: 25, article: 60, delay: 0, period: 15, end: none }
   var world = new_world(seed, deal), rng = random.new(seed)
   for by in Who.all[rng.below(3)..] {
-    var numbers = List.filled_by(40, i => i), credits = List<(Who, Span)>()
+    var numbers = counting(0, 40), credits = List<(Who, Span)>()
     for _ in 0..rng.below(6) {
       at = rng.below(numbers.size - 3)
       numbers.remove_range(at, at + rng.below(3))
@@ -818,5 +804,5 @@ test "so it is where passes that are waiting want the same words" (seed: u32) {
 
 fn World.load_report(edit self, by: Who) {
   credits: List<(Who, Span)> = [(:mena, Span { start: 0, end: 20 })]
-  @load(Story { id: @new_id(), by, minute: 10, numbers: List.filled_by(20, i => i), credits })
+  @load(Story { id: @new_id(), by, minute: 10, numbers: counting(0, 20), credits })
 }

@@ -2,17 +2,15 @@ import random
 import server/saved_state
 import server/scenarios { Reply }
 import ./scenes { granted, newsroom, usual_terms, with_server }
-import ./articles { Article }
 import ./edits
 import ./excerpts
 import ./passes { Excerpt, Pass, Wording }
 import ./permissions
 import ./reviews
+import ./samples
 import ./spans { Span }
-import ./state { admin_role, Publisher, State }
-import ./stock { Phrase }
+import ./state { admin_role, State }
 import ./terms { Terms }
-import ./words
 
 with scenarios
 
@@ -86,7 +84,7 @@ test "words that are given up use no allowance, and are never won back" {
 test "a pass from before the rule keeps its words until it's reviewed, and then its history" {
   var state = State {}
   text = "فاز الأهلي 3-1 على الزمالك"
-  store(edit state, "nile", text)
+  samples.add_printer(edit state, "nile", text)
   state.agreements.insert("nile", usual_terms)
   excerpt = excerpts.exactly(state, "nile", Span { start: 0, end: 3 }, now)
   state.passes.insert("p", Pass.issue(excerpt, 1, now))
@@ -96,7 +94,7 @@ test "a pass from before the rule keeps its words until it's reviewed, and then 
   expect keeps_the_rules(before, state)
   expect state.passes.get("p")?.place() == some(("nile", excerpt.span))
 
-  reviews.list_phrase(edit state, "s", Phrase { text, words: words.split(text) }, now)
+  reviews.list_phrase(edit state, "s", samples.phrase(text), now)
   expect state.passes.get("p")?.history.map(event => event.span.end) == some([3, 2])
 }
 
@@ -145,27 +143,9 @@ fn print(edit state: State, edit rng: random.Rng, publisher: Str, tokens: [Token
     }
   }
 
-  store(edit state, publisher, text)
+  samples.add_printer(edit state, publisher, text)
   state.agreements.insert(publisher, Terms { ..usual_terms, excerpt_words: 1 + rng.below(30) })
   joined
-}
-
-// The article has the same id as its publisher.
-fn store(edit state: State, publisher: Str, text: Str) {
-  state.publishers.insert(publisher, Publisher {
-    name: publisher,
-    kind: if publisher == "mena" { :agency } else { :paper },
-  })
-
-  state.articles.insert(publisher, Article {
-    publisher,
-    title: "",
-    url: publisher,
-    published_at: now,
-    text,
-    words: words.split(text),
-    credits: [],
-  })
 }
 
 fn keeps_the_rules(before: State, after: State) -> Bool {

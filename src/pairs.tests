@@ -1,12 +1,11 @@
 // Copies that a paper has edited.
 import json
 import server/scenarios { Reply }
-import ./articles { Article }
 import ./passes { Charge, Excerpt, Pass }
 import ./reviews
+import ./samples { counting, numbered, written }
 import ./scenes { Newsroom, edited, newsroom, usual_terms, wire, with_server }
-import ./state { Publisher, State }
-import ./words
+import ./state { State }
 
 with scenarios
 
@@ -63,11 +62,15 @@ test "a piece has three words, comes after at most five others, and needs a pass
   with_server(() => expect holders(attribution_of(wire, printed)) == expected)
 }
 
+// The numbered report, with a word changed in each `period` after its first ten.
+fn with_edits(size: Int, period: Int) -> Text {
+  written(counting(0, size).map(n => if n >= 10 and n % period == 2 { 1_000 + n } else { n }))
+}
+
 test "pieces go on for 40 words from their passage" {
   with_server(() => {
-    report = List.filled_by(80, i => "خبر{i}")
-    printed = List.filled_by(80, i => if i >= 10 and i % 4 == 2 { "جديد{i}" } else { "خبر{i}" })
-    expect holders(attribution_of(report.join(" "), printed.join(" "))).last_items(2)
+    printed = with_edits(80, period: 4)
+    expect holders(attribution_of(numbered(0, 80), printed)).last_items(2)
       == ["47-50 mena", "50-80 nile"]
   })
 }
@@ -76,14 +79,12 @@ test "a pass on a piece follows loads, removals and the stock phrases" {
   with_server(() => {
     desk = newsroom()
     for publisher in ["mena", "nile"] { desk.grant(publisher, usual_terms) }
-    report = List.filled_by(60, i => "خبر{i}")
-    printed = List.filled_by(60, i => if i >= 10 and i % 8 == 2 { "جديد{i}" } else { "خبر{i}" })
-    pass = desk.ask(desk.load("nile", printed.join(" "), 1m), 3, from_word: 47)
+    printed = with_edits(60, period: 8)
+    pass = desk.ask(desk.load("nile", printed, 1m), 3, from_word: 47)
 
-    original = desk.load("mena", report.join(" "), 10m)
+    original = desk.load("mena", numbered(0, 60), 10m)
     expect desk.holder_count(pass) == 1
-    phrase =
-      desk.admin.post("/stock-phrases", json.object().put("text", report[..5].join(" ")).finish())
+    phrase = desk.admin.post("/stock-phrases", json.object().put("text", numbered(0, 5)).finish())
     expect desk.holder_count(pass) == 0
     expect desk.admin.delete("/stock-phrases/{phrase.text_at("id")}").status() == 204
     expect desk.holder_count(pass) == 1
@@ -99,20 +100,8 @@ fn Newsroom.holder_count(self, pass: Reply) -> Int {
 test "a pass that was issued before there were pieces is cut to the paper's own word" {
   now = Moment.epoch()
   var state = State { attribution_version: 3 }
-  state.publishers.insert("mena", Publisher { name: "أ ش أ", kind: :agency })
-  state.publishers.insert("nile", Publisher { name: "النيل", kind: :paper })
+  for (id, text) in [("mena", wire), ("nile", edited)] { samples.add_printer(edit state, id, text) }
   state.agreements.insert("nile", usual_terms)
-  for (id, text) in [("mena", wire), ("nile", edited)] {
-    state.articles.insert(id, Article {
-      publisher: id,
-      title: "",
-      url: id,
-      published_at: now,
-      text,
-      words: words.split(text),
-      credits: [],
-    })
-  }
 
   excerpt = Excerpt {
     article: "nile",

@@ -1,6 +1,7 @@
 import ./articles { Article }
 import ./pairs { Pair, Run, Sheet, next_to }
 import ./plain
+import ./samples { counting }
 import ./search { Search }
 import ./state { State }
 
@@ -8,45 +9,35 @@ import ./state { State }
 fn runs_in(own: [Word], wanted: Span, other: [Word]) -> List<Run> {
   var state = State {}
   for (id, text) in [("own", own), ("other", other)] {
-    state.articles.insert(id, Article {
-      publisher: "nile",
-      title: "",
-      url: id,
-      published_at: Moment.epoch(),
-      text: "",
-      words: text,
-      credits: [],
-    })
+    state.articles.insert(id, Article { ..samples.article(id, "nile", ""), words: text })
   }
 
   var search = Search()
   search.runs_by_article(state, "own", wanted).get("other") else []
 }
 
-fn numbered(keys: [Int]) -> List<Word> { keys.map(key => Word { key: u64(key), start: 0, end: 0 }) }
-
-fn counting(from: Int, to: Int) -> List<Int> { List.filled_by(to - from, i => from + i) }
+fn keyed(keys: [Int]) -> List<Word> { keys.map(key => Word { key: u64(key), start: 0, end: 0 }) }
 
 test "ten words in a row are a shared passage wherever they are, and nine aren't" {
   (lead, size) = (each(0..12), each(9, 10))
-  own = numbered(counting(0, 30))
-  other = numbered(counting(100, 100 + lead) + counting(7, 7 + size))
+  own = keyed(counting(0, 30))
+  other = keyed(counting(100, 100 + lead) + counting(7, 7 + size))
   runs = runs_in(own, Span { start: 0, end: 30 }, other)
   expect runs
     == if size == 10 { [Run { span: Span { start: 7, end: 17 }, offset: lead - 7 }] } else { [] }
 }
 
 test "a single word is found by the passage around it" {
-  own = numbered(counting(0, 30))
+  own = keyed(counting(0, 30))
   wanted = Span { start: 16, end: 17 }
-  expect runs_in(own, wanted, numbered(counting(each(7, 16), 26))).map(run => run.span) == [wanted]
+  expect runs_in(own, wanted, keyed(counting(each(7, 16), 26))).map(run => run.span) == [wanted]
 }
 
 test "a passage with any word changed is no copy, even if its last is chosen to hash alike" (
   key: u64,
   pick: u8,
 ) {
-  own = numbered(counting(0, 10))
+  own = keyed(counting(0, 10))
   var other = copy own
   other[pick % 9].key = key
   other[9].key = other[9].key +% key_of(own, 0, 10) -% key_of(other, 0, 10)
@@ -99,7 +90,7 @@ test "a pair of texts shares just what trying every pair of places finds" (
   (own, other) = (patchwork(first), patchwork(second))
   start = from % (own.size + 1)
   wanted = Span { start, end: min(start + size, own.size) }
-  (own_words, other_words) = (numbered(own), numbered(other))
+  (own_words, other_words) = (keyed(own), keyed(other))
   found = shared_by_pair(own_words, other_words).filter(((here, _)) => wanted.has(here))
   expect found == plain.shared_words(own, other, []).filter(((here, _)) => wanted.has(here))
   runs = runs_in(own_words, wanted, other_words)

@@ -4,22 +4,13 @@
 
 import ./passes { Excerpt, Kept, Wording }
 import ./reviews
+import ./samples { phrase }
 
 const usual = Terms { excerpt_words: 3, article_words: 5, delay_seconds: 0, display_seconds: 60 }
 
 const report = "ا ب ت ث ج ح خ د ذ ر"
 
-fn article(text: Str) -> Article {
-  Article {
-    publisher: "nile",
-    title: "خبر",
-    url: text,
-    published_at: Moment.epoch(),
-    text,
-    words: words.split(text),
-    credits: [],
-  }
-}
+fn article(text: Str) -> Article { samples.article(text, "nile", text) }
 
 fn excerpt_of(
   size: Size,
@@ -40,9 +31,11 @@ fn live(size: Size, publisher: Str = "nile", published_at: Moment = Moment.epoch
 
 fn sample() -> State {
   var state = State {}
-  state.publishers.insert("nile", Publisher { name: "النيل", kind: :paper })
-  state.publishers.insert("mena", Publisher { name: "أ ش أ", kind: :agency })
-  for id in ["nile", "mena"] { state.agreements.insert(id, usual) }
+  for id in ["nile", "mena"] {
+    samples.add_publisher(edit state, id)
+    state.agreements.insert(id, usual)
+  }
+
   state.articles.insert("a", article(report))
   state.passes.insert("p", live(3))
   state.roles.insert("nadia", :publisher("nile"))
@@ -68,8 +61,6 @@ test "only the admin gives roles" {
   expect broken_rule("mona", state => state.roles.put("mona", :publisher("nile")))
     == "only the admin gives roles"
 }
-
-fn phrase(text: Str) -> stock.Phrase { stock.Phrase { text, words: words.split(text) } }
 
 test "only the admin changes the stock phrases" {
   var before = sample()
@@ -225,9 +216,7 @@ test "every word of a live pass counts against its own article" {
 }
 
 // The agency's copy of the sample's article.
-fn wire_copy() -> Article {
-  Article { ..article(report), publisher: "mena", url: "wire" }
-}
+fn wire_copy() -> Article { samples.article("wire", "mena", report) }
 
 test "a load can't leave a live pass as it was attributed before" {
   now = Moment.epoch()
@@ -315,11 +304,7 @@ test "a review that's stuck holds up new passes, and other reviews, for only a m
 test "of more passes than one change takes down, the oldest are still replaced first" {
   var state = sample()
   state.agreements.put("nile", Terms { ..usual, article_words: 1_000_000 })
-  state.articles.insert("b", Article {
-    ..article(report),
-    url: "b",
-    published_at: Moment.epoch() + 30s,
-  })
+  state.articles.insert("b", samples.article("b", "nile", report, Moment.epoch() + 30s))
 
   for i in 0..10_001 { state.passes.insert(i.zero_pad(5), live(3)) }
 

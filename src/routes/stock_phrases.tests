@@ -1,5 +1,6 @@
 import tasks
 import server/scenarios { kill, start }
+import ../samples { numbered }
 import ../scenes {
   Newsroom, add_account, by_mena, granted, granting, newsroom, papers, usual_terms, with_server,
 }
@@ -107,8 +108,6 @@ test "passes that are asked for while a formula is being deleted all come under 
   })
 }
 
-fn numbered(size: Int) -> Text { List.filled_by(size, i => "كلمة{i}").join(" ") }
-
 test "only the admin lists a phrase, of 5 to 40 words, and only once" {
   with_server(() => {
     desk = newsroom()
@@ -120,7 +119,7 @@ test "only the admin lists a phrase, of 5 to 40 words, and only once" {
       expect other.delete("/stock-phrases/{id}").status() == 403
     }
 
-    expect [0, 4, 41, 40, 5, 6].map(size => desk.list(numbered(size)).status())
+    expect [0, 4, 41, 40, 5, 6].map(size => desk.list(numbered(0, size)).status())
       == [400, 400, 400, 201, 201, 201]
     expect desk.list(formula.replace("قال", "قَالَ")).status() == 409
   })
