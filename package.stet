@@ -8,4 +8,4 @@ limits src/main.stet
   may edit ($DATA or data) including $MORE_DATA
   nobody may use saved_state.Tx.skip_proof
   // Only there is it proved that a pass shows what `excerpts.choose` found.
-  only src/reviews may use src/passes.Pass.issue, src/passes.Pass.settle
+  only src/issuing may use src/passes.Pass.issue, src/passes.Pass.settle

@@ -8,6 +8,7 @@ import ./spans { Span }
 import ./state { State }
 import ./sweeps
 import ./terms { Terms }
+import ./issuing
 
 const now = Moment.from_seconds(60)
 
@@ -28,7 +29,7 @@ fn with_passes(papers: Int, count: Int) -> State {
     state.agreements.insert("{i}", usual)
   }
 
-  expect reviews.issue(edit state, "", "{papers - 1}", Span { start: 0, end: 5 }, 1, now) == :issued
+  expect issuing.issue(edit state, "", "{papers - 1}", Span { start: 0, end: 5 }, 1, now) == :issued
   pass = state.passes.get("") else panic("it was issued")
   for i in 1..count { state.passes.insert(i.zero_pad(5), pass) }
   state
@@ -79,7 +80,7 @@ test "when two sweeps overlap, it's still the newest pass that gives way" {
   samples.add_printer(edit state, "1", report, now)
   state.agreements.insert("1", usual)
   for (id, source) in [("a", "1"), ("b", "0")] {
-    expect reviews.issue(edit state, id, source, Span { start: 0, end: 5 }, 1, now) == :issued
+    expect issuing.issue(edit state, id, source, Span { start: 0, end: 5 }, 1, now) == :issued
   }
 
   // The first paper's allowance is overdrawn all through the second's sweep.

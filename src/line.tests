@@ -8,6 +8,7 @@ import ./state { State }
 import ./stock { Phrase }
 import ./sweeps
 import ./terms { Terms }
+import ./issuing
 
 // There are more passes on each paper than one change reviews.
 const count = 60
@@ -47,7 +48,7 @@ fn with_passes(older: Str) -> State {
   for paper in ["nile", "delta"] {
     for i in 0..count {
       id = "{Int(paper != older)}{i.zero_pad(2)}{paper}"
-      expect reviews.issue(edit state, id, paper, Span { start: 0, end: 10 }, 1, at(1)) == :issued
+      expect issuing.issue(edit state, id, paper, Span { start: 0, end: 10 }, 1, at(1)) == :issued
     }
   }
 
@@ -136,7 +137,7 @@ test "nor do passes whose period was made longer just before its end" {
 test "a pass that a load puts under an agency doesn't take the words of an older one that's waiting" {
   var state = with_passes(older: "delta")
   state.articles.insert("own", samples.article("own", "nile", numbered(50, 70)))
-  expect reviews.issue(edit state, "2own", "own", Span { start: 0, end: 10 }, 1, at(1)) == :issued
+  expect issuing.issue(edit state, "2own", "own", Span { start: 0, end: 10 }, 1, at(1)) == :issued
 
   // The agency's own report has both stories, and they'd all be shortened to fill its allowance.
   whole = "{story} {numbered(50, 70)}"
@@ -154,7 +155,7 @@ test "a pass that a load puts under an agency doesn't take the words of an older
 
 test "if an allowance shrinks while older passes are set aside, the newest still give way" {
   var state = with_passes(older: "delta")
-  expect reviews.issue(edit state, "2late", "nile", Span { start: 20, end: 30 }, 1, at(1))
+  expect issuing.issue(edit state, "2late", "nile", Span { start: 20, end: 30 }, 1, at(1))
     == :issued
 
   lead = samples.article("wadi", "wadi", numbered(0, 10))

@@ -16,6 +16,7 @@ import ./spans { Span }
 import ./state { admin_role, State }
 import ./sweeps
 import ./terms { Terms }
+import ./issuing
 
 type Who = mena | afp | nile | delta | sinai
 
@@ -565,7 +566,7 @@ fn World.release(edit self, id: Str) {
 fn World.ask(edit self, story: Story, wanted: Span, min_words: Size) {
   (id, others) = (@new_id(), @shown())
   labels = story.labels[wanted.start..wanted.end]
-  if reviews.issue(edit @state, id, story.id, wanted, min_words, time(@model.minute)) != :issued {
+  if issuing.issue(edit @state, id, story.id, wanted, min_words, time(@model.minute)) != :issued {
     expect not @model.could_show(labels, min_words, others)
     return
   }
@@ -580,7 +581,7 @@ fn World.ask_following_edits(edit self, story: Story, wanted: Span, min_words: S
   (id, now) = (@new_id(), time(@model.minute))
   @model.min_words[id] = min_words
   @model.asked[id] = story.numbers[wanted.start..wanted.end]
-  answer = reviews.issue(edit @state, id, story.id, wanted, min_words, now, follow_edits: true)
+  answer = issuing.issue(edit @state, id, story.id, wanted, min_words, now, follow_edits: true)
   later = @shown()
   expect (answer == :issued) == later.any(shown => shown.pass == id)
   own: Own = List.filled_by(wanted.size(), word => (word, story.labels[wanted.start + word]))

@@ -11,6 +11,7 @@ import ./samples
 import ./spans { Span }
 import ./state { admin_role, State }
 import ./terms { Terms }
+import ./issuing
 
 with scenarios
 
@@ -211,7 +212,7 @@ test "no excerpt parts joined words, or gives up more than it has to" (seed: u32
   }
 
   unissued = copy state
-  _ = reviews.issue(edit state, "p", source, wanted, min_words, now, follow_edits)
+  _ = issuing.issue(edit state, "p", source, wanted, min_words, now, follow_edits)
   check_pass(unissued, state, chosen_for(unissued, source, wanted, own), joined, min_words)
 
   while state.passes.get("p")?.status is some(:live(excerpt)) {

@@ -13,11 +13,11 @@ import ./excerpts
 import ./numbers
 import ./passes { Cause, Excerpt, Pass, Review, Status, Wording }
 import ./permissions
-import ./spans { Span }
 import ./state { database, State }
 import ./stock { Phrase }
 import ./sweeps
 import ./terms { Terms }
+import ./issuing
 
 pub fn run_in_background(edit router: http.Router<Text>) {
   router.background(() => {
@@ -43,93 +43,6 @@ pub fn run_in_background(edit router: http.Router<Text>) {
   })
 }
 
-// The best excerpt of these words was chosen. A pass on them shows its widest part that parts no
-// joined words, or nothing if that's under `min_words`.
-spec fn is_outcome(
-  status: Status?,
-  min_words: Int,
-  state: State,
-  found: [Printing],
-  chosen: Excerpt?,
-  now: Moment,
-) -> Bool {
-  excerpts.is_best(chosen, state, found, now) and match status {
-    some(:live(excerpt)) => excerpt.span.size() >= min_words
-      and chosen is some(best)
-      and numbers.is_trimmed(excerpt, best, state, now)
-    some(:under_review(_)) => false
-    some(:ended) | none => if chosen is some(best)
-        and state.articles.row(best.article) is some(article) {
-      every start: Int, end: Int {
-        if numbers.is_clean_part(article, best, start, end) { end - start < min_words }
-      }
-    }
-  }
-}
-
-// A pass that follows edits shows nothing, or a lawful version that keeps its `min_words` and parts
-// no joined words.
-spec fn is_followed(status: Status?, min_words: Int, state: State, now: Moment) -> Bool {
-  match status {
-    some(:live(excerpt)) => excerpt.wording is some(own)
-      and own.kept.size >= min_words
-      and edits.is_lawful(excerpt, state, now)
-      and numbers.is_whole(excerpt, state)
-    some(:under_review(_)) => false
-    some(:ended) | none => true
-  }
-}
-
-// `not_permitted` is when no copy may show `min_words` of the wanted words, and `splits_number` is
-// when too few are left of the excerpt that's chosen.
-pub type Answer = issued | not_permitted | splits_number
-
-pub fn issue(
-  edit state: State,
-  id: Str,
-  article: Str,
-  wanted: Span,
-  min_words: Size,
-  now: Moment,
-  follow_edits: Bool = false,
-) -> Answer {
-  proved require min_words >= 1
-  require not sweeps.are_under_way(state)
-  claim if result == :issued {
-    state.passes.row(id) is some(pass)
-      and pass.status is :live(_)
-      and pass.follow_edits == follow_edits
-  } else {
-    identical(state, old state)
-  }
-
-  claim if follow_edits and result == :issued {
-    is_followed(state.passes.row(id)?.status, min_words, old state, now)
-  }
-
-  claim if not follow_edits
-      and copies.printings(old state, article, wanted) returns found
-      and excerpts.choose(old state, article, wanted, now) returns chosen {
-    status = if result == :issued { state.passes.row(id)?.status } else { none }
-    is_outcome(status, min_words, old state, found, chosen, now)
-      and (result == :not_permitted) == ((chosen?.span.size() else 0) < min_words)
-  }
-
-  chosen = if follow_edits {
-    own = state.with_article(article, asked => Wording.of(asked.words, wanted))
-    edits.choose(state, article, own, now)
-  } else {
-    excerpts.choose(state, article, wanted, now)
-  }
-
-  best = chosen else return :not_permitted
-  if best.kept_words() < min_words { return :not_permitted }
-  excerpt = numbers.trim(state, best, now) else return :splits_number
-  if excerpt.kept_words() < min_words { return :splits_number }
-  state.passes.insert(id, Pass.issue(excerpt, min_words, now))
-  :issued
-}
-
 // Does a batch of what has to come before any review. Returns whether that's all done.
 fn clear_the_way(edit state: State, now: Moment) -> Bool {
   [publisher] = state.sweeps.all().limit(1).keys()
@@ -149,7 +62,7 @@ pub fn take_turn(edit state: State, id: Str, now: Moment) {
     next: Text = if review.since < from { id } else { next_in_line(state, from, now) }
     first = first_in_line(state, Moment.epoch())
     if first == some(next) or first == first_in_line(state, from) { state.line_moved_at = now }
-    settle(edit state, next, now)
+    issuing.settle(edit state, next, now)
     if next == id { return }
   }
 
@@ -177,7 +90,7 @@ fn next_in_line(state: State, from: Moment, now: Moment) -> Text {
 // Whether its review would move it, or charge some publisher more words than before.
 fn would_take_more(state: State, id: Str, now: Moment) -> Bool {
   review = review_of(state, id) else panic("a pass that's set aside is under review")
-  excerpt = choose_again(state, review, now) else return false
+  excerpt = issuing.choose_again(state, review, now) else return false
   excerpt.article != review.article or not excerpt.charges.all(charge => {
     review.charges.any(had => had.publisher == charge.publisher and had.words >= charge.words)
   })
@@ -197,34 +110,6 @@ fn head_of_line(state: State, from: Moment, now: Moment) -> Moment {
   }
 
   head
-}
-
-fn choose_again(state: State, review: Review, now: Moment) -> Excerpt? {
-  chosen = if review.wording is some(own) {
-    edits.choose(state, review.article, own, now)
-  } else {
-    excerpts.choose(state, review.article, review.span, now)
-  }
-
-  numbers.trim(state, try chosen, now)
-}
-
-fn settle(edit state: State, id: Str, now: Moment) {
-  claim state.passes.row(id) is not none
-  claim if (old state).passes.row(id) is some(pass) and pass.status is :under_review(was) {
-    if was.wording is not none {
-      is_followed(state.passes.row(id)?.status, pass.min_words, old state, now)
-    } else if copies.printings(old state, was.article, was.span) returns found
-        and excerpts.choose(old state, was.article, was.span, now) returns chosen {
-      is_outcome(state.passes.row(id)?.status, pass.min_words, old state, found, chosen, now)
-    }
-  }
-
-  var pass = state.passes.get(id) else panic("a pass that's due is stored")
-  :under_review(review) = pass.status else panic("a pass that's due is taken down")
-  chosen = choose_again(state, review, now)
-  pass.settle(chosen, now)
-  state.passes.put(id, pass)
 }
 
 // With none for `agreement`, the publisher withdraws. What's left after one batch is swept in the
@@ -320,7 +205,7 @@ fn reattribute(edit state: State, found: [Printing], cause: Cause, now: Moment) 
     if Clock.monotonic() >= deadline or first_in_line(state, from) is none { break }
     next = next_in_line(state, from, now)
     if not ids.has(next) { break }
-    settle(edit state, next, now)
+    issuing.settle(edit state, next, now)
   }
 }
 

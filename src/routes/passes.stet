@@ -15,6 +15,7 @@ import ../reviews
 import ../spans { Span }
 import ../state { admin_role, database, State }
 import ../terms { Refusal }
+import ../issuing
 
 pub fn add_routes(edit router: http.Router<Text>) {
   // A search can take a second if its words are in thousands of articles.
@@ -292,7 +293,7 @@ fn save(caller: SignedIn<Text>, request: Request, new: NewPass) -> Response {
     }
 
     id = tx.new_id()
-    match reviews.issue(
+    match issuing.issue(
       edit state,
       id,
       new.article,
