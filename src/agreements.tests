@@ -1,5 +1,6 @@
 // A publisher has to be able to change its agreement, however much relies on it. The store refuses
 // a change that's too large for it, or for the memory that's left, so this one has to stay small.
+import ./line
 import ./passes { Pass }
 import ./permissions
 import ./reviews
@@ -104,5 +105,5 @@ test "the agreement that's in force gives nobody anything to wait for, whatever 
   reviews.set_agreement(edit after, "0", agreed, at)
   expect after.sweeps.all().to_list() == before.sweeps.all().to_list()
   expect size_of_change(before, after) == 0
-  expect reviews.are_under_way(after, at) == reviews.are_under_way(before, at)
+  expect line.has_waiting(after, at) == line.has_waiting(before, at)
 }

@@ -1,6 +1,7 @@
-// Changes that come while passes are waiting for their reviews.
+// The order of reviews, when they count as stuck, and changes that come while passes are waiting.
 import ./articles { Article, Credit }
-import ./passes { Cause }
+import ./excerpts
+import ./passes { Cause, Pass }
 import ./reviews
 import ./samples { numbered }
 import ./spans { Span }
@@ -118,7 +119,7 @@ test "nor do passes that a new version attributes again" {
   var state = with_passes(older: "delta")
   reviews.set_agreement(edit state, "nile", none, at(2), batch: count)
   while not reviews.upgrade(edit state, at(300)) {}
-  reviews.resume(edit state, at(300))
+  resume(edit state, at(300))
   run_reviews(edit state, at(301))
   expect outcomes(state, "delta") == ["issued, requested: 10 words of delta"]
   expect outcomes(state, "nile") == ["ended, agreement_changed: 10 words of nile"]
@@ -175,4 +176,52 @@ test "a load that's dated in the future is refused for passes that are under rev
   (start, second) = (each(9, 10), each(3, 4))
   article = samples.article("wadi", "wadi", numbered(start, 40), at(second))
   expect reviews.add_article(edit state, "wadi", article, at(3)) == (start == 10 or second == 3)
+}
+
+// Nile's article, which may be shown for a minute, and a pass for three of its words.
+fn with_article() -> (State, Pass) {
+  var state = State {}
+  samples.add_printer(edit state, "nile", numbered(0, 10))
+  state.agreements.insert("nile", Terms { ..usual, article_words: 1_000_000, display_seconds: 60 })
+  excerpt = excerpts.exactly(state, "nile", Span { start: 0, end: 3 }, at(0))
+  (state, Pass.issue(excerpt, 1, at(0)))
+}
+
+// The passes "0", "1" and so on, which were all taken down at the start.
+fn with_line(size: Int) -> State {
+  var (state, pass) = with_article()
+  pass.take_down(:time_ran_out, at(0))
+  for i in 0..size { state.passes.insert("{i}", pass) }
+  state
+}
+
+test "new passes wait for a long line of reviews, for as long as it moves" {
+  var state = with_line(3)
+  for i in 0..3 {
+    expect has_waiting(state, at(40 * i))
+    reviews.take_turn(edit state, "{i}", at(40 * i))
+  }
+}
+
+test "a review that's stuck holds up new passes, and other reviews, for only a minute" {
+  var state = with_line(2)
+  expect has_waiting(state, at(59))
+
+  reviews.take_turn(edit state, "1", at(61))
+  expect state.passes.all_by(it => it.taken_down).keys() == ["0"]
+  expect not has_waiting(state, at(61))
+}
+
+test "of more passes than one change takes down, the oldest are still replaced first" {
+  var (state, pass) = with_article()
+  state.articles.insert("b", samples.article("b", "nile", numbered(0, 10), at(30)))
+  for i in 0..10_002 { state.passes.insert(i.zero_pad(5), pass) }
+
+  // This is the order in which the job usually goes.
+  while state.passes.count_by(it => it.source, "b") < 2 {
+    due = state.passes.all_by(it => it.due.index).limit(1).keys()[0]
+    reviews.take_turn(edit state, due, at(61))
+  }
+
+  expect state.passes.all_with_key(it => it.source, "b").keys() == ["00000", "00001"]
 }

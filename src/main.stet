@@ -10,6 +10,7 @@ import server/http
 import server/members
 import server/rules
 import server/saved_state
+import ./line
 import ./reviews
 import ./routes/accounts
 import ./routes/articles
@@ -45,7 +46,7 @@ fn bring_passes_up_to_date() {
   // Sites can still read their passes if nothing can be saved.
   database.change(rules.no_caller(), (state, tx) => {
     tx.allow_when_full()
-    reviews.resume(edit state, tx.now)
+    line.resume(edit state, tx.now)
   }) catch e {
     Log.line("couldn't resume the reviews: {e}")
   }

@@ -7,6 +7,7 @@ import random
 import server/saved_state
 import ./articles { Credit }
 import ./excerpts
+import ./line
 import ./passes { Excerpt, Kept }
 import ./permissions
 import ./plain
@@ -471,7 +472,7 @@ fn World.run_reviews(edit self) {
   expect @shown() == @open()
 }
 
-fn World.start_up(edit self) { reviews.resume(edit @state, time(@model.minute)) }
+fn World.start_up(edit self) { line.resume(edit @state, time(@model.minute)) }
 
 // The time of a change that may take passes down. However far behind the job is, it isn't stuck.
 fn World.time_of_change(edit self) -> Moment {
@@ -483,7 +484,7 @@ fn World.time_of_change(edit self) -> Moment {
 // just made a step. So a request that's let through must find every open pass on display.
 fn World.wait_as_a_request_does(edit self, edit rng: random.Rng) {
   if rng.below(2) == 0 { @start_up() } else { _ = @run_review() }
-  if reviews.are_under_way(@state, time(@model.minute)) { @run_reviews() }
+  if line.has_waiting(@state, time(@model.minute)) { @run_reviews() }
   expect @shown() == @open()
 }
 

@@ -11,6 +11,7 @@ import ./copies { Printing }
 import ./edits
 import ./excerpts
 import ./numbers
+import ./line
 import ./passes { Cause, Excerpt, Pass, Review, Status, Wording }
 import ./permissions
 import ./state { database, State }
@@ -55,61 +56,13 @@ fn clear_the_way(edit state: State, now: Moment) -> Bool {
 // One step of the job, for a pass that has been taken down or has run out. The job doesn't always
 // go in order, so the pass that's replaced, shortened or ended is whichever is next in line.
 pub fn take_turn(edit state: State, id: Str, now: Moment) {
-  if clear_the_way(edit state, now) and review_of(state, id) is some(review) {
-    from = waiting_from(state, now)
-
-    // A pass that may be stuck, or be behind one that is, keeps its own turn.
-    next: Text = if review.since < from { id } else { next_in_line(state, from, now) }
-    first = first_in_line(state, Moment.epoch())
-    if first == some(next) or first == first_in_line(state, from) { state.line_moved_at = now }
+  if clear_the_way(edit state, now) and line.call_next(edit state, id, now) is some(next) {
     issuing.settle(edit state, next, now)
     if next == id { return }
   }
 
   _ = sweeps.run_out(edit state, id, now)
   _ = state.passes.update(id, pass => pass.wait_for_next_turn(now))
-}
-
-fn review_of(state: State, id: Str) -> Review? {
-  some(:under_review(review)) = state.passes.get(id)?.status else return none
-  review
-}
-
-fn first_in_line(state: State, from: Moment) -> Text? {
-  state.passes.all_by(it => it.taken_down).from(from).limit(1).keys().first()
-}
-
-// A pass that was set aside goes ahead if it only takes back what it had, so that those which were
-// waiting can't have its words. Otherwise it waits its turn, and so do those set aside behind it.
-fn next_in_line(state: State, from: Moment, now: Moment) -> Text {
-  first = first_in_line(state, from) else panic("a pass is in line")
-  [aside] = state.passes.all_by(it => it.set_aside).from(from).limit(1).keys() else return first
-  if aside == first or would_take_more(state, aside, now) { first } else { aside }
-}
-
-// Whether its review would move it, or charge some publisher more words than before.
-fn would_take_more(state: State, id: Str, now: Moment) -> Bool {
-  review = review_of(state, id) else panic("a pass that's set aside is under review")
-  excerpt = issuing.choose_again(state, review, now) else return false
-  excerpt.article != review.article or not excerpt.charges.all(charge => {
-    review.charges.any(had => had.publisher == charge.publisher and had.words >= charge.words)
-  })
-}
-
-// Where passes that a change takes down join the line. They may be permitted, wholly or in part, so
-// they mustn't come after newer ones that are already waiting, and could take their words.
-fn head_of_line(state: State, from: Moment, now: Moment) -> Moment {
-  var head = now
-  for sweep in state.sweeps.all().values() { head = min(head, sweep.since) }
-  if first_in_line(state, from) is some(id) and review_of(state, id) is some(review) {
-    head = min(head, review.since)
-  }
-
-  for row in state.passes.all_by(it => it.until).from(from).limit(1) {
-    if row.value().status is :live(excerpt) { head = min(head, excerpt.until) }
-  }
-
-  head
 }
 
 // With none for `agreement`, the publisher withdraws. What's left after one batch is swept in the
@@ -128,7 +81,7 @@ pub fn set_agreement(
     state.agreements.remove(publisher)
   }
 
-  sweeps.begin(edit state, publisher, head_of_line(state, waiting_from(state, now), now), now)
+  sweeps.begin(edit state, publisher, line.head(state, now), now)
   sweeps.advance(edit state, publisher, now, batch)
 }
 
@@ -197,13 +150,12 @@ const time_for_reviews = 250ms
 // has time for are reviewed at once, and only the rest are left to the background.
 fn reattribute(edit state: State, found: [Printing], cause: Cause, now: Moment) {
   ids = passes_on(state, found, pass => pass.status is :live(_))
-  from = waiting_from(state, now)
-  take_down(edit state, ids, cause, head_of_line(state, from, now), now)
+  take_down(edit state, ids, cause, line.head(state, now), now)
   if ids.is_empty() or not clear_the_way(edit state, now) { return }
   deadline = Clock.monotonic() + time_for_reviews
   for _ in ids.first_items(max_reviews_in_a_change) {
-    if Clock.monotonic() >= deadline or first_in_line(state, from) is none { break }
-    next = next_in_line(state, from, now)
+    if Clock.monotonic() >= deadline { break }
+    next = line.next(state, now) else break
     if not ids.has(next) { break }
     issuing.settle(edit state, next, now)
   }
@@ -237,31 +189,9 @@ const attribution_version = 4
 pub fn upgrade(edit state: State, now: Moment) -> Bool {
   if state.attribution_version == attribution_version { return true }
   ids = state.passes.all_by(it => it.until).limit(1_000).keys()
-  take_down(edit state, ids, :attribution_changed, head_of_line(state, Moment.epoch(), now), now)
+  take_down(edit state, ids, :attribution_changed, line.head_at_start(state, now), now)
   if ids.is_empty() { state.attribution_version = attribution_version }
   ids.is_empty()
-}
-
-// Reviews that came due while the server was down aren't stuck.
-pub fn resume(edit state: State, now: Moment) {
-  if has_waiting(state, Moment.epoch(), now) { state.line_moved_at = now }
-}
-
-// If the first in line has waited a minute without moving, it's stuck, and mustn't hold up
-// everything else. Only what came due from this time on then counts as waiting.
-fn waiting_from(state: State, now: Moment) -> Moment {
-  if state.line_moved_at > now - 1m { Moment.epoch() } else { now - 1m }
-}
-
-fn has_waiting(state: State, from: Moment, now: Moment) -> Bool {
-  sweeps.are_under_way(state)
-    or first_in_line(state, from) is not none
-    or state.passes.all_by(it => it.until).from(from).through(now).limit(1).count() > 0
-}
-
-// Whether any pass has stopped showing, and has yet to be reviewed.
-pub fn are_under_way(state: State, now: Moment) -> Bool {
-  has_waiting(state, waiting_from(state, now), now)
 }
 
 // How long a request waits for the reviews that are under way.
@@ -269,7 +199,7 @@ pub const longest_wait = 5s
 
 // Only sees what's saved, so a change that follows this may still meet a review.
 pub fn wait_until(deadline: MonotonicTime) {
-  while Clock.monotonic() < deadline and are_under_way(database.state(), Clock.now()) {
+  while Clock.monotonic() < deadline and line.has_waiting(database.state(), Clock.now()) {
     if tasks.sleep(5ms) is not :woke { return }
   }
 }

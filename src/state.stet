@@ -98,7 +98,7 @@ pub type State {
   pub sweeps: store.Table<Text, Sweep, store.InMemory, SweepIndexes> = store.Table(),
   pub stock_phrases: stock.Listed = store.Table(),
   pub attribution_version: Int = 0,  // of the rules that the live passes were attributed by
-  pub line_moved_at: Moment = Moment.epoch(),  // when the line for reviews last moved, or resumed
+  pub line_moved_at: Moment = Moment.epoch(),  // Only line.stet reads or sets this.
 }
 
 pub State is store.Tables

@@ -278,41 +278,3 @@ test "at most 50,000 passes are open" {
   expect broken_rule("mona", state => add_open_passes(edit state, 49_999)) == ""
   expect broken_rule("mona", state => add_open_passes(edit state, 50_000)).contains("too many")
 }
-
-test "new passes wait for a long line of reviews, for as long as it moves" {
-  var state = sample()
-  add_open_passes(edit state, 3)
-  for i in 0..3 {
-    now = Moment.epoch() + 40s * i
-    expect reviews.are_under_way(state, now)
-    reviews.take_turn(edit state, "{i}", now)
-  }
-}
-
-test "a review that's stuck holds up new passes, and other reviews, for only a minute" {
-  var state = sample()
-  expect state.passes.update("p", pass => pass.end(:released, Moment.epoch()))
-  add_open_passes(edit state, 2)
-  expect reviews.are_under_way(state, Moment.epoch() + 59s)
-
-  later = Moment.epoch() + 61s
-  reviews.take_turn(edit state, "1", later)
-  expect state.passes.all_by(it => it.taken_down).keys() == ["0"]
-  expect not reviews.are_under_way(state, later)
-}
-
-test "of more passes than one change takes down, the oldest are still replaced first" {
-  var state = sample()
-  state.agreements.put("nile", Terms { ..usual, article_words: 1_000_000 })
-  state.articles.insert("b", samples.article("b", "nile", report, Moment.epoch() + 30s))
-
-  for i in 0..10_001 { state.passes.insert(i.zero_pad(5), live(3)) }
-
-  // This is the order in which the job usually goes.
-  now = Moment.epoch() + 61s
-  while state.passes.count_by(it => it.source, "b") < 2 {
-    reviews.take_turn(edit state, state.passes.all_by(it => it.due.index).limit(1).keys()[0], now)
-  }
-
-  expect state.passes.all_with_key(it => it.source, "b").keys() == ["00000", "00001"]
-}

@@ -4,6 +4,7 @@
 // its memory is short. The agreement needn't wait for them, as `permissions.on_display` tests it.
 import server/store
 import ./excerpts
+import ./line
 import ./passes { Charge, Excerpt, Pass }
 import ./permissions
 import ./state { State }
@@ -73,9 +74,7 @@ pub fn begin(edit state: State, publisher: Str, since: Moment, now: Moment) {
 // Where an allowance has shrunk, the newest passes give way until the rest fit.
 pub fn advance(edit state: State, publisher: Str, now: Moment, batch: Int = batch_size) {
   var sweep = state.sweeps.get(publisher) else panic("the sweep has begun")
-
-  // The passes that it took down earlier are only waiting for it, and aren't stuck.
-  if sweep.since < now { state.line_moved_at = now }
+  line.note_sweep(edit state, sweep, now)
   if take_down_expired(edit state, now, batch) is some(room) {
     var left = room
     loop {

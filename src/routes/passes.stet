@@ -9,6 +9,7 @@ import ./paging { Paging }
 import ./room
 import ../access
 import ../excerpts
+import ../line
 import ../passes { Cause, Change, Event, Excerpt, Pass, max_words }
 import ../permissions
 import ../reviews
@@ -284,7 +285,7 @@ fn save(caller: SignedIn<Text>, request: Request, new: NewPass) -> Response {
     wanted = new.wanted(state)
 
     // Passes that were taken down have first call on the words that they freed.
-    if reviews.are_under_way(state, tx.now) {
+    if line.has_waiting(state, tx.now) {
       tx.rollback()  // so that the request may write again
       fail error.with_retry_after(
         error.unavailable("passes are under review", code: "reviewing"),
