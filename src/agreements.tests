@@ -3,13 +3,13 @@
 import ./line
 import ./passes { Pass }
 import ./permissions
-import ./reviews
 import ./samples
 import ./spans { Span }
 import ./state { State }
 import ./sweeps
 import ./terms { Terms }
 import ./issuing
+import ./changes
 
 const now = Moment.from_seconds(60)
 
@@ -66,7 +66,7 @@ test "a change of agreement is small, and takes effect at once, whatever relies 
   at = each(now, now + 1h)
   before = with_passes(papers, count)
   var after = copy before
-  reviews.set_agreement(edit after, "0", agreed, at)
+  changes.set_agreement(edit after, "0", agreed, at)
   expect size_of_change(before, after) <= 2_000
 
   shown =
@@ -85,8 +85,8 @@ test "when two sweeps overlap, it's still the newest pass that gives way" {
   }
 
   // The first paper's allowance is overdrawn all through the second's sweep.
-  reviews.set_agreement(edit state, "0", Terms { ..usual, article_words: 5 }, now, batch: 0)
-  reviews.set_agreement(edit state, "1", Terms { ..usual, display_seconds: 30 }, now)
+  changes.set_agreement(edit state, "0", Terms { ..usual, article_words: 5 }, now, batch: 0)
+  changes.set_agreement(edit state, "1", Terms { ..usual, display_seconds: 30 }, now)
   sweeps.advance(edit state, "0", now)
   expect state.passes.all_by(it => it.taken_down).keys() == ["b"]
   expect state.passes.all_with_key(it => it.until, now + 30s).keys() == ["a"]
@@ -99,10 +99,10 @@ test "the agreement that's in force gives nobody anything to wait for, whatever 
 
   // The sweep that brought it in may not have begun, or be half done, or be over.
   var before = with_passes(papers, count)
-  reviews.set_agreement(edit before, "0", agreed, now, batch: each(0, 5, 1_000_000))
+  changes.set_agreement(edit before, "0", agreed, now, batch: each(0, 5, 1_000_000))
   var after = copy before
   at = each(now, now + 1h)
-  reviews.set_agreement(edit after, "0", agreed, at)
+  changes.set_agreement(edit after, "0", agreed, at)
   expect after.sweeps.all().to_list() == before.sweeps.all().to_list()
   expect size_of_change(before, after) == 0
   expect line.has_waiting(after, at) == line.has_waiting(before, at)

@@ -1,6 +1,6 @@
 // Checks the charges and the words that passes record, for the rules in state.stet.
 //
-// These don't use reviews.stet's helpers, since a bug in one would then be in its check too.
+// These don't use changes.stet's helpers, since a bug in one would then be in its check too.
 import ./copies { Printing }
 import ./demands
 import ./holders

@@ -10,6 +10,7 @@ import ./stock { Phrase }
 import ./sweeps
 import ./terms { Terms }
 import ./issuing
+import ./changes
 
 // There are more passes on each paper than one change reviews.
 const count = 60
@@ -59,10 +60,10 @@ fn with_passes(older: Str) -> State {
 // None of these gives any word other holders.
 fn attribute_again(edit state: State, cause: Cause, now: Moment) {
   match cause {
-    :article_loaded => expect reviews.add_article(edit state, "wadi", report("wadi"), now)
-    :article_removed => reviews.remove_article(edit state, "sinai", now)
-    :phrase_listed => reviews.list_phrase(edit state, "new", phrase(20), now)
-    else => reviews.delete_phrase(edit state, "listed", now)
+    :article_loaded => expect changes.add_article(edit state, "wadi", report("wadi"), now)
+    :article_removed => changes.remove_article(edit state, "sinai", now)
+    :phrase_listed => changes.list_phrase(edit state, "new", phrase(20), now)
+    else => changes.delete_phrase(edit state, "listed", now)
   }
 }
 
@@ -89,9 +90,9 @@ test "attributing passes again during a withdrawal changes nothing that it does"
 
   // The withdrawal has taken down none of Nile's passes by then, or some, or all, or comes after.
   batch: Int? = each(some(0), some(count), some(sweeps.batch_size), none)
-  if batch is some(size) { reviews.set_agreement(edit state, "nile", none, at(2), size) }
+  if batch is some(size) { changes.set_agreement(edit state, "nile", none, at(2), size) }
   attribute_again(edit state, cause, at(3))
-  reviews.set_agreement(edit state, "nile", none, at(4))
+  changes.set_agreement(edit state, "nile", none, at(4))
   run_reviews(edit state, at(5))
   expect outcomes(state, "delta") == ["issued, requested: 10 words of delta"]
   expect outcomes(state, "nile") == ["ended, agreement_changed: 10 words of nile"]
@@ -99,7 +100,7 @@ test "attributing passes again during a withdrawal changes nothing that it does"
 
 test "a load doesn't take the blame for a smaller allowance" {
   var state = with_passes(older: "delta")
-  reviews.set_agreement(edit state, "nile", Terms { ..usual, article_words: 50 }, at(2), batch: 0)
+  changes.set_agreement(edit state, "nile", Terms { ..usual, article_words: 50 }, at(2), batch: 0)
   attribute_again(edit state, :article_loaded, at(3))
   run_reviews(edit state, at(4))
   expect outcomes(state, "delta") == ["issued, requested: 10 words of delta"]
@@ -109,16 +110,16 @@ test "a load doesn't take the blame for a smaller allowance" {
 
 test "passes that are shortened during a withdrawal don't lose the rest to newer ones" {
   var state = with_passes(older: "delta")
-  reviews.set_agreement(edit state, "nile", none, at(2))
-  reviews.set_agreement(edit state, "delta", Terms { ..deltas, excerpt_words: 8 }, at(3))
+  changes.set_agreement(edit state, "nile", none, at(2))
+  changes.set_agreement(edit state, "delta", Terms { ..deltas, excerpt_words: 8 }, at(3))
   run_reviews(edit state, at(4))
   expect outcomes(state, "delta") == ["shortened, agreement_changed: 8 words of delta"]
 }
 
 test "nor do passes that a new version attributes again" {
   var state = with_passes(older: "delta")
-  reviews.set_agreement(edit state, "nile", none, at(2), batch: count)
-  while not reviews.upgrade(edit state, at(300)) {}
+  changes.set_agreement(edit state, "nile", none, at(2), batch: count)
+  while not changes.upgrade(edit state, at(300)) {}
   resume(edit state, at(300))
   run_reviews(edit state, at(301))
   expect outcomes(state, "delta") == ["issued, requested: 10 words of delta"]
@@ -128,9 +129,9 @@ test "nor do passes that a new version attributes again" {
 test "nor do passes whose period was made longer just before its end" {
   var state = with_passes(older: "delta")
   longer = Terms { ..usual, display_seconds: 6_000 }
-  reviews.set_agreement(edit state, "mena", longer, at(2))
-  reviews.set_agreement(edit state, "nile", none, at(598))
-  reviews.set_agreement(edit state, "delta", Terms { ..deltas, display_seconds: 6_000 }, at(599), 0)
+  changes.set_agreement(edit state, "mena", longer, at(2))
+  changes.set_agreement(edit state, "nile", none, at(598))
+  changes.set_agreement(edit state, "delta", Terms { ..deltas, display_seconds: 6_000 }, at(599), 0)
   run_reviews(edit state, at(601))
   expect outcomes(state, "delta") == ["issued, requested: 10 words of delta"]
 }
@@ -142,13 +143,13 @@ test "a pass that a load puts under an agency doesn't take the words of an older
 
   // The agency's own report has both stories, and they'd all be shortened to fill its allowance.
   whole = "{story} {numbered(50, 70)}"
-  reviews.set_agreement(
+  changes.set_agreement(
     edit state,
     "mena",
     Terms { ..usual, excerpt_words: 8, article_words: 8 * 2 * count },
     at(2),
   )
-  expect reviews.add_article(edit state, "mena", report("mena", whole), at(3))
+  expect changes.add_article(edit state, "mena", report("mena", whole), at(3))
   run_reviews(edit state, at(4))
   expect outcomes(state, "nile") == ["shortened, agreement_changed: 8 words of nile"]
   expect outcomes(state, "own") == ["ended, article_loaded: 10 words of own"]
@@ -160,8 +161,8 @@ test "if an allowance shrinks while older passes are set aside, the newest still
     == :issued
 
   lead = samples.article("wadi", "wadi", numbered(0, 10))
-  expect reviews.add_article(edit state, "wadi", lead, at(3))
-  reviews.set_agreement(edit state, "mena", Terms { ..usual, article_words: 10 * 2 * count }, at(4))
+  expect changes.add_article(edit state, "wadi", lead, at(3))
+  changes.set_agreement(edit state, "mena", Terms { ..usual, article_words: 10 * 2 * count }, at(4))
   run_reviews(edit state, at(5))
   expect outcomes(state, "nile") == ["issued, requested: 10 words of nile"]
   expect outcomes(state, "late") == ["ended, agreement_changed: 10 words of nile"]
@@ -169,13 +170,13 @@ test "if an allowance shrinks while older passes are set aside, the newest still
 
 test "a load that's dated in the future is refused for passes that are under review, too" {
   var state = with_passes(older: "delta")
-  reviews.set_agreement(edit state, "mena", none, at(2))
+  changes.set_agreement(edit state, "mena", none, at(2))
   expect state.passes.all_by(it => it.taken_down).count() == 2 * count
 
   // The passes are on the first ten words.
   (start, second) = (each(9, 10), each(3, 4))
   article = samples.article("wadi", "wadi", numbered(start, 40), at(second))
-  expect reviews.add_article(edit state, "wadi", article, at(3)) == (start == 10 or second == 3)
+  expect changes.add_article(edit state, "wadi", article, at(3)) == (start == 10 or second == 3)
 }
 
 // Nile's article, which may be shown for a minute, and a pass for three of its words.

@@ -18,6 +18,8 @@ import ./routes/passes
 import ./routes/publishers
 import ./routes/stock_phrases
 import ./state { admin_role, database }
+import ./changes
+import ./background
 
 fn add_routes(edit router: http.Router<Text>) {
   accounts.add_routes(edit router)
@@ -25,7 +27,7 @@ fn add_routes(edit router: http.Router<Text>) {
   articles.add_routes(edit router)
   passes.add_routes(edit router)
   stock_phrases.add_routes(edit router)
-  reviews.run_in_background(edit router)
+  background.add_jobs(edit router)
   router.health("/healthz", () => true)
 }
 
@@ -39,7 +41,7 @@ fn bring_passes_up_to_date() {
   while not is_done {
     is_done = database.change(rules.no_caller(), (state, tx) => {
       tx.allow_when_full()
-      reviews.upgrade(edit state, started_at)
+      changes.upgrade(edit state, started_at)
     })
   }
 

@@ -18,6 +18,7 @@ import ./state { admin_role, State }
 import ./sweeps
 import ./terms { Terms }
 import ./issuing
+import ./changes
 
 type Who = mena | afp | nile | delta | sinai
 
@@ -502,7 +503,7 @@ fn World.grant(edit self, who: Who, deal: Deal?) {
   // A batch of 1 is one pass. The rest of the sweep may be left for later steps to meet.
   (now, batch) = (@time_of_change(), [1, sweeps.batch_size][@job.below(2)])
   was_sweeping = sweeps.are_under_way(@state)
-  reviews.set_agreement(edit @state, who.name, agreed, now, batch)
+  changes.set_agreement(edit @state, who.name, agreed, now, batch)
   if was_sweeping or (batch == 1 and @job.below(2) == 0) { return }
   while sweeps.are_under_way(@state) { sweeps.advance(edit @state, who.name, now, batch) }
 
@@ -523,7 +524,7 @@ fn World.load(edit self, story: Story) {
   is_refused = story.minute > @model.minute and was_open.any(pass => @model.shares(story.id, pass))
   now = @time_of_change()
   passes = @state.passes.all().to_list()
-  is_loaded = reviews.add_article(edit @state, story.id, article, now)
+  is_loaded = changes.add_article(edit @state, story.id, article, now)
   expect is_loaded != is_refused and is_loaded == @state.articles.has(story.id)
   if is_refused {
     @model = earlier
@@ -541,7 +542,7 @@ fn World.remove(edit self, id: Str) {
   @model.stories.retain(story => story.id != id)
   @model.label_copies()
   now = @time_of_change()
-  reviews.remove_article(edit @state, id, now)
+  changes.remove_article(edit @state, id, now)
 }
 
 fn World.list_phrase(edit self, numbers: [Int], by: Who) {
@@ -549,14 +550,14 @@ fn World.list_phrase(edit self, numbers: [Int], by: Who) {
   @model.phrases[id] = numbers
   @model.label_copies()
   now = @time_of_change()
-  reviews.list_phrase(edit @state, id, samples.phrase(text), now)
+  changes.list_phrase(edit @state, id, samples.phrase(text), now)
 }
 
 fn World.delete_phrase(edit self, id: Str) {
   _ = @model.phrases.swap_remove(id)
   @model.label_copies()
   now = @time_of_change()
-  reviews.delete_phrase(edit @state, id, now)
+  changes.delete_phrase(edit @state, id, now)
 }
 
 fn World.release(edit self, id: Str) {

@@ -12,6 +12,7 @@ import ./spans { Span }
 import ./state { admin_role, State }
 import ./terms { Terms }
 import ./issuing
+import ./changes
 
 with scenarios
 
@@ -91,11 +92,11 @@ test "a pass from before the rule keeps its words until it's reviewed, and then 
   state.passes.insert("p", Pass.issue(excerpt, 1, now))
 
   before = copy state
-  reviews.set_agreement(edit state, "nile", Terms { ..usual_terms, display_seconds: 60 }, now)
+  changes.set_agreement(edit state, "nile", Terms { ..usual_terms, display_seconds: 60 }, now)
   expect keeps_the_rules(before, state)
   expect state.passes.get("p")?.place() == some(("nile", excerpt.span))
 
-  reviews.list_phrase(edit state, "s", samples.phrase(text), now)
+  changes.list_phrase(edit state, "s", samples.phrase(text), now)
   expect state.passes.get("p")?.history.map(event => event.span.end) == some([3, 2])
 }
 
@@ -218,7 +219,7 @@ test "no excerpt parts joined words, or gives up more than it has to" (seed: u32
   while state.passes.get("p")?.status is some(:live(excerpt)) {
     size = rng.below(excerpt.span.size())
     narrower: Terms? = if size > 0 { Terms { ..usual_terms, excerpt_words: size } } else { none }
-    reviews.set_agreement(edit state, excerpt.article, narrower, now)
+    changes.set_agreement(edit state, excerpt.article, narrower, now)
     waiting = copy state
     reviews.take_turn(edit state, "p", now)
     chosen = chosen_for(waiting, excerpt.article, excerpt.span, excerpt.wording)

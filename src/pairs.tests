@@ -1,11 +1,8 @@
 // Copies that a paper has edited.
 import json
 import server/scenarios { Reply }
-import ./passes { Charge, Excerpt, Pass }
-import ./reviews
 import ./samples { counting, numbered, written }
 import ./scenes { Newsroom, edited, newsroom, usual_terms, wire, with_server }
-import ./state { State }
 
 with scenarios
 
@@ -95,24 +92,4 @@ test "a pass on a piece follows loads, removals and the stock phrases" {
 
 fn Newsroom.holder_count(self, pass: Reply) -> Int {
   @latest(pass).int_at("excerpt.rights_holders.size")
-}
-
-test "a pass that was issued before there were pieces is cut to the paper's own word" {
-  now = Moment.epoch()
-  var state = State { attribution_version: 3 }
-  for (id, text) in [("mena", wire), ("nile", edited)] { samples.add_printer(edit state, id, text) }
-  state.agreements.insert("nile", usual_terms)
-
-  excerpt = Excerpt {
-    article: "nile",
-    span: Span { start: 0, end: 8 },
-    charges: [Charge { publisher: "nile", article: "nile", words: 8, published_at: now }],
-    until: now + 24h,
-  }
-
-  state.passes.insert("p", Pass.issue(excerpt, 1, now))
-  while not reviews.upgrade(edit state, now) {}
-  reviews.take_turn(edit state, "p", now)
-  some(:live(left)) = state.passes.get("p")?.status else panic("the pass isn't live")
-  expect state.with_article(left.article, article => article.quote(left.span)) == "أمس"
 }

@@ -1,8 +1,10 @@
+import tasks
 import server/scenarios { Reply, kill, set_disk_fault, start, wait }
 import ./scenes {
   Newsroom, article_at, by_mena, flash, granted, granting, last_event, metro, newsroom, report,
   respelled, usual_terms, with_server,
 }
+import ./terms { Terms }
 
 with scenarios
 

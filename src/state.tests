@@ -3,8 +3,8 @@
 // use, which only a bug in `PassIndexes` could break.
 
 import ./passes { Excerpt, Kept, Wording }
-import ./reviews
 import ./samples { phrase }
+import ./changes
 
 const usual = Terms { excerpt_words: 3, article_words: 5, delay_seconds: 0, display_seconds: 60 }
 
@@ -121,11 +121,11 @@ test "an agreement can't narrow and leave its passes as they are" {
 
 test "only a sweep may leave them for later, and it can't end before they're down" {
   (rule, now) = ("a live pass is within its agreements", Moment.epoch())
-  expect broken_rule("nadia", state => reviews.set_agreement(edit state, "nile", none, now, 0))
+  expect broken_rule("nadia", state => changes.set_agreement(edit state, "nile", none, now, 0))
     == ""
 
   var before = sample()
-  reviews.set_agreement(edit before, "nile", none, now, batch: 0)
+  changes.set_agreement(edit before, "nile", none, now, batch: 0)
   expect broken_rule_after(before, "", state => state.sweeps.remove("nile")) == rule
   expect broken_rule_after(before, "", state => state.passes.put("q", live(1))) == rule
   expect broken_rule_after(before, "", state => sweeps.advance(edit state, "nile", now)) == ""
@@ -222,7 +222,7 @@ test "a load can't leave a live pass as it was attributed before" {
   now = Moment.epoch()
   expect broken_rule("mona", state => state.articles.insert("b", wire_copy()))
     == "a live pass is charged to those who now hold its words"
-  expect broken_rule("mona", state => expect reviews.add_article(edit state, "b", wire_copy(), now))
+  expect broken_rule("mona", state => expect changes.add_article(edit state, "b", wire_copy(), now))
     == ""
   expect broken_rule("mona", state => state.articles.insert("b", Article {
     ..wire_copy(),
@@ -233,39 +233,26 @@ test "a load can't leave a live pass as it was attributed before" {
 test "nor can a removal" {
   var before = sample()
   now = Moment.epoch()
-  expect reviews.add_article(edit before, "b", wire_copy(), now)
+  expect changes.add_article(edit before, "b", wire_copy(), now)
   expect broken_rule_after(before, "mona", state => state.articles.remove("b"))
     == "a live pass is charged to those who now hold its words"
-  expect broken_rule_after(before, "mona", state => reviews.remove_article(edit state, "b", now))
+  expect broken_rule_after(before, "mona", state => changes.remove_article(edit state, "b", now))
     == ""
 }
 
 test "nor can a change to the stock phrases" {
   (rule, now) = ("a live pass is charged to those who now hold its words", Moment.epoch())
   var before = sample()
-  expect reviews.add_article(edit before, "b", wire_copy(), now)
+  expect changes.add_article(edit before, "b", wire_copy(), now)
   end = phrase("ح خ د ذ ر")
   expect broken_rule_after(before, "admin", state => state.stock_phrases.insert("s", end)) == rule
-  expect broken_rule_after(before, "admin", state => reviews.list_phrase(edit state, "s", end, now))
+  expect broken_rule_after(before, "admin", state => changes.list_phrase(edit state, "s", end, now))
     == ""
 
-  reviews.list_phrase(edit before, "s", end, now)
+  changes.list_phrase(edit before, "s", end, now)
   expect broken_rule_after(before, "admin", state => state.stock_phrases.remove("s")) == rule
-  expect broken_rule_after(before, "admin", state => reviews.delete_phrase(edit state, "s", now))
+  expect broken_rule_after(before, "admin", state => changes.delete_phrase(edit state, "s", now))
     == ""
-}
-
-test "a pass that an older version attributed is reviewed, once" {
-  now = Moment.epoch()
-  var state = sample()
-  state.articles.insert("b", wire_copy())
-  while not reviews.upgrade(edit state, now) {}
-  expect state.passes.get("p")?.status is some(:under_review(_))
-
-  reviews.take_turn(edit state, "p", now)
-  expect reviews.upgrade(edit state, now)
-  some(:live(excerpt)) = state.passes.get("p")?.status else panic("the pass isn't live")
-  expect excerpt.publishers() == ["nile", "mena"]
 }
 
 fn add_open_passes(edit state: State, count: Int) {

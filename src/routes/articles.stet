@@ -16,6 +16,7 @@ import ../reviews
 import ../spans { Span }
 import ../state { database, Name, PublisherId }
 import ../words { Word }
+import ../changes
 
 pub fn add_routes(edit router: http.Router<Text>) {
   router.read("GET /articles", list)
@@ -128,7 +129,7 @@ fn load(caller: SignedIn<Text>, request: Request, new: NewArticle) -> Response {
 
     spare.check()
     id = tx.new_id()
-    if not reviews.add_article(edit state, id, article, tx.now) {
+    if not changes.add_article(edit state, id, article, tx.now) {
       fail error.conflict(
         "it's dated in the future, and a pass is on its words",
         code: "in_the_future",
@@ -144,7 +145,7 @@ fn remove(caller: SignedIn<Text>, request: Request, id: Str) -> Response {
     access.permit_change(state, tx, :use_newsroom)
     if not state.articles.has(id) { fail error.not_found() }
     tx.allow_when_full()
-    reviews.remove_article(edit state, id, tx.now)
+    changes.remove_article(edit state, id, tx.now)
     http.empty(204)
   })
 }

@@ -17,6 +17,7 @@ import ../spans { Span }
 import ../state { admin_role, database, State }
 import ../terms { Refusal }
 import ../issuing
+import ../background
 
 pub fn add_routes(edit router: http.Router<Text>) {
   // A search can take a second if its words are in thousands of articles.
@@ -318,9 +319,9 @@ fn save(caller: SignedIn<Text>, request: Request, new: NewPass) -> Response {
 
 // Reviews may begin between the wait and the change, so it goes on trying until its time is up.
 fn save_after_reviews(caller: SignedIn<Text>, request: Request, new: NewPass) -> Response {
-  deadline = Clock.monotonic() + reviews.longest_wait
+  deadline = Clock.monotonic() + background.longest_wait
   loop {
-    reviews.wait_until(deadline)
+    background.wait_for_reviews(deadline)
     if Clock.monotonic() >= deadline { return save(caller, request, new) }
     return save(caller, request, new) catch error.Error { code: "reviewing", .. } {
       if tasks.sleep(5ms) is not :woke { fail error.unavailable("the request was canceled") }

@@ -8,6 +8,8 @@ import ../access
 import ../reviews
 import ../state { database, Kind, Name, Publisher, PublisherId, State }
 import ../terms { Terms }
+import ../changes
+import ../background
 
 pub fn add_routes(edit router: http.Router<Text>) {
   router.write("POST /publishers", add)
@@ -73,11 +75,11 @@ fn set_agreement(caller: SignedIn<Text>, request: Request, id: Str, agreement: T
     access.permit_change(state, tx, :set_agreement(id))
     publisher = error.found(state.publishers.get(id))
     tx.allow_when_full()  // A publisher has to be able to withdraw even then.
-    reviews.set_agreement(edit state, id, agreement, tx.now)
+    changes.set_agreement(edit state, id, agreement, tx.now)
     http.json_of(200, view(state, id, publisher))
   })
 
   // So that the replacements are usually there by the time of the response.
-  reviews.wait_until(Clock.monotonic() + reviews.longest_wait)
+  background.wait_for_reviews(Clock.monotonic() + background.longest_wait)
   response
 }

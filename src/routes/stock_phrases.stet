@@ -9,6 +9,7 @@ import ../reviews
 import ../state { database }
 import ../stock { Phrase }
 import ../words
+import ../changes
 
 pub fn add_routes(edit router: http.Router<Text>) {
   router.read("GET /stock-phrases", list)
@@ -44,7 +45,7 @@ fn add(admin: Staff<Text>, request: Request, new: NewPhrase) -> Response {
     }
 
     id = tx.new_id()
-    reviews.list_phrase(edit state, id, phrase, tx.now)
+    changes.list_phrase(edit state, id, phrase, tx.now)
     Created(PhraseView { id, text: phrase.text }).respond()
   })
 }
@@ -53,7 +54,7 @@ fn remove(admin: Staff<Text>, request: Request, id: Str) -> Response {
   database.write(request, admin, (state, tx) => {
     if not state.stock_phrases.has(id) { fail error.not_found() }
     tx.allow_when_full()
-    reviews.delete_phrase(edit state, id, tx.now)
+    changes.delete_phrase(edit state, id, tx.now)
     http.empty(204)
   })
 }
