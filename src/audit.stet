@@ -29,16 +29,16 @@ pub fn use_adds_up(before: State, after: State) -> Bool {
     true
   })
 
-  moved.all(((article, publisher), words) => {
-    permissions.words_in_use(after, article, publisher)
-      == permissions.words_in_use(before, article, publisher) + words
+  moved.all(((publisher, article), words) => {
+    permissions.words_in_use(after, publisher, article)
+      == permissions.words_in_use(before, publisher, article) + words
   })
 }
 
 fn add_charges(edit totals: Map<(Text, Text), Int>, pass: Pass?, sign: Int) {
   some(:live(excerpt)) = pass?.status else return
   for charge in excerpt.charges {
-    totals.get_or_insert((charge.article, charge.publisher), 0) += sign * charge.words
+    totals.get_or_insert((charge.publisher, charge.article), 0) += sign * charge.words
   }
 }
 

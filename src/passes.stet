@@ -9,6 +9,11 @@ pub const max_words = 1_000
 // publisher's delay and display period run from this article, `published_at` is its time.
 pub data Charge { publisher: Text, article: Text, words: Size, published_at: Moment? }
 
+// A publisher and an article, in that order, so that an index can find all of one publisher's.
+pub type Allowance = (Text, Text)
+
+pub fn Charge.allowance(self) -> Allowance { (@publisher, @article) }
+
 // `word` counts among those that were asked for, and `at` is its position in an article.
 pub data Kept { word: Size, at: Size }
 
@@ -63,9 +68,7 @@ pub type Cause =
   | phrase_deleted
 
 // The words that a pass was showing until it was taken down. `since` is its place in the line, and
-// `next_turn` is when the job comes back to it, if it gave its turn to another. `charges` has those
-// that it had, if it was set aside while it was permitted, and none of their agreements has
-// changed.
+// `next_turn` is when the job comes back to it, if it gave its turn to another.
 pub data Review {
   article: Text,
   span: Span,
@@ -73,8 +76,12 @@ pub data Review {
   since: Moment,
   next_turn: Moment? = none,
   wording: Wording? = none,
-  charges: List<Charge> = [],
+  charges: List<Charge> = [],  // those that it had, for as long as it's set aside
 }
+
+// A pass is set aside if it was taken down while it was permitted, and none of its agreements has
+// changed since. It then has first call on the words that it had. Every live pass has a charge.
+pub fn Review.is_set_aside(self) -> Bool { not @charges.is_empty() }
 
 // A pass that's under review shows nothing, and uses no allowance.
 pub type Status = live(Excerpt) | under_review(Review) | ended
@@ -135,7 +142,7 @@ pub fn Pass.set_aside(edit self, cause: Cause, since: Moment) {
   @status = :under_review(Review { article, span, cause, since, wording, charges })
 }
 
-// One that was set aside relied on an agreement that has changed, so it waits like any other.
+// It's no longer set aside, since an agreement that it relied on has changed.
 pub fn Pass.lose_precedence(edit self, is_forbidden: Bool) {
   if edit @status is :under_review(review) {
     review.charges = []

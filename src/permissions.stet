@@ -4,8 +4,8 @@ import ./state { State }
 import ./terms
 
 // The words that live passes have charged to a publisher's allowance for an article.
-pub fn words_in_use(state: State, article: Str, publisher: Str) -> Size {
-  state.passes.sum_by(it => it.allowance, (article, publisher))
+pub fn words_in_use(state: State, publisher: Str, article: Str) -> Size {
+  state.passes.sum_by(it => it.in_use, (publisher, article))
 }
 
 pub fn is_covered(state: State, charge: Charge, now: Moment) -> Bool {
@@ -15,7 +15,7 @@ pub fn is_covered(state: State, charge: Charge, now: Moment) -> Bool {
   }
 
   charge.words <= agreed.excerpt_words
-    and words_in_use(state, charge.article, charge.publisher) <= agreed.article_words
+    and words_in_use(state, charge.publisher, charge.article) <= agreed.article_words
 }
 
 // This is for a live pass's excerpt, whose own words are among those in use.
@@ -29,7 +29,7 @@ spec fn is_within_terms(state: State, excerpt: Excerpt, now: Moment) -> Bool {
       and (charge.published_at is none
         or charge.published_at is some(time) and terms.allows(agreed, time, now))
       and charge.words <= agreed.excerpt_words
-      and words_in_use(state, charge.article, charge.publisher) <= agreed.article_words
+      and words_in_use(state, charge.publisher, charge.article) <= agreed.article_words
   }
 }
 

@@ -7,7 +7,7 @@ import ./articles { Article }
 import ./audit
 import ./copies
 import ./passages
-import ./passes { Charge, Pass }
+import ./passes { Allowance, Charge, Pass }
 import ./permissions
 import ./spans { Span }
 import ./stock
@@ -50,15 +50,14 @@ pub ArticleIndexes is store.Indexes<Text, Article> {
 }
 
 pub data PassIndexes {
-  allowance: store.Index<(Text, Text)>,  // by article and publisher, with the words charged
-  publisher: store.Index<Text>,  // live passes, by each publisher whose agreement they rely on
-  source: store.Index<Text>,  // passes that haven't ended, by article
+  in_use: store.Index<Allowance>,  // live passes, with the words that they're charged
+  publisher: store.Index<Text>,    // live passes, by each publisher whose agreement they rely on
+  source: store.Index<Text>,       // passes that haven't ended, by article
   until: store.Index<Moment>,
   taken_down: store.Index<Moment>,
-  set_aside: store.Index<Moment>,  // those of `taken_down` that were permitted
-  // the same, by publisher and article, with the words they had
-  claimed: store.Index<(Text, Text)>,
-  due: store.Due,  // for a review
+  set_aside: store.Index<Moment>,    // those of `taken_down` that are set aside
+  reserved: store.Index<Allowance>,  // the same, with the words that they had
+  due: store.Due,                    // for a review
 }
 
 pub PassIndexes is store.Indexes<Text, Pass> {
@@ -66,19 +65,16 @@ pub PassIndexes is store.Indexes<Text, Pass> {
     if pass.place() is some((article, _)) { @source.add(article) }
     match pass.status {
       :live(excerpt) => {
-        for charge in excerpt.charges {
-          @allowance.add_amount((charge.article, charge.publisher), charge.words)
-        }
-
+        for charge in excerpt.charges { @in_use.add_amount(charge.allowance(), charge.words) }
         for publisher in excerpt.publishers() { @publisher.add(publisher) }
         @until.add(excerpt.until)
         @due.add(excerpt.until)
       }
       :under_review(review) => {
         @taken_down.add(review.since)
-        if not review.charges.is_empty() { @set_aside.add(review.since) }
-        for charge in review.charges {
-          @claimed.add_amount((charge.publisher, charge.article), charge.words)
+        if review.is_set_aside() {
+          @set_aside.add(review.since)
+          for charge in review.charges { @reserved.add_amount(charge.allowance(), charge.words) }
         }
 
         @due.add(review.next_turn else review.since)

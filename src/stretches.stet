@@ -12,11 +12,11 @@ spec fn words_left(state: State, account: Account) -> Int {
   agreed = state.agreements.row(account.publisher) else return 0
 
   // A proof doesn't know that the store's lookup returns. If it didn't, nothing would be shown.
-  if not (permissions.words_in_use(state, account.article, account.publisher) returns _) {
+  if not (permissions.words_in_use(state, account.publisher, account.article) returns _) {
     return 0
   }
 
-  in_use = permissions.words_in_use(state, account.article, account.publisher)
+  in_use = permissions.words_in_use(state, account.publisher, account.article)
   min(agreed.excerpt_words, agreed.article_words - in_use)
 }
 
@@ -76,7 +76,7 @@ fn room(state: State, account: Account) -> Size {
   claim result == words_left(state, account)
 
   agreed = state.agreements.get(account.publisher) else return 0
-  left = agreed.article_words - permissions.words_in_use(state, account.article, account.publisher)
+  left = agreed.article_words - permissions.words_in_use(state, account.publisher, account.article)
   Size.of(min(agreed.excerpt_words, left)) else panic("no allowance is overdrawn")
 }
 

@@ -101,7 +101,7 @@ fn next_pass(state: State, publisher: Str, sweep: Sweep) -> Text? {
 }
 
 fn next_set_aside(state: State, publisher: Str) -> Text? {
-  state.passes.all_by(it => it.claimed).under(publisher).limit(1).keys().first()
+  state.passes.all_by(it => it.reserved).under(publisher).limit(1).keys().first()
 }
 
 // Another publisher's sweep decides for itself which passes give way to its allowance.
@@ -117,8 +117,8 @@ fn may_stay(state: State, excerpt: Excerpt, publisher: Str, now: Moment) -> Bool
 // decide which give way.
 fn has_room_for_set_aside(state: State, charge: Charge) -> Bool {
   agreed = state.agreements.get(charge.publisher) else panic("a covered charge has an agreement")
-  claimed = state.passes.sum_by(it => it.claimed, (charge.publisher, charge.article))
-  permissions.words_in_use(state, charge.article, charge.publisher) + claimed
+  reserved = state.passes.sum_by(it => it.reserved, charge.allowance())
+  permissions.words_in_use(state, charge.publisher, charge.article) + reserved
     <= agreed.article_words
 }
 
