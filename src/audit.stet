@@ -1,11 +1,12 @@
 // Checks the charges and the words that passes record, for the rules in state.stet.
 //
 // These don't use changes.stet's helpers, since a bug in one would then be in its check too.
-import ./copies { Printing }
+import ./copies
 import ./demands
 import ./holders
 import ./passes { Charge, Excerpt, Pass, Wording }
 import ./permissions
+import ./spans { Marks }
 import ./state { State }
 
 pub fn charges_carrier(state: State, pass: Pass?) -> Bool {
@@ -43,18 +44,12 @@ fn add_charges(edit totals: Map<(Text, Text), Int>, pass: Pass?, sign: Int) {
 }
 
 // Whether each live pass on any of these words has the charges that a new one would.
-pub fn are_attributed(state: State, found: [Printing]) -> Bool {
-  var checked = Set<Text>()
-  for printing in found {
-    (start, end) = (printing.span.start + printing.offset, printing.span.end + printing.offset)
-    for row in state.passes.all_with_key(it => it.source, printing.article) {
+pub fn are_attributed(state: State, marks: Marks) -> Bool {
+  for article, spans in marks {
+    for row in state.passes.all_with_key(it => it.source, article) {
       :live(excerpt) = row.value().status else continue
-      if excerpt.span.end <= start or end <= excerpt.span.start or checked.has(row.key()) {
-        continue
-      }
-
-      if not has_its_charges(state, excerpt) { return false }
-      checked.add(row.key())
+      is_marked = spans.any(span => span.start < excerpt.span.end and excerpt.span.start < span.end)
+      if is_marked and not has_its_charges(state, excerpt) { return false }
     }
   }
 

@@ -4,11 +4,13 @@
 // (sweeps.stet) and searching for what it can show instead (reviews.stet) cost much more, so those
 // can be changes of their own. That way a withdrawal never waits for them, or fails with them.
 import ./articles { Article }
-import ./copies { Printing }
+import ./copies
 import ./line
 import ./passes { Cause, Pass }
 import ./permissions
 import ./reviews
+import ./ripples
+import ./spans { Marks }
 import ./state { State }
 import ./stock { Phrase }
 import ./sweeps
@@ -40,13 +42,13 @@ pub fn set_agreement(
 pub fn add_article(edit state: State, id: Str, take article: Article, now: Moment) -> Bool {
   is_in_future = article.published_at > now
   state.articles.insert(id, article)
-  found = copies.shared_with(state, id)
-  if is_in_future and not passes_on(state, found, _ => true).is_empty() {
+  marks = copies.shared_with(state, id)
+  if is_in_future and not passes_on(state, marks, _ => true).is_empty() {
     state.articles.remove(id)
     return false
   }
 
-  reattribute(edit state, found, :article_loaded, now)
+  reattribute(edit state, marks, :article_loaded, now)
   true
 }
 
@@ -56,42 +58,42 @@ pub fn remove_article(edit state: State, id: Str, now: Moment) {
     _ = state.passes.update(pass_id, pass => pass.end(:article_removed, now))
   }
 
-  found = copies.shared_with(state, id)
+  marks = copies.shared_with(state, id)
   state.articles.remove(id)
-  reattribute(edit state, found, :article_removed, now)
+  reattribute(edit state, marks, :article_removed, now)
 }
 
 // A passage that was only shared through this phrase no longer is.
 pub fn list_phrase(edit state: State, id: Str, phrase: Phrase, now: Moment) {
   state.stock_phrases.insert(id, phrase)
-  reattribute(edit state, copies.near(state, phrase), :phrase_listed, now)
+  reattribute(edit state, ripples.near(state, phrase), :phrase_listed, now)
 }
 
 pub fn delete_phrase(edit state: State, id: Str, now: Moment) {
-  found = copies.near(state, state.stock_phrases.get(id) else panic("the phrase is listed"))
+  marks = ripples.near(state, state.stock_phrases.get(id) else panic("the phrase is listed"))
   state.stock_phrases.remove(id)
-  reattribute(edit state, found, :phrase_deleted, now)
+  reattribute(edit state, marks, :phrase_deleted, now)
 }
 
 // The passes that show any of these words, or did until their reviews, oldest first.
-fn passes_on(state: State, found: [Printing], is_wanted: fn(Pass) -> Bool) -> List<Text> {
-  var ids = Set<Text>()
-  for other in found {
-    shared_words = other.span.moved_by(other.offset)
-    for row in state.passes.all_with_key(it => it.source, other.article) {
+fn passes_on(state: State, marks: Marks, is_wanted: fn(Pass) -> Bool) -> List<Text> {
+  var ids = List<Text>()
+  for article, spans in marks {
+    for row in state.passes.all_with_key(it => it.source, article) {
       pass = row.value()
-      if pass.place()?.1.overlap(shared_words) is not none and is_wanted(pass) {
-        ids.add(row.key())
+      (_, shown) = pass.place() else panic("a pass that has a source hasn't ended")
+      if is_wanted(pass) and spans.any(span => span.overlap(shown) is not none) {
+        ids.push(row.key())
       }
     }
   }
 
-  ids.keys().sorted()
+  ids.sorted()
 }
 
 // Has the live passes on these words reviewed, since the words may have other holders now.
-fn reattribute(edit state: State, found: [Printing], cause: Cause, now: Moment) {
-  ids = passes_on(state, found, pass => pass.status is :live(_))
+fn reattribute(edit state: State, marks: Marks, cause: Cause, now: Moment) {
+  ids = passes_on(state, marks, pass => pass.status is :live(_))
   send_to_line(edit state, ids, cause, line.head(state, now), now)
   reviews.run_at_once(edit state, ids, now)
 }

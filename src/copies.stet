@@ -1,10 +1,8 @@
 // Finds the stored copies of an article's words.
 import ./articles { Article, Credit }
-import ./ripples
 import ./search { Search }
-import ./spans { Span }
+import ./spans { Marks, Span }
 import ./state { State }
-import ./stock { Phrase }
 
 // An article that prints some words of the one that was asked about. `span` and the credits' spans
 // are positions in the one that was asked about, and the words are `offset` later in this one.
@@ -77,25 +75,7 @@ pub fn of_whole(state: State, id: Str) -> List<Printing> {
   printings(state, id, state.with_article(id, article => article.whole()))
 }
 
-// All the words that are printings of a stored article's, each at its own place.
-pub fn shared_with(state: State, id: Str) -> List<Printing> {
-  whole = state.with_article(id, article => article.whole())
-  in_place(state, search.words_by_article(state, id, whole))
-}
-
-// All the words that a listed phrase may keep from being shared, each at its own place.
-pub fn near(state: State, phrase: Phrase) -> List<Printing> {
-  in_place(state, ripples.of(state, phrase))
-}
-
-fn in_place(state: State, marks: ripples.Marks) -> List<Printing> {
-  var found = List<Printing>()
-  for id, spans in marks {
-    found += state.with_article(
-      id,
-      article => spans.map(span => printing(state, id, article, span, 0)),
-    )
-  }
-
-  found
+// All the words that are printings of any of a stored article's, without which is a copy of which.
+pub fn shared_with(state: State, id: Str) -> Marks {
+  search.mark_printings(state, id, state.with_article(id, article => article.whole()))
 }

@@ -3,6 +3,7 @@ import random
 import tasks
 import server/scenarios
 import ./plain
+import ./ripples
 import ./samples { counting, numbered, written }
 import ./scenes { by_mena, granted, granting, papers, with_server }
 
@@ -230,12 +231,11 @@ test "every word whose printings depend on a phrase is near it" (seed: u32) {
   for id, phrase in listed.stock_phrases.all().values() {
     var unlisted = copy listed
     unlisted.stock_phrases.remove("{id}")
-    found = near(listed, phrase)
+    marked = marked_words(ripples.near(listed, phrase))
     for article in listed.articles.all().keys() {
       (one, other) = (of_whole(listed, article), of_whole(unlisted, article))
       for word in 0..one[0].span.end {
-        expect places_in(one, word) == places_in(other, word)
-          or found.any(each => each.article == article and each.span.has(word))
+        expect places_in(one, word) == places_in(other, word) or marked.has((article, word))
       }
     }
   }
@@ -243,6 +243,12 @@ test "every word whose printings depend on a phrase is near it" (seed: u32) {
 
 fn places_in(found: [Printing], word: Int) -> List<(Text, Int)> {
   found.filter(each => each.span.has(word)).map(each => (each.article, word + each.offset)).sorted()
+}
+
+// Each article and span that's near the one phrase that's listed.
+fn near_phrase(state: State) -> List<(Text, Span)> {
+  marks = ripples.near(state, state.stock_phrases.all().values()[0])
+  marks.keys().flat_map(id => marks[id].map(span => (id, span)))
 }
 
 test "so is one that's two copies away from it" {
@@ -256,14 +262,13 @@ test "so is one that's two copies away from it" {
     ],
     [footer],
   )
-  expect near(state, state.stock_phrases.all().values()[0])
-    .any(each => each.article == "3" and each.span == Span { start: 0, end: 2 })
+  expect near_phrase(state).has(("3", Span { start: 0, end: 2 }))
 }
 
 test "words that are far from a phrase aren't near it, even in an article that has it" {
   footer = counting(500, 514)
   state = with_texts([counting(0, 100) + footer, counting(0, 45), counting(100, 150)], [footer])
-  expect near(state, state.stock_phrases.all().values()[0]).map(each => (each.article, each.span))
+  expect near_phrase(state)
     == [("0", Span { start: 40, end: 114 }), ("1", Span { start: 40, end: 45 })]
 }
 
@@ -271,7 +276,7 @@ test "nor are three words of another story that are the same by chance" {
   (footer, common) = (counting(500, 514), counting(600, 603))
   state =
     with_texts([common + footer, counting(0, 30) + common + counting(30, 100) + footer], [footer])
-  expect near(state, state.stock_phrases.all().values()[0]).map(each => each.span.start) == [0, 43]
+  expect near_phrase(state).map(((_, span)) => span.start) == [0, 43]
 }
 
 // The words of the first text that the last one prints.
@@ -333,6 +338,12 @@ fn words_of(found: [Printing]) -> Set<(Text, Int)> {
   }))
 }
 
+fn marked_words(marks: Marks) -> Set<(Text, Int)> {
+  Set.of(marks.keys().flat_map(id => {
+    marks[id].flat_map(span => counting(span.start, span.end)).map(word => (id, word))
+  }))
+}
+
 fn random_texts(edit rng: random.Rng, repeats: Bool) -> List<List<Int>> {
   is_rewritten = rng.below(2) == 0
   List.filled_by(4, _ => if repeats {
@@ -359,7 +370,7 @@ fn check_printings(edit rng: random.Rng, texts: [List<Int>], phrases: [List<Int>
   }
 
   expect printings_by(edit search, state, "0", wanted) == found
-  expect words_of(shared_with(state, "0")) == words_of(of_whole(state, "0"))
+  expect marked_words(shared_with(state, "0")) == words_of(of_whole(state, "0"))
   links = plain_links(texts, phrases)
   for word in 0..texts[0].size {
     places = found

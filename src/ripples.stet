@@ -6,16 +6,13 @@
 import server/store
 import ./pairs { min_match }
 import ./passages { key_of }
-import ./spans { Span, have_all, merge }
+import ./spans { Marks, Span, have_all, merge }
 import ./state { State }
 import ./stock { Listed, Phrase }
 import ./words { Word }
 
-// Some words of each article, in order.
-pub type Marks = Map<Text, List<Span>>
-
-// The phrase has to be among those that are listed in `state`.
-pub fn of(state: State, phrase: Phrase) -> Marks {
+// All the words that a phrase may keep from being shared. It has to be listed in `state`.
+pub fn near(state: State, phrase: Phrase) -> Marks {
   var marks: Marks = Map()
   for id in state.articles.all().keys() {
     spans = state.with_article(id, article => around(state.stock_phrases, article.words, phrase))
@@ -47,8 +44,8 @@ fn spread(state: State, edit marks: Marks) {
       seeds = Set.of(ripple.seeds)
       for id in ripple.to {
         state.with_article(id, article => {
-          near = passages.near_seeds(article.words, seeds)
-          areas = passages.surroundings(no_stock, article.words, near)
+          seeded = passages.near_seeds(article.words, seeds)
+          areas = passages.surroundings(no_stock, article.words, seeded)
           for span in marked.find_in(article.words, areas, known: marks.get(id) else []) {
             merge(edit marks.get_or_insert(id, []), span)
             merge(edit next.get_or_insert(id, []), span)

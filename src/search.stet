@@ -8,7 +8,7 @@ import ./crowds { Crowd }
 import ./families { Families, Place }
 import ./pairs { Run, Sheet }
 import ./passages { key_of, min_words }
-import ./spans { Span, merge }
+import ./spans { Marks, Span, merge }
 import ./state { State }
 import ./words { Word }
 
@@ -59,9 +59,9 @@ pub fn Search.runs_by_article(
   )
 }
 
-// The words of each article that are printings of any of the wanted ones, in order. An article that
-// repeats a line has far fewer of these than it has runs.
-pub fn words_by_article(state: State, id: Str, wanted: Span) -> Map<Text, List<Span>> {
+// The words that are printings of any of the wanted ones. An article that repeats a line has far
+// fewer spans of these than it has runs.
+pub fn mark_printings(state: State, id: Str, wanted: Span) -> Marks {
   var search = Search()
   found = search.find(state, id, wanted)
   Map.of(found.keys(), number => (search.met[number].id, found[number]))

@@ -25,6 +25,9 @@ pub fn Span.joined_with(self, other: Span) -> Span {
   Span { start: min(@start, other.start), end: max(@end, other.end) }
 }
 
+// Some words of some articles. Each article's spans are positions in it, in order, and don't touch.
+pub type Marks = Map<Text, List<Span>>
+
 // Adds words to spans that are in order and don't touch. They usually join the last one.
 pub fn merge(edit spans: List<Span>, added: Span) {
   var joined = added, at = spans.size

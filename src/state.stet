@@ -9,6 +9,7 @@ import ./copies
 import ./passages
 import ./passes { Allowance, Charge, Pass }
 import ./permissions
+import ./ripples
 import ./spans { Span }
 import ./stock
 import ./sweeps { Sweep, SweepIndexes }
@@ -189,9 +190,9 @@ pub State is saved_state.Stored {
 
     follow_the_list = stock_phrases.all_changes(before.stock_phrases, (_, was, now) => {
       (was is none
-          or was is some(deleted) and audit.are_attributed(after, copies.near(before, deleted)))
+          or was is some(deleted) and audit.are_attributed(after, ripples.near(before, deleted)))
         and (now is none
-          or now is some(added) and audit.are_attributed(after, copies.near(after, added)))
+          or now is some(added) and audit.are_attributed(after, ripples.near(after, added)))
     })
 
     tx.guard_rule(
