@@ -2,7 +2,7 @@
 import ./articles { Article, Credit }
 import ./state { Kind, Publisher, State }
 import ./stock { Phrase }
-import ./words
+import ./words { Word }
 
 // The numbers from `start` up to, but not including, `end`.
 pub fn counting(start: Int, end: Int) -> List<Int> { List.filled_by(end - start, i => start + i) }
@@ -35,4 +35,15 @@ pub fn add_publisher(edit state: State, id: Str) {
 pub fn add_printer(edit state: State, id: Str, text: Str, published_at: Moment = Moment.epoch()) {
   add_publisher(edit state, id)
   state.articles.insert(id, article(id, id, text, published_at))
+}
+
+// Words that have these keys, and no text.
+pub fn keyed(keys: [Int]) -> List<Word> {
+  keys.map(key => Word { key: u64(key), start: 0, end: 0 })
+}
+
+// Parts of one text that repeats itself, so that runs are common and overlap.
+pub fn patchwork(parts: [(u8, u8)]) -> List<Int> {
+  parts.first_items(5)
+    .flat_map(((from, size)) => counting(from % 7, from % 7 + size % 23).map(n => n % 7))
 }

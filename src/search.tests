@@ -1,0 +1,57 @@
+import ./articles { Article }
+import ./plain
+import ./samples { counting, keyed, patchwork }
+
+// The wanted words of `own` that a search finds in `other`, if nothing else is stored.
+fn runs_in(own: [Word], wanted: Span, other: [Word]) -> List<Run> {
+  var state = State {}
+  for (id, text) in [("own", own), ("other", other)] {
+    state.articles.insert(id, Article { ..samples.article(id, "nile", ""), words: text })
+  }
+
+  var search = Search()
+  search.runs_by_article(state, "own", wanted).get("other") else []
+}
+
+test "ten words in a row are a shared passage wherever they are, and nine aren't" {
+  (lead, size) = (each(0..12), each(9, 10))
+  own = keyed(counting(0, 30))
+  other = keyed(counting(100, 100 + lead) + counting(7, 7 + size))
+  runs = runs_in(own, Span { start: 0, end: 30 }, other)
+  expect runs
+    == if size == 10 { [Run { span: Span { start: 7, end: 17 }, offset: lead - 7 }] } else { [] }
+}
+
+test "a single word is found by the passage around it" {
+  own = keyed(counting(0, 30))
+  wanted = Span { start: 16, end: 17 }
+  expect runs_in(own, wanted, keyed(counting(each(7, 16), 26))).map(run => run.span) == [wanted]
+}
+
+test "a passage with any word changed is no copy, even if its last is chosen to hash alike" (
+  key: u64,
+  pick: u8,
+) {
+  own = keyed(counting(0, 10))
+  var other = copy own
+  other[pick % 9].key = key
+  other[9].key = other[9].key +% key_of(own, 0, 10) -% key_of(other, 0, 10)
+  expect key_of(other, 0, 10) == key_of(own, 0, 10)
+  expect runs_in(own, Span { start: 0, end: 10 }, other).is_empty() == (other != own)
+}
+
+test "a search finds each wanted word that trying every pair of places does" (
+  first: List<(u8, u8)>,
+  second: List<(u8, u8)>,
+  from: u8,
+  size: u8,
+) {
+  (own, other) = (patchwork(first), patchwork(second))
+  start = from % (own.size + 1)
+  wanted = Span { start, end: min(start + size, own.size) }
+  runs = runs_in(keyed(own), wanted, keyed(other))
+  for (here, there) in plain.shared_words(own, other, []) {
+    if not wanted.has(here) { continue }
+    expect runs.any(run => run.span.has(here) and run.offset == there - here)
+  }
+}
