@@ -5,7 +5,7 @@
 import graph
 import ./families { Families, Place }
 import ./pairs { Pair, Sheet, max_skip, min_match, next_to }
-import ./passages { min_words }
+import ./passages { passage_words }
 
 // The places where the same ten words start, none of them stock, and the side to follow them on.
 pub data Crowd { sheets: [Sheet], starts: [Place], side: Int }
@@ -89,7 +89,7 @@ fn Crowd.join_alike(self, edit families: Families, trails: [Trail]) {
   for i, trail in trails {
     for step in 1..=trail.keys.size - min_match {
       kind = alike[i * longest + step] else continue
-      first = if @side < 0 { -step } else { min_words - min_match + step }
+      first = if @side < 0 { -step } else { passage_words - min_match + step }
       spot = Spot { trail: i, first: trail.start.moved_by(first) }
       edit sets = earlier.get_or_insert(kind, [])
       for set in sets {
@@ -146,7 +146,8 @@ fn alike_spots(trails: [Trail], longest: Size) -> List<Size?> {
         kind = kinds.find(i * longest + step)
         for next in step + 1..=min(step + min_match + max_skip, trail.keys.size - min_match) {
           spot = i * longest + next
-          like = following.get_or_insert((kind, hash_of(trail.keys[next..][..min_match])), spot)
+          hash = passages.hash_of(trail.keys[next..][..min_match], key => key)
+          like = following.get_or_insert((kind, hash), spot)
           if not kinds.union(like, spot) { continue }
           has_like[like] = true
           has_like[spot] = true
@@ -157,10 +158,4 @@ fn alike_spots(trails: [Trail], longest: Size) -> List<Size?> {
   }
 
   List.filled_by(has_like.size, spot => if has_like[spot] { some(kinds.find(spot)) } else { none })
-}
-
-fn hash_of(keys: [u64]) -> u64 {
-  var hash: u64 = 0
-  for key in keys { hash = hash *% 0x9e37_79b9_7f4a_7c15 +% key }
-  hash
 }

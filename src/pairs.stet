@@ -1,6 +1,6 @@
 // Decides what else two texts share, as a passage or as pieces of it, beyond ten words that they
 // do.
-import ./passages { max_distance, min_words }
+import ./passages { max_distance, passage_words }
 import ./spans { Span }
 
 // A piece begins with this many words that match, after at most `max_skip` in each place.
@@ -17,7 +17,7 @@ pub data Run { span: Span, offset: Int }
 // The position of the word that's next to the ten at `start`: before them if `side` is -1, and
 // after them if it's 1.
 pub fn next_to(start: Size, side: Int) -> Int {
-  if side < 0 { start - 1 } else { start + min_words }
+  if side < 0 { start - 1 } else { start + passage_words }
 }
 
 // Two texts that have the same ten words, which are stock in neither, and the side to follow them
@@ -28,7 +28,7 @@ pub data Pair { one: read Sheet, other: read Sheet, here: Int, there: Int, side:
 // ten that are stock in neither text, since all that's farther on is shared through those too.
 pub fn Pair.shared_beyond(self, at_least: Size) -> List<Run> {
   var shared = List<Run>()
-  (rest, has_ended) = @match_from(0, 0, at_least, after: min_words)
+  (rest, has_ended) = @match_from(0, 0, at_least, after: passage_words)
   if rest > 0 { shared.push(@run(0, 0, rest)) }
   if not has_ended { return shared }
 
@@ -70,8 +70,8 @@ fn Pair.match_from(
   var size = 0
   while @matches(gone + size, other_gone + size) {
     size += 1
-    if after + size < min_words or gone + size < at_least { continue }
-    last = @run(gone + size - min_words, other_gone + size - min_words, min_words)
+    if after + size < passage_words or gone + size < at_least { continue }
+    last = @run(gone + size - passage_words, other_gone + size - passage_words, passage_words)
     if @one.is_free[last.span.start] and @other.is_free[last.span.start + last.offset] {
       return (size, false)
     }

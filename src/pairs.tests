@@ -10,9 +10,13 @@ fn sheet_of(text: [Word]) -> Sheet {
 fn shared_by_pair(own: [Word], other: [Word]) -> List<(Int, Int)> {
   (one_sheet, other_sheet) = (sheet_of(own), sheet_of(other))
   var runs = List<Run>(), found = Set<(Int, Int)>()
-  for start in 0..=own.size - min_words {
-    for there in words.find_all(other, own[start..start + min_words]) {
-      runs.push(Run { span: Span { start, end: start + min_words }, offset: there.start - start })
+  for start in 0..=own.size - passage_words {
+    for there in words.find_all(other, own[start..start + passage_words]) {
+      runs.push(Run {
+        span: Span { start, end: start + passage_words },
+        offset: there.start - start,
+      })
+
       for side in [-1, 1] {
         runs += Pair {
           one: one_sheet,

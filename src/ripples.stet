@@ -5,7 +5,7 @@
 // few words too many, but never too few.
 import server/store
 import ./pairs { min_match }
-import ./passages { key_of }
+import ./passages { hash_at }
 import ./spans { Marks, Span, have_all, merge }
 import ./state { State }
 import ./stock { Listed, Phrase }
@@ -72,7 +72,8 @@ fn ripples_from(state: State, no_stock: Listed, marks: Marks) -> List<Ripple> {
     for seed in seeds { asked.push((seed, at)) }
   }
 
-  asked.sort_by_int(((seed, _)) => Int(seed >> 1))  // The index is much faster to read in order.
+  // The index is much faster to read in order.
+  asked.sort_by_int(((seed, _)) => passages.sort_key(seed))
   for same in asked.chunks_by(((seed, _)) => seed) {
     (seed, first) = same[0]
     var is_stored = false
@@ -89,14 +90,14 @@ fn ripples_from(state: State, no_stock: Listed, marks: Marks) -> List<Ripple> {
   ripples
 }
 
-// Each `min_match` words in a row that have marked ones, by their `key_of`, with a span that holds
+// Each `min_match` words in a row that have marked ones, by their hash, with a span that holds
 // those.
 data Marked { parts: Map<u64, Span> = Map() }
 
 fn Marked.add(edit self, text: [Word], span: Span) {
   for start in max(span.start - min_match + 1, 0)..min(span.end, text.size - min_match + 1) {
     part = Span { start: max(span.start - start, 0), end: min(span.end - start, min_match) }
-    edit known = @parts.get_or_insert(key_of(text, start, min_match), part)
+    edit known = @parts.get_or_insert(hash_at(text, start, min_match), part)
     known = known.joined_with(part)
   }
 }
@@ -107,7 +108,7 @@ fn Marked.find_in(self, text: [Word], areas: [Span], known: [Span]) -> List<Span
   for area in areas {
     for start in area.start..=area.end - min_match {
       if have_all(known, Span { start, end: start + min_match }) { continue }
-      span = @parts.get(key_of(text, start, min_match))?.moved_by(start) else continue
+      span = @parts.get(hash_at(text, start, min_match))?.moved_by(start) else continue
       if not have_all(known, span) { merge(edit found, span) }
     }
   }

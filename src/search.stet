@@ -7,7 +7,7 @@
 import ./crowds { Crowd }
 import ./families { Families, Place }
 import ./pairs { Run, Sheet }
-import ./passages { key_of, min_words }
+import ./passages { hash_at, passage_words }
 import ./spans { Marks, Span, merge }
 import ./state { State }
 import ./words { Word }
@@ -123,7 +123,7 @@ fn Search.free_starts(
   wider = Span { start: max(area.start - 1, 0), end: min(area.end + 1, text.size) }
   var starts = passages.stock_free_starts(state.stock_phrases, text, wider)
   for start in starts { @sheets[number].is_free[start] = true }
-  starts.retain(start => area.has_all(Span { start, end: start + min_words }))
+  starts.retain(start => area.has_all(Span { start, end: start + passage_words }))
   starts
 }
 
@@ -146,9 +146,8 @@ fn Search.ask(edit self, state: State, leads: Map<Size, List<Span>>) -> List<u64
   seeds
 }
 
-// A passage with no stock word, by its `key_of`. If this place of it was asked for, all are
-// sighted.
-data Sighting { key: u64, start: Place, is_asked: Bool }
+// One place of a passage that has no stock word. If this place was asked for, all are sighted.
+data Sighting { hash: u64, start: Place, is_asked: Bool }
 
 fn Search.sightings(edit self, state: State, take seeds: List<u64>) -> List<Sighting> {
   (stored, ids) = articles_with(state, seeds)
@@ -160,8 +159,8 @@ fn Search.sightings(edit self, state: State, take seeds: List<u64>) -> List<Sigh
         for at in @free_starts(state, text, article.words, area) {
           is_asked = @met[text].progress[at] == :asked
           if is_asked { @met[text].progress[at] = :found }
-          key = key_of(article.words, at, min_words)
-          seen.push(Sighting { key, start: Place { text, at }, is_asked })
+          hash = hash_at(article.words, at, passage_words)
+          seen.push(Sighting { hash, start: Place { text, at }, is_asked })
         }
       }
     })
@@ -173,13 +172,13 @@ fn Search.sightings(edit self, state: State, take seeds: List<u64>) -> List<Sigh
 // The places of each passage that was asked for, if it may have several.
 fn Search.repeated(edit self, take seen: List<Sighting>) -> List<List<Place>> {
   var all = List<List<Place>>()
-  seen.sort_by_int(each => Int(each.key >> 1))
-  for alike in seen.chunks_by(each => each.key >> 1) {
+  seen.sort_by_int(each => passages.sort_key(each.hash))
+  for alike in seen.chunks_by(each => passages.sort_key(each.hash)) {
     if alike.size == 1 { continue }
 
-    // Words can be chosen to share a key, so they're compared too.
-    by_words = alike.sorted_by(each => @passage_at(each.start))
-    for same in by_words.chunks_by(each => @passage_at(each.start)) {
+    // Words can be chosen to share a hash, so they're compared too.
+    by_words = alike.sorted_by(each => @keys_at(each.start))
+    for same in by_words.chunks_by(each => @keys_at(each.start)) {
       if not same.any(each => each.is_asked) { continue }
       for each in same { @met[each.start.text].progress[each.start.at] = :found }
       all.push(same.map(each => each.start))
@@ -189,8 +188,8 @@ fn Search.repeated(edit self, take seen: List<Sighting>) -> List<List<Place>> {
   all
 }
 
-fn Search.passage_at(self, start: Place) -> [u64] {
-  @sheets[start.text].keys[start.at..start.at + min_words]
+fn Search.keys_at(self, start: Place) -> [u64] {
+  @sheets[start.text].keys[start.at..start.at + passage_words]
 }
 
 // The seeds that any article has, and those articles. The index is much faster to read in order.
@@ -212,7 +211,7 @@ fn articles_with(state: State, take seeds: List<u64>) -> (Set<u64>, Set<Text>) {
 fn Search.join_passages(edit self, state: State, repeated: [List<Place>]) {
   for starts in repeated {
     for other in starts[1..] {
-      for i in 0..min_words { @families.join(starts[0].moved_by(i), other.moved_by(i)) }
+      for i in 0..passage_words { @families.join(starts[0].moved_by(i), other.moved_by(i)) }
     }
   }
 
@@ -227,7 +226,7 @@ fn Search.join_passages(edit self, state: State, repeated: [List<Place>]) {
 
 // How many words the pieces of the passage at `start` could go beyond it.
 fn reach(state: State, id: Str, start: Size, side: Int) -> Size {
-  passage = Span { start, end: start + min_words }
+  passage = Span { start, end: start + passage_words }
   area = state.with_article(id, article => {
     passages.surroundings(state.stock_phrases, article.words, [passage])[0]
   })

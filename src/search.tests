@@ -35,8 +35,8 @@ test "a passage with any word changed is no copy, even if its last is chosen to 
   own = keyed(counting(0, 10))
   var other = copy own
   other[pick % 9].key = key
-  other[9].key = other[9].key +% key_of(own, 0, 10) -% key_of(other, 0, 10)
-  expect key_of(other, 0, 10) == key_of(own, 0, 10)
+  other[9].key = other[9].key +% hash_at(own, 0, 10) -% hash_at(other, 0, 10)
+  expect hash_at(other, 0, 10) == hash_at(own, 0, 10)
   expect runs_in(own, Span { start: 0, end: 10 }, other).is_empty() == (other != own)
 }
 

@@ -3,10 +3,11 @@ import server/store
 import ./spans { Span }
 import ./words { Word }
 
-pub const min_words = 5
-pub const max_words = 40
+pub const min_phrase_words = 5
+pub const max_phrase_words = 40
 
-pub data Phrase { text: Text, words: List<Word> } where min_words <= words.size <= max_words
+pub data Phrase { text: Text, words: List<Word> }
+  where min_phrase_words <= words.size <= max_phrase_words
 
 pub data PhraseIndexes {
   opening: store.Index<u64>,
@@ -25,7 +26,7 @@ pub type Listed = store.Table<Text, Phrase, store.InMemory, PhraseIndexes>
 // Only finds candidates, as other words may have the same.
 fn opening_of(text: [Word]) -> u64 {
   var key: u64 = 0
-  for word in text.first_items(min_words) { key = key *% 31 +% word.key }
+  for word in text.first_items(min_phrase_words) { key = key *% 31 +% word.key }
   key
 }
 
@@ -52,8 +53,11 @@ fn is_seam(listed: Listed, text: [Word], at: Size) -> Bool {
 // that has all of these words, they hold every phrase that overlaps the span.
 pub fn to_seams(listed: Listed, text: [Word], span: Span) -> Span {
   var start = span.start, end = span.end
-  while span.start - start < max_words - 1 and not is_seam(listed, text, start) { start -= 1 }
-  while end - span.end < max_words - 1 and not is_seam(listed, text, end) { end += 1 }
+  while span.start - start < max_phrase_words - 1 and not is_seam(listed, text, start) {
+    start -= 1
+  }
+
+  while end - span.end < max_phrase_words - 1 and not is_seam(listed, text, end) { end += 1 }
   Span { start, end }
 }
 

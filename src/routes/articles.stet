@@ -76,7 +76,8 @@ pub fn locate(text: [Word], quote: Str) -> List<Span> {
   found
 }
 
-// A search pairs each place that has a passage with every other, and all writes wait for a load's.
+// A passage that's in n places of an article has n printings in it for each of those places, and
+// passes and attributions go through them all.
 const max_repeats = 100
 
 fn NewArticle.to_article(self) -> Article {

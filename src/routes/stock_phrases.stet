@@ -29,7 +29,7 @@ data PhraseView is Json { id: Text, text: Text }
 fn add(admin: Staff<Text>, request: Request, new: NewPhrase) -> Response {
   split = words.split(new.text)
   error.check(
-    stock.min_words <= split.size <= stock.max_words,
+    stock.min_phrase_words <= split.size <= stock.max_phrase_words,
     "a phrase has 5 to 40 words",
     code: "out_of_range",
   )
