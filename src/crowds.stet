@@ -4,11 +4,11 @@
 // them is only tried where two go on alike, and aren't yet known to share those words.
 import graph
 import ./families { Families, Place }
-import ./pairs { Pair, Sheet, max_skip, min_match, next_to }
+import ./pairs { Pair, Sheet, Side, max_skip, min_match }
 import ./passages { passage_words }
 
 // The places where the same ten words start, none of them stock, and the side to follow them on.
-pub data Crowd { sheets: [Sheet], starts: [Place], side: Int }
+pub data Crowd { sheets: [Sheet], starts: [Place], side: Side }
 
 // Tries every two, unless that's over `few_pairs` for each place. `reach` says how many words
 // beyond its ten a place's pieces could go.
@@ -34,8 +34,8 @@ fn Crowd.lots(self) -> List<List<Place>> {
   var by_word = Map<u64, List<Place>>(), alone = List<List<Place>>()
   for start in @starts {
     sheet = @sheets[start.text]
-    key = sheet.keys.get(next_to(start.at, @side)) else continue
-    if sheet.is_free[start.at + @side] {
+    key = sheet.keys.get(@side.next_to(start.at)) else continue
+    if sheet.is_free[start.at + @side.step] {
       by_word.get_or_insert(key, []).push(start)
     } else {
       alone.push([start])
@@ -49,8 +49,8 @@ fn Crowd.join_pair(self, edit families: Families, one: Place, other: Place, at_l
   pair = Pair {
     one: @sheets[one.text],
     other: @sheets[other.text],
-    here: next_to(one.at, @side),
-    there: next_to(other.at, @side),
+    here: @side.next_to(one.at),
+    there: @side.next_to(other.at),
     side: @side,
   }
 
@@ -71,8 +71,8 @@ data Spot { trail: Size, first: Place }
 fn Crowd.trails(self, edit families: Families, reach: fn(Place) -> Size) -> List<Trail> {
   var firsts = Map<List<u64>, Place>()
   for start in @starts {
-    (from, size) = (next_to(start.at, @side) - @side * min_match, min_match + reach(start))
-    keys = List.filled_by(size, i => @sheets[start.text].keys[from + @side * i])
+    (from, size) = (@side.next_to(start.at) - @side.step * min_match, min_match + reach(start))
+    keys = List.filled_by(size, i => @sheets[start.text].keys[from + @side.step * i])
     first = firsts.get_or_insert(keys, start)
     if first != start { @join_pair(edit families, first, start, at_least: size) }
   }
@@ -89,7 +89,7 @@ fn Crowd.join_alike(self, edit families: Families, trails: [Trail]) {
   for i, trail in trails {
     for step in 1..=trail.keys.size - min_match {
       kind = alike[i * longest + step] else continue
-      first = if @side < 0 { -step } else { passage_words - min_match + step }
+      first = if @side == :before { -step } else { passage_words - min_match + step }
       spot = Spot { trail: i, first: trail.start.moved_by(first) }
       edit sets = earlier.get_or_insert(kind, [])
       for set in sets {

@@ -17,12 +17,12 @@ fn shared_by_pair(own: [Word], other: [Word]) -> List<(Int, Int)> {
         offset: there.start - start,
       })
 
-      for side in [-1, 1] {
+      for side in Side.all {
         runs += Pair {
           one: one_sheet,
           other: other_sheet,
-          here: next_to(start, side),
-          there: next_to(there.start, side),
+          here: side.next_to(start),
+          there: side.next_to(there.start),
           side,
         }.shared_beyond(at_least: 0)
       }

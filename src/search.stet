@@ -6,7 +6,7 @@
 // family, so a word has the same printings, and the same holders, whichever of them is asked about.
 import ./crowds { Crowd }
 import ./families { Families, Place }
-import ./pairs { Run, Sheet }
+import ./pairs { Run, Sheet, Side }
 import ./passages { hash_at, passage_words }
 import ./spans { Marks, Span, merge }
 import ./state { State }
@@ -216,7 +216,7 @@ fn Search.join_passages(edit self, state: State, repeated: [List<Place>]) {
   }
 
   for starts in repeated {
-    for side in [-1, 1] {
+    for side in Side.all {
       Crowd { sheets: @sheets, starts, side }.join(edit @families, @few_pairs, start => {
         reach(state, @met[start.text].id, start.at, side)
       })
@@ -225,11 +225,14 @@ fn Search.join_passages(edit self, state: State, repeated: [List<Place>]) {
 }
 
 // How many words the pieces of the passage at `start` could go beyond it.
-fn reach(state: State, id: Str, start: Size, side: Int) -> Size {
+fn reach(state: State, id: Str, start: Size, side: Side) -> Size {
   passage = Span { start, end: start + passage_words }
   area = state.with_article(id, article => {
     passages.surroundings(state.stock_phrases, article.words, [passage])[0]
   })
 
-  if side < 0 { passage.start - area.start } else { area.end - passage.end }
+  match side {
+    :before => passage.start - area.start
+    :after => area.end - passage.end
+  }
 }
