@@ -2,10 +2,25 @@
 //
 // A phrase may be in thousands of places, which is too many to try two at a time. So a crowd of
 // them is only tried where two go on alike, and aren't yet known to share those words.
+//
+// Say that P is ten words, each small letter is one more, and P is followed on the side after it:
+//
+//     A:  P k l m n        C:  P x l m n
+//     B:  P x l m n        D:  P y z v w
+//
+// These four places of P are a *crowd*. B and C are one *lot*, as both go on with x. That makes a
+// passage of its own, which joins them, so here they needn't be tried with each other. A and D are
+// a lot each. A small crowd just tries every two places that are in different lots.
+//
+// A large crowd takes each place's *trail*, which is the last three words of P and those after it.
+// B's and C's are the same, so one stands for both. Any three words in a row on a trail are a
+// *spot*. The spots "l m n" of A and B are of one *kind*, as they have the same words and could be
+// a piece. So A is tried with B. No spot of D's beyond P is like another, so D isn't tried at all.
 import graph
-import ./families { Families, Place }
-import ./pairs { Pair, Sheet, Side, max_skip, min_match }
+import ./families { Families }
+import ./pairs { Pair, Side, max_skip, min_match }
 import ./passages { passage_words }
+import ./sheets { Place, Sheet }
 
 // The places where the same ten words start, none of them stock, and the side to follow them on.
 pub data Crowd { sheets: [Sheet], starts: [Place], side: Side }
@@ -33,7 +48,7 @@ pub fn Crowd.join(self, edit families: Families, few_pairs: Int, reach: fn(Place
 fn Crowd.lots(self) -> List<List<Place>> {
   var by_word = Map<u64, List<Place>>(), alone = List<List<Place>>()
   for start in @starts {
-    sheet = @sheets[start.text]
+    sheet = @sheets[start.sheet]
     key = sheet.keys.get(@side.next_to(start.at)) else continue
     if sheet.is_free[start.at + @side.step] {
       by_word.get_or_insert(key, []).push(start)
@@ -47,8 +62,8 @@ fn Crowd.lots(self) -> List<List<Place>> {
 
 fn Crowd.join_pair(self, edit families: Families, one: Place, other: Place, at_least: Size = 0) {
   pair = Pair {
-    one: @sheets[one.text],
-    other: @sheets[other.text],
+    one: @sheets[one.sheet],
+    other: @sheets[other.sheet],
     here: @side.next_to(one.at),
     there: @side.next_to(other.at),
     side: @side,
@@ -56,7 +71,10 @@ fn Crowd.join_pair(self, edit families: Families, one: Place, other: Place, at_l
 
   for run in pair.shared_beyond(at_least) {
     for at in run.span.start..run.span.end {
-      families.join(Place { text: one.text, at }, Place { text: other.text, at: at + run.offset })
+      families.join(
+        Place { sheet: one.sheet, at },
+        Place { sheet: other.sheet, at: at + run.offset },
+      )
     }
   }
 }
@@ -72,7 +90,7 @@ fn Crowd.trails(self, edit families: Families, reach: fn(Place) -> Size) -> List
   var firsts = Map<List<u64>, Place>()
   for start in @starts {
     (from, size) = (@side.next_to(start.at) - @side.step * min_match, min_match + reach(start))
-    keys = List.filled_by(size, i => @sheets[start.text].keys[from + @side.step * i])
+    keys = List.filled_by(size, i => @sheets[start.sheet].keys[from + @side.step * i])
     first = firsts.get_or_insert(keys, start)
     if first != start { @join_pair(edit families, first, start, at_least: size) }
   }
@@ -83,12 +101,12 @@ fn Crowd.trails(self, edit families: Families, reach: fn(Place) -> Size) -> List
 // Tries two places only if they have alike spots that aren't yet known to be shared.
 fn Crowd.join_alike(self, edit families: Families, trails: [Trail]) {
   longest = trails.map(trail => trail.keys.size).max() else panic("a crowd has places")
-  alike = alike_spots(trails, longest)
+  kinds = kinds_of_spots(trails, longest)
   var tried_with = List.filled(trails.size, -1)
-  var earlier = Map<Size, List<List<Spot>>>()  // alike spots, in sets that are known to be shared
+  var earlier = Map<Size, List<List<Spot>>>()  // by kind, in sets that are known to be shared
   for i, trail in trails {
     for step in 1..=trail.keys.size - min_match {
-      kind = alike[i * longest + step] else continue
+      kind = kinds[i * longest + step] else continue
       first = if @side == :before { -step } else { passage_words - min_match + step }
       spot = Spot { trail: i, first: trail.start.moved_by(first) }
       edit sets = earlier.get_or_insert(kind, [])
@@ -127,9 +145,9 @@ fn gather(edit sets: List<List<Spot>>, families: Families, spot: Spot) {
 }
 
 // Two spots are alike if they have the same words, and come within a skip after two that are alike.
-// Every two that a passage or a piece takes in are, and few others. This gives alike spots the same
-// number, at `trail * longest + step`, and none to one that's like no other.
-fn alike_spots(trails: [Trail], longest: Size) -> List<Size?> {
+// Every two that a passage or a piece takes in are, and few others. Alike spots are of one kind.
+// This gives each spot's kind, at `trail * longest + step`, and none for one that's like no other.
+fn kinds_of_spots(trails: [Trail], longest: Size) -> List<Size?> {
   var kinds = graph.UnionFind.new(), has_like = List.filled(trails.size * longest, false)
   for i in 0..trails.size {
     _ = kinds.union(0, i * longest)

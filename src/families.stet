@@ -1,39 +1,34 @@
 // Keeps the places that are known to print the same word together, as one family.
+import ./sheets { Place }
 
-// A word's position in one of the texts, which are numbered as they're added.
-pub data Place { text: Size, at: Size }
-
-pub fn Place.moved_by(self, offset: Int) -> Place { Place { text: @text, at: @at + offset } }
-
+// A family is wanted if it has a word that the search was asked about.
 data Family { places: List<Place> = [], is_wanted: Bool = false }
 
 pub type Families {
-  numbers: List<List<u32>> = [],  // of each place's family, or 0 if it has none yet
+  numbers: List<List<u32>> = [],  // of each place's family, which is missing or 0 if it has none
   all: List<Family> = [Family {}],
   newly_wanted: List<Place> = [],
 }
 
 pub fn Families.new() -> Families { Families {} }
 
-pub fn Families.add_text(edit self, words: Size) { @numbers.push(List.filled(words, u32(0))) }
-
-// Its number, if the text has such a place and it's in a family.
-fn Families.number_at(self, text: Size, at: Int) -> u32? {
-  number = try @numbers[text].get(at)
+// Its number, if the sheet has such a place and it's in a family.
+fn Families.number_at(self, sheet: Size, at: Int) -> u32? {
+  number = try @numbers.get(sheet)?.get(at)
   if number == 0 { none } else { number }
 }
 
 // Whether the words that are `step` after these two places are in one family.
 pub fn Families.are_joined(self, one: Place, other: Place, step: Int) -> Bool {
-  @number_at(one.text, one.at + step) is some(number)
-    and @number_at(other.text, other.at + step) == some(number)
+  @number_at(one.sheet, one.at + step) is some(number)
+    and @number_at(other.sheet, other.at + step) == some(number)
 }
 
 // The family of a place that's wanted.
-pub fn Families.of(self, place: Place) -> [Place] { @all[@numbers[place.text][place.at]].places }
+pub fn Families.of(self, place: Place) -> [Place] { @all[@numbers[place.sheet][place.at]].places }
 
 fn Families.number_of(edit self, place: Place) -> u32 {
-  if @number_at(place.text, place.at) is some(number) { return number }
+  if @number_at(place.sheet, place.at) is some(number) { return number }
   number = u32(@all.size)
   @all.push(Family {})
   @add(number, place)
@@ -41,7 +36,9 @@ fn Families.number_of(edit self, place: Place) -> u32 {
 }
 
 fn Families.add(edit self, number: u32, place: Place) {
-  @numbers[place.text][place.at] = number
+  while @numbers.size <= place.sheet { @numbers.push([]) }
+  @numbers[place.sheet].grow_to(place.at + 1, 0)
+  @numbers[place.sheet][place.at] = number
   @all[number].places.push(place)
 }
 
@@ -56,7 +53,7 @@ pub fn Families.take_newly_wanted(edit self) -> List<Place> { replace(edit @newl
 
 pub fn Families.join(edit self, one: Place, other: Place) {
   var kept = @number_of(one)
-  var dropped = @number_at(other.text, other.at) else {
+  var dropped = @number_at(other.sheet, other.at) else {
     @add(kept, other)
     if @all[kept].is_wanted { @newly_wanted.push(other) }
     return

@@ -1,15 +1,11 @@
-// Decides what else two texts share, as a passage or as pieces of it, beyond ten words that they
-// do.
+// Follows a passage that two texts share outward, for the rest of it and for its pieces.
 import ./passages { max_distance, passage_words }
+import ./sheets { Sheet }
 import ./spans { Span }
 
 // A piece begins with this many words that match, after at most `max_skip` in each place.
 pub const min_match = 3
 pub const max_skip = 5
-
-// The keys of an article's words. `is_free` is true where ten words start that are known to have no
-// stock word.
-pub data Sheet { keys: List<u64>, is_free: List<Bool> }
 
 // The words at `span` in one text are in another too, `offset` words later.
 pub data Run { span: Span, offset: Int }

@@ -2,13 +2,10 @@ import ./plain
 import ./samples { keyed, patchwork }
 import ./words { Word }
 
-fn sheet_of(text: [Word]) -> Sheet {
-  Sheet { keys: text.map(word => word.key), is_free: List.filled(text.size, true) }
-}
-
 // The two positions of each word of every ten that match, and of what's shared beyond those.
 fn shared_by_pair(own: [Word], other: [Word]) -> List<(Int, Int)> {
-  (one_sheet, other_sheet) = (sheet_of(own), sheet_of(other))
+  one_sheet = Sheet("own", own, is_all_free: true)
+  other_sheet = Sheet("other", other, is_all_free: true)
   var runs = List<Run>(), found = Set<(Int, Int)>()
   for start in 0..=own.size - passage_words {
     for there in words.find_all(other, own[start..start + passage_words]) {

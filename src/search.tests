@@ -22,6 +22,20 @@ test "ten words in a row are a shared passage wherever they are, and nine aren't
     == if size == 10 { [Run { span: Span { start: 7, end: 17 }, offset: lead - 7 }] } else { [] }
 }
 
+test "the example at the top of search.stet finds a piece, and through it a copy of a copy" {
+  (p, q) = (samples.numbered(0, 10), samples.numbered(10, 20))
+  var state = State {}, search = Search()
+  for (id, text) in [("A", "{p} k l m n"), ("B", "{p} x l m n {q}"), ("C", "l m n {q}")] {
+    state.articles.insert(id, samples.article(id, "nile", text))
+  }
+
+  wanted = Span { start: 11, end: 14 }
+  runs = search.runs_by_article(state, "A", wanted)
+  for (id, offset) in [("A", 0), ("B", 0), ("C", -11)] {
+    expect runs[id] == [Run { span: wanted, offset }]
+  }
+}
+
 test "a single word is found by the passage around it" {
   own = keyed(counting(0, 30))
   wanted = Span { start: 16, end: 17 }
