@@ -207,14 +207,18 @@ fn random_dailies(edit rng: random.Rng, count: Int) -> List<List<Int>> {
   })
 }
 
-test "so they are in articles from one template" (seed: u32) {
+test "printings in articles from one template are just those that following every link finds" (
+  seed: u32,
+) {
   var rng = random.new(seed)
   texts = random_dailies(edit rng, 5)
   phrases = if rng.below(2) == 0 { random_phrases(edit rng, texts) } else { [] }
   check_printings(edit rng, texts, phrases)
 }
 
-test "so they are with stock phrases listed" (seed: u32) {
+test "with stock phrases listed, printings are just those that following every link finds" (
+  seed: u32,
+) {
   var rng = random.new(seed)
   for round in 0..10 {
     texts = random_texts(edit rng, repeats: round == 0)
@@ -251,7 +255,7 @@ fn near_phrase(state: State) -> List<(Text, Span)> {
   marks.keys().flat_map(id => marks[id].map(span => (id, span)))
 }
 
-test "so is one that's two copies away from it" {
+test "a word that's two copies away from a phrase is near it" {
   (footer, next) = (counting(500, 514), counting(100, 110))
   state = with_texts(
     [
@@ -272,7 +276,7 @@ test "words that are far from a phrase aren't near it, even in an article that h
     == [("0", Span { start: 40, end: 114 }), ("1", Span { start: 40, end: 45 })]
 }
 
-test "nor are three words of another story that are the same by chance" {
+test "three words that another story has by chance aren't near the phrase" {
   (footer, common) = (counting(500, 514), counting(600, 603))
   state =
     with_texts([common + footer, counting(0, 30) + common + counting(30, 100) + footer], [footer])

@@ -143,7 +143,7 @@ test "what's on display is always lawful, and as much as could be" (seed: u32) {
 }
 
 // Long passes on much edited copies, whose carriers then withdraw or narrow their terms one by one.
-test "so it is where most passes have to be reworded" (seed: u32) {
+test "the service follows the model where most passes have to be reworded" (seed: u32) {
   deal = Deal { excerpt: 25, article: 60, delay: 0, period: 15, end: none }
   var world = new_world(seed, deal), rng = random.new(seed)
   for by in Who.all[rng.below(3)..] {
@@ -183,7 +183,7 @@ fn World.load_report(edit self, by: Who) {
 
 // Every paper carries one agency's report, and passes use up their allowances. Then changes of all
 // kinds come while those of the last are still waiting for their reviews.
-test "so it is where passes that are waiting want the same words" (seed: u32) {
+test "the service follows the model where passes that are waiting want the same words" (seed: u32) {
   deal = Deal { excerpt: 10, article: 20, delay: 0, period: 15, end: none }
   var world = new_world(seed, deal), rng = random.new(seed)
   world.grant(:mena, Deal { ..deal, article: 40 + rng.below(40) })

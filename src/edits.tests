@@ -97,7 +97,7 @@ test "added words count toward a pass's 1,000" {
   })
 }
 
-test "on a tie it stays with its article, even for a version with more edits" {
+test "on a tie a pass stays with its article, even for a version with more edits" {
   with_server(() => {
     desk = granted(["mena", "nile", "delta"])
     _ = desk.load("mena", "{numbered(0, 10)} جديد {numbered(10, 21)}", 10m)
@@ -111,7 +111,7 @@ test "on a tie it stays with its article, even for a version with more edits" {
   })
 }
 
-test "of other articles, it takes the one with the fewest edits, and then the earliest" {
+test "of other articles, a pass takes the one with the fewest edits, and then the earliest" {
   with_server(() => {
     desk = granted(["mena", "delta", "wadi"])
     _ = desk.load("mena", "{numbered(0, 10)} جديد آخر {numbered(10, 24)}", 10m)
@@ -122,7 +122,7 @@ test "of other articles, it takes the one with the fewest edits, and then the ea
   })
 }
 
-test "where exact excerpts tie, it gets the one that any pass would" {
+test "where exact excerpts tie, a pass that follows edits gets the one that any pass would" {
   with_server(() => {
     desk = granted(["delta", "wadi"])
     desk.grant("mena", Terms { ..usual_terms, excerpt_words: 5 })

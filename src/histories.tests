@@ -139,7 +139,7 @@ test "however a pass ends, a site is given none of its words, and an editor all 
   })
 }
 
-test "the same goes for a pass whose time is up, but whose review can't be saved" {
+test "a site is given no words of a pass whose time is up, even if its review can't be saved" {
   with_server(() => {
     desk = granted(["mena", "nile"])
     site = add_account(desk.admin, "front", `"site"`)

@@ -116,7 +116,7 @@ test "passes that are shortened during a withdrawal don't lose the rest to newer
   expect outcomes(state, "delta") == ["shortened, agreement_changed: 8 words of delta"]
 }
 
-test "nor do passes that a new version attributes again" {
+test "passes that a new version attributes again during a withdrawal keep their words" {
   var state = with_passes(older: "delta")
   changes.set_agreement(edit state, "nile", none, at(2), batch: count)
   while not changes.upgrade(edit state, at(300)) {}
@@ -126,7 +126,7 @@ test "nor do passes that a new version attributes again" {
   expect outcomes(state, "nile") == ["ended, agreement_changed: 10 words of nile"]
 }
 
-test "nor do passes whose period was made longer just before its end" {
+test "passes whose period is made longer just before its end don't lose words to newer ones" {
   var state = with_passes(older: "delta")
   longer = Terms { ..usual, display_seconds: 6_000 }
   changes.set_agreement(edit state, "mena", longer, at(2))

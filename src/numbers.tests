@@ -48,7 +48,7 @@ test "a number isn't joined to the word after it, or to one before a zero-width 
   })
 }
 
-test "so has one that's shortened" {
+test "a pass that's shortened has all of a number or none of it" {
   with_server(() => {
     desk = granted(["mena", "nile"])
     article = desk.load("nile", "يبدأ الحفل ١٠:٣٠ مساء اليوم", 1m)
@@ -83,7 +83,7 @@ test "words that are given up use no allowance, and are never won back" {
   })
 }
 
-test "a pass from before the rule keeps its words until it's reviewed, and then its history" {
+test "an old pass that parts a number keeps its words until it's reviewed, and then its history" {
   var state = State {}
   text = "فاز الأهلي 3-1 على الزمالك"
   samples.add_printer(edit state, "nile", text)

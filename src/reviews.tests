@@ -446,7 +446,7 @@ test "a report that's dated in the future is refused if a pass is on its words" 
   })
 }
 
-test "with no pass on its words, it's loaded, and they're under embargo" {
+test "a report that's dated in the future is loaded if no pass is on it, and is under embargo" {
   with_server(() => {
     desk = newsroom()
     (article, pass) = desk.quote_metro()

@@ -119,7 +119,7 @@ test "an agreement can't narrow and leave its passes as they are" {
   })) == rule
 }
 
-test "only a sweep may leave them for later, and it can't end before they're down" {
+test "only a sweep may leave forbidden passes for later, and it can't end before they're down" {
   (rule, now) = ("a live pass is within its agreements", Moment.epoch())
   expect broken_rule("nadia", state => changes.set_agreement(edit state, "nile", none, now, 0))
     == ""
@@ -230,7 +230,7 @@ test "a load can't leave a live pass as it was attributed before" {
   })) == ""
 }
 
-test "nor can a removal" {
+test "a removal can't leave a live pass as it was attributed before" {
   var before = sample()
   now = Moment.epoch()
   expect changes.add_article(edit before, "b", wire_copy(), now)
@@ -240,7 +240,7 @@ test "nor can a removal" {
     == ""
 }
 
-test "nor can a change to the stock phrases" {
+test "a change to the stock phrases can't leave a live pass as it was attributed before" {
   (rule, now) = ("a live pass is charged to those who now hold its words", Moment.epoch())
   var before = sample()
   expect changes.add_article(edit before, "b", wire_copy(), now)

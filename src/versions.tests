@@ -9,13 +9,13 @@ fn kept_of(places: [(Size, Size)], all: [Limit] = []) -> List<(Size, Size)> {
   (best(source_of(places), all, none)?.kept else []).map(kept => (kept.word, kept.at))
 }
 
-test "five words may be dropped and five added, but not six" {
+test "a version may drop five words and add five, but not six" {
   (dropped, added) = (each(0..=6), each(0..=6))
   expect kept_of([(0, 0), (1 + dropped, 1 + added)]).size
     == if max(dropped, added) <= 5 { 2 } else { 1 }
 }
 
-test "words are kept in order, and each of them once" {
+test "a version keeps words in order, and each of them once" {
   expect kept_of([(2, 0), (0, 1), (0, 2), (1, 3)]) == [(0, 2), (1, 3)]
 }
 
@@ -48,7 +48,7 @@ fn plain_rank(kept: [Kept]) -> (Int, Int, Int) {
   (-kept.size, edits, kept[0].at)
 }
 
-test "it's the best of all the versions that meet the limits" (seed: u32) {
+test "the version that's found is the best of all those that meet the limits" (seed: u32) {
   var rng = random.new(seed)
   size = 4 + rng.below(30)
   source = source_of(

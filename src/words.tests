@@ -111,7 +111,7 @@ const awkward: List<Text> = [
   "ﷺ",
 ]
 
-test "so does a cut of awkward Arabic" (picks: List<u8>) {
+test "a cut of awkward Arabic has just the words that were asked for" (picks: List<u8>) {
   check_cuts(picks.first_items(30).map(pick => awkward[pick % awkward.size]).join(""))
 }
 

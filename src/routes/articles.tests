@@ -43,7 +43,7 @@ test "loading an article again can't double its allowance" {
   })
 }
 
-test "nor can loading it again at another spelling of its address" {
+test "loading an article at another spelling of its address can't double its allowance" {
   with_server(() => {
     desk = newsroom()
     desk.grant("nile", granting(5))
