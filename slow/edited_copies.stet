@@ -1,14 +1,13 @@
 // Loads 500 reports of 400 words with their edited copies. A paper then withdraws under 1,000
 // passes that follow edits, which all have to be settled within 5 s. README.md says how to run it.
-import exec
 import random
 import web
-import ../test/built { Pass, newest_once, numbered, start }
+import ../test/built { Pass, newest_once, numbered, with_server }
 import ../test/syndicates { add_publishers, follow, syndicate }
 
-fn main() {
-  server = start()
-  api = built.sign_in()
+fn main() { with_server(run) }
+
+fn run(api: web.Client) {
   add_publishers(api)
   var rng = random.new(1), ids = List<Text>()
   for report in 0..500 {
@@ -30,5 +29,4 @@ fn main() {
   }
 
   if words < 29 * ids.size { panic("they show only {words} words") }
-  if exec.stop(server, :term, 30s) is not :exited(0) { panic("the server didn't stop cleanly") }
 }

@@ -42,6 +42,10 @@ pub fn start(variables: List<exec.Variable> = []) -> exec.Child {
   server
 }
 
+pub fn stop(server: exec.Child) {
+  if exec.stop(server, :term, 30s) is not :exited(0) { panic("the server didn't stop cleanly") }
+}
+
 pub fn sign_in() -> web.Client {
   url = settings.url("URL") else panic("URL isn't set")
   var api = web.Client { site: web.site(url) }
@@ -49,6 +53,13 @@ pub fn sign_in() -> web.Client {
     api.post_json<Session>("/login", `{"name":"admin","password":"a long admin password"}`).token
   api.auth = web.bearer_from_secret(copy token, url)
   api
+}
+
+// Runs a script as the admin of a new server, which then has to stop cleanly.
+pub fn with_server<E>(script: fn(web.Client) fails E, variables: List<exec.Variable> = []) {
+  server = start(variables)
+  script(sign_in())
+  stop(server)
 }
 
 pub fn grant(api: web.Client, publisher: Str, ends_at: Moment, excerpt_words: Int = 1_000) {

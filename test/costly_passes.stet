@@ -1,17 +1,16 @@
 // Loads and removes an agency's short report in the built server, under passes that are costly to
 // review because of other words that they show. Both have to work, and the passes have to follow.
-import exec
 import web
-import ./built { add_publisher, ask, issue_many, load, newest_once, numbered, start }
+import ./built { add_publisher, ask, issue_many, load, newest_once, numbered, with_server }
 
 fn expect_holders(api: web.Client, count: Int) {
   excerpt = newest_once(api, "live").excerpt else panic("no excerpt")
   if (excerpt.words, excerpt.rights_holders.size) != (500, count) { panic("it didn't follow") }
 }
 
-fn main() {
-  server = start()
-  api = built.sign_in()
+fn main() { with_server(run) }
+
+fn run(api: web.Client) {
   add_publisher(api, "agency", "agency")
   add_publisher(api, "paper", "paper")
   report = numbered("خبر", 20)
@@ -23,5 +22,4 @@ fn main() {
   expect_holders(api, 1)
   _ = api.request("/articles/{id}", web.Request { method: "DELETE" })
   expect_holders(api, 0)
-  if exec.stop(server, :term, 30s) is not :exited(0) { panic("the server didn't stop cleanly") }
 }

@@ -1,7 +1,7 @@
 // Loads a month of prayer times, 30 papers' copies of one day's, and 80 days of dollar rates into
 // the built server.
-import exec
-import ./built { Pass, add_publisher, ask, delete, in_time, load, start }
+import web
+import ./built { Pass, add_publisher, ask, delete, in_time, load, with_server }
 import ./dailies { Issue, expect_words, run_series }
 
 const cities = "القاهرة الجيزة الإسكندرية أسوان الأقصر قنا سوهاج أسيوط المنيا الفيوم طنطا المنصورة الزقازيق دمياط بورسعيد السويس الإسماعيلية دمنهور بنها مطروح"
@@ -29,9 +29,9 @@ fn dollar_rates(day: Int) -> Text {
   lines.join("\n")
 }
 
-fn main() {
-  server = start()
-  api = built.sign_in()
+fn main() { with_server(run) }
+
+fn run(api: web.Client) {
   add_publisher(api, "nile", "paper")
   for i in 1..30 { add_publisher(api, "paper-{i}", "paper") }
 
@@ -57,5 +57,4 @@ fn main() {
   })
 
   run_series(api, rates, 15, follow_edits: true)
-  if exec.stop(server, :term, 30s) is not :exited(0) { panic("the server didn't stop cleanly") }
 }

@@ -1,8 +1,7 @@
 // Loads two unlisted formulas into the built server, each in 2,000 articles. Those with the second
 // say three of its words again soon after. That mustn't have a pass compare each with all the rest.
-import exec
 import web
-import ./built { Pass, add_publisher, ask, compare, list, load, numbered, start }
+import ./built { Pass, add_publisher, ask, compare, list, load, numbered, with_server }
 
 // Returns the last article. The formula is listed meanwhile, so that the loads are quick.
 fn load_all(api: web.Client, stem: Str, echo: Str) -> Text {
@@ -17,9 +16,9 @@ fn load_all(api: web.Client, stem: Str, echo: Str) -> Text {
   last
 }
 
-fn main() {
-  server = start()
-  api = built.sign_in()
+fn main() { with_server(run) }
+
+fn run(api: web.Client) {
   add_publisher(api, "paper", "paper")
   (plain, echoed) = (load_all(api, "ا", "كذا وكذا وكذا"), load_all(api, "ب", "ب7 ب8 ب9"))
   compare(
@@ -27,6 +26,4 @@ fn main() {
     _ => _ = api.post_json<Pass>("/passes", ask(plain, 14)),
     _ => _ = api.post_json<Pass>("/passes", ask(echoed, 14)),
   )
-
-  if exec.stop(server, :term, 30s) is not :exited(0) { panic("the server didn't stop cleanly") }
 }

@@ -1,17 +1,16 @@
 // Loads 3,000 articles that have a listed lead and their paper's listed footer into the built
 // server. Neither their loads nor passes on the lead may take over twice as long as plain ones. The
 // two kinds take turns, so that a busy machine slows both.
-import exec
 import web
-import ./built { Pass, add_publisher, ask, compare, list, load, newest_once, numbered, start }
+import ./built { Pass, add_publisher, ask, compare, list, load, newest_once, numbered, with_server }
 
 const papers = 5
 
 fn footer(paper: Int) -> Text { numbered("ذيل{paper}و", 14) }
 
-fn main() {
-  server = start()
-  api = built.sign_in()
+fn main() { with_server(run) }
+
+fn run(api: web.Client) {
   lead = numbered("صيغة", 12)
   lead_id = list(api, lead)
   for paper in 0..papers {
@@ -38,5 +37,4 @@ fn main() {
   _ = api.request("/stock-phrases/{lead_id}", web.Request { method: "DELETE" })
   _ = list(api, lead)
   if newest_once(api, "live").excerpt?.words != some(22) { panic("the pass wasn't kept") }
-  if exec.stop(server, :term, 30s) is not :exited(0) { panic("the server didn't stop cleanly") }
 }

@@ -1,9 +1,9 @@
 // Loads a month of forecasts into the built server, each copied by 30 papers. Their paper then
 // withdraws under passes that follow edits. Every copy's number is that paper's, so the passes have
 // to move to an older forecast, which has more edits than any of the copies.
-import exec
 import tasks
-import ./built { Pass, add_publisher, ask, delete, in_time, load, numbered, start }
+import web
+import ./built { Pass, add_publisher, ask, delete, in_time, load, numbered, with_server }
 
 fn forecast(degrees: Str) -> Text {
   "أعلنت الهيئة العامة للأرصاد الجوية أن درجة الحرارة العظمى المتوقعة غدا في القاهرة الكبرى تبلغ {degrees} درجة مئوية وناشدت المواطنين متابعة النشرات الجوية الصادرة عنها وتوخي الحذر أثناء القيادة"
@@ -16,9 +16,9 @@ fn expect_ahrams(pass: Pass) {
   }
 }
 
-fn main() {
-  server = start()
-  api = built.sign_in()
+fn main() { with_server(run) }
+
+fn run(api: web.Client) {
   papers = List.filled_by(30, i => "paper-{i}")
   for id in papers + ["ahram", "nile"] { add_publisher(api, id, "paper") }
   unrelated = load(api, papers[0], numbered("خبر", 20))
@@ -42,5 +42,4 @@ fn main() {
 
   for id in ids { expect_ahrams(api.get_json<Pass>("/passes/{id}")) }
   expect_ahrams(in_time(2s, "a new pass", () => api.post_json<Pass>("/passes", requests[29])))
-  if exec.stop(server, :term, 30s) is not :exited(0) { panic("the server didn't stop cleanly") }
 }

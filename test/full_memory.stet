@@ -2,7 +2,9 @@
 // withdraw, however many passes are on its words, and they all have to be reviewed.
 import exec
 import web
-import ./built { add_publisher, article_json, ask, issue_many, load, newest_once, numbered, start }
+import ./built {
+  add_publisher, article_json, ask, issue_many, load, newest_once, numbered, with_server,
+}
 
 fn fill(api: web.Client, route: Str, body: fn(Int) -> Text) {
   for i in 0..25_000 {
@@ -14,8 +16,10 @@ fn fill(api: web.Client, route: Str, body: fn(Int) -> Text) {
 }
 
 fn main() {
-  server = start([exec.Variable { name: "STET_MEMORY", value: "200M" }])
-  api = built.sign_in()
+  with_server(run, [exec.Variable { name: "STET_MEMORY", value: "200M" }])
+}
+
+fn run(api: web.Client) {
   add_publisher(api, "agency", "agency")
   add_publisher(api, "paper", "paper")
   report = numbered("خبر", 100)
@@ -32,5 +36,4 @@ fn main() {
 
   _ = api.request("/publishers/paper/agreement", web.Request { method: "DELETE" })
   if newest_once(api, "live").excerpt?.source.id != some("agency") { panic("it wasn't replaced") }
-  if exec.stop(server, :term, 30s) is not :exited(0) { panic("the server didn't stop cleanly") }
 }

@@ -71,5 +71,5 @@ fn main() {
   grant(api, "agency", Clock.now() + 2s)
   _ = newest_once(api, "ended")
   share_stock_phrase(api)
-  if exec.stop(server, :term, 30s) is not :exited(0) { panic("the server didn't stop cleanly") }
+  built.stop(server)
 }

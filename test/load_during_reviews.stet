@@ -1,10 +1,9 @@
 // Loads a copy into the built server just after a paper withdraws under 2,000 passes. Another
 // paper's passes use up its allowance, and have to keep it.
-import exec
 import json { Json }
 import tasks
 import web
-import ./built { Pass, add_publisher, ask, delete, issue_many, load, newest_once, start }
+import ./built { Pass, add_publisher, ask, delete, issue_many, load, newest_once, with_server }
 
 data Row is Json { id: Text }
 data Credit is Json { publisher: Text }
@@ -35,9 +34,9 @@ fn load_credited(api: web.Client, publisher: Str, text: Str, age: Duration) -> T
   api.post_json<Row>("/articles", body.finish()).id
 }
 
-fn main() {
-  server = start()
-  api = built.sign_in()
+fn main() { with_server(run) }
+
+fn run(api: web.Client) {
   add_publisher(api, "mena", "agency")
   for id in ["nile", "delta", "wadi"] { add_publisher(api, id, "paper") }
   set_terms(api, "delta", 1_000, 0s)
@@ -71,6 +70,4 @@ fn main() {
 
     from = page.next
   }
-
-  if exec.stop(server, :term, 30s) is not :exited(0) { panic("the server didn't stop cleanly") }
 }

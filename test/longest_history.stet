@@ -1,9 +1,8 @@
 // Shortens the built server's longest pass a word at a time, and then reads its history. Nearly all
 // of the article is its first word, so each of the 1,000 entries has about 200,000 bytes.
-import exec
 import json { Json }
 import web
-import ./built { Pass, add_publisher, ask, grant, load, numbered, start }
+import ./built { Pass, add_publisher, ask, grant, load, numbered, with_server }
 
 data Entry { text: Text }
 data History is Json { history: List<Entry> }
@@ -18,9 +17,9 @@ fn check(pass: History) {
   }
 }
 
-fn main() {
-  server = start()
-  api = built.sign_in()
+fn main() { with_server(run) }
+
+fn run(api: web.Client) {
   add_publisher(api, "paper", "paper")
   id = api.post_json<Pass>("/passes", ask(load(api, "paper", text_of(1_000)), 1_000)).id
   for words in reverse 1..1_000 { grant(api, "paper", Clock.now() + 1h, words) }
@@ -29,5 +28,4 @@ fn main() {
   check(api.request("/passes/{id}", large).parse_json<History>())
   check(api.request("/passes", large).parse_json<Histories>().passes[0])
   check(api.request("/publishers/paper/passes", large).parse_json<Histories>().passes[0])
-  if exec.stop(server, :term, 30s) is not :exited(0) { panic("the server didn't stop cleanly") }
 }

@@ -1,14 +1,13 @@
 // Asks the built server for the longest pass that follows edits, on the longest article, and then
 // has it replaced. It also loads a table of 50,000 digits, where any three match in many places.
-import exec
 import random
 import web
-import ./built { load, newest_once, numbered, start }
+import ./built { load, newest_once, numbered, with_server }
 import ./syndicates { add_publishers, follow, syndicate }
 
-fn main() {
-  server = start()
-  api = built.sign_in()
+fn main() { with_server(run) }
+
+fn run(api: web.Client) {
   add_publishers(api)
   var rng = random.new(1)
   article = syndicate(api, numbered("ك", 24_000), edit rng)
@@ -21,5 +20,4 @@ fn main() {
   }
 
   _ = load(api, "paper-1", List.filled_by(50_000, _ => "{rng.below(10)}").join(" "))
-  if exec.stop(server, :term, 30s) is not :exited(0) { panic("the server didn't stop cleanly") }
 }

@@ -1,7 +1,7 @@
 // Draws templates of many shapes, and loads a month of articles from each into the built server.
-import exec
 import random
-import ./built { add_publisher, numbered, start }
+import web
+import ./built { add_publisher, numbered, with_server }
 import ./dailies { Issue, run_series }
 
 const papers = 3
@@ -34,9 +34,9 @@ fn filled(line: [Slot], lines: Int, day: Int) -> Text {
     + " يوم{day}"
 }
 
-fn main() {
-  server = start()
-  api = built.sign_in()
+fn main() { with_server(run) }
+
+fn run(api: web.Client) {
   for i in 0..papers { add_publisher(api, "paper-{i}", "paper") }
   for seed in 0..8 {
     var rng = random.new(u64(seed))
@@ -50,6 +50,4 @@ fn main() {
 
     run_series(api, series, 20, follow_edits: rng.below(2) == 0)
   }
-
-  if exec.stop(server, :term, 30s) is not :exited(0) { panic("the server didn't stop cleanly") }
 }

@@ -2,10 +2,9 @@
 // copy. That paper then withdraws under passes that follow edits. However many copies tempt a pass
 // with words that it may not show, the passes have to be settled within 5 s, on the one version
 // that's permitted.
-import exec
 import random
 import web
-import ./built { Pass, add_publisher, ask, delete, in_time, load, numbered, start }
+import ./built { Pass, add_publisher, ask, delete, in_time, load, numbered, with_server }
 
 // The runs of fixed words, with `size` words that are the day's own between each two.
 fn report(runs: [Text], day: Int, size: Int) -> Text {
@@ -42,10 +41,9 @@ fn withdraw_under_passes(api: web.Client, seed: Int) {
   }
 }
 
-fn main() {
-  server = start()
-  api = built.sign_in()
+fn main() { with_server(run) }
+
+fn run(api: web.Client) {
   for i in 0..30 { add_publisher(api, "paper-{i}", "paper") }
   for seed in 0..4 { withdraw_under_passes(api, seed) }
-  if exec.stop(server, :term, 30s) is not :exited(0) { panic("the server didn't stop cleanly") }
 }
