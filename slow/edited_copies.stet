@@ -2,8 +2,8 @@
 // passes that follow edits, which all have to be settled within 5 s. README.md says how to run it.
 import random
 import web
-import ../test/built { Pass, newest_once, numbered, with_server }
-import ../test/syndicates { add_publishers, follow, syndicate }
+import ../test/built { ask, in_time, newest_once, numbered, read_pass, with_server, withdraw }
+import ../test/syndicates { add_publishers, syndicate }
 
 fn main() { with_server(run) }
 
@@ -12,18 +12,19 @@ fn run(api: web.Client) {
   var rng = random.new(1), ids = List<Text>()
   for report in 0..500 {
     article = syndicate(api, numbered("خبر{report}و", 400), edit rng)
-    for from_word in [0, 200] { ids.push(follow(api, article, from_word, 30).id) }
+    for from_word in [0, 200] {
+      ids.push(ask(api, article, 30, from_word, follow_edits: true).id)
+    }
   }
 
-  began = Clock.monotonic()
-  _ = api.request("/publishers/paper-0/agreement", web.Request { method: "DELETE" })
-  _ = newest_once(api, "live")
-  took = Clock.monotonic() - began
-  if took > 5s { panic("the passes took {took} to settle") }
+  in_time(5s, "settling the passes", () => {
+    withdraw(api, "paper-0")
+    _ = newest_once(api, "live")
+  })
 
   var words = 0
   for id in ids {
-    excerpt = api.get_json<Pass>("/passes/{id}").excerpt else panic("a pass wasn't replaced")
+    excerpt = read_pass(api, id).excerpt else panic("a pass wasn't replaced")
     if excerpt.source.id == "paper-0" { panic("a pass wasn't moved") }
     words += excerpt.words
   }

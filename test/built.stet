@@ -20,9 +20,24 @@ pub data Excerpt {
   rights_holders: List<Party>,
 }
 
-pub data Pass { id: Text, status: Text, excerpt: Excerpt? }
+pub data Event { cause: Text, text: Text? }
+pub data Pass { id: Text, status: Text, excerpt: Excerpt?, history: List<Event> }
 pub Pass is Json
-data Passes is Json { passes: List<Pass> }
+pub data Page { passes: List<Pass>, next: Text? }
+pub Page is Json
+
+// The defaults forbid nothing that a script asks for.
+pub data Terms {
+  excerpt_words: Int = 1_000,
+  article_words: Int = 1_000_000,
+  delay_seconds: Int = 0,
+  display_seconds: Int = 100 * 86_400,
+  ends_at: Moment? = none,
+}
+
+pub Terms is Json
+
+data Credit is Json { publisher: Text }
 
 pub fn start(variables: List<exec.Variable> = []) -> exec.Child {
   program = settings.program("PROGRAM") else panic("PROGRAM isn't set")
@@ -62,45 +77,55 @@ pub fn with_server<E>(script: fn(web.Client) fails E, variables: List<exec.Varia
   stop(server)
 }
 
-pub fn grant(api: web.Client, publisher: Str, ends_at: Moment, excerpt_words: Int = 1_000) {
-  terms = json.object()
-    .put("excerpt_words", excerpt_words)
-    .put("article_words", 1_000_000)
-    .put("delay_seconds", 0)
-    .put("display_seconds", 100 * 86_400)
-    .put("ends_at", "{ends_at}")
+// Sends a POST that may be refused, and returns its status.
+pub fn try_post(api: web.Client, path: Url, body: Str) -> Int? {
+  api.send(path, web.Request { method: "POST", body: :json(body) }).status()
+}
+
+pub fn delete(api: web.Client, path: Url) {
+  _ = api.request(path, web.Request { method: "DELETE" })
+}
+
+pub fn grant(api: web.Client, publisher: Str, terms: Terms) {
+  body = json.encode(terms)
   _ = api.request("/publishers/{publisher}/agreement", web.Request {
     method: "PUT",
-    body: :json(terms.finish()),
+    body: :json(body),
   })
 }
 
-pub fn add_publisher(api: web.Client, id: Str, kind: Str) {
-  _ = api.post_json<Row>(
-    "/publishers",
-    json.object().put("id", id).put("name", id).put("kind", kind).finish(),
-  )
-  grant(api, id, Clock.now() + 1h)
+pub fn withdraw(api: web.Client, publisher: Str) {
+  delete(api, "/publishers/{publisher}/agreement")
+}
+
+pub fn add_publisher(api: web.Client, id: Str, kind: Str, terms: Terms = Terms {}) {
+  body = json.object().put("id", id).put("name", id).put("kind", kind).finish()
+  _ = api.post_json<Row>("/publishers", body)
+  grant(api, id, terms)
 }
 
 pub fn numbered(stem: Str, size: Int) -> Text { List.filled_by(size, i => "{stem}{i}").join(" ") }
 
-pub fn article_json(publisher: Str, text: Str, age: Duration = 1m) -> Text {
+pub fn article_json(publisher: Str, text: Str, age: Duration = 1m, credits: [Str] = []) -> Text {
   json.object()
     .put("publisher", publisher)
     .put("title", "خبر")
     .put("url", "https://{publisher}.example/{codec.hex(Random.bytes(8))}")
     .put("published_at", "{Clock.now() - age}")
     .put("text", text)
+    .put("credits", credits.map(id => Credit { publisher: id }))
     .finish()
 }
 
-pub fn load(api: web.Client, publisher: Str, text: Str, age: Duration = 1m) -> Text {
-  api.post_json<Row>("/articles", article_json(publisher, text, age)).id
-}
-
-pub fn delete(api: web.Client, path: Url) {
-  _ = api.request(path, web.Request { method: "DELETE" })
+// Returns the article's id. Each of `credits` is a publisher who is credited with all of it.
+pub fn load(
+  api: web.Client,
+  publisher: Str,
+  text: Str,
+  age: Duration = 1m,
+  credits: [Str] = [],
+) -> Text {
+  api.post_json<Row>("/articles", article_json(publisher, text, age, credits)).id
 }
 
 // Lists a stock phrase, and returns its id.
@@ -108,25 +133,39 @@ pub fn list(api: web.Client, text: Str) -> Text {
   api.post_json<Row>("/stock-phrases", json.object().put("text", text).finish()).id
 }
 
-pub fn ask(article: Str, words: Int, follow_edits: Bool = false) -> Text {
+pub fn pass_json(article: Str, words: Int, from_word: Int = 0, follow_edits: Bool = false) -> Text {
   json.object()
     .put("article", article)
+    .put("from_word", from_word)
     .put("words", words)
     .put("follow_edits", follow_edits)
     .finish()
 }
 
-pub fn issue_many(api: web.Client, count: Int, request: Str) {
+// Asks for a pass, which has to be issued.
+pub fn ask(
+  api: web.Client,
+  article: Str,
+  words: Int,
+  from_word: Int = 0,
+  follow_edits: Bool = false,
+) -> Pass {
+  api.post_json<Pass>("/passes", pass_json(article, words, from_word, follow_edits))
+}
+
+pub fn ask_many(api: web.Client, count: Int, article: Str, words: Int) {
   _ = tasks.map_index(callers, caller => {
-    for _ in caller..count by callers { _ = api.post_json<Pass>("/passes", request) }
+    for _ in caller..count by callers { _ = ask(api, article, words) }
   })
 }
+
+pub fn read_pass(api: web.Client, id: Str) -> Pass { api.get_json<Pass>("/passes/{id}") }
 
 // The newest pass is the last to be reviewed.
 pub fn newest_once(api: web.Client, status: Str) -> Pass {
   deadline = Clock.monotonic() + 3m
   while Clock.monotonic() < deadline {
-    newest = api.get_json<Passes>("/passes?limit=200").passes
+    newest = api.get_json<Page>("/passes?limit=200").passes
     if newest[0].status == status {
       if newest.any(pass => pass.status == "under_review") { panic("it went out of turn") }
       return newest[0]

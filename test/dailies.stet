@@ -1,6 +1,6 @@
 // Loads a series of articles from one template into the built server.
 import web
-import ./built { Pass, ask, delete, in_time, load }
+import ./built { ask, delete, in_time, load, read_pass }
 
 pub data Issue { publisher: Text, age: Duration, text: Text }
 
@@ -10,8 +10,7 @@ pub fn run_series(api: web.Client, series: [Issue], words: Int, follow_edits: Bo
   var articles = List<Text>(), latest: Text? = none
   for i, Issue { publisher, age, text } in series {
     articles.push(in_time(2s, "load {i}", () => load(api, publisher, text, age)))
-    request = ask(articles[i], words, follow_edits)
-    pass = in_time(2s, "pass {i}", () => api.post_json<Pass>("/passes", request))
+    pass = in_time(2s, "pass {i}", () => ask(api, articles[i], words, follow_edits: follow_edits))
     if latest is some(id) { delete(api, "/passes/{id}") }
     latest = pass.id
   }
@@ -21,6 +20,6 @@ pub fn run_series(api: web.Client, series: [Issue], words: Int, follow_edits: Bo
 }
 
 pub fn expect_words(api: web.Client, pass: Str, words: Int) {
-  shown = api.get_json<Pass>("/passes/{pass}").excerpt?.words else 0
+  shown = read_pass(api, pass).excerpt?.words else 0
   if shown != words { panic("the pass shows {shown} words") }
 }

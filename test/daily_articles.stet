@@ -1,7 +1,7 @@
 // Loads a month of prayer times, 30 papers' copies of one day's, and 80 days of dollar rates into
 // the built server.
 import web
-import ./built { Pass, add_publisher, ask, delete, in_time, load, with_server }
+import ./built { add_publisher, ask, delete, in_time, load, with_server }
 import ./dailies { Issue, expect_words, run_series }
 
 const cities = "القاهرة الجيزة الإسكندرية أسوان الأقصر قنا سوهاج أسيوط المنيا الفيوم طنطا المنصورة الزقازيق دمياط بورسعيد السويس الإسماعيلية دمنهور بنها مطروح"
@@ -36,7 +36,7 @@ fn run(api: web.Client) {
   for i in 1..30 { add_publisher(api, "paper-{i}", "paper") }
 
   var copies: List<Text> = [load(api, "nile", prayer_times(0), 1h)]
-  pass = api.post_json<Pass>("/passes", ask(copies[0], 20)).id
+  pass = ask(api, copies[0], 20).id
   for i in 1..30 {
     copies.push(in_time(2s, "copy {i}", () => load(api, "paper-{i}", prayer_times(0), 1h - 1m * i)))
   }

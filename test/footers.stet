@@ -2,7 +2,9 @@
 // server. Neither their loads nor passes on the lead may take over twice as long as plain ones. The
 // two kinds take turns, so that a busy machine slows both.
 import web
-import ./built { Pass, add_publisher, ask, compare, list, load, newest_once, numbered, with_server }
+import ./built {
+  add_publisher, ask, compare, delete, list, load, newest_once, numbered, with_server,
+}
 
 const papers = 5
 
@@ -27,14 +29,10 @@ fn run(api: web.Client) {
 
   plain = load(api, "paper-1", numbered("ج", 300))
   led = load(api, "paper-1", "{lead} {numbered("د", 288)}")
-  compare(
-    1_000,
-    _ => _ = api.post_json<Pass>("/passes", ask(plain, 22)),
-    _ => _ = api.post_json<Pass>("/passes", ask(led, 22)),
-  )
+  compare(1_000, _ => _ = ask(api, plain, 22), _ => _ = ask(api, led, 22))
 
   // The lead can be deleted and listed again under all those printings and passes.
-  _ = api.request("/stock-phrases/{lead_id}", web.Request { method: "DELETE" })
+  delete(api, "/stock-phrases/{lead_id}")
   _ = list(api, lead)
   if newest_once(api, "live").excerpt?.words != some(22) { panic("the pass wasn't kept") }
 }

@@ -3,7 +3,9 @@
 // to move to an older forecast, which has more edits than any of the copies.
 import tasks
 import web
-import ./built { Pass, add_publisher, ask, delete, in_time, load, numbered, with_server }
+import ./built {
+  Pass, add_publisher, ask, in_time, load, numbered, read_pass, with_server, withdraw,
+}
 
 fn forecast(degrees: Str) -> Text {
   "أعلنت الهيئة العامة للأرصاد الجوية أن درجة الحرارة العظمى المتوقعة غدا في القاهرة الكبرى تبلغ {degrees} درجة مئوية وناشدت المواطنين متابعة النشرات الجوية الصادرة عنها وتوخي الحذر أثناء القيادة"
@@ -23,23 +25,23 @@ fn run(api: web.Client) {
   for id in papers + ["ahram", "nile"] { add_publisher(api, id, "paper") }
   unrelated = load(api, papers[0], numbered("خبر", 20))
   _ = load(api, "ahram", forecast("نحو 9"), 24h * 31)
-  var requests = List<Text>()
+  var articles = List<Text>()
   for d in 0..30 {
     (text, age) = (forecast("{10 + d}"), 24h * (30 - d))
-    requests.push(ask(load(api, "nile", text, age), 29, follow_edits: true))
+    articles.push(load(api, "nile", text, age))
     for paper in papers { _ = load(api, paper, text, age - 1m) }
   }
 
-  ids = requests.map(request => api.post_json<Pass>("/passes", request).id)
+  ids = articles.map(article => ask(api, article, 29, follow_edits: true).id)
   in_time(5s, "the withdrawal", () => {
     _ = tasks.map_index(2, i => if i == 0 {
-      delete(api, "/publishers/nile/agreement")
+      withdraw(api, "nile")
     } else {
       _ = tasks.sleep(50ms)
-      _ = api.post_json<Pass>("/passes", ask(unrelated, 10))
+      _ = ask(api, unrelated, 10)
     })
   })
 
-  for id in ids { expect_ahrams(api.get_json<Pass>("/passes/{id}")) }
-  expect_ahrams(in_time(2s, "a new pass", () => api.post_json<Pass>("/passes", requests[29])))
+  for id in ids { expect_ahrams(read_pass(api, id)) }
+  expect_ahrams(in_time(2s, "a new pass", () => ask(api, articles[29], 29, follow_edits: true)))
 }

@@ -3,13 +3,13 @@
 import exec
 import web
 import ./built {
-  add_publisher, article_json, ask, issue_many, load, newest_once, numbered, with_server,
+  add_publisher, article_json, ask_many, load, newest_once, numbered, pass_json, try_post,
+  with_server, withdraw,
 }
 
 fn fill(api: web.Client, route: Str, body: fn(Int) -> Text) {
   for i in 0..25_000 {
-    reply = api.send("/{route}", web.Request { method: "POST", body: :json(body(i)) })
-    if reply.status() == some(507) { return }
+    if try_post(api, "/{route}", body(i)) == some(507) { return }
   }
 
   panic("the memory never filled")
@@ -24,16 +24,16 @@ fn run(api: web.Client) {
   add_publisher(api, "paper", "paper")
   report = numbered("خبر", 100)
   _ = load(api, "agency", report)
-  request = ask(load(api, "paper", report), 15)
-  issue_many(api, 20_000, request)
+  carried = load(api, "paper", report)
+  ask_many(api, 20_000, carried, 15)
 
   // The store would let the admin's smaller changes into the reserve that the reviews need.
   for size in [5_000, 500, 10] {
     fill(api, "articles", i => article_json("paper", numbered("كلمة{size}و{i}و", size)))
   }
 
-  fill(api, "passes", _ => request)
+  fill(api, "passes", _ => pass_json(carried, 15))
 
-  _ = api.request("/publishers/paper/agreement", web.Request { method: "DELETE" })
+  withdraw(api, "paper")
   if newest_once(api, "live").excerpt?.source.id != some("agency") { panic("it wasn't replaced") }
 }

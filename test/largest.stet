@@ -4,7 +4,10 @@
 // refused at once.
 import exec
 import web
-import ./built { Pass, add_publisher, ask, grant, issue_many, load, newest_once, numbered, start }
+import ./built {
+  Terms, add_publisher, article_json, ask, ask_many, grant, in_time, load, newest_once, numbered,
+  pass_json, sign_in, start, stop, try_post, withdraw,
+}
 
 const papers = 12
 const max_passes = 50_000
@@ -19,7 +22,7 @@ fn share_stock_phrase(api: web.Client) {
     last = load(api, "paper-2", "{own} {phrase} {own}")
   }
 
-  for _ in 0..60 { _ = api.post_json<Pass>("/passes", ask(last, 20)) }
+  for _ in 0..60 { _ = ask(api, last, 20) }
 
   // This finds each copy twice, and is under more passes than one change reviews.
   _ = load(api, "paper-3", "{phrase} {phrase}")
@@ -27,16 +30,14 @@ fn share_stock_phrase(api: web.Client) {
 }
 
 fn refuse_repeats(api: web.Client, text: Str) {
-  body = built.article_json("paper-0", text)
-  sent_at = Clock.monotonic()
-  reply = api.send("/articles", web.Request { method: "POST", body: :json(body) })
-  if reply.status() != some(422) { panic("the repeats weren't refused") }
-  if Clock.monotonic() - sent_at > 1s { panic("the refusal took over a second") }
+  body = article_json("paper-0", text)
+  status = in_time(1s, "the refusal", () => try_post(api, "/articles", body))
+  if status != some(422) { panic("the repeats weren't refused") }
 }
 
 fn main() {
   var server = start()
-  api = built.sign_in()
+  api = sign_in()
 
   longest = numbered("كَلِمة", 20_000).first_bytes(200_000)
   var copies = List<Text>()
@@ -46,7 +47,7 @@ fn main() {
   }
 
   _ = api.request("/articles/{copies[0]}/attribution", web.Request {})
-  excerpt = api.post_json<Pass>("/passes", ask(copies[0], 1_000)).excerpt else panic("no excerpt")
+  excerpt = ask(api, copies[0], 1_000).excerpt else panic("no excerpt")
   if excerpt.words != 1_000 or not longest.starts_with(excerpt.text) {
     panic("the excerpt is wrong")
   }
@@ -57,19 +58,19 @@ fn main() {
   report = numbered("خبر", 100)
   _ = load(api, "agency", report)
   carried = load(api, "paper-1", report)
-  issue_many(api, max_passes - 1, ask(carried, 15))
+  ask_many(api, max_passes - 1, carried, 15)
 
-  one_more = api.send("/passes", web.Request { method: "POST", body: :json(ask(carried, 15)) })
-  if one_more.status() != some(409) { panic("there's no limit on passes") }
+  one_more = try_post(api, "/passes", pass_json(carried, 15))
+  if one_more != some(409) { panic("there's no limit on passes") }
 
   // The withdrawal is on the disk, and the reviews go on after a crash.
-  _ = api.request("/publishers/paper-1/agreement", web.Request { method: "DELETE" })
+  withdraw(api, "paper-1")
   _ = exec.stop(server, :kill, 0s)
   server = start()
   if newest_once(api, "live").excerpt?.source.id != some("agency") { panic("it wasn't replaced") }
 
-  grant(api, "agency", Clock.now() + 2s)
+  grant(api, "agency", Terms { ends_at: Clock.now() + 2s })
   _ = newest_once(api, "ended")
   share_stock_phrase(api)
-  built.stop(server)
+  stop(server)
 }

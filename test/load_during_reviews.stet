@@ -1,53 +1,27 @@
 // Loads a copy into the built server just after a paper withdraws under 2,000 passes. Another
 // paper's passes use up its allowance, and have to keep it.
-import json { Json }
 import tasks
 import web
-import ./built { Pass, add_publisher, ask, delete, issue_many, load, newest_once, with_server }
-
-data Row is Json { id: Text }
-data Credit is Json { publisher: Text }
-data Entry { cause: Text }
-data Outcome { id: Text, status: Text, history: List<Entry> }
-data Page is Json { passes: List<Outcome>, next: Text? }
-
-fn set_terms(api: web.Client, publisher: Str, article_words: Int, delay: Duration) {
-  terms = json.object()
-    .put("excerpt_words", 40)
-    .put("article_words", article_words)
-    .put("delay_seconds", delay.seconds())
-    .put("display_seconds", 86_400)
-  _ = api.request("/publishers/{publisher}/agreement", web.Request {
-    method: "PUT",
-    body: :json(terms.finish()),
-  })
-}
-
-fn load_credited(api: web.Client, publisher: Str, text: Str, age: Duration) -> Text {
-  body = json.object()
-    .put("publisher", publisher)
-    .put("title", "خبر")
-    .put("url", "https://{publisher}.example/1")
-    .put("published_at", "{Clock.now() - age}")
-    .put("text", text)
-    .put("credits", [Credit { publisher: "mena" }])
-  api.post_json<Row>("/articles", body.finish()).id
+import ./built {
+  Page, Pass, Terms, add_publisher, ask, ask_many, load, newest_once, with_server, withdraw,
 }
 
 fn main() { with_server(run) }
 
 fn run(api: web.Client) {
   add_publisher(api, "mena", "agency")
-  for id in ["nile", "delta", "wadi"] { add_publisher(api, id, "paper") }
-  set_terms(api, "delta", 1_000, 0s)
-  set_terms(api, "wadi", 1_000, 1h)
+  add_publisher(api, "nile", "paper")
+  limited = Terms { excerpt_words: 40, article_words: 1_000, display_seconds: 86_400 }
+  add_publisher(api, "delta", "paper", limited)
+  add_publisher(api, "wadi", "paper", Terms { ..limited, delay_seconds: 3_600 })
   report = List.filled_by(40, i => "خب{"ر".repeat(i + 1)}").join(" ")
-  (nile, delta) = (load_credited(api, "nile", report, 10m), load_credited(api, "delta", report, 5m))
-  deltas = List.filled_by(100, _ => api.post_json<Pass>("/passes", ask(delta, 10)).id)
-  issue_many(api, 2_000, ask(nile, 10))
+  nile = load(api, "nile", report, 10m, credits: ["mena"])
+  delta = load(api, "delta", report, 5m, credits: ["mena"])
+  deltas = List.filled_by(100, _ => ask(api, delta, 10).id)
+  ask_many(api, 2_000, nile, 10)
 
   _ = tasks.map_index(2, i => if i == 0 {
-    delete(api, "/publishers/nile/agreement")
+    withdraw(api, "nile")
   } else {
     _ = tasks.sleep(10ms)
     _ = load(api, "wadi", report)
@@ -57,7 +31,7 @@ fn run(api: web.Client) {
   var from: Text? = ""
   while from is some(cursor) {
     page = api.get_json<Page>("/passes?limit=200&from={cursor}")
-    for Outcome { id, status, history } in page.passes {
+    for Pass { id, status, history, .. } in page.passes {
       outcome = "{status} after {history.map(entry => entry.cause).join(", ")}"
       expected = if deltas.has(id) {
         "live after requested"

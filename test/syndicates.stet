@@ -1,9 +1,8 @@
 // Loads an agency's reports into the built server, each with ten copies that have one word in 20
 // edited.
-import json
 import random
 import web
-import ./built { Pass, add_publisher, load }
+import ./built { add_publisher, load }
 
 const papers = 10
 
@@ -30,13 +29,4 @@ fn edited(report: Str, paper: Int, edit rng: random.Rng) -> Text {
 pub fn syndicate(api: web.Client, report: Str, edit rng: random.Rng) -> Text {
   _ = load(api, "agency", report)
   List.filled_by(papers, paper => load(api, "paper-{paper}", edited(report, paper, edit rng)))[0]
-}
-
-pub fn follow(api: web.Client, article: Str, from_word: Int, words: Int) -> Pass {
-  body = json.object()
-    .put("article", article)
-    .put("from_word", from_word)
-    .put("words", words)
-    .put("follow_edits", true)
-  api.post_json<Pass>("/passes", body.finish())
 }

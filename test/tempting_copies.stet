@@ -4,7 +4,7 @@
 // that's permitted.
 import random
 import web
-import ./built { Pass, add_publisher, ask, delete, in_time, load, numbered, with_server }
+import ./built { add_publisher, ask, in_time, load, numbered, read_pass, with_server, withdraw }
 
 // The runs of fixed words, with `size` words that are the day's own between each two.
 fn report(runs: [Text], day: Int, size: Int) -> Text {
@@ -24,17 +24,17 @@ fn withdraw_under_passes(api: web.Client, seed: Int) {
   for id in [first, daily] { add_publisher(api, id, "paper") }
   permitted = report(runs, days, size + 1)
   _ = load(api, first, permitted, 1h * (days + 1))
-  var requests = List<Text>()
+  var articles = List<Text>()
   for day in 0..days {
     (text, age) = (report(runs, day, size), 1h * (days - day))
-    requests.push(ask(load(api, daily, text, age), 1_000, follow_edits: true))
+    articles.push(load(api, daily, text, age))
     for i in 0..copies { _ = load(api, "paper-{i}", text, age - 1m) }
   }
 
-  ids = requests.map(request => api.post_json<Pass>("/passes", request).id)
-  in_time(5s, "withdrawal {seed}", () => delete(api, "/publishers/{daily}/agreement"))
+  ids = articles.map(article => ask(api, article, 1_000, follow_edits: true).id)
+  in_time(5s, "withdrawal {seed}", () => withdraw(api, daily))
   for id in ids {
-    pass = api.get_json<Pass>("/passes/{id}")
+    pass = read_pass(api, id)
     if pass.excerpt?.text != some(permitted) {
       panic("after withdrawal {seed}, a pass is {pass.status}")
     }
