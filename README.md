@@ -1,51 +1,26 @@
 # Permission to Quote the News
 
-An HTTP service for a news aggregator. Publishers grant excerpt lengths, delays and display periods,
-and editors load articles. The service finds the passages that articles share, whatever their Arabic
-spelling and vowel marks, follows them past small edits, and works out whose each one is. It issues
-a display pass for each permitted excerpt. When an agreement narrows or ends, the pass moves to
+This is an HTTP service that tells a news aggregator which words of an article it may show.
+Publishers grant excerpt lengths, delays and display periods, and editors load articles. An editor
+then asks for a *display pass* for some words, and a site reads that pass to get its excerpt.
+
+Many papers print the same agency reports. So the service finds the passages that articles share,
+whatever their Arabic spelling and vowel marks, follows them past small edits, and works out whose
+each one is. When an agreement narrows or ends, each pass that it forbids is *reviewed*: it moves to
 another permitted copy of the same words, or is shortened, or ends. If it was asked for with
 `follow_edits`, it may move to an edited copy too. NOTES.md has the rules.
 
-Four things are up to the people who use it:
-- **The admin lists the stock phrases,** such as official formulas and papers' footers, so that they
-  make no copies. A phrase that isn't listed still belongs to whoever had it first.
-- **Editors should load an agency's own report** if its copies are to share one allowance. Without
-  it, copies of different parts have an allowance each.
-- **Editors should credit a heavy rewrite.** A copy is only found if it still has ten words in a row
-  unchanged, and then only for about 40 words around those. A heavier rewrite is the agency's only
-  if it's credited.
-- **Rewording can change the sense.** A pass with `follow_edits` may come to show a copy that has
-  another name or number, or has gained or lost a "not". The service doesn't judge that. It sets
-  `reworded` on the excerpt, so ask for `follow_edits` only where that will do.
-
-An excerpt shows all of a number such as «3-1», «10:30» or «5 000 000», or none of it. That only
-goes for digits, so **«5 ملايين» can still be cut to «5».**
-
 ## Running it
+
+Build the server and start it:
 
     stet build
     ADMIN_NAME=admin ADMIN_PASSWORD='a long admin password' tmp/main
 
 It listens on `HOST`:`PORT` (127.0.0.1:8080), and keeps its data in the folder `DATA` (data/).
-Articles are held in memory too, where 10,000 of 500 words each take about 200 MB. A load or a
-pass takes a few milliseconds, and longer if its words have many copies: with 60 edited ones, a load
-takes about 85 ms and a pass 15 ms. With an unlisted phrase that's in all 10,000, a pass takes 0.6
-to 1.1 s, or twice that if it follows edits, and a load 2 to 3 s. Once it's listed, its printings
-cost nothing. Listing or deleting it holds up other writes for about 1.5 s if it's a lead or a
-footer, and 3.5 s if it's in the middle of the articles.
 
-Daily articles from one template are all copies of each other, so each takes longer than the last.
-With a month of prayer times for 20 cities, or 80 days of 15 banks' dollar rates, a load takes up to
-0.2 s. **Requests get 422 with `over_cpu` after about 300 days of such prayer times,** or 80 days if
-30 papers carry each, **and after about 600 days of such rates.** Before then, remove the old ones,
-or list the template's fixed words as stock phrases.
-
-Loads and new passes get 507 with `memory` once 70% of its memory limit is in use, even the admin's.
-That leaves room for withdrawals and reviews. The limit is `STET_MEMORY`, or else the container's or
-the machine's.
-
-Here two papers carry an agency's report, and the one that's being quoted withdraws:
+Then run this in another terminal. Two papers carry an agency's report, and the one that's being
+quoted withdraws. The last lines show the pass moving to the other paper's copy, in its spelling.
 
 ```sh
 api() { curl -s -X "$1" "127.0.0.1:8080$2" -H "Authorization: Bearer $token" ${3:+--json "$3"}; echo; }
@@ -74,6 +49,22 @@ api GET /passes/$pass | field text    # أعلنت وزارة النقل الي�
 api DELETE /publishers/nile/agreement
 api GET /passes/$pass | field text    # اَعْلَنَتْ وزاره النقل اليوم
 ```
+
+## What's up to the people who use it
+
+- **The admin lists the stock phrases,** such as official formulas and papers' footers, so that they
+  make no copies. A phrase that isn't listed still belongs to whoever had it first.
+- **Editors should load an agency's own report** if its copies are to share one allowance. Without
+  it, copies of different parts have an allowance each.
+- **Editors should credit a heavy rewrite.** A copy is only found if it still has ten words in a row
+  unchanged, and then only for about 40 words around those. A heavier rewrite is the agency's only
+  if it's credited.
+- **Rewording can change the sense.** A pass with `follow_edits` may come to show a copy that has
+  another name or number, or has gained or lost a "not". The service doesn't judge that. It sets
+  `reworded` on the excerpt, so ask for `follow_edits` only where that will do.
+
+An excerpt shows all of a number such as «3-1», «10:30» or «5 000 000», or none of it. That only
+goes for digits, so **«5 ملايين» can still be cut to «5».**
 
 ## The API
 
@@ -132,7 +123,30 @@ Editors and the admin get the `text` of every entry, even after a withdrawal, as
 articles. **A site or a publisher gets `null` unless the pass has that `article` and `span` on
 display now,** since past words may have been withdrawn, and count against no allowance.
 
-## What's proved, and what isn't
+## Limits
+
+A load or a pass usually takes a few milliseconds. It takes longer if its words have many copies:
+- **Loads slow down with hundreds of edited copies of one report.** With 400 words, 5% of them
+  edited, the 60th copy took 0.05 s to load, and the 295th took 0.8 s.
+- **Daily articles from one template are all copies of each other,** so each takes longer than the
+  last. With a month of prayer times for 20 cities, or 80 days of 15 banks' dollar rates, a load
+  takes up to 0.2 s. Requests get 422 with `over_cpu` after about 300 days of such prayer times, or
+  80 days if 30 papers carry each, and after about 600 days of such rates. Before then, remove the
+  old ones, or list the template's fixed words as stock phrases.
+- **A common phrase is slow until it's listed.** If it's in 10,000 articles, a pass on it takes 0.6
+  to 1.1 s, or twice that if it follows edits, and a load takes 2 to 3 s. Once it's listed, its
+  printings cost nothing. Listing or deleting it holds up other writes for about 1.5 s if it's a
+  lead or a footer, and for 3.5 s if it's in the middle of the articles.
+
+All the data is held in memory too, where 10,000 articles of 500 words each take about 200 MB. Loads
+and new passes get 507 with `memory` once 70% of the memory limit is in use, even the admin's. That
+leaves room for withdrawals and reviews. The limit is `STET_MEMORY`, or else the container's or the
+machine's.
+
+When an allowance shrinks, the newest passes usually give way. But **if one agreement narrows a
+pass, and another's allowance shrinks before its review, newer live passes keep their words.**
+
+## What's proved, and what's only tested
 
 The numbers are those of the rules in NOTES.md. A word's *printings* are all the places that have it
 in a shared passage or a piece of one, through any chain of copies. A *charge* is the words that a
@@ -145,7 +159,7 @@ The proofs share these gaps:
   each route sends the reply that's proved below.
 - They assume that the store works as documented, and that it's before the year 10000.
 
-Proved, for every input:
+These are proved, for every input:
 - **Whose a word is (3).** It's held by all who are credited with it in any printing, or with no
   credit, by all who printed it first, and by nobody else. Each holder's original is as in NOTES.md.
 - **What a pass is charged (2, 3).** A new or reviewed pass is charged to the publisher whose article
@@ -164,8 +178,7 @@ Proved, for every input:
   ended by a review, only if that leaves under `min_words`. Which words are joined is only tested.
 - **What's shown (1, 4).** A reply has an excerpt just when the pass is live and its stored charges
   are within their agreements now. The excerpt's `text` is one unaltered run of its article. Its
-  `source`, `rights_holders` and `until`, and the pass's `status`, are only tested. No proof or test
-  checks its `url`.
+  `source`, `url`, `rights_holders` and `until`, and the pass's `status`, are only tested.
 - **When it says `reworded` (8).** For a pass that follows edits, it's true just when the words shown
   don't match those asked for, from the first that's kept to the last. So words that are cut from
   either end don't set it, even a "not". For any other pass, it's false. This goes by the pass's
@@ -178,7 +191,7 @@ Proved, for every input:
   Only the admin gives an account its `role`, or changes the stock phrases. Nothing edits a stored
   article or publisher.
 
-Not proved, but checked at every save, which is refused otherwise:
+These aren't proved, but are checked at every save, which is refused if one is broken:
 - Each new or reviewed pass is within its terms and allowances. So is each under a changed
   agreement, once the sweep that takes down the others has ended.
 - The words in use move by just as much as the live passes' charges, and a live pass is charged to
@@ -186,55 +199,52 @@ Not proved, but checked at every save, which is refused otherwise:
 - After a load or a removal, each live pass on those words has the charges that a new one would. So
   does each near a phrase that's listed or deleted. This uses the same searches as the change did.
 - A pass keeps to the words that it was issued for, an ended one stays ended, an article stays until
-  its passes have ended, and at most 50,000 passes are open.
+  its passes have ended, and at most 50,000 passes are live or under review.
 - Whether a pass follows edits never changes, and only one that does has a record of the words asked
   for. It begins and ends with words of that record, keeps at least `min_words` of them in order,
   drops or adds at most five at a time, shows at most 1,000, and never wins one back.
 
-Only tested:
-- Evening out spelling, where words begin and end, finding a quote or a stock phrase, counting
-  repeats, and knowing an article that's loaded again.
-- Finding printings, with their publishers, times and credits. The places are compared with
-  those of a slow search that follows every link and every way of skipping, with and without stock
-  phrases, and in articles from one template.
-- That the best version is chosen for a pass which follows edits (5), and that it's refused or ended
-  only if there's none, or too little is left of it. It's compared with a slow search of all the
-  versions.
-- That the words which count as near a phrase take in all whose printings depend on it.
-- That the agreement in force holds up nothing, and that a request waits its 5 s for reviews.
-- That a review happens when it should and in which order, which source wins a tie, and the reason
-  that's given for a refusal.
-- Whole histories against a slow model of the rules. They have copies that are cut, edited and
-  repeated, with up to two credits, and passes, releases, agreements, removals, stock phrases and
-  time. Sweeps are left half done, and reviews come due in any order. After every change, each
-  pass's `history` is compared with what it was seen to show (9), and each pass that's still
-  permitted must have lost nothing to a newer one (11).
-- That reading a history changes no pass and uses no allowance (10). The compiler also checks that
-  those routes save nothing.
-- Signing in, and each role on each route. That a site or a publisher is sent no other words of an
-  article than those on display.
-- That a load which is dated in the future is refused just if a pass is on its words.
-- Loads, removals, stock phrases and agreements that come during a withdrawal.
-- Requests at the same time, and crashes and disk faults during a withdrawal.
-- The built server with its longest article, 50,000 live passes and an unlisted phrase. A withdrawal
-  once even small loads and passes are refused for lack of memory, and a load under passes that are
-  slow to review. How long it takes to refuse repeats, and to load and quote 3,000 articles with
-  listed leads and footers. The longest pass that follows edits, and a formula whose words are said
-  again in 2,000 articles. A history of 1,000 entries, with 200 MB of words.
-- That each load, pass and removal takes under 2 s, for a month of prayer times, 80 days of dollar
-  rates, and 30 articles from each of eight drawn templates.
-- That passes which follow edits are settled within 5 s of a withdrawal, among 900 copies whose
-  added words may not be shown.
-- That 1,000 passes which follow edits are settled within 5 s of a withdrawal, among 5,500 edited
-  copies. It takes about 2 s. This is too slow for `stet test`, so after `stet build`, run:
+The rest is only tested:
+- **Reading a text.** Tests check how spelling is evened out, where words begin and end, and where a
+  quote or a stock phrase is. They also check that repeats are counted, and that an article which is
+  loaded again is known.
+- **Finding copies.** The printings that are found are compared with those of a slow search, which
+  follows every link and every way of skipping. Tests also check their publishers, times and
+  credits, and that a change to the stock phrases reaches every word that it bears on.
+- **Choosing among copies (5).** A slow search of all the versions checks that a pass which follows
+  edits gets the best one, and is refused or ended only if there's none, or too little is left of
+  it. Tests check which source wins a tie, and the reason that's given for a refusal.
+- **Reviews (9, 11).** Random histories of loads, removals, passes, agreements, stock phrases and
+  time are run against a slow model of the rules, with reviews left half done. The model checks when
+  and in which order passes are reviewed, that each `history` says what its pass showed, and that a
+  permitted pass loses nothing to a newer one. It also checks which loads get `in_the_future`.
+- **Who sees what (10).** Tests sign in and out, and try each role on each route. They check that a
+  site or a publisher is sent no words but those on display, and that reading a history changes
+  nothing. The compiler also checks that the routes which read save nothing.
+- **Races and faults.** Simulations send requests at the same time, and crash the server or its disk
+  during a withdrawal. They check that a request waits its 5 s for reviews.
+- **Size and speed.** The scripts in test/ run the built server with its longest article, pass and
+  history, with 50,000 live passes, and with its memory full. They also time it on templates, common
+  phrases and many copies. A template's requests each have 2 s, and a withdrawal has 5 s.
 
-      DATA=$(mktemp -d) PROGRAM=$PWD/tmp/main PORT=8081 URL=http://127.0.0.1:8081 stet run slow/edited_copies.stet
+To run the proofs and the tests:
 
-To read the code, start at src/excerpts.stet, which chooses an excerpt, and src/reviews.stet, which
-keeps passes within their agreements, once src/sweeps.stet has taken down those that aren't. The
-spec functions in src/holders.stet, src/demands.stet and src/stretches.stet say whose a word is,
-what it owes and what may be shown. src/edits.stet and src/versions.stet choose for a pass that
-follows edits, and src/numbers.stet trims what's chosen. src/search.stet finds all the places that
-share some words, and src/crowds.stet picks those that src/pairs.stet has to compare.
-src/ripples.stet finds the words that a stock phrase bears on. src/state.stet has the stored data
-and its rules.
+    stet prove --thorough
+    stet test --thorough --scripts
+
+One script is too slow for that. It checks that 1,000 passes which follow edits are settled within
+5 s of a withdrawal, among 5,500 edited copies. After `stet build`, run:
+
+    DATA=$(mktemp -d) PROGRAM=$PWD/tmp/main PORT=8081 URL=http://127.0.0.1:8081 stet run slow/edited_copies.stet
+
+## Reading the code
+
+- src/state.stet has the stored data and its rules, and src/routes/ has the API.
+- src/search.stet finds all the places that share some words. It begins with an example, which leads
+  to the modules that it uses. src/ripples.stet finds the words that a stock phrase bears on.
+- The spec functions in src/holders.stet, src/demands.stet and src/stretches.stet say whose a word
+  is, what it owes and what may be shown.
+- src/issuing.stet gives a pass its excerpt. src/excerpts.stet chooses that, or src/edits.stet if
+  the pass follows edits, and src/numbers.stet trims it.
+- src/changes.stet and src/sweeps.stet take down the passes that a change bears on. They wait in the
+  order that src/line.stet gives, until src/reviews.stet reviews them.
